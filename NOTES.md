@@ -1,0 +1,46 @@
+# Notes
+
+## Open questions
+The brief is silent on these, so each is a decision that the owner may want to change.
+
+- **Is there one quarry or many?** One. Its staff share the board and answer every offer.
+- **How many slates make a complete row?** The roof's width divided by the slate's, rounded up. Every other row is drawn half a slate along, which takes one slate cut in two. Nothing is added for joints, breakage or a doubled row at the eaves, and the page says so.
+- **May a roofer offer for a roof that isn't fully covered?** Yes. Both sides see the uncovered height.
+- **Does an offer hold its slates?** No. The brief lets another sale leave a lot short, so slates only leave the board when an offer is accepted.
+- **Which units?** Millimetres and pounds sterling. A lot's price is for one slate.
+
+## Rules that always hold
+
+### Who may see and do what
+- A visitor can only join or sign in. Whoever joins is a roofer.
+- Everyone who is signed in sees the board.
+- Only the quarry's staff list a lot or change one.
+- A roof is private. Only the person who measured it sees it, changes it or offers for it.
+- An offer is seen by its roofer and by the quarry's staff. No other roofer can tell that it exists, until a sale changes the board.
+- Only its roofer withdraws an offer, and only the quarry's staff answer it.
+- Staff can plan a roof but can't make an offer, and nobody answers their own.
+
+### Laying a roof
+- Each row climbs half of the slate's length after subtracting the lap.
+- Every row is complete, and comes from one lot.
+- No row has longer slates than the one below.
+- A plan never uses more slates than a lot has.
+- No row starts at or above the ridge, so nobody pays for a row that they don't need.
+- Height is only reported as uncovered when the chosen lots can't give another row.
+
+### Offers
+- An offer is for exactly the slates that the roofer saw laid, and its slates and amount never change.
+- Accepting an offer takes all its slates together. If any lot is short, it fails and takes none.
+- No slate is sold twice.
+- An offer is answered or withdrawn once, and that's final.
+- A roof has at most one offer that's waiting or accepted, so nobody buys the same roof twice.
+- A lot's slate size never changes, so a roofer gets the size that they offered for.
+
+## Other rules that a user would notice
+- Of two lots of the same length, the wider goes lower, and then the one that was listed first.
+- A lot gives no rows if its slates are no longer than the lap, or are too few for one row.
+- The top row may pass the ridge. It's bought whole, and trimmed.
+- A roofer can limit the rows that a lot gives, to leave room for shorter slates above.
+- A lot with no slates left is off the board. Staff can still find it, and restock it.
+- A roof can't be changed or deleted while its offer is waiting, or once that's accepted.
+- After an offer is declined or withdrawn, the roofer can change the roof and offer again.
