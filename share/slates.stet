@@ -40,3 +40,15 @@ pub data Lot {
 // The whole of a lot is meant for the board.
 pub Slate is Json, fields.Fields
 pub Lot is Json, fields.Fields
+
+// What staff may change about a lot.
+pub data LotDetails { name: Name, colour: Colour, count: SlateCount, price: Price, note: Note = "" }
+
+pub fn Lot.new(number: Int, slate: Slate, details: LotDetails) -> Lot {
+  LotDetails { name, colour, count, price, note } = details
+  Lot { number, slate, name, colour, count, price, note }
+}
+
+pub fn Lot.details(self) -> LotDetails {
+  LotDetails { name: @name, colour: @colour, count: @count, price: @price, note: @note }
+}

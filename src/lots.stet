@@ -1,26 +1,35 @@
 // The surplus board, and what the quarry's staff do to it.
-import calls
+import calls { Edit }
 import server/backend { Staff, User }
-import ../share/slates { Colour, Lot, Name, Note, Price, Slate, SlateCount }
+import ../share/slates { Lot, LotDetails, Slate }
 import ./access
 import ./state { State }
 
-// What the quarry says about a lot, apart from the size of its slates.
-pub data Details { name: Name, colour: Colour, count: SlateCount, price: Price, note: Note = "" }
-
-fn Details.lot(self, number: Int, slate: Slate) -> Lot {
-  Lot { number, slate, name: @name, colour: @colour, count: @count, price: @price, note: @note }
-}
-
 export query board(user: User, db: State) -> List<Lot> { access.board(db, user) }
 
+export query sold_out(staff: Staff, db: State) -> List<Lot> { access.sold_out_lots(db, staff) }
+
 // Returns the new lot's number.
-export mutation add(_: Staff, edit db: State, slate: Slate, details: Details) -> Int {
+export mutation add(_: Staff, edit db: State, slate: Slate, details: LotDetails) -> Int {
   if details.count == 0 {
     fail calls.invalid("A new lot needs at least one slate.", field: "count")
   }
 
   number = db.lots.size() + 1  // No lot is ever removed, so this number is new.
-  db.lots.insert(number, details.lot(number, slate))
+  db.lots.insert(number, Lot(number, slate, details))
   number
+}
+
+// The Edit is refused if a sale has changed the count since the form began. Otherwise, a new price
+// would put the slates that were sold back on the board.
+export mutation update(
+  _: Staff,
+  edit db: State,
+  number: Int,
+  change: Edit<LotDetails>,
+) -> LotDetails {
+  saved = access.lot(db, number)
+  details = change.over(saved.details())
+  db.lots.put(number, Lot(number, saved.slate, details))
+  details
 }

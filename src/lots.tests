@@ -1,5 +1,6 @@
 import test_tabs { BrowserTab, css }
-import server/scenarios { TestClient, anonymous }
+import server/scenarios { TestClient, anonymous, wait }
+import ../share/slates { Price }
 import ./account { joined, signed_in }
 import ./main { play }
 
@@ -21,8 +22,22 @@ pub fn list_lot(
   count: Int,
   price: Price,
 ) -> Int {
-  details = Details { name, colour: :heather, count, price }
+  details = LotDetails { name, colour: :heather, count, price }
   staff.send(Server.lots.add(Slate { length, width }, details))
+}
+
+// Has staff change a lot that's on the board.
+pub fn change_lot(staff: TestClient, number: Int, change: fn(edit LotDetails)) {
+  board = staff.send(Server.lots.board())
+  seen = (board.first_where(lot => lot.number == number) else panic("not on the board")).details()
+  var details = copy seen
+  change(edit details)
+  _ = staff.send(Server.lots.update(number, Edit.of(seen, details)))
+}
+
+// The slates left in each lot that's on the board, in the order that they were listed.
+pub fn counts(user: TestClient) -> List<Int> {
+  user.send(Server.lots.board()).map(lot => Int(lot.count))
 }
 
 // The rows of the table that has this label, with a bar between each two cells.
@@ -53,5 +68,59 @@ test "a roofer can't list a lot, and a visitor can't see the board" with scenari
   play(() => {
     expect list_lot(joined("ann"), "Mine", 500, 250, 10, 1.00) fails e and e.kind is :forbidden
     expect anonymous().send(Server.lots.board()) fails e and e.kind is :signed_out
+  })
+}
+
+test "a roofer isn't offered the quarry's buttons, and can't change a lot"
+    with scenarios, test_tabs {
+  play(() => {
+    (_, ann) = (stocked_quarry(), joined("ann"))
+    tab = ann.open_tab("/")
+    expect not tab.is_visible("List a lot") and not tab.is_visible("Edit lot 1")
+    expect change_lot(ann, 1, lot => lot.price = 0.01) fails e and e.kind is :forbidden
+    expect ann.send(Server.lots.sold_out()) fails e and e.kind is :forbidden
+  })
+}
+
+test "staff list a lot, after a mistake, and a roofer sees it arrive" with scenarios, test_tabs {
+  play(() => {
+    (roofer, tab) = (joined("ann").open_tab("/", browser: "van"), signed_in("admin").open_tab("/"))
+    tab.click("List a lot")
+    tab.type("Name", "Empress")
+    tab.type("Colour", "green")
+    tab.type("Length (mm)", "65")
+    tab.type("Width (mm)", "400")
+    tab.type("Slates left", "0")
+    tab.type("Price each (£)", "6.5")
+    tab.type("Note for roofers", "Unholed")
+    tab.click("Put it on the board")
+    expect tab.is_visible("Enter a length from 100 to 1,200 mm.")
+    tab.type("Length (mm)", "650")
+    tab.click("Put it on the board")
+    expect tab.is_visible("A new lot needs at least one slate.")
+    tab.type("Slates left", "80")
+    tab.set_network(:lost_reply(1))
+    tab.click("Put it on the board")
+    wait(45s)
+    expect table_rows(roofer, "Lots")
+      == ["Empress Lot 1 · Unholed | Sea green | 650 mm | 400 mm | 80 | £6.50"]
+  })
+}
+
+test "staff take a lot off the board, and restock it" with scenarios, test_tabs {
+  play(() => {
+    quarry = stocked_quarry()
+    tab = quarry.open_tab("/")
+    tab.click("Edit lot 2")
+    tab.type("Slates left", "0")
+    tab.click("Save")
+    expect counts(quarry) == [100, 1200]
+    expect table_rows(tab, "Off the board")
+      == ["Duchess Lot 2 | Heather | 600 mm | 300 mm | 0 | £4.00 | "]
+
+    tab.click("Edit lot 2")
+    tab.type("Slates left", "12")
+    tab.click("Save")
+    expect counts(quarry) == [100, 12, 1200] and not tab.is_visible("Off the board")
   })
 }

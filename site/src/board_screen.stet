@@ -1,13 +1,18 @@
-// The surplus board: every lot that has slates left.
-import extra/data_table { DataTable, column }
+// The surplus board: every lot that has slates left. Staff list and change lots here.
+import icons { Icon }
+import extra/data_table { DataTable, actions_column, column }
 import ../../share/slates { Lot }
 import ../../share/wording
+import ../../src/account
 import ../../src/lots
 import ./layout { Shell }
+import ./lot_forms { EditLotDialog, NewLotDialog }
 import ./lot_title { LotTitle }
 
 view BoardScreen() at "/" in Shell {
   live board = await Server.lots.board()
+  live is_staff = await Server.account.is_staff()
+  var is_adding = false
 
   <title>"Surplus board"</title>
   <header>
@@ -18,23 +23,55 @@ view BoardScreen() at "/" in Shell {
         "in {@board.size.with_noun("lot", "lots")}"
       </p>
     </hgroup>
+    if @is_staff {
+      <button class="primary" on.click={@is_adding = true}>
+        <Icon name={icons.plus}/>"List a lot"
+      </button>
+    }
   </header>
-  <LotTable shown={@board} empty="The quarry has no leftover slates just now."/>
+  if @is_adding { <NewLotDialog on.close={@is_adding = false}/> }
+  if @is_staff {
+    <QuarryLots board={@board}/>
+  } else {
+    <LotTable label="Lots" shown={@board} may_edit={false}/>
+  }
 }
 
-view LotTable(shown: List<Lot>, empty: Str) {
-  live columns = [
+// The dialog is kept outside both tables, so that it stays open if a sale empties its lot.
+view QuarryLots(board: List<Lot>) {
+  live fetched = Server.lots.sold_out()
+  live sold_out = @fetched else []
+  var edited_number: Int? = none
+
+  <LotTable label="Lots" shown={board} may_edit on.edit={@edited_number = value}/>
+  if not @sold_out.is_empty() {
+    <section>
+      <hgroup>
+        <h2>"Off the board"</h2>
+        <p>"Roofers don't see these until they have slates again."</p>
+      </hgroup>
+      <LotTable label="Off the board" shown={@sold_out} may_edit on.edit={@edited_number = value}/>
+    </section>
+  }
+  if (board + @sold_out).first_where(it => some(it.number) == @edited_number) is some(lot) {
+    <EditLotDialog lot={lot} on.close={@edited_number = none}/>
+  }
+}
+
+view LotTable(label: Str, shown: List<Lot>, may_edit: Bool, on.edit: Int) {
+  live columns: List<data_table.Column> = [
     column("name", "Lot", also_shows: ["note", "number"]),
     column("colour", "Colour"),
     column("slate.length", "Length"),
     column("slate.width", "Width"),
     column("count", "Slates left"),
     column("price", "Price each"),
-  ]
+    actions_column("Edit"),
+  ].filter(it => may_edit or not it.is_actions)
   live table =
     data_table.table(shown, lot => "{lot.number}", @columns, default_sort: "-slate.length")
 
-  <DataTable table={@table} label="Lots" empty={empty}>
+  <DataTable table={@table} label={label} empty="The quarry has no leftover slates just now.">
     view cell(lot, field) {
       match field {
         "name" => <LotTitle
@@ -47,7 +84,14 @@ view LotTable(shown: List<Lot>, empty: Str) {
         "slate.length" => "{lot.slate.length} mm"
         "slate.width" => "{lot.slate.width} mm"
         "count" => "{lot.count.with_commas()}"
-        else => "{wording.pounds(lot.price)}"
+        "price" => "{wording.pounds(lot.price)}"
+        else => <button
+          class="ghost icon"
+          aria-label="Edit lot {lot.number}"
+          on.click={on.edit(lot.number)}
+        >
+          <Icon name={icons.pencil}/>
+        </button>
       }
     }
   </DataTable>
