@@ -1,0 +1,106 @@
+import ./slates { Slate }
+
+pub fn lot_of(number: Int, length: Int, width: Int, count: Int) -> Lot {
+  slate = Slate { length, width }
+  Lot { number, slate, name: "Lot {number}", colour: :heather, count, price: 2.00 }
+}
+
+const shed = Measurements { width: 3_100, height: 2_400, lap: 75 }
+
+// Each band's lot and rows, from the eaves up.
+fn laid(roof: Measurements, lots: [Lot]) -> List<(Int, Int)> {
+  lay(roof, lots.map(lot => Choice { lot })).bands.map(band => (band.lot, Int(band.rows)))
+}
+
+test "a roof that was worked out by hand" {
+  lots = [lot_of(1, 500, 250, 100), lot_of(2, 600, 300, 50), lot_of(3, 400, 200, 1_200)]
+  plan = lay(shed, lots.map(lot => Choice { lot }))
+
+  // 4 rows of 11 climb 1,050 mm, and 7 rows of 13 climb 1,487.5 mm more, which passes the ridge.
+  expect laid(shed, lots) == [(2, 4), (1, 7)]
+  expect plan.slates() == 135 and plan.list_price() == 270.00
+  expect plan.climb() == 2_537.5 and plan.uncovered() == 0.0
+}
+
+test "the uncovered height is exact to half a millimetre" {
+  expect lay(shed, [Choice { lot: lot_of(1, 600, 300, 43) }]).uncovered() == 1_612.5
+  expect lay(shed, []).uncovered() == 2_400.0
+}
+
+test "a row that ends exactly at the ridge is the last" {
+  lots = [lot_of(1, 500, 250, 1_000), lot_of(2, 400, 200, 1_000)]
+  expect laid(Measurements { width: 1_000, height: 2_000, lap: 100 }, lots) == [(1, 10)]
+  expect laid(Measurements { width: 1_000, height: 2_001, lap: 100 }, lots) == [(1, 11)]
+}
+
+test "two lots of one size don't share a row" {
+  expect laid(shed, [lot_of(1, 500, 250, 12), lot_of(2, 500, 250, 25)]) == [(2, 1)]
+}
+
+test "a slate that's no longer than the lap gives no rows" {
+  roof = Measurements { ..shed, lap: 200 }
+  expect laid(roof, [lot_of(1, each(150, 200), 100, 5_000)]).is_empty()
+}
+
+test "of equal lengths the wider goes lower, and then the older" {
+  lots = [lot_of(3, 500, 250, 13), lot_of(1, 500, 250, 13), lot_of(2, 500, 300, 11)]
+  expect laid(shed, lots) == [(2, 1), (1, 1), (3, 1)]
+}
+
+test "a limit on a lot's rows leaves room for shorter slates" {
+  plan = lay(shed, [
+    Choice { lot: lot_of(1, 600, 300, 1_000), row_limit: 2 },
+    Choice { lot: lot_of(2, 400, 200, 1_000), row_limit: 500 },
+  ])
+  expect plan.bands.map(band => Int(band.rows)) == [2, 12]
+}
+
+// ## Against a slater who lays one slate at a time
+
+// These are small numbers, so that generated lots tie, run out and reach the ridge.
+pub data SmallLot { length: u8, width: u8, count: u8, row_limit: u8 }
+pub data SmallRoof { width: u8, height: u8, lap: u8 }
+
+pub fn SmallRoof.measurements(self) -> Measurements {
+  Measurements { width: 300 + Int(@width) * 7, height: 300 + Int(@height) * 25, lap: @lap }
+}
+
+pub fn choices_of(lots: [SmallLot]) -> List<Choice> {
+  List.filled_by(lots.size, i => {
+    SmallLot { length, width, count, row_limit } = lots[i]
+    lot = lot_of(i + 1, 100 + Int(length % 12) * 45, 50 + Int(width % 5) * 75, count)
+    Choice { lot, row_limit: RowCount.of(Int(row_limit % 4)) }
+  })
+}
+
+// Returns each row's lot and slates, and twice the height that's left.
+fn lay_slowly(roof: Measurements, choices: [Choice]) -> (List<(Int, Int)>, Int) {
+  var rows = List<(Int, Int)>(), twice_height = 0
+  for length in reverse roof.lap + 1..=1_200 {
+    same_length = choices.filter(it => it.lot.slate.length == length)
+    for choice in same_length.sorted_by(it => -it.lot.slate.width) {
+      var pile = Int(choice.lot.count), rows_wanted = Int(choice.row_limit else 100_000)
+      while twice_height < 2 * roof.height and rows_wanted > 0 {
+        var slates = 0
+        while slates * choice.lot.slate.width < roof.width { slates += 1 }
+        if slates > pile { break }
+        rows.push((choice.lot.number, slates))
+        pile -= slates
+        rows_wanted -= 1
+        twice_height += length - roof.lap
+      }
+    }
+  }
+
+  (rows, max(0, 2 * roof.height - twice_height))
+}
+
+test "a plan has the rows that a slater would lay" (small: SmallRoof, lots: List<SmallLot>) {
+  (roof, choices) = (small.measurements(), choices_of(lots))
+  plan = lay(roof, choices.reversed())
+  (rows, twice_uncovered) = lay_slowly(roof, choices)
+  expect rows == plan.bands.flat_map(
+    band => List.filled(band.rows, (band.lot, band.slates(roof) / band.rows))
+  )
+  expect plan.uncovered() * 2 == millimetres(twice_uncovered)
+}
