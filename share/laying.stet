@@ -39,11 +39,67 @@ fn laying_order(choice: Choice) -> (Int, Int, Int) {
   (-choice.lot.slate.length, -choice.lot.slate.width, choice.lot.number)
 }
 
-// Each lot gives all the rows that it can, from the longest to the shortest, until the ridge. No
-// lot may be chosen twice.
+// Whether the band is of the chosen lot, and takes no more than that has or the roofer wants.
+spec fn comes_from(band: Band, choice: Choice, roof: Measurements) -> Bool {
+  band == Band(choice.lot, band.rows)
+    and band.slate.length > roof.lap
+    and band.slates(roof) <= choice.lot.count
+    and band.rows <= (choice.row_limit else band.rows)
+}
+
+// Whether the lot has no more rows to give.
+spec fn is_used_up(choice: Choice, bands: [Band], roof: Measurements) -> Bool {
+  choice.rows_available(roof) == 0 or any band in bands {
+    band.lot == choice.lot.number and band.rows == choice.rows_available(roof)
+  }
+}
+
+fn are_different_lots(choices: [Choice]) -> Bool {
+  claim result == every i in 0..choices.size {
+    every j in 0..i { choices[i].lot.number != choices[j].lot.number }
+  }
+
+  for at, choice in choices {
+    if choices[..at].any(other => other.lot.number == choice.lot.number) { return false }
+  }
+
+  true
+}
+
+// Each lot gives all the rows that it can, from the longest to the shortest, until the ridge.
 pub fn lay(roof: Measurements, choices: [Choice]) -> Plan {
+  require are_different_lots(choices)
+  claim never panics
+  claim result.roof == roof and plan.are_graded(result.bands)
+  claim every band in result.bands {
+    any choice in choices { comes_from(band, choice, roof) }
+  }
+
+  // Nobody pays for a row that starts at or above the ridge.
+  claim if result.bands.last() is some(top) {
+    result.climb() - roof.gauge(top.slate) < millimetres(roof.height)
+  }
+
+  // No height is left bare while a chosen lot could give another row.
+  claim if result.uncovered() > 0.0 {
+    every choice in choices { is_used_up(choice, result.bands, roof) }
+  }
+
   var bands = List<Band>(), bare = millimetres(roof.height)
-  for choice in choices.sorted_by(laying_order) {
+  in_order = choices.sorted_by(laying_order)
+  for done, choice in in_order {
+    invariant bare == millimetres(roof.height) - bands.sum(band => band.climb(roof))
+    invariant if bands.last() is some(top) { bare + roof.gauge(top.slate) > 0.0 }
+    invariant if bare > 0.0 {
+      every earlier in in_order[..done] { is_used_up(earlier, bands, roof) }
+    }
+
+    invariant every band in bands {
+      any earlier in in_order[..done] { comes_from(band, earlier, roof) }
+    }
+
+    invariant plan.are_graded(bands)
+
     available = choice.rows_available(roof)
     if bare <= 0.0 or available == 0 { continue }
 
