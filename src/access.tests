@@ -1,9 +1,12 @@
 import server/access_test { Customer }
 import server/scenarios { anonymous }
 import server/two_worlds
+import ../share/picks { Pick }
 import ./account { joined, signed_in }
+import ./lots { list_lot, stocked_quarry }
 import ./main { play }
 import ./people { invited }
+import ./roofs { add_roof }
 
 // This fails if a user can see or change what's another's, or use what's only for staff. It finds
 // each export by itself, so only what's meant to be shared is listed here.
@@ -13,6 +16,7 @@ test "each route keeps users apart" with scenarios {
     :shared("/_calls/account/join"),
     :shared("/_calls/reset/*"),
     :shared("/_calls/lots/board"),
+    :shared_input("POST /_calls/roofs/set_picks", "lot"),  // Any roofer may pick any lot.
   ])
 }
 
@@ -32,6 +36,19 @@ test "only staff can tell what a member's email address is" with scenarios {
   })
 }
 
+test "nobody else can tell what a roofer's roof is called or built from" with scenarios {
+  set_time_limit(5m)
+  two_worlds.run(play, worlds => {
+    (quarry, ann, bo) = (stocked_quarry(), joined("ann"), joined("bo"))
+    _ = worlds.secretly_either(
+      owner: ann,
+      outsiders: [quarry, bo, anonymous()],
+      () => ann.post_call(Server.roofs.set_picks(add_roof(ann, "Chapel", [1]), [])),
+      () => ann.post_call(Server.roofs.set_picks(add_roof(ann, "Stables", []), [Pick { lot: 2 }])),
+    )
+  })
+}
+
 // List what a lower role may use after `except`, so that a route that's added later is refused too.
 const only_for_admins = """
   /_calls/people/* except /_calls/people/list /_calls/people/invite /_calls/people/withdraw
@@ -45,6 +62,8 @@ fn set_up_users(name: Str) -> Customer {
   expect signed_out.post("/_calls/sign_out", "").status() == 204
   ((clerk, _), (leaver, leaver_id)) =
     (invited("clerk-{name}", :staff), invited("left-{name}", :staff))
+  lot = list_lot(admin, "Countess", 500, 250, 1_000, 2.50)
+  _ = add_roof(user, "Shed of {name}", [lot])
   Customer {
     people: [user],
     staff: [copy admin, copy clerk],  // They may see every user's data.

@@ -1,20 +1,26 @@
 // What the server saves, and the rules that it follows. Rows are held in memory, and each change is
 // synced to a log on disk before the reply is sent.
 import server/members
+import server/private_rows { Private }
 import server/saved_state
 import server/store
-import ../share/slates { Lot }
+import ../share/picks { Pick }
+import ../share/plan { Measurements }
+import ../share/slates { Lot, Name }
 import ./roles { Role }
 
 // A form shows the message that follows each `where`.
 pub type UserName = Text
   where not it.is_blank() and it.char_count() <= 100, "Enter a name of up to 100 characters."
 
+pub data Roof { name: Name, measurements: Measurements, picks: List<Pick> = [] }
+
 // Everyone who is signed in may see the names and the lots.
 pub type State {
   // By user id. These are shown in place of email addresses.
   pub names: store.Table<Text, UserName> = store.Table(),
-  pub lots: store.Table<Int, Lot> = store.Table(),  // by number
+  pub lots: store.Table<Int, Lot> = store.Table(),                      // by number
+  pub roofs: store.Table<(Text, Text), Private<Roof>> = store.Table(),  // by roofer and id
 }
 
 pub State is store.Tables
@@ -40,7 +46,7 @@ pub State is saved_state.Stored {
   // This runs after every change, whichever mutation, job or sign-up made it. If a rule is broken,
   // nothing is saved. state.tests breaks each of them on purpose.
   fn rules(before: State, after: State, edit tx: saved_state.Tx) {
-    State { names, lots } = after
+    State { names, lots, roofs } = after
     is_staff = tx.role >= Role.staff.rank()
 
     only_own_name = names.all_changes(before.names, (member_id, _, _) => member_id == tx.user_id)
@@ -56,5 +62,12 @@ pub State is saved_state.Stored {
 
     kept_same_size = tx.keeps_rule("a lot is never removed, and keeps its slate size", same_size)
     proved require kept_same_size
+
+    only_own_roofs = roofs.all_changes(before.roofs, (key, _, roof) => {
+      key.0 == tx.user_id and (roof is none or roof?.owner == tx.user_id)
+    })
+
+    kept_own_roofs = tx.keeps_rule("only its roofer changes a roof", only_own_roofs)
+    proved require kept_own_roofs
   }
 }

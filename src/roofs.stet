@@ -1,0 +1,94 @@
+// A roofer's own roofs, and the lots that they've picked for each.
+import calls { Edit, Seen }
+import server/backend { Tx, User }
+import server/private_rows { Private }
+import ../share/picks { Pick, pick_of, plan_for }
+import ../share/plan { Measurements, Plan }
+import ../share/slates { Lot, Name }
+import ./access
+import ./state { Roof, State }
+
+pub data RoofDetails { name: Name, measurements: Measurements }
+pub data OwnRoof { key id: Text, details: RoofDetails }
+
+// A roof, as it would be laid from what's in the yard now.
+pub data ListedRoof { key id: Text, name: Text, plan: Plan }
+
+// With the board, this is all that the page needs to lay a roof by itself. `sold_out` has the
+// picked lots that have since left the board.
+pub data Planner { roof: OwnRoof, picks: List<Pick>, sold_out: List<Lot> }
+
+fn details_of(roof: Roof) -> RoofDetails {
+  RoofDetails { name: roof.name, measurements: roof.measurements }
+}
+
+fn picked_lots(db: State, roof: Roof) -> List<Lot> {
+  roof.picks.map(pick => access.lot(db, pick.lot))
+}
+
+pub fn current_plan(db: State, roof: Roof) -> Plan {
+  plan_for(roof.measurements, roof.picks, picked_lots(db, roof))
+}
+
+// Gives the newest first.
+export query list(user: User, db: State) -> List<ListedRoof> {
+  access.own_roofs(db, user).map(((id, roof)) => {
+    ListedRoof { id, name: roof.name, plan: current_plan(db, roof) }
+  })
+}
+
+export query planner(user: User, db: State, id: Text) -> Planner {
+  roof = access.own_roof(db, user, id)
+  Planner {
+    roof: OwnRoof { id, details: details_of(roof) },
+    picks: roof.picks,
+    sold_out: picked_lots(db, roof).filter(lot => lot.count == 0),
+  }
+}
+
+// Returns the new roof's id.
+export mutation add(user: User, edit db: State, edit tx: Tx, details: RoofDetails) -> Text {
+  id = tx.new_id()
+  save(edit db, user, id, Roof { name: details.name, measurements: details.measurements })
+  id
+}
+
+export mutation update(
+  user: User,
+  edit db: State,
+  id: Text,
+  change: Edit<RoofDetails>,
+) -> RoofDetails {
+  roof = access.own_roof(db, user, id)
+  details = change.over(details_of(roof))
+  save(edit db, user, id, Roof { ..roof, name: details.name, measurements: details.measurements })
+  details
+}
+
+export mutation set_picks(user: User, edit db: State, id: Text, picks: List<Pick>) {
+  roof = access.own_roof(db, user, id)
+  var numbers = Set<Int>()
+  for pick in picks {
+    if numbers.has(pick.lot) {
+      fail calls.invalid("Lot {pick.lot} can only be chosen once.")
+    }
+
+    numbers.add(pick.lot)
+    if access.lot(db, pick.lot).count == 0 and pick_of(roof.picks, pick.lot) is none {
+      fail calls.invalid("Lot {pick.lot} is no longer on the board.")
+    }
+  }
+
+  save(edit db, user, id, Roof { ..roof, picks })
+}
+
+export mutation delete(user: User, edit db: State, seen: Seen<OwnRoof>) {
+  id = seen.value.id
+  roof = access.own_roof(db, user, id)
+  seen.check_unchanged(OwnRoof { id, details: details_of(roof) })
+  db.roofs.remove((user.id, id))
+}
+
+fn save(edit db: State, user: User, id: Str, take roof: Roof) {
+  db.roofs.put((user.id, id), Private(user.id, roof))
+}
