@@ -1,4 +1,5 @@
 // How sizes and money are written, on the page and in the server's messages.
+import ./plan { Measurements, Millimetres, Plan }
 import ./slates { Pounds, Slate }
 
 pub fn pounds(amount: Pounds) -> Text {
@@ -9,5 +10,19 @@ pub fn slate_size(slate: Slate) -> Text { "{slate.length} × {slate.width} mm" }
 
 pub fn slate_count(count: Int) -> Text { count.with_noun("slate", "slates") }
 
+pub fn distance(length: Millimetres) -> Text {
+  (whole, tenths) = ((length.units / 10).with_commas(), length.units % 10)
+  if tenths == 0 { "{whole} mm" } else { "{whole}.{tenths} mm" }
+}
+
+pub fn roof_size(roof: Measurements) -> Text {
+  "{roof.width.with_commas()} mm wide, {roof.height.with_commas()} mm high, {roof.lap} mm lap"
+}
+
+pub fn coverage(plan: Plan) -> Text {
+  if plan.uncovered() == 0.0 { "Fully covered" } else { "{distance(plan.uncovered())} uncovered" }
+}
+
+expect distance(1612.5) == "1,612.5 mm" and distance(900.0) == "900 mm"
 expect pounds(0.05) == "£0.05" and pounds(1234.50) == "£1,234.50"
 expect slate_count(1) == "1 slate" and slate_count(1200) == "1,200 slates"

@@ -1,3 +1,4 @@
+import test_tabs { css }
 import server/scenarios { TestClient }
 import ./account { joined }
 import ./lots { change_lot, stocked_quarry }
@@ -52,6 +53,59 @@ test "neither staff nor another roofer can open, change or delete a roof" with s
       expect other.send(Server.roofs.update(roof.id, change)) fails e and e.kind is :not_found
       expect other.send(Server.roofs.set_picks(roof.id, [])) fails e and e.kind is :not_found
       expect other.send(Server.roofs.delete(Seen.of(roof))) fails e and e.kind is :not_found
+    }
+  })
+}
+
+// ## Through the page
+
+test "a roofer measures a roof, after a mistake, and finds it listed" with scenarios, test_tabs {
+  play(() => {
+    tab = joined("ann").open_tab("/roofs")
+    expect tab.has_text(css(".empty"), "Measure a roof, and see how")
+    tab.click("Measure a roof")
+    tab.type("Name", "Shed")
+    tab.type("Width (mm)", "3")
+    tab.type("Height (mm)", "2400")
+    tab.click("Choose lots")
+    expect tab.is_visible("Enter a width from 300 to 50,000 mm.")
+    tab.type("Width (mm)", "3100")
+    tab.click("Choose lots")
+    tab.visit("/roofs")
+    expect tab.is_visible("3,100 mm wide, 2,400 mm high, 75 mm lap")
+    expect tab.is_visible("2,400 mm uncovered")
+  })
+}
+
+test "each roof's card has its coverage and its price, newest first" with scenarios, test_tabs {
+  play(() => {
+    (_, ann) = (stocked_quarry(), joined("ann"))
+    _ = (add_roof(ann, "Shed", [1, 2]), add_roof(ann, "Barn", [1]))
+    tab = ann.open_tab("/roofs")
+    expect tab.texts(css(".card h2")) == ["Barn", "Shed"]
+    expect tab.texts(css(".card .badge")) == ["912.5 mm uncovered", "Fully covered"]
+    expect tab.texts(css(".card strong")) == ["£227.50", "£403.50"]
+  })
+}
+
+test "the drawing has each row at its height, with its slates' width" with scenarios, test_tabs {
+  play(() => {
+    (_, ann) = (stocked_quarry(), joined("ann"))
+    _ = add_roof(ann, "Shed", [1, 2])
+    tab = ann.open_tab("/roofs")
+    expect tab.count(css(".course")) == 11
+
+    // Each row's lower edge, down from the ridge, with its climb and the spacing of its joints.
+    for (band, row, edge, climb, joints) in [
+      (1, 1, "2400.0", "262.5", "10 290"),
+      (1, 4, "1612.5", "262.5", "10 290"),
+      (2, 1, "1350.0", "212.5", "8 242"),
+      (2, 7, "75.0", "212.5", "8 242"),
+    ] {
+      course: Text = ".band:nth-of-type({band}) .course:nth-of-type({row})"
+      expect tab.attribute(css("{course} .edge"), "d") == "M 0 {edge} H 3100"
+      expect tab.attribute(css(course), "stroke-width") == climb
+      expect tab.attribute(css("{course} .joints"), "stroke-dasharray") == joints
     }
   })
 }

@@ -8,6 +8,7 @@ import ../../src/lots
 import ./layout { Shell }
 import ./lot_forms { EditLotDialog, NewLotDialog }
 import ./lot_title { LotTitle }
+import ./roofs_screen { NewRoofButton }
 
 view BoardScreen() at "/" in Shell {
   live board = await Server.lots.board()
@@ -27,6 +28,8 @@ view BoardScreen() at "/" in Shell {
       <button class="primary" on.click={@is_adding = true}>
         <Icon name={icons.plus}/>"List a lot"
       </button>
+    } else {
+      <NewRoofButton/>
     }
   </header>
   if @is_adding { <NewLotDialog on.close={@is_adding = false}/> }

@@ -39,6 +39,7 @@ pub view Shell(children: view()) in Layout {
       <a class="brand" href="/"><Icon name={icons.layers}/>"Odd Lots"</a>
       <nav>
         <NavLink section="" href="/"><Icon name={icons.layout_list}/>"Board"</NavLink>
+        <NavLink section="roofs" href="/roofs"><Icon name={icons.house}/>"Roofs"</NavLink>
         if @is_staff {
           <NavLink section="people" href="/people"><Icon name={icons.users}/>"People"</NavLink>
         }

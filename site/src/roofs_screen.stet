@@ -1,0 +1,49 @@
+// The user's own roofs.
+import icons { Icon }
+import ../../share/wording
+import ../../src/roofs { ListedRoof }
+import ./drawing { RoofDrawing }
+import ./layout { Shell }
+import ./roof_form { NewRoofDialog }
+
+view RoofsScreen() at "/roofs" in Shell {
+  live listed = await Server.roofs.list()
+
+  <title>"Your roofs"</title>
+  <header>
+    <hgroup>
+      <h1>"Your roofs"</h1>
+      <p>"Nobody else sees a roof until you make an offer for its slates."</p>
+    </hgroup>
+    <NewRoofButton/>
+  </header>
+  if @listed.is_empty() {
+    <p class="empty">"Measure a roof, and see how the quarry's odd lots would cover it."</p>
+  }
+  <ul class="roof-cards">
+    for roof in @listed { <RoofCard roof={roof}/> }
+  </ul>
+}
+
+pub view NewRoofButton() {
+  var is_open = false
+
+  <button class="primary" on.click={@is_open = true}>
+    <Icon name={icons.ruler}/>"Measure a roof"
+  </button>
+  if @is_open { <NewRoofDialog on.close={@is_open = false}/> }
+}
+
+view RoofCard(roof: ListedRoof) {
+  live plan = roof.plan
+
+  <li class="card">
+    <div class="thumbnail"><RoofDrawing plan={@plan}/></div>
+    <h2><a href="/roofs/{roof.id}">{roof.name}</a></h2>
+    <p class="muted">{wording.roof_size(@plan.roof)}</p>
+    <p class="row">
+      <span class="badge" class.warning={@plan.uncovered() > 0.0}>{wording.coverage(@plan)}</span>
+      <strong class="end number">{wording.pounds(@plan.list_price())}</strong>
+    </p>
+  </li>
+}
