@@ -35,8 +35,8 @@ pub fn rows_to_climb(height: Millimetres, gauge: Millimetres) -> Int {
 }
 
 // Longer slates go lower. Width and then age settle a tie, so the order of choosing doesn't matter.
-fn laying_order(choice: Choice) -> (Int, Int, Int) {
-  (-choice.lot.slate.length, -choice.lot.slate.width, choice.lot.number)
+pub fn laying_order(lot: Lot) -> (Int, Int, Int) {
+  (-lot.slate.length, -lot.slate.width, lot.number)
 }
 
 // Whether the band is of the chosen lot, and takes no more than that has or the roofer wants.
@@ -86,7 +86,7 @@ pub fn lay(roof: Measurements, choices: [Choice]) -> Plan {
   }
 
   var bands = List<Band>(), bare = millimetres(roof.height)
-  in_order = choices.sorted_by(laying_order)
+  in_order = choices.sorted_by(choice => laying_order(choice.lot))
   for done, choice in in_order {
     invariant bare == millimetres(roof.height) - bands.sum(band => band.climb(roof))
     invariant if bands.last() is some(top) { bare + roof.gauge(top.slate) > 0.0 }

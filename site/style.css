@@ -22,6 +22,20 @@
 .lot-title small { display: block; color: var(--muted-foreground); white-space: normal }
 .swatch { flex: none; width: 2.25rem; height: 2.25rem; fill: var(--slate) }
 
+/* A plan's picture, which stays in view beside whatever changes it. */
+.beside-plan { display: grid; gap: 2rem; grid-template-columns: minmax(0, 1fr) }
+@media (min-width: 64rem) {
+  .beside-plan { grid-template-columns: minmax(0, 1.15fr) minmax(0, 1fr); align-items: start }
+  .plan-side { position: sticky; top: 5rem }
+}
+.plan-picture .zoomable-frame { background: var(--muted); border-radius: var(--radius) }
+.plan-picture svg[role=img] { box-sizing: content-box; width: calc(100% - 2rem); padding: 1rem 1rem 3rem }
+.plan-figures { display: grid; grid-template-columns: repeat(auto-fit, minmax(7.5rem, 1fr)); gap: 1rem }
+.plan-figures dd { font-size: 1.3rem; white-space: nowrap }
+
+.lot-tick { display: flex; align-items: center; gap: 0.5rem; cursor: pointer }
+.row-limit { width: 4.5rem }
+
 .fields { display: grid; grid-template-columns: repeat(auto-fit, minmax(8rem, 1fr)); gap: 1rem }
 .short-form { max-width: 28rem }
 

@@ -42,11 +42,11 @@ pub fn counts(user: TestClient) -> List<Int> {
 
 // The rows of the table that has this label, with a bar between each two cells.
 pub fn table_rows(tab: BrowserTab, label: Str) -> List<Text> {
-  rows: Text = "table[aria-label='{label}'] tbody tr"
-  List.filled_by(
-    tab.count(css(rows)),
-    i => tab.texts(css("{rows}:nth-child({i + 1}) > *")).join(" | "),
-  )
+  // A long table has an empty row at each end, which stands for those that are out of view.
+  (body, filled) = ("table[aria-label='{label}'] tbody", "tr:has(td + td)")
+  List.filled_by(tab.count(css("{body} {filled}")), i => {
+    tab.texts(css("{body} > :nth-child({i + 1} of {filled}) > *")).join(" | ")
+  })
 }
 
 test "the board shows each lot, longest first" with scenarios, test_tabs {

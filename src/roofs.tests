@@ -1,7 +1,7 @@
-import test_tabs { css }
-import server/scenarios { TestClient }
+import test_tabs { BrowserTab, css }
+import server/scenarios { TestClient, becomes_true, wait }
 import ./account { joined }
-import ./lots { change_lot, stocked_quarry }
+import ./lots { change_lot, list_lot, stocked_quarry, table_rows }
 import ./main { play }
 
 // From the stocked quarry, this takes 11 Duchess, 13 Countess or 16 Ladies to a row.
@@ -71,7 +71,8 @@ test "a roofer measures a roof, after a mistake, and finds it listed" with scena
     expect tab.is_visible("Enter a width from 300 to 50,000 mm.")
     tab.type("Width (mm)", "3100")
     tab.click("Choose lots")
-    tab.visit("/roofs")
+    expect tab.is_visible("Choose lots") and tab.is_visible("No rows are laid yet.")
+    tab.click("Roofs")
     expect tab.is_visible("3,100 mm wide, 2,400 mm high, 75 mm lap")
     expect tab.is_visible("2,400 mm uncovered")
   })
@@ -107,5 +108,80 @@ test "the drawing has each row at its height, with its slates' width" with scena
       expect tab.attribute(css(course), "stroke-width") == climb
       expect tab.attribute(css("{course} .joints"), "stroke-dasharray") == joints
     }
+  })
+}
+
+// The uncovered height, the rows, the slates and the list price.
+pub fn figures(tab: BrowserTab) -> List<Text> { tab.texts(css(".plan-figures dd")) }
+
+test "ticking lots lays them longest first, and the figures follow" with scenarios, test_tabs {
+  play(() => {
+    (_, ann) = (stocked_quarry(), joined("ann"))
+    tab = ann.open_tab("/roofs/{add_roof(ann, "Shed", [])}")
+    tab.click("Use lot 1, Countess")
+    expect figures(tab) == ["912.5 mm", "7", "91", "£227.50"]
+    expect tab.texts(css(".labels text")) == ["Countess · 7 rows", "912.5 mm uncovered"]
+
+    tab.click("Use lot 3, Ladies")
+    tab.click("Use lot 2, Duchess")
+    tab.type("Most rows from lot 1", "1")
+    tab.press("tab")
+    tab.reload()
+    expect figures(tab) == ["None", "12", "169", "£331.70"]
+    expect table_rows(tab, "Schedule") == [
+      "Duchess Lot 2 · 600 × 300 mm | 1 to 4 | 262.5 mm | 1,050 mm | 11 | 44 | £4.00 | £176.00",
+      "Countess Lot 1 · 500 × 250 mm | 5 | 212.5 mm | 1,262.5 mm | 13 | 13 | £2.50 | £32.50",
+      "Ladies Lot 3 · 400 × 200 mm | 6 to 12 | 162.5 mm | 2,400 mm | 16 | 112 | £1.10 | £123.20",
+    ]
+
+    tab.click("Use lot 2, Duchess")
+    tab.type("Most rows from lot 1", "")
+    tab.press("tab")
+    expect figures(tab) == ["None", "13", "187", "£333.10"]
+  })
+}
+
+test "each lot says what it gives this roof, or why it gives nothing" with scenarios, test_tabs {
+  play(() => {
+    (quarry, ann) = (stocked_quarry(), joined("ann"))
+    _ = (
+      list_lot(quarry, "Scraps", 300, 150, 20, 0.50),
+      list_lot(quarry, "Singles", 250, 125, 100, 0.30),
+    )
+    tab = ann.open_tab("/roofs/{add_roof(ann, "Shed", [1, 2, 3])}")
+    uses = css(".lot-chooser tbody td.wrap")
+    expect tab.texts(uses)
+      == ["4 of 4 rows", "7 of 7 rows", "Not needed", "Too few for a row", "Up to 4 rows"]
+
+    change_lot(quarry, 2, lot => lot.count = 0)
+    expect becomes_true(15s, () => tab.is_visible("None left"))
+    tab.click("Change measurements")
+    tab.type("Lap (mm)", "250")
+    tab.click("Save")
+    expect tab.texts(uses)
+      == ["None left", "7 of 7 rows", "21 of 75 rows", "Too few for a row", "Too short for the lap"]
+  })
+}
+
+test "a tick is drawn at once, and goes back if it can't be saved" with scenarios, test_tabs {
+  play(() => {
+    (_, ann) = (stocked_quarry(), joined("ann"))
+    tab = ann.open_tab("/roofs/{add_roof(ann, "Shed", [])}")
+    tab.set_network(:offline)
+    tab.click("Use lot 1, Countess")
+    tab.click("Use lot 2, Duchess")
+    expect tab.count(css(".course")) == 11
+    wait(2m)
+    expect tab.count(css(".course")) == 0 and tab.has_text(css("body"), "can't be reached")
+  })
+}
+
+test "a roofer deletes a roof, once they've confirmed it" with scenarios, test_tabs {
+  play(() => {
+    ann = joined("ann")
+    tab = ann.open_tab("/roofs/{add_roof(ann, "Shed", [])}")
+    tab.click("Delete")
+    tab.click("Delete roof")
+    expect tab.address() == "/roofs" and ann.send(Server.roofs.list()).is_empty()
   })
 }

@@ -9,9 +9,9 @@ const rafter_spacing = 450
 const batten_spacing = 200
 
 // A band, with the distance up the slope and the number of rows that are below it.
-data Placed { band: Band, bottom: Millimetres, rows_below: Int }
+pub data Placed { band: Band, bottom: Millimetres, rows_below: Int }
 
-fn placed_bands(plan: Plan) -> List<Placed> {
+pub fn placed_bands(plan: Plan) -> List<Placed> {
   var placed = List<Placed>(), bottom: Millimetres = 0.0, rows_below = 0
   for band in plan.bands {
     placed.push(Placed { band, bottom, rows_below })

@@ -6,9 +6,10 @@
   list-style: none;
 }
 .roof-cards > li { position: relative; display: flex; flex-direction: column; gap: 0.25rem; margin: 0 }
+.roof-cards > li > * { margin-top: 0 }
 .roof-cards > li:hover { border-color: var(--primary) }
 .roof-cards h2 { font-size: 1.2rem; overflow-wrap: anywhere }
-.roof-cards .row { margin-top: auto; padding-top: 0.5rem }
+.roof-cards > li > .row { margin-top: auto; padding-top: 0.5rem }
 
 /* The name's link covers its whole card. */
 .roof-cards a { color: inherit; text-decoration: none }

@@ -1,0 +1,82 @@
+// One roof, which is laid afresh each time that the roofer ticks a lot or the board changes.
+import calls
+import icons { Icon }
+import router
+import widgets/dialog
+import ../../share/picks { plan_for }
+import ../../share/slates { Lot }
+import ../../share/wording
+import ../../src/lots
+import ../../src/roofs { OwnRoof, Planner }
+import ./layout { Shell }
+import ./lot_chooser { LotChooser }
+import ./plan_views { PlanPicture, Schedule }
+import ./roof_form { EditRoofDialog }
+
+view PlannerScreen(id: Text) at "/roofs/{id}" in Shell {
+  live planner = await Server.roofs.planner(id)
+  live board = await Server.lots.board()
+
+  <title>{@planner.roof.details.name}</title>
+  <Planning planner={@planner} board={@board}/>
+}
+
+view Planning(planner: Planner, board: List<Lot>) {
+  live roof = planner.roof
+
+  // The two queries may be a moment apart, so a lot could be in both.
+  live known_lots =
+    board + planner.sold_out.filter(lot => not board.any(it => it.number == lot.number))
+
+  // A tick is drawn at once, and goes back if it can't be saved.
+  live picked = Server.roofs.set_picks.pending_for(@roof.id)?.picks else planner.picks
+  live plan = plan_for(@roof.details.measurements, @picked, @known_lots)
+
+  <RoofHeader roof={@roof}/>
+  <div class="beside-plan">
+    <div class="stack plan-side"><PlanPicture plan={@plan}/></div>
+    <div class="stack">
+      <h2>"Choose lots"</h2>
+      <LotChooser
+        lots={@known_lots}
+        picks={@picked}
+        plan={@plan}
+        on.change={Server.roofs.set_picks(@roof.id, value)}
+      />
+    </div>
+  </div>
+  <Schedule plan={@plan}/>
+}
+
+view RoofHeader(roof: OwnRoof) {
+  live decision = calls.deciding_on(roof)
+  var is_editing = false
+
+  <header>
+    <hgroup>
+      <h1>{roof.details.name}</h1>
+      <p>{wording.roof_size(roof.details.measurements)}</p>
+    </hgroup>
+    <div class="row">
+      <button on.click={@is_editing = true}><Icon name={icons.ruler}/>"Change measurements"</button>
+      <button
+        class="ghost"
+        on.click={
+          if await dialog.confirm(
+            "Delete {roof.details.name}?",
+            accept: "Delete roof",
+            is_destructive: true,
+          ) {
+            await Server.roofs.delete(@decision.seen)
+            router.replace("/roofs")
+          }
+        }
+      >
+        "Delete"
+      </button>
+    </div>
+  </header>
+  if @is_editing {
+    <EditRoofDialog roof={roof} on.close={@is_editing = false}/>
+  }
+}
