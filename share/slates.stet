@@ -10,6 +10,9 @@ pub type SlateCount = Int where 0 <= it <= 100_000, "Enter a count from 0 to 100
 pub type Pounds = Decimal(2)
 pub type Price = Pounds where 0.01 <= it <= 1_000, "Enter a price from £0.01 to £1,000."
 
+pub type Amount = Pounds
+  where 0.01 <= it <= 10_000_000, "Enter an amount from £0.01 to £10,000,000."
+
 pub type Name = Text
   where not it.is_blank() and it.char_count() <= 60, "Enter a name of up to 60 characters."
 

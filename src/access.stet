@@ -4,7 +4,10 @@ import calls
 import server/backend { Staff, User }
 import server/private_rows { Private }
 import ../share/slates { Lot }
-import ./state { Roof, State }
+import ./roles { Role }
+import ./state { Offer, Roof, State, Status }
+
+fn is_staff(user: User) -> Bool { user.role >= Role.staff.rank() }
 
 // ## Lots
 
@@ -38,6 +41,26 @@ pub fn own_roof(db: State, user: User, id: Str) -> Roof {
   fail calls.not_found("You have no such roof. It may have been deleted.")
 }
 
+pub fn roof_to_change(db: State, user: User, id: Str) -> Roof {
+  roof = own_roof(db, user, id)
+  if db.offers.count_by(it => it.standing, id) == 0 { return roof }
+  if latest_offer(db, user, id)?.offer.status == :accepted {
+    fail calls.invalid("You've already bought the slates for this roof.")
+  }
+
+  fail calls.invalid("This roof already has an offer with the quarry. Withdraw that first.")
+}
+
+pub fn may_offer(user: User) -> Bool { not is_staff(user) }
+
+pub fn roof_to_offer_for(db: State, user: User, id: Str) -> Roof {
+  if not may_offer(user) {
+    fail calls.forbidden("The quarry's own staff can't make an offer.")
+  }
+
+  roof_to_change(db, user, id)
+}
+
 // Each of the user's roofs and its id, newest first.
 pub fn own_roofs(db: State, user: User) -> List<(Text, Roof)> {
   var roofs = List<(Text, Roof)>()
@@ -46,4 +69,65 @@ pub fn own_roofs(db: State, user: User) -> List<(Text, Roof)> {
   }
 
   roofs
+}
+
+// ## Offers
+
+pub data FoundOffer { id: Text, roofer_id: Text, offer: Offer }
+
+// Returns none unless the user made the offer, or works for the quarry.
+pub fn read_offer(user: User, id: Str, stored: Private<Offer>) -> FoundOffer? {
+  claim (result is not none) == (stored.owner == user.id or user.role >= Role.staff.rank())
+
+  reader = private_rows.read_as(if is_staff(user) { stored.owner } else { user.id })
+  FoundOffer { id, roofer_id: stored.owner, offer: try stored.read(reader) }
+}
+
+// The offers that the user may see, newest first.
+pub fn offers(db: State, user: User) -> List<FoundOffer> {
+  ids = if is_staff(user) {
+    db.offers.all().keys()
+  } else {
+    db.offers.all_with_key(it => it.roofer, user.id).keys()
+  }
+
+  ids.reversed().map(id => offer(db, user, id))
+}
+
+pub fn offer(db: State, user: User, id: Str) -> FoundOffer {
+  if db.offers.get(id) is some(stored) and read_offer(user, id, stored) is some(found) {
+    return found
+  }
+
+  fail calls.not_found("You have no such offer.")
+}
+
+pub fn latest_offer(db: State, user: User, roof_id: Str) -> FoundOffer? {
+  newest = db.offers.all_with_key(it => it.roof, roof_id).reversed().limit(1).keys()
+  offer(db, user, try newest.first())
+}
+
+pub type OfferAction = withdraw | answer
+
+// Returns why the user may not do this to an offer, or none if they may. The page shows a button
+// only where this allows it.
+pub fn offer_refusal(user: User, found: FoundOffer, action: OfferAction) -> Str? {
+  offer_rules(action, found.roofer_id == user.id, is_staff(user), found.offer.status)
+}
+
+// The first row that matches wins.
+table offer_rules(action: OfferAction, is_own: Bool, is_staff: Bool, status: Status) -> Str? {
+  :withdraw | false | _     | _          => "Only the roofer who made an offer can withdraw it."
+  :answer   | _     | false | _          => "Only the quarry can answer an offer."
+  :answer   | true  | _     | _          => "You can't answer your own offer."
+  _         | _     | _     | :accepted  => "This offer has already been accepted."
+  _         | _     | _     | :declined  => "This offer has already been declined."
+  _         | _     | _     | :withdrawn => "This offer has been withdrawn."
+  _         | _     | _     | :waiting   => none
+}
+
+pub fn offer_to(db: State, user: User, id: Str, action: OfferAction) -> FoundOffer {
+  found = offer(db, user, id)
+  if offer_refusal(user, found, action) is some(reason) { fail calls.forbidden(reason) }
+  found
 }

@@ -1,3 +1,4 @@
+import calls { Edit }
 import server/access_test { Customer }
 import server/scenarios { anonymous }
 import server/two_worlds
@@ -5,8 +6,9 @@ import ../share/picks { Pick }
 import ./account { joined, signed_in }
 import ./lots { list_lot, stocked_quarry }
 import ./main { play }
+import ./offers { offer_for }
 import ./people { invited }
-import ./roofs { add_roof }
+import ./roofs { RoofDetails, add_roof }
 
 // This fails if a user can see or change what's another's, or use what's only for staff. It finds
 // each export by itself, so only what's meant to be shared is listed here.
@@ -63,7 +65,10 @@ fn set_up_users(name: Str) -> Customer {
   ((clerk, _), (leaver, leaver_id)) =
     (invited("clerk-{name}", :staff), invited("left-{name}", :staff))
   lot = list_lot(admin, "Countess", 500, 250, 1_000, 2.50)
-  _ = add_roof(user, "Shed of {name}", [lot])
+  shed = user.send(Server.roofs.planner(add_roof(user, "Shed of {name}", [lot]))).roof
+  renamed = RoofDetails { ..shed.details, name: "Hut of {name}" }
+  _ = user.send(Server.roofs.update(shed.id, Edit.of(shed.details, renamed)))
+  _ = offer_for(user, add_roof(user, "Barn of {name}", [lot]), 300.00)
   Customer {
     people: [user],
     staff: [copy admin, copy clerk],  // They may see every user's data.

@@ -17,8 +17,13 @@ import ./people
 import ./routes
 import ./state { database }
 
-// Only this function can look inside a saved roof, and it claims whom it reads for.
-claim never uses private_rows.read_as except [access.read_roof]
+// Only the rules and these two functions, which claim whom they read for, can look inside a saved
+// roof or offer.
+claim never uses private_rows.read_as except [
+  access.read_roof,
+  access.read_offer,
+  state.State.rules,
+]
 
 fn main() {
   system.private_file_modes()  // so that this machine's other users can't read what it saves

@@ -59,14 +59,14 @@ export mutation update(
   id: Text,
   change: Edit<RoofDetails>,
 ) -> RoofDetails {
-  roof = access.own_roof(db, user, id)
+  roof = access.roof_to_change(db, user, id)
   details = change.over(details_of(roof))
   save(edit db, user, id, Roof { ..roof, name: details.name, measurements: details.measurements })
   details
 }
 
 export mutation set_picks(user: User, edit db: State, id: Text, picks: List<Pick>) {
-  roof = access.own_roof(db, user, id)
+  roof = access.roof_to_change(db, user, id)
   var numbers = Set<Int>()
   for pick in picks {
     if numbers.has(pick.lot) {
@@ -84,7 +84,7 @@ export mutation set_picks(user: User, edit db: State, id: Text, picks: List<Pick
 
 export mutation delete(user: User, edit db: State, seen: Seen<OwnRoof>) {
   id = seen.value.id
-  roof = access.own_roof(db, user, id)
+  roof = access.roof_to_change(db, user, id)
   seen.check_unchanged(OwnRoof { id, details: details_of(roof) })
   db.roofs.remove((user.id, id))
 }

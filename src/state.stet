@@ -5,8 +5,8 @@ import server/private_rows { Private }
 import server/saved_state
 import server/store
 import ../share/picks { Pick }
-import ../share/plan { Measurements }
-import ../share/slates { Lot, Name }
+import ../share/plan { Measurements, Plan }
+import ../share/slates { Amount, Lot, Name, Note }
 import ./roles { Role }
 
 // A form shows the message that follows each `where`.
@@ -15,12 +15,50 @@ pub type UserName = Text
 
 pub data Roof { name: Name, measurements: Measurements, picks: List<Pick> = [] }
 
+// What a roofer offered. It has its own plan, so it reads the same however the board changes.
+pub data Terms {
+  roof_id: Text,
+  roof_name: Name,
+  plan: Plan,
+  amount: Amount,
+  message: Note,
+  email: Text,
+  made_at: Moment,
+}
+
+pub type Status = waiting | accepted | declined | withdrawn
+
+// `reply` is what the quarry wrote with its answer.
+pub data Offer {
+  terms: Terms,
+  status: Status = :waiting,
+  reply: Note = "",
+  closed_at: Moment? = none,
+}
+
+// An offer stands while it's waiting, and once it's accepted. No roof can have two that do.
+pub data OfferIndexes {
+  roofer: store.Index<Text>,
+  roof: store.Index<Text>,
+  standing: store.Index<Text>,
+}
+
+pub OfferIndexes is store.Indexes<Text, Private<Offer>> {
+  fn add_keys(edit self, _id: Text, stored: Private<Offer>) {
+    offer = stored.read_for_index(@roof)
+    @roofer.add(stored.owner)
+    @roof.add(offer.terms.roof_id)
+    if offer.status is :waiting | :accepted { @standing.add_unique(offer.terms.roof_id) }
+  }
+}
+
 // Everyone who is signed in may see the names and the lots.
 pub type State {
   // By user id. These are shown in place of email addresses.
   pub names: store.Table<Text, UserName> = store.Table(),
   pub lots: store.Table<Int, Lot> = store.Table(),                      // by number
   pub roofs: store.Table<(Text, Text), Private<Roof>> = store.Table(),  // by roofer and id
+  pub offers: store.Table<Text, Private<Offer>, store.InMemory, OfferIndexes> = store.Table(),
 }
 
 pub State is store.Tables
@@ -46,7 +84,7 @@ pub State is saved_state.Stored {
   // This runs after every change, whichever mutation, job or sign-up made it. If a rule is broken,
   // nothing is saved. state.tests breaks each of them on purpose.
   fn rules(before: State, after: State, edit tx: saved_state.Tx) {
-    State { names, lots, roofs } = after
+    State { names, lots, roofs, offers } = after
     is_staff = tx.role >= Role.staff.rank()
 
     only_own_name = names.all_changes(before.names, (member_id, _, _) => member_id == tx.user_id)
@@ -69,5 +107,44 @@ pub State is saved_state.Stored {
 
     kept_own_roofs = tx.keeps_rule("only its roofer changes a roof", only_own_roofs)
     proved require kept_own_roofs
+
+    roof_stays = roofs.all_changes(before.roofs, (key, old_roof, _) => {
+      old_roof is none or before.offers.count_by(it => it.standing, key.1) == 0
+    })
+
+    kept_roof_stays = tx.keeps_rule("a roof stays as it is while its offer stands", roof_stays)
+    proved require kept_roof_stays
+
+    is_final = offers.all_changes(before.offers, (_, old_row, new_row) => {
+      after_change = new_row else return false
+      previous = old_row else return opened(after_change).status is :waiting
+      opened(previous).status is :waiting
+        and after_change.owner == previous.owner
+        and opened(after_change).terms == opened(previous).terms
+    })
+
+    kept_final = tx.keeps_rule("an offer keeps its terms, and is closed only once", is_final)
+    proved require kept_final
+
+    by_right_side = offers.all_changes(before.offers, (_, _, new_row) => {
+      stored = new_row else return true
+      is_own = stored.owner == tx.user_id
+      match opened(stored).status {
+        :waiting => is_own and not is_staff
+        :withdrawn => is_own
+        :accepted | :declined => is_staff and not is_own
+      }
+    })
+
+    kept_sides = tx.keeps_rule(
+      "a roofer makes and withdraws an offer, and other staff answer it",
+      by_right_side,
+    )
+    proved require kept_sides
   }
+}
+
+// The rules have to read everyone's offers. main.stet stops any other code from calling this.
+fn opened(stored: Private<Offer>) -> Offer {
+  stored.read(private_rows.read_as(stored.owner)) else panic("that's its owner")
 }

@@ -1,5 +1,6 @@
 // These tests break each rule in `State.rules` on purpose. The mutations never do, so nothing else
 // would notice if a rule were weakened or removed.
+import ../share/plan { Band }
 import ../share/slates { Slate }
 
 const duchess = Lot {
@@ -16,11 +17,30 @@ const shed = Roof {
   measurements: Measurements { width: 3_000, height: 2_000, lap: 100 },
 }
 
+// Three rows of ten slates, for Ann's porch.
+const terms = Terms {
+  roof_id: "porch",
+  roof_name: "Porch",
+  plan: Plan { roof: shed.measurements, bands: [Band(duchess, 3)] },
+  amount: 100.00,
+  message: "",
+  email: "ann@example.com",
+  made_at: Moment.epoch(),
+}
+
+fn offer_by(roofer_id: Str, status: Status, roof_id: Str = "porch") -> Private<Offer> {
+  Private(roofer_id, Offer { terms: Terms { ..terms, roof_id }, status })
+}
+
 // Sam is on the quarry's staff, and everyone else is a roofer.
 fn is_allowed(user_id: Str, make_edit: fn(edit State)) -> Bool {
   var before = State {}
   before.lots.insert(1, duchess)
   before.roofs.insert(("ann", "shed"), Private("ann", shed))
+  before.roofs.insert(("ann", "porch"), Private("ann", shed))
+  before.offers.insert("waiting", offer_by("ann", :waiting))
+  before.offers.insert("declined", offer_by("ann", :declined, roof_id: "shed"))
+  before.offers.insert("sam's", offer_by("sam", :waiting, roof_id: "hut"))
   role: Role = if user_id == "sam" { :staff } else { :roofer }
   var after = copy before, tx = saved_state.fake_tx(user_id, Moment.epoch(), role.rank())
   make_edit(edit after)
@@ -51,4 +71,35 @@ test "only its roofer changes a roof" {
   expect not is_allowed(each("bo", "sam"), db => db.roofs.remove(("ann", "shed")))
   expect not is_allowed("bo", db => db.roofs.put(("ann", "shed"), Private("bo", shed)))
   expect not is_allowed("bo", db => db.roofs.put(("bo", "shed"), Private("ann", shed)))
+}
+
+test "a roof stays as it is while its offer stands" {
+  expect not is_allowed("ann", db => db.roofs.remove(("ann", "porch")))
+}
+
+test "an offer keeps its terms, and is closed only once" {
+  cheaper = Private("ann", Offer { terms: Terms { ..terms, amount: 1.00 } })
+  expect not is_allowed("ann", db => db.offers.put("waiting", cheaper))
+  expect not is_allowed("bo", db => db.offers.put("waiting", offer_by("bo", :waiting)))
+  expect not is_allowed("ann", db => db.offers.remove("waiting"))
+  reopened = offer_by("ann", each(:waiting, :withdrawn), roof_id: "shed")
+  expect not is_allowed("ann", db => db.offers.put("declined", reopened))
+}
+
+test "a roofer makes and withdraws an offer, and other staff answer it" {
+  user = each("ann", "bo", "sam")
+  expect is_allowed(user, db => db.offers.put("new", offer_by("ann", :waiting, roof_id: "shed")))
+    == (user == "ann")
+  expect is_allowed(user, db => db.offers.put("waiting", offer_by("ann", :withdrawn)))
+    == (user == "ann")
+  expect is_allowed(user, db => db.offers.put("waiting", offer_by("ann", :declined)))
+    == (user == "sam")
+  expect not is_allowed(
+    "sam",
+    db => db.offers.put("new", offer_by("sam", :waiting, roof_id: "barn")),
+  )
+  expect not is_allowed(
+    "sam",
+    db => db.offers.put("sam's", offer_by("sam", :declined, roof_id: "hut")),
+  )
 }

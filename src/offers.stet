@@ -1,0 +1,86 @@
+// A roofer's offers for the slates of a roof.
+import calls { Seen }
+import server/backend { Tx, User }
+import server/private_rows { Private }
+import ../share/plan { Plan }
+import ../share/slates { Amount, Note, Pounds }
+import ./access
+import ./account
+import ./roofs
+import ./state { Offer, State, Status, Terms }
+
+// An offer, as a line in a list.
+pub data ListedOffer {
+  key id: Text,
+  roofer: Text,
+  roof_name: Text,
+  slates: Int,
+  list_price: Pounds,
+  amount: Pounds,
+  made_at: Moment,
+  status: Status,
+}
+
+// Gives the newest first.
+export query list(user: User, db: State) -> List<ListedOffer> {
+  access.offers(db, user).map(found => {
+    terms = found.offer.terms
+    ListedOffer {
+      id: found.id,
+      roofer: account.name_of(db, found.roofer_id),
+      roof_name: terms.roof_name,
+      slates: terms.plan.slates(),
+      list_price: terms.plan.list_price(),
+      amount: terms.amount,
+      made_at: terms.made_at,
+      status: found.offer.status,
+    }
+  })
+}
+
+// The server lays the roof itself. `seen` is only compared with that, so that the roofer isn't
+// held to slates that they didn't see. Returns the offer's id.
+export mutation make(
+  user: User,
+  edit db: State,
+  edit tx: Tx,
+  roof_id: Text,
+  seen: Seen<Plan>,
+  amount: Amount,
+  message: Note,
+) -> Text {
+  roof = access.roof_to_offer_for(db, user, roof_id)
+  laid = roofs.current_plan(db, roof)
+  seen.check_unchanged(
+    laid,
+    message: "The slates for this roof have changed. Check them, and send the offer again.",
+  )
+  if laid.bands.is_empty() {
+    fail calls.invalid("Choose a lot that gives at least one row.")
+  }
+
+  email = tx.members.get(user.id)?.name else panic("the caller has an account")
+  terms = Terms {
+    roof_id,
+    roof_name: roof.name,
+    plan: laid,
+    amount,
+    message,
+    email,
+    made_at: tx.now,
+  }
+
+  id = tx.new_id()
+  db.offers.insert(id, Private(user.id, Offer { terms }))
+  id
+}
+
+// An offer's terms never change, so its id says all that the roofer saw.
+export mutation withdraw(user: User, edit db: State, edit tx: Tx, id: Text) {
+  found = access.offer_to(db, user, id, :withdraw)
+  db.offers.put(id, Private(found.roofer_id, Offer {
+    ..found.offer,
+    status: :withdrawn,
+    closed_at: tx.now,
+  }))
+}
