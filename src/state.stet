@@ -36,6 +36,10 @@ pub data Offer {
   closed_at: Moment? = none,
 }
 
+fn Offer.slates_sold(self) -> Int {
+  if @status is :accepted { @terms.plan.slates() } else { 0 }
+}
+
 // An offer stands while it's waiting, and once it's accepted. No roof can have two that do.
 pub data OfferIndexes {
   roofer: store.Index<Text>,
@@ -62,6 +66,13 @@ pub type State {
 }
 
 pub State is store.Tables
+
+pub fn State.slates_left(self, lot: Int) -> Int {
+  // The rules and the code both call this, so only this claim would notice a mistake in it.
+  claim result == (@lots.row(lot)?.count else 0)
+
+  @lots.get(lot)?.count else 0
+}
 
 pub const database = saved_state.Database<State>.new()
 
@@ -141,6 +152,23 @@ pub State is saved_state.Stored {
       by_right_side,
     )
     proved require kept_sides
+
+    takes_all = offers.all_changes(before.offers, (_, _, new_row) => {
+      offer = opened(new_row else return true)
+      plan = offer.terms.plan
+      offer.status is not :accepted or plan.bands.all(band => {
+        before.slates_left(band.lot) - after.slates_left(band.lot) == band.slates(plan.roof)
+      })
+    })
+
+    kept_takes_all = tx.keeps_rule("accepting an offer takes all its slates together", takes_all)
+    proved require kept_takes_all
+
+    // Without this, one change could accept two offers for the same slates, and take them once.
+    sold = offers.total_change(before.offers, stored => opened(stored).slates_sold())
+    adds_up = sold == 0 or lots.total_change(before.lots, lot => lot.count) == -sold
+    kept_adds_up = tx.keeps_rule("the yard loses just as many slates as are sold", adds_up)
+    proved require kept_adds_up
   }
 }
 

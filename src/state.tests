@@ -36,11 +36,13 @@ fn offer_by(roofer_id: Str, status: Status, roof_id: Str = "porch") -> Private<O
 fn is_allowed(user_id: Str, make_edit: fn(edit State)) -> Bool {
   var before = State {}
   before.lots.insert(1, duchess)
+  before.lots.insert(2, Lot { ..duchess, number: 2 })
   before.roofs.insert(("ann", "shed"), Private("ann", shed))
   before.roofs.insert(("ann", "porch"), Private("ann", shed))
   before.offers.insert("waiting", offer_by("ann", :waiting))
   before.offers.insert("declined", offer_by("ann", :declined, roof_id: "shed"))
   before.offers.insert("sam's", offer_by("sam", :waiting, roof_id: "hut"))
+  before.offers.insert("rival", offer_by("bo", :waiting, roof_id: "forge"))
   role: Role = if user_id == "sam" { :staff } else { :roofer }
   var after = copy before, tx = saved_state.fake_tx(user_id, Moment.epoch(), role.rank())
   make_edit(edit after)
@@ -54,7 +56,7 @@ test "only staff can set someone else's name" {
 }
 
 test "only staff list a lot or change one" {
-  lot = Lot { ..duchess, number: each(1, 2), price: 0.01 }
+  lot = Lot { ..duchess, number: each(1, 3), price: 0.01 }
   expect is_allowed("sam", db => db.lots.put(lot.number, lot))
   expect not is_allowed("ann", db => db.lots.put(lot.number, lot))
 }
@@ -102,4 +104,25 @@ test "a roofer makes and withdraws an offer, and other staff answer it" {
     "sam",
     db => db.offers.put("sam's", offer_by("sam", :declined, roof_id: "hut")),
   )
+}
+
+fn accept(edit db: State, slates_taken: Int) {
+  db.offers.put("waiting", offer_by("ann", :accepted))
+  db.lots.put(1, Lot { ..duchess, count: 100 - slates_taken })
+}
+
+test "accepting an offer takes all its slates together" {
+  expect is_allowed("sam", db => accept(edit db, 30))
+  expect not is_allowed("sam", db => accept(edit db, each(0, 29, 31)))
+  expect not is_allowed("sam", db => {
+    accept(edit db, 0)
+    db.lots.put(2, Lot { ..duchess, number: 2, count: 70 })
+  })
+}
+
+test "the yard loses just as many slates as are sold" {
+  expect not is_allowed("sam", db => {
+    accept(edit db, 30)
+    db.offers.put("rival", offer_by("bo", :accepted, roof_id: "forge"))
+  })
 }

@@ -1,0 +1,139 @@
+import calls { Edit }
+import tasks
+import server/scenarios { TestClient, kill, start }
+import ./account { joined, signed_in }
+import ./lots { change_lot, counts, stocked_quarry }
+import ./main { play }
+import ./offers { offer_for, statuses }
+import ./people { invited }
+import ./roofs { add_roof }
+import ./state { Status }
+
+// Has a new roofer offer £100 for a shed of these lots, and returns them and the offer's id.
+pub fn shed_offer(name: Str, lots: [Int]) -> (TestClient, Text) {
+  roofer = joined(name)
+  id = offer_for(roofer, add_roof(roofer, "Shed", lots), 100.00)
+  (roofer, id)
+}
+
+test "accepting takes the slates from every lot, and is final" with scenarios {
+  play(() => {
+    quarry = stocked_quarry()
+    (ann, id) = shed_offer("ann", [1, 2, 3])
+    quarry.send(Server.answers.accept(id, ""))
+    expect counts(ann) == [100 - 91, 50 - 44, 1_200] and statuses(ann) == [:accepted]
+
+    refusal = "This offer has already been accepted."
+    expect quarry.send(Server.answers.accept(id, "")) fails e and e.message == refusal
+    expect quarry.send(Server.answers.decline(id, "")) fails e and e.message == refusal
+    expect ann.send(Server.offers.withdraw(id)) fails e and e.message == refusal
+    expect offer_for(ann, ann.send(Server.roofs.list())[0].id, 50.00) fails e
+      and e.message == "You've already bought the slates for this roof."
+  })
+}
+
+test "if another sale has left one lot short, nothing is taken from any" with scenarios {
+  play(() => {
+    quarry = stocked_quarry()
+    ((ann, anns), (_, bos)) = (shed_offer("ann", [1, 2]), shed_offer("bo", [1]))
+    quarry.send(Server.answers.accept(bos, ""))
+    expect quarry.send(Server.answers.accept(anns, "")) fails e
+      and e.message == "Nothing was sold. Lot 1 (Countess) has 9 slates left, of the 91 needed."
+    expect counts(ann) == [9, 50, 1_200] and statuses(ann) == [:waiting]
+
+    change_lot(quarry, 1, lot => lot.count = 90)
+    expect quarry.send(Server.answers.accept(anns, "")) fails _
+    change_lot(quarry, 1, lot => lot.count = 91)
+    quarry.send(Server.answers.accept(anns, ""))
+    expect counts(ann) == [6, 1_200]
+  })
+}
+
+test "an offer that's declined or withdrawn takes nothing, and can't be accepted" with scenarios {
+  play(() => {
+    quarry = stocked_quarry()
+    ((ann, anns), (bo, bos)) = (shed_offer("ann", [1]), shed_offer("bo", [2]))
+    quarry.send(Server.answers.decline(anns, "Too low."))
+    bo.send(Server.offers.withdraw(bos))
+    expect quarry.send(Server.answers.accept(anns, "")) fails e
+      and e.message == "This offer has already been declined."
+    expect quarry.send(Server.answers.accept(bos, "")) fails e
+      and e.message == "This offer has been withdrawn."
+    expect counts(ann) == [100, 50, 1_200]
+  })
+}
+
+test "a roofer can't answer their own offer, even after joining the staff" with scenarios {
+  play(() => {
+    (quarry, (ann, ann_id)) = (stocked_quarry(), invited("ann"))
+    id = offer_for(ann, add_roof(ann, "Shed", [1]), 1.00)
+    answer = each(Server.answers.accept(id, ""), Server.answers.decline(id, ""))
+    expect joined("bo").send(answer) fails e and e.kind is :not_found
+    expect ann.send(answer) fails e and e.message == "Only the quarry can answer an offer."
+    quarry.send(Server.people.set_role(ann_id, :staff))
+    expect signed_in("ann").send(answer) fails e and e.message == "You can't answer your own offer."
+  })
+}
+
+test "a price that's changed from an old screen doesn't put sold slates back" with scenarios {
+  play(() => {
+    quarry = stocked_quarry()
+    seen = quarry.send(Server.lots.board())[0].details()
+    quarry.send(Server.answers.accept(shed_offer("ann", [1]).1, ""))
+    var repriced = copy seen
+    repriced.price = 3.00
+    expect quarry.send(Server.lots.update(1, Edit.of(seen, repriced))) fails e
+      and e.code == "changed_elsewhere"
+    expect counts(quarry)[0] == 9
+  })
+}
+
+// ## Races and crashes
+
+test "staff accept three offers for the same slates at once, and one succeeds" with scenarios {
+  play(() => {
+    _ = stocked_quarry()
+    ids = ["ann", "bo", "cy"].map(name => shed_offer(name, [1, 2]).1)
+    staff = ["sam", "sue", "sid"].map(name => invited(name, :staff).0)
+    simulate(only: [], () => {
+      replies = tasks.map_index(3, i => staff[i].post_call(Server.answers.accept(ids[i], "")))
+      expect replies.count(reply => reply.status() == 200) == 1
+    })
+
+    expect counts(staff[0]) == [9, 6, 1_200]
+    expect statuses(staff[0]).count(status => status is :accepted) == 1
+  })
+}
+
+test "an offer is withdrawn as it's accepted, and only one of those happens" with scenarios {
+  play(() => {
+    quarry = stocked_quarry()
+    (ann, id) = shed_offer("ann", [1])
+    simulate(only: [], () => {
+      replies = tasks.map_index(2, i => {
+        if i == 0 {
+          quarry.post_call(Server.answers.accept(id, ""))
+        } else {
+          ann.post_call(Server.offers.withdraw(id))
+        }
+      })
+
+      expect replies.count(reply => reply.status() == 200) == 1
+      expect (statuses(ann)[0], counts(ann)[0])
+        == if replies[0].status() == 200 { (Status.accepted, 9) } else { (Status.withdrawn, 100) }
+    })
+  })
+}
+
+test "a sale happens whole and once, even if the server crashes or its disk fails" with scenarios {
+  play(() => {
+    quarry = stocked_quarry()
+    (ann, id) = shed_offer("ann", [2, 3])
+    same_call = quarry.with_header("idempotency-key", "the-sale")
+    _ = simulate(() => same_call.post_call(Server.answers.accept(id, "")))
+    same_call.send(Server.answers.accept(id, ""))
+    kill()
+    start([])
+    expect counts(ann) == [100, 50 - 44, 1_200 - 144] and statuses(ann) == [:accepted]
+  })
+}

@@ -1,0 +1,44 @@
+// Whether the yard has a plan's slates, and taking them when it's sold.
+import calls
+import ../share/plan { Plan }
+import ../share/slates { Lot }
+import ../share/wording
+import ./state { State }
+
+pub data Shortage { key lot: Int, name: Text, needed: Int, left: Int }
+
+pub fn Shortage.text(self) -> Text {
+  "Lot {@lot} ({@name}) has {wording.slate_count(@left)} left, of the {@needed.with_commas()} needed."
+}
+
+pub fn shortages(db: State, plan: Plan) -> List<Shortage> {
+  short = plan.bands.filter(band => db.slates_left(band.lot) < band.slates(plan.roof))
+  short.map(band => Shortage {
+    lot: band.lot,
+    name: band.name,
+    needed: band.slates(plan.roof),
+    left: db.slates_left(band.lot),
+  })
+}
+
+// Takes all of the plan's slates out of their lots, or else fails and takes none.
+pub fn take_slates(edit db: State, plan: Plan) {
+  claim succeeds
+    == every band in plan.bands { band.slates(plan.roof) <= (old db).slates_left(band.lot) }
+  claim if fails { identical(db, old db) }
+  claim if succeeds {
+    every band in plan.bands {
+      db.slates_left(band.lot) == (old db).slates_left(band.lot) - band.slates(plan.roof)
+    }
+  }
+
+  short = shortages(db, plan)
+  if not short.is_empty() {
+    fail calls.invalid("Nothing was sold. {short.map(it => it.text()).join(" ")}")
+  }
+
+  for band in plan.bands {
+    lot = db.lots.get(band.lot) else panic("it isn't short")
+    db.lots.put(band.lot, Lot { ..lot, count: lot.count - band.slates(plan.roof) })
+  }
+}
