@@ -49,7 +49,8 @@ export query planner(user: User, db: State, id: Text) -> Planner {
 // Returns the new roof's id.
 export mutation add(user: User, edit db: State, edit tx: Tx, details: RoofDetails) -> Text {
   id = tx.new_id()
-  save(edit db, user, id, Roof { name: details.name, measurements: details.measurements })
+  roof = Roof { name: details.name, measurements: details.measurements }
+  db.roofs.insert((user.id, id), Private(user.id, roof))
   id
 }
 

@@ -8,6 +8,7 @@ import ../share/picks { Pick }
 import ../share/plan { Measurements, Plan }
 import ../share/slates { Amount, Lot, Name, Note }
 import ./roles { Role }
+import ./rules
 
 // A form shows the message that follows each `where`.
 pub type UserName = Text
@@ -34,10 +35,6 @@ pub data Offer {
   status: Status = :waiting,
   reply: Note = "",
   closed_at: Moment? = none,
-}
-
-fn Offer.slates_sold(self) -> Int {
-  if @status is :accepted { @terms.plan.slates() } else { 0 }
 }
 
 // An offer stands while it's waiting, and once it's accepted. No roof can have two that do.
@@ -82,7 +79,7 @@ pub const store_options: saved_state.Options = saved_state.Options {
     token_transport: :cookie,
     names: :confirmed_emails,
     // So that an admin who leaves can be removed by another. Any admin can then demote or disable
-    // the rest, so say that in your README.
+    // the rest.
     top_role: Role.admin.rank(),
   },
 }
@@ -93,86 +90,60 @@ pub State is saved_state.Stored {
   staff_role = Role.staff.rank()  // The lowest rank for an export that takes `Staff`.
 
   // This runs after every change, whichever mutation, job or sign-up made it. If a rule is broken,
-  // nothing is saved. state.tests breaks each of them on purpose.
+  // nothing is saved.
   fn rules(before: State, after: State, edit tx: saved_state.Tx) {
-    State { names, lots, roofs, offers } = after
+    State { names, lots, roofs: _, offers: _ } = after
     is_staff = tx.role >= Role.staff.rank()
 
     only_own_name = names.all_changes(before.names, (member_id, _, _) => member_id == tx.user_id)
     tx.guard_rule("only staff can set someone else's name", only_own_name or is_staff)
 
-    only_staff = lots.all_changes(before.lots, (_, _, _) => is_staff)
-    kept_only_staff = tx.keeps_rule("only staff list a lot or change one", only_staff)
-    proved require kept_only_staff
+    kept_staff = tx.keeps_rule(
+      "only staff list a lot or change one",
+      lots.all_changes(before.lots, (_, _, _) => is_staff),
+    )
+    proved require kept_staff
 
-    same_size = lots.all_changes(before.lots, (_, old_lot, new_lot) => {
-      old_lot is none or new_lot?.slate == old_lot?.slate
-    })
+    kept_sizes = tx.keeps_rule(
+      "a lot is never removed, and keeps its slate size",
+      rules.lots_keep_their_size(before, after),
+    )
+    proved require kept_sizes
 
-    kept_same_size = tx.keeps_rule("a lot is never removed, and keeps its slate size", same_size)
-    proved require kept_same_size
-
-    only_own_roofs = roofs.all_changes(before.roofs, (key, _, roof) => {
-      key.0 == tx.user_id and (roof is none or roof?.owner == tx.user_id)
-    })
-
-    kept_own_roofs = tx.keeps_rule("only its roofer changes a roof", only_own_roofs)
+    kept_own_roofs = tx.keeps_rule(
+      "only its roofer changes a roof",
+      rules.only_own_roofs(before, after, tx.user_id),
+    )
     proved require kept_own_roofs
 
-    roof_stays = roofs.all_changes(before.roofs, (key, old_roof, _) => {
-      old_roof is none or before.offers.count_by(it => it.standing, key.1) == 0
-    })
+    kept_offered_roofs = tx.keeps_rule(
+      "a roof stays as it is while its offer stands",
+      rules.offered_roofs_stay(before, after),
+    )
+    proved require kept_offered_roofs
 
-    kept_roof_stays = tx.keeps_rule("a roof stays as it is while its offer stands", roof_stays)
-    proved require kept_roof_stays
-
-    is_final = offers.all_changes(before.offers, (_, old_row, new_row) => {
-      after_change = new_row else return false
-      previous = old_row else return opened(after_change).status is :waiting
-      opened(previous).status is :waiting
-        and after_change.owner == previous.owner
-        and opened(after_change).terms == opened(previous).terms
-    })
-
-    kept_final = tx.keeps_rule("an offer keeps its terms, and is closed only once", is_final)
+    kept_final = tx.keeps_rule(
+      "an offer keeps its terms, and is closed only once",
+      rules.offers_are_final(before, after),
+    )
     proved require kept_final
-
-    by_right_side = offers.all_changes(before.offers, (_, _, new_row) => {
-      stored = new_row else return true
-      is_own = stored.owner == tx.user_id
-      match opened(stored).status {
-        :waiting => is_own and not is_staff
-        :withdrawn => is_own
-        :accepted | :declined => is_staff and not is_own
-      }
-    })
 
     kept_sides = tx.keeps_rule(
       "a roofer makes and withdraws an offer, and other staff answer it",
-      by_right_side,
+      rules.each_side_acts_for_itself(before, after, tx.user_id, is_staff),
     )
     proved require kept_sides
 
-    takes_all = offers.all_changes(before.offers, (_, _, new_row) => {
-      offer = opened(new_row else return true)
-      plan = offer.terms.plan
-      offer.status is not :accepted or plan.bands.all(band => {
-        before.slates_left(band.lot) - after.slates_left(band.lot) == band.slates(plan.roof)
-      })
-    })
+    kept_whole_sales = tx.keeps_rule(
+      "accepting an offer takes all its slates together",
+      rules.sales_take_their_slates(before, after),
+    )
+    proved require kept_whole_sales
 
-    kept_takes_all = tx.keeps_rule("accepting an offer takes all its slates together", takes_all)
-    proved require kept_takes_all
-
-    // Without this, one change could accept two offers for the same slates, and take them once.
-    sold = offers.total_change(before.offers, stored => opened(stored).slates_sold())
-    adds_up = sold == 0 or lots.total_change(before.lots, lot => lot.count) == -sold
-    kept_adds_up = tx.keeps_rule("the yard loses just as many slates as are sold", adds_up)
-    proved require kept_adds_up
+    kept_single_sales = tx.keeps_rule(
+      "a sale changes no other offer or lot",
+      rules.sales_touch_nothing_else(before, after),
+    )
+    proved require kept_single_sales
   }
-}
-
-// The rules have to read everyone's offers. main.stet stops any other code from calling this.
-fn opened(stored: Private<Offer>) -> Offer {
-  stored.read(private_rows.read_as(stored.owner)) else panic("that's its owner")
 }

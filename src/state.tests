@@ -120,7 +120,12 @@ test "accepting an offer takes all its slates together" {
   })
 }
 
-test "the yard loses just as many slates as are sold" {
+test "a sale changes no other offer or lot" {
+  expect not is_allowed("sam", db => {
+    accept(edit db, 30)
+    db.lots.put(2, Lot { ..duchess, number: 2, count: 70 })
+  })
+
   expect not is_allowed("sam", db => {
     accept(edit db, 30)
     db.offers.put("rival", offer_by("bo", :accepted, roof_id: "forge"))

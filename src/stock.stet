@@ -32,6 +32,11 @@ pub fn take_slates(edit db: State, plan: Plan) {
     }
   }
 
+  claim every number: Int {
+    plan.bands.any(band => band.lot == number)
+      or identical(db.lots.row(number), old db.lots.row(number))
+  }
+
   short = shortages(db, plan)
   if not short.is_empty() {
     fail calls.invalid("Nothing was sold. {short.map(it => it.text()).join(" ")}")

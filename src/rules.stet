@@ -1,0 +1,79 @@
+// What every change to the saved data has to keep to. `State.rules` applies each of these, and
+// state.tests breaks each on purpose. In `all_changes`, a row is none before it's added, and after
+// it's removed.
+import server/private_rows { Private }
+import ./state { Offer, State }
+
+pub fn lots_keep_their_size(before: State, after: State) -> Bool {
+  after.lots.all_changes(before.lots, (_, old_lot, new_lot) => {
+    old_lot is none or new_lot?.slate == old_lot?.slate
+  })
+}
+
+pub fn only_own_roofs(before: State, after: State, user_id: Str) -> Bool {
+  after.roofs.all_changes(before.roofs, (key, _, roof) => {
+    key.0 == user_id and (roof is none or roof?.owner == user_id)
+  })
+}
+
+pub fn offered_roofs_stay(before: State, after: State) -> Bool {
+  after.roofs.all_changes(before.roofs, (key, old_roof, _) => {
+    old_roof is none or before.offers.count_by(it => it.standing, key.1) == 0
+  })
+}
+
+// An offer begins by waiting, can only change while it's waiting, and is never removed.
+pub fn offers_are_final(before: State, after: State) -> Bool {
+  after.offers.all_changes(before.offers, (_, old_row, new_row) => {
+    current = new_row else return false
+    previous = old_row else return opened(current).status is :waiting
+    opened(previous).status is :waiting
+      and current.owner == previous.owner
+      and opened(current).terms == opened(previous).terms
+  })
+}
+
+pub fn each_side_acts_for_itself(
+  before: State,
+  after: State,
+  user_id: Str,
+  is_staff: Bool,
+) -> Bool {
+  after.offers.all_changes(before.offers, (_, _, new_row) => {
+    current = new_row else return true
+    is_own = current.owner == user_id
+    match opened(current).status {
+      :waiting => is_own and not is_staff
+      :withdrawn => is_own
+      :accepted | :declined => is_staff and not is_own
+    }
+  })
+}
+
+// A lot's count can't go below 0, so this also refuses a sale from a lot that's short.
+pub fn sales_take_their_slates(before: State, after: State) -> Bool {
+  after.offers.all_changes(before.offers, (_, _, new_row) => {
+    offer = opened(new_row else return true)
+    plan = offer.terms.plan
+    offer.status is not :accepted or plan.bands.all(band => {
+      before.slates_left(band.lot) - after.slates_left(band.lot) == band.slates(plan.roof)
+    })
+  })
+}
+
+// Without this, one change could accept two offers for the same slates, and take them once.
+pub fn sales_touch_nothing_else(before: State, after: State) -> Bool {
+  after.offers.all_changes(before.offers, (id, _, new_row) => {
+    offer = opened(new_row else return true)
+    if offer.status is not :accepted { return true }
+    after.offers.all_changes(before.offers, (changed, _, _) => changed == id)
+      and after.lots.all_changes(before.lots, (number, _, _) => {
+        offer.terms.plan.bands.any(band => band.lot == number)
+      })
+  })
+}
+
+// The rules have to read everyone's offers. A claim in main.stet keeps other code from doing so.
+fn opened(stored: Private<Offer>) -> Offer {
+  stored.read(private_rows.read_as(stored.owner)) else panic("that's its owner")
+}
