@@ -4,7 +4,7 @@ import server/backend { Tx, User }
 import server/private_rows { Private }
 import ../share/plan { Plan }
 import ../share/slates { Amount, Note, Pounds }
-import ./access
+import ./access { FoundOffer }
 import ./account
 import ./roofs
 import ./state { Offer, State, Status, Terms }
@@ -19,6 +19,33 @@ pub data ListedOffer {
   amount: Pounds,
   made_at: Moment,
   status: Status,
+}
+
+pub data ShownOffer {
+  id: Text,
+  roofer: Text,
+  terms: Terms,
+  status: Status,
+  reply: Text,
+  closed_at: Moment?,
+  may_withdraw: Bool,
+}
+
+pub fn shown(db: State, user: User, found: FoundOffer) -> ShownOffer {
+  Offer { terms, status, reply, closed_at } = found.offer
+  ShownOffer {
+    id: found.id,
+    roofer: account.name_of(db, found.roofer_id),
+    terms,
+    status,
+    reply,
+    closed_at,
+    may_withdraw: access.offer_refusal(user, found, :withdraw) is none,
+  }
+}
+
+export query one(user: User, db: State, id: Text) -> ShownOffer {
+  shown(db, user, access.offer(db, user, id))
 }
 
 // Gives the newest first.

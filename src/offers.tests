@@ -1,9 +1,11 @@
 import calls { Edit }
-import server/scenarios { TestClient, kill, start }
+import test_tabs { css }
+import server/scenarios { TestClient, becomes_true, kill, start, wait }
 import ./account { joined }
 import ./lots { change_lot, counts, stocked_quarry }
 import ./main { play }
-import ./roofs { RoofDetails, add_roof, plan_of }
+import ./roofs { RoofDetails, add_roof, figures, plan_of }
+import ./answers
 
 // Offers for a roof as it's laid now, and returns the offer's id.
 pub fn offer_for(roofer: TestClient, roof_id: Str, amount: Amount) -> Text {
@@ -87,5 +89,78 @@ test "an offer is made once, even if it's sent again after a restart" with scena
     kill()
     start([])
     expect same_call.send(offering) == id and statuses(ann) == [:waiting]
+  })
+}
+
+// ## Through the page
+
+test "a roofer offers for a roof, and then withdraws" with scenarios, test_tabs {
+  play(() => {
+    (_, ann) = (stocked_quarry(), joined("ann"))
+    tab = ann.open_tab("/roofs/{add_roof(ann, "Shed", [])}")
+    expect tab.is_disabled("Offer for these slates")
+    tab.click("Use lot 1, Countess")
+    tab.click("Offer for these slates")
+    expect tab.texts(css("dialog li")) == ["91 × Countess £227.50", "List price £227.50"]
+    expect tab.is_visible("These slates leave 912.5 mm uncovered.")
+    expect tab.value("Your offer (£)") == "227.50"
+    tab.type("Your offer (£)", "0")
+    tab.click("Send the offer")
+    expect tab.is_visible("Enter an amount from £0.01 to £10,000,000.")
+
+    tab.type("Your offer (£)", "200")
+    tab.type("Message to the quarry", "I can collect on Friday.")
+    tab.set_network(:lost_reply(1))
+    tab.click("Send the offer")
+    wait(45s)
+    expect tab.texts(css(".amount > *")) == ["£200.00", "£27.50 below list"]
+    expect tab.is_visible("Waiting") and tab.is_visible("I can collect on Friday.")
+    expect not tab.is_visible("Choose lots") and statuses(ann) == [:waiting]
+
+    tab.click("Withdraw the offer")
+    tab.click("Withdraw")
+    expect tab.is_checked("Use lot 1, Countess") and statuses(ann) == [:withdrawn]
+  })
+}
+
+test "if the slates change while an offer is being written, the roofer is stopped once"
+    with scenarios, test_tabs {
+  play(() => {
+    (quarry, ann) = (stocked_quarry(), joined("ann"))
+    tab = ann.open_tab("/roofs/{add_roof(ann, "Shed", [1])}")
+    tab.click("Offer for these slates")
+    tab.type("Your offer (£)", "200")
+    change_lot(quarry, 1, lot => lot.count = 30)
+    expect becomes_true(15s, () => tab.is_visible("26 × Countess"))
+    tab.click("Send the offer")
+    expect tab.has_text(css("dialog"), "changed") and statuses(ann).is_empty()
+    tab.click("Send the offer")
+    expect ann.send(Server.offers.list()).map(it => it.slates) == [26]
+  })
+}
+
+test "a bought roof keeps its plan, and a declined one shows why" with scenarios, test_tabs {
+  play(() => {
+    (quarry, ann) = (stocked_quarry(), joined("ann"))
+    (shed, barn) = (add_roof(ann, "Shed", [1, 2]), add_roof(ann, "Barn", [3]))
+    quarry.send(Server.answers.accept(offer_for(ann, shed, 410.00), "Bay 3."))
+    quarry.send(Server.answers.decline(offer_for(ann, barn, 20.00), "We'd take £240."))
+    tab = ann.open_tab("/roofs")
+    expect tab.texts(css(".card .row"))
+      == ["Fully covered Declined £264.00", "Fully covered Accepted £403.50"]
+    tab.click("Shed")
+    expect figures(tab) == ["None", "11", "135", "£403.50"]
+    expect tab.is_visible("£6.50 above list") and tab.is_visible("Bay 3.")
+    expect not tab.is_visible("Withdraw the offer")
+    tab.visit("/roofs/{barn}")
+    expect tab.is_visible("The quarry declined your offer of £20.00. They said: “We'd take £240.”")
+  })
+}
+
+test "staff can plan a roof, but have no button to offer for it" with scenarios, test_tabs {
+  play(() => {
+    quarry = stocked_quarry()
+    tab = quarry.open_tab("/roofs/{add_roof(quarry, "Office", [1])}")
+    expect tab.count(css(".course")) == 7 and not tab.is_visible("Offer for these slates")
   })
 }

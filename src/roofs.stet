@@ -6,17 +6,25 @@ import ../share/picks { Pick, pick_of, plan_for }
 import ../share/plan { Measurements, Plan }
 import ../share/slates { Lot, Name }
 import ./access
-import ./state { Roof, State }
+import ./offers { ShownOffer }
+import ./state { Roof, State, Status }
 
 pub data RoofDetails { name: Name, measurements: Measurements }
 pub data OwnRoof { key id: Text, details: RoofDetails }
 
-// A roof, as it would be laid from what's in the yard now.
-pub data ListedRoof { key id: Text, name: Text, plan: Plan }
+// `status` is that of the roof's latest offer. While that stands, `plan` is the one that was
+// offered for, and otherwise it's how the roof would be laid from what's in the yard now.
+pub data ListedRoof { key id: Text, name: Text, plan: Plan, status: Status? }
 
 // With the board, this is all that the page needs to lay a roof by itself. `sold_out` has the
 // picked lots that have since left the board.
-pub data Planner { roof: OwnRoof, picks: List<Pick>, sold_out: List<Lot> }
+pub data Planner {
+  roof: OwnRoof,
+  picks: List<Pick>,
+  sold_out: List<Lot>,
+  latest_offer: ShownOffer?,
+  may_offer: Bool,
+}
 
 fn details_of(roof: Roof) -> RoofDetails {
   RoofDetails { name: roof.name, measurements: roof.measurements }
@@ -33,7 +41,14 @@ pub fn current_plan(db: State, roof: Roof) -> Plan {
 // Gives the newest first.
 export query list(user: User, db: State) -> List<ListedRoof> {
   access.own_roofs(db, user).map(((id, roof)) => {
-    ListedRoof { id, name: roof.name, plan: current_plan(db, roof) }
+    latest = access.latest_offer(db, user, id)?.offer
+    plan = if latest is some(offer) and offer.status is :waiting | :accepted {
+      offer.terms.plan
+    } else {
+      current_plan(db, roof)
+    }
+
+    ListedRoof { id, name: roof.name, plan, status: latest?.status }
   })
 }
 
@@ -43,6 +58,8 @@ export query planner(user: User, db: State, id: Text) -> Planner {
     roof: OwnRoof { id, details: details_of(roof) },
     picks: roof.picks,
     sold_out: picked_lots(db, roof).filter(lot => lot.count == 0),
+    latest_offer: access.latest_offer(db, user, id).map(found => offers.shown(db, user, found)),
+    may_offer: access.may_offer(user),
   }
 }
 

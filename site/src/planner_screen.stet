@@ -10,6 +10,8 @@ import ../../src/lots
 import ../../src/roofs { OwnRoof, Planner }
 import ./layout { Shell }
 import ./lot_chooser { LotChooser }
+import ./offer_form { OfferButton }
+import ./offer_screen { OfferDetail }
 import ./plan_views { PlanPicture, Schedule }
 import ./roof_form { EditRoofDialog }
 
@@ -18,7 +20,11 @@ view PlannerScreen(id: Text) at "/roofs/{id}" in Shell {
   live board = await Server.lots.board()
 
   <title>{@planner.roof.details.name}</title>
-  <Planning planner={@planner} board={@board}/>
+  if @planner.latest_offer is some(offer) and offer.status is :waiting | :accepted {
+    <OfferDetail offer={offer}/>
+  } else {
+    <Planning planner={@planner} board={@board}/>
+  }
 }
 
 view Planning(planner: Planner, board: List<Lot>) {
@@ -33,8 +39,17 @@ view Planning(planner: Planner, board: List<Lot>) {
   live plan = plan_for(@roof.details.measurements, @picked, @known_lots)
 
   <RoofHeader roof={@roof}/>
+  if planner.latest_offer is some(offer) and offer.status is :declined {
+    <p class="alert">
+      "The quarry declined your offer of {wording.pounds(offer.terms.amount)}."
+      if not offer.reply.is_blank() { " They said: “{offer.reply}”" }
+    </p>
+  }
   <div class="beside-plan">
-    <div class="stack plan-side"><PlanPicture plan={@plan}/></div>
+    <div class="stack plan-side">
+      <PlanPicture plan={@plan}/>
+      if planner.may_offer { <OfferButton roof_id={@roof.id} plan={@plan}/> }
+    </div>
     <div class="stack">
       <h2>"Choose lots"</h2>
       <LotChooser

@@ -4,6 +4,7 @@ import ../../share/wording
 import ../../src/roofs { ListedRoof }
 import ./drawing { RoofDrawing }
 import ./layout { Shell }
+import ./offer_status { StatusBadge }
 import ./roof_form { NewRoofDialog }
 
 view RoofsScreen() at "/roofs" in Shell {
@@ -43,6 +44,7 @@ view RoofCard(roof: ListedRoof) {
     <p class="muted">{wording.roof_size(@plan.roof)}</p>
     <p class="row">
       <span class="badge" class.warning={@plan.uncovered() > 0.0}>{wording.coverage(@plan)}</span>
+      if roof.status is some(status) { <StatusBadge status={status}/> }
       <strong class="end number">{wording.pounds(@plan.list_price())}</strong>
     </p>
   </li>

@@ -1,0 +1,64 @@
+// The button and the dialog with which a roofer offers for a plan's slates.
+import calls
+import widgets/dialog { AlertDialog }
+import ../../share/plan { Plan }
+import ../../share/wording
+import ../../src/offers
+import ./layout { Field }
+
+pub view OfferButton(roof_id: Text, plan: Plan) {
+  var is_open = false
+
+  <button class="primary" disabled={plan.bands.is_empty()} on.click={@is_open = true}>
+    "Offer for these slates"
+  </button>
+  if @is_open {
+    <OfferDialog roof_id={roof_id} plan={plan} on.close={@is_open = false}/>
+  }
+}
+
+// If a sale changes the plan while this is open, the next press is stopped, and says so.
+view OfferDialog(roof_id: Text, plan: Plan, on.close) {
+  live decision = calls.deciding_on(plan)
+
+  <AlertDialog aria-label="Make an offer" on.close={on.close()}>
+    <h2>"Make an offer"</h2>
+    <ul class="list">
+      for band in plan.bands {
+        <li>
+          <div>"{band.slates(plan.roof).with_commas()} × {band.name}"</div>
+          <span class="number">{wording.pounds(band.cost(plan.roof))}</span>
+        </li>
+      }
+      <li>
+        <div><strong>"List price"</strong></div>
+        <strong class="number">{wording.pounds(plan.list_price())}</strong>
+      </li>
+    </ul>
+    if plan.uncovered() > 0.0 {
+      <p class="alert warning">"These slates leave {wording.coverage(plan)}."</p>
+    }
+    <form on.submit={_ = await Server.offers.make(roof_id, @decision.seen, form)}>
+      <Field
+        label="Your offer (£)"
+        name="amount"
+        value="{plan.list_price()}"
+        inputmode="decimal"
+        required
+        autofocus
+      />
+      <label>
+        "Message to the quarry"
+        <textarea
+          name="message"
+          placeholder="When you could collect, or a number to ring"
+        ></textarea>
+      </label>
+      <small class="muted">"The slates stay on the board until the quarry accepts."</small>
+      <footer>
+        <button type="button" on.click={on.close()}>"Cancel"</button>
+        <button class="primary">"Send the offer"</button>
+      </footer>
+    </form>
+  </AlertDialog>
+}

@@ -1,0 +1,73 @@
+// One offer, as its roofer and the quarry both see it.
+import widgets/dialog
+import widgets/relative_time { RelativeTime }
+import ../../share/wording
+import ../../src/offers { ShownOffer }
+import ./layout { Shell }
+import ./offer_status { StatusBadge, against_list }
+import ./plan_views { PlanPicture, Schedule }
+
+view OfferScreen(id: Text) at "/offers/{id}" in Shell {
+  live offer = await Server.offers.one(id)
+
+  <title>"Offer for {@offer.terms.roof_name}"</title>
+  <OfferDetail offer={@offer}/>
+}
+
+pub view OfferDetail(offer: ShownOffer) {
+  live terms = offer.terms
+
+  <header>
+    <hgroup><h1>{@terms.roof_name}</h1><p>{wording.roof_size(@terms.plan.roof)}</p></hgroup>
+  </header>
+  <div class="beside-plan offer">
+    <div class="stack plan-side"><PlanPicture plan={@terms.plan}/></div>
+    <div class="card stack offer-card">
+      <div class="row">
+        <h2>"Offer"</h2><span class="end"><StatusBadge status={offer.status}/></span>
+      </div>
+      <p class="amount">
+        <strong>{wording.pounds(@terms.amount)}</strong>
+        <span class="muted">{against_list(@terms.amount, @terms.plan.list_price())}</span>
+      </p>
+      <Remark
+        who="{offer.roofer} ({@terms.email}) offered"
+        at={@terms.made_at}
+        text={@terms.message}
+      />
+      if offer.closed_at is some(at) {
+        <Remark who={closing(offer)} at={at} text={offer.reply}/>
+      }
+      if offer.may_withdraw { <WithdrawButton id={offer.id}/> }
+    </div>
+  </div>
+  <Schedule plan={@terms.plan}/>
+}
+
+fn closing(offer: ShownOffer) -> Text {
+  if offer.status is :withdrawn {
+    "{offer.roofer} withdrew"
+  } else {
+    "The quarry {offer.status.name}"
+  }
+}
+
+view Remark(who: Str, at: Moment, text: Str) {
+  <div class="remark">
+    <small class="muted">"{who} " <RelativeTime at={at} is_past/></small>
+    if not text.is_blank() { <p>{text}</p> }
+  </div>
+}
+
+view WithdrawButton(id: Text) {
+  <button
+    on.click={
+      detail = "You can then change the roof, and offer again."
+      if await dialog.confirm("Withdraw this offer?", detail: detail, accept: "Withdraw") {
+        await Server.offers.withdraw(id)
+      }
+    }
+  >
+    "Withdraw the offer"
+  </button>
+}
