@@ -131,3 +131,10 @@ pub fn offer_to(db: State, user: User, id: Str, action: OfferAction) -> FoundOff
   if offer_refusal(user, found, action) is some(reason) { fail calls.forbidden(reason) }
   found
 }
+
+// Gives the oldest first.
+pub fn offers_to_answer(db: State, user: User) -> List<FoundOffer> {
+  if not is_staff(user) { return [] }
+  waiting = db.offers.all_by(it => it.waiting).keys().map(id => offer(db, user, id))
+  waiting.filter(found => offer_refusal(user, found, :answer) is none)
+}

@@ -1,8 +1,9 @@
 import calls { Edit }
 import tasks
-import server/scenarios { TestClient, kill, start }
+import test_tabs { css }
+import server/scenarios { TestClient, becomes_true, kill, start }
 import ./account { joined, signed_in }
-import ./lots { change_lot, counts, stocked_quarry }
+import ./lots { change_lot, counts, stocked_quarry, table_rows }
 import ./main { play }
 import ./offers { offer_for, statuses }
 import ./people { invited }
@@ -135,5 +136,75 @@ test "a sale happens whole and once, even if the server crashes or its disk fail
     kill()
     start([])
     expect counts(ann) == [100, 50 - 44, 1_200 - 144] and statuses(ann) == [:accepted]
+  })
+}
+
+// ## Through the page
+
+test "staff accept an offer, and the roofer sees it without reloading" with scenarios, test_tabs {
+  play(() => {
+    quarry = stocked_quarry()
+    (ann, id) = shed_offer("ann", [1, 2])
+    (van, office) = (ann.open_tab("/offers/{id}", browser: "van"), quarry.open_tab("/offers"))
+    expect not van.is_visible("Accept") and van.count(css("nav .badge")) == 0
+    expect office.texts(css("nav .badge")) == ["1"]
+    expect table_rows(office, "Offers") == ["Shed | ann | now | 135 | £403.50 | £100.00 | Waiting"]
+
+    office.click("Shed")
+    expect office.has_text(css(".remark"), "ann (ann@example.com) offered")
+    expect not office.is_visible("Withdraw the offer")
+    office.type("Reply to ann", "Collect from bay 3.")
+    office.click("Accept")
+    expect office.is_visible("Sell 135 slates for £100.00?")
+    office.click("Cancel")
+    expect statuses(ann) == [:waiting]
+    office.click("Accept")
+    office.click("Sell the slates")
+    expect office.is_visible("Accepted") and office.count(css("nav .badge")) == 0
+    expect becomes_true(15s, () => van.is_visible("Collect from bay 3."))
+    expect not van.has_text(css("main"), "can't be accepted")
+  })
+}
+
+test "staff who accept just after another sale are told which lot is short"
+    with scenarios, test_tabs {
+  play(() => {
+    quarry = stocked_quarry()
+    ((ann, anns), (_, bos)) = (shed_offer("ann", [1, 2]), shed_offer("bo", [2]))
+    office = quarry.open_tab("/offers/{anns}")
+    office.click("Accept")
+    office.set_network(:late_request(2s))
+    office.click("Sell the slates")
+    quarry.send(Server.answers.accept(bos, ""))
+    office.set_network(:ok)
+    shortage = "Lot 2 (Duchess) has 6 slates left, of the 44 needed."
+    expect becomes_true(15s, () => office.is_visible("Nothing was sold. {shortage}"))
+    expect becomes_true(15s, () => office.is_visible(shortage) and office.is_disabled("Accept"))
+    expect table_rows(ann.open_tab("/offers", browser: "van"), "Offers")
+      == ["Shed | now | 135 | £403.50 | £100.00 | Short of slates"]
+
+    office.click("Decline")
+    expect statuses(ann) == [:declined] and counts(ann) == [100, 6, 1_200]
+  })
+}
+
+test "offers are in three piles, and only sales are added up" with scenarios, test_tabs {
+  play(() => {
+    (quarry, ann) = (stocked_quarry(), joined("ann"))
+    quarry.send(Server.answers.accept(offer_for(ann, add_roof(ann, "Shed", [1]), 200.00), ""))
+    quarry.send(Server.answers.accept(shed_offer("bo", [2]).1, ""))
+    quarry.send(Server.answers.decline(shed_offer("cy", [3]).1, ""))
+    ann.send(Server.offers.withdraw(offer_for(ann, add_roof(ann, "Barn", [3]), 50.00)))
+    office = quarry.open_tab("/offers")
+    expect office.is_visible("135 slates sold so far, for £300.00")
+    expect office.texts(css("[role=tab]")) == ["Waiting (0)", "Accepted (2)", "Closed (2)"]
+    expect office.is_visible("No offers are waiting for an answer.")
+    office.click("Closed (2)")
+    expect table_rows(office, "Offers") == [
+      "Barn | ann | now | 240 | £264.00 | £50.00 | Withdrawn",
+      "Shed | cy | now | 240 | £264.00 | £100.00 | Declined",
+    ]
+    expect ann.open_tab("/offers", browser: "van")
+      .is_visible("91 slates bought so far, for £200.00")
   })
 }

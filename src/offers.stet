@@ -1,5 +1,6 @@
 // A roofer's offers for the slates of a roof.
 import calls { Seen }
+import fields
 import server/backend { Tx, User }
 import server/private_rows { Private }
 import ../share/plan { Plan }
@@ -8,6 +9,7 @@ import ./access { FoundOffer }
 import ./account
 import ./roofs
 import ./state { Offer, State, Status, Terms }
+import ./stock { Shortage }
 
 // An offer, as a line in a list.
 pub data ListedOffer {
@@ -19,7 +21,10 @@ pub data ListedOffer {
   amount: Pounds,
   made_at: Moment,
   status: Status,
+  is_short: Bool,
 }
+
+pub ListedOffer is fields.Fields
 
 pub data ShownOffer {
   id: Text,
@@ -28,7 +33,14 @@ pub data ShownOffer {
   status: Status,
   reply: Text,
   closed_at: Moment?,
+  shortages: List<Shortage>,
   may_withdraw: Bool,
+  may_answer: Bool,
+}
+
+// Once an offer is closed, it no longer matters what's in the yard.
+fn shortages_of(db: State, offer: Offer) -> List<Shortage> {
+  if offer.status is :waiting { stock.shortages(db, offer.terms.plan) } else { [] }
 }
 
 pub fn shown(db: State, user: User, found: FoundOffer) -> ShownOffer {
@@ -40,7 +52,9 @@ pub fn shown(db: State, user: User, found: FoundOffer) -> ShownOffer {
     status,
     reply,
     closed_at,
+    shortages: shortages_of(db, found.offer),
     may_withdraw: access.offer_refusal(user, found, :withdraw) is none,
+    may_answer: access.offer_refusal(user, found, :answer) is none,
   }
 }
 
@@ -61,8 +75,13 @@ export query list(user: User, db: State) -> List<ListedOffer> {
       amount: terms.amount,
       made_at: terms.made_at,
       status: found.offer.status,
+      is_short: not shortages_of(db, found.offer).is_empty(),
     }
   })
+}
+
+export query count_to_answer(user: User, db: State) -> Int {
+  access.offers_to_answer(db, user).size
 }
 
 // The server lays the roof itself. `seen` is only compared with that, so that the roofer isn't

@@ -42,6 +42,7 @@ pub data OfferIndexes {
   roofer: store.Index<Text>,
   roof: store.Index<Text>,
   standing: store.Index<Text>,
+  waiting: store.Index<Moment>,
 }
 
 pub OfferIndexes is store.Indexes<Text, Private<Offer>> {
@@ -49,6 +50,7 @@ pub OfferIndexes is store.Indexes<Text, Private<Offer>> {
     offer = stored.read_for_index(@roof)
     @roofer.add(stored.owner)
     @roof.add(offer.terms.roof_id)
+    if offer.status is :waiting { @waiting.add(offer.terms.made_at) }
     if offer.status is :waiting | :accepted { @standing.add_unique(offer.terms.roof_id) }
   }
 }

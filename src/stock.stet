@@ -5,19 +5,17 @@ import ../share/slates { Lot }
 import ../share/wording
 import ./state { State }
 
-pub data Shortage { key lot: Int, name: Text, needed: Int, left: Int }
-
-pub fn Shortage.text(self) -> Text {
-  "Lot {@lot} ({@name}) has {wording.slate_count(@left)} left, of the {@needed.with_commas()} needed."
-}
+pub data Shortage { key lot: Int, message: Text }
 
 pub fn shortages(db: State, plan: Plan) -> List<Shortage> {
   short = plan.bands.filter(band => db.slates_left(band.lot) < band.slates(plan.roof))
-  short.map(band => Shortage {
-    lot: band.lot,
-    name: band.name,
-    needed: band.slates(plan.roof),
-    left: db.slates_left(band.lot),
+  short.map(band => {
+    left = wording.slate_count(db.slates_left(band.lot))
+    needed = band.slates(plan.roof).with_commas()
+    Shortage {
+      lot: band.lot,
+      message: "Lot {band.lot} ({band.name}) has {left} left, of the {needed} needed.",
+    }
   })
 }
 
@@ -39,7 +37,7 @@ pub fn take_slates(edit db: State, plan: Plan) {
 
   short = shortages(db, plan)
   if not short.is_empty() {
-    fail calls.invalid("Nothing was sold. {short.map(it => it.text()).join(" ")}")
+    fail calls.invalid("Nothing was sold. {short.map(it => it.message).join(" ")}")
   }
 
   for band in plan.bands {

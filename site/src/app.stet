@@ -6,6 +6,7 @@ import ./layout { Layout }
 import ./account_screen
 import ./board_screen
 import ./offer_screen
+import ./offers_screen
 import ./people_screen
 import ./planner_screen
 import ./reset_screens

@@ -5,6 +5,7 @@ import router
 import widgets/dialog
 import widgets/toasts
 import ../../src/account
+import ../../src/offers
 import ./sign_in { SignInAgain }
 
 // Goes around every screen.
@@ -30,6 +31,7 @@ pub view Narrow(children: view()) in Layout { <main class="flow narrow">children
 pub view Shell(children: view()) in Layout {
   live name = await Server.account.my_name()
   live is_staff = await Server.account.is_staff()
+  live to_answer = await Server.offers.count_to_answer()
 
   // Stock changes under a roofer's hands, so every screen follows what other people do.
   task live { await Server.follow_changes() }
@@ -40,6 +42,13 @@ pub view Shell(children: view()) in Layout {
       <nav>
         <NavLink section="" href="/"><Icon name={icons.layout_list}/>"Board"</NavLink>
         <NavLink section="roofs" href="/roofs"><Icon name={icons.house}/>"Roofs"</NavLink>
+        <NavLink section="offers" href="/offers">
+          <Icon name={icons.handshake}/>
+          "Offers"
+          if @to_answer > 0 {
+            <span class="badge primary" title="Waiting for an answer">"{@to_answer}"</span>
+          }
+        </NavLink>
         if @is_staff {
           <NavLink section="people" href="/people"><Icon name={icons.users}/>"People"</NavLink>
         }

@@ -3,6 +3,7 @@ import widgets/dialog
 import widgets/relative_time { RelativeTime }
 import ../../share/wording
 import ../../src/offers { ShownOffer }
+import ./answer_form { AnswerForm }
 import ./layout { Shell }
 import ./offer_status { StatusBadge, against_list }
 import ./plan_views { PlanPicture, Schedule }
@@ -38,6 +39,8 @@ pub view OfferDetail(offer: ShownOffer) {
       if offer.closed_at is some(at) {
         <Remark who={closing(offer)} at={at} text={offer.reply}/>
       }
+      if not offer.shortages.is_empty() { <Shortages offer={offer}/> }
+      if offer.may_answer { <AnswerForm offer={offer}/> }
       if offer.may_withdraw { <WithdrawButton id={offer.id}/> }
     </div>
   </div>
@@ -56,6 +59,15 @@ view Remark(who: Str, at: Moment, text: Str) {
   <div class="remark">
     <small class="muted">"{who} " <RelativeTime at={at} is_past/></small>
     if not text.is_blank() { <p>{text}</p> }
+  </div>
+}
+
+view Shortages(offer: ShownOffer) {
+  <div class="alert warning" role="status">
+    <div>
+      <strong>"This offer can't be accepted unless the quarry finds more slates."</strong>
+      for shortage in offer.shortages { <p>{shortage.message}</p> }
+    </div>
   </div>
 }
 

@@ -1,0 +1,47 @@
+// Where the quarry's staff accept or decline an offer.
+import widgets/dialog
+import ../../share/slates { Note }
+import ../../share/wording
+import ../../src/answers
+import ../../src/offers { ShownOffer }
+
+type Answer = accept | decline
+
+pub view AnswerForm(offer: ShownOffer) {
+  action send(answer: Answer, reply: Note) {
+    skip if running
+
+    if answer is :decline {
+      await Server.answers.decline(offer.id, reply)
+    } else if await confirm_sale(offer) {
+      await Server.answers.accept(offer.id, reply)
+    }
+  }
+
+  <form key={offer.id} on.submit={send(form)}>
+    <label>
+      "Reply to {offer.roofer}"
+      <textarea name="reply" placeholder="Where to collect, or what you would take"></textarea>
+    </label>
+    <footer>
+      <button name="answer" value="decline">"Decline"</button>
+      <button
+        name="answer"
+        value="accept"
+        class="primary"
+        disabled={not offer.shortages.is_empty()}
+      >
+        "Accept"
+      </button>
+    </footer>
+  </form>
+}
+
+fn confirm_sale(offer: ShownOffer) -> Bool {
+  terms = offer.terms
+  await dialog.confirm(
+    "Sell {wording.slate_count(terms.plan.slates())} for {wording.pounds(terms.amount)}?",
+    detail: "They all leave the board at once, and this can't be undone.",
+    accept: "Sell the slates",
+  )
+}
