@@ -1,14 +1,16 @@
-import calls { Edit }
+import calls { Edit, Seen }
 import server/access_test { Customer }
+import server/request_search
 import server/scenarios { anonymous }
 import server/two_worlds
 import ../share/picks { Pick }
 import ./account { joined, signed_in }
+import ./answers
 import ./lots { list_lot, stocked_quarry }
 import ./main { play }
 import ./offers { offer_for }
 import ./people { invited }
-import ./roofs { RoofDetails, add_roof }
+import ./roofs { RoofDetails, add_roof, plan_of }
 
 // This fails if a user can see or change what's another's, or use what's only for staff. It finds
 // each export by itself, so only what's meant to be shared is listed here.
@@ -51,6 +53,26 @@ test "nobody else can tell what a roofer's roof is called or built from" with sc
   })
 }
 
+test "a roofer can't tell that another has offered for the same slates" with scenarios {
+  set_time_limit(5m)
+  two_worlds.run(play, worlds => {
+    (_, ann, bo) = (stocked_quarry(), joined("ann"), joined("bo"))
+    (anns_shed, bos_shed) = (add_roof(ann, "Shed", [1, 2]), add_roof(bo, "Forge", [1, 2]))
+    _ = offer_for(bo, add_roof(bo, "Barn", [2]), 150.00)
+    _ = worlds.secretly(owner: ann, outsiders: [bo, anonymous()], () => {
+      ann.post_call(Server.offers.make(anns_shed, Seen.of(plan_of(ann, anns_shed)), 400.00, "Cash"))
+    })
+
+    _ = offer_for(bo, bos_shed, 350.00)
+  })
+}
+
+// The search sends thousands of generated calls, and fails if one breaks a rule or panics.
+test "no call gets past a refusal to a rule" (seed: request_search.Seed) with scenarios {
+  set_time_limit(10m)
+  request_search.run(play, seed, set_up_users)
+}
+
 // List what a lower role may use after `except`, so that a route that's added later is refused too.
 const only_for_admins = """
   /_calls/people/* except /_calls/people/list /_calls/people/invite /_calls/people/withdraw
@@ -64,11 +86,16 @@ fn set_up_users(name: Str) -> Customer {
   expect signed_out.post("/_calls/sign_out", "").status() == 204
   ((clerk, _), (leaver, leaver_id)) =
     (invited("clerk-{name}", :staff), invited("left-{name}", :staff))
-  lot = list_lot(admin, "Countess", 500, 250, 1_000, 2.50)
+  lot = list_lot(admin, "Countess", 500, 250, 320, 2.50)
   shed = user.send(Server.roofs.planner(add_roof(user, "Shed of {name}", [lot]))).roof
   renamed = RoofDetails { ..shed.details, name: "Hut of {name}" }
   _ = user.send(Server.roofs.update(shed.id, Edit.of(shed.details, renamed)))
-  _ = offer_for(user, add_roof(user, "Barn of {name}", [lot]), 300.00)
+  (barn, forge) =
+    (add_roof(user, "Barn of {name}", [lot]), add_roof(user, "Forge of {name}", [lot]))
+  user.send(Server.offers.withdraw(offer_for(user, barn, 100.00)))
+  admin.send(Server.answers.decline(offer_for(user, barn, 200.00), "Too low, {name}."))
+  admin.send(Server.answers.accept(offer_for(user, forge, 400.00), "Bay 3, {name}."))
+  _ = offer_for(user, barn, 300.00)
   Customer {
     people: [user],
     staff: [copy admin, copy clerk],  // They may see every user's data.

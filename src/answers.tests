@@ -208,3 +208,21 @@ test "offers are in three piles, and only sales are added up" with scenarios, te
       .is_visible("91 slates bought so far, for £200.00")
   })
 }
+
+test "only staff are shown the offers that a sale would leave short" with scenarios, test_tabs {
+  play(() => {
+    quarry = stocked_quarry()
+    (ann, anns) = shed_offer("ann", [1, 2])
+
+    // Bo wants Ann's Duchesses. There are just enough Countesses for Cy too, and Di has withdrawn.
+    _ = (shed_offer("bo", [2]), shed_offer("cy", [1]))
+    change_lot(quarry, 1, lot => lot.count = 182)
+    (di, dis) = shed_offer("di", [2])
+    di.send(Server.offers.withdraw(dis))
+
+    office = quarry.open_tab("/offers/{anns}")
+    expect office.is_visible("Accepting this would leave 1 other offer short")
+    expect office.texts(css(".rivals li")) == ["Shed bo, for 44 slates £100.00"]
+    expect ann.send(Server.offers.one(anns)).rivals.is_empty()
+  })
+}

@@ -34,6 +34,7 @@ pub data ShownOffer {
   reply: Text,
   closed_at: Moment?,
   shortages: List<Shortage>,
+  rivals: List<ListedOffer>,
   may_withdraw: Bool,
   may_answer: Bool,
 }
@@ -41,6 +42,30 @@ pub data ShownOffer {
 // Once an offer is closed, it no longer matters what's in the yard.
 fn shortages_of(db: State, offer: Offer) -> List<Shortage> {
   if offer.status is :waiting { stock.shortages(db, offer.terms.plan) } else { [] }
+}
+
+fn listed(db: State, found: FoundOffer) -> ListedOffer {
+  terms = found.offer.terms
+  ListedOffer {
+    id: found.id,
+    roofer: account.name_of(db, found.roofer_id),
+    roof_name: terms.roof_name,
+    slates: terms.plan.slates(),
+    list_price: terms.plan.list_price(),
+    amount: terms.amount,
+    made_at: terms.made_at,
+    status: found.offer.status,
+    is_short: not shortages_of(db, found.offer).is_empty(),
+  }
+}
+
+// The offers that accepting this one would leave short, of those that the user could answer.
+fn rivals_of(db: State, user: User, found: FoundOffer) -> List<ListedOffer> {
+  if found.offer.status is not :waiting { return [] }
+  others = access.offers_to_answer(db, user).filter(other => other.id != found.id)
+  rivals =
+    others.filter(other => stock.are_rivals(db, found.offer.terms.plan, other.offer.terms.plan))
+  rivals.map(rival => listed(db, rival))
 }
 
 pub fn shown(db: State, user: User, found: FoundOffer) -> ShownOffer {
@@ -53,6 +78,7 @@ pub fn shown(db: State, user: User, found: FoundOffer) -> ShownOffer {
     reply,
     closed_at,
     shortages: shortages_of(db, found.offer),
+    rivals: rivals_of(db, user, found),
     may_withdraw: access.offer_refusal(user, found, :withdraw) is none,
     may_answer: access.offer_refusal(user, found, :answer) is none,
   }
@@ -64,20 +90,7 @@ export query one(user: User, db: State, id: Text) -> ShownOffer {
 
 // Gives the newest first.
 export query list(user: User, db: State) -> List<ListedOffer> {
-  access.offers(db, user).map(found => {
-    terms = found.offer.terms
-    ListedOffer {
-      id: found.id,
-      roofer: account.name_of(db, found.roofer_id),
-      roof_name: terms.roof_name,
-      slates: terms.plan.slates(),
-      list_price: terms.plan.list_price(),
-      amount: terms.amount,
-      made_at: terms.made_at,
-      status: found.offer.status,
-      is_short: not shortages_of(db, found.offer).is_empty(),
-    }
-  })
+  access.offers(db, user).map(found => listed(db, found))
 }
 
 export query count_to_answer(user: User, db: State) -> Int {

@@ -19,6 +19,15 @@ pub fn shortages(db: State, plan: Plan) -> List<Shortage> {
   })
 }
 
+// Whether the yard has the slates for either plan, but not for both.
+pub fn are_rivals(db: State, one: Plan, other: Plan) -> Bool {
+  if not shortages(db, one).is_empty() or not shortages(db, other).is_empty() { return false }
+  one.bands.any(band => {
+    same_lot = other.bands.first_where(it => it.lot == band.lot) else return false
+    band.slates(one.roof) + same_lot.slates(other.roof) > db.slates_left(band.lot)
+  })
+}
+
 // Takes all of the plan's slates out of their lots, or else fails and takes none.
 pub fn take_slates(edit db: State, plan: Plan) {
   claim succeeds

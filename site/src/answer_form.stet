@@ -3,7 +3,7 @@ import widgets/dialog
 import ../../share/slates { Note }
 import ../../share/wording
 import ../../src/answers
-import ../../src/offers { ShownOffer }
+import ../../src/offers { ListedOffer, ShownOffer }
 
 type Answer = accept | decline
 
@@ -18,6 +18,7 @@ pub view AnswerForm(offer: ShownOffer) {
     }
   }
 
+  if not offer.rivals.is_empty() { <Rivals rivals={offer.rivals}/> }
   <form key={offer.id} on.submit={send(form)}>
     <label>
       "Reply to {offer.roofer}"
@@ -35,6 +36,25 @@ pub view AnswerForm(offer: ShownOffer) {
       </button>
     </footer>
   </form>
+}
+
+view Rivals(rivals: List<ListedOffer>) {
+  <div class="rivals">
+    <h3>
+      "Accepting this would leave {rivals.size.with_noun("other offer", "other offers")} short"
+    </h3>
+    <ul class="list">
+      for rival in rivals {
+        <li>
+          <div>
+            <a href="/offers/{rival.id}">{rival.roof_name}</a>
+            <small>"{rival.roofer}, for {wording.slate_count(rival.slates)}"</small>
+          </div>
+          <span class="number">{wording.pounds(rival.amount)}</span>
+        </li>
+      }
+    </ul>
+  </div>
 }
 
 fn confirm_sale(offer: ShownOffer) -> Bool {
