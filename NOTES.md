@@ -44,3 +44,4 @@ The brief is silent on these, so each is a decision that the owner may want to c
 - A lot with no slates left is off the board. Staff can still find it, and restock it.
 - A roof can't be changed or deleted while its offer is waiting, or once that's accepted.
 - After an offer is declined or withdrawn, the roofer can change the roof and offer again.
+- "Suggest a cheap mix" takes the lots that climb most cheaply, whatever their colour. It covers the roof if the board can, but another mix may cost a little less.

@@ -185,3 +185,19 @@ test "a roofer deletes a roof, once they've confirmed it" with scenarios, test_t
     expect tab.address() == "/roofs" and ann.send(Server.roofs.list()).is_empty()
   })
 }
+
+test "a roofer asks for a cheap mix, and can undo it" with scenarios, test_tabs {
+  play(() => {
+    ann = joined("ann")
+    tab = ann.open_tab("/roofs/{add_roof(ann, "Bare", [])}")
+    tab.click("Suggest a cheap mix")
+    expect tab.has_text(css("body"), "No lot on the board can give this roof a row.")
+
+    _ = stocked_quarry()
+    tab.visit("/roofs/{add_roof(ann, "Shed", [2])}")
+    tab.click("Suggest a cheap mix")
+    expect figures(tab) == ["None", "15", "240", "£264.00"]
+    tab.click("Undo")
+    expect figures(tab) == ["1,350 mm", "4", "44", "£176.00"]
+  })
+}

@@ -3,8 +3,10 @@ import calls
 import icons { Icon }
 import router
 import widgets/dialog
+import widgets/toasts
 import ../../share/picks { plan_for }
 import ../../share/slates { Lot }
+import ../../share/suggesting { cheap_picks }
 import ../../share/wording
 import ../../src/lots
 import ../../src/roofs { OwnRoof, Planner }
@@ -38,6 +40,21 @@ view Planning(planner: Planner, board: List<Lot>) {
   live picked = Server.roofs.set_picks.pending_for(@roof.id)?.picks else planner.picks
   live plan = plan_for(@roof.details.measurements, @picked, @known_lots)
 
+  action suggest() {
+    restart if running
+
+    (id, earlier) = (copy @roof.id, copy @picked)
+    suggested = cheap_picks(@roof.details.measurements, board)
+    if suggested.is_empty() {
+      fail calls.invalid("No lot on the board can give this roof a row.")
+    }
+
+    await Server.roofs.set_picks(id, suggested)
+    if await toasts.show_with_button("Picked the lots that climb most cheaply.", "Undo") {
+      await Server.roofs.set_picks(id, earlier)
+    }
+  }
+
   <RoofHeader roof={@roof}/>
   if planner.latest_offer is some(offer) and offer.status is :declined {
     <p class="alert">
@@ -51,7 +68,12 @@ view Planning(planner: Planner, board: List<Lot>) {
       if planner.may_offer { <OfferButton roof_id={@roof.id} plan={@plan}/> }
     </div>
     <div class="stack">
-      <h2>"Choose lots"</h2>
+      <div class="row">
+        <h2>"Choose lots"</h2>
+        <button class="end" on.click={suggest()}>
+          <Icon name={icons.sparkles}/>"Suggest a cheap mix"
+        </button>
+      </div>
       <LotChooser
         lots={@known_lots}
         picks={@picked}
