@@ -45,3 +45,4 @@ The brief is silent on these, so each is a decision that the owner may want to c
 - A roof can't be changed or deleted while its offer is waiting, or once that's accepted.
 - After an offer is declined or withdrawn, the roofer can change the roof and offer again.
 - "Suggest a cheap mix" takes the lots that climb most cheaply, whatever their colour. It covers the roof if the board can, but another mix may cost a little less.
+- A roofer is emailed the quarry's answer. An offer shows the quarry its roofer's email address.

@@ -2,8 +2,9 @@
 import server/backend { Tx, User }
 import server/private_rows { Private }
 import ../share/slates { Note }
-import ./access
-import ./state { Offer, State }
+import ./access { FoundOffer }
+import ./answer_mail
+import ./state { Offer, State, Status }
 import ./stock
 
 // The stock is tested and taken in one transaction, so of two offers for the same slates, the one
@@ -11,12 +12,16 @@ import ./stock
 export mutation accept(user: User, edit db: State, edit tx: Tx, id: Text, reply: Note) {
   found = access.offer_to(db, user, id, :answer)
   stock.take_slates(edit db, found.offer.terms.plan)
-  accepted = Offer { ..found.offer, status: :accepted, reply, closed_at: tx.now }
-  db.offers.put(id, Private(found.roofer_id, accepted))
+  save_answer(edit db, edit tx, found, :accepted, reply)
 }
 
 export mutation decline(user: User, edit db: State, edit tx: Tx, id: Text, reply: Note) {
   found = access.offer_to(db, user, id, :answer)
-  declined = Offer { ..found.offer, status: :declined, reply, closed_at: tx.now }
-  db.offers.put(id, Private(found.roofer_id, declined))
+  save_answer(edit db, edit tx, found, :declined, reply)
+}
+
+fn save_answer(edit db: State, edit tx: Tx, found: FoundOffer, status: Status, reply: Note) {
+  answered = Offer { ..found.offer, status, reply, closed_at: tx.now }
+  answer_mail.queue(edit tx, found.id, found.roofer_id, answered)
+  db.offers.put(found.id, Private(found.roofer_id, answered))
 }

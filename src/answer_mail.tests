@@ -1,0 +1,26 @@
+import server/scenarios { checkpoint, last_as_reply, wait }
+import ./answers { shed_offer }
+import ./lots { stocked_quarry }
+import ./main { play }
+
+test "a roofer is mailed the quarry's answer, but not a sale that failed" with scenarios {
+  play(() => {
+    quarry = stocked_quarry()
+    ((_, anns), (_, bos)) = (shed_offer("ann", [1]), shed_offer("bo", [1]))
+    since = checkpoint()
+    quarry.send(Server.answers.accept(anns, ""))
+    expect quarry.send(Server.answers.accept(bos, "")) fails _
+    quarry.send(Server.answers.decline(bos, "Just gone."))
+    wait(1m)
+
+    (to_ann, to_bo) =
+      (since.outgoing_calls("MAIL ann@example.com"), since.outgoing_calls("MAIL bo@example.com"))
+    expect to_ann.size == 1 and to_bo.size == 1
+    expect last_as_reply(to_ann).body.lines().filter(line => not line.is_blank()) == [
+      "The quarry has accepted your offer of £100.00 for 91 slates, for Shed.",
+      "https://app.example/offers/{anns}",
+    ]
+    expect last_as_reply(to_bo).contains("The quarry has declined your offer")
+    expect last_as_reply(to_bo).contains("They said: Just gone.")
+  })
+}
