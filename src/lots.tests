@@ -1,4 +1,4 @@
-import test_tabs { BrowserTab, css }
+import test_tabs { BrowserTab, css, open_tab }
 import server/scenarios { TestClient, anonymous, wait }
 import ../share/slates { Price }
 import ./account { joined, signed_in }
@@ -122,5 +122,14 @@ test "staff take a lot off the board, and restock it" with scenarios, test_tabs 
     tab.type("Slates left", "12")
     tab.click("Save")
     expect counts(quarry) == [100, 12, 1200] and not tab.is_visible("Off the board")
+  })
+}
+
+test "a visitor is shown what the board is for, and none of its lots" with scenarios, test_tabs {
+  play(() => {
+    _ = list_lot(signed_in("admin"), "Empress", 660, 405, 12, 7.20)
+    tab = open_tab("/")
+    expect tab.is_visible("A roof from odd lots") and tab.is_visible("Sign in")
+    expect not tab.received_text().contains("Empress")
   })
 }
