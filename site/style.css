@@ -17,9 +17,9 @@
 .colour-rustic { --slate: #86695a }
 
 /* A lot's name, after a slate that's drawn to scale. */
-.lot-title { display: flex; align-items: center; gap: 0.75rem; text-align: start }
+.lot-title { display: flex; align-items: center; gap: 0.75rem; text-align: start; white-space: normal; overflow-wrap: break-word }
 .lot-title strong { font-weight: 600 }
-.lot-title small { display: block; color: var(--muted-foreground); white-space: normal }
+.lot-title small { display: block; color: var(--muted-foreground) }
 .swatch { flex: none; width: 2.25rem; height: 2.25rem; fill: var(--slate) }
 
 /* A plan's picture, which stays in view beside whatever changes it. */
@@ -36,6 +36,10 @@
 .lot-tick { display: flex; align-items: center; gap: 0.5rem; cursor: pointer }
 .row-limit { width: 4.5rem }
 
+h1 { overflow-wrap: anywhere }
+.shell nav .badge { background: var(--primary); color: var(--primary-foreground) }
+
+.fields + small { margin-top: -0.5rem }
 .fields { display: grid; grid-template-columns: repeat(auto-fit, minmax(8rem, 1fr)); gap: 1rem }
 .short-form { max-width: 28rem }
 

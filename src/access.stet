@@ -41,9 +41,13 @@ pub fn own_roof(db: State, user: User, id: Str) -> Roof {
   fail calls.not_found("You have no such roof. It may have been deleted.")
 }
 
+pub fn may_change_roof(db: State, user: User, id: Str) -> Bool {
+  db.roofs.has((user.id, id)) and db.offers.count_by(it => it.standing, id) == 0
+}
+
 pub fn roof_to_change(db: State, user: User, id: Str) -> Roof {
   roof = own_roof(db, user, id)
-  if db.offers.count_by(it => it.standing, id) == 0 { return roof }
+  if may_change_roof(db, user, id) { return roof }
   if latest_offer(db, user, id)?.offer.status == :accepted {
     fail calls.invalid("You've already bought the slates for this roof.")
   }

@@ -37,6 +37,7 @@ pub data ShownOffer {
   rivals: List<ListedOffer>,
   may_withdraw: Bool,
   may_answer: Bool,
+  may_revise_roof: Bool,
 }
 
 // Once an offer is closed, it no longer matters what's in the yard.
@@ -81,6 +82,7 @@ pub fn shown(db: State, user: User, found: FoundOffer) -> ShownOffer {
     rivals: rivals_of(db, user, found),
     may_withdraw: access.offer_refusal(user, found, :withdraw) is none,
     may_answer: access.offer_refusal(user, found, :answer) is none,
+    may_revise_roof: access.may_change_roof(db, user, found.offer.terms.roof_id),
   }
 }
 

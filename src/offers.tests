@@ -164,3 +164,21 @@ test "staff can plan a roof, but have no button to offer for it" with scenarios,
     expect tab.count(css(".course")) == 7 and not tab.is_visible("Offer for these slates")
   })
 }
+
+test "a closed offer leads its roofer back to the roof, while that's there"
+    with scenarios, test_tabs {
+  play(() => {
+    (quarry, ann) = (stocked_quarry(), joined("ann"))
+    id = offer_for(ann, add_roof(ann, "Shed", [1]), 20.00)
+    (tab, link) = (ann.open_tab("/offers/{id}"), "Change the roof, and offer again")
+    expect not tab.is_visible(link)
+    tab.click("Withdraw the offer")
+    tab.click("Withdraw")
+    expect not quarry.send(Server.offers.one(id)).may_revise_roof
+    tab.click(link)
+    tab.click("Delete")
+    tab.click("Delete roof")
+    tab.visit("/offers/{id}")
+    expect tab.is_visible("Withdrawn") and not tab.is_visible(link)
+  })
+}

@@ -12,6 +12,9 @@
 .joints { stroke: rgb(10 12 20 / 0.5) }
 .edge { stroke: rgb(10 12 20 / 0.55) }
 
+/* Two lots can be of one colour, so a line shows where they meet. */
+.seam { stroke: rgb(255 255 255 / 0.6); stroke-width: 1px; vector-effect: non-scaling-stroke }
+
 .labels {
   fill: white;
   stroke: #22242c;

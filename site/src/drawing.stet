@@ -111,6 +111,9 @@ view Rows(roof: Measurements, placed: Placed, has_rows: Bool) {
         />
       }
     }
+    if placed.rows_below > 0 {
+      <path class="seam" d="M 0 {from_ridge(roof, placed.bottom)} H {roof.width}"/>
+    }
   </g>
 }
 

@@ -43,6 +43,7 @@ pub view LotChooser(lots: List<Lot>, picks: List<Pick>, plan: Plan, on.change: L
             slate={lot.slate}
             colour={lot.colour}
             detail="{wording.slate_size(lot.slate)} · {wording.pounds(lot.price)}"
+            note={lot.note}
           />
         </label>
         "use" => <LotUse lot={lot} plan={plan} is_picked={pick is not none}/>

@@ -5,7 +5,7 @@ import ../../share/slates { Colour, Slate }
 const swatch_size = 660
 
 // The lot's name and `detail`, after one of its slates, which is drawn to scale.
-pub view LotTitle(name: Str, slate: Slate, colour: Colour, detail: Str) {
+pub view LotTitle(name: Str, slate: Slate, colour: Colour, detail: Str, note: Str = "") {
   live box = max(swatch_size, max(slate.length, slate.width))
 
   <span class="lot-title">
@@ -18,6 +18,8 @@ pub view LotTitle(name: Str, slate: Slate, colour: Colour, detail: Str) {
         rx="24"
       />
     </svg>
-    <span><strong>{name}</strong><small>{detail}</small></span>
+    <span>
+      <strong>{name}</strong><small>{detail}</small>if not note.is_blank() { <small>{note}</small> }
+    </span>
   </span>
 }

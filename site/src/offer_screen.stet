@@ -42,6 +42,11 @@ pub view OfferDetail(offer: ShownOffer) {
       if not offer.shortages.is_empty() { <Shortages offer={offer}/> }
       if offer.may_answer { <AnswerForm offer={offer}/> }
       if offer.may_withdraw { <WithdrawButton id={offer.id}/> }
+      if offer.may_revise_roof {
+        <a class="button primary" href="/roofs/{@terms.roof_id}">
+          "Change the roof, and offer again"
+        </a>
+      }
     </div>
   </div>
   <Schedule plan={@terms.plan}/>
@@ -64,7 +69,7 @@ view Remark(who: Str, at: Moment, text: Str) {
 
 view Shortages(offer: ShownOffer) {
   <div class="alert warning" role="status">
-    <div>
+    <div class="shortages">
       <strong>"This offer can't be accepted unless the quarry finds more slates."</strong>
       for shortage in offer.shortages { <p>{shortage.message}</p> }
     </div>
