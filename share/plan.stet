@@ -29,7 +29,7 @@ pub fn Measurements.slates_per_row(self, slate: Slate) -> Int {
 }
 
 // No lot has the slates for more rows than this.
-pub type RowCount = Int where 1 <= it <= 100_000, "Enter a whole number of rows, from 1 up."
+pub type RowCount = Int where 1 <= it <= 100_000, "Enter a whole number of rows, from 1 to 100,000."
 
 // The rows that come from one lot, and that lot as it was described when they were laid. A band
 // counts rows and not slates, so a row can't be incomplete or mix two lots.

@@ -226,3 +226,19 @@ test "only staff are shown the offers that a sale would leave short" with scenar
     expect ann.send(Server.offers.one(anns)).rivals.is_empty()
   })
 }
+
+test "a lot that's being repriced during a sale keeps both changes" with scenarios, test_tabs {
+  play(() => {
+    quarry = stocked_quarry()
+    office = quarry.open_tab("/")
+    office.click("Edit lot 1")
+    office.type("Price each (£)", "3")
+    quarry.send(Server.answers.accept(shed_offer("ann", [1]).1, ""))
+    expect becomes_true(15s, () => office.value("Slates left") == "9")
+    office.click("Save")
+    expect office.has_text(css("dialog"), "changed")
+    office.click("Save")
+    expect table_rows(office, "Lots")[1]
+      == "Countess Lot 1 | Heather | 500 mm | 250 mm | 9 | £3.00 | "
+  })
+}

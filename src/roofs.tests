@@ -1,6 +1,6 @@
 import test_tabs { BrowserTab, css }
 import server/scenarios { TestClient, becomes_true, wait }
-import ./account { joined }
+import ./account { joined, signed_in }
 import ./lots { change_lot, list_lot, stocked_quarry, table_rows }
 import ./main { play }
 
@@ -199,5 +199,33 @@ test "a roofer asks for a cheap mix, and can undo it" with scenarios, test_tabs 
     expect figures(tab) == ["None", "15", "240", "£264.00"]
     tab.click("Undo")
     expect figures(tab) == ["1,350 mm", "4", "44", "£176.00"]
+  })
+}
+
+test "a limit of no rows isn't saved, and the roofer is told why" with scenarios, test_tabs {
+  play(() => {
+    (_, ann) = (stocked_quarry(), joined("ann"))
+    tab = ann.open_tab("/roofs/{add_roof(ann, "Shed", [1])}")
+    for typed in ["3", each("0", "2.5")] {
+      tab.type("Most rows from lot 1", typed)
+      tab.press("tab")
+    }
+
+    expect figures(tab)[1] == "3"
+    expect tab.has_text(css("body"), "Enter a whole number of rows, from 1 to 100,000.")
+  })
+}
+
+test "a roof of the most rows that the limits allow is still drawn" with scenarios, test_tabs {
+  play(() => {
+    ann = joined("ann")
+    lot = list_lot(signed_in("admin"), "Slivers", 301, 300, 100_000, 1_000.00)
+    measurements = Measurements { width: 300, height: 20_000, lap: 300 }
+    tab = ann.open_tab(
+      "/roofs/{ann.send(Server.roofs.add(RoofDetails { name: "Spire", measurements }))}"
+    )
+    tab.click("Use lot {lot}, Slivers")
+    expect figures(tab) == ["None", "40,000", "40,000", "£40,000,000.00"]
+    expect tab.count(css(".band")) == 1 and tab.count(css(".course")) == 0
   })
 }

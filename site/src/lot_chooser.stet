@@ -1,4 +1,5 @@
 // The table in which a roofer ticks lots for a roof.
+import calls
 import extra/data_table { column }
 import ../../share/laying { laying_order, rows_in_lot }
 import ../../share/picks { Pick, pick_of }
@@ -60,13 +61,20 @@ pub view LotChooser(lots: List<Lot>, picks: List<Pick>, plan: Plan, on.change: L
 }
 
 view RowLimit(limit: RowCount?, on.limit: RowCount?, ...input) {
+  // The field isn't in a form, so nothing else would say why a number was ignored.
+  fn enter(typed: Str) {
+    if typed.is_blank() { return on.limit(none) }
+    rows = RowCount.of(typed.trim().to_int() else 0)
+      else fail calls.invalid("Enter a whole number of rows, from 1 to 100,000.")
+    on.limit(rows)
+  }
+
   <input
     class="row-limit"
-    type="number"
-    min="1"
+    inputmode="numeric"
     placeholder="All"
-    value={limit}
-    on.change={on.limit(value)}
+    value={if limit is some(rows) { "{rows}" } else { "" }}
+    on.change={enter(value)}
     ...
   />
 }
