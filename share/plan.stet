@@ -85,4 +85,12 @@ pub fn Plan.list_price(self) -> Pounds { @bands.sum(band => band.cost(@roof)) }
 // How far all the rows climb. The top one may pass the ridge.
 pub fn Plan.climb(self) -> Millimetres { @bands.sum(band => band.climb(@roof)) }
 
-pub fn Plan.uncovered(self) -> Millimetres { max(0.0, millimetres(@roof.height) - @climb()) }
+pub fn Plan.uncovered(self) -> Millimetres {
+  // This is in tenths of a millimetre, and takes each row's climb straight from the brief.
+  claim result.units == max(
+    0,
+    @roof.height * 10 - @bands.sum(band => band.rows * (band.slate.length - @roof.lap) * 5),
+  )
+
+  max(0.0, millimetres(@roof.height) - @climb())
+}

@@ -2,6 +2,9 @@
 // state.tests breaks each on purpose. In `all_changes`, a row is none before it's added, and after
 // it's removed.
 import server/private_rows { Private }
+import server/store { Table }
+import ../share/plan { Plan }
+import ../share/slates { Lot }
 import ./state { Offer, State }
 
 pub fn lots_keep_their_size(before: State, after: State) -> Bool {
@@ -54,10 +57,16 @@ pub fn each_side_acts_for_itself(
 pub fn sales_take_their_slates(before: State, after: State) -> Bool {
   after.offers.all_changes(before.offers, (_, _, new_row) => {
     offer = opened(new_row else return true)
-    plan = offer.terms.plan
-    offer.status is not :accepted or plan.bands.all(band => {
-      before.slates_left(band.lot) - after.slates_left(band.lot) == band.slates(plan.roof)
-    })
+    offer.status is not :accepted or are_taken(offer.terms.plan, before.lots, after.lots)
+  })
+}
+
+// Whether each of the plan's lots has lost just the slates that the plan has from it.
+pub fn are_taken(plan: Plan, before: Table<Int, Lot>, after: Table<Int, Lot>) -> Bool {
+  plan.bands.all(band => {
+    before.get(band.lot) is some(lot)
+      and after.get(band.lot) is some(rest)
+      and lot.count - rest.count == band.slates(plan.roof)
   })
 }
 

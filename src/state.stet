@@ -67,7 +67,7 @@ pub type State {
 pub State is store.Tables
 
 pub fn State.slates_left(self, lot: Int) -> Int {
-  // The rules and the code both call this, so only this claim would notice a mistake in it.
+  // The claims about a sale call this too, so only this one would notice a mistake in it.
   claim result == (@lots.row(lot)?.count else 0)
 
   @lots.get(lot)?.count else 0

@@ -3,6 +3,7 @@ import calls
 import ../share/plan { Plan }
 import ../share/slates { Lot }
 import ../share/wording
+import ./rules
 import ./state { State }
 
 pub data Shortage { key lot: Int, message: Text }
@@ -39,6 +40,10 @@ pub fn take_slates(edit db: State, plan: Plan) {
     }
   }
 
+  // The rule about sales is proved from this, which says the same in its terms.
+  claim if succeeds { rules.are_taken(plan, old db.lots, db.lots) }
+
+  // No other lot changes.
   claim every number: Int {
     plan.bands.any(band => band.lot == number)
       or identical(db.lots.row(number), old db.lots.row(number))
