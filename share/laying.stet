@@ -98,6 +98,7 @@ pub fn lay(roof: Measurements, choices: [Choice]) -> Plan {
       any earlier in in_order[..done] { comes_from(band, earlier, roof) }
     }
 
+    // The lots come longest first, so each new band can go on top of the rest.
     invariant plan.are_graded(bands)
 
     available = choice.rows_available(roof)

@@ -6,7 +6,7 @@ import server/two_worlds
 import ../share/picks { Pick }
 import ./account { joined, signed_in }
 import ./answers
-import ./lots { list_lot, stocked_quarry }
+import ./lots { change_lot, list_lot, stocked_quarry }
 import ./main { play }
 import ./offers { offer_for }
 import ./people { invited }
@@ -25,8 +25,7 @@ test "each route keeps users apart" with scenarios {
 }
 
 // The test above lets a `:shared` route send anything. This one plays a scene twice, changing only
-// a secret, and fails if any route then sends an outsider something different. Copy it for each
-// thing that your app hides, such as a private title or a bid.
+// a secret, and fails if any route then sends an outsider something different.
 test "only staff can tell what a member's email address is" with scenarios {
   set_time_limit(5m)
   two_worlds.run(play, worlds => {
@@ -87,6 +86,7 @@ fn set_up_users(name: Str) -> Customer {
   ((clerk, _), (leaver, leaver_id)) =
     (invited("clerk-{name}", :staff), invited("left-{name}", :staff))
   lot = list_lot(admin, "Countess", 500, 250, 320, 2.50)
+  change_lot(admin, lot, details => details.price = 2.60)
   shed = user.send(Server.roofs.planner(add_roof(user, "Shed of {name}", [lot]))).roof
   renamed = RoofDetails { ..shed.details, name: "Hut of {name}" }
   _ = user.send(Server.roofs.update(shed.id, Edit.of(shed.details, renamed)))
