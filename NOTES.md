@@ -4,7 +4,7 @@
 The brief is silent on these, so each is a decision that the owner may want to change.
 
 - **Is there one quarry or many?** One. Its staff share the board and answer every offer.
-- **How many slates make a complete row?** The roof's width divided by the slate's, rounded up. Every other row is drawn half a slate along, which takes one slate cut in two. Nothing is added for joints, breakage or a doubled row at the eaves, and the page says so.
+- **How many slates make a complete row?** The roof's width divided by the slate's, rounded up. Every other row is drawn half a slate along, which takes one slate cut in two. Nothing is added for breakage or for a doubled row at the eaves, and the page says so.
 - **May a roofer offer for a roof that isn't fully covered?** Yes. Both sides see the uncovered height.
 - **Does an offer hold its slates?** No. The brief lets another sale leave a lot short, so slates only leave the board when an offer is accepted.
 - **Which units?** Millimetres and pounds sterling. A lot's price is for one slate.
@@ -16,7 +16,7 @@ The brief is silent on these, so each is a decision that the owner may want to c
 - Everyone who is signed in sees the board.
 - Only the quarry's staff list a lot or change one.
 - A roof is private. Only the person who measured it sees it, changes it or offers for it.
-- An offer is seen by its roofer and by the quarry's staff. No other roofer can tell that it exists, until a sale changes the board.
+- An offer is seen by its roofer and by the quarry's staff. Other roofers only see the board change when it sells.
 - Only its roofer withdraws an offer, and only the quarry's staff answer it.
 - Staff can plan a roof but can't make an offer, and nobody answers their own.
 
@@ -46,3 +46,6 @@ The brief is silent on these, so each is a decision that the owner may want to c
 - After an offer is declined or withdrawn, the roofer can change the roof and offer again.
 - "Suggest a cheap mix" takes the lots that climb most cheaply, whatever their colour. It covers the roof if the board can, but another mix may cost a little less.
 - A roofer is emailed the quarry's answer. An offer shows the quarry its roofer's email address.
+- A waiting offer that a sale has left short stays waiting. It can be accepted if the lot is restocked.
+- An offer keeps the prices that were listed when it was made.
+- If a roof is open on two devices, the last one to tick a lot sets its lots.
