@@ -184,6 +184,7 @@ test "staff who accept just after another sale are told which lot is short"
       == ["Shed | now | 135 | £403.50 | £100.00 | Short of slates"]
 
     office.click("Decline")
+    expect office.is_visible("The quarry declined now")
     expect statuses(ann) == [:declined] and counts(ann) == [100, 6, 1_200]
   })
 }
@@ -224,6 +225,13 @@ test "only staff are shown the offers that a sale would leave short" with scenar
     expect office.is_visible("Accepting this would leave 1 other offer short")
     expect office.texts(css(".rivals li")) == ["Shed bo, for 44 slates £100.00"]
     expect ann.send(Server.offers.one(anns)).rivals.is_empty()
+
+    // An offer that's short already loses nothing by this sale.
+    change_lot(quarry, 3, lot => lot.count = 144)
+    _ = shed_offer("ed", [2, 3])
+    expect quarry.send(Server.offers.one(anns)).rivals.size == 2
+    change_lot(quarry, 3, lot => lot.count = 143)
+    expect quarry.send(Server.offers.one(anns)).rivals.size == 1
   })
 }
 

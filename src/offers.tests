@@ -94,7 +94,7 @@ test "an offer is made once, even if it's sent again after a restart" with scena
 
 // ## Through the page
 
-test "a roofer offers for a roof, and then withdraws" with scenarios, test_tabs {
+test "a roofer offers for a roof, withdraws, and offers again" with scenarios, test_tabs {
   play(() => {
     (_, ann) = (stocked_quarry(), joined("ann"))
     tab = ann.open_tab("/roofs/{add_roof(ann, "Shed", [])}")
@@ -120,6 +120,13 @@ test "a roofer offers for a roof, and then withdraws" with scenarios, test_tabs 
     tab.click("Withdraw the offer")
     tab.click("Withdraw")
     expect tab.is_checked("Use lot 1, Countess") and statuses(ann) == [:withdrawn]
+
+    tab.click("Use lot 2, Duchess")
+    tab.click("Offer for these slates")
+    expect tab.texts(css("dialog li"))
+      == ["44 × Duchess £176.00", "91 × Countess £227.50", "List price £403.50"]
+    tab.click("Send the offer")
+    expect tab.texts(css(".amount > *")) == ["£403.50", "The list price"]
   })
 }
 

@@ -108,6 +108,12 @@ test "the drawing has each row at its height, with its slates' width" with scena
       expect tab.attribute(css(course), "stroke-width") == climb
       expect tab.attribute(css("{course} .joints"), "stroke-dasharray") == joints
     }
+
+    // The second row is half a slate along, and each band's colour starts at its top row.
+    second_row = ".band:nth-of-type(1) .course:nth-of-type(2) .joints"
+    expect tab.attribute(css(second_row), "stroke-dashoffset") == "150"
+    expect tab.attribute(css(".band:nth-of-type(1) > rect"), "y") == "1350.0"
+    expect tab.attribute(css(".band:nth-of-type(2) > rect"), "y") == "-137.5"
   })
 }
 
@@ -121,6 +127,7 @@ test "ticking lots lays them longest first, and the figures follow" with scenari
     tab.click("Use lot 1, Countess")
     expect figures(tab) == ["912.5 mm", "7", "91", "£227.50"]
     expect tab.texts(css(".labels text")) == ["Countess · 7 rows", "912.5 mm uncovered"]
+    expect tab.attribute(css(".labels text", text: "912.5 mm uncovered"), "y") == "456.3"
 
     tab.click("Use lot 3, Ladies")
     tab.click("Use lot 2, Duchess")
