@@ -44,7 +44,7 @@ It uses Stet's look, data_table, zoomable, dialog, toasts, tabs, relative_time, 
 - sortable, since the slates' lengths set the order of the rows.
 - combobox's MultiSelect, since a roofer compares lots side by side, with a limit for each.
 - panes, since the drawing scales to its column, and goes above the lots on a phone.
-- tooltips, since the drawing's labels have to show on a phone and on paper too.
+- tooltips, since the drawing's labels and the schedule say it all without a pointer, and on paper too.
 - menus and shortcuts, since no screen has more than a few actions.
 
 ## Putting it online

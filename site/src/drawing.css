@@ -24,3 +24,6 @@
   text-anchor: middle;
 }
 .labels text { dominant-baseline: central }
+
+/* They would be too small to read on a phone, and the schedule says the same. */
+@media screen and (max-width: 32rem) { .labels { display: none } }

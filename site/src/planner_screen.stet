@@ -57,7 +57,7 @@ view Planning(planner: Planner, board: List<Lot>) {
 
   <RoofHeader roof={@roof}/>
   if planner.latest_offer is some(offer) and offer.status is :declined {
-    <p class="alert">
+    <p class="alert last-answer">
       "The quarry declined your offer of {wording.pounds(offer.terms.amount)}."
       if not offer.reply.is_blank() { " They said: “{offer.reply}”" }
     </p>
