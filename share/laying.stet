@@ -22,6 +22,9 @@ pub fn rows_in_lot(roof: Measurements, lot: Lot) -> Int {
 }
 
 pub fn Choice.rows_available(self, roof: Measurements) -> Int {
+  // Only the lot's slates or the roofer's limit can hold back a row.
+  claim result == rows_in_lot(roof, @lot) or (@row_limit is some(most) and result == most)
+
   rows = rows_in_lot(roof, @lot)
   if @row_limit is some(limit) { min(rows, limit) } else { rows }
 }

@@ -43,6 +43,8 @@ pub data Band {
 }
 
 pub fn Band.new(lot: Lot, rows: RowCount) -> Band {
+  claim result.lot == lot.number and result.slate == lot.slate and result.rows == rows
+
   Band {
     lot: lot.number,
     name: lot.name,
@@ -53,7 +55,12 @@ pub fn Band.new(lot: Lot, rows: RowCount) -> Band {
   }
 }
 
-pub fn Band.slates(self, roof: Measurements) -> Int { @rows * roof.slates_per_row(@slate) }
+pub fn Band.slates(self, roof: Measurements) -> Int {
+  claim result % @rows == 0 and result / @rows == roof.slates_per_row(@slate)
+
+  @rows * roof.slates_per_row(@slate)
+}
+
 pub fn Band.climb(self, roof: Measurements) -> Millimetres { roof.gauge(@slate) * @rows }
 pub fn Band.cost(self, roof: Measurements) -> Pounds { @price * @slates(roof) }
 
@@ -83,14 +90,15 @@ pub fn Plan.slates(self) -> Int { @bands.sum(band => band.slates(@roof)) }
 pub fn Plan.list_price(self) -> Pounds { @bands.sum(band => band.cost(@roof)) }
 
 // How far all the rows climb. The top one may pass the ridge.
-pub fn Plan.climb(self) -> Millimetres { @bands.sum(band => band.climb(@roof)) }
+pub fn Plan.climb(self) -> Millimetres {
+  // This is in tenths of a millimetre, and takes each row's climb straight from the brief.
+  claim result.units == @bands.sum(band => band.rows * (band.slate.length - @roof.lap) * 5)
+
+  @bands.sum(band => band.climb(@roof))
+}
 
 pub fn Plan.uncovered(self) -> Millimetres {
-  // This is in tenths of a millimetre, and takes each row's climb straight from the brief.
-  claim result.units == max(
-    0,
-    @roof.height * 10 - @bands.sum(band => band.rows * (band.slate.length - @roof.lap) * 5),
-  )
+  claim result.units == max(0, @roof.height * 10 - @climb().units)
 
   max(0.0, millimetres(@roof.height) - @climb())
 }
