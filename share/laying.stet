@@ -1,7 +1,7 @@
 // Lays a roofer's chosen lots on a roof. The page does this as they choose, and the server does it
 // again when they make an offer.
 import ./plan { Band, Measurements, Millimetres, Plan, RowCount, millimetres }
-import ./slates { Lot }
+import ./slates { Lot, Slate }
 
 // A lot that the roofer has chosen, and the most rows that they want from it.
 pub data Choice { lot: Lot, row_limit: RowCount? = none }
@@ -24,6 +24,7 @@ pub fn rows_in_lot(roof: Measurements, lot: Lot) -> Int {
 pub fn Choice.rows_available(self, roof: Measurements) -> Int {
   // Only the lot's slates or the roofer's limit can hold back a row.
   claim result == rows_in_lot(roof, @lot) or (@row_limit is some(most) and result == most)
+  claim result <= rows_in_lot(roof, @lot) and result <= (@row_limit else result)
 
   rows = rows_in_lot(roof, @lot)
   if @row_limit is some(limit) { min(rows, limit) } else { rows }
@@ -48,6 +49,14 @@ spec fn comes_from(band: Band, choice: Choice, roof: Measurements) -> Bool {
     and band.slate.length > roof.lap
     and band.slates(roof) <= choice.lot.count
     and band.rows <= (choice.row_limit else band.rows)
+}
+
+// Whether the lot belongs lower on the roof than the band. This doesn't ask `laying_order`, so that
+// a mistake there is noticed.
+spec fn goes_below(number: Int, slate: Slate, band: Band) -> Bool {
+  if slate.length != band.slate.length { return slate.length > band.slate.length }
+  if slate.width != band.slate.width { return slate.width > band.slate.width }
+  number < band.lot
 }
 
 // Whether the lot has no more rows to give.
@@ -76,6 +85,19 @@ pub fn lay(roof: Measurements, choices: [Choice]) -> Plan {
   claim result.roof == roof and plan.are_graded(result.bands)
   claim every band in result.bands {
     any choice in choices { comes_from(band, choice, roof) }
+  }
+
+  // A longer lot is used up before a shorter one is laid.
+  claim every band in result.bands {
+    every choice in choices {
+      if goes_below(choice.lot.number, choice.lot.slate, band) {
+        is_used_up(choice, result.bands, roof)
+      }
+    }
+  }
+
+  claim every at, upper in result.bands {
+    every lower in result.bands[..at] { goes_below(lower.lot, lower.slate, upper) }
   }
 
   // Nobody pays for a row that starts at or above the ridge.

@@ -44,6 +44,7 @@ pub data Band {
 
 pub fn Band.new(lot: Lot, rows: RowCount) -> Band {
   claim result.lot == lot.number and result.slate == lot.slate and result.rows == rows
+  claim result.name == lot.name and result.colour == lot.colour and result.price == lot.price
 
   Band {
     lot: lot.number,
@@ -86,8 +87,20 @@ pub fn are_graded(bands: [Band]) -> Bool {
 }
 
 pub fn Plan.rows(self) -> Int { @bands.sum(band => Int(band.rows)) }
-pub fn Plan.slates(self) -> Int { @bands.sum(band => band.slates(@roof)) }
-pub fn Plan.list_price(self) -> Pounds { @bands.sum(band => band.cost(@roof)) }
+
+pub fn Plan.slates(self) -> Int {
+  claim result == @bands.sum(band => band.rows * @roof.slates_per_row(band.slate))
+
+  @bands.sum(band => band.slates(@roof))
+}
+
+pub fn Plan.list_price(self) -> Pounds {
+  // In pence. Each slate that's laid is paid for once, at its lot's price.
+  claim result.units
+    == @bands.sum(band => band.price.units * band.rows * @roof.slates_per_row(band.slate))
+
+  @bands.sum(band => band.cost(@roof))
+}
 
 // How far all the rows climb. The top one may pass the ridge.
 pub fn Plan.climb(self) -> Millimetres {
