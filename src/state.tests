@@ -1,5 +1,6 @@
 // These tests break each rule in `State.rules` on purpose. The mutations never do, so nothing else
-// would notice if a rule were weakened or removed.
+// would notice if a rule were weakened or removed. Each names the rule that it expects to break, so
+// that another can't stand in for it.
 import ../share/plan { Band }
 import ../share/slates { Slate }
 
@@ -32,8 +33,9 @@ fn offer_by(roofer_id: Str, status: Status, roof_id: Str = "porch") -> Private<O
   Private(roofer_id, Offer { terms: Terms { ..terms, roof_id }, status })
 }
 
-// Sam is on the quarry's staff, and everyone else is a roofer.
-fn is_allowed(user_id: Str, make_edit: fn(edit State)) -> Bool {
+// Sam is on the quarry's staff, and everyone else is a roofer. Returns the first rule that the edit
+// breaks.
+fn broken_rule(user_id: Str, make_edit: fn(edit State)) -> Text? {
   var before = State {}
   before.lots.insert(1, duchess)
   before.lots.insert(2, Lot { ..duchess, number: 2 })
@@ -47,63 +49,70 @@ fn is_allowed(user_id: Str, make_edit: fn(edit State)) -> Bool {
   var after = copy before, tx = saved_state.fake_tx(user_id, Moment.epoch(), role.rank())
   make_edit(edit after)
   saved_state.run_rules(before, after, edit tx)
-  tx.broken_rule is none
+  tx.broken_rule.map(rule => "{rule.text()}")
+}
+
+fn is_allowed(user_id: Str, make_edit: fn(edit State)) -> Bool {
+  broken_rule(user_id, make_edit) is none
 }
 
 test "only staff can set someone else's name" {
   expect is_allowed(each("ann", "sam"), db => db.names.put("ann", "Ann"))
-  expect not is_allowed("bo", db => db.names.put("ann", "Ann"))
+  expect broken_rule("bo", db => db.names.put("ann", "Ann"))
+    == "only staff can set someone else's name"
 }
 
 test "only staff list a lot or change one" {
   lot = Lot { ..duchess, number: each(1, 3), price: 0.01 }
   expect is_allowed("sam", db => db.lots.put(lot.number, lot))
-  expect not is_allowed("ann", db => db.lots.put(lot.number, lot))
+  expect broken_rule("ann", db => db.lots.put(lot.number, lot))
+    == "only staff list a lot or change one"
 }
 
 test "a lot is never removed, and keeps its slate size" {
+  rule = "a lot is never removed, and keeps its slate size"
   shorter = Lot { ..duchess, slate: Slate { length: 500, width: 300 } }
-  expect not is_allowed("sam", db => db.lots.put(1, shorter))
-  expect not is_allowed("sam", db => db.lots.remove(1))
+  expect broken_rule("sam", db => db.lots.put(1, shorter)) == rule
+  expect broken_rule("sam", db => db.lots.remove(1)) == rule
 }
 
 test "only its roofer changes a roof" {
+  rule = "only its roofer changes a roof"
   expect is_allowed("ann", db => db.roofs.put(("ann", "barn"), Private("ann", shed)))
   expect is_allowed("ann", db => db.roofs.remove(("ann", "shed")))
-  expect not is_allowed(each("bo", "sam"), db => db.roofs.remove(("ann", "shed")))
-  expect not is_allowed("bo", db => db.roofs.put(("ann", "shed"), Private("bo", shed)))
-  expect not is_allowed("bo", db => db.roofs.put(("bo", "shed"), Private("ann", shed)))
+  expect broken_rule(each("bo", "sam"), db => db.roofs.remove(("ann", "shed"))) == rule
+  expect broken_rule("bo", db => db.roofs.put(("ann", "shed"), Private("bo", shed))) == rule
+  expect broken_rule("bo", db => db.roofs.put(("bo", "shed"), Private("ann", shed))) == rule
 }
 
 test "a roof stays as it is while its offer stands" {
-  expect not is_allowed("ann", db => db.roofs.remove(("ann", "porch")))
+  expect broken_rule("ann", db => db.roofs.remove(("ann", "porch")))
+    == "a roof stays as it is while its offer stands"
 }
 
 test "an offer keeps its terms, and is closed only once" {
+  rule = "an offer keeps its terms, and is closed only once"
   cheaper = Private("ann", Offer { terms: Terms { ..terms, amount: 1.00 } })
-  expect not is_allowed("ann", db => db.offers.put("waiting", cheaper))
-  expect not is_allowed("bo", db => db.offers.put("waiting", offer_by("bo", :waiting)))
-  expect not is_allowed("ann", db => db.offers.remove("waiting"))
+  expect broken_rule("ann", db => db.offers.put("waiting", cheaper)) == rule
+  expect broken_rule("bo", db => db.offers.put("waiting", offer_by("bo", :waiting))) == rule
+  expect broken_rule("ann", db => db.offers.remove("waiting")) == rule
   reopened = offer_by("ann", each(:waiting, :withdrawn), roof_id: "shed")
-  expect not is_allowed("ann", db => db.offers.put("declined", reopened))
+  expect broken_rule("ann", db => db.offers.put("declined", reopened)) == rule
 }
 
 test "a roofer makes and withdraws an offer, and other staff answer it" {
+  rule = "a roofer makes and withdraws an offer, and other staff answer it"
+  (id, offer, actor) = each(
+    ("new", offer_by("ann", :waiting, roof_id: "shed"), "ann"),
+    ("waiting", offer_by("ann", :withdrawn), "ann"),
+    ("waiting", offer_by("ann", :declined), "sam"),
+    ("new", offer_by("sam", :waiting, roof_id: "barn"), "nobody"),
+    ("sam's", offer_by("sam", :declined, roof_id: "hut"), "nobody"),
+  )
+
   user = each("ann", "bo", "sam")
-  expect is_allowed(user, db => db.offers.put("new", offer_by("ann", :waiting, roof_id: "shed")))
-    == (user == "ann")
-  expect is_allowed(user, db => db.offers.put("waiting", offer_by("ann", :withdrawn)))
-    == (user == "ann")
-  expect is_allowed(user, db => db.offers.put("waiting", offer_by("ann", :declined)))
-    == (user == "sam")
-  expect not is_allowed(
-    "sam",
-    db => db.offers.put("new", offer_by("sam", :waiting, roof_id: "barn")),
-  )
-  expect not is_allowed(
-    "sam",
-    db => db.offers.put("sam's", offer_by("sam", :declined, roof_id: "hut")),
-  )
+  broken = broken_rule(user, db => db.offers.put(id, offer))
+  expect if user == actor { broken is none } else { broken == rule }
 }
 
 fn accept(edit db: State, slates_taken: Int) {
@@ -112,21 +121,23 @@ fn accept(edit db: State, slates_taken: Int) {
 }
 
 test "accepting an offer takes all its slates together" {
+  rule = "accepting an offer takes all its slates together"
   expect is_allowed("sam", db => accept(edit db, 30))
-  expect not is_allowed("sam", db => accept(edit db, each(0, 29, 31)))
-  expect not is_allowed("sam", db => {
+  expect broken_rule("sam", db => accept(edit db, each(0, 29, 31))) == rule
+  expect rule == broken_rule("sam", db => {
     accept(edit db, 0)
     db.lots.put(2, Lot { ..duchess, number: 2, count: 70 })
   })
 }
 
 test "a sale changes no other offer or lot" {
-  expect not is_allowed("sam", db => {
+  rule = "a sale changes no other offer or lot"
+  expect rule == broken_rule("sam", db => {
     accept(edit db, 30)
     db.lots.put(2, Lot { ..duchess, number: 2, count: 70 })
   })
 
-  expect not is_allowed("sam", db => {
+  expect rule == broken_rule("sam", db => {
     accept(edit db, 30)
     db.offers.put("rival", offer_by("bo", :accepted, roof_id: "forge"))
   })
