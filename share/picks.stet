@@ -7,12 +7,15 @@ pub data Pick { lot: Int, row_limit: RowCount? = none }
 
 pub fn pick_of(picks: [Pick], lot: Int) -> Pick? { picks.first_where(pick => pick.lot == lot) }
 
-// Lays those of `lots` that are picked.
-pub fn plan_for(roof: Measurements, picks: [Pick], lots: [Lot]) -> Plan {
-  choices = lots.filter_map(lot => {
-    pick = try pick_of(picks, lot.number)
+// Each pick with its lot, leaving out any that isn't among `lots`.
+pub fn chosen(picks: [Pick], lots: [Lot]) -> List<Choice> {
+  picks.filter_map(pick => {
+    lot = try lots.first_where(it => it.number == pick.lot)
     Choice { lot, row_limit: pick.row_limit }
   })
+}
 
-  laying.lay(roof, choices)
+// Lays those of `lots` that are picked.
+pub fn plan_for(roof: Measurements, picks: [Pick], lots: [Lot]) -> Plan {
+  laying.lay(roof, chosen(picks, lots))
 }

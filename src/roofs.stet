@@ -2,11 +2,13 @@
 import calls { Edit, Seen }
 import server/backend { Tx, User }
 import server/private_rows { Private }
-import ../share/picks { Pick, pick_of, plan_for }
+import ../share/laying
+import ../share/picks { Pick, chosen, pick_of, plan_for }
 import ../share/plan { Measurements, Plan }
 import ../share/slates { Lot, Name }
 import ./access
 import ./offers { ShownOffer }
+import ./rules
 import ./state { Roof, State, Status }
 
 pub data RoofDetails { name: Name, measurements: Measurements }
@@ -35,7 +37,23 @@ fn picked_lots(db: State, roof: Roof) -> List<Lot> {
 }
 
 pub fn current_plan(db: State, roof: Roof) -> Plan {
-  plan_for(roof.measurements, roof.picks, picked_lots(db, roof))
+  // The rule about new offers is proved from this.
+  claim if succeeds and rules.are_under_their_numbers(db.lots) {
+    result == laying.lay(roof.measurements, rules.choices_for(roof, db.lots))
+  }
+
+  lots = picked_lots(db, roof)
+  prove if rules.are_under_their_numbers(db.lots) {
+    every pick in roof.picks {
+      lots.first_where(it => it.number == pick.lot) == db.lots.row(pick.lot)
+    }
+  }
+
+  prove if rules.are_under_their_numbers(db.lots) {
+    chosen(roof.picks, lots) == rules.choices_for(roof, db.lots)
+  }
+
+  plan_for(roof.measurements, roof.picks, lots)
 }
 
 // Gives the newest first.

@@ -3,9 +3,19 @@
 // it's removed.
 import server/private_rows { Private }
 import server/store { Table }
+import ../share/laying { Choice }
 import ../share/plan { Plan }
 import ../share/slates { Lot }
-import ./state { Offer, State }
+import ./state { Offer, Roof, State }
+
+// A plan names a lot by the number in its row, and a sale looks that number up as a key.
+pub spec fn are_under_their_numbers(lots: Table<Int, Lot>) -> Bool {
+  every number: Int {
+    if lots.row(number) is some(lot) { lot.number == number }
+  }
+}
+
+pub proof fn new_state_is_valid() { claim are_under_their_numbers(State {}.lots) }
 
 pub fn lots_keep_their_size(before: State, after: State) -> Bool {
   after.lots.all_changes(before.lots, (_, old_lot, new_lot) => {
@@ -34,6 +44,25 @@ pub fn offers_are_final(before: State, after: State) -> Bool {
       and current.owner == previous.owner
       and opened(current).terms == opened(previous).terms
   })
+}
+
+// This lays the roof again, so whatever `laying.lay` claims is true of every plan that's sold.
+pub fn new_offers_are_laid(before: State, after: State) -> Bool {
+  after.offers.all_changes(before.offers, (_, old_row, new_row) => {
+    if old_row is not none { return true }
+    stored = new_row else return true
+    terms = opened(stored).terms
+    roof = opened(before.roofs.get((stored.owner, terms.roof_id)) else return false)
+    terms.roof_name == roof.name
+      and not terms.plan.bands.is_empty()
+      and terms.plan == laying.lay(roof.measurements, choices_for(roof, before.lots))
+  })
+}
+
+// The roof's ticked lots, as they are on the board. The mutations mustn't call this, or a mistake
+// here would be in both them and their rule.
+pub fn choices_for(roof: Roof, lots: Table<Int, Lot>) -> List<Choice> {
+  roof.picks.filter_map(pick => Choice { lot: try lots.get(pick.lot), row_limit: pick.row_limit })
 }
 
 pub fn each_side_acts_for_itself(
@@ -82,7 +111,8 @@ pub fn sales_touch_nothing_else(before: State, after: State) -> Bool {
   })
 }
 
-// The rules have to read everyone's offers. A claim in main.stet keeps other code from doing so.
-fn opened(stored: Private<Offer>) -> Offer {
+// The rules have to read everyone's roofs and offers. A claim in main.stet keeps other code from
+// doing so.
+fn opened<T: Copy>(stored: Private<T>) -> T {
   stored.read(private_rows.read_as(stored.owner)) else panic("that's its owner")
 }

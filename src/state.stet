@@ -130,6 +130,14 @@ pub State is saved_state.Stored {
     )
     proved require kept_final
 
+    is_laid = rules.new_offers_are_laid(before, after)
+    tx.guard_rule("a new offer is for its roofer's roof, laid from the lots on the board", is_laid)
+    if not tx.skips_proof {
+      proved require if rules.are_under_their_numbers(before.lots) {
+        is_laid and rules.are_under_their_numbers(after.lots)
+      }
+    }
+
     kept_sides = tx.keeps_rule(
       "a roofer makes and withdraws an offer, and other staff answer it",
       rules.each_side_acts_for_itself(before, after, tx.user_id, is_staff),
@@ -147,5 +155,17 @@ pub State is saved_state.Stored {
       rules.sales_touch_nothing_else(before, after),
     )
     proved require kept_single_sales
+  }
+
+  // This also runs on all the rows when a new release starts, so the proofs may rest on it.
+  fn invariants(before: State, after: State, edit checks: saved_state.Checks) {
+    is_numbered = after.lots.all_changes(before.lots, (number, _, lot) => {
+      lot is none or lot?.number == number
+    })
+
+    checks.guard_rule("a lot is saved under its own number", is_numbered)
+    proved require if rules.are_under_their_numbers(before.lots) and checks.have_passed() {
+      rules.are_under_their_numbers(after.lots)
+    }
   }
 }

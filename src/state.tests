@@ -16,12 +16,13 @@ const duchess = Lot {
 const shed = Roof {
   name: "Shed",
   measurements: Measurements { width: 3_000, height: 2_000, lap: 100 },
+  picks: [Pick { lot: 1, row_limit: 3 }],
 }
 
 // Three rows of ten slates, for Ann's porch.
 const terms = Terms {
   roof_id: "porch",
-  roof_name: "Porch",
+  roof_name: "Shed",
   plan: Plan { roof: shed.measurements, bands: [Band(duchess, 3)] },
   amount: 100.00,
   message: "",
@@ -41,6 +42,9 @@ fn broken_rule(user_id: Str, make_edit: fn(edit State)) -> Text? {
   before.lots.insert(2, Lot { ..duchess, number: 2 })
   before.roofs.insert(("ann", "shed"), Private("ann", shed))
   before.roofs.insert(("ann", "porch"), Private("ann", shed))
+  before.roofs.insert(("ann", "bare"), Private("ann", Roof { ..shed, picks: [] }))
+  before.roofs.insert(("bo", "forge"), Private("bo", shed))
+  before.roofs.insert(("sam", "barn"), Private("sam", shed))
   before.offers.insert("waiting", offer_by("ann", :waiting))
   before.offers.insert("declined", offer_by("ann", :declined, roof_id: "shed"))
   before.offers.insert("sam's", offer_by("sam", :waiting, roof_id: "hut"))
@@ -98,6 +102,40 @@ test "an offer keeps its terms, and is closed only once" {
   expect broken_rule("ann", db => db.offers.remove("waiting")) == rule
   reopened = offer_by("ann", each(:waiting, :withdrawn), roof_id: "shed")
   expect broken_rule("ann", db => db.offers.put("declined", reopened)) == rule
+}
+
+// The rule that's broken if Ann offers for her shed on these terms.
+fn broken_by_offering(change: fn(edit Terms)) -> Text? {
+  var offered = Terms { ..terms, roof_id: "shed" }
+  change(edit offered)
+  broken_rule("ann", db => db.offers.put("new", Private("ann", Offer { terms: offered })))
+}
+
+test "a new offer is for its roofer's roof, laid from the lots on the board" {
+  rule = "a new offer is for its roofer's roof, laid from the lots on the board"
+  expect broken_by_offering(it => it.amount = 1.00) is none
+  expect broken_by_offering(it => it.roof_id = each("forge", "nowhere")) == rule
+  expect broken_by_offering(it => it.roof_name = "Chapel") == rule
+  expect broken_by_offering(it => it.plan.roof.width = 300) == rule
+
+  bands: List<Band> = each(
+    [],
+    [Band(duchess, 2)],
+    [Band(duchess, 4)],
+    [Band(Lot { ..duchess, price: 0.01 }, 3)],
+    [Band(Lot { ..duchess, slate: Slate { length: 900, width: 300 } }, 3)],
+    [Band(Lot { ..duchess, number: 2 }, 3)],
+  )
+  expect broken_by_offering(it => it.plan = Plan { roof: shed.measurements, bands }) == rule
+
+  bare = Terms { ..terms, roof_id: "bare", plan: Plan { roof: shed.measurements, bands: [] } }
+  expect broken_rule("ann", db => db.offers.put("new", Private("ann", Offer { terms: bare })))
+    == rule
+}
+
+test "a lot is saved under its own number" {
+  expect broken_rule("sam", db => db.lots.put(each(2, 3), duchess))
+    == "a lot is saved under its own number"
 }
 
 test "a roofer makes and withdraws an offer, and other staff answer it" {
