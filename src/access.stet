@@ -5,6 +5,7 @@ import server/backend { Staff, User }
 import server/private_rows { Private }
 import ../share/slates { Lot }
 import ./roles { Role }
+import ./rules
 import ./state { Offer, Roof, State, Status }
 
 fn is_staff(user: User) -> Bool { user.role >= Role.staff.rank() }
@@ -42,6 +43,11 @@ pub fn own_roof(db: State, user: User, id: Str) -> Roof {
 }
 
 pub fn may_change_roof(db: State, user: User, id: Str) -> Bool {
+  // A roof is fixed while its offer is waiting or accepted, and is free again after any other end.
+  claim result == (db.roofs.row((user.id, id)) is not none and rules.has_no_offer_standing(db, id))
+
+  spec standing = db.offers.rows_with(it => it.standing, id).keys()
+  prove if standing.size > 0 { rules.standing_roof(db, standing[0]) == id }
   db.roofs.has((user.id, id)) and db.offers.count_by(it => it.standing, id) == 0
 }
 

@@ -15,7 +15,9 @@ pub spec fn are_under_their_numbers(lots: Table<Int, Lot>) -> Bool {
   }
 }
 
-pub proof fn new_state_is_valid() { claim are_under_their_numbers(State {}.lots) }
+pub proof fn new_state_is_valid() {
+  claim are_under_their_numbers(State {}.lots) and has_one_offer_per_roof(State {})
+}
 
 pub fn lots_keep_their_size(before: State, after: State) -> Bool {
   after.lots.all_changes(before.lots, (_, old_lot, new_lot) => {
@@ -109,6 +111,54 @@ pub fn sales_touch_nothing_else(before: State, after: State) -> Bool {
         offer.terms.plan.bands.any(band => band.lot == number)
       })
   })
+}
+
+// ## Only for proofs
+// These read every offer, and not the `standing` index, so they'd notice a mistake in that.
+
+// The roof that this offer is for, if the offer is waiting or accepted.
+pub spec fn standing_roof(db: State, offer_id: Text) -> Text? {
+  offer = opened(try db.offers.row(offer_id))
+  if offer.status is :waiting | :accepted { offer.terms.roof_id } else { none }
+}
+
+pub spec fn has_no_offer_standing(db: State, roof_id: Str) -> Bool {
+  every offer_id: Text { standing_roof(db, offer_id) != roof_id }
+}
+
+pub spec fn roofs_stay_while_offered(before: State, after: State) -> Bool {
+  every offer_id: Text {
+    every key: (Text, Text) {
+      if standing_roof(before, offer_id) == key.1 and before.roofs.row(key) is some(roof) {
+        after.roofs.row(key) == roof
+      }
+    }
+  }
+}
+
+// An offer only comes to stand for a roof that has no other.
+pub spec fn offers_stand_alone(before: State, after: State) -> Bool {
+  every one: Text {
+    if standing_roof(after, one) is some(roof_id) and standing_roof(before, one) != roof_id {
+      every other: Text { other == one or standing_roof(after, other) != roof_id }
+    }
+  }
+}
+
+spec fn has_one_offer_per_roof(db: State) -> Bool {
+  every one: Text {
+    every other: Text {
+      if standing_roof(db, one) is some(roof_id) and standing_roof(db, other) == roof_id {
+        one == other
+      }
+    }
+  }
+}
+
+pub proof fn no_roof_is_bought_twice(before: State, after: State) {
+  claim if has_one_offer_per_roof(before) and offers_stand_alone(before, after) {
+    has_one_offer_per_roof(after)
+  }
 }
 
 // The rules have to read everyone's roofs and offers. A claim in main.stet keeps other code from

@@ -155,6 +155,12 @@ pub State is saved_state.Stored {
       rules.sales_touch_nothing_else(before, after),
     )
     proved require kept_single_sales
+
+    // These come last, since the proofs above are lost if they have to carry them.
+    if not tx.skips_proof {
+      proved require rules.roofs_stay_while_offered(before, after)
+      proved require rules.offers_stand_alone(before, after)
+    }
   }
 
   // This also runs on all the rows when a new release starts, so the proofs may rest on it.

@@ -43,10 +43,12 @@ fn broken_rule(user_id: Str, make_edit: fn(edit State)) -> Text? {
   before.roofs.insert(("ann", "shed"), Private("ann", shed))
   before.roofs.insert(("ann", "porch"), Private("ann", shed))
   before.roofs.insert(("ann", "bare"), Private("ann", Roof { ..shed, picks: [] }))
+  before.roofs.insert(("ann", "chapel"), Private("ann", shed))
   before.roofs.insert(("bo", "forge"), Private("bo", shed))
   before.roofs.insert(("sam", "barn"), Private("sam", shed))
   before.offers.insert("waiting", offer_by("ann", :waiting))
   before.offers.insert("declined", offer_by("ann", :declined, roof_id: "shed"))
+  before.offers.insert("sold", offer_by("ann", :accepted, roof_id: "chapel"))
   before.offers.insert("sam's", offer_by("sam", :waiting, roof_id: "hut"))
   before.offers.insert("rival", offer_by("bo", :waiting, roof_id: "forge"))
   role: Role = if user_id == "sam" { :staff } else { :roofer }
@@ -90,8 +92,11 @@ test "only its roofer changes a roof" {
 }
 
 test "a roof stays as it is while its offer stands" {
-  expect broken_rule("ann", db => db.roofs.remove(("ann", "porch")))
-    == "a roof stays as it is while its offer stands"
+  rule = "a roof stays as it is while its offer stands"
+  key: (Text, Text) = ("ann", each("porch", "chapel"))
+  expect broken_rule("ann", db => db.roofs.remove(key)) == rule
+  expect broken_rule("ann", db => db.roofs.put(key, Private("ann", Roof { ..shed, picks: [] })))
+    == rule
 }
 
 test "an offer keeps its terms, and is closed only once" {
@@ -102,6 +107,8 @@ test "an offer keeps its terms, and is closed only once" {
   expect broken_rule("ann", db => db.offers.remove("waiting")) == rule
   reopened = offer_by("ann", each(:waiting, :withdrawn), roof_id: "shed")
   expect broken_rule("ann", db => db.offers.put("declined", reopened)) == rule
+  unsold = offer_by("ann", :declined, roof_id: "chapel")
+  expect broken_rule("sam", db => db.offers.put("sold", unsold)) == rule
 }
 
 // The rule that's broken if Ann offers for her shed on these terms.
