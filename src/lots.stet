@@ -16,7 +16,7 @@ export mutation add(_: Staff, edit db: State, slate: Slate, details: LotDetails)
   }
 
   number = db.lots.size() + 1  // No lot is ever removed, so this number is new.
-  db.lots.insert(number, Lot(number, slate, details))
+  db.add_lot(Lot(number, slate, details))
   number
 }
 
@@ -28,8 +28,18 @@ export mutation update(
   number: Int,
   change: Edit<LotDetails>,
 ) -> LotDetails {
+  claim if succeeds {
+    (old db).lots.row(number) is some(was)
+      and change.over(was.details()) returns typed
+      and db.lots.row(number) is some(now)
+      and now.count == typed.count
+      and now.price == typed.price
+  }
+
+  claim db.lots.differs_only_at(old db.lots, number)
+
   saved = access.lot(db, number)
   details = change.over(saved.details())
-  db.lots.put(number, Lot(number, saved.slate, details))
+  db.put_lot(number, Lot(number, saved.slate, details))
   details
 }

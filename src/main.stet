@@ -13,9 +13,12 @@ import server/http
 import server/private_rows
 import server/saved_state
 import ./access
+import ./answers
+import ./lots
 import ./people
 import ./routes
 import ./state { database }
+import ./stock
 
 // Only the rules and these two functions, which claim whom they read for, can look inside a saved
 // roof or offer.
@@ -24,6 +27,12 @@ claim never uses private_rows.read_as except [
   access.read_offer,
   state.State.rules,
 ]
+
+// Slates only come onto the board or leave it when staff list a lot, recount one or accept an
+// offer.
+claim never uses state.State.add_lot except [lots.add]
+claim never uses state.State.put_lot except [lots.update, stock.take_slates]
+claim never uses stock.take_slates except [answers.accept]
 
 fn main() {
   system.private_file_modes()  // so that this machine's other users can't read what it saves

@@ -15,10 +15,6 @@ pub spec fn are_under_their_numbers(lots: Table<Int, Lot>) -> Bool {
   }
 }
 
-pub proof fn new_state_is_valid() {
-  claim are_under_their_numbers(State {}.lots) and has_one_offer_per_roof(State {})
-}
-
 pub fn lots_keep_their_size(before: State, after: State) -> Bool {
   after.lots.all_changes(before.lots, (_, old_lot, new_lot) => {
     old_lot is none or new_lot?.slate == old_lot?.slate
@@ -113,6 +109,14 @@ pub fn sales_touch_nothing_else(before: State, after: State) -> Bool {
   })
 }
 
+// Making, withdrawing or declining an offer takes no slates, and gives none back.
+pub fn only_sales_move_slates(before: State, after: State) -> Bool {
+  after.offers.all_changes(before.offers, (_, _, new_row) => {
+    opened(new_row else return true).status is :accepted
+      or after.lots.all_changes(before.lots, (_, _, _) => false)
+  })
+}
+
 // ## Only for proofs
 // These read every offer, and not the `standing` index, so they'd notice a mistake in that.
 
@@ -145,7 +149,7 @@ pub spec fn offers_stand_alone(before: State, after: State) -> Bool {
   }
 }
 
-spec fn has_one_offer_per_roof(db: State) -> Bool {
+pub spec fn has_one_offer_per_roof(db: State) -> Bool {
   every one: Text {
     every other: Text {
       if standing_roof(db, one) is some(roof_id) and standing_roof(db, other) == roof_id {

@@ -59,12 +59,16 @@ pub OfferIndexes is store.Indexes<Text, Private<Offer>> {
 pub type State {
   // By user id. These are shown in place of email addresses.
   pub names: store.Table<Text, UserName> = store.Table(),
-  pub lots: store.Table<Int, Lot> = store.Table(),                      // by number
+  pub readonly lots: store.Table<Int, Lot> = store.Table(),             // by number
   pub roofs: store.Table<(Text, Text), Private<Roof>> = store.Table(),  // by roofer and id
   pub offers: store.Table<Text, Private<Offer>, store.InMemory, OfferIndexes> = store.Table(),
 }
 
 pub State is store.Tables
+
+pub proof fn new_state_is_valid() {
+  claim rules.are_under_their_numbers(State {}.lots) and rules.has_one_offer_per_roof(State {})
+}
 
 pub fn State.slates_left(self, lot: Int) -> Int {
   // The claims about a sale call this too, so only this one would notice a mistake in it.
@@ -72,6 +76,10 @@ pub fn State.slates_left(self, lot: Int) -> Int {
 
   @lots.get(lot)?.count else 0
 }
+
+// These are the only ways to change the board, and a claim in main.stet says who may call them.
+pub fn State.add_lot(edit self, take lot: Lot) { @lots.insert(lot.number, lot) }
+pub fn State.put_lot(edit self, number: Int, take lot: Lot) { @lots.put(number, lot) }
 
 pub const database = saved_state.Database<State>.new()
 
@@ -155,6 +163,12 @@ pub State is saved_state.Stored {
       rules.sales_touch_nothing_else(before, after),
     )
     proved require kept_single_sales
+
+    kept_unsold = tx.keeps_rule(
+      "an offer that isn't accepted changes no lot",
+      rules.only_sales_move_slates(before, after),
+    )
+    proved require kept_unsold
 
     // These come last, since the proofs above are lost if they have to carry them.
     if not tx.skips_proof {

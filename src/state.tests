@@ -187,3 +187,15 @@ test "a sale changes no other offer or lot" {
     db.offers.put("rival", offer_by("bo", :accepted, roof_id: "forge"))
   })
 }
+
+test "an offer that isn't accepted changes no lot" {
+  lot = each(
+    Lot { ..duchess, count: 70 },
+    Lot { ..duchess, count: 130 },
+    Lot { ..duchess, number: 3 },
+  )
+  expect "an offer that isn't accepted changes no lot" == broken_rule("sam", db => {
+    db.offers.put("waiting", offer_by("ann", :declined))
+    db.lots.put(lot.number, lot)
+  })
+}

@@ -54,8 +54,19 @@ pub fn take_slates(edit db: State, plan: Plan) {
     fail calls.invalid("Nothing was sold. {short.map(it => it.message).join(" ")}")
   }
 
-  for band in plan.bands {
+  for done, band in plan.bands {
+    invariant every taken in plan.bands[..done] {
+      (old db).lots.row(taken.lot) is some(was)
+        and db.lots.row(taken.lot) is some(rest)
+        and rest.count == was.count - taken.slates(plan.roof)
+    }
+
+    invariant every number: Int {
+      plan.bands[..done].any(taken => taken.lot == number)
+        or identical(db.lots.row(number), old db.lots.row(number))
+    }
+
     lot = db.lots.get(band.lot) else panic("it isn't short")
-    db.lots.put(band.lot, Lot { ..lot, count: lot.count - band.slates(plan.roof) })
+    db.put_lot(band.lot, Lot { ..lot, count: lot.count - band.slates(plan.roof) })
   }
 }
