@@ -4,18 +4,43 @@ import server/private_rows { Private }
 import ../share/slates { Note }
 import ./access { FoundOffer }
 import ./answer_mail
+import ./roles { Role }
+import ./rules { saved_offer }
 import ./state { Offer, State, Status }
 import ./stock
+
+// Whether the user is on the staff, and the offer is someone else's and is waiting.
+spec fn may_answer(db: State, user: User, id: Str) -> Bool {
+  user.role >= Role.staff.rank()
+    and db.offers.row(id)?.owner != user.id
+    and saved_offer(db, id)?.status == :waiting
+}
+
+spec fn is_in_stock(db: State, id: Str) -> Bool {
+  saved_offer(db, id)?.terms.plan is some(plan) and every band in plan.bands {
+    db.lots.row(band.lot) is some(lot) and band.slates(plan.roof) <= lot.count
+  }
+}
 
 // The stock is tested and taken in one transaction, so of two offers for the same slates, the one
 // that's accepted second fails.
 export mutation accept(user: User, edit db: State, edit tx: Tx, id: Text, reply: Note) {
+  claim succeeds == (may_answer(old db, user, id) and is_in_stock(old db, id))
+  claim if succeeds {
+    saved_offer(db, id) is some(saved) and saved.status is :accepted and saved.reply == reply
+  }
+
   found = access.offer_to(db, user, id, :answer)
   stock.take_slates(edit db, found.offer.terms.plan)
   save_answer(edit db, edit tx, found, :accepted, reply)
 }
 
 export mutation decline(user: User, edit db: State, edit tx: Tx, id: Text, reply: Note) {
+  claim succeeds == may_answer(old db, user, id)
+  claim if succeeds {
+    saved_offer(db, id) is some(saved) and saved.status is :declined and saved.reply == reply
+  }
+
   found = access.offer_to(db, user, id, :answer)
   save_answer(edit db, edit tx, found, :declined, reply)
 }

@@ -7,7 +7,9 @@ import ../share/plan { Plan }
 import ../share/slates { Amount, Note, Pounds }
 import ./access { FoundOffer }
 import ./account
+import ./roles { Role }
 import ./roofs
+import ./rules { saved_offer, saved_roof }
 import ./state { Offer, State, Status, Terms }
 import ./stock { Shortage }
 
@@ -110,6 +112,24 @@ export mutation make(
   amount: Amount,
   message: Note,
 ) -> Text {
+  // A roofer is only refused if the roof isn't theirs, has an offer standing, has no rows, or isn't
+  // laid as they saw it.
+  claim if user.role < Role.staff.rank()
+      and saved_roof(old db, user.id, roof_id) is some(saved)
+      and rules.has_no_offer_standing(old db, roof_id)
+      and roofs.current_plan(old db, saved) returns plan
+      and not plan.bands.is_empty()
+      and seen.check_unchanged(plan) succeeds {
+    succeeds
+  }
+
+  claim if succeeds {
+    saved_offer(db, result)?.terms is some(saved)
+      and saved.roof_id == roof_id
+      and saved.plan == seen.value
+      and saved.amount == amount
+  }
+
   roof = access.roof_to_offer_for(db, user, roof_id)
   laid = roofs.current_plan(db, roof)
   seen.check_unchanged(
@@ -138,6 +158,10 @@ export mutation make(
 
 // An offer's terms never change, so its id says all that the roofer saw.
 export mutation withdraw(user: User, edit db: State, edit tx: Tx, id: Text) {
+  claim succeeds
+    == ((old db).offers.row(id)?.owner == user.id and saved_offer(old db, id)?.status == :waiting)
+  claim if succeeds { saved_offer(db, id)?.status == :withdrawn }
+
   found = access.offer_to(db, user, id, :withdraw)
   db.offers.put(id, Private(found.roofer_id, Offer {
     ..found.offer,

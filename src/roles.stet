@@ -11,6 +11,9 @@ pub table Role.rank(self) -> Int {
   :admin  => 5
 }
 
+// Whoever joins has rank 0. The rules ask `rank` too, so only this would notice a mistake in it.
+claim Role.roofer.rank() == 0 and 0 < Role.staff.rank() < Role.admin.rank()
+
 pub fn with_rank(rank: Int) -> Role {
   Role.all.filter(role => role.rank() <= rank).max_by(role => role.rank()) else :roofer
 }

@@ -118,11 +118,18 @@ pub fn only_sales_move_slates(before: State, after: State) -> Bool {
 }
 
 // ## Only for proofs
-// These read every offer, and not the `standing` index, so they'd notice a mistake in that.
+// These read the offers themselves, and not their indexes, so they'd notice a mistake in those.
+
+pub spec fn saved_offer(db: State, id: Str) -> Offer? { opened(try db.offers.row(id)) }
+
+pub spec fn saved_roof(db: State, roofer_id: Str, id: Str) -> Roof? {
+  stored = try db.roofs.row((roofer_id, id))
+  if stored.owner == roofer_id { opened(stored) } else { none }
+}
 
 // The roof that this offer is for, if the offer is waiting or accepted.
 pub spec fn standing_roof(db: State, offer_id: Text) -> Text? {
-  offer = opened(try db.offers.row(offer_id))
+  offer = try saved_offer(db, offer_id)
   if offer.status is :waiting | :accepted { offer.terms.roof_id } else { none }
 }
 

@@ -31,6 +31,7 @@ pub fn are_rivals(db: State, one: Plan, other: Plan) -> Bool {
 
 // Takes all of the plan's slates out of their lots, or else fails and takes none.
 pub fn take_slates(edit db: State, plan: Plan) {
+  claim never panics
   claim succeeds
     == every band in plan.bands { band.slates(plan.roof) <= (old db).slates_left(band.lot) }
   claim if fails { identical(db, old db) }
