@@ -83,6 +83,8 @@ export query planner(user: User, db: State, id: Text) -> Planner {
 
 // Returns the new roof's id.
 export mutation add(user: User, edit db: State, edit tx: Tx, details: RoofDetails) -> Text {
+  claim succeeds and rules.saved_roof(db, user.id, result)?.measurements == details.measurements
+
   id = tx.new_id()
   roof = Roof { name: details.name, measurements: details.measurements }
   db.roofs.insert((user.id, id), Private(user.id, roof))
@@ -95,6 +97,14 @@ export mutation update(
   id: Text,
   change: Edit<RoofDetails>,
 ) -> RoofDetails {
+  claim if succeeds {
+    rules.saved_roof(old db, user.id, id) is some(was)
+      and change.over(details_of(was)) returns typed
+      and rules.saved_roof(db, user.id, id) is some(now)
+      and now.measurements == typed.measurements
+      and now.picks == was.picks
+  }
+
   roof = access.roof_to_change(db, user, id)
   details = change.over(details_of(roof))
   save(edit db, user, id, Roof { ..roof, name: details.name, measurements: details.measurements })
@@ -102,9 +112,17 @@ export mutation update(
 }
 
 export mutation set_picks(user: User, edit db: State, id: Text, picks: List<Pick>) {
+  claim if succeeds { rules.saved_roof(db, user.id, id)?.picks == picks }
+
   roof = access.roof_to_change(db, user, id)
   var numbers = Set<Int>()
-  for pick in picks {
+  for done, pick in picks {
+    invariant every number: Int {
+      picks[..done].count(it => it.lot == number) == if numbers.has(number) { 1 } else { 0 }
+    }
+
+    invariant every earlier in picks[..done] { db.lots.row(earlier.lot) is not none }
+
     if numbers.has(pick.lot) {
       fail calls.invalid("Lot {pick.lot} can only be chosen once.")
     }

@@ -27,6 +27,17 @@ pub fn only_own_roofs(before: State, after: State, user_id: Str) -> Bool {
   })
 }
 
+// A roof with any other picks couldn't be laid, and its roofer's whole list would fail to load.
+pub fn picks_can_be_laid(before: State, after: State) -> Bool {
+  after.roofs.all_new_values(
+    before.roofs,
+    roof => opened(roof).picks,
+    picks => {
+      picks.all(pick => after.lots.has(pick.lot) and picks.count(it => it.lot == pick.lot) == 1)
+    },
+  )
+}
+
 pub fn offered_roofs_stay(before: State, after: State) -> Bool {
   after.roofs.all_changes(before.roofs, (key, old_roof, _) => {
     old_roof is none or before.offers.count_by(it => it.standing, key.1) == 0

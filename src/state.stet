@@ -126,6 +126,12 @@ pub State is saved_state.Stored {
     )
     proved require kept_own_roofs
 
+    kept_picks = tx.keeps_rule(
+      "a roof's ticked lots exist, and none is ticked twice",
+      rules.picks_can_be_laid(before, after),
+    )
+    proved require kept_picks
+
     kept_offered_roofs = tx.keeps_rule(
       "a roof stays as it is while its offer stands",
       rules.offered_roofs_stay(before, after),

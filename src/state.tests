@@ -91,6 +91,17 @@ test "only its roofer changes a roof" {
   expect broken_rule("bo", db => db.roofs.put(("bo", "shed"), Private("ann", shed))) == rule
 }
 
+test "a roof's ticked lots exist, and none is ticked twice" {
+  (lots, is_fair) = each(([2, 1], true), ([1, 1], false), ([1, 9], false))
+  roof = Private("ann", Roof { ..shed, picks: lots.map(lot => Pick { lot }) })
+  broken = broken_rule("ann", db => db.roofs.put(("ann", "shed"), roof))
+  expect if is_fair {
+    broken is none
+  } else {
+    broken == "a roof's ticked lots exist, and none is ticked twice"
+  }
+}
+
 test "a roof stays as it is while its offer stands" {
   rule = "a roof stays as it is while its offer stands"
   key: (Text, Text) = ("ann", each("porch", "chapel"))
