@@ -52,17 +52,44 @@ test "nobody else can tell what a roofer's roof is called or built from" with sc
   })
 }
 
+// A call that says what its sender saw is refused if that's out of date, which could confirm a
+// guess.
+test "nobody else can test a guess at a roof" with scenarios {
+  set_time_limit(5m)
+  two_worlds.run(play, worlds => {
+    (quarry, ann, bo) = (stocked_quarry(), joined("ann"), joined("bo"))
+    roof = ann.send(Server.roofs.planner(add_roof(ann, "Shed", [1]))).roof
+    plan = plan_of(ann, roof.id)
+    var wider = copy roof.details
+    wider.measurements.width = 5_000
+    _ = worlds.secretly(owner: ann, outsiders: [quarry, bo, anonymous()], () => {
+      ann.post_call(Server.roofs.update(roof.id, Edit.of(roof.details, wider)))
+    })
+
+    for outsider in [quarry, bo] {
+      _ = outsider.post_call(Server.offers.make(roof.id, Seen.of(plan), 1.00, ""))
+      _ = outsider.post_call(Server.roofs.update(roof.id, Edit.of(roof.details, wider)))
+      _ = outsider.post_call(Server.roofs.delete(Seen.of(roof)))
+    }
+  })
+}
+
 test "a roofer can't tell that another has offered for the same slates" with scenarios {
   set_time_limit(5m)
   two_worlds.run(play, worlds => {
     (_, ann, bo) = (stocked_quarry(), joined("ann"), joined("bo"))
     (anns_shed, bos_shed) = (add_roof(ann, "Shed", [1, 2]), add_roof(bo, "Forge", [1, 2]))
+    seen = ann.send(Server.roofs.planner(anns_shed)).roof
     _ = offer_for(bo, add_roof(bo, "Barn", [2]), 150.00)
     _ = worlds.secretly(owner: ann, outsiders: [bo, anonymous()], () => {
       ann.post_call(Server.offers.make(anns_shed, Seen.of(plan_of(ann, anns_shed)), 400.00, "Cash"))
     })
 
     _ = offer_for(bo, bos_shed, 350.00)
+
+    // These would be refused in other words if they looked for Ann's offer first.
+    _ = bo.post_call(Server.roofs.update(seen.id, Edit.of(seen.details, seen.details)))
+    _ = bo.post_call(Server.roofs.delete(Seen.of(seen)))
   })
 }
 
@@ -87,7 +114,8 @@ fn set_up_users(name: Str) -> Customer {
     (invited("clerk-{name}", :staff), invited("left-{name}", :staff))
   lot = list_lot(admin, "Countess", 500, 250, 320, 2.50)
   change_lot(admin, lot, details => details.price = 2.60)
-  shed = user.send(Server.roofs.planner(add_roof(user, "Shed of {name}", [lot]))).roof
+  other_lot = list_lot(admin, "Ladies", 400, 200, 500, 1.10)
+  shed = user.send(Server.roofs.planner(add_roof(user, "Shed of {name}", [lot, other_lot]))).roof
   renamed = RoofDetails { ..shed.details, name: "Hut of {name}" }
   _ = user.send(Server.roofs.update(shed.id, Edit.of(shed.details, renamed)))
   (barn, forge) =

@@ -16,6 +16,7 @@ import ./access
 import ./answers
 import ./lots
 import ./people
+import ./privacy
 import ./routes
 import ./state { database }
 import ./stock
