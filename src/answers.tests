@@ -126,6 +126,30 @@ test "an offer is withdrawn as it's accepted, and only one of those happens" wit
   })
 }
 
+test "a lot is repriced as it's sold from, and doesn't get its slates back" with scenarios {
+  play(() => {
+    quarry = stocked_quarry()
+    (_, id) = shed_offer("ann", [1])
+    seen = quarry.send(Server.lots.board())[0].details()
+    var repriced = copy seen
+    repriced.price = 3.00
+    simulate(only: [], () => {
+      codes = tasks.map_index(2, i => {
+        if i == 0 {
+          quarry.post_call(Server.answers.accept(id, "")).status()
+        } else {
+          quarry.post_call(Server.lots.update(1, Edit.of(seen, repriced))).status()
+        }
+      })
+
+      lot = quarry.send(Server.lots.board())[0]
+      expect lot.count == 9
+      expect (codes == [200, 200] and lot.price == 3.00)
+        or (codes == [200, 400] and lot.price == 2.50)
+    })
+  })
+}
+
 test "a sale happens whole and once, even if the server crashes or its disk fails" with scenarios {
   play(() => {
     quarry = stocked_quarry()

@@ -1,4 +1,5 @@
 import calls { Edit }
+import tasks
 import test_tabs { css }
 import server/scenarios { TestClient, becomes_true, kill, start, wait }
 import ./account { joined }
@@ -89,6 +90,42 @@ test "an offer is made once, even if it's sent again after a restart" with scena
     kill()
     start([])
     expect same_call.send(offering) == id and statuses(ann) == [:waiting]
+  })
+}
+
+// ## Races
+
+test "a roof is offered for from three devices at once, and one offer stands" with scenarios {
+  play(() => {
+    (_, ann) = (stocked_quarry(), joined("ann"))
+    shed = add_roof(ann, "Shed", [1])
+    offering = Server.offers.make(shed, Seen.of(plan_of(ann, shed)), 200.00, "")
+    simulate(only: [], () => {
+      replies = tasks.map_index(3, _ => ann.post_call(offering))
+      expect replies.map(reply => reply.status()).sorted() == [200, 400, 400]
+    })
+
+    expect statuses(ann) == [:waiting]
+  })
+}
+
+test "a roof is deleted as it's offered for, and only one of those happens" with scenarios {
+  play(() => {
+    (_, ann) = (stocked_quarry(), joined("ann"))
+    roof = ann.send(Server.roofs.planner(add_roof(ann, "Shed", [1]))).roof
+    offering = Server.offers.make(roof.id, Seen.of(plan_of(ann, roof.id)), 200.00, "")
+    simulate(only: [], () => {
+      codes = tasks.map_index(2, i => {
+        if i == 0 {
+          ann.post_call(offering).status()
+        } else {
+          ann.post_call(Server.roofs.delete(Seen.of(roof))).status()
+        }
+      })
+
+      left = (ann.send(Server.roofs.list()).size, statuses(ann).size)
+      expect (codes == [200, 400] and left == (1, 1)) or (codes == [404, 200] and left == (0, 0))
+    })
   })
 }
 
