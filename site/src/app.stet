@@ -2,6 +2,8 @@
 // import that file here.
 import calls { CallError }
 import site
+import widgets/dialog
+import ../../src/answers
 import ./layout { Layout }
 import ./account_screen
 import ./board_screen
@@ -12,6 +14,9 @@ import ./planner_screen
 import ./reset_screens
 import ./roofs_screen
 import ./welcome { Welcome }
+
+// A sale can't be undone, so no button makes one without asking.
+claim before Server.answers.accept(_, _) { dialog.confirm returned true }
 
 const config = site.Config {}
 
