@@ -11,7 +11,11 @@ pub data Measurements { width: RoofWidth, height: RoofHeight, lap: Lap }
 // A distance up the slope. A row can climb an odd half of a millimetre, and this keeps that exact.
 pub type Millimetres = Decimal(1)
 
-pub fn millimetres(whole: Int) -> Millimetres { Millimetres.units(whole * 10) }
+pub fn millimetres(whole: Int) -> Millimetres {
+  claim result.units == whole * 10
+
+  Millimetres.units(whole * 10)
+}
 
 // How far one row climbs. A slate that's no longer than the lap doesn't climb at all.
 pub fn Measurements.gauge(self, slate: Slate) -> Millimetres {

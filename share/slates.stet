@@ -53,5 +53,8 @@ pub fn Lot.new(number: Int, slate: Slate, details: LotDetails) -> Lot {
 }
 
 pub fn Lot.details(self) -> LotDetails {
+  // An edit is compared with this, so it's only refused after a sale if this has the count.
+  claim result.count == @count and result.price == @price
+
   LotDetails { name: @name, colour: @colour, count: @count, price: @price, note: @note }
 }

@@ -11,6 +11,14 @@ export query sold_out(staff: Staff, db: State) -> List<Lot> { access.sold_out_lo
 
 // Returns the new lot's number.
 export mutation add(_: Staff, edit db: State, slate: Slate, details: LotDetails) -> Int {
+  claim if details.count > 0 {
+    succeeds
+      and db.lots.row(result) is some(listed)
+      and listed.slate == slate
+      and listed.count == details.count
+      and listed.price == details.price
+  }
+
   if details.count == 0 {
     fail calls.invalid("A new lot needs at least one slate.", field: "count")
   }
