@@ -6,7 +6,7 @@ The brief is silent on these, so each is a decision that the owner may want to c
 - **Is there one quarry or many?** One. Its staff share the board and answer every offer.
 - **How many slates make a complete row?** The roof's width divided by the slate's, rounded up. Every other row is drawn half a slate along, which takes one slate cut in two. Nothing is added for breakage or for a doubled row at the eaves, and the page says so.
 - **May a roofer offer for a roof that isn't fully covered?** Yes. Both sides see the uncovered height.
-- **Does an offer hold its slates?** No. The brief lets another sale leave a lot short, so slates only leave the board when an offer is accepted.
+- **Does an offer hold its slates?** No. The brief lets another sale leave a lot short, so an offer's slates only leave the board when it's accepted.
 - **Which units?** Millimetres and pounds sterling. A lot's price is for one slate.
 
 ## Rules that always hold
@@ -24,13 +24,16 @@ The brief is silent on these, so each is a decision that the owner may want to c
 - Each row climbs half of the slate's length after subtracting the lap.
 - Every row is complete, and comes from one lot.
 - No row has longer slates than the one below.
+- A longer lot is used up, within the roofer's limit, before a shorter one is laid.
 - A plan never uses more slates than a lot has.
 - No row starts at or above the ridge, so nobody pays for a row that they don't need.
 - Height is only reported as uncovered when the chosen lots can't give another row.
 
 ### Offers
 - An offer is for exactly the slates that the roofer saw laid, and its slates and amount never change.
-- Accepting an offer takes all its slates together. If any lot is short, it fails and takes none.
+- A new offer is its roof as laid from the board at that moment, at the listed sizes and prices.
+- Accepting an offer takes all its slates together. If any lot is short, it fails and takes none, and otherwise it succeeds.
+- Slates only leave the board by a sale, or when staff recount a lot.
 - No slate is sold twice.
 - An offer is answered or withdrawn once, and that's final.
 - A roof has at most one offer that's waiting or accepted, so nobody buys the same roof twice.

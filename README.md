@@ -14,28 +14,50 @@ Sign in as that admin to list lots and answer offers. It also starts with no set
 - site/ is the page, which starts in site/src/app.stet.
 
 ## What's proved
-For any roof and any choice of different lots:
+For any roof and any choice of different lots (share/laying.stet and plan.stet):
 - Each row climbs half of the slate's length less the lap, and the uncovered height is what the rows leave.
 - Every row comes from one chosen lot, and has just enough slates to cross the roof.
 - No row has longer slates than the one below, and no lot gives more slates than it has.
+- A longer lot is used up, within the roofer's limit, before a shorter one is laid. Of equal lengths, the wider goes first, and then the older.
 - No row starts at or above the ridge, and height is only left uncovered if no chosen lot can give another row, within the roofer's limits.
+- A plan's count of slates and its list price add up the slates that are laid, at their lots' prices.
 
-For every change that the server can save:
+For every change that the server can save, including by a route that's added later (src/state.stet, rules.stet and main.stet):
+- A new offer is for a roof of its roofer's, laid as above from its ticked lots, with the sizes, counts and prices that are on the board at that moment. It has at least one row.
 - Accepting an offer takes exactly its slates from each of its lots, and changes no other lot or offer. No lot goes below zero.
+- Making, withdrawing or declining an offer changes no lot. Only listing a lot, editing one and accepting an offer can reach the two functions in state.stet that change the board.
 - Only a roofer makes an offer, in their own name, and only they withdraw it. Only staff answer one, and never their own.
 - An offer's slates and amount never change, and it's answered or withdrawn only once.
+- A roof never has two offers that are waiting or accepted.
+- Only its roofer changes a roof, and not while its offer is waiting or accepted. Its ticked lots exist, and none is ticked twice.
 - Only staff list or change a lot, and its slate size never changes.
-- Only its roofer changes a roof, and not while its offer is waiting or accepted.
 
-Also, taking an offer's slates fails exactly when a lot is short, and then takes none. A saved roof can only be opened for its roofer, and a saved offer for its roofer or staff.
+For today's calls:
+- Accepting succeeds exactly when staff answer someone else's waiting offer and no lot is short. Declining is the same, whatever the stock, and a roofer can always withdraw a waiting offer. Each saves the answer that was asked for.
+- A roofer's offer goes through if their roof has no offer standing, has a row, and is laid as they saw it. It saves the plan that they saw and the amount that they sent.
+- A lot is saved with the size, count and price that were sent, and a roof with its measurements and ticks. An edit of a lot is only saved if its count is still what staff saw, so an old screen can't put sold slates back.
+- A saved roof can only be opened for its roofer, and a saved offer for its roofer or staff.
+- Someone else's roof makes no difference to the board, the planner, an offer, or the list or count of offers. A roofer who opens, withdraws or answers another's offer is refused just as if it didn't exist (src/privacy.stet).
+- The page only accepts an offer after a yes to a dialog.
+
+### Where the proofs stop
+- They trust Stet's libraries to say who is calling, to store rows, and to compare what a person saw with what's saved.
+- They're about calls that return. Only laying a roof and taking an offer's slates are also proved never to panic. A call can still fail if the disk does.
+- They cover this build's changes, and not rows that another release saved.
+- The privacy proofs say nothing of timing or mail, and cover only the calls that privacy.stet lists.
+
+## What's checked as it runs
+- That only staff set someone else's name, which isn't proved.
+- The proved rules in `State.rules`, again at every change. A change that broke one would save nothing.
+- That each lot is saved under its own number, and that no roof has two offers standing. Rows from another release are tested for those when the server starts.
 
 ## What's only tested
-- That a roof's ticked lots are the ones laid, that longer lots are used up first, and that an offer saves the plan which its roofer saw.
-- Prices and totals, the suggested mix, the warning about rival offers, and the mail.
-- That a roof has only one offer standing, which the store also checks at every change.
-- That no reply gives away someone else's roof or offer, and everything about accounts.
-- Races, lost replies and crashes, and that a lot which is edited from an old screen doesn't get its sold slates back.
-- The whole page, including the drawing.
+- Which lots, roofs and offers are listed, their order, and the warnings about short lots and rival offers. src/trading.tests compares the board and the lists of offers with a plain ledger.
+- That a list of roofs doesn't depend on anyone else's, that a roofer's replies don't depend on another's offers, and that a refused change gives away nobody's roof.
+- That a fair change to a roof, or a fair edit of a lot, isn't refused.
+- The suggested mix, the mail, and everything about accounts.
+- Races, lost replies and crashes.
+- The rest of the page, including the drawing and how figures are written.
 
 No money changes hands here. The page is sent the whole board and all of a person's offers, which suits one quarry's hundreds of lots, and nothing limits how many roofs or offers an account makes.
 
