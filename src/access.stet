@@ -137,6 +137,13 @@ table offer_rules(action: OfferAction, is_own: Bool, is_staff: Bool, status: Sta
 }
 
 pub fn offer_to(db: State, user: User, id: Str, action: OfferAction) -> FoundOffer {
+  // The rules about closing an offer are proved from this.
+  claim if succeeds {
+    result.id == id
+      and db.offers.row(id) == Private(result.roofer_id, result.offer)
+      and result.offer.status is :waiting
+  }
+
   found = offer(db, user, id)
   if offer_refusal(user, found, action) is some(reason) { fail calls.forbidden(reason) }
   found

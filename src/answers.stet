@@ -46,6 +46,13 @@ export mutation decline(user: User, edit db: State, edit tx: Tx, id: Text, reply
 }
 
 fn save_answer(edit db: State, edit tx: Tx, found: FoundOffer, status: Status, reply: Note) {
+  // The rules about a sale are proved from these, and the search for those is lost without them.
+  claim identical(db.lots, old db.lots) and db.offers.differs_only_at(old db.offers, found.id)
+  claim db.offers.row(found.id)?.owner == found.roofer_id
+  claim saved_offer(db, found.id) is some(saved)
+    and identical(saved.terms, found.offer.terms)
+    and saved.status == status
+
   answered = Offer { ..found.offer, status, reply, closed_at: tx.now }
   answer_mail.queue(edit tx, found.id, found.roofer_id, answered)
   db.offers.put(found.id, Private(found.roofer_id, answered))

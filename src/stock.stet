@@ -44,7 +44,8 @@ pub fn take_slates(edit db: State, plan: Plan) {
   // The rule about sales is proved from this, which says the same in its terms.
   claim if succeeds { rules.are_taken(plan, old db.lots, db.lots) }
 
-  // No other lot changes.
+  // Nothing else changes.
+  claim identical(db.offers, old db.offers) and identical(db.roofs, old db.roofs)
   claim every number: Int {
     plan.bands.any(band => band.lot == number)
       or identical(db.lots.row(number), old db.lots.row(number))
