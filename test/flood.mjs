@@ -1,0 +1,81 @@
+#!/usr/bin/env node
+// Fills the built server with large offers, as anyone who joins could, and checks that the quarry
+// can still work. Together their plans are more than one request may hold in memory.
+import assert from "node:assert/strict";
+import { spawn } from "node:child_process";
+import { setTimeout as sleep } from "node:timers/promises";
+
+const [lotCount, rooferCount, offersEach] = [400, 50, 100];
+const password = "a-password";
+
+const settings = { SMTP: "log", ADMIN_EMAIL: "admin@example.com", ADMIN_PASSWORD: password };
+const server = spawn(process.env.PROGRAM, { env: { ...process.env, ...settings } });
+process.on("exit", () => server.kill());
+let log = "";
+for (const stream of [server.stdout, server.stderr]) stream.on("data", text => (log += text));
+
+async function logged(pattern) {
+  for (let tries = 0; tries < 3_000 && !pattern.test(log); tries++) await sleep(20);
+  return log.match(pattern) ?? assert.fail(`the log doesn't have ${pattern}:\n${log}`);
+}
+
+// Returns a function that calls an export, and keeps its cookies.
+function client() {
+  let cookie = "";
+  return async (name, args = {}) => {
+    const reply = await fetch(`${process.env.URL}/_calls/${name}`, {
+      method: "POST",
+      headers: { "content-type": "application/json", cookie },
+      body: JSON.stringify(args),
+    });
+    cookie = reply.headers.getSetCookie().map(it => it.split(";")[0]).join("; ") || cookie;
+    const body = await reply.text();
+    assert.equal(reply.status, 200, `${name} was refused: ${body}`);
+    return JSON.parse(body);
+  };
+}
+
+async function joined(name) {
+  const [call, details] = [client(), { name, email: `${name}@example.com`, password }];
+  await call("account/join", { ...details, code: null });
+  const [, code] = await logged(new RegExp(`to "${name}@[^]*?mail: +(\\w{4}-\\w{4}-\\w{4})`));
+  await call("account/join", { ...details, code });
+  return call;
+}
+
+// Returns the roofer's offers. Each is for a roof of its own, with a row from every lot.
+async function offerMany(roofer, lots) {
+  const details = { name: "Spire", measurements: { width: 300, height: 20_000, lap: 75 } };
+  const picks = lots.map(lot => ({ lot, row_limit: 1 }));
+  const offers = [];
+  let seen;
+  while (offers.length < offersEach) {
+    const roof_id = await roofer("roofs/add", { details });
+    await roofer("roofs/set_picks", { id: roof_id, picks });
+    seen ??= (await roofer("roofs/list"))[0].plan;
+    const id = await roofer("offers/make", { roof_id, seen, amount: "1.00", message: "" });
+    offers.push({ id, roof_id, roofer });
+  }
+
+  assert.equal(seen.bands.length, lotCount);
+  return offers;
+}
+
+await logged(/^ready/m);
+const quarry = client();
+await quarry("account/sign_in", { email: settings.ADMIN_EMAIL, password });
+
+// Each lot has the slates for one row, so every offer is a rival of every other.
+const lots = [];
+while (lots.length < lotCount) {
+  const details = { name: "x".repeat(60), colour: "green", count: 3, price: "1.00", note: "" };
+  lots.push(await quarry("lots/add", { slate: { length: 150, width: 100 }, details }));
+}
+
+const roofers = [];
+while (roofers.length < rooferCount) roofers.push(await joined(`roofer${roofers.length}`));
+const offers = (await Promise.all(roofers.map(roofer => offerMany(roofer, lots)))).flat();
+
+// Every screen waits for this count.
+assert.equal(await quarry("offers/count_to_answer"), offers.length);
+process.exit(0);
