@@ -1,12 +1,14 @@
 #!/usr/bin/env node
-// Fills the built server with large offers, as anyone who joins could, and checks that the quarry
-// can still work. Together their plans are more than one request may hold in memory.
+// Fills the built server with large offers, as anyone who joins could, and checks that every query
+// still answers. Together their plans are more than one request may hold in memory.
 import assert from "node:assert/strict";
 import { spawn } from "node:child_process";
+import { readFileSync, readdirSync } from "node:fs";
 import { setTimeout as sleep } from "node:timers/promises";
 
 const [lotCount, rooferCount, offersEach] = [400, 50, 100];
 const password = "a-password";
+const spire = { name: "Spire", measurements: { width: 300, height: 20_000, lap: 75 } };
 
 const settings = { SMTP: "log", ADMIN_EMAIL: "admin@example.com", ADMIN_PASSWORD: password };
 const server = spawn(process.env.PROGRAM, { env: { ...process.env, ...settings } });
@@ -45,20 +47,35 @@ async function joined(name) {
 
 // Returns the roofer's offers. Each is for a roof of its own, with a row from every lot.
 async function offerMany(roofer, lots) {
-  const details = { name: "Spire", measurements: { width: 300, height: 20_000, lap: 75 } };
   const picks = lots.map(lot => ({ lot, row_limit: 1 }));
   const offers = [];
   let seen;
   while (offers.length < offersEach) {
-    const roof_id = await roofer("roofs/add", { details });
+    const roof_id = await roofer("roofs/add", { details: spire });
     await roofer("roofs/set_picks", { id: roof_id, picks });
     seen ??= (await roofer("roofs/list"))[0].plan;
     const id = await roofer("offers/make", { roof_id, seen, amount: "1.00", message: "" });
-    offers.push({ id, roof_id, roofer });
+    offers.push({ id, roofer });
   }
 
   assert.equal(seen.bands.length, lotCount);
   return offers;
+}
+
+// These are found in the source, so that a query that's added later is tried too.
+const source = new URL("../src/", import.meta.url);
+const queries = readdirSync(source).filter(file => file.endsWith(".stet")).flatMap(file => {
+  const found = readFileSync(new URL(file, source), "utf8").matchAll(/^export query (\w+)/gm);
+  return [...found].map(([, name]) => `${file.replace(".stet", "")}/${name}`);
+});
+
+// Returns each query's reply. Staff may call them all.
+async function askEverything(staff, offer_id) {
+  const roof_id = await staff("roofs/add", { details: spire });
+  const args = { "offers/one": { id: offer_id }, "roofs/planner": { id: roof_id } };
+  const replies = {};
+  for (const name of queries) replies[name] = await staff(name, args[name]);
+  return replies;
 }
 
 await logged(/^ready/m);
@@ -76,6 +93,15 @@ const roofers = [];
 while (roofers.length < rooferCount) roofers.push(await joined(`roofer${roofers.length}`));
 const offers = (await Promise.all(roofers.map(roofer => offerMany(roofer, lots)))).flat();
 
-// Every screen waits for this count.
-assert.equal(await quarry("offers/count_to_answer"), offers.length);
+const waiting = await askEverything(quarry, offers[0].id);
+assert.equal(waiting["offers/count_to_answer"], offers.length);
+assert.equal(waiting["offers/list"].length, offers.length);
+assert.equal(waiting["offers/one"].rivals.length, offers.length - 1);
+
+// An offer is never removed, so closing them all doesn't undo the flood.
+await quarry("answers/accept", { id: offers[0].id, reply: "" });
+for (const { id, roofer } of offers.slice(1)) await roofer("offers/withdraw", { id });
+const closed = await askEverything(quarry, offers[0].id);
+assert.equal(closed["offers/count_to_answer"], 0);
+assert.equal(closed["offers/list"].length, offers.length);
 process.exit(0);
