@@ -93,15 +93,16 @@ pub fn read_offer(user: User, id: Str, stored: Private<Offer>) -> FoundOffer? {
   FoundOffer { id, roofer_id: stored.owner, offer: try stored.read(reader) }
 }
 
-// The offers that the user may see, newest first.
-pub fn offers(db: State, user: User) -> List<FoundOffer> {
+// The offers that the user may see, newest first. Anyone can add to these, and a request has no
+// room for all their plans, so this gives ids, for the caller to open one at a time.
+pub fn offer_ids(db: State, user: User) -> List<Text> {
   ids = if is_staff(user) {
     db.offers.all().keys()
   } else {
     db.offers.all_with_key(it => it.roofer, user.id).keys()
   }
 
-  ids.reversed().map(id => offer(db, user, id))
+  ids.reversed()
 }
 
 pub fn offer(db: State, user: User, id: Str) -> FoundOffer {
@@ -149,9 +150,9 @@ pub fn offer_to(db: State, user: User, id: Str, action: OfferAction) -> FoundOff
   found
 }
 
-// Gives the oldest first.
-pub fn offers_to_answer(db: State, user: User) -> List<FoundOffer> {
+// The waiting offers that the user could answer, oldest first.
+pub fn offer_ids_to_answer(db: State, user: User) -> List<Text> {
   if not is_staff(user) { return [] }
-  waiting = db.offers.all_by(it => it.waiting).keys().map(id => offer(db, user, id))
-  waiting.filter(found => offer_refusal(user, found, :answer) is none)
+  own = Set.of(db.offers.all_with_key(it => it.roofer, user.id).keys())
+  db.offers.all_by(it => it.waiting).keys().filter(id => not own.has(id))
 }

@@ -73,6 +73,9 @@ test "a roofer can't answer their own offer, even after joining the staff" with 
     expect ann.send(answer) fails e and e.message == "Only the quarry can answer an offer."
     quarry.send(Server.people.set_role(ann_id, :staff))
     expect signed_in("ann").send(answer) fails e and e.message == "You can't answer your own offer."
+
+    _ = shed_offer("cy", [1])
+    expect [quarry, signed_in("ann")].map(it => it.send(Server.offers.count_to_answer())) == [2, 1]
   })
 }
 

@@ -65,10 +65,12 @@ fn listed(db: State, found: FoundOffer) -> ListedOffer {
 // The offers that accepting this one would leave short, of those that the user could answer.
 fn rivals_of(db: State, user: User, found: FoundOffer) -> List<ListedOffer> {
   if found.offer.status is not :waiting { return [] }
-  others = access.offers_to_answer(db, user).filter(other => other.id != found.id)
-  rivals =
-    others.filter(other => stock.are_rivals(db, found.offer.terms.plan, other.offer.terms.plan))
-  rivals.map(rival => listed(db, rival))
+  access.offer_ids_to_answer(db, user).filter_map(id => {
+    other = access.offer(db, user, id)
+    is_rival =
+      id != found.id and stock.are_rivals(db, found.offer.terms.plan, other.offer.terms.plan)
+    if is_rival { listed(db, other) } else { none }
+  })
 }
 
 pub fn shown(db: State, user: User, found: FoundOffer) -> ShownOffer {
@@ -94,11 +96,11 @@ export query one(user: User, db: State, id: Text) -> ShownOffer {
 
 // Gives the newest first.
 export query list(user: User, db: State) -> List<ListedOffer> {
-  access.offers(db, user).map(found => listed(db, found))
+  access.offer_ids(db, user).map(id => listed(db, access.offer(db, user, id)))
 }
 
 export query count_to_answer(user: User, db: State) -> Int {
-  access.offers_to_answer(db, user).size
+  access.offer_ids_to_answer(db, user).size
 }
 
 // The server lays the roof itself. `seen` is only compared with that, so that the roofer isn't
