@@ -6,7 +6,7 @@ import { spawn } from "node:child_process";
 import { readFileSync, readdirSync } from "node:fs";
 import { setTimeout as sleep } from "node:timers/promises";
 
-const [lotCount, rooferCount, offersEach] = [400, 50, 100];
+const [lotCount, rooferCount, offersEach] = [400, 80, 100];
 const password = "a-password";
 const spire = { name: "Spire", measurements: { width: 300, height: 20_000, lap: 75 } };
 
@@ -85,7 +85,7 @@ await quarry("account/sign_in", { email: settings.ADMIN_EMAIL, password });
 // Each lot has the slates for one row, so every offer is a rival of every other.
 const lots = [];
 while (lots.length < lotCount) {
-  const details = { name: "x".repeat(60), colour: "green", count: 3, price: "1.00", note: "" };
+  const details = { name: "Doubles", colour: "green", count: 3, price: "1.00", note: "" };
   lots.push(await quarry("lots/add", { slate: { length: 150, width: 100 }, details }));
 }
 
@@ -100,7 +100,11 @@ assert.equal(waiting["offers/one"].rivals.length, offers.length - 1);
 
 // An offer is never removed, so closing them all doesn't undo the flood.
 await quarry("answers/accept", { id: offers[0].id, reply: "" });
-for (const { id, roofer } of offers.slice(1)) await roofer("offers/withdraw", { id });
+await Promise.all(roofers.map(async roofer => {
+  const own = offers.slice(1).filter(offer => offer.roofer === roofer);
+  for (const { id } of own) await roofer("offers/withdraw", { id });
+}));
+
 const closed = await askEverything(quarry, offers[0].id);
 assert.equal(closed["offers/count_to_answer"], 0);
 assert.equal(closed["offers/list"].length, offers.length);
