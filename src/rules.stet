@@ -6,6 +6,7 @@ import server/store { Table }
 import ../share/laying { Choice }
 import ../share/plan { Plan }
 import ../share/slates { Lot }
+import ./quotas
 import ./state { Offer, Roof, State }
 
 // A plan names a lot by the number in its row, and a sale looks that number up as a key.
@@ -125,6 +126,23 @@ pub fn only_sales_move_slates(before: State, after: State) -> Bool {
   after.offers.all_changes(before.offers, (_, _, new_row) => {
     opened(new_row else return true).status is :accepted
       or after.lots.all_changes(before.lots, (_, _, _) => false)
+  })
+}
+
+// Only a new row is tested, so someone who is over a quota can still change and delete theirs.
+pub fn new_roofs_have_room(before: State, after: State) -> Bool {
+  after.roofs.all_changes(before.roofs, (key, old_roof, _) => {
+    old_roof is not none or quotas.unbought_roofs(after, key.0) <= quotas.most_unbought_roofs
+  })
+}
+
+// The quota goes by when each offer was made, so a new one has to have the true time.
+pub fn new_offers_have_room(before: State, after: State, now: Moment) -> Bool {
+  after.offers.all_changes(before.offers, (_, old_row, new_row) => {
+    if old_row is not none { return true }
+    stored = new_row else return true
+    opened(stored).terms.made_at == now
+      and quotas.daily_offers(before, stored.owner, now) < quotas.most_daily_offers
   })
 }
 

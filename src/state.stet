@@ -40,6 +40,8 @@ pub data Offer {
 // An offer stands while it's waiting, and once it's accepted. No roof can have two that do.
 pub data OfferIndexes {
   roofer: store.Index<Text>,
+  made: store.Index<(Text, Moment)>,  // by roofer and time
+  buyer: store.Index<Text>,
   roof: store.Index<Text>,
   standing: store.Index<Text>,
   waiting: store.Index<Moment>,
@@ -49,7 +51,9 @@ pub OfferIndexes is store.Indexes<Text, Private<Offer>> {
   fn add_keys(edit self, _id: Text, stored: Private<Offer>) {
     offer = stored.read_for_index(@roof)
     @roofer.add(stored.owner)
+    @made.add((stored.owner, offer.terms.made_at))
     @roof.add(offer.terms.roof_id)
+    if offer.status is :accepted { @buyer.add(stored.owner) }
     if offer.status is :waiting { @waiting.add(offer.terms.made_at) }
     if offer.status is :waiting | :accepted { @standing.add_unique(offer.terms.roof_id) }
   }
@@ -175,6 +179,18 @@ pub State is saved_state.Stored {
       rules.only_sales_move_slates(before, after),
     )
     proved require kept_unsold
+
+    kept_roof_quota = tx.keeps_rule(
+      "a new roof is within its roofer's quota",
+      rules.new_roofs_have_room(before, after),
+    )
+    proved require kept_roof_quota
+
+    kept_offer_quota = tx.keeps_rule(
+      "a new offer is within its roofer's quota",
+      rules.new_offers_have_room(before, after, tx.now),
+    )
+    proved require kept_offer_quota
 
     // These come last, since the proofs above are lost if they have to carry them.
     if not tx.skips_proof {

@@ -37,7 +37,11 @@ fn offer_by(roofer_id: Str, status: Status, roof_id: Str = "porch") -> Private<O
 // Sam is on the quarry's staff, and everyone else is a roofer. Returns the first rule that the edit
 // breaks.
 fn broken_rule(user_id: Str, make_edit: fn(edit State)) -> Text? {
-  var before = State {}
+  broken_rule_among(State {}, user_id, make_edit)
+}
+
+// The same, with more rows to begin with.
+fn broken_rule_among(take before: State, user_id: Str, make_edit: fn(edit State)) -> Text? {
   before.lots.insert(1, duchess)
   before.lots.insert(2, Lot { ..duchess, number: 2 })
   before.roofs.insert(("ann", "shed"), Private("ann", shed))
@@ -209,4 +213,26 @@ test "an offer that isn't accepted changes no lot" {
     db.offers.put("waiting", offer_by("ann", :declined))
     db.lots.put(lot.number, lot)
   })
+}
+
+test "a new roof is within its roofer's quota" {
+  // Ann has three other roofs that aren't bought.
+  (count, is_fair) = each((496, true), (497, false))
+  var more = State {}
+  for i in 0..count { more.roofs.insert(("ann", "{i}"), Private("ann", shed)) }
+  broken = broken_rule_among(more, "ann", db => db.roofs.put(("ann", "new"), Private("ann", shed)))
+  expect if is_fair { broken is none } else { broken == "a new roof is within its roofer's quota" }
+}
+
+test "a new offer is within its roofer's quota" {
+  rule = "a new offer is within its roofer's quota"
+  expect broken_by_offering(it => it.made_at = it.made_at - 25h) == rule
+
+  // Ann has made three other offers.
+  (count, is_fair) = each((96, true), (97, false))
+  var more = State {}
+  for i in 0..count { more.offers.insert("{i}", offer_by("ann", :withdrawn)) }
+  new = offer_by("ann", :waiting, roof_id: "shed")
+  broken = broken_rule_among(more, "ann", db => db.offers.put("new", new))
+  expect if is_fair { broken is none } else { broken == rule }
 }
