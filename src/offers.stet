@@ -7,6 +7,7 @@ import ../share/plan { Plan }
 import ../share/slates { Amount, Note, Pounds }
 import ./access { FoundOffer }
 import ./account
+import ./quotas
 import ./roles { Role }
 import ./roofs
 import ./rules { saved_offer, saved_roof }
@@ -114,9 +115,10 @@ export mutation make(
   amount: Amount,
   message: Note,
 ) -> Text {
-  // A roofer is only refused if the roof isn't theirs, has an offer standing, has no rows, or isn't
-  // laid as they saw it.
+  // A roofer who is within their quota is only refused if the roof isn't theirs, has an offer
+  // standing, has no rows, or isn't laid as they saw it.
   claim if user.role < Role.staff.rank()
+      and quotas.daily_offers(old db, user.id, old tx.now) < quotas.most_daily_offers
       and saved_roof(old db, user.id, roof_id) is some(saved)
       and rules.has_no_offer_standing(old db, roof_id)
       and roofs.current_plan(old db, saved) returns plan
@@ -133,6 +135,7 @@ export mutation make(
   }
 
   roof = access.roof_to_offer_for(db, user, roof_id)
+  quotas.check_room_for_offer(db, user.id, tx.now)
   laid = roofs.current_plan(db, roof)
   seen.check_unchanged(
     laid,

@@ -8,6 +8,7 @@ import ../share/plan { Measurements, Plan }
 import ../share/slates { Lot, Name }
 import ./access
 import ./offers { ShownOffer }
+import ./quotas
 import ./rules
 import ./state { Roof, State, Status }
 
@@ -83,8 +84,10 @@ export query planner(user: User, db: State, id: Text) -> Planner {
 
 // Returns the new roof's id.
 export mutation add(user: User, edit db: State, edit tx: Tx, details: RoofDetails) -> Text {
-  claim succeeds and rules.saved_roof(db, user.id, result)?.measurements == details.measurements
+  claim succeeds == (quotas.unbought_roofs(old db, user.id) < quotas.most_unbought_roofs)
+  claim if succeeds { rules.saved_roof(db, user.id, result)?.measurements == details.measurements }
 
+  quotas.check_room_for_roof(db, user.id)
   id = tx.new_id()
   roof = Roof { name: details.name, measurements: details.measurements }
   db.roofs.insert((user.id, id), Private(user.id, roof))
