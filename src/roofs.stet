@@ -85,7 +85,9 @@ export query planner(user: User, db: State, id: Text) -> Planner {
 // Returns the new roof's id.
 export mutation add(user: User, edit db: State, edit tx: Tx, details: RoofDetails) -> Text {
   claim succeeds == (quotas.unbought_roofs(old db, user.id) < quotas.most_unbought_roofs)
-  claim if succeeds { rules.saved_roof(db, user.id, result)?.measurements == details.measurements }
+  claim if succeeds {
+    rules.saved_roof(db, user.id, result)?.measurements == details.measurements
+  }
 
   quotas.check_room_for_roof(db, user.id)
   id = tx.new_id()

@@ -209,6 +209,38 @@ test "a roofer asks for a cheap mix, and can undo it" with scenarios, test_tabs 
   })
 }
 
+test "a suggestion is undone even if one of the earlier lots has sold out"
+    with scenarios, test_tabs {
+  play(() => {
+    (quarry, ann) = (stocked_quarry(), joined("ann"))
+    tab = ann.open_tab("/roofs/{add_roof(ann, "Shed", [1, 2])}")
+    change_lot(quarry, 2, lot => lot.count = 0)
+    expect becomes_true(15s, () => tab.is_visible("None left"))
+    tab.click("Suggest a cheap mix")
+    tab.click("Undo")
+    expect figures(tab) == ["912.5 mm", "7", "91", "£227.50"]
+    expect tab.has_text(css("body"), "Lot 2 is no longer on the board.")
+  })
+}
+
+test "a lot that sells out as it's ticked doesn't take later ticks with it"
+    with scenarios, test_tabs {
+  play(() => {
+    (quarry, ann) = (stocked_quarry(), joined("ann"))
+    tab = ann.open_tab("/roofs/{add_roof(ann, "Shed", [])}")
+    tab.set_network(:offline)
+    for label in ["Use lot 2, Duchess", "Use lot 1, Countess", "Use lot 3, Ladies"] {
+      tab.click(label)
+    }
+
+    change_lot(quarry, 2, lot => lot.count = 0)
+    tab.set_network(:ok)
+    expect becomes_true(20s, () => tab.has_text(css("body"), "Lot 2 is no longer on the board."))
+    tab.reload()
+    expect figures(tab) == ["None", "13", "187", "£333.10"]
+  })
+}
+
 test "a limit of no rows isn't saved, and the roofer is told why" with scenarios, test_tabs {
   play(() => {
     (_, ann) = (stocked_quarry(), joined("ann"))
