@@ -117,6 +117,14 @@ export mutation update(
 }
 
 export mutation set_picks(user: User, edit db: State, id: Text, picks: List<Pick>) {
+  // Whatever other people buy meanwhile, they can't get a roofer's ticks refused.
+  claim succeeds
+    == (rules.saved_roof(old db, user.id, id) is not none
+      and rules.has_no_offer_standing(old db, id)
+      and every pick in picks {
+        (old db).lots.row(pick.lot) is not none and picks.count(it => it.lot == pick.lot) == 1
+      })
+
   claim if succeeds { rules.saved_roof(db, user.id, id)?.picks == picks }
 
   roof = access.roof_to_change(db, user, id)
