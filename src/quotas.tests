@@ -20,7 +20,7 @@ test "an account keeps up to 500 roofs, and those that it has bought don't count
 
     // Nobody else is held up, and she can still change a roof and offer for one.
     _ = joined("bo").send(adding)
-    ann.send(Server.roofs.set_picks(barn, []))
+    _ = ann.send(Server.roofs.set_picks(barn, []))
     offer = offer_for(ann, shed, 200.00)
     expect ann.send(adding) fails e and e.message == refusal
 

@@ -116,7 +116,9 @@ export mutation update(
   details
 }
 
-export mutation set_picks(user: User, edit db: State, id: Text, picks: List<Pick>) {
+// A lot may sell out while its tick is on the way. That tick is left out, since it would show the
+// roofer a lot that's off the board, and the rest are saved. Returns the lots that were left out.
+export mutation set_picks(user: User, edit db: State, id: Text, picks: List<Pick>) -> List<Int> {
   // Whatever other people buy meanwhile, they can't get a roofer's ticks refused.
   claim succeeds
     == (rules.saved_roof(old db, user.id, id) is not none
@@ -125,16 +127,34 @@ export mutation set_picks(user: User, edit db: State, id: Text, picks: List<Pick
         (old db).lots.row(pick.lot) is not none and picks.count(it => it.lot == pick.lot) == 1
       })
 
-  claim if succeeds { rules.saved_roof(db, user.id, id)?.picks == picks }
+  claim if succeeds {
+    rules.saved_roof(old db, user.id, id) is some(was)
+      and rules.saved_roof(db, user.id, id) is some(now)
+      and now.measurements == was.measurements
+      and (every pick in now.picks { picks.has(pick) })
+      and every pick in picks {
+        now.picks.has(pick)
+          == (db.slates_left(pick.lot) > 0 or was.picks.any(it => it.lot == pick.lot))
+      }
+  }
 
   roof = access.roof_to_change(db, user, id)
-  var numbers = Set<Int>()
+  var numbers = Set<Int>(), kept = List<Pick>(), left_out = List<Int>()
   for done, pick in picks {
     invariant every number: Int {
       picks[..done].count(it => it.lot == number) == if numbers.has(number) { 1 } else { 0 }
     }
 
     invariant every earlier in picks[..done] { db.lots.row(earlier.lot) is not none }
+    invariant every number: Int {
+      kept.count(it => it.lot == number) <= if numbers.has(number) { 1 } else { 0 }
+    }
+
+    invariant every earlier in kept { picks[..done].has(earlier) }
+    invariant every earlier in picks[..done] {
+      kept.has(earlier)
+        == (db.slates_left(earlier.lot) > 0 or roof.picks.any(it => it.lot == earlier.lot))
+    }
 
     if numbers.has(pick.lot) {
       fail calls.invalid("Lot {pick.lot} can only be chosen once.")
@@ -142,11 +162,14 @@ export mutation set_picks(user: User, edit db: State, id: Text, picks: List<Pick
 
     numbers.add(pick.lot)
     if access.lot(db, pick.lot).count == 0 and pick_of(roof.picks, pick.lot) is none {
-      fail calls.invalid("Lot {pick.lot} is no longer on the board.")
+      left_out.push(pick.lot)
+    } else {
+      kept.push(pick)
     }
   }
 
-  save(edit db, user, id, Roof { ..roof, picks })
+  save(edit db, user, id, Roof { ..roof, picks: kept })
+  left_out
 }
 
 export mutation delete(user: User, edit db: State, seen: Seen<OwnRoof>) {

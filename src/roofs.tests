@@ -10,7 +10,8 @@ const shed = Measurements { width: 3_100, height: 2_400, lap: 75 }
 // Returns the id of a new roof, for which these lots are picked.
 pub fn add_roof(roofer: TestClient, name: Str, lots: [Int]) -> Text {
   id = roofer.send(Server.roofs.add(RoofDetails { name, measurements: shed }))
-  roofer.send(Server.roofs.set_picks(id, lots.map(lot => Pick { lot })))
+  left_out = roofer.send(Server.roofs.set_picks(id, lots.map(lot => Pick { lot })))
+  expect left_out.is_empty()
   id
 }
 
@@ -37,8 +38,13 @@ test "a lot can't be picked twice, or once it has left the board" with scenarios
 
     id = add_roof(ann, "Shed", [2])
     change_lot(quarry, 2, lot => lot.count = 0)
-    expect add_roof(ann, "Barn", [2]) fails e and e.message == "Lot 2 is no longer on the board."
-    ann.send(Server.roofs.set_picks(id, [Pick { lot: 2 }, Pick { lot: 3 }]))
+    (barn, both) = (add_roof(ann, "Barn", []), [Pick { lot: 2 }, Pick { lot: 3 }])
+    expect ann.send(Server.roofs.set_picks(barn, both)) == [2]
+    expect ann.send(Server.roofs.planner(barn)).picks == [Pick { lot: 3 }]
+
+    // One that was ticked while it was on the board stays ticked.
+    expect ann.send(Server.roofs.set_picks(id, both)).is_empty()
+    expect ann.send(Server.roofs.planner(id)).picks == both
   })
 }
 

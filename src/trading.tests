@@ -58,7 +58,11 @@ fn offer(market: Market, edit ledger: Ledger, roofer: Roofer, ticked: [Pile]) {
   on_board = Pile.all.filter(pile => ticked.has(pile) and ledger.stock[Int(pile)] > 0)
   ticking = Server.roofs.set_picks(roof_id, on_board.map(pile => Pick { lot: pile.number }))
   is_fixed = ledger.deals.any(it => it.roof_id == roof_id and it.status is :waiting | :accepted)
-  if is_fixed { expect client.send(ticking) fails _ } else { client.send(ticking) }
+  if is_fixed {
+    expect client.send(ticking) fails _
+  } else {
+    expect client.send(ticking).is_empty()
+  }
 
   slates = ledger.slates_to_lay(on_board)
   if is_fixed or slates.sum() == 0 {

@@ -4,7 +4,7 @@ import icons { Icon }
 import router
 import widgets/dialog
 import widgets/toasts
-import ../../share/picks { plan_for }
+import ../../share/picks { Pick, plan_for }
 import ../../share/slates { Lot }
 import ../../share/suggesting { cheap_picks }
 import ../../share/wording
@@ -49,9 +49,9 @@ view Planning(planner: Planner, board: List<Lot>) {
       fail calls.invalid("No lot on the board can give this roof a row.")
     }
 
-    await Server.roofs.set_picks(id, suggested)
+    await save_picks(id, suggested)
     if await toasts.show_with_button("Picked the lots that climb most cheaply.", "Undo") {
-      await Server.roofs.set_picks(id, earlier)
+      await save_picks(id, earlier)
     }
   }
 
@@ -78,11 +78,24 @@ view Planning(planner: Planner, board: List<Lot>) {
         lots={@known_lots}
         picks={@picked}
         plan={@plan}
-        on.change={Server.roofs.set_picks(@roof.id, value)}
+        on.change={tick(@roof.id, value)}
       />
     </div>
   </div>
   <Schedule plan={@plan}/>
+}
+
+// This is outside the view, so that the roofer hears how it went even if they've left the screen.
+action tick(roof_id: Text, picks: List<Pick>) {
+  overlap if running
+
+  await save_picks(roof_id, picks)
+}
+
+fn save_picks(roof_id: Str, picks: List<Pick>) {
+  for lot in await Server.roofs.set_picks(roof_id, picks) {
+    toasts.show("Lot {lot} is no longer on the board.", kind: :warning)
+  }
 }
 
 view RoofHeader(roof: OwnRoof) {
