@@ -277,3 +277,18 @@ test "a lot that's being repriced during a sale keeps both changes" with scenari
       == "Countess Lot 1 | Heather | 500 mm | 250 mm | 9 | £3.00 | "
   })
 }
+
+test "a sale that empties a lot doesn't lose what staff have typed about it"
+    with scenarios, test_tabs {
+  play(() => {
+    quarry = stocked_quarry()
+    change_lot(quarry, 1, lot => lot.count = 91)
+    (office, (_, id)) = (quarry.open_tab("/"), shed_offer("ann", [1]))
+    office.click("Edit lot 1")
+    office.type("Note for roofers", "More are due in May")
+    quarry.send(Server.answers.accept(id, ""))
+    expect becomes_true(15s, () => office.is_visible("Off the board"))
+    expect office.value("Slates left") == "0"
+    expect office.value("Note for roofers") == "More are due in May"
+  })
+}
