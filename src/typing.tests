@@ -1,0 +1,55 @@
+// Every screen follows the board, and none may lose what someone is typing when that changes.
+import calls { Edit }
+import test_tabs { BrowserTab }
+import server/scenarios { TestClient, wait }
+import ./account { joined }
+import ./answers { shed_offer }
+import ./lots { stocked_quarry }
+import ./main { play }
+import ./roofs { add_roof }
+
+table Form     | field: Str {
+  new_lot      | "Note for roofers"
+  lot_edit     | "Note for roofers"
+  answer       | "Reply to bo"
+  measurements | "Name"
+  row_limit    | "Most rows from lot 1"
+  offer        | "Message to the quarry"
+}
+
+fn open(form: Form, quarry: TestClient, ann: TestClient, roof: Str, offer: Str) -> BrowserTab {
+  tab = match form {
+    :new_lot | :lot_edit => quarry.open_tab("/")
+    :answer => quarry.open_tab("/offers/{offer}")
+    :measurements | :row_limit | :offer => ann.open_tab("/roofs/{roof}")
+  }
+
+  match form {
+    :new_lot => tab.click("List a lot")
+    :lot_edit => tab.click("Edit lot 1")
+    :measurements => tab.click("Change measurements")
+    :offer => tab.click("Offer for these slates")
+    :answer | :row_limit => {}
+  }
+
+  tab
+}
+
+test "what's being typed stays as a lot runs low, leaves the board and comes back"
+    with scenarios, test_tabs {
+  set_time_limit(2m)
+  form = each(Form.all)
+  play(() => {
+    (quarry, ann) = (stocked_quarry(), joined("ann"))
+    tab = open(form, quarry, ann, add_roof(ann, "Shed", [1, 3]), shed_offer("bo", [1]).1)
+    tab.type(form.field, "2")
+    var seen = quarry.send(Server.lots.board())[0].details()
+    for count in [30, 0, 100] {
+      var recounted = copy seen
+      recounted.count = count
+      seen = quarry.send(Server.lots.update(1, Edit.of(seen, recounted)))
+      wait(5s)
+      expect tab.value(form.field) == "2" and tab.is_focused(form.field)
+    }
+  })
+}
