@@ -17,9 +17,7 @@ pub fn board(db: State, _user: User) -> List<Lot> {
   db.lots.all().values().filter(lot => lot.count > 0)
 }
 
-pub fn sold_out_lots(db: State, _staff: Staff) -> List<Lot> {
-  db.lots.all().values().filter(lot => lot.count == 0)
-}
+pub fn all_lots(db: State, _staff: Staff) -> List<Lot> { db.lots.all().values() }
 
 pub fn lot(db: State, number: Int) -> Lot {
   db.lots.get(number) else fail calls.not_found("There's no lot with that number.")

@@ -7,7 +7,8 @@ import ./state { State }
 
 export query board(user: User, db: State) -> List<Lot> { access.board(db, user) }
 
-export query sold_out(staff: Staff, db: State) -> List<Lot> { access.sold_out_lots(db, staff) }
+// This has the lots that are off the board too.
+export query all(staff: Staff, db: State) -> List<Lot> { access.all_lots(db, staff) }
 
 // Returns the new lot's number.
 export mutation add(_: Staff, edit db: State, slate: Slate, details: LotDetails) -> Int {

@@ -78,7 +78,7 @@ test "a roofer isn't offered the quarry's buttons, and can't change a lot"
     tab = ann.open_tab("/")
     expect not tab.is_visible("List a lot") and not tab.is_visible("Edit lot 1")
     expect change_lot(ann, 1, lot => lot.price = 0.01) fails e and e.kind is :forbidden
-    expect ann.send(Server.lots.sold_out()) fails e and e.kind is :forbidden
+    expect ann.send(Server.lots.all()) fails e and e.kind is :forbidden
   })
 }
 

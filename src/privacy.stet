@@ -17,7 +17,7 @@ fn outcome<T, E>(f: fn() -> T fails E) -> Outcome<T, E> {
 }
 
 // Every query that reads a lot, a roof or an offer, but for roofs.list and the staff's
-// lots.sold_out. Add a case for each new one.
+// lots.all. Add a case for each new one.
 pub type Query = board | planner(id: Text) | offer(id: Text) | offers | count_to_answer
 
 type Reply =

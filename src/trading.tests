@@ -96,7 +96,7 @@ fn close(market: Market, edit ledger: Ledger, at: Int, ending: Ending) {
 }
 
 fn recount(quarry: TestClient, pile: Pile, count: u8) {
-  all = quarry.send(Server.lots.board()) + quarry.send(Server.lots.sold_out())
+  all = quarry.send(Server.lots.all())
   seen = (all.first_where(lot => lot.number == pile.number) else panic("it's gone")).details()
   var details = copy seen
   details.count = count

@@ -40,10 +40,12 @@ view BoardScreen() at "/" in Shell {
   }
 }
 
-// The dialog is kept outside both tables, so that it stays open if a sale empties its lot.
+// The dialog has to stay open if a sale empties its lot. So it's kept outside both tables, and gets
+// its lot from one query, since two may be a moment apart.
 view QuarryLots(board: List<Lot>) {
-  live fetched = Server.lots.sold_out()
-  live sold_out = @fetched else []
+  live fetched = Server.lots.all()
+  live all = @fetched else []
+  live sold_out = @all.filter(lot => lot.count == 0)
   var edited_number: Int? = none
 
   <LotTable label="Lots" shown={board} may_edit on.edit={@edited_number = value}/>
@@ -56,7 +58,7 @@ view QuarryLots(board: List<Lot>) {
       <LotTable label="Off the board" shown={@sold_out} may_edit on.edit={@edited_number = value}/>
     </section>
   }
-  if (board + @sold_out).first_where(it => some(it.number) == @edited_number) is some(lot) {
+  if @all.first_where(it => some(it.number) == @edited_number) is some(lot) {
     <EditLotDialog lot={lot} on.close={@edited_number = none}/>
   }
 }
