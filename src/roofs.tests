@@ -215,6 +215,18 @@ test "a roofer asks for a cheap mix, and can undo it" with scenarios, test_tabs 
   })
 }
 
+test "Undo brings back the roofer's own mix after a second press of Suggest"
+    with scenarios, test_tabs {
+  play(() => {
+    (_, ann) = (stocked_quarry(), joined("ann"))
+    tab = ann.open_tab("/roofs/{add_roof(ann, "Shed", [2])}")
+    tab.click("Suggest a cheap mix")
+    tab.click("Suggest a cheap mix")
+    tab.click("Undo")
+    expect figures(tab) == ["1,350 mm", "4", "44", "£176.00"]
+  })
+}
+
 test "a suggestion is undone even if one of the earlier lots has sold out"
     with scenarios, test_tabs {
   play(() => {
