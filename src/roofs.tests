@@ -215,15 +215,22 @@ test "a roofer asks for a cheap mix, and can undo it" with scenarios, test_tabs 
   })
 }
 
-test "Undo brings back the roofer's own mix after a second press of Suggest"
+test "Undo brings back the roofer's own mix, however often they press Suggest"
     with scenarios, test_tabs {
+  set_time_limit(2m)
+  (presses, is_slow) = (each(1..=3), each(false, true))
   play(() => {
     (_, ann) = (stocked_quarry(), joined("ann"))
-    tab = ann.open_tab("/roofs/{add_roof(ann, "Shed", [2])}")
-    tab.click("Suggest a cheap mix")
-    tab.click("Suggest a cheap mix")
+    (id, own) = (add_roof(ann, "Shed", []), [Pick { lot: 2, row_limit: 3 }, Pick { lot: 1 }])
+    _ = ann.send(Server.roofs.set_picks(id, own))
+    tab = ann.open_tab("/roofs/{id}")
+    if is_slow { tab.set_network(:late_request(2s)) }
+    for _ in 0..presses { tab.click("Suggest a cheap mix") }
+    tab.set_network(:ok)
+    expect becomes_true(15s, () => tab.is_visible("Undo"))
+    expect ann.send(Server.roofs.planner(id)).picks == [Pick { lot: 3 }]
     tab.click("Undo")
-    expect figures(tab) == ["1,350 mm", "4", "44", "£176.00"]
+    expect ann.send(Server.roofs.planner(id)).picks == own
   })
 }
 
