@@ -40,15 +40,21 @@ view Planning(planner: Planner, board: List<Lot>) {
   live picked = Server.roofs.set_picks.pending_for(@roof.id)?.picks else planner.picks
   live plan = plan_for(@roof.details.measurements, @picked, @known_lots)
 
-  action suggest() {
-    restart if running
-
-    (id, earlier) = (copy @roof.id, copy @picked)
+  fn suggest() {
     suggested = cheap_picks(@roof.details.measurements, board)
     if suggested.is_empty() {
       fail calls.invalid("No lot on the board can give this roof a row.")
     }
 
+    // A second press mustn't replace the first one's Undo, which has the roofer's own mix.
+    if suggested == @picked { return toasts.show("That mix is already picked.") }
+    pick_with_undo(suggested)
+  }
+
+  action pick_with_undo(suggested: List<Pick>) {
+    restart if running
+
+    (id, earlier) = (copy @roof.id, copy @picked)
     await save_picks(id, suggested)
     if await toasts.show_with_button("Picked the lots that climb most cheaply.", "Undo") {
       await save_picks(id, earlier)
