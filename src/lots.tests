@@ -3,6 +3,7 @@ import server/scenarios { TestClient, anonymous, wait }
 import ../share/slates { Price }
 import ./account { joined, signed_in }
 import ./main { play }
+import ./roofs { add_roof }
 
 // Returns the quarry's admin, who has listed three lots. They aren't in order of length, so that a
 // screen which forgets to sort them shows it.
@@ -122,6 +123,20 @@ test "staff take a lot off the board, and restock it" with scenarios, test_tabs 
     tab.type("Slates left", "12")
     tab.click("Save")
     expect counts(quarry) == [100, 12, 1200] and not tab.is_visible("Off the board")
+  })
+}
+
+test "staff are told who can still see a lot that's off the board" with scenarios, test_tabs {
+  play(() => {
+    (quarry, ann) = (stocked_quarry(), joined("ann"))
+    shed = add_roof(ann, "Shed", [1])
+    change_lot(quarry, 1, lot => {
+      lot.count = 0
+      lot.note = "Held for Evans"
+    })
+
+    expect ann.send(Server.roofs.planner(shed)).sold_out.map(lot => lot.note) == ["Held for Evans"]
+    expect quarry.open_tab("/").has_text(css("main"), "Anyone who had one ticked still sees it")
   })
 }
 
