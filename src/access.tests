@@ -74,6 +74,27 @@ test "nobody else can test a guess at a roof" with scenarios {
   })
 }
 
+test "a roofer who hadn't ticked a lot learns nothing of it once it's off the board"
+    with scenarios {
+  set_time_limit(5m)
+  two_worlds.run(play, worlds => {
+    (quarry, ann) = (stocked_quarry(), joined("ann"))
+    shed = add_roof(ann, "Shed", [2])
+    change_lot(quarry, 1, lot => lot.count = 0)
+    seen = quarry.send(Server.lots.all())[0].details()
+    var held = copy seen
+    held.note = "Held for Evans"
+    held.price = 1.80
+    _ = worlds.secretly(owner: quarry, outsiders: [ann, anonymous()], () => {
+      quarry.post_call(Server.lots.update(1, Edit.of(seen, held)))
+    })
+
+    _ = ann.post_call(Server.roofs.set_picks(shed, [Pick { lot: 1 }, Pick { lot: 2 }]))
+    _ = ann.post_call(Server.roofs.planner(shed))
+    _ = offer_for(ann, shed, 100.00)
+  })
+}
+
 test "a roofer can't tell that another has offered for the same slates" with scenarios {
   set_time_limit(5m)
   two_worlds.run(play, worlds => {
