@@ -53,7 +53,10 @@ view QuarryLots(board: List<Lot>) {
     <section>
       <hgroup>
         <h2>"Off the board"</h2>
-        <p>"Roofers don't see these until they have slates again."</p>
+        <p>
+          "Nobody can tick these until they have slates again. "
+          "Anyone who had one ticked still sees it, with its note and price."
+        </p>
       </hgroup>
       <LotTable label="Off the board" shown={@sold_out} may_edit on.edit={@edited_number = value}/>
     </section>
