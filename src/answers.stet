@@ -41,6 +41,8 @@ export mutation decline(user: User, edit db: State, edit tx: Tx, id: Text, reply
     saved_offer(db, id) is some(saved) and saved.status is :declined and saved.reply == reply
   }
 
+  claim db.offers.differs_only_at(old db.offers, id)
+
   found = access.offer_to(db, user, id, :answer)
   save_answer(edit db, edit tx, found, :declined, reply)
 }

@@ -166,6 +166,7 @@ export mutation withdraw(user: User, edit db: State, edit tx: Tx, id: Text) {
   claim succeeds
     == ((old db).offers.row(id)?.owner == user.id and saved_offer(old db, id)?.status == :waiting)
   claim if succeeds { saved_offer(db, id)?.status == :withdrawn }
+  claim db.offers.differs_only_at(old db.offers, id)
 
   found = access.offer_to(db, user, id, :withdraw)
   db.offers.put(id, Private(found.roofer_id, Offer {

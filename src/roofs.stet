@@ -110,6 +110,8 @@ export mutation update(
       and now.picks == was.picks
   }
 
+  claim db.roofs.differs_only_at(old db.roofs, (user.id, id))
+
   roof = access.roof_to_change(db, user, id)
   details = change.over(details_of(roof))
   save(edit db, user, id, Roof { ..roof, name: details.name, measurements: details.measurements })
@@ -137,6 +139,8 @@ export mutation set_picks(user: User, edit db: State, id: Text, picks: List<Pick
           == (db.slates_left(pick.lot) > 0 or was.picks.any(it => it.lot == pick.lot))
       }
   }
+
+  claim db.roofs.differs_only_at(old db.roofs, (user.id, id))
 
   roof = access.roof_to_change(db, user, id)
   var numbers = Set<Int>(), kept = List<Pick>(), left_out = List<Int>()
@@ -173,6 +177,9 @@ export mutation set_picks(user: User, edit db: State, id: Text, picks: List<Pick
 }
 
 export mutation delete(user: User, edit db: State, seen: Seen<OwnRoof>) {
+  claim if succeeds { db.roofs.row((user.id, seen.value.id)) is none }
+  claim db.roofs.differs_only_at(old db.roofs, (user.id, seen.value.id))
+
   id = seen.value.id
   roof = access.roof_to_change(db, user, id)
   seen.check_unchanged(OwnRoof { id, details: details_of(roof) })
