@@ -7,6 +7,9 @@ The brief is silent on these, so each is a decision that the owner may want to c
 - **How many slates make a complete row?** The roof's width divided by the slate's, rounded up. Every other row is drawn half a slate along, which takes one slate cut in two. Nothing is added for breakage or for a doubled row at the eaves, and the page says so.
 - **May a roofer offer for a roof that isn't fully covered?** Yes. Both sides see the uncovered height.
 - **Does an offer hold its slates?** No. The brief lets another sale leave a lot short, so an offer's slates only leave the board when it's accepted.
+- **May the quarry change a lot that an offer is waiting for?** Yes, all but its size. The offer keeps the name, colour and price that the roofer saw, and can still be accepted, with no warning. So staff who have corrected a mistyped price still see the old list price, and a roofer who offered for Heather can be sold a lot that's now Sea green. The offer could warn of that, or accepting could refuse a change of colour.
+- **What becomes of a disabled roofer's offers?** They go on waiting, with nothing to mark them, and accepting one sells the slates to someone who can't sign in. Staff decline them one at a time. Disabling could decline them all.
+- **How much may one account add?** 500 roofs that it hasn't bought slates for, and 100 offers in any 24 hours. Offers are kept for good and anyone can join, so someone with many addresses could still fill the server. Joining by invitation (share/joining.stet) would stop that.
 - **Which units?** Millimetres and pounds sterling. A lot's price is for one slate.
 
 ## Rules that always hold
@@ -14,6 +17,7 @@ The brief is silent on these, so each is a decision that the owner may want to c
 ### Who may see and do what
 - A visitor can only join or sign in. Whoever joins is a roofer.
 - Everyone who is signed in sees the board.
+- A lot that's off the board is seen by staff, and by a roofer who had it ticked, with any later edits.
 - Only the quarry's staff list a lot or change one.
 - A roof is private. Only the person who measured it sees it, changes it or offers for it.
 - An offer is seen by its roofer and by the quarry's staff. Other roofers only see the board change when it sells.
@@ -39,15 +43,23 @@ The brief is silent on these, so each is a decision that the owner may want to c
 - A roof has at most one offer that's waiting or accepted, so nobody buys the same roof twice.
 - A lot's slate size never changes, so a roofer gets the size that they offered for.
 
+### Sharing the server
+- No account adds a roof or an offer beyond its quota. One that's over it can still change and delete its roofs, and withdraw its offers.
+- No query holds everyone's offers in memory at once, so a flood of them can't lock staff out.
+- A sale never wipes what someone is typing, or gets their other ticks refused.
+
 ## Other rules that a user would notice
 - Of two lots of the same length, the wider goes lower, and then the one that was listed first.
 - A lot gives no rows if its slates are no longer than the lap, or are too few for one row.
 - The top row may pass the ridge. It's bought whole, and trimmed.
 - A roofer can limit the rows that a lot gives, to leave room for shorter slates above.
 - A lot with no slates left is off the board. Staff can still find it, and restock it.
+- A ticked lot that leaves the board stays ticked. A new tick of one is left out, even by Undo, and the roofer is told.
+- A roof is 300 to 50,000 mm wide and 300 to 20,000 mm high, with a lap of up to 300 mm. A slate is 100 to 1,200 mm long and 50 to 1,000 mm wide. A lot has up to 100,000, at up to £1,000 each.
+- An offer is for at most £10,000,000, even if its list price is more.
 - A roof can't be changed or deleted while its offer is waiting, or once that's accepted.
 - After an offer is declined or withdrawn, the roofer can change the roof and offer again.
-- "Suggest a cheap mix" takes the lots that climb most cheaply, whatever their colour. It covers the roof if the board can, but another mix may cost a little less.
+- "Suggest a cheap mix" takes the lots that climb most cheaply, whatever their colour. It covers the roof if the board can, but another mix may cost less, by up to a row's price.
 - A roofer is emailed the quarry's answer. An offer shows the quarry its roofer's email address.
 - A waiting offer that a sale has left short stays waiting. It can be accepted if the lot is restocked.
 - An offer keeps the prices that were listed when it was made.

@@ -10,7 +10,7 @@ Sign in as that admin to list lots and answer offers. It also starts with no set
 `stet prove` proves the claims, and `stet test --scripts` runs the tests, which need Node 22.15 or later and Chromium. Run `stet accept` after changing a saved type.
 
 - share/ lays a roof, for both the page and the server. Start with plan.stet and laying.stet.
-- src/ is the server. state.stet has what's saved, rules.stet how that may change, and access.stet who may do what.
+- src/ is the server. state.stet has what's saved, rules.stet how that may change, access.stet who may do what, and quotas.stet how much.
 - site/ is the page, which starts in site/src/app.stet.
 
 ## What's proved
@@ -31,11 +31,14 @@ For every change that the server can save, including by a route that's added lat
 - A roof never has two offers that are waiting or accepted.
 - Only its roofer changes a roof, and not while its offer is waiting or accepted. Its ticked lots exist, and none is ticked twice.
 - Only staff list or change a lot, and its slate size never changes.
+- A new roof or offer is within its roofer's quota. Counting their roofs and offers is only tested.
 
 For today's calls:
-- Accepting succeeds exactly when staff answer someone else's waiting offer and no lot is short. Declining is the same, whatever the stock, and a roofer can always withdraw a waiting offer. Each saves the answer that was asked for.
-- A roofer's offer goes through if their roof has no offer standing, has a row, and is laid as they saw it. It saves the plan that they saw and the amount that they sent.
-- A lot is saved with the size, count and price that were sent, and a roof with its measurements and ticks. An edit of a lot is only saved if its count is still what staff saw, so an old screen can't put sold slates back.
+- Accepting succeeds exactly when staff answer someone else's waiting offer and no lot is short. Declining is the same, whatever the stock, and a roofer can always withdraw a waiting offer. Each saves the answer that was asked for, and changes no other offer.
+- A roofer's offer goes through if they're within their quota, and their roof has no offer standing, has a row, and is laid as they saw it. It saves the plan that they saw and the amount that they sent.
+- A lot is saved with the size, count and price that were sent, and a roof with its measurements. An edit of a lot is only saved if its count is still what staff saw, so an old screen can't put sold slates back.
+- A roofer's ticks are refused only if the roof isn't theirs or has an offer standing, or a lot doesn't exist or is ticked twice. All are saved, but for a new tick of a lot that's off the board.
+- Changing a roof, ticking its lots or deleting it touches no other roof.
 - A saved roof can only be opened for its roofer, and a saved offer for its roofer or staff.
 - Someone else's roof makes no difference to the board, the planner, an offer, or the list or count of offers. A roofer who opens, withdraws or answers another's offer is refused just as if it didn't exist (src/privacy.stet).
 - The page only accepts an offer after a yes to a dialog.
@@ -54,12 +57,15 @@ For today's calls:
 ## What's only tested
 - Which lots, roofs and offers are listed, their order, and the warnings about short lots and rival offers. src/trading.tests compares the board and the lists of offers with a plain ledger.
 - That a list of roofs doesn't depend on anyone else's, that a roofer's replies don't depend on another's offers, and that a refused change gives away nobody's roof.
-- That a fair change to a roof, or a fair edit of a lot, isn't refused.
+- That a roofer learns nothing of a lot that's off the board, unless they had it ticked.
+- That a fair change to a roof's measurements, a fair delete, or a fair edit of a lot, isn't refused.
+- That an offer has its roofer's email address and message.
+- That every query still answers with 8,000 offers of 400 lots each (test/flood.mjs).
 - The suggested mix, the mail, and everything about accounts.
 - Races, lost replies and crashes.
-- The rest of the page, including the drawing and how figures are written.
+- The rest of the page, including the drawing, how figures are written, and that typing survives a change to the board.
 
-No money changes hands here. The page is sent the whole board and all of a person's offers, which suits one quarry's hundreds of lots, and nothing limits how many roofs or offers an account makes.
+No money changes hands here. The page is sent the whole board and all of a person's offers, which suits one quarry's hundreds of lots and thousands of offers. Each account has a quota, but nothing limits how many accounts there are (NOTES.md).
 
 ## The page's parts
 It uses Stet's look, data_table, zoomable, dialog, toasts, tabs, relative_time, avatar and icons. It leaves these:
