@@ -46,7 +46,7 @@ The brief is silent on these, so each is a decision that the owner may want to c
 ### Sharing the server
 - No account adds a roof or an offer beyond its quota. One that's over it can still change and delete its roofs, and withdraw its offers.
 - No query holds everyone's offers in memory at once, so a flood of them can't lock staff out.
-- A sale never wipes what someone is typing, or gets their other ticks refused.
+- A change to the board never wipes what someone is typing, or gets their other ticks refused.
 
 ## Other rules that a user would notice
 - Of two lots of the same length, the wider goes lower, and then the one that was listed first.

@@ -31,7 +31,7 @@ For every change that the server can save, including by a route that's added lat
 - A roof never has two offers that are waiting or accepted.
 - Only its roofer changes a roof, and not while its offer is waiting or accepted. Its ticked lots exist, and none is ticked twice.
 - Only staff list or change a lot, and its slate size never changes.
-- A new roof or offer is within its roofer's quota. Counting their roofs and offers is only tested.
+- A roofer who has reached the quota of roofs or of offers can't add another. Counting their roofs and offers is only tested.
 
 For today's calls:
 - Accepting succeeds exactly when staff answer someone else's waiting offer and no lot is short. Declining is the same, whatever the stock, and a roofer can always withdraw a waiting offer. Each saves the answer that was asked for, and changes no other offer.
