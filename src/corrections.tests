@@ -1,0 +1,113 @@
+// Staff correct a lot while an offer waits for its slates.
+import test_tabs { BrowserTab, css }
+import server/scenarios { TestClient, becomes_true, checkpoint, wait }
+import ../share/picks { Pick }
+import ./account { joined, signed_in }
+import ./answers
+import ./lots { change_lot, counts, list_lot, table_rows }
+import ./main { play }
+import ./offers { offer_for, statuses }
+import ./roofs { add_roof }
+
+// Returns the quarry's admin, who has listed two lots of Heather slates.
+pub fn heather_quarry() -> TestClient {
+  quarry = signed_in("admin")
+  _ = list_lot(quarry, "Countess", 500, 250, 100, 2.50)
+  _ = list_lot(quarry, "Ladies", 400, 200, 300, 0.12)
+  quarry
+}
+
+// Offers £200 for 91 slates of lot 1 and 96 of lot 2, which list at £239.02. Returns the offer's
+// id.
+pub fn offer_for_both(roofer: TestClient) -> Text {
+  offer_for(roofer, add_roof(roofer, "Shed", [1, 2]), 200.00)
+}
+
+// The lines of the warnings on an offer's screen, without their headings.
+fn warnings(tab: BrowserTab) -> List<Text> { tab.texts(css(".offer-card .alert p")) }
+
+const now_green = "Lot 1 (Countess) was Heather, and is now Sea green."
+
+test "an offer can't be accepted while a lot is another colour, and can once that's put back"
+    with scenarios, test_tabs {
+  play(() => {
+    (quarry, ann) = (heather_quarry(), joined("ann"))
+    id = offer_for_both(ann)
+    (van, office) = (ann.open_tab("/offers/{id}", browser: "van"), quarry.open_tab("/offers/{id}"))
+    since = checkpoint()
+
+    // This screen has asked its question before the edit.
+    office.click("Accept")
+    change_lot(quarry, 1, lot => lot.colour = :green)
+    office.click("Sell the slates")
+    wait(1m)
+    expect counts(ann) == [100, 300] and statuses(ann) == [:waiting]
+    expect since.outgoing_calls("MAIL").is_empty()
+    expect office.is_visible("Nothing was sold. {now_green}") and office.is_disabled("Accept")
+    expect warnings(van) == [now_green] and warnings(office) == [now_green]
+    expect table_rows(ann.open_tab("/offers", browser: "phone"), "Offers")
+      == ["Shed | 1 minute ago | 187 | £239.02 | £200.00 | Colour changed"]
+    expect table_rows(quarry.open_tab("/offers", browser: "yard"), "Offers")
+      == ["Shed | ann | 1 minute ago | 187 | £239.02 | £200.00 | Colour changed"]
+
+    change_lot(quarry, 1, lot => lot.colour = :heather)
+    wait(5s)
+    expect warnings(van).is_empty() and warnings(office).is_empty()
+    office.click("Accept")
+    office.click("Sell the slates")
+    expect counts(ann) == [9, 204] and statuses(ann) == [:accepted]
+    expect becomes_true(1m, () => since.outgoing_calls("MAIL").size == 1)
+  })
+}
+
+test "an offer that's short and the wrong colour shows both reasons, until it's closed"
+    with scenarios, test_tabs {
+  play(() => {
+    (quarry, ann) = (heather_quarry(), joined("ann"))
+    id = offer_for_both(ann)
+    change_lot(quarry, 2, lot => lot.colour = :charcoal)
+    change_lot(quarry, 1, lot => lot.count = 90)
+    reasons: List<Text> = [
+      "Lot 1 (Countess) has 90 slates left, of the 91 needed.",
+      "Lot 2 (Ladies) was Heather, and is now Charcoal.",
+    ]
+
+    (van, office) = (ann.open_tab("/offers/{id}", browser: "van"), quarry.open_tab("/offers/{id}"))
+    list = quarry.open_tab("/offers", browser: "yard")
+    expect warnings(van) == reasons and warnings(office) == reasons
+    expect list.texts(css("tbody .badge")) == ["Short of slates", "Colour changed"]
+    expect quarry.send(Server.answers.accept(id, "")) fails e
+      and e.message == "Nothing was sold. {reasons.join(" ")}"
+
+    van.click("Withdraw the offer")
+    van.click("Withdraw")
+    wait(5s)
+    expect warnings(van).is_empty() and warnings(office).is_empty()
+    list.click("Closed (1)")
+    expect list.texts(css("tbody .badge")) == ["Withdrawn"]
+  })
+}
+
+test "a new name or note, or a change to a ticked lot that gives no slates, needs no warning"
+    with scenarios, test_tabs {
+  play(() => {
+    (quarry, ann) = (heather_quarry(), joined("ann"))
+    shed = add_roof(ann, "Shed", [1, 2])
+    ann.send(Server.offers.withdraw(offer_for(ann, shed, 200.00)))
+    change_lot(quarry, list_lot(quarry, "Doubles", 300, 200, 500, 0.50), it => it.colour = :rustic)
+    expect ann.send(Server.roofs.set_picks(shed, [1, 2, 3].map(lot => Pick { lot }))).is_empty()
+    id = offer_for(ann, shed, 200.00)
+
+    change_lot(quarry, 3, lot => lot.colour = :green)
+    change_lot(quarry, 3, lot => lot.price = 0.60)
+    change_lot(quarry, 1, lot => lot.name = "Countess, best")
+    change_lot(quarry, 2, lot => lot.note = "Unholed")
+    (van, office) = (ann.open_tab("/offers/{id}", browser: "van"), quarry.open_tab("/offers/{id}"))
+    expect warnings(van).is_empty() and warnings(office).is_empty()
+    expect table_rows(ann.open_tab("/offers", browser: "phone"), "Offers")
+      == ["Shed | now | 187 | £239.02 | £200.00 | Waiting"]
+    office.click("Accept")
+    office.click("Sell the slates")
+    expect counts(ann) == [9, 204, 500]
+  })
+}
