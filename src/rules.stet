@@ -109,6 +109,18 @@ pub fn are_taken(plan: Plan, before: Table<Int, Lot>, after: Table<Int, Lot>) ->
   })
 }
 
+// A lot has to be that colour both before the sale and after it, so that one change can't repaint
+// it and sell it. The size needs no such rule, since a lot's never changes.
+pub fn sales_are_the_colour_offered(before: State, after: State) -> Bool {
+  after.offers.all_changes(before.offers, (_, _, new_row) => {
+    offer = opened(new_row else return true)
+    offer.status is not :accepted or offer.terms.plan.bands.all(band => {
+      before.lots.get(band.lot)?.colour == band.colour
+        and after.lots.get(band.lot)?.colour == band.colour
+    })
+  })
+}
+
 // Without this, one change could accept two offers for the same slates, and take them once.
 pub fn sales_touch_nothing_else(before: State, after: State) -> Bool {
   after.offers.all_changes(before.offers, (id, _, new_row) => {

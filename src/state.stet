@@ -168,6 +168,12 @@ pub State is saved_state.Stored {
     )
     proved require kept_whole_sales
 
+    kept_colours = tx.keeps_rule(
+      "a roofer is only sold the colour that they offered for",
+      rules.sales_are_the_colour_offered(before, after),
+    )
+    proved require kept_colours
+
     kept_single_sales = tx.keeps_rule(
       "a sale changes no other offer or lot",
       rules.sales_touch_nothing_else(before, after),

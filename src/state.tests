@@ -2,7 +2,7 @@
 // would notice if a rule were weakened or removed. Each names the rule that it expects to break, so
 // that another can't stand in for it.
 import ../share/plan { Band }
-import ../share/slates { Slate }
+import ../share/slates { Colour, Slate }
 
 const duchess = Lot {
   number: 1,
@@ -42,7 +42,7 @@ fn broken_rule(user_id: Str, make_edit: fn(edit State)) -> Text? {
 
 // The same, with more rows to begin with.
 fn broken_rule_among(take before: State, user_id: Str, make_edit: fn(edit State)) -> Text? {
-  before.lots.insert(1, duchess)
+  if not before.lots.has(1) { before.lots.insert(1, duchess) }
   before.lots.insert(2, Lot { ..duchess, number: 2 })
   before.roofs.insert(("ann", "shed"), Private("ann", shed))
   before.roofs.insert(("ann", "porch"), Private("ann", shed))
@@ -188,6 +188,22 @@ test "accepting an offer takes all its slates together" {
     accept(edit db, 0)
     db.lots.put(2, Lot { ..duchess, number: 2, count: 70 })
   })
+}
+
+test "a roofer is only sold the colour that they offered for" {
+  (was, now) = (each(Colour.heather, :green), each(Colour.heather, :green))
+  var more = State {}
+  more.lots.insert(1, Lot { ..duchess, colour: was })
+  broken = broken_rule_among(more, "sam", db => {
+    db.offers.put("waiting", offer_by("ann", :accepted))
+    db.lots.put(1, Lot { ..duchess, colour: now, count: 70 })
+  })
+
+  expect if was is :heather and now is :heather {
+    broken is none
+  } else {
+    broken == "a roofer is only sold the colour that they offered for"
+  }
 }
 
 test "a sale changes no other offer or lot" {
