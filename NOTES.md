@@ -7,7 +7,7 @@ The brief is silent on these, so each is a decision that the owner may want to c
 - **How many slates make a complete row?** The roof's width divided by the slate's, rounded up. Every other row is drawn half a slate along, which takes one slate cut in two. Nothing is added for breakage or for a doubled row at the eaves, and the page says so.
 - **May a roofer offer for a roof that isn't fully covered?** Yes. Both sides see the uncovered height.
 - **Does an offer hold its slates?** No. The brief lets another sale leave a lot short, so an offer's slates only leave the board when it's accepted.
-- **May the quarry change a lot that an offer is waiting for?** Yes, all but its size. The offer keeps the name, colour and price that the roofer saw, and can still be accepted, with no warning. So staff who have corrected a mistyped price still see the old list price, and a roofer who offered for Heather can be sold a lot that's now Sea green. The offer could warn of that, or accepting could refuse a change of colour.
+- **Should an offer warn of a changed price?** It doesn't. Staff who have corrected a mistyped price still see the old list price.
 - **What becomes of a disabled roofer's offers?** They go on waiting, with nothing to mark them, and accepting one sells the slates to someone who can't sign in. Staff decline them one at a time. Disabling could decline them all.
 - **How much may one account add?** 500 roofs that it hasn't bought slates for, and 100 offers in any 24 hours. Offers are kept for good and anyone can join, so someone with many addresses could still fill the server. Joining by invitation (share/joining.stet) would stop that.
 - **Which units?** Millimetres and pounds sterling. A lot's price is for one slate.
@@ -36,12 +36,12 @@ The brief is silent on these, so each is a decision that the owner may want to c
 ### Offers
 - An offer is for exactly the slates that the roofer saw laid, and its slates and amount never change.
 - A new offer is its roof as laid from the board at that moment, at the listed sizes and prices.
-- Accepting an offer takes all its slates together. If any lot is short, it fails and takes none, and otherwise it succeeds.
+- Accepting an offer takes all its slates together. If any of its lots is short or has changed colour, it fails and changes nothing, and otherwise it succeeds.
 - Slates only leave the board by a sale, or when staff recount a lot.
 - No slate is sold twice.
 - An offer is answered or withdrawn once, and that's final.
 - A roof has at most one offer that's waiting or accepted, so nobody buys the same roof twice.
-- A lot's slate size never changes, so a roofer gets the size that they offered for.
+- A roofer is only ever sold the size and colour that they offered for. A lot's slate size never changes.
 
 ### Sharing the server
 - No account adds a roof or an offer beyond its quota. One that's over it can still change and delete its roofs, and withdraw its offers.
@@ -61,6 +61,6 @@ The brief is silent on these, so each is a decision that the owner may want to c
 - After an offer is declined or withdrawn, the roofer can change the roof and offer again.
 - "Suggest a cheap mix" takes the lots that climb most cheaply, whatever their colour. It covers the roof if the board can, but another mix may cost less, by up to a row's price.
 - A roofer is emailed the quarry's answer. An offer shows the quarry its roofer's email address.
-- A waiting offer that a sale has left short stays waiting. It can be accepted if the lot is restocked.
+- Staff can edit a lot while an offer waits for it. An offer whose lot is short or has changed colour stays waiting, and can be accepted once the lot is restocked or its colour is put back. Both sides see each reason on the offer, and their lists mark it. A new name or note needs no warning.
 - An offer keeps the prices that were listed when it was made.
 - If a roof is open on two devices, the last one to tick a lot sets its lots.

@@ -1,4 +1,4 @@
-// The quarry's answers to offers. An offer's terms never change, so its id says all that staff saw.
+// The quarry's answers to offers. An offer's terms never change, so an answer only needs its id.
 import server/backend { Tx, User }
 import server/private_rows { Private }
 import ../share/slates { Note }
@@ -16,9 +16,12 @@ spec fn may_answer(db: State, user: User, id: Str) -> Bool {
     and saved_offer(db, id)?.status == :waiting
 }
 
+// Whether each of the offer's lots has enough slates, of the colour that was offered for.
 spec fn is_in_stock(db: State, id: Str) -> Bool {
   saved_offer(db, id)?.terms.plan is some(plan) and every band in plan.bands {
-    db.lots.row(band.lot) is some(lot) and band.slates(plan.roof) <= lot.count
+    db.lots.row(band.lot) is some(lot)
+      and band.slates(plan.roof) <= lot.count
+      and lot.colour == band.colour
   }
 }
 

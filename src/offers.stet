@@ -12,7 +12,7 @@ import ./roles { Role }
 import ./roofs
 import ./rules { saved_offer, saved_roof }
 import ./state { Offer, State, Status, Terms }
-import ./stock { Shortage }
+import ./stock { Warning }
 
 // An offer, as a line in a list.
 pub data ListedOffer {
@@ -25,9 +25,13 @@ pub data ListedOffer {
   made_at: Moment,
   status: Status,
   is_short: Bool,
+  has_changed_colour: Bool,
 }
 
 pub ListedOffer is fields.Fields
+
+// What has happened to an offer's lots since it was made.
+pub data Warnings { shortages: List<Warning> = [], colours: List<Warning> = [] }
 
 pub data ShownOffer {
   id: Text,
@@ -36,7 +40,7 @@ pub data ShownOffer {
   status: Status,
   reply: Text,
   closed_at: Moment?,
-  shortages: List<Shortage>,
+  warnings: Warnings,
   rivals: List<ListedOffer>,
   may_withdraw: Bool,
   may_answer: Bool,
@@ -44,12 +48,15 @@ pub data ShownOffer {
 }
 
 // Once an offer is closed, it no longer matters what's in the yard.
-fn shortages_of(db: State, offer: Offer) -> List<Shortage> {
-  if offer.status is :waiting { stock.shortages(db, offer.terms.plan) } else { [] }
+fn warnings_for(db: State, offer: Offer) -> Warnings {
+  if offer.status is not :waiting { return Warnings {} }
+  plan = offer.terms.plan
+  Warnings { shortages: stock.shortages(db, plan), colours: stock.colour_changes(db, plan) }
 }
 
 fn listed(db: State, found: FoundOffer) -> ListedOffer {
   terms = found.offer.terms
+  warnings = warnings_for(db, found.offer)
   ListedOffer {
     id: found.id,
     roofer: account.name_of(db, found.roofer_id),
@@ -59,7 +66,8 @@ fn listed(db: State, found: FoundOffer) -> ListedOffer {
     amount: terms.amount,
     made_at: terms.made_at,
     status: found.offer.status,
-    is_short: not shortages_of(db, found.offer).is_empty(),
+    is_short: not warnings.shortages.is_empty(),
+    has_changed_colour: not warnings.colours.is_empty(),
   }
 }
 
@@ -83,7 +91,7 @@ pub fn shown(db: State, user: User, found: FoundOffer) -> ShownOffer {
     status,
     reply,
     closed_at,
-    shortages: shortages_of(db, found.offer),
+    warnings: warnings_for(db, found.offer),
     rivals: rivals_of(db, user, found),
     may_withdraw: access.offer_refusal(user, found, :withdraw) is none,
     may_answer: access.offer_refusal(user, found, :answer) is none,

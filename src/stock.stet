@@ -6,16 +6,32 @@ import ../share/wording
 import ./rules
 import ./state { State }
 
-pub data Shortage { key lot: Int, message: Text }
+// How one of a plan's lots has changed since the plan was laid.
+pub data Warning { key lot: Int, message: Text }
 
-pub fn shortages(db: State, plan: Plan) -> List<Shortage> {
+pub fn shortages(db: State, plan: Plan) -> List<Warning> {
   short = plan.bands.filter(band => db.slates_left(band.lot) < band.slates(plan.roof))
   short.map(band => {
     left = wording.slate_count(db.slates_left(band.lot))
     needed = band.slates(plan.roof).with_commas()
-    Shortage {
+    Warning {
       lot: band.lot,
       message: "Lot {band.lot} ({band.name}) has {left} left, of the {needed} needed.",
+    }
+  })
+}
+
+pub fn colour_changes(db: State, plan: Plan) -> List<Warning> {
+  claim result.is_empty() == every band in plan.bands {
+    if db.lots.row(band.lot) is some(lot) { lot.colour == band.colour }
+  }
+
+  plan.bands.filter_map(band => {
+    colour = try db.lots.read(band.lot, lot => lot.colour)
+    if colour == band.colour { return none }
+    Warning {
+      lot: band.lot,
+      message: "Lot {band.lot} ({band.name}) was {band.colour.label}, and is now {colour.label}.",
     }
   })
 }
@@ -32,12 +48,16 @@ pub fn are_rivals(db: State, one: Plan, other: Plan) -> Bool {
 // Takes all of the plan's slates out of their lots, or else fails and takes none.
 pub fn take_slates(edit db: State, plan: Plan) {
   claim never panics
-  claim succeeds
-    == every band in plan.bands { band.slates(plan.roof) <= (old db).slates_left(band.lot) }
+  claim succeeds == every band in plan.bands {
+    band.slates(plan.roof) <= (old db).slates_left(band.lot)
+      and (old db).lots.row(band.lot)?.colour == band.colour
+  }
+
   claim if fails { identical(db, old db) }
   claim if succeeds {
     every band in plan.bands {
       db.slates_left(band.lot) == (old db).slates_left(band.lot) - band.slates(plan.roof)
+        and db.lots.row(band.lot)?.colour == band.colour
     }
   }
 
@@ -51,9 +71,9 @@ pub fn take_slates(edit db: State, plan: Plan) {
       or identical(db.lots.row(number), old db.lots.row(number))
   }
 
-  short = shortages(db, plan)
-  if not short.is_empty() {
-    fail calls.invalid("Nothing was sold. {short.map(it => it.message).join(" ")}")
+  reasons = shortages(db, plan) + colour_changes(db, plan)
+  if not reasons.is_empty() {
+    fail calls.invalid("Nothing was sold. {reasons.map(it => it.message).join(" ")}")
   }
 
   for done, band in plan.bands {
@@ -61,6 +81,7 @@ pub fn take_slates(edit db: State, plan: Plan) {
       (old db).lots.row(taken.lot) is some(was)
         and db.lots.row(taken.lot) is some(rest)
         and rest.count == was.count - taken.slates(plan.roof)
+        and rest.colour == was.colour
     }
 
     invariant every number: Int {

@@ -8,6 +8,8 @@ import ../../src/offers { ListedOffer, ShownOffer }
 type Answer = accept | decline
 
 pub view AnswerForm(offer: ShownOffer) {
+  live is_stopped = not offer.warnings.shortages.is_empty() or not offer.warnings.colours.is_empty()
+
   action send(answer: Answer, reply: Note) {
     skip if running
 
@@ -26,14 +28,7 @@ pub view AnswerForm(offer: ShownOffer) {
     </label>
     <footer>
       <button name="answer" value="decline">"Decline"</button>
-      <button
-        name="answer"
-        value="accept"
-        class="primary"
-        disabled={not offer.shortages.is_empty()}
-      >
-        "Accept"
-      </button>
+      <button name="answer" value="accept" class="primary" disabled={@is_stopped}>"Accept"</button>
     </footer>
   </form>
 }

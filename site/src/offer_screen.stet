@@ -3,6 +3,7 @@ import widgets/dialog
 import widgets/relative_time { RelativeTime }
 import ../../share/wording
 import ../../src/offers { ShownOffer }
+import ../../src/stock { Warning }
 import ./answer_form { AnswerForm }
 import ./layout { Shell }
 import ./offer_status { StatusBadge, against_list }
@@ -39,7 +40,14 @@ pub view OfferDetail(offer: ShownOffer) {
       if offer.closed_at is some(at) {
         <Remark who={closing(offer)} at={at} text={offer.reply}/>
       }
-      if not offer.shortages.is_empty() { <Shortages offer={offer}/> }
+      <LotWarnings
+        heading="This offer can't be accepted unless the quarry finds more slates."
+        warnings={offer.warnings.shortages}
+      />
+      <LotWarnings
+        heading="This offer can't be accepted while a lot is a different colour."
+        warnings={offer.warnings.colours}
+      />
       if offer.may_answer { <AnswerForm offer={offer}/> }
       if offer.may_withdraw { <WithdrawButton id={offer.id}/> }
       if offer.may_revise_roof {
@@ -67,13 +75,15 @@ view Remark(who: Str, at: Moment, text: Str) {
   </div>
 }
 
-view Shortages(offer: ShownOffer) {
-  <div class="alert warning" role="status">
-    <div class="shortages">
-      <strong>"This offer can't be accepted unless the quarry finds more slates."</strong>
-      for shortage in offer.shortages { <p>{shortage.message}</p> }
+view LotWarnings(heading: Str, warnings: List<Warning>) {
+  if not warnings.is_empty() {
+    <div class="alert warning" role="status">
+      <div class="warnings">
+        <strong>{heading}</strong>
+        for warning in warnings { <p>{warning.message}</p> }
+      </div>
     </div>
-  </div>
+  }
 }
 
 view WithdrawButton(id: Text) {

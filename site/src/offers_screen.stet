@@ -73,12 +73,17 @@ view OfferTable(shown: List<ListedOffer>, has_roofers: Bool, empty: Str) {
         "slates" => "{offer.slates.with_commas()}"
         "list_price" => "{wording.pounds(offer.list_price)}"
         "amount" => <strong>{wording.pounds(offer.amount)}</strong>
-        else => if offer.is_short {
-          <span class="badge warning">"Short of slates"</span>
-        } else {
-          <StatusBadge status={offer.status}/>
-        }
+        else => <Standing offer={offer}/>
       }
     }
   </DataTable>
+}
+
+// Each reason that the offer can't be accepted, or else its status.
+view Standing(offer: ListedOffer) {
+  <span class="standing">
+    if offer.is_short { <span class="badge warning">"Short of slates"</span> }
+    if offer.has_changed_colour { <span class="badge warning">"Colour changed"</span> }
+    if not offer.is_short and not offer.has_changed_colour { <StatusBadge status={offer.status}/> }
+  </span>
 }

@@ -1,0 +1,1 @@
+.standing { display: inline-flex; flex-wrap: wrap; gap: 0.25rem }
