@@ -10,6 +10,7 @@ import server/compression
 import server/config
 import server/earlier_pages
 import server/http
+import server/members
 import server/private_rows
 import server/saved_state
 import ./access
@@ -34,6 +35,9 @@ claim never uses private_rows.read_as except [
 claim never uses state.State.add_lot except [lots.add]
 claim never uses state.State.put_lot except [lots.update, stock.take_slates]
 claim never uses stock.take_slates except [answers.accept]
+
+// So nobody is disabled without having their waiting offers declined.
+claim never uses members.disable except [people.set_disabled]
 
 fn main() {
   system.private_file_modes()  // so that this machine's other users can't read what it saves

@@ -12,6 +12,7 @@ import ./account { UserName }
 import ./account_mail
 import ./roles
 import ./roles { Role }
+import ./rules
 import ./state { database, State }
 
 // If the role went to whoever joined first, a stranger could take over a new server. If no admin
@@ -82,11 +83,26 @@ export mutation set_role(staff: Staff, edit _db: State, edit tx: Tx, id: Text, r
 // For someone who has left. They're signed out and can't sign in, and their rows stay.
 export mutation set_disabled(
   staff: Staff,
-  edit _db: State,
+  edit db: State,
   edit tx: Tx,
   id: Text,
   is_disabled: Bool,
 ) {
+  // Disabling declines each of their waiting offers. No other offer changes, and no lot does.
+  claim if succeeds {
+    every offer_id: Text {
+      if is_disabled and rules.is_waiting_offer_of(old db, id, offer_id) {
+        rules.saved_offer(db, offer_id) is some(saved)
+          and saved.status is :declined
+          and saved.reply == "This account was disabled."
+      } else {
+        identical(db.offers.row(offer_id), old db.offers.row(offer_id))
+      }
+    }
+  }
+
+  claim identical(db.lots, old db.lots)
+
   if is_disabled {
     members.disable(edit tx, id, members.as_staff(staff), database)
   } else {

@@ -1,6 +1,7 @@
 // What every change to the saved data has to keep to. `State.rules` applies each of these, and
 // state.tests breaks each on purpose. In `all_changes`, a row is none before it's added, and after
 // it's removed.
+import server/members { Members }
 import server/private_rows { Private }
 import server/store { Table }
 import ../share/laying { Choice }
@@ -121,6 +122,14 @@ pub fn sales_are_the_colour_offered(before: State, after: State) -> Bool {
   })
 }
 
+// Earlier releases left a disabled roofer's offers waiting, so this is tested at the sale.
+pub fn sales_are_to_enabled_accounts(before: State, after: State, accounts: Members) -> Bool {
+  after.offers.all_changes(before.offers, (_, _, new_row) => {
+    stored = new_row else return true
+    opened(stored).status is not :accepted or accounts.get(stored.owner)?.disabled != true
+  })
+}
+
 // Without this, one change could accept two offers for the same slates, and take them once.
 pub fn sales_touch_nothing_else(before: State, after: State) -> Bool {
   after.offers.all_changes(before.offers, (id, _, new_row) => {
@@ -162,6 +171,10 @@ pub fn new_offers_have_room(before: State, after: State, now: Moment) -> Bool {
 // These read the offers themselves, and not their indexes, so they'd notice a mistake in those.
 
 pub spec fn saved_offer(db: State, id: Str) -> Offer? { opened(try db.offers.row(id)) }
+
+pub spec fn is_waiting_offer_of(db: State, roofer_id: Str, id: Str) -> Bool {
+  db.offers.row(id)?.owner == roofer_id and saved_offer(db, id)?.status == :waiting
+}
 
 pub spec fn saved_roof(db: State, roofer_id: Str, id: Str) -> Roof? {
   stored = try db.roofs.row((roofer_id, id))

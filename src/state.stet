@@ -174,6 +174,12 @@ pub State is saved_state.Stored {
     )
     proved require kept_colours
 
+    kept_buyers = tx.keeps_rule(
+      "no slates are sold to a disabled account",
+      rules.sales_are_to_enabled_accounts(before, after, tx.members),
+    )
+    proved require kept_buyers
+
     kept_single_sales = tx.keeps_rule(
       "a sale changes no other offer or lot",
       rules.sales_touch_nothing_else(before, after),

@@ -206,6 +206,28 @@ test "a roofer is only sold the colour that they offered for" {
   }
 }
 
+test "no slates are sold to a disabled account" {
+  (is_disabled, status) = (each(true, false), each(Status.accepted, :declined))
+  var tx = saved_state.fake_tx("sam", Moment.epoch(), Role.staff.rank())
+  cy = members.add_account(edit tx, "cy@example.com", members.no_password(), database)
+  if is_disabled {
+    members.disable(edit tx, cy.id, members.allowed_by_app(), database)
+  }
+
+  var before = State {}
+  before.lots.insert(1, duchess)
+  before.offers.insert("cy's", offer_by(cy.id, :waiting))
+  var after = copy before
+  after.offers.put("cy's", offer_by(cy.id, status))
+  if status is :accepted { after.lots.put(1, Lot { ..duchess, count: 70 }) }
+  saved_state.run_rules(before, after, edit tx)
+  expect if is_disabled and status is :accepted {
+    tx.broken_rule?.text() == "no slates are sold to a disabled account"
+  } else {
+    tx.broken_rule is none
+  }
+}
+
 test "a sale changes no other offer or lot" {
   rule = "a sale changes no other offer or lot"
   expect rule == broken_rule("sam", db => {
