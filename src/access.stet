@@ -2,6 +2,7 @@
 // test the user themselves. An export that takes `Staff` is only for the quarry.
 import calls
 import server/backend { Staff, User }
+import server/members { Members }
 import server/private_rows { Private }
 import ../share/slates { Lot }
 import ./roles { Role }
@@ -9,6 +10,8 @@ import ./rules
 import ./state { Offer, Roof, State, Status }
 
 fn is_staff(user: User) -> Bool { user.role >= Role.staff.rank() }
+
+pub fn is_disabled(accounts: Members, id: Str) -> Bool { accounts.get(id)?.disabled else false }
 
 // ## Lots
 
@@ -153,4 +156,11 @@ pub fn offer_ids_to_answer(db: State, user: User) -> List<Text> {
   if not is_staff(user) { return [] }
   own = Set.of(db.offers.all_with_key(it => it.roofer, user.id).keys())
   db.offers.all_by(it => it.waiting).keys().filter(id => not own.has(id))
+}
+
+// Those of them whose roofer is disabled.
+pub fn disabled_offer_ids(db: State, user: User, accounts: Members) -> List<Text> {
+  offer_ids_to_answer(db, user).filter(id => {
+    db.offers.read(id, stored => is_disabled(accounts, stored.owner)) == true
+  })
 }

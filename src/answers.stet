@@ -1,4 +1,5 @@
 // The quarry's answers to offers. An offer's terms never change, so an answer only needs its id.
+import calls
 import server/backend { Tx, User }
 import server/private_rows { Private }
 import ../share/slates { Note }
@@ -25,15 +26,25 @@ spec fn is_in_stock(db: State, id: Str) -> Bool {
   }
 }
 
-// The stock is tested and taken in one transaction, so of two offers for the same slates, the one
-// that's accepted second fails.
+spec fn has_disabled_roofer(db: State, tx: Tx, id: Str) -> Bool {
+  db.offers.row(id) is some(stored) and tx.members.get(stored.owner)?.disabled == true
+}
+
+// The account and the stock are tested in the transaction that takes the slates, so of two offers
+// for the same slates, the one that's accepted second fails.
 export mutation accept(user: User, edit db: State, edit tx: Tx, id: Text, reply: Note) {
-  claim succeeds == (may_answer(old db, user, id) and is_in_stock(old db, id))
+  claim succeeds == (may_answer(old db, user, id) and is_in_stock(old db, id) and not has_disabled_roofer(old db, old tx, id))
   claim if succeeds {
     saved_offer(db, id) is some(saved) and saved.status is :accepted and saved.reply == reply
   }
 
+  claim if fails { identical(db, old db) and answer_mail.queue never called }
+
   found = access.offer_to(db, user, id, :answer)
+  if access.is_disabled(tx.members, found.roofer_id) {
+    fail calls.invalid("Nothing was sold. The roofer's account is disabled.")
+  }
+
   stock.take_slates(edit db, found.offer.terms.plan)
   save_answer(edit db, edit tx, found, :accepted, reply)
 }

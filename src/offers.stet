@@ -1,7 +1,7 @@
 // A roofer's offers for the slates of a roof.
 import calls { Seen }
 import fields
-import server/backend { Tx, User }
+import server/backend { Request, Tx, User }
 import server/private_rows { Private }
 import ../share/plan { Plan }
 import ../share/slates { Amount, Note, Pounds }
@@ -11,7 +11,7 @@ import ./quotas
 import ./roles { Role }
 import ./roofs
 import ./rules { saved_offer, saved_roof }
-import ./state { Offer, State, Status, Terms }
+import ./state { Offer, State, Status, Terms, database }
 import ./stock { Warning }
 
 // An offer, as a line in a list.
@@ -110,6 +110,13 @@ export query list(user: User, db: State) -> List<ListedOffer> {
 
 export query count_to_answer(user: User, db: State) -> Int {
   access.offer_ids_to_answer(db, user).size
+}
+
+// The ids of the offers that the user could answer, whose roofer is disabled. A query that reads the
+// accounts is run again every two seconds, so this is kept out of `one` and `list`.
+export query of_disabled_roofers(user: User, request: Request) -> List<Text> {
+  accounts = database.members()
+  database.read(request, db => access.disabled_offer_ids(db, user, accounts))
 }
 
 // The server lays the roof itself. `seen` is only compared with that, so that the roofer isn't

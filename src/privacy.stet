@@ -1,8 +1,10 @@
 // Proves that a reply or a refusal doesn't give away someone else's roof or offer. Nothing calls
 // this code. A proof can't follow a walk of a table that has changed, so access.tests has the rest.
 import server/backend { Tx, User }
+import server/members { Members }
 import server/private_rows { Private }
 import ../share/slates { Lot, Note }
+import ./access
 import ./answers
 import ./lots
 import ./offers { ListedOffer, ShownOffer }
@@ -18,7 +20,7 @@ fn outcome<T, E>(f: fn() -> T fails E) -> Outcome<T, E> {
 
 // Every query that reads a lot, a roof or an offer, but for roofs.list and the staff's
 // lots.all. Add a case for each new one.
-pub type Query = board | planner(id: Text) | offer(id: Text) | offers | count_to_answer
+pub type Query = board | planner(id: Text) | offer(id: Text) | offers | count_to_answer | of_disabled_roofers(Members)
 
 type Reply =
   | board(List<Lot>)
@@ -26,6 +28,7 @@ type Reply =
   | offer(ShownOffer)
   | offers(List<ListedOffer>)
   | count(Int)
+  | ids(List<Text>)
 
 fn reply_to(user: User, db: State, asked: Query) -> Reply {
   match asked {
@@ -34,6 +37,7 @@ fn reply_to(user: User, db: State, asked: Query) -> Reply {
     :offer(id) => :offer(offers.one(user, db, id))
     :offers => :offers(offers.list(user, db))
     :count_to_answer => :count(offers.count_to_answer(user, db))
+    :of_disabled_roofers(accounts) => :ids(access.disabled_offer_ids(db, user, accounts))
   }
 }
 

@@ -11,12 +11,13 @@ import ./plan_views { PlanPicture, Schedule }
 
 view OfferScreen(id: Text) at "/offers/{id}" in Shell {
   live offer = await Server.offers.one(id)
+  live of_disabled = await Server.offers.of_disabled_roofers()
 
   <title>"Offer for {@offer.terms.roof_name}"</title>
-  <OfferDetail offer={@offer}/>
+  <OfferDetail offer={@offer} is_roofer_disabled={@of_disabled.has(id)}/>
 }
 
-pub view OfferDetail(offer: ShownOffer) {
+pub view OfferDetail(offer: ShownOffer, is_roofer_disabled: Bool = false) {
   live terms = offer.terms
 
   <header>
@@ -40,6 +41,11 @@ pub view OfferDetail(offer: ShownOffer) {
       if offer.closed_at is some(at) {
         <Remark who={closing(offer)} at={at} text={offer.reply}/>
       }
+      if is_roofer_disabled and offer.may_answer {
+        <div class="alert warning" role="status">
+          <strong>"This offer can't be accepted while the roofer's account is disabled."</strong>
+        </div>
+      }
       <LotWarnings
         heading="This offer can't be accepted unless the quarry finds more slates."
         warnings={offer.warnings.shortages}
@@ -48,7 +54,7 @@ pub view OfferDetail(offer: ShownOffer) {
         heading="This offer can't be accepted while a lot is a different colour."
         warnings={offer.warnings.colours}
       />
-      if offer.may_answer { <AnswerForm offer={offer}/> }
+      if offer.may_answer { <AnswerForm offer={offer} is_roofer_disabled={is_roofer_disabled}/> }
       if offer.may_withdraw { <WithdrawButton id={offer.id}/> }
       if offer.may_revise_roof {
         <a class="button primary" href="/roofs/{@terms.roof_id}">

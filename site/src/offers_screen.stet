@@ -24,6 +24,7 @@ fn Pile.holds(self, offer: ListedOffer) -> Bool {
 
 view OffersScreen(edit pile: Pile = :waiting) at "/offers" in Shell {
   live listed = await Server.offers.list()
+  live of_disabled = await Server.offers.of_disabled_roofers()
   live is_staff = await Server.account.is_staff()
   live sales = @listed.filter(offer => offer.status is :accepted)
   live title = if @is_staff { "Offers" } else { "Your offers" }
@@ -46,13 +47,14 @@ view OffersScreen(edit pile: Pile = :waiting) at "/offers" in Shell {
     <OfferTable
       key={@pile}
       shown={@listed.filter(offer => @pile.holds(offer))}
+      of_disabled={@of_disabled}
       has_roofers={@is_staff}
       empty={@pile.empty}
     />
   </Panel>
 }
 
-view OfferTable(shown: List<ListedOffer>, has_roofers: Bool, empty: Str) {
+view OfferTable(shown: List<ListedOffer>, of_disabled: List<Text>, has_roofers: Bool, empty: Str) {
   live columns = [
     column("roof_name", "Roof"),
     column("roofer", "Roofer"),
@@ -73,17 +75,23 @@ view OfferTable(shown: List<ListedOffer>, has_roofers: Bool, empty: Str) {
         "slates" => "{offer.slates.with_commas()}"
         "list_price" => "{wording.pounds(offer.list_price)}"
         "amount" => <strong>{wording.pounds(offer.amount)}</strong>
-        else => <Standing offer={offer}/>
+        else => <Standing offer={offer} is_roofer_disabled={of_disabled.has(offer.id)}/>
       }
     }
   </DataTable>
 }
 
 // Each reason that the offer can't be accepted, or else its status.
-view Standing(offer: ListedOffer) {
-  <span class="standing">
-    if offer.is_short { <span class="badge warning">"Short of slates"</span> }
-    if offer.has_changed_colour { <span class="badge warning">"Colour changed"</span> }
-    if not offer.is_short and not offer.has_changed_colour { <StatusBadge status={offer.status}/> }
-  </span>
+view Standing(offer: ListedOffer, is_roofer_disabled: Bool) {
+  live is_stopped = offer.is_short or offer.has_changed_colour or is_roofer_disabled
+
+  if offer.status is :waiting and @is_stopped {
+    <span class="standing">
+      if is_roofer_disabled { <span class="badge warning">"Roofer disabled"</span> }
+      if offer.is_short { <span class="badge warning">"Short of slates"</span> }
+      if offer.has_changed_colour { <span class="badge warning">"Colour changed"</span> }
+    </span>
+  } else {
+    <StatusBadge status={offer.status}/>
+  }
 }
