@@ -8,7 +8,6 @@ The brief is silent on these, so each is a decision that the owner may want to c
 - **May a roofer offer for a roof that isn't fully covered?** Yes. Both sides see the uncovered height.
 - **Does an offer hold its slates?** No. The brief lets another sale leave a lot short, so an offer's slates only leave the board when it's accepted.
 - **Should an offer warn of a changed price?** It doesn't. Staff who have corrected a mistyped price still see the old list price.
-- **What becomes of a disabled roofer's offers?** They go on waiting, with nothing to mark them, and accepting one sells the slates to someone who can't sign in. Staff decline them one at a time. Disabling could decline them all.
 - **How much may one account add?** 500 roofs that it hasn't bought slates for, and 100 offers in any 24 hours. Offers are kept for good and anyone can join, so someone with many addresses could still fill the server. Joining by invitation (share/joining.stet) would stop that.
 - **Which units?** Millimetres and pounds sterling. A lot's price is for one slate.
 
@@ -36,7 +35,9 @@ The brief is silent on these, so each is a decision that the owner may want to c
 ### Offers
 - An offer is for exactly the slates that the roofer saw laid, and its slates and amount never change.
 - A new offer is its roof as laid from the board at that moment, at the listed sizes and prices.
-- Accepting an offer takes all its slates together. If any of its lots is short or has changed colour, it fails and changes nothing, and otherwise it succeeds.
+- Accepting an offer takes all its slates together. If any of its lots is short or has changed colour, or its roofer is disabled, it fails and changes nothing. Nothing else stops staff accepting someone else's waiting offer.
+- No slates are sold to a disabled account, even if it's disabled just as an offer is made or accepted.
+- Disabling someone declines all their waiting offers in the same step, and changes no other offer and no lot.
 - Slates only leave the board by a sale, or when staff recount a lot.
 - No slate is sold twice.
 - An offer is answered or withdrawn once, and that's final.
@@ -62,5 +63,8 @@ The brief is silent on these, so each is a decision that the owner may want to c
 - "Suggest a cheap mix" takes the lots that climb most cheaply, whatever their colour. It covers the roof if the board can, but another mix may cost less, by up to a row's price.
 - A roofer is emailed the quarry's answer. An offer shows the quarry its roofer's email address.
 - Staff can edit a lot while an offer waits for it. An offer whose lot is short or has changed colour stays waiting, and can be accepted once the lot is restocked or its colour is put back. Both sides see each reason on the offer, and their lists mark it. A new name or note needs no warning.
+- An offer that's declined by disabling has the reply "This account was disabled.", and isn't mailed. Enabling its roofer doesn't bring it back, but they can offer afresh.
+- If someone has offers waiting, Disable first says how many, and asks. One that they make while that question is open is declined too.
+- An offer that an earlier release left waiting for a disabled roofer is marked for staff. It can be declined, and accepted once they're enabled.
 - An offer keeps the prices that were listed when it was made.
 - If a roof is open on two devices, the last one to tick a lot sets its lots.

@@ -164,3 +164,15 @@ pub fn disabled_offer_ids(db: State, user: User, accounts: Members) -> List<Text
     db.offers.read(id, stored => is_disabled(accounts, stored.owner)) == true
   })
 }
+
+pub fn waiting_offer_ids(db: State, user: User, roofer_id: Str) -> List<Text> {
+  claim succeeds == (user.role >= Role.staff.rank())
+  claim if succeeds {
+    every id: Text {
+      result.has(id) == rules.is_waiting_offer_of(db, roofer_id, id)
+    }
+  }
+
+  roles.check_at_least(user.role, :staff)
+  db.offers.all_with_key(it => it.waiting_roofer, roofer_id).keys()
+}

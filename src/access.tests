@@ -150,7 +150,7 @@ fn set_up_users(name: Str) -> Customer {
     staff: [copy admin, copy clerk],  // They may see every user's data.
     staff_only: [
       "/_calls/people/*", "/_calls/answers/*", "/_calls/lots/add", "/_calls/lots/update",
-      "/_calls/lots/all",
+      "/_calls/lots/all", "/_calls/offers/count_waiting",
     ],
     refused: [(signed_out, "/_calls/account/my_name"), (clerk, only_for_admins)],
     leavers: [(leaver, admin.new_call(Server.people.set_disabled(leaver_id, true)))],

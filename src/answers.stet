@@ -33,7 +33,10 @@ spec fn has_disabled_roofer(db: State, tx: Tx, id: Str) -> Bool {
 // The account and the stock are tested in the transaction that takes the slates, so of two offers
 // for the same slates, the one that's accepted second fails.
 export mutation accept(user: User, edit db: State, edit tx: Tx, id: Text, reply: Note) {
-  claim succeeds == (may_answer(old db, user, id) and is_in_stock(old db, id) and not has_disabled_roofer(old db, old tx, id))
+  claim succeeds
+    == (may_answer(old db, user, id)
+      and is_in_stock(old db, id)
+      and not has_disabled_roofer(old db, old tx, id))
   claim if succeeds {
     saved_offer(db, id) is some(saved) and saved.status is :accepted and saved.reply == reply
   }
@@ -59,6 +62,49 @@ export mutation decline(user: User, edit db: State, edit tx: Tx, id: Text, reply
 
   found = access.offer_to(db, user, id, :answer)
   save_answer(edit db, edit tx, found, :declined, reply)
+}
+
+// Whether the offer has been declined with the reply for a disabled account, and is otherwise as it
+// was.
+pub spec fn is_declined_on_disabling(before: State, after: State, id: Str) -> Bool {
+  saved_offer(before, id) is some(was)
+    and saved_offer(after, id) is some(now)
+    and after.offers.row(id)?.owner == before.offers.row(id)?.owner
+    and identical(now.terms, was.terms)
+    and now.status is :declined
+    and now.reply == "This account was disabled."
+}
+
+// Declines every waiting offer of a roofer who is being disabled, and mails them nothing.
+pub fn decline_all(user: User, edit db: State, now: Moment, roofer_id: Str) {
+  claim if succeeds {
+    every id: Text {
+      if rules.is_waiting_offer_of(old db, roofer_id, id) {
+        is_declined_on_disabling(old db, db, id)
+      } else {
+        identical(db.offers.row(id), old db.offers.row(id))
+      }
+    }
+  }
+
+  claim identical(db.lots, old db.lots) and identical(db.roofs, old db.roofs)
+
+  reply: Note = "This account was disabled."
+  ids = access.waiting_offer_ids(db, user, roofer_id)
+  for done, id in ids {
+    invariant every other: Text {
+      if ids[..done].has(other) {
+        is_declined_on_disabling(old db, db, other)
+      } else {
+        identical(db.offers.row(other), old db.offers.row(other))
+      }
+    }
+
+    found = access.offer_to(db, user, id, :answer)
+    declined = Offer { ..found.offer, status: :declined, reply, closed_at: now }
+    db.offers.put(id, Private(found.roofer_id, declined))
+    prove is_declined_on_disabling(old db, db, id)
+  }
 }
 
 fn save_answer(edit db: State, edit tx: Tx, found: FoundOffer, status: Status, reply: Note) {

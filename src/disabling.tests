@@ -64,6 +64,40 @@ test "disabling a roofer asks first, and then declines their waiting offers and 
   })
 }
 
+test "an old screen still says how many offers disabling will decline" with scenarios, test_tabs {
+  play(() => {
+    (quarry, (bo, _)) = (heather_quarry(), invited("bo"))
+    office = quarry.open_tab("/people")
+    office.set_network(:offline)
+    _ = offer_for_both(bo)
+    office.set_network(:ok)
+    office.click("Disable bo@example.com")
+    expect office.is_visible("1 waiting offer will be declined, and this can't be undone.")
+
+    // One that's made while the question is open mustn't keep him from being disabled.
+    _ = offer_for_both(bo)
+    office.click("Disable and decline")
+    expect statuses(quarry) == [:declined, :declined]
+  })
+}
+
+test "someone who has joined the staff keeps their offers, unless an admin disables them"
+    with scenarios {
+  play(() => {
+    (quarry, (bo, bo_id), (sam, _)) = (heather_quarry(), invited("bo"), invited("sam", :staff))
+    _ = offer_for_both(bo)
+    quarry.send(Server.people.set_role(bo_id, :staff))
+    disabling = Server.people.set_disabled(bo_id, true)
+    for refused in [signed_in("bo"), sam, joined("ann")] {
+      expect refused.send(disabling) fails e and e.kind is :forbidden
+    }
+
+    expect statuses(quarry) == [:waiting]
+    quarry.send(disabling)
+    expect statuses(quarry) == [:declined]
+  })
+}
+
 test "an offer that an earlier release left waiting isn't sold while its roofer is disabled"
     with scenarios, test_tabs {
   play_with_old_data(() => {

@@ -112,8 +112,13 @@ export query count_to_answer(user: User, db: State) -> Int {
   access.offer_ids_to_answer(db, user).size
 }
 
-// The ids of the offers that the user could answer, whose roofer is disabled. A query that reads the
-// accounts is run again every two seconds, so this is kept out of `one` and `list`.
+// How many offers would be declined if this roofer were disabled.
+export query count_waiting(user: User, db: State, roofer_id: Text) -> Int {
+  access.waiting_offer_ids(db, user, roofer_id).size
+}
+
+// The ids of the offers that the user could answer, whose roofer is disabled. A query that reads
+// the accounts is run again every two seconds, so this is kept out of `one` and `list`.
 export query of_disabled_roofers(user: User, request: Request) -> List<Text> {
   accounts = database.members()
   database.read(request, db => access.disabled_offer_ids(db, user, accounts))

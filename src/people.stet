@@ -4,12 +4,14 @@
 //
 // Nothing here sets a password or an address, since whoever can do that can sign in as anyone, and
 // read what's private to them. People choose their own passwords, by a link that's mailed to them.
-import server/backend { After, Staff, Tx }
+import server/backend { After, Staff, Tx, User }
 import server/members
 import server/password_reset
 import ./account
 import ./account { UserName }
 import ./account_mail
+import ./answer_mail
+import ./answers
 import ./roles
 import ./roles { Role }
 import ./rules
@@ -92,9 +94,7 @@ export mutation set_disabled(
   claim if succeeds {
     every offer_id: Text {
       if is_disabled and rules.is_waiting_offer_of(old db, id, offer_id) {
-        rules.saved_offer(db, offer_id) is some(saved)
-          and saved.status is :declined
-          and saved.reply == "This account was disabled."
+        answers.is_declined_on_disabling(old db, db, offer_id) and id != tx.user_id
       } else {
         identical(db.offers.row(offer_id), old db.offers.row(offer_id))
       }
@@ -102,9 +102,12 @@ export mutation set_disabled(
   }
 
   claim identical(db.lots, old db.lots)
+  claim answer_mail.queue never called
 
   if is_disabled {
     members.disable(edit tx, id, members.as_staff(staff), database)
+    if id == tx.user_id { panic("nobody can disable themselves") }  // The proofs can't see that.
+    answers.decline_all(User.of_staff(staff), edit db, tx.now, id)
   } else {
     members.enable(edit tx, id, members.as_staff(staff), database)
   }

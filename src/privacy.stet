@@ -20,7 +20,14 @@ fn outcome<T, E>(f: fn() -> T fails E) -> Outcome<T, E> {
 
 // Every query that reads a lot, a roof or an offer, but for roofs.list and the staff's
 // lots.all. Add a case for each new one.
-pub type Query = board | planner(id: Text) | offer(id: Text) | offers | count_to_answer | of_disabled_roofers(Members)
+pub type Query =
+  | board
+  | planner(id: Text)
+  | offer(id: Text)
+  | offers
+  | count_to_answer
+  | count_waiting(roofer_id: Text)
+  | of_disabled_roofers(Members)
 
 type Reply =
   | board(List<Lot>)
@@ -37,6 +44,7 @@ fn reply_to(user: User, db: State, asked: Query) -> Reply {
     :offer(id) => :offer(offers.one(user, db, id))
     :offers => :offers(offers.list(user, db))
     :count_to_answer => :count(offers.count_to_answer(user, db))
+    :count_waiting(roofer_id) => :count(offers.count_waiting(user, db, roofer_id))
     :of_disabled_roofers(accounts) => :ids(access.disabled_offer_ids(db, user, accounts))
   }
 }

@@ -1,4 +1,5 @@
 // The server's routes.
+import system
 import server/backend
 import server/http
 import ./account
@@ -25,7 +26,11 @@ pub fn add(edit router: backend.Router) {
   answers.add_routes(edit router)
   lots.add_routes(edit router)
   offers.add_routes(edit router)
-  people.add_routes(edit router)
+
+  // Disabling a roofer rewrites all their waiting offers in one change, and only staff call these.
+  unhurried = http.Options { memory: system.no_limit, cpu: 60s }
+  router.with(unhurried, group => people.add_routes(edit group))
+
   reset.add_routes(edit router)
   roofs.add_routes(edit router)
   backend.add_sign_out(edit router, database)

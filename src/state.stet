@@ -1,5 +1,6 @@
 // What the server saves, and the rules that it follows. Rows are held in memory, and each change is
 // synced to a log on disk before the reply is sent.
+import system
 import server/members
 import server/private_rows { Private }
 import server/saved_state
@@ -45,6 +46,7 @@ pub data OfferIndexes {
   roof: store.Index<Text>,
   standing: store.Index<Text>,
   waiting: store.Index<Moment>,
+  waiting_roofer: store.Index<Text>,
 }
 
 pub OfferIndexes is store.Indexes<Text, Private<Offer>> {
@@ -55,6 +57,7 @@ pub OfferIndexes is store.Indexes<Text, Private<Offer>> {
     @roof.add(offer.terms.roof_id)
     if offer.status is :accepted { @buyer.add(stored.owner) }
     if offer.status is :waiting { @waiting.add(offer.terms.made_at) }
+    if offer.status is :waiting { @waiting_roofer.add(stored.owner) }
     if offer.status is :waiting | :accepted { @standing.add_unique(offer.terms.roof_id) }
   }
 }
@@ -96,6 +99,8 @@ pub const store_options: saved_state.Options = saved_state.Options {
     // the rest.
     top_role: Role.admin.rank(),
   },
+  // Disabling a roofer rewrites all their waiting offers in one change, however many they have.
+  max_change_bytes: system.no_limit,
 }
 
 pub State is saved_state.Stored {

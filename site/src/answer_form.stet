@@ -8,7 +8,9 @@ import ../../src/offers { ListedOffer, ShownOffer }
 type Answer = accept | decline
 
 pub view AnswerForm(offer: ShownOffer, is_roofer_disabled: Bool) {
-  live is_stopped = is_roofer_disabled or not offer.warnings.shortages.is_empty() or not offer.warnings.colours.is_empty()
+  live is_stopped = is_roofer_disabled
+    or not offer.warnings.shortages.is_empty()
+    or not offer.warnings.colours.is_empty()
 
   action send(answer: Answer, reply: Note) {
     skip if running

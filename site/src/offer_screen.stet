@@ -54,7 +54,9 @@ pub view OfferDetail(offer: ShownOffer, is_roofer_disabled: Bool = false) {
         heading="This offer can't be accepted while a lot is a different colour."
         warnings={offer.warnings.colours}
       />
-      if offer.may_answer { <AnswerForm offer={offer} is_roofer_disabled={is_roofer_disabled}/> }
+      if offer.may_answer {
+        <AnswerForm offer={offer} is_roofer_disabled={is_roofer_disabled}/>
+      }
       if offer.may_withdraw { <WithdrawButton id={offer.id}/> }
       if offer.may_revise_roof {
         <a class="button primary" href="/roofs/{@terms.roof_id}">

@@ -1,5 +1,7 @@
 // The staff's list of accounts. For anyone else the query is refused, and they get the error page.
+import widgets/dialog
 import ../../src/account
+import ../../src/offers
 import ../../src/people { Person }
 import ../../src/roles { Role }
 import ./layout { Field, Shell }
@@ -59,7 +61,13 @@ view PersonRow(person: Person, is_admin: Bool) {
       verb = if person.is_disabled { "Enable" } else { "Disable" }
       <button
         aria-label="{verb} {person.email}"
-        on.click={await Server.people.set_disabled(person.id, not person.is_disabled)}
+        on.click={
+          if person.is_disabled {
+            await Server.people.set_disabled(person.id, false)
+          } else {
+            await disable(person)
+          }
+        }
       >
         {verb}
       </button>
@@ -73,4 +81,18 @@ view PersonRow(person: Person, is_admin: Bool) {
       }
     }
   </li>
+}
+
+// The offers are counted at the press, since this screen may be out of date.
+fn disable(take person: Person) {
+  waiting = await Server.offers.count_waiting(person.id)
+  if waiting == 0
+      or await dialog.confirm(
+        "Disable {person.name} ({person.email})?",
+        detail: "{waiting.with_noun("waiting offer", "waiting offers")} will be declined, and this can't be undone.",
+        accept: "Disable and decline",
+        is_destructive: true,
+      ) {
+    await Server.people.set_disabled(person.id, true)
+  }
 }
