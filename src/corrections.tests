@@ -7,7 +7,7 @@ import ./answers
 import ./lots { change_lot, counts, list_lot, table_rows }
 import ./main { play }
 import ./offers { offer_for, statuses }
-import ./roofs { add_roof }
+import ./roofs { add_roof, figures }
 
 // Returns the quarry's admin, who has listed two lots of Heather slates.
 pub fn heather_quarry() -> TestClient {
@@ -109,5 +109,70 @@ test "a new name or note, or a change to a ticked lot that gives no slates, need
     office.click("Accept")
     office.click("Sell the slates")
     expect counts(ann) == [9, 204, 500]
+  })
+}
+
+test "a waiting offer shows today's prices beside its own, and is still sold for its amount"
+    with scenarios, test_tabs {
+  play(() => {
+    (quarry, ann) = (heather_quarry(), joined("ann"))
+    shed = add_roof(ann, "Shed", [1, 2])
+    id = offer_for(ann, shed, 200.00)
+    (van, office) = (ann.open_tab("/roofs/{shed}", browser: "van"), quarry.open_tab("/offers/{id}"))
+    list = quarry.open_tab("/offers", browser: "yard")
+    change_lot(quarry, 2, lot => lot.price = 1.20)
+    wait(5s)
+    for tab in [van, office] {
+      expect tab.texts(css(".amount > *")) == ["£200.00", "£142.70 below today's list"]
+      expect tab.is_visible("The list price was £239.02, and is £342.70 at today's prices.")
+      expect warnings(tab) == ["Lot 2 (Ladies) was £0.12 a slate, and is now £1.20."]
+    }
+
+    expect table_rows(list, "Offers")
+      == ["Shed | ann | now | 187 | £239.02 £342.70 today | £200.00 | Waiting"]
+
+    office.click("Accept")
+    expect office.is_visible("Sell 187 slates for £200.00?")
+    expect office.has_text(css("dialog"), "They list at £342.70 today.")
+    office.click("Sell the slates")
+    change_lot(quarry, 1, lot => lot.colour = :green)
+    wait(5s)
+    expect counts(ann) == [9, 204]
+    for tab in [van, office] {
+      expect tab.texts(css(".amount > *")) == ["£200.00", "£39.02 below list"]
+      expect figures(tab) == ["None", "13", "187", "£239.02"]
+      expect tab.count(css(".offer-card .alert")) == 0
+    }
+
+    list.click("Accepted (1)")
+    expect table_rows(list, "Offers") == ["Shed | ann | now | 187 | £239.02 | £200.00 | Accepted"]
+  })
+}
+
+test "each changed price is shown, even if they cancel out, until it's put back"
+    with scenarios, test_tabs {
+  play(() => {
+    (quarry, ann) = (heather_quarry(), joined("ann"))
+    office = quarry.open_tab("/offers/{offer_for_both(ann)}")
+
+    // 91 slates fall by £0.96, and 96 rise by £0.91.
+    change_lot(quarry, 1, lot => lot.price = 1.54)
+    change_lot(quarry, 2, lot => lot.price = 1.03)
+    wait(5s)
+    expect office.is_visible("The list price was £239.02, and is £239.02 at today's prices.")
+    expect warnings(office) == [
+      "Lot 1 (Countess) was £2.50 a slate, and is now £1.54.",
+      "Lot 2 (Ladies) was £0.12 a slate, and is now £1.03.",
+    ]
+
+    change_lot(quarry, 2, lot => lot.price = 0.12)
+    wait(5s)
+    expect office.texts(css(".amount > *")) == ["£200.00", "£48.34 above today's list"]
+    expect warnings(office) == ["Lot 1 (Countess) was £2.50 a slate, and is now £1.54."]
+
+    change_lot(quarry, 1, lot => lot.price = 2.50)
+    wait(5s)
+    expect office.texts(css(".amount > *")) == ["£200.00", "£39.02 below list"]
+    expect office.count(css(".offer-card .alert")) == 0
   })
 }
