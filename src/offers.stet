@@ -21,6 +21,7 @@ pub data ListedOffer {
   roof_name: Text,
   slates: Int,
   list_price: Pounds,
+  list_price_today: Pounds?,
   amount: Pounds,
   made_at: Moment,
   status: Status,
@@ -30,8 +31,14 @@ pub data ListedOffer {
 
 pub ListedOffer is fields.Fields
 
-// What has happened to an offer's lots since it was made.
-pub data Warnings { shortages: List<Warning> = [], colours: List<Warning> = [] }
+// What has happened to an offer's lots since it was made. `list_price_today` is none unless a price
+// has changed.
+pub data Warnings {
+  shortages: List<Warning> = [],
+  colours: List<Warning> = [],
+  prices: List<Warning> = [],
+  list_price_today: Pounds? = none,
+}
 
 pub data ShownOffer {
   id: Text,
@@ -63,6 +70,7 @@ fn listed(db: State, found: FoundOffer) -> ListedOffer {
     roof_name: terms.roof_name,
     slates: terms.plan.slates(),
     list_price: terms.plan.list_price(),
+    list_price_today: warnings.list_price_today,
     amount: terms.amount,
     made_at: terms.made_at,
     status: found.offer.status,

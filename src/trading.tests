@@ -3,11 +3,13 @@
 import calls { Edit }
 import server/scenarios { TestClient, kill, start }
 import ../share/picks { Pick }
-import ./account { joined }
+import ../share/slates { LotDetails, Pounds }
+import ./account { joined, signed_in }
 import ./answers
 import ./lots { counts, stocked_quarry }
 import ./main { play }
-import ./offers { offer_for }
+import ./offers { Warnings, offer_for }
+import ./people { id_of }
 import ./roofs { add_roof }
 import ./state { Status }
 
@@ -26,14 +28,34 @@ type Step =
   | offer(Roofer, Pile, Pile)
   | close(offer: u8, Ending)
   | recount(Pile, count: u8)
+  | recolour(Pile, is_green: Bool)
+  | reprice(Pile, is_doubled: Bool)
+  | disable_and_enable(Roofer)
   | start_another_roof(Roofer)
   | crash
 
 type Steps = List<Step> where it.size <= 20
 
-// `slates` and `stock` have a count for each Pile.
-data Deal { id: Text, roofer: Roofer, roof_id: Text, slates: List<Int>, status: Status }
-data Ledger { stock: List<Int> = [50, 100, 1_200], deals: List<Deal> = [] }
+// These have an item for each Pile, as do a deal's `slates` and the ledger's `stock`.
+data Labels {
+  is_green: List<Bool> = [false, false, false],
+  pence: List<Int> = Pile.all.map(pile => pile.pence),
+}
+
+data Deal {
+  id: Text,
+  roofer: Roofer,
+  roof_id: Text,
+  slates: List<Int>,
+  labels: Labels,
+  status: Status,
+}
+
+data Ledger {
+  stock: List<Int> = [50, 100, 1_200],
+  labels: Labels = Labels {},
+  deals: List<Deal> = [],
+}
 
 fn Ledger.slates_to_lay(self, ticked: [Pile]) -> List<Int> {
   var slates: List<Int> = [0, 0, 0], height = 0
@@ -47,8 +69,30 @@ fn Ledger.slates_to_lay(self, ticked: [Pile]) -> List<Int> {
   slates
 }
 
-fn Ledger.is_short(self, deal: Deal) -> Bool {
-  deal.status is :waiting and Pile.all.any(pile => deal.slates[Int(pile)] > @stock[Int(pile)])
+// The numbers of the lots that a waiting deal takes slates from, of those that pass the test.
+fn Deal.lots_where(self, test: fn(Int) -> Bool) -> List<Int> {
+  piles = Pile.all.filter(it => @status is :waiting and @slates[Int(it)] > 0 and test(Int(it)))
+  piles.map(pile => pile.number)
+}
+
+fn Ledger.short(self, deal: Deal) -> List<Int> {
+  deal.lots_where(at => deal.slates[at] > @stock[at])
+}
+
+fn Ledger.recoloured(self, deal: Deal) -> List<Int> {
+  deal.lots_where(at => deal.labels.is_green[at] != @labels.is_green[at])
+}
+
+fn Ledger.repriced(self, deal: Deal) -> List<Int> {
+  deal.lots_where(at => deal.labels.pence[at] != @labels.pence[at])
+}
+
+fn Deal.pence_at(self, labels: Labels) -> Int {
+  Pile.all.sum(pile => labels.pence[Int(pile)] * @slates[Int(pile)])
+}
+
+fn Ledger.pence_today(self, deal: Deal) -> Int? {
+  if @repriced(deal).is_empty() { none } else { deal.pence_at(@labels) }
 }
 
 data Market { quarry: TestClient, roofers: List<TestClient>, roof_ids: List<Text> }
@@ -69,7 +113,7 @@ fn offer(market: Market, edit ledger: Ledger, roofer: Roofer, ticked: [Pile]) {
     expect offer_for(client, roof_id, 100.00) fails e and e.kind is :invalid
   } else {
     id = offer_for(client, roof_id, 100.00)
-    ledger.deals.push(Deal { id, roofer, roof_id, slates, status: :waiting })
+    ledger.deals.push(Deal { id, roofer, roof_id, slates, labels: ledger.labels, status: :waiting })
   }
 }
 
@@ -84,7 +128,7 @@ fn close(market: Market, edit ledger: Ledger, at: Int, ending: Ending) {
 
   if deal.status is not :waiting {
     expect client.send(call) fails e and e.kind is :forbidden
-  } else if ending is :accept and ledger.is_short(deal) {
+  } else if ending is :accept and ledger.short(deal).size + ledger.recoloured(deal).size > 0 {
     expect client.send(call) fails e and e.message.starts_with("Nothing was sold.")
   } else {
     client.send(call)
@@ -95,21 +139,44 @@ fn close(market: Market, edit ledger: Ledger, at: Int, ending: Ending) {
   }
 }
 
-fn recount(quarry: TestClient, pile: Pile, count: u8) {
+fn correct(quarry: TestClient, pile: Pile, change: fn(edit LotDetails)) {
   all = quarry.send(Server.lots.all())
   seen = (all.first_where(lot => lot.number == pile.number) else panic("it's gone")).details()
   var details = copy seen
-  details.count = count
+  change(edit details)
   _ = quarry.send(Server.lots.update(pile.number, Edit.of(seen, details)))
 }
 
+fn disable_and_enable(edit market: Market, edit ledger: Ledger, roofer: Roofer) {
+  id = id_of(market.quarry, roofer.name)
+  expect market.quarry.send(Server.offers.count_waiting(id))
+    == ledger.deals.count(deal => deal.roofer == roofer and deal.status is :waiting)
+  for is_disabled in [true, false] {
+    market.quarry.send(Server.people.set_disabled(id, is_disabled))
+  }
+
+  market.roofers[Int(roofer)] = signed_in(roofer.name)
+  for edit deal in ledger.deals {
+    if deal.roofer == roofer and deal.status is :waiting { deal.status = :declined }
+  }
+}
+
 fn expect_offers(user: TestClient, ledger: Ledger, deals: [Deal]) {
-  listed = user.send(Server.offers.list())
-  expect listed.map(it => (it.id, it.status, it.slates, it.list_price.units, it.is_short))
-    == deals.reversed().map(deal => {
-      pence = Pile.all.sum(pile => pile.pence * deal.slates[Int(pile)])
-      (deal.id, deal.status, deal.slates.sum(), pence, ledger.is_short(deal))
+  listed = user.send(Server.offers.list()).reversed()
+  expect listed.map(it => (it.id, it.status, it.slates, it.list_price.units))
+    == deals.map(it => (it.id, it.status, it.slates.sum(), it.pence_at(it.labels)))
+  expect listed.map(it => (it.is_short, it.has_changed_colour, it.list_price_today?.units))
+    == deals.map(it => {
+      (ledger.short(it).size > 0, ledger.recoloured(it).size > 0, ledger.pence_today(it))
     })
+
+  oldest = deals.first_where(it => it.status is :waiting) else return
+  Warnings { shortages, colours, prices, list_price_today } =
+    user.send(Server.offers.one(oldest.id)).warnings
+  expect shortages.map(it => it.lot) == ledger.short(oldest)
+  expect colours.map(it => it.lot) == ledger.recoloured(oldest)
+  expect prices.map(it => it.lot) == ledger.repriced(oldest)
+  expect list_price_today?.units == ledger.pence_today(oldest)
 }
 
 fn expect_agreement(market: Market, ledger: Ledger) {
@@ -141,9 +208,19 @@ test "the server agrees with a plain ledger" (steps: Steps) with scenarios {
         :offer(roofer, one, other) => offer(market, edit ledger, roofer, [one, other])
         :close(at, ending) => close(market, edit ledger, Int(at) % ledger.deals.size, ending)
         :recount(pile, count) => {
-          recount(market.quarry, pile, count)
+          correct(market.quarry, pile, lot => lot.count = count)
           ledger.stock[Int(pile)] = count
         }
+        :recolour(pile, is_green) => {
+          correct(market.quarry, pile, lot => lot.colour = if is_green { :green } else { :heather })
+          ledger.labels.is_green[Int(pile)] = is_green
+        }
+        :reprice(pile, is_doubled) => {
+          pence = if is_doubled { pile.pence * 2 } else { pile.pence }
+          correct(market.quarry, pile, lot => lot.price = Pounds.units(pence))
+          ledger.labels.pence[Int(pile)] = pence
+        }
+        :disable_and_enable(roofer) => disable_and_enable(edit market, edit ledger, roofer)
         :start_another_roof(roofer) => {
           market.roof_ids[Int(roofer)] = add_roof(market.roofers[Int(roofer)], "Shed", [])
         }
