@@ -7,7 +7,6 @@ The brief is silent on these, so each is a decision that the owner may want to c
 - **How many slates make a complete row?** The roof's width divided by the slate's, rounded up. Every other row is drawn half a slate along, which takes one slate cut in two. Nothing is added for breakage or for a doubled row at the eaves, and the page says so.
 - **May a roofer offer for a roof that isn't fully covered?** Yes. Both sides see the uncovered height.
 - **Does an offer hold its slates?** No. The brief lets another sale leave a lot short, so an offer's slates only leave the board when it's accepted.
-- **Should an offer warn of a changed price?** It doesn't. Staff who have corrected a mistyped price still see the old list price.
 - **How much may one account add?** 500 roofs that it hasn't bought slates for, and 100 offers in any 24 hours. Offers are kept for good and anyone can join, so someone with many addresses could still fill the server. Joining by invitation (share/joining.stet) would stop that.
 - **Which units?** Millimetres and pounds sterling. A lot's price is for one slate.
 
@@ -66,5 +65,7 @@ The brief is silent on these, so each is a decision that the owner may want to c
 - An offer that's declined by disabling has the reply "This account was disabled.", and isn't mailed. Enabling its roofer doesn't bring it back, but they can offer afresh.
 - If someone has offers waiting, Disable first says how many, and asks. One that they make while that question is open is declined too.
 - An offer that an earlier release left waiting for a disabled roofer is marked for staff. It can be declined, and accepted once they're enabled.
-- An offer keeps the prices that were listed when it was made.
+- An offer keeps the prices that were listed when it was made. While it waits, both sides also see each of its lots whose price has changed, with both prices, and its list price today, which is what its amount is then compared with.
+- The question before a sale gives the list price as it is when Accept is pressed. A changed price never stops a sale.
+- A closed offer shows no warnings.
 - If a roof is open on two devices, the last one to tick a lot sets its lots.

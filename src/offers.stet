@@ -12,7 +12,7 @@ import ./roles { Role }
 import ./roofs
 import ./rules { saved_offer, saved_roof }
 import ./state { Offer, State, Status, Terms, database }
-import ./stock { Warning }
+import ./stock { Summary, Warning }
 
 // An offer, as a line in a list.
 pub data ListedOffer {
@@ -58,24 +58,34 @@ pub data ShownOffer {
 fn warnings_for(db: State, offer: Offer) -> Warnings {
   if offer.status is not :waiting { return Warnings {} }
   plan = offer.terms.plan
-  Warnings { shortages: stock.shortages(db, plan), colours: stock.colour_changes(db, plan) }
+  Warnings {
+    shortages: stock.shortages(db, plan),
+    colours: stock.colour_changes(db, plan),
+    prices: stock.price_changes(db, plan),
+    list_price_today: stock.summary(db, plan).list_price_today,
+  }
 }
 
 fn listed(db: State, found: FoundOffer) -> ListedOffer {
   terms = found.offer.terms
-  warnings = warnings_for(db, found.offer)
+  Summary { is_short, has_changed_colour, list_price_today } = if found.offer.status is :waiting {
+    stock.summary(db, terms.plan)
+  } else {
+    Summary {}
+  }
+
   ListedOffer {
     id: found.id,
     roofer: account.name_of(db, found.roofer_id),
     roof_name: terms.roof_name,
     slates: terms.plan.slates(),
     list_price: terms.plan.list_price(),
-    list_price_today: warnings.list_price_today,
+    list_price_today,
     amount: terms.amount,
     made_at: terms.made_at,
     status: found.offer.status,
-    is_short: not warnings.shortages.is_empty(),
-    has_changed_colour: not warnings.colours.is_empty(),
+    is_short,
+    has_changed_colour,
   }
 }
 

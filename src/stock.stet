@@ -1,7 +1,7 @@
-// Whether the yard has a plan's slates, and taking them when it's sold.
+// Whether the yard has a plan's slates as they were offered for, and taking them when it's sold.
 import calls
-import ../share/plan { Plan }
-import ../share/slates { Lot }
+import ../share/plan { Band, Plan }
+import ../share/slates { Lot, Pounds }
 import ../share/wording
 import ./rules
 import ./state { State }
@@ -34,6 +34,67 @@ pub fn colour_changes(db: State, plan: Plan) -> List<Warning> {
       message: "Lot {band.lot} ({band.name}) was {band.colour.label}, and is now {colour.label}.",
     }
   })
+}
+
+pub fn price_changes(db: State, plan: Plan) -> List<Warning> {
+  claim every number: Int {
+    result.any(warning => warning.lot == number) == plan.bands.any(band => {
+      band.lot == number and db.lots.row(number) is some(lot) and lot.price != band.price
+    })
+  }
+
+  plan.bands.filter_map(band => {
+    price = try db.lots.read(band.lot, lot => lot.price)
+    if price == band.price { return none }
+    (was, now) = (wording.pounds(band.price), wording.pounds(price))
+    Warning {
+      lot: band.lot,
+      message: "Lot {band.lot} ({band.name}) was {was} a slate, and is now {now}.",
+    }
+  })
+}
+
+// `list_price_today` is none unless a price has changed.
+pub data Summary {
+  is_short: Bool = false,
+  has_changed_colour: Bool = false,
+  list_price_today: Pounds? = none,
+}
+
+// A list of offers needs this for every plan, so it looks each lot up once, and writes no messages.
+pub fn summary(db: State, plan: Plan) -> Summary {
+  // Each of the plan's slates is counted once, at the price that its lot has now.
+  claim result.list_price_today?.units
+    == if are_prices_kept(db, plan.bands) { none } else { some(pence_today(db, plan, plan.bands)) }
+
+  var is_short = false, has_changed_colour = false, has_changed_price = false
+  var total: Pounds = 0.00
+  for done, band in plan.bands {
+    invariant has_changed_price != are_prices_kept(db, plan.bands[..done])
+    invariant total.units == pence_today(db, plan, plan.bands[..done])
+
+    (count, colour, price) = db.lots.read(band.lot, lot => (lot.count, lot.colour, lot.price))
+      else panic("no lot is ever removed")
+    slates = band.slates(plan.roof)
+    if count < slates { is_short = true }
+    if colour != band.colour { has_changed_colour = true }
+    if price != band.price { has_changed_price = true }
+    total += price * slates
+  }
+
+  Summary {
+    is_short,
+    has_changed_colour,
+    list_price_today: if has_changed_price { total } else { none },
+  }
+}
+
+spec fn are_prices_kept(db: State, bands: [Band]) -> Bool {
+  every band in bands { db.lots.row(band.lot)?.price == band.price }
+}
+
+spec fn pence_today(db: State, plan: Plan, bands: [Band]) -> Int {
+  bands.sum(band => (db.lots.row(band.lot)?.price.units else 0) * band.slates(plan.roof))
 }
 
 // Whether the yard has the slates for either plan, but not for both.

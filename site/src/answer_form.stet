@@ -56,9 +56,10 @@ view Rivals(rivals: List<ListedOffer>) {
 
 fn confirm_sale(offer: ShownOffer) -> Bool {
   terms = offer.terms
+  today = wording.pounds(offer.warnings.list_price_today else terms.plan.list_price())
   await dialog.confirm(
     "Sell {wording.slate_count(terms.plan.slates())} for {wording.pounds(terms.amount)}?",
-    detail: "They all leave the board at once, and this can't be undone.",
+    detail: "They list at {today} today. They all leave the board at once, and this can't be undone.",
     accept: "Sell the slates",
   )
 }

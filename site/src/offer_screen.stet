@@ -31,7 +31,7 @@ pub view OfferDetail(offer: ShownOffer, is_roofer_disabled: Bool = false) {
       </div>
       <p class="amount">
         <strong>{wording.pounds(@terms.amount)}</strong>
-        <span class="muted">{against_list(@terms.amount, @terms.plan.list_price())}</span>
+        <span class="muted">{against_list(offer)}</span>
       </p>
       <Remark
         who="{offer.roofer} ({@terms.email}) offered"
@@ -54,6 +54,13 @@ pub view OfferDetail(offer: ShownOffer, is_roofer_disabled: Bool = false) {
         heading="This offer can't be accepted while a lot is a different colour."
         warnings={offer.warnings.colours}
       />
+      if offer.warnings.list_price_today is some(today) {
+        (was, now) = (wording.pounds(@terms.plan.list_price()), wording.pounds(today))
+        <LotWarnings
+          heading="The list price was {was}, and is {now} at today's prices."
+          warnings={offer.warnings.prices}
+        />
+      }
       if offer.may_answer {
         <AnswerForm offer={offer} is_roofer_disabled={is_roofer_disabled}/>
       }

@@ -1,6 +1,6 @@
 // How an offer's status and its amount are put into words.
-import ../../share/slates { Pounds }
 import ../../share/wording
+import ../../src/offers { ShownOffer }
 import ../../src/state { Status }
 
 pub view StatusBadge(status: Status) {
@@ -12,8 +12,15 @@ pub view StatusBadge(status: Status) {
   }
 }
 
-pub fn against_list(amount: Pounds, list_price: Pounds) -> Text {
-  if amount == list_price { return "The list price" }
+// If a price has changed while the offer waits, this goes by today's.
+pub fn against_list(offer: ShownOffer) -> Text {
+  (amount, today) = (offer.terms.amount, offer.warnings.list_price_today)
+  list_price = today else offer.terms.plan.list_price()
+  if amount == list_price {
+    return if today is none { "The list price" } else { "Today's list price" }
+  }
+
   side = if amount < list_price { "below" } else { "above" }
-  "{wording.pounds((amount - list_price).abs())} {side} list"
+  list = if today is none { "list" } else { "today's list" }
+  "{wording.pounds((amount - list_price).abs())} {side} {list}"
 }

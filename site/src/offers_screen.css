@@ -1,1 +1,2 @@
 .standing { display: inline-flex; flex-wrap: wrap; gap: 0.25rem }
+.price-today { display: block }

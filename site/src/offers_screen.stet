@@ -73,12 +73,19 @@ view OfferTable(shown: List<ListedOffer>, of_disabled: List<Text>, has_roofers: 
         "roofer" => "{offer.roofer}"
         "made_at" => <RelativeTime at={offer.made_at} is_past/>
         "slates" => "{offer.slates.with_commas()}"
-        "list_price" => "{wording.pounds(offer.list_price)}"
+        "list_price" => <ListPrice offer={offer}/>
         "amount" => <strong>{wording.pounds(offer.amount)}</strong>
         else => <Standing offer={offer} is_roofer_disabled={of_disabled.has(offer.id)}/>
       }
     }
   </DataTable>
+}
+
+view ListPrice(offer: ListedOffer) {
+  "{wording.pounds(offer.list_price)}"
+  if offer.list_price_today is some(today) {
+    <small class="price-today warning">"{wording.pounds(today)} today"</small>
+  }
 }
 
 // Each reason that the offer can't be accepted, or else its status.
