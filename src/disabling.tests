@@ -2,17 +2,20 @@
 import calls { Seen }
 import tasks
 import test_tabs { css }
+import server/members
+import server/rules { no_caller }
+import server/saved_state
 import server/scenarios { TestClient, becomes_true, checkpoint, kill, start, wait }
 import ../share/picks { Pick }
 import ./account { joined, signed_in }
 import ./answers
 import ./corrections { heather_quarry, offer_for_both }
 import ./lots { counts, table_rows }
-import ./main { play, play_with_old_data }
+import ./main { play, scene_settings }
 import ./offers { offer_for, statuses }
 import ./people { invited }
 import ./roofs { add_roof, plan_of }
-import ./state { Status }
+import ./state { Status, database }
 
 // Each offer's roof, status and reply, oldest first.
 fn answers_given(quarry: TestClient) -> List<Text> {
@@ -96,6 +99,28 @@ test "someone who has joined the staff keeps their offers, unless an admin disab
     quarry.send(disabling)
     expect statuses(quarry) == [:declined]
   })
+}
+
+// As `play`, but `start(["DISABLED={id}"])` disables that account as earlier releases did, which
+// left its offers waiting.
+fn play_with_old_data(scene: fn()) {
+  scenarios.run(disable_and_serve, settings: scene_settings(), scene)
+}
+
+fn disable_and_serve() -> u8 {
+  if Env.get("DISABLED") is some(id) {
+    _ = disable_only(id) catch e { panic("couldn't disable them: {e}") }
+  }
+
+  main.main()
+}
+
+fn disable_only(id: Str) {
+  with saved_state.Store = database.open(state.store_options) {
+    database.change(no_caller(), (_, tx) => {
+      members.disable(edit tx, id, members.allowed_by_app(), database)
+    })
+  }
 }
 
 test "an offer that an earlier release left waiting isn't sold while its roofer is disabled"
