@@ -92,13 +92,13 @@ view ListPrice(offer: ListedOffer) {
 view Standing(offer: ListedOffer, is_roofer_disabled: Bool) {
   live is_stopped = offer.is_short or offer.has_changed_colour or is_roofer_disabled
 
-  if offer.status is :waiting and @is_stopped {
-    <span class="standing">
+  <span class="standing">
+    if offer.status is :waiting and @is_stopped {
       if is_roofer_disabled { <span class="badge warning">"Roofer disabled"</span> }
       if offer.is_short { <span class="badge warning">"Short of slates"</span> }
       if offer.has_changed_colour { <span class="badge warning">"Colour changed"</span> }
-    </span>
-  } else {
-    <StatusBadge status={offer.status}/>
-  }
+    } else {
+      <StatusBadge status={offer.status}/>
+    }
+  </span>
 }
