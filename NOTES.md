@@ -1,19 +1,13 @@
 # Notes
 
 ## Open questions
-The brief is silent on these, so each is a decision that the owner may want to change.
-
-- **Is there one quarry or many?** One. Its staff share the board and answer every offer.
-- **How many slates make a complete row?** The roof's width divided by the slate's, rounded up. Every other row is drawn half a slate along, which takes one slate cut in two. Nothing is added for breakage or for a doubled row at the eaves, and the page says so.
-- **May a roofer offer for a roof that isn't fully covered?** Yes. Both sides see the uncovered height.
-- **Does an offer hold its slates?** No. The brief lets another sale leave a lot short, so an offer's slates only leave the board when it's accepted.
-- **How much may one account add?** 500 roofs that it hasn't bought slates for, and 100 offers in any 24 hours. Offers are kept for good and anyone can join, so someone with many addresses could still fill the server. Joining by invitation (share/joining.stet) would stop that.
-- **Which units?** Millimetres and pounds sterling. A lot's price is for one slate.
+None.
 
 ## Rules that always hold
 
 ### Who may see and do what
-- A visitor can only join or sign in. Whoever joins is a roofer.
+- There's one quarry. Its staff share the board and answer every offer.
+- A visitor can only join or sign in. Anyone may join, and whoever does is a roofer.
 - Everyone who is signed in sees the board.
 - A lot that's off the board is seen by staff, and by a roofer who had it ticked, with any later edits.
 - Only the quarry's staff list a lot or change one.
@@ -24,7 +18,7 @@ The brief is silent on these, so each is a decision that the owner may want to c
 
 ### Laying a roof
 - Each row climbs half of the slate's length after subtracting the lap.
-- Every row is complete, and comes from one lot.
+- Every row is complete, and comes from one lot. Its slates are the roof's width divided by the slate's, rounded up.
 - No row has longer slates than the one below.
 - A longer lot is used up, within the roofer's limit, before a shorter one is laid.
 - A plan never uses more slates than a lot has.
@@ -37,18 +31,21 @@ The brief is silent on these, so each is a decision that the owner may want to c
 - Accepting an offer takes all its slates together. If any of its lots is short or has changed colour, or its roofer is disabled, it fails and changes nothing. Nothing else stops staff accepting someone else's waiting offer.
 - No slates are sold to a disabled account, even if it's disabled just as an offer is made or accepted.
 - Disabling someone declines all their waiting offers in the same step, and changes no other offer and no lot.
-- Slates only leave the board by a sale, or when staff recount a lot.
+- An offer holds no slates. They only leave the board by a sale, or when staff recount a lot.
 - No slate is sold twice.
 - An offer is answered or withdrawn once, and that's final.
 - A roof has at most one offer that's waiting or accepted, so nobody buys the same roof twice.
 - A roofer is only ever sold the size and colour that they offered for. A lot's slate size never changes.
 
 ### Sharing the server
-- No account adds a roof or an offer beyond its quota. One that's over it can still change and delete its roofs, and withdraw its offers.
+- No account adds a roof or an offer beyond its quota, which is 500 roofs that it hasn't bought slates for, and 100 offers in any 24 hours. One that's over it can still change and delete its roofs, and withdraw its offers.
 - No query holds everyone's offers in memory at once, so a flood of them can't lock staff out.
 - A change to the board never wipes what someone is typing, or gets their other ticks refused.
 
 ## Other rules that a user would notice
+- Sizes are in millimetres, and money is in pounds sterling. A lot's price is for one slate.
+- Every other row is drawn half a slate along, which takes one slate cut in two. Nothing is added for breakage or for a doubled row at the eaves, and the page says so.
+- A roofer may offer for a roof that isn't fully covered. Both sides see the uncovered height.
 - Of two lots of the same length, the wider goes lower, and then the one that was listed first.
 - A lot gives no rows if its slates are no longer than the lap, or are too few for one row.
 - The top row may pass the ridge. It's bought whole, and trimmed.

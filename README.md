@@ -5,7 +5,7 @@ A slate quarry's surplus board. The quarry lists its leftover lots. A roofer mea
 ## Starting it
     ADMIN_EMAIL=you@example.com ADMIN_PASSWORD=… stet run --watch    # http://127.0.0.1:8081
 
-Sign in as that admin to list lots and answer offers. It also starts with no settings, but then has no staff. Whoever creates an account is a roofer, and `stet run` prints the code that it would mail them. At People, an admin makes someone staff. Staff can invite and disable roofers, and admins can demote or disable each other.
+Sign in as that admin to list lots and answer offers. It also starts with no settings, but then has no staff. Whoever creates an account is a roofer, and `stet run` prints the code that it would mail them. At People, an admin makes someone staff. Staff can invite and disable roofers, and admins can demote or disable each other. Disabling someone declines their waiting offers.
 
 `stet prove` proves the claims, and `stet test --scripts` runs the tests, which need Node 22.15 or later and Chromium. Run `stet accept` after changing a saved type.
 
@@ -23,8 +23,9 @@ For any roof and any choice of different lots (share/laying.stet and plan.stet):
 - A plan's count of slates and its list price add up the slates that are laid, at their lots' prices.
 
 For every change that the server can save, including by a route that's added later (src/state.stet, rules.stet and main.stet):
-- A new offer is for a roof of its roofer's, laid as above from its ticked lots, with the sizes, counts and prices that are on the board at that moment. It has at least one row.
+- A new offer is for a roof of its roofer's, laid as above from its ticked lots, with the sizes, colours, counts and prices that are on the board at that moment. It has at least one row.
 - Accepting an offer takes exactly its slates from each of its lots, and changes no other lot or offer. No lot goes below zero.
+- An offer is only accepted while each of its lots is the colour that was offered for, and its roofer isn't disabled.
 - Making, withdrawing or declining an offer changes no lot. Only listing a lot, editing one and accepting an offer can reach the two functions in state.stet that change the board.
 - Only a roofer makes an offer, in their own name, and only they withdraw it. Only staff answer one, and never their own.
 - An offer's slates and amount never change, and it's answered or withdrawn only once.
@@ -34,7 +35,10 @@ For every change that the server can save, including by a route that's added lat
 - A roofer who has reached the quota of roofs or of offers can't add another. Counting their roofs and offers is only tested.
 
 For today's calls:
-- Accepting succeeds exactly when staff answer someone else's waiting offer and no lot is short. Declining is the same, whatever the stock, and a roofer can always withdraw a waiting offer. Each saves the answer that was asked for, and changes no other offer.
+- Accepting succeeds exactly when staff answer someone else's waiting offer, none of its lots is short or another colour, and its roofer isn't disabled. A refused sale changes nothing, and queues no mail.
+- Staff can always decline someone else's waiting offer, and a roofer can always withdraw their own. Accepting, declining and withdrawing each save the answer that was asked for, and change no other offer.
+- When someone is disabled, all their waiting offers are declined in the same change, with the reply "This account was disabled." and no mail. No other offer changes, and no lot does. Enabling someone changes neither.
+- The lots that are found to have a new price are just those of the offer's that do, and its list price today adds up its slates at their lots' prices now. Showing those is only tested.
 - A roofer's offer goes through if they're within their quota, and their roof has no offer standing, has a row, and is laid as they saw it. It saves the plan that they saw and the amount that they sent.
 - A lot is saved with the size, count and price that were sent, and a roof with its measurements. An edit of a lot is only saved if its count is still what staff saw, so an old screen can't put sold slates back.
 - A roofer's ticks are refused only if the roof isn't theirs or has an offer standing, or a lot doesn't exist or is ticked twice. All are saved, but for a new tick of a lot that's off the board.
@@ -51,21 +55,25 @@ For today's calls:
 
 ## What's checked as it runs
 - That only staff set someone else's name, which isn't proved.
+- That nobody disables themselves, and so declines their own offers.
 - The proved rules in `State.rules`, again at every change. A change that broke one would save nothing.
 - That each lot is saved under its own number, and that no roof has two offers standing. Rows from another release are tested for those when the server starts.
 
 ## What's only tested
-- Which lots, roofs and offers are listed, their order, and the warnings about short lots and rival offers. src/trading.tests compares the board and the lists of offers with a plain ledger.
+- Which lots, roofs and offers are listed, their order, and the warnings about short lots, colours, prices, disabled roofers and rival offers. src/trading.tests compares the board, the lists of offers and the warnings about lots with a plain ledger.
 - That a list of roofs doesn't depend on anyone else's, that a roofer's replies don't depend on another's offers, and that a refused change gives away nobody's roof.
 - That a roofer learns nothing of a lot that's off the board, unless they had it ticked.
 - That a fair change to a roof's measurements, a fair delete, or a fair edit of a lot, isn't refused.
 - That an offer has its roofer's email address and message.
 - That every query still answers with 8,000 offers of 400 lots each (test/flood.mjs).
-- The suggested mix, the mail, and everything about accounts.
+- That a fair request to disable someone isn't refused, even with 80 MB of offers waiting (test/disabling.mjs), that the page asks first, and that they can't make an offer as it happens.
+- The suggested mix, the mail, and everything else about accounts.
 - Races, lost replies and crashes.
 - The rest of the page, including the drawing, how figures are written, and that typing survives a change to the board.
 
-No money changes hands here. The page is sent the whole board and all of a person's offers, which suits one quarry's hundreds of lots and thousands of offers. Each account has a quota, but nothing limits how many accounts there are (NOTES.md).
+No money changes hands here. The page is sent the whole board and all of a person's offers, which suits one quarry's hundreds of lots and thousands of offers. Each account has a quota, but anyone may join, nothing limits how many accounts there are, and offers are kept for good. So someone with many addresses could fill the server. Joining by invitation (share/joining.stet) would stop that.
+
+Disabling someone rewrites their waiting offers in one change, which takes spare memory of up to about three times their size. For 500 offers of 400 lots each, with the longest names, that's 175 MB. If the server hasn't the room, it says so and changes nothing. Decline some of the offers first, or give it more memory.
 
 ## The page's parts
 It uses Stet's look, data_table, zoomable, dialog, toasts, tabs, relative_time, avatar and icons. It leaves these:
