@@ -134,6 +134,7 @@ test "an offer that an earlier release left waiting isn't sold while its roofer 
     expect quarry.send(Server.answers.accept(id, "")) fails e
       and e.message == "Nothing was sold. The roofer's account is disabled."
     expect counts(quarry) == [100, 300] and statuses(quarry) == [:waiting, :waiting]
+    expect signed_in("ann").send(Server.offers.of_disabled_roofers()).is_empty()
     office = quarry.open_tab("/offers")
     expect office.texts(css("tbody .badge")) == ["Waiting", "Roofer disabled"]
     office.visit("/offers/{anns}")
