@@ -17,18 +17,22 @@ None.
 - Staff can plan a roof but can't make an offer, and nobody answers their own.
 
 ### Laying a roof
-- Each row climbs half of the slate's length after subtracting the lap.
-- Every row is complete, and comes from one lot. Its slates are the roof's width divided by the slate's, rounded up.
+- A roof has 1 to 8 slopes, each with its own width, height and lap. Its lots are ticked once, for all of them.
+- Each row climbs half of the slate's length after subtracting its slope's lap.
+- Every row is complete, and comes from one lot. Its slates are the slope's width divided by the slate's, rounded up.
 - No row has longer slates than the one below.
-- A longer lot is used up, within the roofer's limit, before a shorter one is laid.
-- A plan never uses more slates than a lot has.
+- Each lot is shared out in turn. Starting at the first slope, it gives one row to each slope that can take one, and goes round again until none can. A slope that's passed over doesn't stop the others.
+- A slope can take a row if it's below its ridge, the slate is longer than its lap, the lot has enough left for the row, and the slope is under the lot's "Most rows".
+- A longer lot gives a slope all the rows that it can before a shorter one is laid there.
+- No slate is laid twice. All of a roof's slopes together never take more from a lot than it has.
 - No row starts at or above the ridge, so nobody pays for a row that they don't need.
-- Height is only reported as uncovered when the chosen lots can't give another row.
+- Height is only reported as uncovered when no ticked lot can give that slope another row.
 
 ### Offers
-- An offer is for exactly the slates that the roofer saw laid, and its slates and amount never change.
+- An offer has one amount, for exactly the slopes and slates that the roofer saw laid, and those never change. It needs a row on at least one slope.
+- Slopes aren't bought, declined or withdrawn singly. Whether a lot is short, and which offers are rivals, goes by the lot's total over all the slopes.
 - A new offer is its roof as laid from the board at that moment, at the listed sizes and prices.
-- Accepting an offer takes all its slates together. If any of its lots is short or has changed colour, or its roofer is disabled, it fails and changes nothing. Nothing else stops staff accepting someone else's waiting offer.
+- Accepting an offer takes the slates for all its slopes together. If any of its lots is short or has changed colour, or its roofer is disabled, it fails and changes nothing. Nothing else stops staff accepting someone else's waiting offer.
 - No slates are sold to a disabled account, even if it's disabled just as an offer is made or accepted.
 - Disabling someone declines all their waiting offers in the same step, and changes no other offer and no lot.
 - An offer holds no slates. They only leave the board by a sale, or when staff recount a lot.
@@ -38,27 +42,29 @@ None.
 - A roofer is only ever sold the size and colour that they offered for. A lot's slate size never changes.
 
 ### Sharing the server
-- No account adds a roof or an offer beyond its quota, which is 500 roofs that it hasn't bought slates for, and 100 offers in any 24 hours. One that's over it can still change and delete its roofs, and withdraw its offers.
+- No account adds a roof or an offer beyond its quota, which is 500 roofs that it hasn't bought slates for, and 100 offers in any 24 hours, however many slopes they have. One that's over it can still change and delete its roofs, and withdraw its offers.
 - No query holds everyone's offers in memory at once, so a flood of them can't lock staff out.
 - A change to the board never wipes what someone is typing, or gets their other ticks refused.
 
 ## Other rules that a user would notice
 - Sizes are in millimetres, and money is in pounds sterling. A lot's price is for one slate.
+- Slopes stay in the order that they were added. One may have a name of up to 60 characters, and is otherwise called by its place, as "Slope 2".
+- A new slope starts with the measurements of the one before. Adding, changing or removing a slope keeps the ticks, and the last slope can't be removed.
+- A roof or an offer that was saved before there were slopes has one, with no name.
 - Every other row is drawn half a slate along, which takes one slate cut in two. Nothing is added for breakage or for a doubled row at the eaves, and the page says so.
-- A roofer may offer for a roof that isn't fully covered. Both sides see the uncovered height.
+- A roofer may offer for a roof that isn't fully covered. Both sides see each slope's uncovered height. A roof's card only calls it covered if every slope is.
 - Of two lots of the same length, the wider goes lower, and then the one that was listed first.
-- A lot gives no rows if its slates are no longer than the lap, or are too few for one row.
 - The top row may pass the ridge. It's bought whole, and trimmed.
-- A roofer can limit the rows that a lot gives, to leave room for shorter slates above.
+- A roofer can limit the rows that a lot gives, to leave room for shorter slates above. The limit applies to each slope separately.
 - A lot with no slates left is off the board. Staff can still find it, and restock it.
 - A ticked lot that leaves the board stays ticked. A new tick of one is left out, even by Undo, and the roofer is told.
-- A roof is 300 to 50,000 mm wide and 300 to 20,000 mm high, with a lap of up to 300 mm. A slate is 100 to 1,200 mm long and 50 to 1,000 mm wide. A lot has up to 100,000, at up to £1,000 each.
+- A slope is 300 to 50,000 mm wide and 300 to 20,000 mm high, with a lap of up to 300 mm. A slate is 100 to 1,200 mm long and 50 to 1,000 mm wide. A lot has up to 100,000, at up to £1,000 each.
 - An offer is for at most £10,000,000, even if its list price is more.
 - A roof can't be changed or deleted while its offer is waiting, or once that's accepted.
 - After an offer is declined or withdrawn, the roofer can change the roof and offer again.
-- "Suggest a cheap mix" takes the lots that climb most cheaply, whatever their colour. It covers the roof if the board can, but another mix may cost less, by up to a row's price.
+- "Suggest a cheap mix" takes the lots that climb most cheaply, whatever their colour. It's for the whole roof, and covers every slope if ticking the whole board would. Another mix may cost less.
 - A roofer is emailed the quarry's answer. An offer shows the quarry its roofer's email address.
-- Staff can edit a lot while an offer waits for it. An offer whose lot is short or has changed colour stays waiting, and can be accepted once the lot is restocked or its colour is put back. Both sides see each reason on the offer, and their lists mark it. A new name or note needs no warning.
+- Staff can edit a lot while an offer waits for it. An offer whose lot is short or has changed colour stays waiting, and can be accepted once the lot is restocked or its colour is put back. Both sides see each reason on the offer, which names a lot once, and their lists mark it. A new name or note needs no warning.
 - An offer that's declined by disabling has the reply "This account was disabled.", and isn't mailed. Enabling its roofer doesn't bring it back, but they can offer afresh.
 - If someone has offers waiting, Disable first says how many, and asks. One that they make while that question is open is declined too.
 - An offer that an earlier release left waiting for a disabled roofer is marked for staff. It can be declined, and accepted once they're enabled.
