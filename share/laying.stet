@@ -1,12 +1,15 @@
 // Lays a roofer's chosen lots on a roof. The page does this as they choose, and the server does it
 // again when they make an offer.
-import ./plan { Band, Measurements, Millimetres, Plan, RowCount, millimetres }
+import ./plan {
+  Load, Measurements, Millimetres, Plan, RowCount, Slopes, climb_on, millimetres, slates_on,
+}
+import ./sharing { Share, share_out }
 import ./slates { Lot, Slate }
 
-// A lot that the roofer has chosen, and the most rows that they want from it.
+// A lot that the roofer has chosen, and the most rows that they want from it on each slope.
 pub data Choice { lot: Lot, row_limit: RowCount? = none }
 
-// How many complete rows a lot has the slates for.
+// How many complete rows a lot has the slates for, if they all went on this slope.
 pub fn rows_in_lot(roof: Measurements, lot: Lot) -> Int {
   claim 0 <= result <= lot.count
   claim if lot.slate.length <= roof.lap {
@@ -43,27 +46,55 @@ pub fn laying_order(lot: Lot) -> (Int, Int, Int) {
   (-lot.slate.length, -lot.slate.width, lot.number)
 }
 
-// Whether the band is of the chosen lot, and takes no more than that has or the roofer wants.
-spec fn comes_from(band: Band, choice: Choice, roof: Measurements) -> Bool {
-  band == Band(choice.lot, band.rows)
-    and band.slate.length > roof.lap
-    and band.slates(roof) <= choice.lot.count
-    and band.rows <= (choice.row_limit else band.rows)
+// Whether the load is of the chosen lot, and takes no more than that has, over all the slopes, or
+// than the roofer wants on any.
+spec fn comes_from(load: Load, choice: Choice, slopes: Slopes) -> Bool {
+  load == Load(choice.lot, load.rows)
+    and load.rows.size == slopes.size
+    and slates_on(load, slopes, slopes.size) <= choice.lot.count
+    and every at, rows in load.rows {
+      rows <= (choice.row_limit else rows)
+        and (rows == 0 or load.slate.length > slopes[at].measurements.lap)
+    }
 }
 
-// Whether the lot belongs lower on the roof than the band. This doesn't ask `laying_order`, so that
+// Whether the lot belongs lower on the roof than the load. This doesn't ask `laying_order`, so that
 // a mistake there is noticed.
-spec fn goes_below(number: Int, slate: Slate, band: Band) -> Bool {
-  if slate.length != band.slate.length { return slate.length > band.slate.length }
-  if slate.width != band.slate.width { return slate.width > band.slate.width }
-  number < band.lot
+spec fn goes_below(number: Int, slate: Slate, load: Load) -> Bool {
+  if slate.length != load.slate.length { return slate.length > load.slate.length }
+  if slate.width != load.slate.width { return slate.width > load.slate.width }
+  number < load.lot
 }
 
-// Whether the lot has no more rows to give.
-spec fn is_used_up(choice: Choice, bands: [Band], roof: Measurements) -> Bool {
-  choice.rows_available(roof) == 0 or any band in bands {
-    band.lot == choice.lot.number and band.rows == choice.rows_available(roof)
+// Whether a lot that has given this load has no more rows for the slope at `at`.
+spec fn has_no_more(choice: Choice, load: Load, slopes: Slopes, at: Int) -> Bool {
+  roof = slopes[at].measurements
+  load.slate.length <= roof.lap
+    or choice.row_limit == load.rows[at]
+    or choice.lot.count - slates_on(load, slopes, slopes.size) < roof.slates_per_row(load.slate)
+}
+
+// Whether the lot has no more rows for the slope at `at`, either after its load or to begin with.
+spec fn is_used_up(choice: Choice, loads: [Load], slopes: Slopes, at: Int) -> Bool {
+  rows_in_lot(slopes[at].measurements, choice.lot) == 0 or any load in loads {
+    load.lot == choice.lot.number and has_no_more(choice, load, slopes, at)
   }
+}
+
+// Whether the slope at `at` has as many of the load's rows as each slope whose rows take no fewer
+// slates, but for the one row that an earlier slope gets first.
+spec fn has_its_share(load: Load, slopes: Slopes, at: Int) -> Bool {
+  every other, rows in load.rows {
+    if slopes[at].measurements.slates_per_row(load.slate)
+        <= slopes[other].measurements.slates_per_row(load.slate) {
+      rows <= load.rows[at] + if other < at { 1 } else { 0 }
+    }
+  }
+}
+
+// The height that these loads leave of the slope at `at`, in tenths of a millimetre.
+spec fn bare_on(loads: [Load], slopes: Slopes, at: Int) -> Int {
+  slopes[at].measurements.height * 10 - climb_on(loads, slopes, at)
 }
 
 fn are_different_lots(choices: [Choice]) -> Bool {
@@ -78,61 +109,158 @@ fn are_different_lots(choices: [Choice]) -> Bool {
   true
 }
 
-// Each lot gives all the rows that it can, from the longest to the shortest, until the ridge.
-pub fn lay(roof: Measurements, choices: [Choice]) -> Plan {
-  require are_different_lots(choices)
-  claim never panics
-  claim result.roof == roof and plan.are_graded(result.bands)
-  claim every band in result.bands {
-    any choice in choices { comes_from(band, choice, roof) }
+// How much of each slope is still to climb. That's below zero if a row has passed the ridge.
+pub fn heights(slopes: Slopes) -> List<Millimetres> {
+  slopes.map(slope => millimetres(slope.measurements.height))
+}
+
+// What a slope would take from a lot that it had to itself.
+fn share_for(choice: Choice, roof: Measurements, bare: Millimetres) -> Share {
+  claim result.rows == 0 and result.per_row == roof.slates_per_row(choice.lot.slate)
+  claim result.wanted <= choice.rows_available(roof)
+  claim result.wanted == 0 or roof.gauge(choice.lot.slate).units * (result.wanted - 1) < bare.units
+  claim result.wanted == choice.rows_available(roof)
+    or roof.gauge(choice.lot.slate).units * result.wanted >= bare.units
+
+  available = choice.rows_available(roof)
+  wanted = if bare <= 0.0 or available == 0 {
+    0
+  } else {
+    min(available, rows_to_climb(bare, roof.gauge(choice.lot.slate)))
   }
 
-  // A longer lot is used up before a shorter one is laid.
-  claim every band in result.bands {
-    every choice in choices {
-      if goes_below(choice.lot.number, choice.lot.slate, band) {
-        is_used_up(choice, result.bands, roof)
+  Share { per_row: roof.slates_per_row(choice.lot.slate), wanted }
+}
+
+// Shares one lot out among the slopes, and takes what it climbs off their bare heights.
+pub fn lay_lot(slopes: Slopes, choice: Choice, edit bare: List<Millimetres>) -> Load {
+  require bare.size == slopes.size
+  claim never panics
+  claim comes_from(result, choice, slopes) and bare.size == slopes.size
+  claim every at, slope in slopes {
+    gauge = slope.measurements.gauge(result.slate).units
+    bare[at].units == (old bare)[at].units - gauge * result.rows[at]
+      and (result.rows[at] == 0 or ((old bare)[at] > 0.0 and bare[at].units + gauge > 0))
+      and bare[at] <= (old bare)[at]
+  }
+
+  claim every at in 0..slopes.size {
+    if bare[at] > 0.0 { has_no_more(choice, result, slopes, at) }
+  }
+
+  claim every at in 0..slopes.size {
+    if bare[at] > 0.0
+        and result.slate.length > slopes[at].measurements.lap
+        and choice.row_limit != result.rows[at] {
+      has_its_share(result, slopes, at)
+    }
+  }
+
+  var shares =
+    List.filled_by(slopes.size, at => share_for(choice, slopes[at].measurements, bare[at]))
+  share_out(choice.lot.count, edit shares)
+  load = Load(choice.lot, shares.map(share => share.rows))
+  for at, slope in slopes {
+    invariant shares[..at].sum(share => share.slates()) == slates_on(load, slopes, at)
+    invariant bare.size == slopes.size
+    invariant every i in 0..slopes.size {
+      bare[i].units
+        == (old bare)[i].units
+          - if i < at {
+            slopes[i].measurements.gauge(load.slate).units * load.rows[i]
+          } else {
+            0
+          }
+    }
+
+    bare[at] -= slope.measurements.gauge(load.slate) * load.rows[at]
+  }
+
+  load
+}
+
+// Each lot gives all the rows that it can, from the longest to the shortest, until the ridges.
+pub fn lay(slopes: Slopes, choices: [Choice]) -> Plan {
+  require are_different_lots(choices)
+  claim never panics
+  claim result.slopes == slopes and plan.are_graded(result.loads)
+
+  // A lot has only one load, so no slate is laid twice.
+  claim every load in result.loads {
+    load.rows.any(rows => rows > 0) and any choice in choices { comes_from(load, choice, slopes) }
+  }
+
+  // A longer lot gives a slope all that it can before a shorter one is laid there.
+  claim every load in result.loads {
+    every at in 0..slopes.size {
+      every choice in choices {
+        if load.rows[at] > 0 and goes_below(choice.lot.number, choice.lot.slate, load) {
+          is_used_up(choice, result.loads, slopes, at)
+        }
       }
     }
   }
 
-  claim every at, upper in result.bands {
-    every lower in result.bands[..at] { goes_below(lower.lot, lower.slate, upper) }
+  claim every at, upper in result.loads {
+    every lower in result.loads[..at] { goes_below(lower.lot, lower.slate, upper) }
   }
 
   // Nobody pays for a row that starts at or above the ridge.
-  claim if result.bands.last() is some(top) {
-    result.climb() - roof.gauge(top.slate) < millimetres(roof.height)
+  claim every below, load in result.loads {
+    every at, slope in slopes {
+      load.rows[at] == 0
+        or slope.measurements.gauge(load.slate).units * (load.rows[at] - 1)
+          < bare_on(result.loads[..below], slopes, at)
+    }
   }
 
-  // No height is left bare while a chosen lot could give another row.
-  claim if result.uncovered() > 0.0 {
-    every choice in choices { is_used_up(choice, result.bands, roof) }
+  // No height is left bare while a chosen lot could give that slope another row.
+  claim every at in 0..slopes.size {
+    if result.uncovered(at) > 0.0 {
+      every choice in choices { is_used_up(choice, result.loads, slopes, at) }
+    }
   }
 
-  var bands = List<Band>(), bare = millimetres(roof.height)
+  var loads = List<Load>(), bare = heights(slopes)
   in_order = choices.sorted_by(choice => laying_order(choice.lot))
   for done, choice in in_order {
-    invariant bare == millimetres(roof.height) - bands.sum(band => band.climb(roof))
-    invariant if bands.last() is some(top) { bare + roof.gauge(top.slate) > 0.0 }
-    invariant if bare > 0.0 {
-      every earlier in in_order[..done] { is_used_up(earlier, bands, roof) }
+    invariant bare.size == slopes.size
+    invariant every at in 0..slopes.size { bare[at].units == bare_on(loads, slopes, at) }
+    invariant every load in loads {
+      load.rows.any(rows => rows > 0)
+        and any earlier in in_order[..done] { comes_from(load, earlier, slopes) }
     }
 
-    invariant every band in bands {
-      any earlier in in_order[..done] { comes_from(band, earlier, roof) }
+    invariant every at in 0..slopes.size {
+      if bare[at] > 0.0 {
+        every earlier in in_order[..done] { is_used_up(earlier, loads, slopes, at) }
+      }
     }
 
-    // The lots come longest first, so each new band can go on top of the rest.
-    invariant plan.are_graded(bands)
+    invariant every below, load in loads {
+      every at, slope in slopes {
+        load.rows[at] == 0
+          or slope.measurements.gauge(load.slate).units * (load.rows[at] - 1)
+            < bare_on(loads[..below], slopes, at)
+      }
+    }
 
-    available = choice.rows_available(roof)
-    if bare <= 0.0 or available == 0 { continue }
+    invariant every load in loads {
+      every at in 0..slopes.size {
+        every other in in_order {
+          if load.rows[at] > 0 and goes_below(other.lot.number, other.lot.slate, load) {
+            is_used_up(other, loads, slopes, at)
+          }
+        }
+      }
+    }
 
-    band = Band(choice.lot, min(available, rows_to_climb(bare, roof.gauge(choice.lot.slate))))
-    bare -= band.climb(roof)
-    bands.push(band)
+    // The lots come longest first, so each new load can go on top of the rest.
+    invariant plan.are_graded(loads)
+
+    load = lay_lot(slopes, choice, edit bare)
+    if load.rows.any(rows => rows > 0) { loads.push(load) }
   }
 
-  Plan { roof, bands }
+  Plan { slopes, loads }
 }

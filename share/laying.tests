@@ -1,4 +1,6 @@
+import ./plan { Slope, one_slope }
 import ./slates { Slate }
+import ./slope_plan { slopes_of }
 
 pub fn lot_of(number: Int, length: Int, width: Int, count: Int) -> Lot {
   slate = Slate { length, width }
@@ -7,24 +9,24 @@ pub fn lot_of(number: Int, length: Int, width: Int, count: Int) -> Lot {
 
 const shed = Measurements { width: 3_100, height: 2_400, lap: 75 }
 
-// Each band's lot and rows, from the eaves up.
+// Each lot and its rows on a roof of one slope, from the eaves up.
 fn laid(roof: Measurements, lots: [Lot]) -> List<(Int, Int)> {
-  lay(roof, lots.map(lot => Choice { lot })).bands.map(band => (band.lot, Int(band.rows)))
+  lay(one_slope(roof), lots.map(lot => Choice { lot })).loads.map(it => (it.lot, Int(it.rows[0])))
 }
 
 test "a roof that was worked out by hand" {
   lots = [lot_of(1, 500, 250, 100), lot_of(2, 600, 300, 50), lot_of(3, 400, 200, 1_200)]
-  plan = lay(shed, lots.map(lot => Choice { lot }))
+  plan = lay(one_slope(shed), lots.map(lot => Choice { lot }))
 
   // 4 rows of 11 climb 1,050 mm, and 7 rows of 13 climb 1,487.5 mm more, which passes the ridge.
   expect laid(shed, lots) == [(2, 4), (1, 7)]
   expect plan.slates() == 135 and plan.list_price() == 270.00
-  expect plan.climb() == 2_537.5 and plan.uncovered() == 0.0
+  expect plan.climb(0) == 2_537.5 and plan.uncovered(0) == 0.0
 }
 
 test "the uncovered height is exact to half a millimetre" {
-  expect lay(shed, [Choice { lot: lot_of(1, 600, 300, 43) }]).uncovered() == 1_612.5
-  expect lay(shed, []).uncovered() == 2_400.0
+  expect lay(one_slope(shed), [Choice { lot: lot_of(1, 600, 300, 43) }]).uncovered(0) == 1_612.5
+  expect lay(one_slope(shed), []).uncovered(0) == 2_400.0
 }
 
 test "a row that ends exactly at the ridge is the last" {
@@ -48,11 +50,45 @@ test "of equal lengths the wider goes lower, and then the older" {
 }
 
 test "a limit on a lot's rows leaves room for shorter slates" {
-  plan = lay(shed, [
+  plan = lay(one_slope(shed), [
     Choice { lot: lot_of(1, 600, 300, 1_000), row_limit: 2 },
     Choice { lot: lot_of(2, 400, 200, 1_000), row_limit: 500 },
   ])
-  expect plan.bands.map(band => Int(band.rows)) == [2, 12]
+  expect plan.loads.map(load => Int(load.rows[0])) == [2, 12]
+}
+
+// ## Several slopes
+
+pub fn unnamed(slopes: [Measurements]) -> Slopes {
+  List.filled_by(slopes.size, at => Slope { id: at + 1, measurements: slopes[at] })
+}
+
+pub const countess = Lot { ..lot_of(1, 500, 250, 100), price: 2.50 }
+pub const ladies = Lot { ..lot_of(2, 400, 200, 400), price: 1.20 }
+
+// Each lot's rows on each slope, and its slates over them all.
+fn loads_of(plan: Plan) -> List<(List<Int>, Int)> {
+  plan.loads.map(load => (load.rows.map(rows => Int(rows)), load.slates(plan.slopes)))
+}
+
+test "two slopes share each lot in turn" {
+  plan = lay(unnamed([shed, shed]), [Choice { lot: ladies }, Choice { lot: countess }])
+  expect loads_of(plan) == [([4, 3], 91), ([10, 11], 336)]
+  expect plan.rows() == 28 and plan.slates() == 427 and plan.list_price() == 630.70
+  expect plan.uncovered(0) == 0.0 and plan.uncovered(1) == 0.0
+}
+
+test "a narrow slope takes the slates that are too few for the others" {
+  porch = Measurements { width: 1_000, height: 900, lap: 100 }
+  plan = lay(unnamed([shed, shed, porch]), [Choice { lot: countess }, Choice { lot: ladies }])
+  expect loads_of(plan) == [([3, 3, 5], 98), ([11, 11, 0], 352)] and plan.list_price() == 667.40
+}
+
+test "a limit on a lot's rows applies to each slope separately" {
+  plan =
+    lay(unnamed([shed, shed]), [Choice { lot: countess, row_limit: 2 }, Choice { lot: ladies }])
+  expect loads_of(plan) == [([2, 2], 52), ([13, 12], 400)] and plan.list_price() == 610.00
+  expect plan.uncovered(0) == 0.0 and plan.uncovered(1) == 25.0
 }
 
 // ## Against a slater who lays one slate at a time
@@ -95,12 +131,59 @@ fn lay_slowly(roof: Measurements, choices: [Choice]) -> (List<(Int, Int)>, Int) 
   (rows, max(0, 2 * roof.height - twice_height))
 }
 
+// Each row's lot and slates, as the page has them.
+fn rows_on(plan: Plan, at: Int) -> List<(Int, Int)> {
+  slope = slopes_of(plan)[at]
+  slope.bands.flat_map(
+    band => List.filled(band.rows, (band.lot, band.slates(slope.roof) / band.rows))
+  )
+}
+
 test "a plan has the rows that a slater would lay" (small: SmallRoof, lots: List<SmallLot>) {
   (roof, choices) = (small.measurements(), choices_of(lots))
-  plan = lay(roof, choices.reversed())
+  plan = lay(one_slope(roof), choices.reversed())
   (rows, twice_uncovered) = lay_slowly(roof, choices)
-  expect rows == plan.bands.flat_map(
-    band => List.filled(band.rows, (band.lot, band.slates(roof) / band.rows))
-  )
-  expect plan.uncovered() * 2 == millimetres(twice_uncovered)
+  expect rows == rows_on(plan, 0)
+  expect plan.uncovered(0) * 2 == millimetres(twice_uncovered)
+}
+
+pub type SmallSlopes = List<SmallRoof> where 1 <= it.size <= 8
+
+// As `lay_slowly`, for each slope. The slater carries each pile from one slope to the next.
+fn lay_round_slowly(slopes: [Measurements], choices: [Choice]) -> List<(List<(Int, Int)>, Int)> {
+  var rows = List.filled(slopes.size, List<(Int, Int)>())
+  var twice_bare = slopes.map(slope => 2 * slope.height)
+  for length in reverse 100..=1_200 {
+    same_length = choices.filter(it => it.lot.slate.length == length)
+    for choice in same_length.sorted_by(it => -it.lot.slate.width) {
+      var pile = Int(choice.lot.count)
+      loop {
+        pile_before = copy pile
+        for at, slope in slopes {
+          var slates = 0
+          while slates * choice.lot.slate.width < slope.width { slates += 1 }
+          is_at_limit = choice.row_limit == rows[at].count(row => row.0 == choice.lot.number)
+          if twice_bare[at] <= 0 or length <= slope.lap or slates > pile or is_at_limit { continue }
+          rows[at].push((choice.lot.number, slates))
+          pile -= slates
+          twice_bare[at] -= length - slope.lap
+        }
+
+        if pile == pile_before { break }
+      }
+    }
+  }
+
+  List.filled_by(slopes.size, at => (rows[at], max(0, twice_bare[at])))
+}
+
+test "each slope has the rows that a slater would lay" (small: SmallSlopes, lots: List<SmallLot>) {
+  (slopes, choices) = (small.map(it => it.measurements()), choices_of(lots))
+  plan = lay(unnamed(slopes), choices.reversed())
+  slowly = lay_round_slowly(slopes, choices)
+  for at, (rows, twice_uncovered) in slowly {
+    expect rows == rows_on(plan, at) and plan.uncovered(at) * 2 == millimetres(twice_uncovered)
+  }
+
+  expect plan.slates() == slowly.sum(slope => slope.0.sum(row => row.1))
 }

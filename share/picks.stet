@@ -1,6 +1,6 @@
 // A roof remembers its lots by number, so that its plan follows the board as that changes.
 import ./laying { Choice }
-import ./plan { Measurements, Plan, RowCount }
+import ./plan { Plan, RowCount, Slopes }
 import ./slates { Lot }
 
 pub data Pick { lot: Int, row_limit: RowCount? = none }
@@ -16,6 +16,6 @@ pub fn chosen(picks: [Pick], lots: [Lot]) -> List<Choice> {
 }
 
 // Lays those of `lots` that are picked.
-pub fn plan_for(roof: Measurements, picks: [Pick], lots: [Lot]) -> Plan {
-  laying.lay(roof, chosen(picks, lots))
+pub fn plan_for(slopes: Slopes, picks: [Pick], lots: [Lot]) -> Plan {
+  laying.lay(slopes, chosen(picks, lots))
 }

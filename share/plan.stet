@@ -1,4 +1,5 @@
 // A plan says which rows go on a roof. laying.stet makes one, and an offer is for one.
+import ./sharing { Rows }
 import ./slates { Colour, Lot, Name, Pounds, Price, Slate }
 
 pub type RoofWidth = Int where 300 <= it <= 50_000, "Enter a width from 300 to 50,000 mm."
@@ -7,6 +8,14 @@ pub type Lap = Int where 0 <= it <= 300, "Enter a lap from 0 to 300 mm."
 
 // These are in millimetres, and `height` is along the slope.
 pub data Measurements { width: RoofWidth, height: RoofHeight, lap: Lap }
+
+// `id` only tells one slope from another in the form that edits them.
+pub data Slope { key id: Int, name: Name? = none, measurements: Measurements }
+
+pub const most_slopes = 8
+pub type Slopes = List<Slope> where 1 <= it.size <= most_slopes, "A roof has 1 to 8 slopes."
+
+pub fn one_slope(measurements: Measurements) -> Slopes { [Slope { id: 1, measurements }] }
 
 // A distance up the slope. A row can climb an odd half of a millimetre, and this keeps that exact.
 pub type Millimetres = Decimal(1)
@@ -25,7 +34,7 @@ pub fn Measurements.gauge(self, slate: Slate) -> Millimetres {
 }
 
 pub fn Measurements.slates_per_row(self, slate: Slate) -> Int {
-  // The row reaches right across the roof, and wouldn't with one slate fewer.
+  // The row reaches right across the slope, and wouldn't with one slate fewer.
   claim result * slate.width >= @width and (result - 1) * slate.width < @width
   claim 1 <= result <= 1_000
 
@@ -35,22 +44,23 @@ pub fn Measurements.slates_per_row(self, slate: Slate) -> Int {
 // No lot has the slates for more rows than this.
 pub type RowCount = Int where 1 <= it <= 100_000, "Enter a whole number of rows, from 1 to 100,000."
 
-// The rows that come from one lot, and that lot as it was described when they were laid. A band
-// counts rows and not slates, so a row can't be incomplete or mix two lots.
-pub data Band {
+// What one lot gives the whole roof, and that lot as it was described when it was laid. `rows` has
+// an item for each slope. A load counts rows and not slates, so a row can't be incomplete or mix
+// two lots.
+pub data Load {
   key lot: Int,
   name: Name,
   colour: Colour,
   slate: Slate,
   price: Price,
-  rows: RowCount,
+  rows: List<Rows>,
 }
 
-pub fn Band.new(lot: Lot, rows: RowCount) -> Band {
+pub fn Load.new(lot: Lot, take rows: List<Rows>) -> Load {
   claim result.lot == lot.number and result.slate == lot.slate and result.rows == rows
   claim result.name == lot.name and result.colour == lot.colour and result.price == lot.price
 
-  Band {
+  Load {
     lot: lot.number,
     name: lot.name,
     colour: lot.colour,
@@ -60,29 +70,46 @@ pub fn Band.new(lot: Lot, rows: RowCount) -> Band {
   }
 }
 
-pub fn Band.slates(self, roof: Measurements) -> Int {
-  claim result % @rows == 0 and result / @rows == roof.slates_per_row(@slate)
+// The slates in a load's rows on the first `count` slopes.
+pub spec fn slates_on(load: Load, slopes: [Slope], count: Int) -> Int {
+  require 0 <= count <= slopes.size and load.rows.size == slopes.size
 
-  @rows * roof.slates_per_row(@slate)
+  range_list(0, count).sum(at => load.rows[at] * slopes[at].measurements.slates_per_row(load.slate))
 }
 
-pub fn Band.climb(self, roof: Measurements) -> Millimetres { roof.gauge(@slate) * @rows }
-pub fn Band.cost(self, roof: Measurements) -> Pounds { @price * @slates(roof) }
+// The lot's total over all the slopes.
+pub fn Load.slates(self, slopes: Slopes) -> Int {
+  require @rows.size == slopes.size
+  claim result == slates_on(self, slopes, slopes.size) and result >= 0
+  claim never panics
 
-// The bands go from the eaves up. The `where` holds for every plan, including one that's saved.
-pub data Plan { roof: Measurements, bands: List<Band> } where are_graded(bands)
+  var total = 0
+  for at, slope in slopes {
+    invariant total == slates_on(self, slopes, at) and 0 <= total <= at * 100_000_000
 
-// Whether no band has longer slates than one below it, or the same lot.
-pub fn are_graded(bands: [Band]) -> Bool {
-  claim result == every upper in 0..bands.size {
+    total += @rows[at] * slope.measurements.slates_per_row(@slate)
+  }
+
+  total
+}
+
+pub fn Load.cost(self, slopes: Slopes) -> Pounds { @price * @slates(slopes) }
+
+// The loads go from the eaves up. The `where` holds for every plan, including one that's saved.
+pub data Plan { slopes: Slopes, loads: List<Load> }
+  where are_graded(loads) and loads.all(load => load.rows.size == slopes.size)
+
+// Whether no load has longer slates than one below it, or the same lot.
+pub fn are_graded(loads: [Load]) -> Bool {
+  claim result == every upper in 0..loads.size {
     every lower in 0..upper {
-      bands[upper].slate.length <= bands[lower].slate.length
-        and bands[upper].lot != bands[lower].lot
+      loads[upper].slate.length <= loads[lower].slate.length
+        and loads[upper].lot != loads[lower].lot
     }
   }
 
-  for at, upper in bands {
-    if bands[..at].any(lower => upper.slate.length > lower.slate.length or upper.lot == lower.lot) {
+  for at, upper in loads {
+    if loads[..at].any(lower => upper.slate.length > lower.slate.length or upper.lot == lower.lot) {
       return false
     }
   }
@@ -90,32 +117,39 @@ pub fn are_graded(bands: [Band]) -> Bool {
   true
 }
 
-pub fn Plan.rows(self) -> Int { @bands.sum(band => Int(band.rows)) }
+pub fn Plan.rows(self) -> Int { @loads.sum(load => load.rows.sum(rows => Int(rows))) }
 
 pub fn Plan.slates(self) -> Int {
-  claim result == @bands.sum(band => band.rows * @roof.slates_per_row(band.slate))
+  claim result == @loads.sum(load => slates_on(load, @slopes, @slopes.size))
 
-  @bands.sum(band => band.slates(@roof))
+  @loads.sum(load => load.slates(@slopes))
 }
 
 pub fn Plan.list_price(self) -> Pounds {
   // In pence. Each slate that's laid is paid for once, at its lot's price.
   claim result.units
-    == @bands.sum(band => band.price.units * band.rows * @roof.slates_per_row(band.slate))
+    == @loads.sum(load => load.price.units * slates_on(load, @slopes, @slopes.size))
 
-  @bands.sum(band => band.cost(@roof))
+  @loads.sum(load => load.cost(@slopes))
 }
 
-// How far all the rows climb. The top one may pass the ridge.
-pub fn Plan.climb(self) -> Millimetres {
-  // This is in tenths of a millimetre, and takes each row's climb straight from the brief.
-  claim result.units == @bands.sum(band => band.rows * (band.slate.length - @roof.lap) * 5)
-
-  @bands.sum(band => band.climb(@roof))
+// How far these loads climb the slope at `at`. This is in tenths of a millimetre, and takes each
+// row's climb straight from the brief.
+pub spec fn climb_on(loads: [Load], slopes: [Slope], at: Int) -> Int {
+  loads.sum(load => load.rows[at] * (load.slate.length - slopes[at].measurements.lap) * 5)
 }
 
-pub fn Plan.uncovered(self) -> Millimetres {
-  claim result.units == max(0, @roof.height * 10 - @climb().units)
+// How far the rows climb the slope at `at`. The top one may pass the ridge.
+pub fn Plan.climb(self, at: Int) -> Millimetres {
+  require 0 <= at < @slopes.size
+  claim result.units == climb_on(@loads, @slopes, at)
 
-  max(0.0, millimetres(@roof.height) - @climb())
+  @loads.sum(load => @slopes[at].measurements.gauge(load.slate) * load.rows[at])
+}
+
+pub fn Plan.uncovered(self, at: Int) -> Millimetres {
+  require 0 <= at < @slopes.size
+  claim result.units == max(0, @slopes[at].measurements.height * 10 - climb_on(@loads, @slopes, at))
+
+  max(0.0, millimetres(@slopes[at].measurements.height) - @climb(at))
 }

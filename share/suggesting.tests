@@ -1,5 +1,6 @@
 import ./laying { SmallLot, SmallRoof, choices_of, lot_of }
 import ./picks { plan_for }
+import ./plan { one_slope }
 
 test "the cheapest way up is picked first, and a dearer lot only fills what's left" {
   roof = Measurements { width: 1_000, height: 2_000, lap: 100 }
@@ -21,6 +22,6 @@ test "a suggestion covers as much as the whole board could" (
 ) {
   (roof, lots) = (small.measurements(), choices_of(board).map(choice => choice.lot))
   everything = lots.map(lot => Pick { lot: lot.number })
-  expect plan_for(roof, cheap_picks(roof, lots), lots).uncovered()
-    == plan_for(roof, everything, lots).uncovered()
+  expect plan_for(one_slope(roof), cheap_picks(roof, lots), lots).uncovered(0)
+    == plan_for(one_slope(roof), everything, lots).uncovered(0)
 }

@@ -1,6 +1,6 @@
 // How sizes and money are written, on the page and in the server's messages.
-import ./plan { Measurements, Millimetres, Plan }
-import ./slates { Pounds, Slate }
+import ./plan { Measurements, Millimetres }
+import ./slates { Name, Pounds, Slate }
 
 pub fn pounds(amount: Pounds) -> Text {
   "£{(amount.units / 100).with_commas()}.{(amount.units % 100).zero_pad(2)}"
@@ -19,8 +19,11 @@ pub fn roof_size(roof: Measurements) -> Text {
   "{roof.width.with_commas()} mm wide, {roof.height.with_commas()} mm high, {roof.lap} mm lap"
 }
 
-pub fn coverage(plan: Plan) -> Text {
-  if plan.uncovered() == 0.0 { "Fully covered" } else { "{distance(plan.uncovered())} uncovered" }
+// `at` is the slope's place, from 0.
+pub fn slope_name(name: Name?, at: Int) -> Text { name else "Slope {at + 1}" }
+
+pub fn coverage(uncovered: Millimetres) -> Text {
+  if uncovered == 0.0 { "Fully covered" } else { "{distance(uncovered)} uncovered" }
 }
 
 expect distance(1612.5) == "1,612.5 mm" and distance(900.0) == "900 mm"

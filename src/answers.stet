@@ -19,10 +19,10 @@ spec fn may_answer(db: State, user: User, id: Str) -> Bool {
 
 // Whether each of the offer's lots has enough slates, of the colour that was offered for.
 spec fn is_in_stock(db: State, id: Str) -> Bool {
-  saved_offer(db, id)?.terms.plan is some(plan) and every band in plan.bands {
-    db.lots.row(band.lot) is some(lot)
-      and band.slates(plan.roof) <= lot.count
-      and lot.colour == band.colour
+  saved_offer(db, id)?.terms.plan is some(plan) and every load in plan.loads {
+    db.lots.row(load.lot) is some(lot)
+      and load.slates(plan.slopes) <= lot.count
+      and lot.colour == load.colour
   }
 }
 

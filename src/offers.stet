@@ -160,7 +160,7 @@ export mutation make(
       and saved_roof(old db, user.id, roof_id) is some(saved)
       and rules.has_no_offer_standing(old db, roof_id)
       and roofs.current_plan(old db, saved) returns plan
-      and not plan.bands.is_empty()
+      and not plan.loads.is_empty()
       and seen.check_unchanged(plan) succeeds {
     succeeds
   }
@@ -179,7 +179,7 @@ export mutation make(
     laid,
     message: "The slates for this roof have changed. Check them, and send the offer again.",
   )
-  if laid.bands.is_empty() {
+  if laid.loads.is_empty() {
     fail calls.invalid("Choose a lot that gives at least one row.")
   }
 

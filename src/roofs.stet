@@ -4,7 +4,7 @@ import server/backend { Tx, User }
 import server/private_rows { Private }
 import ../share/laying
 import ../share/picks { Pick, chosen, pick_of, plan_for }
-import ../share/plan { Measurements, Plan }
+import ../share/plan { Measurements, Plan, one_slope }
 import ../share/slates { Lot, Name }
 import ./access
 import ./offers { ShownOffer }
@@ -40,7 +40,7 @@ fn picked_lots(db: State, roof: Roof) -> List<Lot> {
 pub fn current_plan(db: State, roof: Roof) -> Plan {
   // The rule about new offers is proved from this.
   claim if succeeds and rules.are_under_their_numbers(db.lots) {
-    result == laying.lay(roof.measurements, rules.choices_for(roof, db.lots))
+    result == laying.lay(one_slope(roof.measurements), rules.choices_for(roof, db.lots))
   }
 
   lots = picked_lots(db, roof)
@@ -54,7 +54,7 @@ pub fn current_plan(db: State, roof: Roof) -> Plan {
     chosen(roof.picks, lots) == rules.choices_for(roof, db.lots)
   }
 
-  plan_for(roof.measurements, roof.picks, lots)
+  plan_for(one_slope(roof.measurements), roof.picks, lots)
 }
 
 // Gives the newest first.

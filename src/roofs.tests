@@ -24,9 +24,9 @@ test "a roof's plan follows the board" with scenarios {
   play(() => {
     (quarry, ann) = (stocked_quarry(), joined("ann"))
     id = add_roof(ann, "Shed", [1, 2])
-    expect plan_of(ann, id).slates() == 44 + 91 and plan_of(ann, id).uncovered() == 0.0
+    expect plan_of(ann, id).slates() == 44 + 91 and plan_of(ann, id).uncovered(0) == 0.0
     change_lot(quarry, 2, lot => lot.count = 0)
-    expect plan_of(ann, id).slates() == 91 and plan_of(ann, id).uncovered() == 912.5
+    expect plan_of(ann, id).slates() == 91 and plan_of(ann, id).uncovered(0) == 912.5
   })
 }
 

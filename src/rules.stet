@@ -5,7 +5,7 @@ import server/members { Members }
 import server/private_rows { Private }
 import server/store { Table }
 import ../share/laying { Choice }
-import ../share/plan { Plan }
+import ../share/plan { Plan, one_slope }
 import ../share/slates { Lot }
 import ./quotas
 import ./state { Offer, Roof, State }
@@ -65,8 +65,8 @@ pub fn new_offers_are_laid(before: State, after: State) -> Bool {
     terms = opened(stored).terms
     roof = opened(before.roofs.get((stored.owner, terms.roof_id)) else return false)
     terms.roof_name == roof.name
-      and not terms.plan.bands.is_empty()
-      and terms.plan == laying.lay(roof.measurements, choices_for(roof, before.lots))
+      and not terms.plan.loads.is_empty()
+      and terms.plan == laying.lay(one_slope(roof.measurements), choices_for(roof, before.lots))
   })
 }
 
@@ -103,10 +103,10 @@ pub fn sales_take_their_slates(before: State, after: State) -> Bool {
 
 // Whether each of the plan's lots has lost just the slates that the plan has from it.
 pub fn are_taken(plan: Plan, before: Table<Int, Lot>, after: Table<Int, Lot>) -> Bool {
-  plan.bands.all(band => {
-    before.get(band.lot) is some(lot)
-      and after.get(band.lot) is some(rest)
-      and lot.count - rest.count == band.slates(plan.roof)
+  plan.loads.all(load => {
+    before.get(load.lot) is some(lot)
+      and after.get(load.lot) is some(rest)
+      and lot.count - rest.count == load.slates(plan.slopes)
   })
 }
 
@@ -115,9 +115,9 @@ pub fn are_taken(plan: Plan, before: Table<Int, Lot>, after: Table<Int, Lot>) ->
 pub fn sales_are_the_colour_offered(before: State, after: State) -> Bool {
   after.offers.all_changes(before.offers, (_, _, new_row) => {
     offer = opened(new_row else return true)
-    offer.status is not :accepted or offer.terms.plan.bands.all(band => {
-      before.lots.get(band.lot)?.colour == band.colour
-        and after.lots.get(band.lot)?.colour == band.colour
+    offer.status is not :accepted or offer.terms.plan.loads.all(load => {
+      before.lots.get(load.lot)?.colour == load.colour
+        and after.lots.get(load.lot)?.colour == load.colour
     })
   })
 }
@@ -137,7 +137,7 @@ pub fn sales_touch_nothing_else(before: State, after: State) -> Bool {
     if offer.status is not :accepted { return true }
     after.offers.all_changes(before.offers, (changed, _, _) => changed == id)
       and after.lots.all_changes(before.lots, (number, _, _) => {
-        offer.terms.plan.bands.any(band => band.lot == number)
+        offer.terms.plan.loads.any(load => load.lot == number)
       })
   })
 }

@@ -8,6 +8,7 @@ import server/store
 import ../share/picks { Pick }
 import ../share/plan { Measurements, Plan }
 import ../share/slates { Amount, Lot, Name, Note }
+import ./old_rows { TermsV1 }
 import ./roles { Role }
 import ./rules
 
@@ -26,6 +27,15 @@ pub data Terms {
   message: Note,
   email: Text,
   made_at: Moment,
+}
+
+pub Terms is store.Row {
+  version = 2
+
+  fn upgrade(take old: TermsV1) -> Terms {
+    TermsV1 { roof_id, roof_name, plan, amount, message, email, made_at } = take old
+    Terms { roof_id, roof_name, plan: plan.upgraded(), amount, message, email, made_at }
+  }
 }
 
 pub type Status = waiting | accepted | declined | withdrawn

@@ -1,7 +1,7 @@
 // These tests break each rule in `State.rules` on purpose. The mutations never do, so nothing else
 // would notice if a rule were weakened or removed. Each names the rule that it expects to break, so
 // that another can't stand in for it.
-import ../share/plan { Band }
+import ../share/plan { Load, one_slope }
 import ../share/slates { Colour, Slate }
 
 const duchess = Lot {
@@ -23,7 +23,7 @@ const shed = Roof {
 const terms = Terms {
   roof_id: "porch",
   roof_name: "Shed",
-  plan: Plan { roof: shed.measurements, bands: [Band(duchess, 3)] },
+  plan: Plan { slopes: one_slope(shed.measurements), loads: [Load(duchess, [3])] },
   amount: 100.00,
   message: "",
   email: "ann@example.com",
@@ -138,19 +138,25 @@ test "a new offer is for its roofer's roof, laid from the lots on the board" {
   expect broken_by_offering(it => it.amount = 1.00) is none
   expect broken_by_offering(it => it.roof_id = each("forge", "nowhere")) == rule
   expect broken_by_offering(it => it.roof_name = "Chapel") == rule
-  expect broken_by_offering(it => it.plan.roof.width = 300) == rule
+  expect broken_by_offering(it => it.plan.slopes[0].measurements.width = 300) == rule
 
-  bands: List<Band> = each(
+  loads: List<Load> = each(
     [],
-    [Band(duchess, 2)],
-    [Band(duchess, 4)],
-    [Band(Lot { ..duchess, price: 0.01 }, 3)],
-    [Band(Lot { ..duchess, slate: Slate { length: 900, width: 300 } }, 3)],
-    [Band(Lot { ..duchess, number: 2 }, 3)],
+    [Load(duchess, [2])],
+    [Load(duchess, [4])],
+    [Load(Lot { ..duchess, price: 0.01 }, [3])],
+    [Load(Lot { ..duchess, slate: Slate { length: 900, width: 300 } }, [3])],
+    [Load(Lot { ..duchess, number: 2 }, [3])],
   )
-  expect broken_by_offering(it => it.plan = Plan { roof: shed.measurements, bands }) == rule
+  expect broken_by_offering(it => it.plan = Plan { slopes: one_slope(shed.measurements), loads })
+    == rule
 
-  bare = Terms { ..terms, roof_id: "bare", plan: Plan { roof: shed.measurements, bands: [] } }
+  bare = Terms {
+    ..terms,
+    roof_id: "bare",
+    plan: Plan { slopes: one_slope(shed.measurements), loads: [] },
+  }
+
   expect broken_rule("ann", db => db.offers.put("new", Private("ann", Offer { terms: bare })))
     == rule
 }

@@ -1,6 +1,6 @@
 // Whether the yard has a plan's slates as they were offered for, and taking them when it's sold.
 import calls
-import ../share/plan { Band, Plan }
+import ../share/plan { Load, Plan }
 import ../share/slates { Lot, Pounds }
 import ../share/wording
 import ./rules
@@ -10,46 +10,46 @@ import ./state { State }
 pub data Warning { key lot: Int, message: Text }
 
 pub fn shortages(db: State, plan: Plan) -> List<Warning> {
-  short = plan.bands.filter(band => db.slates_left(band.lot) < band.slates(plan.roof))
-  short.map(band => {
-    left = wording.slate_count(db.slates_left(band.lot))
-    needed = band.slates(plan.roof).with_commas()
+  short = plan.loads.filter(load => db.slates_left(load.lot) < load.slates(plan.slopes))
+  short.map(load => {
+    left = wording.slate_count(db.slates_left(load.lot))
+    needed = load.slates(plan.slopes).with_commas()
     Warning {
-      lot: band.lot,
-      message: "Lot {band.lot} ({band.name}) has {left} left, of the {needed} needed.",
+      lot: load.lot,
+      message: "Lot {load.lot} ({load.name}) has {left} left, of the {needed} needed.",
     }
   })
 }
 
 pub fn colour_changes(db: State, plan: Plan) -> List<Warning> {
-  claim result.is_empty() == every band in plan.bands {
-    if db.lots.row(band.lot) is some(lot) { lot.colour == band.colour }
+  claim result.is_empty() == every load in plan.loads {
+    if db.lots.row(load.lot) is some(lot) { lot.colour == load.colour }
   }
 
-  plan.bands.filter_map(band => {
-    colour = try db.lots.read(band.lot, lot => lot.colour)
-    if colour == band.colour { return none }
+  plan.loads.filter_map(load => {
+    colour = try db.lots.read(load.lot, lot => lot.colour)
+    if colour == load.colour { return none }
     Warning {
-      lot: band.lot,
-      message: "Lot {band.lot} ({band.name}) was {band.colour.label}, and is now {colour.label}.",
+      lot: load.lot,
+      message: "Lot {load.lot} ({load.name}) was {load.colour.label}, and is now {colour.label}.",
     }
   })
 }
 
 pub fn price_changes(db: State, plan: Plan) -> List<Warning> {
   claim every number: Int {
-    result.any(warning => warning.lot == number) == plan.bands.any(band => {
-      band.lot == number and db.lots.row(number) is some(lot) and lot.price != band.price
+    result.any(warning => warning.lot == number) == plan.loads.any(load => {
+      load.lot == number and db.lots.row(number) is some(lot) and lot.price != load.price
     })
   }
 
-  plan.bands.filter_map(band => {
-    price = try db.lots.read(band.lot, lot => lot.price)
-    if price == band.price { return none }
-    (was, now) = (wording.pounds(band.price), wording.pounds(price))
+  plan.loads.filter_map(load => {
+    price = try db.lots.read(load.lot, lot => lot.price)
+    if price == load.price { return none }
+    (was, now) = (wording.pounds(load.price), wording.pounds(price))
     Warning {
-      lot: band.lot,
-      message: "Lot {band.lot} ({band.name}) was {was} a slate, and is now {now}.",
+      lot: load.lot,
+      message: "Lot {load.lot} ({load.name}) was {was} a slate, and is now {now}.",
     }
   })
 }
@@ -65,20 +65,20 @@ pub data Summary {
 pub fn summary(db: State, plan: Plan) -> Summary {
   // Each of the plan's slates is counted once, at the price that its lot has now.
   claim result.list_price_today?.units
-    == if are_prices_kept(db, plan.bands) { none } else { some(pence_today(db, plan, plan.bands)) }
+    == if are_prices_kept(db, plan.loads) { none } else { some(pence_today(db, plan, plan.loads)) }
 
   var is_short = false, has_changed_colour = false, has_changed_price = false
   var total: Pounds = 0.00
-  for done, band in plan.bands {
-    invariant has_changed_price != are_prices_kept(db, plan.bands[..done])
-    invariant total.units == pence_today(db, plan, plan.bands[..done])
+  for done, load in plan.loads {
+    invariant has_changed_price != are_prices_kept(db, plan.loads[..done])
+    invariant total.units == pence_today(db, plan, plan.loads[..done])
 
-    (count, colour, price) = db.lots.read(band.lot, lot => (lot.count, lot.colour, lot.price))
+    (count, colour, price) = db.lots.read(load.lot, lot => (lot.count, lot.colour, lot.price))
       else panic("no lot is ever removed")
-    slates = band.slates(plan.roof)
+    slates = load.slates(plan.slopes)
     if count < slates { is_short = true }
-    if colour != band.colour { has_changed_colour = true }
-    if price != band.price { has_changed_price = true }
+    if colour != load.colour { has_changed_colour = true }
+    if price != load.price { has_changed_price = true }
     total += price * slates
   }
 
@@ -89,36 +89,36 @@ pub fn summary(db: State, plan: Plan) -> Summary {
   }
 }
 
-spec fn are_prices_kept(db: State, bands: [Band]) -> Bool {
-  every band in bands { db.lots.row(band.lot)?.price == band.price }
+spec fn are_prices_kept(db: State, loads: [Load]) -> Bool {
+  every load in loads { db.lots.row(load.lot)?.price == load.price }
 }
 
-spec fn pence_today(db: State, plan: Plan, bands: [Band]) -> Int {
-  bands.sum(band => (db.lots.row(band.lot)?.price.units else 0) * band.slates(plan.roof))
+spec fn pence_today(db: State, plan: Plan, loads: [Load]) -> Int {
+  loads.sum(load => (db.lots.row(load.lot)?.price.units else 0) * load.slates(plan.slopes))
 }
 
 // Whether the yard has the slates for either plan, but not for both.
 pub fn are_rivals(db: State, one: Plan, other: Plan) -> Bool {
   if not shortages(db, one).is_empty() or not shortages(db, other).is_empty() { return false }
-  one.bands.any(band => {
-    same_lot = other.bands.first_where(it => it.lot == band.lot) else return false
-    band.slates(one.roof) + same_lot.slates(other.roof) > db.slates_left(band.lot)
+  one.loads.any(load => {
+    same_lot = other.loads.first_where(it => it.lot == load.lot) else return false
+    load.slates(one.slopes) + same_lot.slates(other.slopes) > db.slates_left(load.lot)
   })
 }
 
 // Takes all of the plan's slates out of their lots, or else fails and takes none.
 pub fn take_slates(edit db: State, plan: Plan) {
   claim never panics
-  claim succeeds == every band in plan.bands {
-    band.slates(plan.roof) <= (old db).slates_left(band.lot)
-      and (old db).lots.row(band.lot)?.colour == band.colour
+  claim succeeds == every load in plan.loads {
+    load.slates(plan.slopes) <= (old db).slates_left(load.lot)
+      and (old db).lots.row(load.lot)?.colour == load.colour
   }
 
   claim if fails { identical(db, old db) }
   claim if succeeds {
-    every band in plan.bands {
-      db.slates_left(band.lot) == (old db).slates_left(band.lot) - band.slates(plan.roof)
-        and db.lots.row(band.lot)?.colour == band.colour
+    every load in plan.loads {
+      db.slates_left(load.lot) == (old db).slates_left(load.lot) - load.slates(plan.slopes)
+        and db.lots.row(load.lot)?.colour == load.colour
     }
   }
 
@@ -128,7 +128,7 @@ pub fn take_slates(edit db: State, plan: Plan) {
   // Nothing else changes.
   claim identical(db.offers, old db.offers) and identical(db.roofs, old db.roofs)
   claim every number: Int {
-    plan.bands.any(band => band.lot == number)
+    plan.loads.any(load => load.lot == number)
       or identical(db.lots.row(number), old db.lots.row(number))
   }
 
@@ -137,20 +137,20 @@ pub fn take_slates(edit db: State, plan: Plan) {
     fail calls.invalid("Nothing was sold. {reasons.map(it => it.message).join(" ")}")
   }
 
-  for done, band in plan.bands {
-    invariant every taken in plan.bands[..done] {
+  for done, load in plan.loads {
+    invariant every taken in plan.loads[..done] {
       (old db).lots.row(taken.lot) is some(was)
         and db.lots.row(taken.lot) is some(rest)
-        and rest.count == was.count - taken.slates(plan.roof)
+        and rest.count == was.count - taken.slates(plan.slopes)
         and rest.colour == was.colour
     }
 
     invariant every number: Int {
-      plan.bands[..done].any(taken => taken.lot == number)
+      plan.loads[..done].any(taken => taken.lot == number)
         or identical(db.lots.row(number), old db.lots.row(number))
     }
 
-    lot = db.lots.get(band.lot) else panic("it isn't short")
-    db.put_lot(band.lot, Lot { ..lot, count: lot.count - band.slates(plan.roof) })
+    lot = db.lots.get(load.lot) else panic("it isn't short")
+    db.put_lot(load.lot, Lot { ..lot, count: lot.count - load.slates(plan.slopes) })
   }
 }

@@ -73,6 +73,6 @@ export async function offerMany(roofer, lots, count) {
     offers.push({ id, roofer });
   }
 
-  assert.equal(seen.bands.length, lots.length);
+  assert.equal(seen.loads.length, lots.length);
   return offers;
 }

@@ -1,5 +1,6 @@
-// Draws a plan as the roof would look from straight above its slope. One unit is a millimetre.
-import ../../share/plan { Band, Measurements, Millimetres, Plan, millimetres }
+// Draws a slope as it would look from straight above. One unit is a millimetre.
+import ../../share/plan { Measurements, Millimetres, millimetres }
+import ../../share/slope_plan { Band, SlopePlan }
 import ../../share/wording
 
 // Beyond this, a row is thinner than a pixel, so each band is drawn as one block.
@@ -11,7 +12,7 @@ const batten_spacing = 200
 // A band, with the distance up the slope and the number of rows that are below it.
 pub data Placed { band: Band, bottom: Millimetres, rows_below: Int }
 
-pub fn placed_bands(plan: Plan) -> List<Placed> {
+pub fn placed_bands(plan: SlopePlan) -> List<Placed> {
   var placed = List<Placed>(), bottom: Millimetres = 0.0, rows_below = 0
   for band in plan.bands {
     placed.push(Placed { band, bottom, rows_below })
@@ -27,7 +28,7 @@ fn from_ridge(roof: Measurements, height: Millimetres) -> Millimetres {
   millimetres(roof.height) - height
 }
 
-pub view RoofDrawing(plan: Plan, has_labels: Bool = false) {
+pub view SlopeDrawing(plan: SlopePlan, has_labels: Bool = false) {
   live roof = plan.roof
   live placed = placed_bands(plan)
 
@@ -68,9 +69,9 @@ pub view RoofDrawing(plan: Plan, has_labels: Bool = false) {
   </svg>
 }
 
-fn description(plan: Plan) -> Text {
+fn description(plan: SlopePlan) -> Text {
   "{plan.rows().with_noun("row", "rows")} from {plan.bands.size.with_noun("lot", "lots")}. "
-    + wording.coverage(plan)
+    + wording.coverage(plan.uncovered)
 }
 
 // The rafters and battens show wherever no slate covers them. Each set is one thick dashed line.
@@ -154,7 +155,7 @@ fn dashes(slate_width: Int, runs: [Int]) -> Text {
   runs.map(slates => "{slates * slate_width}").join(" ")
 }
 
-view Labels(plan: Plan, placed: List<Placed>, size: Int) {
+view Labels(plan: SlopePlan, placed: List<Placed>, size: Int) {
   live ridge = millimetres(plan.roof.height)
 
   <g class="labels" font-size={size} stroke-width={max(1, size / 4)}>
@@ -168,8 +169,8 @@ view Labels(plan: Plan, placed: List<Placed>, size: Int) {
         "{it.band.name} · {it.band.rows.with_noun("row", "rows")}"
       </Label>
     }
-    <Label roof={plan.roof} from={plan.climb()} to={@ridge} size={size}>
-      "{wording.coverage(plan)}"
+    <Label roof={plan.roof} from={plan.climb} to={@ridge} size={size}>
+      "{wording.coverage(plan.uncovered)}"
     </Label>
   </g>
 }

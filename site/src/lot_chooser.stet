@@ -81,10 +81,10 @@ view RowLimit(limit: RowCount?, on.limit: RowCount?, ...input) {
 
 // Says how many rows a lot gives or could give, or else why it can't give any.
 view LotUse(lot: Lot, plan: Plan, is_picked: Bool) {
-  live possible = rows_in_lot(plan.roof, lot)
+  live possible = rows_in_lot(plan.slopes[0].measurements, lot)
 
-  if plan.bands.first_where(band => band.lot == lot.number) is some(band) {
-    <strong>"{band.rows} of {@possible.with_noun("row", "rows")}"</strong>
+  if plan.loads.first_where(load => load.lot == lot.number) is some(load) {
+    <strong>"{load.rows[0]} of {@possible.with_noun("row", "rows")}"</strong>
   } else if @possible == 0 {
     <span class={if is_picked { "warning" } else { "muted" }}>
       {why_no_rows(lot, plan)}
@@ -98,5 +98,9 @@ view LotUse(lot: Lot, plan: Plan, is_picked: Bool) {
 
 fn why_no_rows(lot: Lot, plan: Plan) -> Str {
   if lot.count == 0 { return "None left" }
-  if lot.slate.length <= plan.roof.lap { "Too short for the lap" } else { "Too few for a row" }
+  if lot.slate.length <= plan.slopes[0].measurements.lap {
+    "Too short for the lap"
+  } else {
+    "Too few for a row"
+  }
 }

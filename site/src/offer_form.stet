@@ -9,7 +9,7 @@ import ./layout { Field }
 pub view OfferButton(roof_id: Text, plan: Plan) {
   var is_open = false
 
-  <button class="primary" disabled={plan.bands.is_empty()} on.click={@is_open = true}>
+  <button class="primary" disabled={plan.loads.is_empty()} on.click={@is_open = true}>
     "Offer for these slates"
   </button>
   if @is_open {
@@ -24,10 +24,10 @@ view OfferDialog(roof_id: Text, plan: Plan, on.close) {
   <AlertDialog aria-label="Make an offer" on.close={on.close()}>
     <h2>"Make an offer"</h2>
     <ul class="list">
-      for band in plan.bands {
+      for load in plan.loads {
         <li>
-          <div>"{band.slates(plan.roof).with_commas()} × {band.name}"</div>
-          <span class="number">{wording.pounds(band.cost(plan.roof))}</span>
+          <div>"{load.slates(plan.slopes).with_commas()} × {load.name}"</div>
+          <span class="number">{wording.pounds(load.cost(plan.slopes))}</span>
         </li>
       }
       <li>
@@ -35,8 +35,8 @@ view OfferDialog(roof_id: Text, plan: Plan, on.close) {
         <strong class="number">{wording.pounds(plan.list_price())}</strong>
       </li>
     </ul>
-    if plan.uncovered() > 0.0 {
-      <p class="alert warning">"These slates leave {wording.coverage(plan)}."</p>
+    if plan.uncovered(0) > 0.0 {
+      <p class="alert warning">"These slates leave {wording.coverage(plan.uncovered(0))}."</p>
     }
     <form on.submit={_ = await Server.offers.make(roof_id, @decision.seen, form)}>
       <Field

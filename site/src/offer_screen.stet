@@ -21,7 +21,9 @@ pub view OfferDetail(offer: ShownOffer, is_roofer_disabled: Bool = false) {
   live terms = offer.terms
 
   <header>
-    <hgroup><h1>{@terms.roof_name}</h1><p>{wording.roof_size(@terms.plan.roof)}</p></hgroup>
+    <hgroup>
+      <h1>{@terms.roof_name}</h1><p>{wording.roof_size(@terms.plan.slopes[0].measurements)}</p>
+    </hgroup>
   </header>
   <div class="beside-plan offer">
     <div class="stack plan-side"><PlanPicture plan={@terms.plan}/></div>

@@ -4,17 +4,20 @@ import extra/data_table { column }
 import extra/zoomable { Zoomable }
 import ../../share/plan { Millimetres, Plan }
 import ../../share/slates { Colour, Pounds, Slate }
+import ../../share/slope_plan { SlopePlan, slopes_of }
 import ../../share/wording
-import ./drawing { RoofDrawing, placed_bands }
+import ./drawing { SlopeDrawing, placed_bands }
 import ./lot_title { LotTitle }
 
 pub view PlanPicture(plan: Plan) {
-  <Zoomable label="The roof" class="plan-picture"><RoofDrawing plan={plan} has_labels/></Zoomable>
+  <Zoomable label="The roof" class="plan-picture">
+    <SlopeDrawing plan={slopes_of(plan)[0]} has_labels/>
+  </Zoomable>
   <dl class="stats plan-figures">
     <div>
       <dt>"Uncovered"</dt>
-      <dd class.warning={plan.uncovered() > 0.0}>
-        if plan.uncovered() > 0.0 { "{wording.distance(plan.uncovered())}" } else { "None" }
+      <dd class.warning={plan.uncovered(0) > 0.0}>
+        if plan.uncovered(0) > 0.0 { "{wording.distance(plan.uncovered(0))}" } else { "None" }
       </dd>
     </div>
     <div><dt>"Rows"</dt><dd>{plan.rows().with_commas()}</dd></div>
@@ -40,7 +43,7 @@ data Line {
 
 Line is fields.Fields
 
-fn lines_of(plan: Plan) -> List<Line> {
+fn lines_of(plan: SlopePlan) -> List<Line> {
   placed_bands(plan).map(placed => {
     band = placed.band
     (first, last) = (placed.rows_below + 1, placed.rows_below + band.rows)
@@ -62,7 +65,7 @@ fn lines_of(plan: Plan) -> List<Line> {
 
 // What a roofer needs to set out the battens, and the quarry to load the slates.
 pub view Schedule(plan: Plan) {
-  live lines = lines_of(plan)
+  live lines = lines_of(slopes_of(plan)[0])
   live columns = [
     column("name", "Lot", sortable: false, width: 260),
     column("rows", "Rows", sortable: false),

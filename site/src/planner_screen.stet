@@ -5,6 +5,7 @@ import router
 import widgets/dialog
 import widgets/toasts
 import ../../share/picks { Pick, plan_for }
+import ../../share/plan { one_slope }
 import ../../share/slates { Lot }
 import ../../share/suggesting { cheap_picks }
 import ../../share/wording
@@ -38,7 +39,7 @@ view Planning(planner: Planner, board: List<Lot>) {
 
   // A tick is drawn at once, and goes back if it can't be saved.
   live picked = Server.roofs.set_picks.pending_for(@roof.id)?.picks else planner.picks
-  live plan = plan_for(@roof.details.measurements, @picked, @known_lots)
+  live plan = plan_for(one_slope(@roof.details.measurements), @picked, @known_lots)
 
   fn suggest() {
     suggested = cheap_picks(@roof.details.measurements, board)

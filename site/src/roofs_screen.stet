@@ -1,8 +1,9 @@
 // The user's own roofs.
 import icons { Icon }
+import ../../share/slope_plan { slopes_of }
 import ../../share/wording
 import ../../src/roofs { ListedRoof }
-import ./drawing { RoofDrawing }
+import ./drawing { SlopeDrawing }
 import ./layout { Shell }
 import ./offer_status { StatusBadge }
 import ./roof_form { NewRoofDialog }
@@ -36,16 +37,18 @@ pub view NewRoofButton() {
 }
 
 view RoofCard(roof: ListedRoof) {
-  live plan = roof.plan
+  live plan = slopes_of(roof.plan)[0]
 
   <li class="card">
-    <div class="thumbnail"><RoofDrawing plan={@plan}/></div>
+    <div class="thumbnail"><SlopeDrawing plan={@plan}/></div>
     <h2><a href="/roofs/{roof.id}">{roof.name}</a></h2>
     <p class="muted">{wording.roof_size(@plan.roof)}</p>
     <p class="row">
-      <span class="badge" class.warning={@plan.uncovered() > 0.0}>{wording.coverage(@plan)}</span>
+      <span class="badge" class.warning={@plan.uncovered > 0.0}>
+        {wording.coverage(@plan.uncovered)}
+      </span>
       if roof.status is some(status) { <StatusBadge status={status}/> }
-      <strong class="end number">{wording.pounds(@plan.list_price())}</strong>
+      <strong class="end number">{wording.pounds(roof.plan.list_price())}</strong>
     </p>
   </li>
 }
