@@ -61,7 +61,7 @@ test "nobody else can test a guess at a roof" with scenarios {
     roof = ann.send(Server.roofs.planner(add_roof(ann, "Shed", [1]))).roof
     plan = plan_of(ann, roof.id)
     var wider = copy roof.details
-    wider.measurements.width = 5_000
+    wider.slopes[0].measurements.width = 5_000
     _ = worlds.secretly(owner: ann, outsiders: [quarry, bo, anonymous()], () => {
       ann.post_call(Server.roofs.update(roof.id, Edit.of(roof.details, wider)))
     })

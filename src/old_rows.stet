@@ -1,8 +1,13 @@
 // Rows as they were saved while a roof had only one slope. Old data is read with these types, so
 // they mustn't change.
 import server/store
+import ../share/picks { Pick }
 import ../share/plan { Load, Measurements, Plan, RowCount, one_slope }
 import ../share/slates { Amount, Colour, Name, Note, Price, Slate }
+
+pub data RoofV1 { name: Name, measurements: Measurements, picks: List<Pick> = [] }
+
+pub RoofV1 is store.Row
 
 pub data TermsV1 {
   roof_id: Text,

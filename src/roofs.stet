@@ -4,7 +4,7 @@ import server/backend { Tx, User }
 import server/private_rows { Private }
 import ../share/laying
 import ../share/picks { Pick, chosen, pick_of, plan_for }
-import ../share/plan { Measurements, Plan, one_slope }
+import ../share/plan { Plan, Slopes }
 import ../share/slates { Lot, Name }
 import ./access
 import ./offers { ShownOffer }
@@ -12,7 +12,7 @@ import ./quotas
 import ./rules
 import ./state { Roof, State, Status }
 
-pub data RoofDetails { name: Name, measurements: Measurements }
+pub data RoofDetails { name: Name, slopes: Slopes }
 pub data OwnRoof { key id: Text, details: RoofDetails }
 
 // `status` is that of the roof's latest offer. While that stands, `plan` is the one that was
@@ -29,9 +29,7 @@ pub data Planner {
   may_offer: Bool,
 }
 
-fn details_of(roof: Roof) -> RoofDetails {
-  RoofDetails { name: roof.name, measurements: roof.measurements }
-}
+fn details_of(roof: Roof) -> RoofDetails { RoofDetails { name: roof.name, slopes: roof.slopes } }
 
 fn picked_lots(db: State, roof: Roof) -> List<Lot> {
   roof.picks.map(pick => access.lot(db, pick.lot))
@@ -40,7 +38,7 @@ fn picked_lots(db: State, roof: Roof) -> List<Lot> {
 pub fn current_plan(db: State, roof: Roof) -> Plan {
   // The rule about new offers is proved from this.
   claim if succeeds and rules.are_under_their_numbers(db.lots) {
-    result == laying.lay(one_slope(roof.measurements), rules.choices_for(roof, db.lots))
+    result == laying.lay(roof.slopes, rules.choices_for(roof, db.lots))
   }
 
   lots = picked_lots(db, roof)
@@ -54,7 +52,7 @@ pub fn current_plan(db: State, roof: Roof) -> Plan {
     chosen(roof.picks, lots) == rules.choices_for(roof, db.lots)
   }
 
-  plan_for(one_slope(roof.measurements), roof.picks, lots)
+  plan_for(roof.slopes, roof.picks, lots)
 }
 
 // Gives the newest first.
@@ -86,12 +84,12 @@ export query planner(user: User, db: State, id: Text) -> Planner {
 export mutation add(user: User, edit db: State, edit tx: Tx, details: RoofDetails) -> Text {
   claim succeeds == (quotas.unbought_roofs(old db, user.id) < quotas.most_unbought_roofs)
   claim if succeeds {
-    rules.saved_roof(db, user.id, result)?.measurements == details.measurements
+    rules.saved_roof(db, user.id, result)?.slopes == details.slopes
   }
 
   quotas.check_room_for_roof(db, user.id)
   id = tx.new_id()
-  roof = Roof { name: details.name, measurements: details.measurements }
+  roof = Roof { name: details.name, slopes: details.slopes }
   db.roofs.insert((user.id, id), Private(user.id, roof))
   id
 }
@@ -106,7 +104,7 @@ export mutation update(
     rules.saved_roof(old db, user.id, id) is some(was)
       and change.over(details_of(was)) returns typed
       and rules.saved_roof(db, user.id, id) is some(now)
-      and now.measurements == typed.measurements
+      and now.slopes == typed.slopes
       and now.picks == was.picks
   }
 
@@ -114,7 +112,7 @@ export mutation update(
 
   roof = access.roof_to_change(db, user, id)
   details = change.over(details_of(roof))
-  save(edit db, user, id, Roof { ..roof, name: details.name, measurements: details.measurements })
+  save(edit db, user, id, Roof { ..roof, name: details.name, slopes: details.slopes })
   details
 }
 
@@ -132,7 +130,7 @@ export mutation set_picks(user: User, edit db: State, id: Text, picks: List<Pick
   claim if succeeds {
     rules.saved_roof(old db, user.id, id) is some(was)
       and rules.saved_roof(db, user.id, id) is some(now)
-      and now.measurements == was.measurements
+      and now.slopes == was.slopes
       and (every pick in now.picks { picks.has(pick) })
       and every pick in picks {
         now.picks.has(pick)

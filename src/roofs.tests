@@ -1,5 +1,6 @@
 import test_tabs { BrowserTab, css }
 import server/scenarios { TestClient, becomes_true, wait }
+import ../share/plan { Measurements, one_slope }
 import ./account { joined, signed_in }
 import ./lots { change_lot, list_lot, stocked_quarry, table_rows }
 import ./main { play }
@@ -9,7 +10,7 @@ const shed = Measurements { width: 3_100, height: 2_400, lap: 75 }
 
 // Returns the id of a new roof, for which these lots are picked.
 pub fn add_roof(roofer: TestClient, name: Str, lots: [Int]) -> Text {
-  id = roofer.send(Server.roofs.add(RoofDetails { name, measurements: shed }))
+  id = roofer.send(Server.roofs.add(RoofDetails { name, slopes: one_slope(shed) }))
   left_out = roofer.send(Server.roofs.set_picks(id, lots.map(lot => Pick { lot })))
   expect left_out.is_empty()
   id
@@ -284,10 +285,8 @@ test "a roof of the most rows that the limits allow is still drawn" with scenari
   play(() => {
     ann = joined("ann")
     lot = list_lot(signed_in("admin"), "Slivers", 301, 300, 100_000, 1_000.00)
-    measurements = Measurements { width: 300, height: 20_000, lap: 300 }
-    tab = ann.open_tab(
-      "/roofs/{ann.send(Server.roofs.add(RoofDetails { name: "Spire", measurements }))}"
-    )
+    slopes = one_slope(Measurements { width: 300, height: 20_000, lap: 300 })
+    tab = ann.open_tab("/roofs/{ann.send(Server.roofs.add(RoofDetails { name: "Spire", slopes }))}")
     tab.click("Use lot {lot}, Slivers")
     expect figures(tab) == ["None", "40,000", "40,000", "£40,000,000.00"]
     expect tab.count(css(".band")) == 1 and tab.count(css(".course")) == 0

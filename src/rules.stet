@@ -5,7 +5,7 @@ import server/members { Members }
 import server/private_rows { Private }
 import server/store { Table }
 import ../share/laying { Choice }
-import ../share/plan { Plan, one_slope }
+import ../share/plan { Plan }
 import ../share/slates { Lot }
 import ./quotas
 import ./state { Offer, Roof, State }
@@ -66,7 +66,7 @@ pub fn new_offers_are_laid(before: State, after: State) -> Bool {
     roof = opened(before.roofs.get((stored.owner, terms.roof_id)) else return false)
     terms.roof_name == roof.name
       and not terms.plan.loads.is_empty()
-      and terms.plan == laying.lay(one_slope(roof.measurements), choices_for(roof, before.lots))
+      and terms.plan == laying.lay(roof.slopes, choices_for(roof, before.lots))
   })
 }
 

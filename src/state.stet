@@ -6,9 +6,9 @@ import server/private_rows { Private }
 import server/saved_state
 import server/store
 import ../share/picks { Pick }
-import ../share/plan { Measurements, Plan }
+import ../share/plan { Plan, Slopes, one_slope }
 import ../share/slates { Amount, Lot, Name, Note }
-import ./old_rows { TermsV1 }
+import ./old_rows { RoofV1, TermsV1 }
 import ./roles { Role }
 import ./rules
 
@@ -16,7 +16,15 @@ import ./rules
 pub type UserName = Text
   where not it.is_blank() and it.char_count() <= 100, "Enter a name of up to 100 characters."
 
-pub data Roof { name: Name, measurements: Measurements, picks: List<Pick> = [] }
+pub data Roof { name: Name, slopes: Slopes, picks: List<Pick> = [] }
+
+pub Roof is store.Row {
+  version = 2
+
+  fn upgrade(take old: RoofV1) -> Roof {
+    Roof { name: old.name, slopes: one_slope(old.measurements), picks: old.picks }
+  }
+}
 
 // What a roofer offered. It has its own plan, so it reads the same however the board changes.
 pub data Terms {

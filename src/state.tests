@@ -1,7 +1,7 @@
 // These tests break each rule in `State.rules` on purpose. The mutations never do, so nothing else
 // would notice if a rule were weakened or removed. Each names the rule that it expects to break, so
 // that another can't stand in for it.
-import ../share/plan { Load, one_slope }
+import ../share/plan { Load, Measurements }
 import ../share/slates { Colour, Slate }
 
 const duchess = Lot {
@@ -15,7 +15,7 @@ const duchess = Lot {
 
 const shed = Roof {
   name: "Shed",
-  measurements: Measurements { width: 3_000, height: 2_000, lap: 100 },
+  slopes: one_slope(Measurements { width: 3_000, height: 2_000, lap: 100 }),
   picks: [Pick { lot: 1, row_limit: 3 }],
 }
 
@@ -23,7 +23,7 @@ const shed = Roof {
 const terms = Terms {
   roof_id: "porch",
   roof_name: "Shed",
-  plan: Plan { slopes: one_slope(shed.measurements), loads: [Load(duchess, [3])] },
+  plan: Plan { slopes: shed.slopes, loads: [Load(duchess, [3])] },
   amount: 100.00,
   message: "",
   email: "ann@example.com",
@@ -148,14 +148,9 @@ test "a new offer is for its roofer's roof, laid from the lots on the board" {
     [Load(Lot { ..duchess, slate: Slate { length: 900, width: 300 } }, [3])],
     [Load(Lot { ..duchess, number: 2 }, [3])],
   )
-  expect broken_by_offering(it => it.plan = Plan { slopes: one_slope(shed.measurements), loads })
-    == rule
+  expect broken_by_offering(it => it.plan = Plan { slopes: shed.slopes, loads }) == rule
 
-  bare = Terms {
-    ..terms,
-    roof_id: "bare",
-    plan: Plan { slopes: one_slope(shed.measurements), loads: [] },
-  }
+  bare = Terms { ..terms, roof_id: "bare", plan: Plan { slopes: shed.slopes, loads: [] } }
 
   expect broken_rule("ann", db => db.offers.put("new", Private("ann", Offer { terms: bare })))
     == rule

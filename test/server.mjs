@@ -4,7 +4,8 @@ import { spawn } from "node:child_process";
 import { setTimeout as sleep } from "node:timers/promises";
 
 const password = "a-password";
-export const spire = { name: "Spire", measurements: { width: 300, height: 20_000, lap: 99 } };
+const measurements = { width: 300, height: 20_000, lap: 99 };
+export const spire = { name: "Spire", slopes: [{ id: 1, measurements }] };
 
 const settings = { SMTP: "log", ADMIN_EMAIL: "admin@example.com", ADMIN_PASSWORD: password };
 const server = spawn(process.env.PROGRAM, { env: { ...process.env, ...settings } });
@@ -41,9 +42,14 @@ export async function joined(name) {
   return call;
 }
 
+export async function signedIn(name) {
+  const call = client();
+  await call("account/sign_in", { email: `${name}@example.com`, password });
+  return call;
+}
+
 await logged(/^ready/m);
-export const quarry = client();
-await quarry("account/sign_in", { email: settings.ADMIN_EMAIL, password });
+export const quarry = await signedIn("admin");
 
 export async function idOf(name) {
   return (await quarry("people/list")).find(person => person.name === name).id;

@@ -5,7 +5,6 @@ import router
 import widgets/dialog
 import widgets/toasts
 import ../../share/picks { Pick, plan_for }
-import ../../share/plan { one_slope }
 import ../../share/slates { Lot }
 import ../../share/suggesting { cheap_picks }
 import ../../share/wording
@@ -39,10 +38,10 @@ view Planning(planner: Planner, board: List<Lot>) {
 
   // A tick is drawn at once, and goes back if it can't be saved.
   live picked = Server.roofs.set_picks.pending_for(@roof.id)?.picks else planner.picks
-  live plan = plan_for(one_slope(@roof.details.measurements), @picked, @known_lots)
+  live plan = plan_for(@roof.details.slopes, @picked, @known_lots)
 
   fn suggest() {
-    suggested = cheap_picks(@roof.details.measurements, board)
+    suggested = cheap_picks(@roof.details.slopes[0].measurements, board)
     if suggested.is_empty() {
       fail calls.invalid("No lot on the board can give this roof a row.")
     }
@@ -112,7 +111,7 @@ view RoofHeader(roof: OwnRoof) {
   <header>
     <hgroup>
       <h1>{roof.details.name}</h1>
-      <p>{wording.roof_size(roof.details.measurements)}</p>
+      <p>{wording.roof_size(roof.details.slopes[0].measurements)}</p>
     </hgroup>
     <div class="row">
       <button on.click={@is_editing = true}><Icon name={icons.ruler}/>"Change measurements"</button>

@@ -8,7 +8,11 @@ import ./layout { Field }
 const usual_lap = 75
 
 pub view NewRoofDialog(on.close) {
-  var draft = Draft<RoofDetails>.blank().preset((edit new) => new.measurements.lap.set(usual_lap))
+  var draft = Draft<RoofDetails>.blank().preset((edit new) => {
+    edit first = new.slopes.add()
+    first.id.set(1)
+    first.measurements.lap.set(usual_lap)
+  })
 
   <AlertDialog aria-label="Measure a roof" on.close={on.close()}>
     <h2>"Measure a roof"</h2>
@@ -54,9 +58,24 @@ pub view EditRoofDialog(roof: OwnRoof, on.close) {
 view RoofFields(edit roof: Draft<RoofDetails>) {
   <Field label="Name" value={edit @roof.name} placeholder="Chapel, south slope" required autofocus/>
   <div class="fields">
-    <Field label="Width (mm)" value={edit @roof.measurements.width} inputmode="numeric" required/>
-    <Field label="Height (mm)" value={edit @roof.measurements.height} inputmode="numeric" required/>
-    <Field label="Lap (mm)" value={edit @roof.measurements.lap} inputmode="numeric" required/>
+    <Field
+      label="Width (mm)"
+      value={edit @roof.slopes[0].measurements.width}
+      inputmode="numeric"
+      required
+    />
+    <Field
+      label="Height (mm)"
+      value={edit @roof.slopes[0].measurements.height}
+      inputmode="numeric"
+      required
+    />
+    <Field
+      label="Lap (mm)"
+      value={edit @roof.slopes[0].measurements.lap}
+      inputmode="numeric"
+      required
+    />
   </div>
   <small class="muted">
     "Measure the width along the eaves, and the height along the slope to the ridge. "

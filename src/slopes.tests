@@ -1,0 +1,180 @@
+// A roof of several slopes, from measuring it to buying its slates.
+import calls { Edit, Seen }
+import tasks
+import server/scenarios { TestClient, checkpoint, last_as_reply, wait }
+import ../share/picks { Pick }
+import ../share/plan { Measurements, Plan, Slope, one_slope }
+import ./account { joined, signed_in }
+import ./answers
+import ./lots { change_lot, counts, list_lot }
+import ./main { play }
+import ./offers { offer_for, statuses }
+import ./roofs { RoofDetails, plan_of }
+
+// Returns the quarry's admin, who has listed two lots of Heather slates.
+pub fn cottage_quarry() -> TestClient {
+  quarry = signed_in("admin")
+  _ = list_lot(quarry, "Countess", 500, 250, 100, 2.50)
+  _ = list_lot(quarry, "Ladies", 400, 200, 400, 1.20)
+  quarry
+}
+
+// A row of either slope takes 13 of lot 1, or 16 of lot 2.
+const side = Measurements { width: 3_100, height: 2_400, lap: 75 }
+
+const cottage = RoofDetails {
+  name: "Cottage",
+  slopes: [
+    Slope { id: 1, name: "South", measurements: side },
+    Slope { id: 2, name: "North", measurements: side },
+  ],
+}
+
+// Returns the id of a new roof of two slopes, for which both lots are ticked.
+pub fn add_cottage(roofer: TestClient) -> Text {
+  id = roofer.send(Server.roofs.add(cottage))
+  expect roofer.send(Server.roofs.set_picks(id, [Pick { lot: 1 }, Pick { lot: 2 }])).is_empty()
+  id
+}
+
+fn change_slopes(roofer: TestClient, id: Str, change: fn(edit List<Slope>)) {
+  var slopes: List<Slope> = copy cottage.slopes
+  change(edit slopes)
+  _ = roofer.send(Server.roofs.update(id, Edit.of(cottage, RoofDetails { ..cottage, slopes })))
+}
+
+// Each lot's rows on each slope.
+fn rows_of(plan: Plan) -> List<List<Int>> {
+  plan.loads.map(load => load.rows.map(rows => Int(rows)))
+}
+
+test "a roof's slopes share its lots, and the ticks stay when one is removed" with scenarios {
+  play(() => {
+    (_, ann) = (cottage_quarry(), joined("ann"))
+    id = add_cottage(ann)
+    expect rows_of(plan_of(ann, id)) == [[4, 3], [10, 11]]
+    change_slopes(ann, id, slopes => slopes.truncate(1))
+    expect rows_of(plan_of(ann, id)) == [[7], [6]] and plan_of(ann, id).list_price() == 342.70
+  })
+}
+
+// A roof's details as JSON, since its type can't hold one that's outside the limits.
+fn details_json(widths: [Int], slope_name: Str) -> Text {
+  slopes = List.filled_by(widths.size, at => {
+    sizes = "\{\"width\":{widths[at]},\"height\":2400,\"lap\":75}"
+    "\{\"id\":{at},\"name\":\"{slope_name}\",\"measurements\":{sizes}}"
+  })
+
+  "\{\"name\":\"Hall\",\"slopes\":[{slopes.join(",")}]}"
+}
+
+test "a roof needs 1 to 8 slopes, each within the limits" with scenarios {
+  (widths, name_size, is_fair): (List<Int>, Int, Bool) = each(
+    (List.filled(8, 300), 60, true),
+    ([], 60, false),
+    (List.filled(9, 300), 60, false),
+    ([3_100, 299], 60, false),
+    ([3_100, 300], 61, false),
+  )
+  (was, now) = (details_json([3_100], "South"), details_json(widths, "é".repeat(name_size)))
+  play(() => {
+    ann = joined("ann")
+    expect ann.post("/_calls/roofs/add", "\{\"details\":{was}}").status() == 200
+    id = ann.send(Server.roofs.list())[0].id
+    change = "\{\"id\":\"{id}\",\"change\":\{\"was\":{was},\"now\":{now}}}"
+    codes = [
+      ann.post("/_calls/roofs/add", "\{\"details\":{now}}").status(),
+      ann.post("/_calls/roofs/update", change).status(),
+    ]
+    saved = ann.send(Server.roofs.list()).map(roof => Int(roof.plan.slopes.size))
+    expect (codes, saved) == if is_fair { ([200, 200], [8, 8]) } else { ([400, 400], [1]) }
+  })
+}
+
+test "an offer is refused if a slope isn't as the roofer saw it" with scenarios {
+  play(() => {
+    (_, ann) = (cottage_quarry(), joined("ann"))
+    id = add_cottage(ann)
+    offering = Server.offers.make(id, Seen.of(plan_of(ann, id)), 600.00, "")
+
+    // At 2,399 mm, North has the very same rows.
+    height = each(2_000, 2_399)
+    change_slopes(ann, id, slopes => slopes[1].measurements.height = height)
+    expect ann.send(offering) fails e and e.code == "changed_elsewhere"
+    expect statuses(ann).is_empty()
+  })
+}
+
+test "an offer needs a row on some slope, but not on all" with scenarios {
+  play(() => {
+    (quarry, ann) = (cottage_quarry(), joined("ann"))
+    id = add_cottage(ann)
+    change_slopes(ann, id, slopes => slopes[0].measurements.width = 50_000)
+    _ = ann.send(Server.roofs.set_picks(id, []))
+    expect offer_for(ann, id, 1.00) fails e
+      and e.message == "Choose a lot that gives at least one row."
+    _ = ann.send(Server.roofs.set_picks(id, [Pick { lot: 1 }]))
+    expect rows_of(plan_of(ann, id)) == [[0, 7]]
+    quarry.send(Server.answers.accept(offer_for(ann, id, 200.00), ""))
+    expect counts(ann) == [9, 400]
+  })
+}
+
+test "an offer goes by each lot's total, and is sold whole or not at all" with scenarios {
+  play(() => {
+    (quarry, ann) = (cottage_quarry(), joined("ann"))
+    roof = add_cottage(ann)
+    (id, since) = (offer_for(ann, roof, 600.00), checkpoint())
+    for change in 0..3 {
+      expect change_slopes(ann, roof, slopes => match change {
+        0 => slopes.push(Slope { id: 3, measurements: side })
+        1 => slopes[1].measurements.lap = 80
+        else => slopes.truncate(1)
+      }) fails e and e.message.starts_with("This roof already has an offer")
+    }
+
+    // That's enough for either slope alone.
+    change_lot(quarry, 2, lot => lot.count = 335)
+    shortage: Text = "Lot 2 (Ladies) has 335 slates left, of the 336 needed."
+    for side_of_deal in [quarry, ann] {
+      expect side_of_deal.send(Server.offers.one(id)).warnings.shortages.map(it => it.message)
+        == [shortage]
+      expect side_of_deal.send(Server.offers.list()).map(it => it.is_short) == [true]
+    }
+
+    expect quarry.send(Server.answers.accept(id, "")) fails e
+      and e.message == "Nothing was sold. {shortage}"
+    expect counts(ann) == [100, 335]
+
+    change_lot(quarry, 2, lot => lot.count = 336)
+    change_lot(quarry, 2, lot => lot.price = 1.00)
+    warnings = ann.send(Server.offers.one(id)).warnings
+    expect warnings.shortages.is_empty() and warnings.list_price_today == 563.50
+    expect warnings.prices.map(it => it.message)
+      == ["Lot 2 (Ladies) was £1.20 a slate, and is now £1.00."]
+
+    quarry.send(Server.answers.accept(id, ""))
+    expect quarry.send(Server.lots.all()).map(lot => Int(lot.count)) == [9, 0]
+    wait(1m)
+    mails = since.outgoing_calls("MAIL")
+    expect mails.size == 1 and last_as_reply(mails).contains("£600.00 for 427 slates, for Cottage.")
+  })
+}
+
+test "offers are rivals by their totals, and only one is sold when both are accepted at once"
+    with scenarios {
+  play(() => {
+    (quarry, ann, bo) = (cottage_quarry(), joined("ann"), joined("bo"))
+    slopes = one_slope(Measurements { width: 2_000, height: 1_300, lap: 75 })
+    porch = bo.send(Server.roofs.add(RoofDetails { name: "Porch", slopes }))
+    _ = bo.send(Server.roofs.set_picks(porch, [Pick { lot: 2 }]))
+    ids = [offer_for(ann, add_cottage(ann), 600.00), offer_for(bo, porch, 90.00)]
+    rivals = ids.map(id => quarry.send(Server.offers.one(id)).rivals.map(it => it.slates))
+    expect rivals == [[80], [427]]
+    simulate(only: [], () => {
+      codes = tasks.map_index(2, i => quarry.post_call(Server.answers.accept(ids[i], "")).status())
+      expect (codes == [200, 400] and counts(quarry) == [9, 64])
+        or (codes == [400, 200] and counts(quarry) == [100, 320])
+    })
+  })
+}

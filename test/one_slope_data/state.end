@@ -1,0 +1,2 @@
+
+3235295185 8649 18 2 4889
