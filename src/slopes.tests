@@ -1,6 +1,7 @@
 // A roof of several slopes, from measuring it to buying its slates.
 import calls { Edit, Seen }
 import tasks
+import test_tabs { BrowserTab, css }
 import server/scenarios { TestClient, checkpoint, last_as_reply, wait }
 import ../share/picks { Pick }
 import ../share/plan { Measurements, Plan, Slope, one_slope }
@@ -176,5 +177,101 @@ test "offers are rivals by their totals, and only one is sold when both are acce
       expect (codes == [200, 400] and counts(quarry) == [9, 64])
         or (codes == [400, 200] and counts(quarry) == [100, 320])
     })
+  })
+}
+
+// ## Measuring, through the page
+
+fn sizes_typed(tab: BrowserTab, place: Int) -> List<Text> {
+  ["Width", "Height", "Lap"].map(size => tab.value("{size} (mm) of slope {place}"))
+}
+
+// Each slope's name and width.
+fn slopes_saved(roofer: TestClient) -> List<Text> {
+  roofer.send(Server.roofs.list())[0].plan.slopes
+    .map(it => { "{it.name else "unnamed"} {it.measurements.width}" })
+}
+
+test "a roofer measures up to eight slopes, and each starts as the one before"
+    with scenarios, test_tabs {
+  play(() => {
+    ann = joined("ann")
+    tab = ann.open_tab("/roofs")
+    tab.click("Measure a roof")
+    tab.type("Name", "Hall")
+    tab.type("Width (mm)", "3100")
+    tab.type("Height (mm)", "2400")
+    tab.type("Slope name (optional)", "South")
+    tab.click("Add a slope")
+    expect sizes_typed(tab, 2) == ["3100", "2400", "75"]
+    tab.type("Width (mm) of slope 2", "1000")
+    tab.type("Lap (mm) of slope 2", "100")
+    tab.type("Slope name (optional) of slope 2", "  ")
+    for _ in 2..8 { tab.click("Add a slope") }
+    expect sizes_typed(tab, 1) == ["3100", "2400", "75"]
+    expect sizes_typed(tab, 8) == ["1000", "2400", "100"] and tab.is_disabled("Add a slope")
+    tab.click("Choose lots")
+    expect slopes_saved(ann) == ["South 3100"] + List.filled(7, Text("unnamed 1000"))
+  })
+}
+
+test "a roofer adds a slope and removes others, but not the last" with scenarios, test_tabs {
+  play(() => {
+    (_, ann) = (cottage_quarry(), joined("ann"))
+    id = add_cottage(ann)
+    tab = ann.open_tab("/roofs/{id}")
+    tab.click("Change measurements")
+    tab.click("Add a slope")
+    expect sizes_typed(tab, 3) == ["3100", "2400", "75"]
+    expect tab.texts(css("legend")) == ["South", "North", "Slope 3"]
+    for (size, typed) in [("Width", "1000"), ("Height", "900"), ("Lap", "100")] {
+      tab.type("{size} (mm) of slope 3", typed)
+    }
+
+    tab.click("Save")
+    expect rows_of(plan_of(ann, id)) == [[3, 3, 5], [11, 11, 0]]
+
+    tab.click("Change measurements")
+    tab.click("Remove slope 1")
+    expect tab.texts(css("legend")) == ["North", "Slope 2"]
+    expect sizes_typed(tab, 2) == ["1000", "900", "100"]
+    tab.click("Remove slope 2")
+    expect not tab.is_visible("Remove slope 1")
+    tab.click("Save")
+    expect slopes_saved(ann) == ["North 3100"] and rows_of(plan_of(ann, id)) == [[7], [6]]
+  })
+}
+
+test "a mistake is shown at its slope, and what was typed stays" with scenarios, test_tabs {
+  play(() => {
+    (_, ann) = (cottage_quarry(), joined("ann"))
+    tab = ann.open_tab("/roofs/{add_cottage(ann)}")
+    tab.click("Change measurements")
+    tab.type("Height (mm) of slope 1", "2500")
+    tab.type("Width (mm) of slope 2", "299")
+    tab.click("Save")
+    expect tab.count(css(".field-error")) == 1 and tab.is_focused("Width (mm) of slope 2")
+    expect tab.has_text(css("fieldset:has(.field-error)"), "Enter a width from 300 to 50,000 mm.")
+    expect tab.texts(css("fieldset:has(.field-error) legend")) == ["North"]
+    expect sizes_typed(tab, 1) == ["3100", "2500", "75"]
+    expect sizes_typed(tab, 2) == ["299", "2400", "75"]
+    expect slopes_saved(ann) == ["South 3100", "North 3100"]
+  })
+}
+
+test "a slope that's removed on another device doesn't move an edit to the wrong slope"
+    with scenarios, test_tabs {
+  play(() => {
+    (_, ann) = (cottage_quarry(), joined("ann"))
+    id = add_cottage(ann)
+    tab = ann.open_tab("/roofs/{id}")
+    tab.click("Change measurements")
+    tab.type("Width (mm) of slope 2", "4000")
+    change_slopes(ann, id, slopes => _ = slopes.remove(0))
+    wait(5s)
+    tab.click("Save")
+    expect tab.has_text(css("dialog"), "changed")
+    tab.click("Save")
+    expect slopes_saved(ann) == ["North 4000"]
   })
 }

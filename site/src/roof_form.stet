@@ -1,7 +1,10 @@
 // The dialogs in which a roofer measures a roof, and corrects that.
 import editing { Draft }
+import icons { Icon }
 import router
 import widgets/dialog { AlertDialog }
+import ../../share/plan { Slope, most_slopes }
+import ../../share/wording
 import ../../src/roofs { OwnRoof, RoofDetails }
 import ./layout { Field }
 
@@ -56,29 +59,78 @@ pub view EditRoofDialog(roof: OwnRoof, on.close) {
 }
 
 view RoofFields(edit roof: Draft<RoofDetails>) {
-  <Field label="Name" value={edit @roof.name} placeholder="Chapel, south slope" required autofocus/>
-  <div class="fields">
-    <Field
-      label="Width (mm)"
-      value={edit @roof.slopes[0].measurements.width}
-      inputmode="numeric"
-      required
+  // The new slope starts with whatever is typed for the one before.
+  fn add_slope() {
+    before = copy @roof.slopes[@roof.slopes.size - 1].measurements
+    edit added = @roof.slopes.add()
+    added.id.set(Random.below(1 << 50))
+    added.measurements = before
+  }
+
+  <Field label="Name" value={edit @roof.name} placeholder="Chapel" required autofocus/>
+  for at, slope in @roof.slopes {
+    <SlopeFields
+      slope={edit @roof.slopes[at]}
+      at={at}
+      is_alone={@roof.slopes.size == 1}
+      on.remove={_ = @roof.slopes.remove(at)}
     />
-    <Field
-      label="Height (mm)"
-      value={edit @roof.slopes[0].measurements.height}
-      inputmode="numeric"
-      required
-    />
-    <Field
-      label="Lap (mm)"
-      value={edit @roof.slopes[0].measurements.lap}
-      inputmode="numeric"
-      required
-    />
-  </div>
+  }
   <small class="muted">
     "Measure the width along the eaves, and the height along the slope to the ridge. "
     "The lap is how far a slate overlaps the one two rows below."
   </small>
+  <div class="row">
+    <button type="button" disabled={@roof.slopes.size >= most_slopes} on.click={add_slope()}>
+      <Icon name={icons.plus}/>"Add a slope"
+    </button>
+    if @roof.slopes.size >= most_slopes {
+      <small class="muted">"A roof has at most {most_slopes} slopes."</small>
+    }
+  </div>
+}
+
+view SlopeFields(edit slope: Draft<Slope>, at: Int, is_alone: Bool, on.remove) {
+  // Two slopes may have one name, so a field is told from the others by its slope's place.
+  live which = if is_alone { "" } else { " of slope {at + 1}" }
+
+  <fieldset class="slope-fields">
+    <legend>{wording.slope_name(@slope.name.value() else none, at)}</legend>
+    <div class="fields">
+      <Field
+        label="Width (mm)"
+        aria-label="Width (mm){@which}"
+        value={edit @slope.measurements.width}
+        inputmode="numeric"
+        required
+      />
+      <Field
+        label="Height (mm)"
+        aria-label="Height (mm){@which}"
+        value={edit @slope.measurements.height}
+        inputmode="numeric"
+        required
+      />
+      <Field
+        label="Lap (mm)"
+        aria-label="Lap (mm){@which}"
+        value={edit @slope.measurements.lap}
+        inputmode="numeric"
+        required
+      />
+    </div>
+    <div class="slope-naming">
+      <Field
+        label="Slope name (optional)"
+        aria-label="Slope name (optional){@which}"
+        value={edit @slope.name}
+        placeholder={wording.slope_name(none, at)}
+      />
+      if not is_alone {
+        <button type="button" class="ghost" aria-label="Remove slope {at + 1}" on.click={on.remove()}>
+          "Remove"
+        </button>
+      }
+    </div>
+  </fieldset>
 }
