@@ -153,3 +153,14 @@ pub fn Plan.uncovered(self, at: Int) -> Millimetres {
 
   max(0.0, millimetres(@slopes[at].measurements.height) - @climb(at))
 }
+
+// The places of the slopes that have any height uncovered.
+pub fn Plan.uncovered_slopes(self) -> List<Int> {
+  List.filled_by(@slopes.size, at => Int(at)).filter(at => @uncovered(at) > 0.0)
+}
+
+pub fn Plan.is_covered(self) -> Bool {
+  claim result == every at in 0..@slopes.size { @uncovered(at) == 0.0 }
+
+  @uncovered_slopes().is_empty()
+}

@@ -1,5 +1,5 @@
 // How sizes and money are written, on the page and in the server's messages.
-import ./plan { Measurements, Millimetres }
+import ./plan { Measurements, Millimetres, Plan, Slopes }
 import ./slates { Name, Pounds, Slate }
 
 pub fn pounds(amount: Pounds) -> Text {
@@ -15,8 +15,13 @@ pub fn distance(length: Millimetres) -> Text {
   if tenths == 0 { "{whole} mm" } else { "{whole}.{tenths} mm" }
 }
 
-pub fn roof_size(roof: Measurements) -> Text {
+pub fn slope_size(roof: Measurements) -> Text {
   "{roof.width.with_commas()} mm wide, {roof.height.with_commas()} mm high, {roof.lap} mm lap"
+}
+
+pub fn roof_size(slopes: Slopes) -> Text {
+  count = slopes.size.with_noun("slope", "slopes")
+  if slopes.size == 1 { "{count}, {slope_size(slopes[0].measurements)}" } else { count }
 }
 
 // `at` is the slope's place, from 0.
@@ -24,6 +29,12 @@ pub fn slope_name(name: Name?, at: Int) -> Text { name else "Slope {at + 1}" }
 
 pub fn coverage(uncovered: Millimetres) -> Text {
   if uncovered == 0.0 { "Fully covered" } else { "{distance(uncovered)} uncovered" }
+}
+
+// The heights of different slopes don't add up to anything useful, so this counts those slopes.
+pub fn roof_coverage(plan: Plan) -> Text {
+  if plan.slopes.size == 1 or plan.is_covered() { return coverage(plan.uncovered(0)) }
+  "Uncovered height on {plan.uncovered_slopes().size.with_noun("slope", "slopes")}"
 }
 
 expect distance(1612.5) == "1,612.5 mm" and distance(900.0) == "900 mm"

@@ -80,7 +80,7 @@ test "a roofer measures a roof, after a mistake, and finds it listed" with scena
     tab.click("Choose lots")
     expect tab.is_visible("Choose lots") and tab.is_visible("No rows are laid yet.")
     tab.click("Roofs")
-    expect tab.is_visible("3,100 mm wide, 2,400 mm high, 75 mm lap")
+    expect tab.is_visible("1 slope, 3,100 mm wide, 2,400 mm high, 75 mm lap")
     expect tab.is_visible("2,400 mm uncovered")
   })
 }
@@ -142,7 +142,7 @@ test "ticking lots lays them longest first, and the figures follow" with scenari
     tab.press("tab")
     tab.reload()
     expect figures(tab) == ["None", "12", "169", "£331.70"]
-    expect table_rows(tab, "Schedule") == [
+    expect table_rows(tab, "Schedule for Slope 1") == [
       "Duchess Lot 2 · 600 × 300 mm | 1 to 4 | 262.5 mm | 1,050 mm | 11 | 44 | £4.00 | £176.00",
       "Countess Lot 1 · 500 × 250 mm | 5 | 212.5 mm | 1,262.5 mm | 13 | 13 | £2.50 | £32.50",
       "Ladies Lot 3 · 400 × 200 mm | 6 to 12 | 162.5 mm | 2,400 mm | 16 | 112 | £1.10 | £123.20",

@@ -7,10 +7,10 @@ import ../share/picks { Pick }
 import ../share/plan { Measurements, Plan, Slope, one_slope }
 import ./account { joined, signed_in }
 import ./answers
-import ./lots { change_lot, counts, list_lot }
+import ./lots { change_lot, counts, list_lot, table_rows }
 import ./main { play }
 import ./offers { offer_for, statuses }
-import ./roofs { RoofDetails, plan_of }
+import ./roofs { RoofDetails, add_roof, figures, plan_of }
 
 // Returns the quarry's admin, who has listed two lots of Heather slates.
 pub fn cottage_quarry() -> TestClient {
@@ -273,5 +273,96 @@ test "a slope that's removed on another device doesn't move an edit to the wrong
     expect tab.has_text(css("dialog"), "changed")
     tab.click("Save")
     expect slopes_saved(ann) == ["North 4000"]
+  })
+}
+
+// ## What's shown
+
+// Each slope's name, coverage and size, as they are above its drawing.
+fn headings(tab: BrowserTab) -> List<Text> { tab.texts(css(".slope-pictures .slope-heading > *")) }
+
+const side_size = "3,100 mm wide, 2,400 mm high, 75 mm lap"
+
+test "the planner and the offer show each slope, and each lot once" with scenarios, test_tabs {
+  play(() => {
+    (quarry, ann) = (cottage_quarry(), joined("ann"))
+    change_lot(quarry, 2, lot => lot.colour = :green)
+    roof = add_cottage(ann)
+    tab = if each(true, false) {
+      ann.open_tab("/roofs/{roof}")
+    } else {
+      quarry.open_tab("/offers/{offer_for(ann, roof, 600.00)}")
+    }
+
+    expect headings(tab)
+      == ["South", "Fully covered", side_size, "North", "Fully covered", side_size]
+    expect tab.texts(css(".labels text"))
+      == ["Countess · 4 rows", "Ladies · 10 rows", "Countess · 3 rows", "Ladies · 11 rows"]
+    expect figures(tab) == ["None", "28", "427", "£630.70"] and tab.count(css(".course")) == 28
+    expect table_rows(tab, "Slates for the whole roof") == [
+      "Countess Lot 1 · 500 × 250 mm | Heather | 91 | £2.50 | £227.50",
+      "Ladies Lot 2 · 400 × 200 mm | Sea green | 336 | £1.20 | £403.20",
+    ]
+    expect table_rows(tab, "Schedule for South") == [
+      "Countess Lot 1 · 500 × 250 mm | 1 to 4 | 212.5 mm | 850 mm | 13 | 52 | £2.50 | £130.00",
+      "Ladies Lot 2 · 400 × 200 mm | 5 to 14 | 162.5 mm | 2,475 mm | 16 | 160 | £1.20 | £192.00",
+    ]
+    expect table_rows(tab, "Schedule for North") == [
+      "Countess Lot 1 · 500 × 250 mm | 1 to 3 | 212.5 mm | 637.5 mm | 13 | 39 | £2.50 | £97.50",
+      "Ladies Lot 2 · 400 × 200 mm | 4 to 14 | 162.5 mm | 2,425 mm | 16 | 176 | £1.20 | £211.20",
+    ]
+  })
+}
+
+test "a slope is scheduled by its own measurements, with just the lots that it has"
+    with scenarios, test_tabs {
+  play(() => {
+    (_, ann) = (cottage_quarry(), joined("ann"))
+    (id, porch) = (add_cottage(ann), Measurements { width: 1_000, height: 900, lap: 100 })
+    change_slopes(ann, id, slopes => slopes.push(Slope { id: 3, measurements: porch }))
+    tab = ann.open_tab("/roofs/{id}")
+    expect headings(tab)[6..]
+      == ["Slope 3", "Fully covered", "1,000 mm wide, 900 mm high, 100 mm lap"]
+    expect figures(tab) == ["None", "33", "450", "£667.40"]
+    expect table_rows(tab, "Schedule for Slope 3")
+      == ["Countess Lot 1 · 500 × 250 mm | 1 to 5 | 200 mm | 1,000 mm | 4 | 20 | £2.50 | £50.00"]
+  })
+}
+
+test "a roof with one slope left bare isn't called covered, and both sides see which"
+    with scenarios, test_tabs {
+  play(() => {
+    (quarry, ann) = (cottage_quarry(), joined("ann"))
+    (id, _, _) = (add_cottage(ann), add_cottage(ann), add_roof(ann, "Shed", [1, 2]))
+    tab = ann.open_tab("/roofs/{id}")
+    tab.type("Most rows from lot 1", "2")
+    tab.press("tab")
+    expect figures(tab) == ["On 1 slope", "29", "452", "£610.00"]
+    tab.click("Offer for these slates")
+    expect tab.texts(css("dialog li"))
+      == ["52 × Countess £130.00", "400 × Ladies £480.00", "List price £610.00"]
+    expect tab.is_visible("These slates leave 25 mm uncovered on North.")
+    tab.click("Send the offer")
+    expect not tab.is_visible("Change measurements")
+
+    tab.click("Roofs")
+    expect tab.texts(css(".card > .muted")) == ["1 slope, {side_size}", "2 slopes", "2 slopes"]
+    expect tab.count(css(".thumbnail > svg")) == 5
+    expect tab.texts(css(".card .row")) == [
+      "Fully covered £342.70",
+      "Fully covered £630.70",
+      "Uncovered height on 1 slope Waiting £610.00",
+    ]
+
+    office = quarry.open_tab("/offers", browser: "office")
+    expect table_rows(office, "Offers")
+      == ["Cottage | ann | now | 452 | £610.00 | £610.00 | Waiting"]
+    office.click("Cottage")
+    office.resize(390, 800)
+    expect headings(office)
+      == ["South", "Fully covered", side_size, "North", "25 mm uncovered", side_size]
+    expect office.texts(css(".schedule .badge")) == ["Fully covered", "25 mm uncovered"]
+    office.click("Accept")
+    expect office.is_visible("Sell 452 slates for £610.00?")
   })
 }

@@ -4,7 +4,7 @@ import ../../share/slope_plan { Band, SlopePlan }
 import ../../share/wording
 
 // Beyond this, a row is thinner than a pixel, so each band is drawn as one block.
-const most_rows_drawn = 600
+pub const most_rows_drawn = 600
 
 const rafter_spacing = 450
 const batten_spacing = 200
@@ -28,13 +28,13 @@ fn from_ridge(roof: Measurements, height: Millimetres) -> Millimetres {
   millimetres(roof.height) - height
 }
 
-pub view SlopeDrawing(plan: SlopePlan, has_labels: Bool = false) {
+pub view SlopeDrawing(plan: SlopePlan, has_labels: Bool = false, may_have_rows: Bool = true) {
   live roof = plan.roof
   live placed = placed_bands(plan)
 
   // Lines and letters are sized by this, so that they look the same on any size of roof.
   live unit = max(4, max(@roof.width, @roof.height * 3 / 2) / 100)
-  live has_rows = plan.rows() <= most_rows_drawn
+  live has_rows = may_have_rows and plan.rows() <= most_rows_drawn
 
   <svg
     class="roof-drawing"

@@ -35,8 +35,8 @@ view OfferDialog(roof_id: Text, plan: Plan, on.close) {
         <strong class="number">{wording.pounds(plan.list_price())}</strong>
       </li>
     </ul>
-    if plan.uncovered(0) > 0.0 {
-      <p class="alert warning">"These slates leave {wording.coverage(plan.uncovered(0))}."</p>
+    if not plan.is_covered() {
+      <p class="alert warning">"These slates leave {heights_uncovered(plan)}."</p>
     }
     <form on.submit={_ = await Server.offers.make(roof_id, @decision.seen, form)}>
       <Field
@@ -61,4 +61,13 @@ view OfferDialog(roof_id: Text, plan: Plan, on.close) {
       </footer>
     </form>
   </AlertDialog>
+}
+
+fn heights_uncovered(plan: Plan) -> Text {
+  if plan.slopes.size == 1 { return wording.coverage(plan.uncovered(0)) }
+  heights = plan.uncovered_slopes().map(at => {
+    "{wording.coverage(plan.uncovered(at))} on {wording.slope_name(plan.slopes[at].name, at)}"
+  })
+
+  heights.join(", and ")
 }

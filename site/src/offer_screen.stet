@@ -7,7 +7,7 @@ import ../../src/stock { Warning }
 import ./answer_form { AnswerForm }
 import ./layout { Shell }
 import ./offer_status { StatusBadge, against_list }
-import ./plan_views { PlanPicture, Schedule }
+import ./plan_views { LoadList, PlanPicture, Schedules }
 
 view OfferScreen(id: Text) at "/offers/{id}" in Shell {
   live offer = await Server.offers.one(id)
@@ -21,9 +21,7 @@ pub view OfferDetail(offer: ShownOffer, is_roofer_disabled: Bool = false) {
   live terms = offer.terms
 
   <header>
-    <hgroup>
-      <h1>{@terms.roof_name}</h1><p>{wording.roof_size(@terms.plan.slopes[0].measurements)}</p>
-    </hgroup>
+    <hgroup><h1>{@terms.roof_name}</h1><p>{wording.roof_size(@terms.plan.slopes)}</p></hgroup>
   </header>
   <div class="beside-plan offer">
     <div class="stack plan-side"><PlanPicture plan={@terms.plan}/></div>
@@ -74,7 +72,8 @@ pub view OfferDetail(offer: ShownOffer, is_roofer_disabled: Bool = false) {
       }
     </div>
   </div>
-  <Schedule plan={@terms.plan}/>
+  <LoadList plan={@terms.plan}/>
+  <Schedules plan={@terms.plan}/>
 }
 
 fn closing(offer: ShownOffer) -> Text {

@@ -9,21 +9,115 @@ import ../../share/wording
 import ./drawing { SlopeDrawing, placed_bands }
 import ./lot_title { LotTitle }
 
+// Each slope under its name, and then the whole roof's figures.
 pub view PlanPicture(plan: Plan) {
-  <Zoomable label="The roof" class="plan-picture">
-    <SlopeDrawing plan={slopes_of(plan)[0]} has_labels/>
-  </Zoomable>
+  live slopes = slopes_of(plan)
+  live uncovered = @slopes.filter(slope => slope.uncovered > 0.0)
+
+  <div class="slope-pictures">
+    for at, slope in @slopes key at {
+      <div>
+        <SlopeHeading slope={slope} is_alone={@slopes.size == 1}>
+          <h2>{slope.name}</h2>
+        </SlopeHeading>
+        <Zoomable label={slope.name} class="plan-picture">
+          <SlopeDrawing plan={slope} has_labels/>
+        </Zoomable>
+      </div>
+    }
+  </div>
   <dl class="stats plan-figures">
     <div>
       <dt>"Uncovered"</dt>
-      <dd class.warning={plan.uncovered(0) > 0.0}>
-        if plan.uncovered(0) > 0.0 { "{wording.distance(plan.uncovered(0))}" } else { "None" }
+      <dd class.warning={not @uncovered.is_empty()}>
+        if @uncovered.is_empty() {
+          "None"
+        } else if @slopes.size == 1 {
+          "{wording.distance(@slopes[0].uncovered)}"
+        } else {
+          "On {@uncovered.size.with_noun("slope", "slopes")}"
+        }
       </dd>
     </div>
     <div><dt>"Rows"</dt><dd>{plan.rows().with_commas()}</dd></div>
     <div><dt>"Slates"</dt><dd>{plan.slates().with_commas()}</dd></div>
     <div><dt>"List price"</dt><dd>{wording.pounds(plan.list_price())}</dd></div>
   </dl>
+}
+
+// The roof's own heading and figures already describe a slope that's alone.
+view SlopeHeading(slope: SlopePlan, is_alone: Bool, children: view()) {
+  <div class="slope-heading">
+    children()
+    if not is_alone {
+      <span class="badge" class.warning={slope.uncovered > 0.0}>
+        {wording.coverage(slope.uncovered)}
+      </span>
+      <small class="muted">{wording.slope_size(slope.roof)}</small>
+    }
+  </div>
+}
+
+// One lot's line in the list of lots.
+data LoadLine {
+  lot: Int,
+  name: Text,
+  colour: Colour,
+  slate: Slate,
+  slates: Int,
+  price: Pounds,
+  cost: Pounds,
+}
+
+LoadLine is fields.Fields
+
+// Each lot once, with its slates over all the slopes, which is what the yard loads.
+pub view LoadList(plan: Plan) {
+  live lines = plan.loads.map(load => LoadLine {
+    lot: load.lot,
+    name: load.name,
+    colour: load.colour,
+    slate: load.slate,
+    slates: load.slates(plan.slopes),
+    price: load.price,
+    cost: load.cost(plan.slopes),
+  })
+
+  live columns = [
+    column("name", "Lot", sortable: false, width: 260),
+    column("colour", "Colour", sortable: false),
+    column("slates", "Slates", sortable: false),
+    column("price", "Price each", sortable: false),
+    column("cost", "Cost", sortable: false),
+  ]
+  live table = data_table.table(@lines, line => "{line.lot}", @columns, is_paged: false)
+
+  <section>
+    <hgroup>
+      <h2>"Slates for the whole roof"</h2>
+      <p>"Nothing is added for breakage, or for a doubled row at the eaves."</p>
+    </hgroup>
+    <data_table.Table
+      table={@table}
+      label="Slates for the whole roof"
+      empty="No lot gives a row yet."
+    >
+      view cell(line, field) {
+        match field {
+          "name" => <LotTitle
+            name={line.name}
+            slate={line.slate}
+            colour={line.colour}
+            detail="Lot {line.lot} · {wording.slate_size(line.slate)}"
+          />
+          "colour" => "{line.colour.label}"
+          "slates" => "{line.slates.with_commas()}"
+          "price" => "{wording.pounds(line.price)}"
+          else => "{wording.pounds(line.cost)}"
+        }
+      }
+    </data_table.Table>
+  </section>
 }
 
 // One band's line in the schedule.
@@ -63,9 +157,23 @@ fn lines_of(plan: SlopePlan) -> List<Line> {
   })
 }
 
-// What a roofer needs to set out the battens, and the quarry to load the slates.
-pub view Schedule(plan: Plan) {
-  live lines = lines_of(slopes_of(plan)[0])
+// What a roofer needs to set out each slope's battens.
+pub view Schedules(plan: Plan) {
+  <section>
+    <h2>"From the eaves up"</h2>
+    for at, slope in slopes_of(plan) key at {
+      <div class="schedule">
+        <SlopeHeading slope={slope} is_alone={plan.slopes.size == 1}>
+          <h3>{slope.name}</h3>
+        </SlopeHeading>
+        <Schedule plan={slope}/>
+      </div>
+    }
+  </section>
+}
+
+view Schedule(plan: SlopePlan) {
+  live lines = lines_of(plan)
   live columns = [
     column("name", "Lot", sortable: false, width: 260),
     column("rows", "Rows", sortable: false),
@@ -78,29 +186,23 @@ pub view Schedule(plan: Plan) {
   ]
   live table = data_table.table(@lines, line => "{line.lot}", @columns, is_paged: false)
 
-  <section>
-    <hgroup>
-      <h2>"From the eaves up"</h2>
-      <p>"Nothing is added for breakage, or for a doubled row at the eaves."</p>
-    </hgroup>
-    <data_table.Table table={@table} label="Schedule" empty="No rows are laid yet.">
-      view cell(line, field) {
-        match field {
-          "name" => <LotTitle
-            name={line.name}
-            slate={line.slate}
-            colour={line.colour}
-            detail="Lot {line.lot} · {wording.slate_size(line.slate)}"
-          />
-          "rows" => "{line.rows}"
-          "gauge" => "{wording.distance(line.gauge)}"
-          "reaches" => "{wording.distance(line.reaches)}"
-          "per_row" => "{line.per_row}"
-          "slates" => "{line.slates.with_commas()}"
-          "price" => "{wording.pounds(line.price)}"
-          else => "{wording.pounds(line.cost)}"
-        }
+  <data_table.Table table={@table} label="Schedule for {plan.name}" empty="No rows are laid yet.">
+    view cell(line, field) {
+      match field {
+        "name" => <LotTitle
+          name={line.name}
+          slate={line.slate}
+          colour={line.colour}
+          detail="Lot {line.lot} · {wording.slate_size(line.slate)}"
+        />
+        "rows" => "{line.rows}"
+        "gauge" => "{wording.distance(line.gauge)}"
+        "reaches" => "{wording.distance(line.reaches)}"
+        "per_row" => "{line.per_row}"
+        "slates" => "{line.slates.with_commas()}"
+        "price" => "{wording.pounds(line.price)}"
+        else => "{wording.pounds(line.cost)}"
       }
-    </data_table.Table>
-  </section>
+    }
+  </data_table.Table>
 }

@@ -14,7 +14,7 @@ import ./layout { Shell }
 import ./lot_chooser { LotChooser }
 import ./offer_form { OfferButton }
 import ./offer_screen { OfferDetail }
-import ./plan_views { PlanPicture, Schedule }
+import ./plan_views { LoadList, PlanPicture, Schedules }
 import ./roof_form { EditRoofDialog }
 
 view PlannerScreen(id: Text) at "/roofs/{id}" in Shell {
@@ -88,7 +88,8 @@ view Planning(planner: Planner, board: List<Lot>) {
       />
     </div>
   </div>
-  <Schedule plan={@plan}/>
+  <LoadList plan={@plan}/>
+  <Schedules plan={@plan}/>
 }
 
 // This is outside the view, so that the roofer hears how it went even if they've left the screen.
@@ -111,7 +112,7 @@ view RoofHeader(roof: OwnRoof) {
   <header>
     <hgroup>
       <h1>{roof.details.name}</h1>
-      <p>{wording.roof_size(roof.details.slopes[0].measurements)}</p>
+      <p>{wording.roof_size(roof.details.slopes)}</p>
     </hgroup>
     <div class="row">
       <button on.click={@is_editing = true}><Icon name={icons.ruler}/>"Change measurements"</button>

@@ -127,7 +127,12 @@ view SlopeFields(edit slope: Draft<Slope>, at: Int, is_alone: Bool, on.remove) {
         placeholder={wording.slope_name(none, at)}
       />
       if not is_alone {
-        <button type="button" class="ghost" aria-label="Remove slope {at + 1}" on.click={on.remove()}>
+        <button
+          type="button"
+          class="ghost"
+          aria-label="Remove slope {at + 1}"
+          on.click={on.remove()}
+        >
           "Remove"
         </button>
       }

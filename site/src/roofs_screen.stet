@@ -3,7 +3,7 @@ import icons { Icon }
 import ../../share/slope_plan { slopes_of }
 import ../../share/wording
 import ../../src/roofs { ListedRoof }
-import ./drawing { SlopeDrawing }
+import ./drawing { SlopeDrawing, most_rows_drawn }
 import ./layout { Shell }
 import ./offer_status { StatusBadge }
 import ./roof_form { NewRoofDialog }
@@ -37,18 +37,22 @@ pub view NewRoofButton() {
 }
 
 view RoofCard(roof: ListedRoof) {
-  live plan = slopes_of(roof.plan)[0]
+  live plan = roof.plan
 
   <li class="card">
-    <div class="thumbnail"><SlopeDrawing plan={@plan}/></div>
+    <div class="thumbnail">
+      for at, slope in slopes_of(@plan) key at {
+        <SlopeDrawing plan={slope} may_have_rows={@plan.rows() <= most_rows_drawn}/>
+      }
+    </div>
     <h2><a href="/roofs/{roof.id}">{roof.name}</a></h2>
-    <p class="muted">{wording.roof_size(@plan.roof)}</p>
+    <p class="muted">{wording.roof_size(@plan.slopes)}</p>
     <p class="row">
-      <span class="badge" class.warning={@plan.uncovered > 0.0}>
-        {wording.coverage(@plan.uncovered)}
+      <span class="badge" class.warning={not @plan.is_covered()}>
+        {wording.roof_coverage(@plan)}
       </span>
       if roof.status is some(status) { <StatusBadge status={status}/> }
-      <strong class="end number">{wording.pounds(roof.plan.list_price())}</strong>
+      <strong class="end number">{wording.pounds(@plan.list_price())}</strong>
     </p>
   </li>
 }
