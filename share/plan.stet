@@ -93,6 +93,7 @@ pub fn Load.slates(self, slopes: Slopes) -> Int {
   total
 }
 
+pub fn Load.all_rows(self) -> Int { @rows.sum(rows => Int(rows)) }
 pub fn Load.cost(self, slopes: Slopes) -> Pounds { @price * @slates(slopes) }
 
 // The loads go from the eaves up. The `where` holds for every plan, including one that's saved.
@@ -117,7 +118,7 @@ pub fn are_graded(loads: [Load]) -> Bool {
   true
 }
 
-pub fn Plan.rows(self) -> Int { @loads.sum(load => load.rows.sum(rows => Int(rows))) }
+pub fn Plan.rows(self) -> Int { @loads.sum(load => load.all_rows()) }
 
 pub fn Plan.slates(self) -> Int {
   claim result == @loads.sum(load => slates_on(load, @slopes, @slopes.size))

@@ -46,6 +46,7 @@
 .last-answer { max-width: none; margin-bottom: 1.5rem; overflow-wrap: anywhere }
 
 .lot-tick { display: flex; align-items: center; gap: 0.5rem; cursor: pointer }
+.lot-use { display: grid; overflow-wrap: anywhere }
 .row-limit { width: 4.5rem }
 
 h1 { overflow-wrap: anywhere }

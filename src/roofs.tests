@@ -163,7 +163,11 @@ test "each lot says what it gives this roof, or why it gives nothing" with scena
       list_lot(quarry, "Singles", 250, 125, 100, 0.30),
     )
     tab = ann.open_tab("/roofs/{add_roof(ann, "Shed", [1, 2, 3])}")
-    uses = css(".lot-chooser tbody td.wrap")
+    uses = css(".lot-use small")
+    expect tab.texts(css(".lot-use > :first-child")) == [
+      "44 of 50 slates", "91 of 100 slates", "0 of 1,200 slates", "0 of 20 slates",
+      "0 of 100 slates",
+    ]
     expect tab.texts(uses)
       == ["4 of 4 rows", "7 of 7 rows", "Not needed", "Too few for a row", "Up to 4 rows"]
 

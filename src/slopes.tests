@@ -366,3 +366,30 @@ test "a roof with one slope left bare isn't called covered, and both sides see w
     expect office.is_visible("Sell 452 slates for £610.00?")
   })
 }
+
+test "the chooser gives each lot's colour, and what the whole roof takes of it"
+    with scenarios, test_tabs {
+  play(() => {
+    (quarry, ann) = (cottage_quarry(), joined("ann"))
+    change_lot(
+      quarry,
+      list_lot(quarry, "Doubles", 300, 200, 1_000, 0.10),
+      it => it.colour = :rustic,
+    )
+    id = add_cottage(ann)
+    tab = ann.open_tab("/roofs/{id}")
+    expect table_rows(tab, "Lots to choose") == [
+      "Countess Heather · 500 × 250 mm · £2.50 | 91 of 100 slates 7 rows in all | ",
+      "Ladies Heather · 400 × 200 mm · £1.20 | 336 of 400 slates 21 rows in all | ",
+      "Doubles Rustic · 300 × 200 mm · £0.10 | 0 of 1,000 slates Up to 62 rows | ",
+    ]
+
+    tab.click("Use lot 3, Doubles")
+    expect tab.texts(css(".lot-use small"))[2] == "Not needed"
+
+    // South is still covered, and North now needs more than lots 1 and 2 have.
+    change_slopes(ann, id, slopes => slopes[1].measurements.lap = 300)
+    wait(5s)
+    expect tab.texts(css(".lot-use small"))[2] == "Too short for the lap on North"
+  })
+}

@@ -3,7 +3,7 @@ import calls
 import extra/data_table { column }
 import ../../share/laying { laying_order, rows_in_lot }
 import ../../share/picks { Pick, pick_of }
-import ../../share/plan { Plan, RowCount }
+import ../../share/plan { Plan, RowCount, Slope }
 import ../../share/slates { Lot }
 import ../../share/wording
 import ./lot_title { LotTitle }
@@ -43,7 +43,7 @@ pub view LotChooser(lots: List<Lot>, picks: List<Pick>, plan: Plan, on.change: L
             name={lot.name}
             slate={lot.slate}
             colour={lot.colour}
-            detail="{wording.slate_size(lot.slate)} · {wording.pounds(lot.price)}"
+            detail="{lot.colour.label} · {wording.slate_size(lot.slate)} · {wording.pounds(lot.price)}"
             note={lot.note}
           />
         </label>
@@ -58,6 +58,9 @@ pub view LotChooser(lots: List<Lot>, picks: List<Pick>, plan: Plan, on.change: L
       }
     }
   </data_table.Table>
+  if plan.slopes.size > 1 {
+    <small class="muted">"Each lot is shared among the slopes. “Most rows” is for each slope."</small>
+  }
 }
 
 view RowLimit(limit: RowCount?, on.limit: RowCount?, ...input) {
@@ -79,28 +82,40 @@ view RowLimit(limit: RowCount?, on.limit: RowCount?, ...input) {
   />
 }
 
-// Says how many rows a lot gives or could give, or else why it can't give any.
+// Says how many of a lot's slates the roof takes.
 view LotUse(lot: Lot, plan: Plan, is_picked: Bool) {
-  live possible = rows_in_lot(plan.slopes[0].measurements, lot)
+  live load = plan.loads.first_where(it => it.lot == lot.number)
+  live taken = "{(@load?.slates(plan.slopes) else 0).with_commas()} of {wording.slate_count(lot.count)}"
 
-  if plan.loads.first_where(load => load.lot == lot.number) is some(load) {
-    <strong>"{load.rows[0]} of {@possible.with_noun("row", "rows")}"</strong>
+  <span class="lot-use">
+    if @load is none { <span class="muted">{@taken}</span> } else { <strong>{@taken}</strong> }
+    <LotRows lot={lot} plan={plan} rows={@load?.all_rows() else 0} is_picked={is_picked}/>
+  </span>
+}
+
+// Says how many rows a lot gives or could give, or else why it can't give any.
+view LotRows(lot: Lot, plan: Plan, rows: Int, is_picked: Bool) {
+  live possible = plan.slopes.map(slope => rows_in_lot(slope.measurements, lot)).max() else 0
+
+  if rows > 0 and plan.slopes.size == 1 {
+    <small>"{rows} of {@possible.with_noun("row", "rows")}"</small>
+  } else if rows > 0 {
+    <small>"{rows.with_noun("row", "rows")} in all"</small>
   } else if @possible == 0 {
-    <span class={if is_picked { "warning" } else { "muted" }}>
-      {why_no_rows(lot, plan)}
-    </span>
-  } else if is_picked {
-    <span class="muted">"Not needed"</span>
+    <small class={if is_picked { "warning" } else { "muted" }}>{why_no_rows(lot, plan.slopes)}</small>
+  } else if not is_picked {
+    <small class="muted">"Up to {@possible.with_noun("row", "rows")}"</small>
+  } else if plan.uncovered_slopes().first() is some(at) {
+    // It would fit a slope that's covered already, but not one that needs it.
+    slope = plan.slopes[at]
+    <small class="warning">"{why_no_rows(lot, [slope])} on {wording.slope_name(slope.name, at)}"</small>
   } else {
-    <span class="muted">"Up to {@possible.with_noun("row", "rows")}"</span>
+    <small class="muted">"Not needed"</small>
   }
 }
 
-fn why_no_rows(lot: Lot, plan: Plan) -> Str {
+fn why_no_rows(lot: Lot, slopes: [Slope]) -> Str {
   if lot.count == 0 { return "None left" }
-  if lot.slate.length <= plan.slopes[0].measurements.lap {
-    "Too short for the lap"
-  } else {
-    "Too few for a row"
-  }
+  is_too_short = slopes.all(slope => lot.slate.length <= slope.measurements.lap)
+  if is_too_short { "Too short for the lap" } else { "Too few for a row" }
 }
