@@ -1,35 +1,66 @@
 // Picks lots for a roofer who wants the roof covered cheaply.
-import ./laying { rows_in_lot, rows_to_climb }
-import ./picks { Pick }
-import ./plan { Measurements, RowCount, millimetres }
+import ./laying { Choice, heights, lay_lot, rows_in_lot }
+import ./picks { Pick, plan_for }
+import ./plan { Measurements, Millimetres, RowCount, Slopes }
 import ./slates { Lot }
 
-// What it costs to climb the roof with this lot, as a number that's only good for comparing.
+// What it costs to climb a slope with this lot, as a number that's only good for comparing.
 fn cost_of_climbing(roof: Measurements, lot: Lot) -> Int {
   row_price = lot.price * roof.slates_per_row(lot.slate)
   row_price.units * 1_000_000 / roof.gauge(lot.slate).units
 }
 
-// Takes the lots that climb most cheaply, until they reach the ridge. Rows are bought whole, so
-// another mix can be a little cheaper.
-pub fn cheap_picks(roof: Measurements, lots: [Lot]) -> List<Pick> {
-  usable = lots.filter(lot => rows_in_lot(roof, lot) > 0)
-  var picks = List<Pick>(), bare = millimetres(roof.height)
-  for lot in usable.sorted_by(it => cost_of_climbing(roof, it)) {
-    if bare <= 0.0 { break }
-    (gauge, possible) = (roof.gauge(lot.slate), rows_in_lot(roof, lot))
-    needed = rows_to_climb(bare, gauge)
+// The same for the whole roof, or none if the lot gives no slope a row. One that only fits some of
+// the slopes is scaled up by area, or it would seem cheap for doing less.
+fn cost_for_roof(slopes: Slopes, lot: Lot) -> i128? {
+  var cost: i128 = 0, area = 0, area_fitted = 0
+  for slope in slopes {
+    roof = slope.measurements
+    area += roof.width * roof.height
+    if rows_in_lot(roof, lot) == 0 { continue }
+    area_fitted += roof.width * roof.height
+    cost += cost_of_climbing(roof, lot) * roof.height
+  }
 
-    // The last lot is the dearest. If it's laid first, only a limit stops it from taking the
-    // place of the others.
-    is_limited = needed < possible and not picks.is_empty()
-    picks.push(Pick {
-      lot: lot.number,
-      row_limit: if is_limited { RowCount.of(needed) } else { none },
-    })
+  if area_fitted == 0 { none } else { cost * area / area_fitted }
+}
 
-    bare -= gauge * possible
+// Takes lots in the order given, until they have climbed `bare` on every slope.
+fn picks_to_climb(slopes: Slopes, lots: [Lot], take bare: List<Millimetres>) -> List<Pick> {
+  var picks = List<Pick>()
+  for lot in lots {
+    load = lay_lot(slopes, Choice { lot }, edit bare)
+    most_rows = RowCount.of(load.rows.max() else 0) else continue
+
+    // This lot is dearer than those before it. If it's laid first, and has rows to spare, only a
+    // limit stops it from taking their place.
+    rest = Lot { ..lot, count: lot.count - load.slates(slopes) }
+    is_limited =
+      not picks.is_empty() and slopes.any(slope => rows_in_lot(slope.measurements, rest) > 0)
+    picks.push(Pick { lot: lot.number, row_limit: if is_limited { most_rows } else { none } })
   }
 
   picks
+}
+
+// Takes the lots that climb most cheaply, and leaves no slope barer than the whole board would.
+// Rows are bought whole, and a limit is for every slope, so another mix can be cheaper.
+pub fn cheap_picks(slopes: Slopes, lots: [Lot]) -> List<Pick> {
+  costed = lots.filter_map(lot => (try cost_for_roof(slopes, lot), copy lot))
+  cheapest_first = costed.sorted_by(it => it.0).map(it => it.1)
+  whole_board = plan_for(slopes, lots.map(lot => Pick { lot: lot.number }), lots)
+
+  // The lots are picked by price but laid by length, so the slopes may share them differently. If
+  // that leaves one short, pick as if it were taller, by more each time.
+  var to_climb = heights(slopes)
+  for factor in [1, 2, 4, 8, 16, 32] {
+    picks = picks_to_climb(slopes, cheapest_first, to_climb)
+    laid = plan_for(slopes, picks, lots)
+    short_by =
+      List.filled_by(slopes.size, at => max(0.0, laid.uncovered(at) - whole_board.uncovered(at)))
+    if short_by.all(height => height == 0.0) { return picks }
+    for at, height in short_by { to_climb[at] += height * factor }
+  }
+
+  whole_board.loads.map(load => Pick { lot: load.lot })
 }

@@ -393,3 +393,26 @@ test "the chooser gives each lot's colour, and what the whole roof takes of it"
     expect tab.texts(css(".lot-use small"))[2] == "Too short for the lap on North"
   })
 }
+
+test "a cheap mix covers every slope" with scenarios, test_tabs {
+  play(() => {
+    (quarry, ann) = (cottage_quarry(), joined("ann"))
+    tab = ann.open_tab("/roofs/{add_cottage(ann)}")
+    ticks = ["Use lot 1, Countess", "Use lot 2, Ladies"]
+    for lot in ticks { tab.click(lot) }
+    tab.click("Suggest a cheap mix")
+    expect ticks.all(lot => tab.is_checked(lot))
+      and figures(tab) == ["None", "28", "430", "£617.40"]
+
+    change_lot(
+      quarry,
+      list_lot(quarry, "Doubles", 300, 200, 1_000, 0.10),
+      it => it.colour = :rustic,
+    )
+    wait(5s)
+    tab.click("Suggest a cheap mix")
+    expect not ticks.any(lot => tab.is_checked(lot))
+      and figures(tab) == ["None", "44", "704", "£70.40"]
+    expect tab.texts(css(".labels text")) == ["Doubles · 22 rows", "Doubles · 22 rows"]
+  })
+}

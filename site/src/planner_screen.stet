@@ -41,7 +41,7 @@ view Planning(planner: Planner, board: List<Lot>) {
   live plan = plan_for(@roof.details.slopes, @picked, @known_lots)
 
   fn suggest() {
-    suggested = cheap_picks(@roof.details.slopes[0].measurements, board)
+    suggested = cheap_picks(@roof.details.slopes, board)
     if suggested.is_empty() {
       fail calls.invalid("No lot on the board can give this roof a row.")
     }
