@@ -28,14 +28,15 @@
   .beside-plan { grid-template-columns: minmax(0, 1.15fr) minmax(0, 1fr); align-items: start }
   .plan-side { position: sticky; top: 5rem }
 
-  /* More than two slopes may be taller than the window. */
-  .plan-side:has(.slope-pictures > :nth-child(3)) { position: static }
+  /* More than two slopes may be taller than the window, so the figures go above them. */
+  .plan-side:has(.slope-pictures.many) { position: static }
+  .slope-pictures.many { order: 1 }
 }
 .slope-pictures { display: grid; grid-template-columns: repeat(auto-fit, minmax(min(16rem, 100%), 1fr)); gap: 1rem }
 .slope-pictures > div { display: grid; grid-template-columns: minmax(0, 1fr); align-content: start; gap: 0.5rem }
-.slope-pictures:has(> :nth-child(2)) { --drawing-height: 16rem }
+.slope-pictures.several { --drawing-height: 16rem }
 .slope-heading { display: flex; flex-wrap: wrap; align-items: center; gap: 0 0.75rem }
-.slope-heading > :is(h2, h3) { min-width: 0; margin: 0; font-size: 1.15rem; overflow-wrap: anywhere }
+.slope-heading > :is(h2, h3) { min-width: 0; margin: 0; overflow-wrap: anywhere }
 .slope-heading > small { flex-basis: 100% }
 .schedule { display: grid; grid-template-columns: minmax(0, 1fr); gap: 0.5rem; margin-top: 1.5rem }
 .plan-picture .zoomable-frame { background: var(--muted); border-radius: var(--radius) }

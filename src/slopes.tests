@@ -379,9 +379,9 @@ test "the chooser gives each lot's colour, and what the whole roof takes of it"
     id = add_cottage(ann)
     tab = ann.open_tab("/roofs/{id}")
     expect table_rows(tab, "Lots to choose") == [
-      "Countess Heather · 500 × 250 mm · £2.50 | 91 of 100 slates 7 rows in all | ",
-      "Ladies Heather · 400 × 200 mm · £1.20 | 336 of 400 slates 21 rows in all | ",
-      "Doubles Rustic · 300 × 200 mm · £0.10 | 0 of 1,000 slates Up to 62 rows | ",
+      "Countess 500 × 250 mm · £2.50 · Heather | 91 of 100 slates 7 rows in all | ",
+      "Ladies 400 × 200 mm · £1.20 · Heather | 336 of 400 slates 21 rows in all | ",
+      "Doubles 300 × 200 mm · £0.10 · Rustic | 0 of 1,000 slates Up to 62 rows | ",
     ]
 
     tab.click("Use lot 3, Doubles")

@@ -28,7 +28,12 @@ fn from_ridge(roof: Measurements, height: Millimetres) -> Millimetres {
   millimetres(roof.height) - height
 }
 
-pub view SlopeDrawing(plan: SlopePlan, has_labels: Bool = false, may_have_rows: Bool = true) {
+pub view SlopeDrawing(
+  plan: SlopePlan,
+  has_labels: Bool = false,
+  is_half_size: Bool = false,
+  may_have_rows: Bool = true,
+) {
   live roof = plan.roof
   live placed = placed_bands(plan)
 
@@ -64,7 +69,11 @@ pub view SlopeDrawing(plan: SlopePlan, has_labels: Bool = false, may_have_rows: 
       rx={@unit / 2}
     />
     if has_labels {
-      <Labels plan={plan} placed={@placed} size={@unit * 9 / 4}/>
+      <Labels
+        plan={plan}
+        placed={@placed}
+        size={if is_half_size { @unit * 4 } else { @unit * 9 / 4 }}
+      />
     }
   </svg>
 }

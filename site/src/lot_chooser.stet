@@ -43,7 +43,7 @@ pub view LotChooser(lots: List<Lot>, picks: List<Pick>, plan: Plan, on.change: L
             name={lot.name}
             slate={lot.slate}
             colour={lot.colour}
-            detail="{lot.colour.label} · {wording.slate_size(lot.slate)} · {wording.pounds(lot.price)}"
+            detail="{wording.slate_size(lot.slate)} · {wording.pounds(lot.price)} · {lot.colour.label}"
             note={lot.note}
           />
         </label>
@@ -59,7 +59,9 @@ pub view LotChooser(lots: List<Lot>, picks: List<Pick>, plan: Plan, on.change: L
     }
   </data_table.Table>
   if plan.slopes.size > 1 {
-    <small class="muted">"Each lot is shared among the slopes. “Most rows” is for each slope."</small>
+    <small class="muted">
+      "Each lot is shared among the slopes. “Most rows” is for each slope."
+    </small>
   }
 }
 
@@ -85,7 +87,8 @@ view RowLimit(limit: RowCount?, on.limit: RowCount?, ...input) {
 // Says how many of a lot's slates the roof takes.
 view LotUse(lot: Lot, plan: Plan, is_picked: Bool) {
   live load = plan.loads.first_where(it => it.lot == lot.number)
-  live taken = "{(@load?.slates(plan.slopes) else 0).with_commas()} of {wording.slate_count(lot.count)}"
+  live taken =
+    "{(@load?.slates(plan.slopes) else 0).with_commas()} of {wording.slate_count(lot.count)}"
 
   <span class="lot-use">
     if @load is none { <span class="muted">{@taken}</span> } else { <strong>{@taken}</strong> }
@@ -102,13 +105,17 @@ view LotRows(lot: Lot, plan: Plan, rows: Int, is_picked: Bool) {
   } else if rows > 0 {
     <small>"{rows.with_noun("row", "rows")} in all"</small>
   } else if @possible == 0 {
-    <small class={if is_picked { "warning" } else { "muted" }}>{why_no_rows(lot, plan.slopes)}</small>
+    <small class={if is_picked { "warning" } else { "muted" }}>
+      {why_no_rows(lot, plan.slopes)}
+    </small>
   } else if not is_picked {
     <small class="muted">"Up to {@possible.with_noun("row", "rows")}"</small>
   } else if plan.uncovered_slopes().first() is some(at) {
     // It would fit a slope that's covered already, but not one that needs it.
     slope = plan.slopes[at]
-    <small class="warning">"{why_no_rows(lot, [slope])} on {wording.slope_name(slope.name, at)}"</small>
+    <small class="warning">
+      "{why_no_rows(lot, [slope])} on {wording.slope_name(slope.name, at)}"
+    </small>
   } else {
     <small class="muted">"Not needed"</small>
   }

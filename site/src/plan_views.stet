@@ -14,14 +14,14 @@ pub view PlanPicture(plan: Plan) {
   live slopes = slopes_of(plan)
   live uncovered = @slopes.filter(slope => slope.uncovered > 0.0)
 
-  <div class="slope-pictures">
+  <div class="slope-pictures" class.several={@slopes.size > 1} class.many={@slopes.size > 2}>
     for at, slope in @slopes key at {
       <div>
         <SlopeHeading slope={slope} is_alone={@slopes.size == 1}>
           <h2>{slope.name}</h2>
         </SlopeHeading>
         <Zoomable label={slope.name} class="plan-picture">
-          <SlopeDrawing plan={slope} has_labels/>
+          <SlopeDrawing plan={slope} has_labels is_half_size={@slopes.size > 1}/>
         </Zoomable>
       </div>
     }

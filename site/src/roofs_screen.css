@@ -18,5 +18,5 @@
 .thumbnail { --drawing-height: 10rem; display: grid; grid-auto-flow: column; grid-auto-columns: minmax(0, 1fr); align-items: center; gap: 0.5rem; height: 10rem; margin-bottom: 0.75rem }
 
 /* Three slopes or more go in two rows. */
-.thumbnail:has(> :nth-child(3)) { --drawing-height: 4.75rem; grid-auto-flow: row; grid-template-columns: repeat(2, minmax(0, 1fr)) }
-.thumbnail:has(> :nth-child(5)) { grid-template-columns: repeat(4, minmax(0, 1fr)) }
+.thumbnail.two-rows { --drawing-height: 4.75rem; grid-auto-flow: row; grid-template-columns: repeat(2, minmax(0, 1fr)) }
+.thumbnail.four-across { grid-template-columns: repeat(4, minmax(0, 1fr)) }
