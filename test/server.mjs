@@ -5,7 +5,8 @@ import { setTimeout as sleep } from "node:timers/promises";
 
 const password = "a-password";
 const measurements = { width: 300, height: 20_000, lap: 99 };
-export const spire = { name: "Spire", slopes: [{ id: 1, measurements }] };
+const slopes = Array.from({ length: 8 }, (_, id) => ({ id, name: "🪨".repeat(60), measurements }));
+export const spire = { name: "Spire", slopes };
 
 const settings = { SMTP: "log", ADMIN_EMAIL: "admin@example.com", ADMIN_PASSWORD: password };
 const server = spawn(process.env.PROGRAM, { env: { ...process.env, ...settings } });
@@ -55,9 +56,9 @@ export async function idOf(name) {
   return (await quarry("people/list")).find(person => person.name === name).id;
 }
 
-// Each lot has the slates for one row, so every offer is a rival of every other.
+// Each lot has the slates for one row on each slope, so every offer is a rival of every other.
 export async function listLots(count, name) {
-  const details = { name, colour: "green", count: 3, price: "1.00", note: "" };
+  const details = { name, colour: "green", count: 3 * slopes.length, price: "1.00", note: "" };
   const lots = [];
   while (lots.length < count) {
     lots.push(await quarry("lots/add", { slate: { length: 100, width: 100 }, details }));
@@ -66,7 +67,8 @@ export async function listLots(count, name) {
   return lots;
 }
 
-// Returns the roofer's offers. Each is for a roof of its own, with a row from every lot.
+// Returns the roofer's offers. Each is for a roof of its own, with a row from every lot on every
+// slope.
 export async function offerMany(roofer, lots, count) {
   const picks = lots.map(lot => ({ lot, row_limit: 1 }));
   const offers = [];
@@ -79,6 +81,6 @@ export async function offerMany(roofer, lots, count) {
     offers.push({ id, roofer });
   }
 
-  assert.equal(seen.loads.length, lots.length);
+  assert.deepEqual(seen.loads.map(load => load.rows), lots.map(() => slopes.map(() => 1)));
   return offers;
 }

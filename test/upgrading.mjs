@@ -8,11 +8,12 @@ cpSync(new URL("one_slope_data", import.meta.url), "data", { recursive: true });
 const { quarry, signedIn } = await import("./server.mjs");
 
 const ann = await signedIn("ann");
+const south = { width: 3_100, height: 2_400, lap: 75 };
 const rows = plan => plan.loads.map(load => [load.lot, load.rows]);
 const [barn, cottage] = await ann("roofs/list");
 assert.deepEqual([barn.name, cottage.name, cottage.status], ["Barn", "Cottage", "waiting"]);
 for (const { plan } of [barn, cottage]) {
-  assert.deepEqual(plan.slopes.map(it => it.measurements), [{ width: 3_100, height: 2_400, lap: 75 }]);
+  assert.deepEqual(plan.slopes.map(it => it.measurements), [south]);
   assert.deepEqual(rows(plan), [[1, [7]], [2, [6]]]);
 }
 
