@@ -4,6 +4,7 @@ import server/request_search
 import server/scenarios { anonymous }
 import server/two_worlds
 import ../share/picks { Pick }
+import ../share/plan { Slope }
 import ./account { joined, signed_in }
 import ./answers
 import ./lots { change_lot, list_lot, stocked_quarry }
@@ -137,7 +138,8 @@ fn set_up_users(name: Str) -> Customer {
   change_lot(admin, lot, details => details.price = 2.60)
   other_lot = list_lot(admin, "Ladies", 400, 200, 500, 1.10)
   shed = user.send(Server.roofs.planner(add_roof(user, "Shed of {name}", [lot, other_lot]))).roof
-  renamed = RoofDetails { ..shed.details, name: "Hut of {name}" }
+  north = Slope { ..shed.details.slopes[0], id: 2, name: "North of {name}" }
+  renamed = RoofDetails { name: "Hut of {name}", slopes: [shed.details.slopes[0], north] }
   _ = user.send(Server.roofs.update(shed.id, Edit.of(shed.details, renamed)))
   (barn, forge) =
     (add_roof(user, "Barn of {name}", [lot]), add_roof(user, "Forge of {name}", [lot]))

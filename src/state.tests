@@ -1,7 +1,8 @@
 // These tests break each rule in `State.rules` on purpose. The mutations never do, so nothing else
 // would notice if a rule were weakened or removed. Each names the rule that it expects to break, so
 // that another can't stand in for it.
-import ../share/plan { Load, Measurements }
+import ../share/plan { Load, Measurements, Slope }
+import ../share/sharing { Rows }
 import ../share/slates { Colour, Slate }
 
 const duchess = Lot {
@@ -156,6 +157,29 @@ test "a new offer is for its roofer's roof, laid from the lots on the board" {
     == rule
 }
 
+const two_slopes: Slopes = [shed.slopes[0], Slope { ..shed.slopes[0], id: 2 }]
+
+test "a new offer can't lay the same slates on two slopes, or leave a slope out" {
+  var more = State {}
+  more.roofs.insert(("ann", "hall"), Private("ann", Roof {
+    ..shed,
+    slopes: two_slopes,
+    picks: [Pick { lot: 1 }],
+  }))
+
+  // Either slope alone would take eight rows, of the ten that the lot has.
+  (rows, is_fair): (List<Rows>, Bool) =
+    each(([5, 5], true), ([8, 8], false), ([8, 2], false), ([8], false))
+  plan = Plan { slopes: two_slopes[..rows.size], loads: [Load(duchess, rows)] }
+  offer = Private("ann", Offer { terms: Terms { ..terms, roof_id: "hall", plan } })
+  broken = broken_rule_among(more, "ann", db => db.offers.put("new", offer))
+  expect if is_fair {
+    broken is none
+  } else {
+    broken == "a new offer is for its roofer's roof, laid from the lots on the board"
+  }
+}
+
 test "a lot is saved under its own number" {
   expect broken_rule("sam", db => db.lots.put(each(2, 3), duchess))
     == "a lot is saved under its own number"
@@ -189,6 +213,24 @@ test "accepting an offer takes all its slates together" {
     accept(edit db, 0)
     db.lots.put(2, Lot { ..duchess, number: 2, count: 70 })
   })
+}
+
+test "accepting an offer takes the slates for every slope" {
+  plan = Plan { slopes: two_slopes, loads: [Load(duchess, [3, 2])] }
+  offer = Offer { terms: Terms { ..terms, roof_id: "hall", plan } }
+  var more = State {}
+  more.offers.insert("hall", Private("ann", offer))
+  taken = each(20, 30, 50)
+  broken = broken_rule_among(more, "sam", db => {
+    db.offers.put("hall", Private("ann", Offer { ..offer, status: :accepted }))
+    db.lots.put(1, Lot { ..duchess, count: 100 - taken })
+  })
+
+  expect if taken == 50 {
+    broken is none
+  } else {
+    broken == "accepting an offer takes all its slates together"
+  }
 }
 
 test "a roofer is only sold the colour that they offered for" {

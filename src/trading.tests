@@ -1,8 +1,9 @@
 // Plays generated days at the quarry against both the server and a plain ledger, which uses none of
-// the server's code. Every roof is the shed in roofs.tests, and the lots are the stocked quarry's.
+// the server's code. Every slope is the shed in roofs.tests, and the lots are the stocked quarry's.
 import calls { Edit }
 import server/scenarios { TestClient, kill, start }
 import ../share/picks { Pick }
+import ../share/plan { Slope }
 import ../share/slates { LotDetails, Pounds }
 import ./account { joined, signed_in }
 import ./answers
@@ -10,7 +11,7 @@ import ./lots { counts, stocked_quarry }
 import ./main { play }
 import ./offers { Warnings, offer_for }
 import ./people { id_of }
-import ./roofs { add_roof }
+import ./roofs { RoofDetails, add_roof }
 import ./state { Status }
 
 type Roofer = ann | bo
@@ -24,6 +25,8 @@ table Pile | number: Int | per_row: Int | climb: Int | pence: Int {
 
 type Ending = accept | decline | withdraw
 
+type SlopeCount = Int where 1 <= it <= 8
+
 type Step =
   | offer(Roofer, Pile, Pile)
   | close(offer: u8, Ending)
@@ -31,6 +34,7 @@ type Step =
   | recolour(Pile, is_green: Bool)
   | reprice(Pile, is_doubled: Bool)
   | disable_and_enable(Roofer)
+  | set_slopes(Roofer, count: SlopeCount)
   | start_another_roof(Roofer)
   | crash
 
@@ -55,18 +59,28 @@ data Ledger {
   stock: List<Int> = [50, 100, 1_200],
   labels: Labels = Labels {},
   deals: List<Deal> = [],
+  slope_counts: List<Int> = [1, 1],  // of each roofer's latest roof
 }
 
-fn Ledger.slates_to_lay(self, ticked: [Pile]) -> List<Int> {
-  var slates: List<Int> = [0, 0, 0], height = 0
+fn Ledger.slates_to_lay(self, roofer: Roofer, ticked: [Pile]) -> List<Int> {
+  var slates: List<Int> = [0, 0, 0], heights = List.filled(@slope_counts[Int(roofer)], 0)
   for at, pile in Pile.all {
-    while ticked.has(pile) and height < 4_800 and slates[at] + pile.per_row <= @stock[at] {
-      slates[at] += pile.per_row
-      height += pile.climb
+    // No slope takes more rounds than this.
+    for _ in 0..15 {
+      for edit height in heights {
+        if ticked.has(pile) and height < 4_800 and slates[at] + pile.per_row <= @stock[at] {
+          slates[at] += pile.per_row
+          height += pile.climb
+        }
+      }
     }
   }
 
   slates
+}
+
+fn Ledger.is_fixed(self, roof_id: Str) -> Bool {
+  @deals.any(it => it.roof_id == roof_id and it.status is :waiting | :accepted)
 }
 
 // The numbers of the lots that a waiting deal takes slates from, of those that pass the test.
@@ -101,19 +115,32 @@ fn offer(market: Market, edit ledger: Ledger, roofer: Roofer, ticked: [Pile]) {
   (client, roof_id) = (market.roofers[Int(roofer)], market.roof_ids[Int(roofer)])
   on_board = Pile.all.filter(pile => ticked.has(pile) and ledger.stock[Int(pile)] > 0)
   ticking = Server.roofs.set_picks(roof_id, on_board.map(pile => Pick { lot: pile.number }))
-  is_fixed = ledger.deals.any(it => it.roof_id == roof_id and it.status is :waiting | :accepted)
+  is_fixed = ledger.is_fixed(roof_id)
   if is_fixed {
     expect client.send(ticking) fails _
   } else {
     expect client.send(ticking).is_empty()
   }
 
-  slates = ledger.slates_to_lay(on_board)
+  slates = ledger.slates_to_lay(roofer, on_board)
   if is_fixed or slates.sum() == 0 {
     expect offer_for(client, roof_id, 100.00) fails e and e.kind is :invalid
   } else {
     id = offer_for(client, roof_id, 100.00)
     ledger.deals.push(Deal { id, roofer, roof_id, slates, labels: ledger.labels, status: :waiting })
+  }
+}
+
+fn set_slopes(market: Market, edit ledger: Ledger, roofer: Roofer, count: SlopeCount) {
+  (client, roof_id) = (market.roofers[Int(roofer)], market.roof_ids[Int(roofer)])
+  seen = client.send(Server.roofs.planner(roof_id)).roof.details
+  slopes = List.filled_by(count, id => Slope { ..seen.slopes[0], id })
+  change = Server.roofs.update(roof_id, Edit.of(seen, RoofDetails { ..seen, slopes }))
+  if ledger.is_fixed(roof_id) {
+    expect client.send(change) fails e and e.kind is :invalid
+  } else {
+    _ = client.send(change)
+    ledger.slope_counts[Int(roofer)] = count
   }
 }
 
@@ -202,7 +229,9 @@ test "the server agrees with a plain ledger" (steps: Steps) with scenarios {
     var market = Market { quarry, roofers, roof_ids }, ledger = Ledger {}
 
     // Each day opens with two offers for the same slates, so that even a short one has a sale.
-    opening: List<Step> = [:offer(:ann, :countess, :duchess), :offer(:bo, :countess, :ladies)]
+    opening: List<Step> = [
+      :set_slopes(:bo, 2), :offer(:ann, :countess, :duchess), :offer(:bo, :countess, :ladies),
+    ]
     for step in opening + steps {
       match step {
         :offer(roofer, one, other) => offer(market, edit ledger, roofer, [one, other])
@@ -221,7 +250,9 @@ test "the server agrees with a plain ledger" (steps: Steps) with scenarios {
           ledger.labels.pence[Int(pile)] = pence
         }
         :disable_and_enable(roofer) => disable_and_enable(edit market, edit ledger, roofer)
+        :set_slopes(roofer, count) => set_slopes(market, edit ledger, roofer, count)
         :start_another_roof(roofer) => {
+          ledger.slope_counts[Int(roofer)] = 1
           market.roof_ids[Int(roofer)] = add_roof(market.roofers[Int(roofer)], "Shed", [])
         }
         :crash => {
