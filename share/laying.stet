@@ -187,7 +187,7 @@ pub fn lay(slopes: Slopes, choices: [Choice]) -> Plan {
 
   // A lot has only one load, so no slate is laid twice.
   claim every load in result.loads {
-    load.rows.any(rows => rows > 0) and any choice in choices { comes_from(load, choice, slopes) }
+    load.has_rows() and any choice in choices { comes_from(load, choice, slopes) }
   }
 
   // A longer lot gives a slope all that it can before a shorter one is laid there.
@@ -227,8 +227,7 @@ pub fn lay(slopes: Slopes, choices: [Choice]) -> Plan {
     invariant bare.size == slopes.size
     invariant every at in 0..slopes.size { bare[at].units == bare_on(loads, slopes, at) }
     invariant every load in loads {
-      load.rows.any(rows => rows > 0)
-        and any earlier in in_order[..done] { comes_from(load, earlier, slopes) }
+      load.has_rows() and any earlier in in_order[..done] { comes_from(load, earlier, slopes) }
     }
 
     invariant every at in 0..slopes.size {
@@ -259,7 +258,7 @@ pub fn lay(slopes: Slopes, choices: [Choice]) -> Plan {
     invariant plan.are_graded(loads)
 
     load = lay_lot(slopes, choice, edit bare)
-    if load.rows.any(rows => rows > 0) { loads.push(load) }
+    if load.has_rows() { loads.push(load) }
   }
 
   Plan { slopes, loads }

@@ -81,11 +81,13 @@ pub spec fn slates_on(load: Load, slopes: [Slope], count: Int) -> Int {
 pub fn Load.slates(self, slopes: Slopes) -> Int {
   require @rows.size == slopes.size
   claim result == slates_on(self, slopes, slopes.size) and result >= 0
+  claim if @has_rows() { result > 0 }
   claim never panics
 
   var total = 0
   for at, slope in slopes {
     invariant total == slates_on(self, slopes, at) and 0 <= total <= at * 100_000_000
+    invariant every earlier in 0..at { @rows[earlier] <= total }
 
     total += @rows[at] * slope.measurements.slates_per_row(@slate)
   }
@@ -93,12 +95,13 @@ pub fn Load.slates(self, slopes: Slopes) -> Int {
   total
 }
 
+pub fn Load.has_rows(self) -> Bool { @rows.any(rows => rows > 0) }
 pub fn Load.all_rows(self) -> Int { @rows.sum(rows => Int(rows)) }
 pub fn Load.cost(self, slopes: Slopes) -> Pounds { @price * @slates(slopes) }
 
 // The loads go from the eaves up. The `where` holds for every plan, including one that's saved.
 pub data Plan { slopes: Slopes, loads: List<Load> }
-  where are_graded(loads) and loads.all(load => load.rows.size == slopes.size)
+  where are_graded(loads) and loads.all(load => load.rows.size == slopes.size and load.has_rows())
 
 // Whether no load has longer slates than one below it, or the same lot.
 pub fn are_graded(loads: [Load]) -> Bool {

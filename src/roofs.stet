@@ -170,6 +170,11 @@ export mutation set_picks(user: User, edit db: State, id: Text, picks: List<Pick
     }
   }
 
+  // The rule about ticks is proved from this.
+  prove every pick in kept {
+    db.lots.row(pick.lot) is not none and kept.count(it => it.lot == pick.lot) == 1
+  }
+
   save(edit db, user, id, Roof { ..roof, picks: kept })
   left_out
 }

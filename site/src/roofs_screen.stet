@@ -40,7 +40,11 @@ view RoofCard(roof: ListedRoof) {
   live plan = roof.plan
 
   <li class="card">
-    <div class="thumbnail" class.two-rows={@plan.slopes.size > 2} class.four-across={@plan.slopes.size > 4}>
+    <div
+      class="thumbnail"
+      class.two-rows={@plan.slopes.size > 2}
+      class.four-across={@plan.slopes.size > 4}
+    >
       for at, slope in slopes_of(@plan) key at {
         <SlopeDrawing plan={slope} may_have_rows={@plan.rows() <= most_rows_drawn}/>
       }
