@@ -97,6 +97,25 @@ spec fn bare_on(loads: [Load], slopes: Slopes, at: Int) -> Int {
   slopes[at].measurements.height * 10 - climb_on(loads, slopes, at)
 }
 
+// Whether each of the load's rows starts below its slope's ridge, when it's laid on `lower`.
+spec fn starts_below_ridges(load: Load, lower: [Load], slopes: Slopes) -> Bool {
+  every at, slope in slopes {
+    load.rows[at] == 0
+      or slope.measurements.gauge(load.slate).units * (load.rows[at] - 1)
+        < bare_on(lower, slopes, at)
+  }
+}
+
+// Whether each slope that could use more of the load, when it's laid on `lower`, has its share.
+spec fn is_shared_fairly(load: Load, lower: [Load], slopes: Slopes) -> Bool {
+  every at, slope in slopes {
+    gauge = slope.measurements.gauge(load.slate).units
+    if gauge > 0 and gauge * load.rows[at] < bare_on(lower, slopes, at) {
+      has_its_share(load, slopes, at)
+    }
+  }
+}
+
 fn are_different_lots(choices: [Choice]) -> Bool {
   claim result == every i in 0..choices.size {
     every j in 0..i { choices[i].lot.number != choices[j].lot.number }
@@ -149,9 +168,7 @@ pub fn lay_lot(slopes: Slopes, choice: Choice, edit bare: List<Millimetres>) -> 
   }
 
   claim every at in 0..slopes.size {
-    if bare[at] > 0.0
-        and result.slate.length > slopes[at].measurements.lap
-        and choice.row_limit != result.rows[at] {
+    if bare[at] > 0.0 and result.slate.length > slopes[at].measurements.lap {
       has_its_share(result, slopes, at)
     }
   }
@@ -206,13 +223,10 @@ pub fn lay(slopes: Slopes, choices: [Choice]) -> Plan {
   }
 
   // Nobody pays for a row that starts at or above the ridge.
-  claim every below, load in result.loads {
-    every at, slope in slopes {
-      load.rows[at] == 0
-        or slope.measurements.gauge(load.slate).units * (load.rows[at] - 1)
-          < bare_on(result.loads[..below], slopes, at)
-    }
-  }
+  claim every at, load in result.loads { starts_below_ridges(load, result.loads[..at], slopes) }
+
+  // No slope is left behind while a lot goes to another.
+  claim every at, load in result.loads { is_shared_fairly(load, result.loads[..at], slopes) }
 
   // No height is left bare while a chosen lot could give that slope another row.
   claim every at in 0..slopes.size {
@@ -236,14 +250,8 @@ pub fn lay(slopes: Slopes, choices: [Choice]) -> Plan {
       }
     }
 
-    invariant every below, load in loads {
-      every at, slope in slopes {
-        load.rows[at] == 0
-          or slope.measurements.gauge(load.slate).units * (load.rows[at] - 1)
-            < bare_on(loads[..below], slopes, at)
-      }
-    }
-
+    invariant every at, load in loads { starts_below_ridges(load, loads[..at], slopes) }
+    invariant every at, load in loads { is_shared_fairly(load, loads[..at], slopes) }
     invariant every load in loads {
       every at in 0..slopes.size {
         every other in in_order {

@@ -110,8 +110,13 @@ fn go_round(edit shares: List<Share>, edit left: SlateCount) {
     invariant shares.size == old shares.size and left <= old left
     invariant left + shares.sum(it => it.slates()) == old left + (old shares).sum(it => it.slates())
     invariant every i in at..shares.size { shares[i] == (old shares)[i] }
+
+    // Only a single round can run out partway.
     invariant rounds == 1
       or left == old left - rounds * slates_per_round((old shares)[..at], old left)
+
+    // Each slope so far has had its rows, or else was passed over, as was each later one whose
+    // rows take as many slates.
     invariant every i in 0..at {
       was = (old shares)[i]
       (was.can_take_row(old left)
