@@ -416,3 +416,19 @@ test "a cheap mix covers every slope" with scenarios, test_tabs {
     expect tab.texts(css(".labels text")) == ["Doubles · 22 rows", "Doubles · 22 rows"]
   })
 }
+
+test "the largest roof is suggested for and drawn" with scenarios, test_tabs {
+  (width, expected): (Int, List<Text>) = each(
+    (300, ["None", "320,000", "320,000", "£320,000,000.00"]),
+    (50_000, ["On 8 slopes", "2,392", "399,464", "£399,464,000.00"]),
+  )
+  play(() => {
+    (quarry, ann) = (signed_in("admin"), joined("ann"))
+    for _ in 0..4 { _ = list_lot(quarry, "Slivers", 301, 300, 100_000, 1_000.00) }
+    measurements = Measurements { width, height: 20_000, lap: 300 }
+    slopes = List.filled_by(8, id => Slope { id, measurements })
+    tab = ann.open_tab("/roofs/{ann.send(Server.roofs.add(RoofDetails { name: "Keep", slopes }))}")
+    tab.click("Suggest a cheap mix")
+    expect figures(tab) == expected and tab.count(css(".roof-drawing")) == 8
+  })
+}
