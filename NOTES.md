@@ -48,11 +48,11 @@ None.
 
 ## Other rules that a user would notice
 - Sizes are in millimetres, and money is in pounds sterling. A lot's price is for one slate.
-- Slopes stay in the order that they were added. One may have a name of up to 60 characters, and is otherwise called by its place, as "Slope 2".
+- Slopes stay in the order that they were added. One may have a name of up to 60 characters, and is otherwise called by its place, as "Slope 2". Two may have the same name.
 - A new slope starts with the measurements of the one before. Adding, changing or removing a slope keeps the ticks, and the last slope can't be removed.
 - A roof or an offer that was saved before there were slopes has one, with no name.
 - Every other row is drawn half a slate along, which takes one slate cut in two. Nothing is added for breakage or for a doubled row at the eaves, and the page says so.
-- A roofer may offer for a roof that isn't fully covered. Both sides see each slope's uncovered height. A roof's card only calls it covered if every slope is.
+- A roofer may offer for a roof that isn't fully covered. Both sides see each slope's uncovered height. For several slopes, the roof's figures count those that have any, and don't add the heights up. A roof's card only calls it covered if every slope is.
 - Of two lots of the same length, the wider goes lower, and then the one that was listed first.
 - The top row may pass the ridge. It's bought whole, and trimmed.
 - A roofer can limit the rows that a lot gives, to leave room for shorter slates above. The limit applies to each slope separately.
@@ -62,7 +62,7 @@ None.
 - An offer is for at most £10,000,000, even if its list price is more.
 - A roof can't be changed or deleted while its offer is waiting, or once that's accepted.
 - After an offer is declined or withdrawn, the roofer can change the roof and offer again.
-- "Suggest a cheap mix" takes the lots that climb most cheaply, whatever their colour. It's for the whole roof, and covers every slope if ticking the whole board would. Another mix may cost less.
+- "Suggest a cheap mix" takes the lots that climb most cheaply, whatever their colour. It's for the whole roof, and leaves no slope barer than ticking the whole board would. If it finds no cheap mix that does that, it ticks the lots that the whole board would lay. Another mix may cost less.
 - A roofer is emailed the quarry's answer. An offer shows the quarry its roofer's email address.
 - Staff can edit a lot while an offer waits for it. An offer whose lot is short or has changed colour stays waiting, and can be accepted once the lot is restocked or its colour is put back. Both sides see each reason on the offer, which names a lot once, and their lists mark it. A new name or note needs no warning.
 - An offer that's declined by disabling has the reply "This account was disabled.", and isn't mailed. Enabling its roofer doesn't bring it back, but they can offer afresh.
@@ -71,4 +71,5 @@ None.
 - An offer keeps the prices that were listed when it was made. While it waits, both sides also see each of its lots whose price has changed, with both prices, and its list price today, which is what its amount is then compared with.
 - The question before a sale gives the list price as it is when Accept is pressed. A changed price never stops a sale.
 - A closed offer shows no warnings.
+- An offer is refused as out of date if any slope has changed since the roofer saw it, even if its rows haven't.
 - If a roof is open on two devices, the last one to tick a lot sets its lots.

@@ -1,6 +1,6 @@
 # A Roof From Odd Lots
 
-A slate quarry's surplus board. The quarry lists its leftover lots. A roofer measures a roof, ticks some lots, and sees them laid row by row with the longest slates at the bottom, along with any height that's left uncovered. They offer for the slates used, and the quarry accepts or declines. SPEC.md is the brief, and NOTES.md has the rules.
+A slate quarry's surplus board. The quarry lists its leftover lots. A roofer measures a roof of up to eight slopes, ticks some lots, and sees them shared among the slopes and laid row by row, with the longest slates at the bottom, along with any height that's left uncovered. They offer for the slates used, and the quarry accepts or declines. SPEC.md is the brief, and NOTES.md has the rules.
 
 ## Starting it
     ADMIN_EMAIL=you@example.com ADMIN_PASSWORD=… stet run --watch    # http://127.0.0.1:8081
@@ -9,22 +9,25 @@ Sign in as that admin to list lots and answer offers. It also starts with no set
 
 `stet prove` proves the claims, and `stet test --scripts` runs the tests, which need Node 22.15 or later and Chromium. Run `stet accept` after changing a saved type.
 
-- share/ lays a roof, for both the page and the server. Start with plan.stet and laying.stet.
-- src/ is the server. state.stet has what's saved, rules.stet how that may change, access.stet who may do what, and quotas.stet how much.
+- share/ lays a roof, for both the page and the server. Start with plan.stet and laying.stet. sharing.stet divides one lot among the slopes.
+- src/ is the server. state.stet has what's saved, rules.stet how that may change, access.stet who may do what, and quotas.stet how much. old_rows.stet reads what was saved before there were slopes.
 - site/ is the page, which starts in site/src/app.stet.
 
 ## What's proved
-For any roof and any choice of different lots (share/laying.stet and plan.stet):
-- Each row climbs half of the slate's length less the lap, and the uncovered height is what the rows leave.
-- Every row comes from one chosen lot, and has just enough slates to cross the roof.
-- No row has longer slates than the one below, and no lot gives more slates than it has.
-- A longer lot is used up, within the roofer's limit, before a shorter one is laid. Of equal lengths, the wider goes first, and then the older.
-- No row starts at or above the ridge, and height is only left uncovered if no chosen lot can give another row, within the roofer's limits.
-- A plan's count of slates and its list price add up the slates that are laid, at their lots' prices.
+For any roof of 1 to 8 slopes, and any choice of different lots (share/laying.stet, sharing.stet and plan.stet):
+- No slate is laid twice. A plan has each lot once, and all the slopes together never take more than it has.
+- Each row climbs half of the slate's length less its slope's lap, and a slope's uncovered height is what its rows leave.
+- Every row comes from one chosen lot, and has just enough slates to cross its slope. No slope gets more of a lot's rows than the roofer's limit.
+- No row has longer slates than the one below.
+- A longer lot gives a slope all the rows that it can before a shorter one is laid there. Of equal lengths, the wider goes first, and then the older.
+- No row starts at or above the ridge, and height is only left uncovered if no chosen lot can give that slope another row, within the roofer's limits.
+- A slope that could use more of a lot has at least as many of its rows as any slope that's as wide or wider, but for the one row that an earlier slope gets first. The exact order of turns is only tested.
+- A plan's count of slates and its list price add up the slates that are laid on every slope, at their lots' prices.
+- A plan only counts as covered if every slope is. Showing that is only tested.
 
 For every change that the server can save, including by a route that's added later (src/state.stet, rules.stet and main.stet):
 - A new offer is for a roof of its roofer's, laid as above from its ticked lots, with the sizes, colours, counts and prices that are on the board at that moment. It has at least one row.
-- Accepting an offer takes exactly its slates from each of its lots, and changes no other lot or offer. No lot goes below zero.
+- Accepting an offer takes exactly its slates, for every slope, from each of its lots, and changes no other lot or offer. No lot goes below zero.
 - An offer is only accepted while each of its lots is the colour that was offered for, and its roofer isn't disabled.
 - Making, withdrawing or declining an offer changes no lot. Only listing a lot, editing one and accepting an offer can reach the two functions in state.stet that change the board.
 - Only a roofer makes an offer, in their own name, and only they withdraw it. Only staff answer one, and never their own.
@@ -40,7 +43,7 @@ For today's calls:
 - When someone is disabled, all their waiting offers are declined in the same change, with the reply "This account was disabled." and no mail. No other offer changes, and no lot does. Enabling someone changes neither.
 - The lots that are found to have a new price are just those of the offer's that do, and its list price today adds up its slates at their lots' prices now. Showing those is only tested.
 - A roofer's offer goes through if they're within their quota, and their roof has no offer standing, has a row, and is laid as they saw it. It saves the plan that they saw and the amount that they sent.
-- A lot is saved with the size, count and price that were sent, and a roof with its measurements. An edit of a lot is only saved if its count is still what staff saw, so an old screen can't put sold slates back.
+- A lot is saved with the size, count and price that were sent, and a roof with its slopes. Changing those keeps its ticks. An edit of a lot is only saved if its count is still what staff saw, so an old screen can't put sold slates back.
 - A roofer's ticks are refused only if the roof isn't theirs or has an offer standing, or a lot doesn't exist or is ticked twice. All are saved, but for a new tick of a lot that's off the board.
 - Changing a roof, ticking its lots or deleting it touches no other roof.
 - A saved roof can only be opened for its roofer, and a saved offer for its roofer or staff.
@@ -50,7 +53,7 @@ For today's calls:
 ### Where the proofs stop
 - They trust Stet's libraries to say who is calling, to store rows, and to compare what a person saw with what's saved.
 - They're about calls that return. Only laying a roof and taking an offer's slates are also proved never to panic. A call can still fail if the disk does.
-- They cover this build's changes, and not rows that another release saved.
+- They cover this build's changes, and not rows that another release saved, or their upgrade.
 - The privacy proofs say nothing of timing or mail, and cover only the calls that privacy.stet lists.
 
 ## What's checked as it runs
@@ -60,24 +63,27 @@ For today's calls:
 - That each lot is saved under its own number, and that no roof has two offers standing. Rows from another release are tested for those when the server starts.
 
 ## What's only tested
+- That the slopes take their turns at a lot in just the order that NOTES.md gives. share/laying.tests compares that with a slater who lays a row at a time.
+- That roofs and offers from before there were slopes open with one (test/upgrading.mjs).
 - Which lots, roofs and offers are listed, their order, and the warnings about short lots, colours, prices, disabled roofers and rival offers. src/trading.tests compares the board, the lists of offers and the warnings about lots with a plain ledger.
 - That a list of roofs doesn't depend on anyone else's, that a roofer's replies don't depend on another's offers, and that a refused change gives away nobody's roof.
 - That a roofer learns nothing of a lot that's off the board, unless they had it ticked.
-- That a fair change to a roof's measurements, a fair delete, or a fair edit of a lot, isn't refused.
+- That a fair change to a roof's slopes, a fair delete, or a fair edit of a lot, isn't refused.
 - That an offer has its roofer's email address and message.
-- That every query still answers with 8,000 offers of 400 lots each (test/flood.mjs).
+- That every query still answers with 8,000 offers of 400 lots and 8 slopes each (test/flood.mjs).
 - That a fair request to disable someone isn't refused, even with 80 MB of offers waiting (test/disabling.mjs), that the page asks first, and that they can't make an offer as it happens.
-- The suggested mix, the mail, and everything else about accounts.
+- That the suggested mix leaves no slope barer than the whole board would, and is unchanged for a roof of one slope.
+- The mail, and everything else about accounts.
 - Races, lost replies and crashes.
-- The rest of the page, including the drawing, how figures are written, and that typing survives a change to the board.
+- The rest of the page, including each slope's drawing and schedule, the list of lots, how figures are written, and that typing survives a change to the board.
 
 No money changes hands here. The page is sent the whole board and all of a person's offers, which suits one quarry's hundreds of lots and thousands of offers. Each account has a quota, but anyone may join, nothing limits how many accounts there are, and offers are kept for good. So someone with many addresses could fill the server. Joining by invitation (share/joining.stet) would stop that.
 
-Disabling someone rewrites their waiting offers in one change, which takes spare memory of up to about three times their size. For 500 offers of 400 lots each, with the longest names, that's 175 MB. If the server hasn't the room, it says so and changes nothing. Decline some of the offers first, or give it more memory.
+Disabling someone rewrites their waiting offers in one change, which takes spare memory of up to about three times their size. For 500 offers of 400 lots and 8 slopes each, with the longest names, that's about 215 MB. If the server hasn't the room, it says so and changes nothing. Decline some of the offers first, or give it more memory.
 
 ## The page's parts
 It uses Stet's look, data_table, zoomable, dialog, toasts, tabs, relative_time, avatar and icons. It leaves these:
-- sortable, since the slates' lengths set the order of the rows.
+- sortable, since the slates' lengths set the order of the rows, and slopes stay in the order that they were added.
 - combobox's MultiSelect, since a roofer compares lots side by side, with a limit for each.
 - panes, since the drawing scales to its column, and goes above the lots on a phone.
 - tooltips, since the drawing's labels and the schedule say it all without a pointer, and on paper too.
@@ -85,6 +91,8 @@ It uses Stet's look, data_table, zoomable, dialog, toasts, tabs, relative_time, 
 
 ## Putting it online
 Stet's pages are experimental, and `stet doc KNOWN.pages` lists their known bugs.
+
+Take a backup before upgrading from a release whose roofs had only one slope, since that release refuses this one's data.
 
 For a hosting service, run `stet release --verify --target x86_64-linux-gnu` and then `stet deploy docker`, which adds a Dockerfile and out/backup. Ship everything in out/, and give it these settings. `stet doc DEPLOY BACKUPS` has the rest.
 - HOST=0.0.0.0 serves other machines, and PORT is 8080 by default. HOSTS lists the names that people call it by, separated by commas, such as notes.example.com or a router's nas.lan or nas.fritz.box. The server refuses any other, apart from an address or a local name such as localhost.
