@@ -31,12 +31,17 @@ test "only staff can tell what a member's email address is" with scenarios {
   set_time_limit(5m)
   two_worlds.run(play, worlds => {
     (admin, (bo, _)) = (signed_in("admin"), invited("bo"))
+    shed = add_roof(bo, "Shed", [list_lot(admin, "Countess", 500, 250, 100, 2.50)])
     _ = worlds.secretly_either(
       owner: admin,
       outsiders: [bo, anonymous()],
       () => admin.post_call(Server.people.invite("Ann", "ann@example.com", :roofer)),
       () => admin.post_call(Server.people.invite("Ann", "amy@example.com", :roofer)),
     )
+
+    // The test can't make up a plan by itself.
+    offering = Server.offers.make(shed, Seen.of(plan_of(bo, shed)), 100.00, "")
+    for outsider in [bo, anonymous()] { _ = outsider.post_call(offering) }
   })
 }
 
