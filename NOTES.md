@@ -1,7 +1,7 @@
 # Notes
 
 ## Open questions
-None.
+- **Should a lot give up rows to keep its full spares?** The ticket on spares doesn't say what happens when a lot can't give both. A lot of 100 that lays 91 would need 101 at 10%. The rules below have a lot give all the rows that it can, and never more slates than it has, so today its rows stay and its spares are what's left, here 9. The page warns of that, and the roofer can lower "Most rows" to free more. It will happen to most lots that a roof uses up. The other way is to lay fewer rows, which could leave height uncovered while a lot still has the slates for a row.
 
 ## Rules that always hold
 
@@ -24,15 +24,21 @@ None.
 - Each lot is shared out in turn. Starting at the first slope, it gives one row to each slope that can take one, and goes round again until none can. A slope that's passed over doesn't stop the others.
 - A slope can take a row if it's below its ridge, the slate is longer than its lap, the lot has enough left for the row, and the slope is under the lot's "Most rows".
 - A longer lot gives a slope all the rows that it can before a shorter one is laid there.
-- No slate is laid twice. All of a roof's slopes together never take more from a lot than it has.
+- No slate is laid twice. All of a roof's slopes and spares together never take more from a lot than it has.
 - No row starts at or above the ridge, so nobody pays for a row that they don't need.
 - Height is only reported as uncovered when no ticked lot can give that slope another row.
 
+### Spares
+- A roof has one percentage of spares, a whole number from 0 to 25. At 0%, no lot gives any.
+- Each lot that gives a row also gives that percentage of its slates laid over all the slopes, rounded up to a whole slate. If it has fewer than that left after its rows, it gives all that it has left.
+- Spares aren't laid, and never change a roof's rows.
+- They cost their lot's price, and count wherever the roof's slates or list price do.
+
 ### Offers
-- An offer has one amount, for exactly the slopes and slates that the roofer saw laid, and those never change. It needs a row on at least one slope.
-- Slopes aren't bought, declined or withdrawn singly. Whether a lot is short, and which offers are rivals, goes by the lot's total over all the slopes.
+- An offer has one amount, for exactly the slopes, slates and spares that the roofer saw, and those never change. It needs a row on at least one slope.
+- Slopes aren't bought, declined or withdrawn singly. Whether a lot is short, and which offers are rivals, goes by the lot's total over all the slopes, with its spares.
 - A new offer is its roof as laid from the board at that moment, at the listed sizes and prices.
-- Accepting an offer takes the slates for all its slopes together. If any of its lots is short or has changed colour, or its roofer is disabled, it fails and changes nothing. Nothing else stops staff accepting someone else's waiting offer.
+- Accepting an offer takes the slates for all its slopes, and its spares, together. If any of its lots is short or has changed colour, or its roofer is disabled, it fails and changes nothing. Nothing else stops staff accepting someone else's waiting offer.
 - No slates are sold to a disabled account, even if it's disabled just as an offer is made or accepted.
 - Disabling someone declines all their waiting offers in the same step, and changes no other offer and no lot.
 - An offer holds no slates. They only leave the board by a sale, or when staff recount a lot.
@@ -51,7 +57,11 @@ None.
 - Slopes stay in the order that they were added. One may have a name of up to 60 characters, and is otherwise called by its place, as "Slope 2". Two may have the same name.
 - A new slope starts with the measurements of the one before. Adding, changing or removing a slope keeps the ticks, and the last slope can't be removed.
 - A roof or an offer that was saved before there were slopes has one, with no name.
-- Every other row is drawn half a slate along, which takes one slate cut in two. Nothing is added for breakage or for a doubled row at the eaves, and the page says so.
+- Every other row is drawn half a slate along, which takes one slate cut in two. Nothing is added for a doubled row at the eaves, and the page says so. It says the same of breakage only at 0%.
+- "Spares (%)" is entered with a roof's measurements, and changing it keeps the ticks. Blank means 0, which is also what a new roof has, and a roof or an offer that was saved before there were spares.
+- Spares aren't in the drawings or the slopes' schedules. "Slates for the whole roof" gives the percentage, and each lot's laid slates, spares and total.
+- A lot that gives fewer spares than the percentage is marked in the chooser, in the dialog for making an offer, and in "Slates for the whole roof". It doesn't stop an offer, and restocking the lot adds no spares to one that's been made.
+- On a roof of several slopes, an unticked lot's "Up to 12 rows on South" counts rows of the widest slope that it can give a row, or the first of those that tie.
 - A roofer may offer for a roof that isn't fully covered. Both sides see each slope's uncovered height. For several slopes, the roof's figures count those that have any, and don't add the heights up. A roof's card only calls it covered if every slope is.
 - Of two lots of the same length, the wider goes lower, and then the one that was listed first.
 - The top row may pass the ridge. It's bought whole, and trimmed.
@@ -71,5 +81,5 @@ None.
 - An offer keeps the prices that were listed when it was made. While it waits, both sides also see each of its lots whose price has changed, with both prices, and its list price today, which is what its amount is then compared with.
 - The question before a sale gives the list price as it is when Accept is pressed. A changed price never stops a sale.
 - A closed offer shows no warnings.
-- An offer is refused as out of date if any slope has changed since the roofer saw it, even if its rows haven't.
+- An offer is refused as out of date if any slope or the percentage of spares has changed since the roofer saw it, even if its slates haven't.
 - If a roof is open on two devices, the last one to tick a lot sets its lots.
