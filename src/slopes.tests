@@ -381,7 +381,7 @@ test "the chooser gives each lot's colour, and what the whole roof takes of it"
     expect table_rows(tab, "Lots to choose") == [
       "Countess 500 × 250 mm · £2.50 · Heather | 91 of 100 slates 7 rows in all | ",
       "Ladies 400 × 200 mm · £1.20 · Heather | 336 of 400 slates 21 rows in all | ",
-      "Doubles 300 × 200 mm · £0.10 · Rustic | 0 of 1,000 slates Up to 62 rows | ",
+      "Doubles 300 × 200 mm · £0.10 · Rustic | 0 of 1,000 slates Up to 62 rows on South | ",
     ]
 
     tab.click("Use lot 3, Doubles")
@@ -391,6 +391,26 @@ test "the chooser gives each lot's colour, and what the whole roof takes of it"
     change_slopes(ann, id, slopes => slopes[1].measurements.lap = 300)
     wait(5s)
     expect tab.texts(css(".lot-use small"))[2] == "Too short for the lap on North"
+  })
+}
+
+test "an unticked lot counts rows of the widest slope that it can give one"
+    with scenarios, test_tabs {
+  (south, north) = (cottage.slopes[0], cottage.slopes[1])
+  porch = Slope { id: 3, measurements: Measurements { width: 1_000, height: 900, lap: 100 } }
+
+  // Lot 1 is too few for a row of the barn, which takes 101.
+  barn = Slope { id: 4, name: "Barn", measurements: Measurements { ..side, width: 25_001 } }
+  (slopes, expected): (List<Slope>, List<Text>) = each(
+    ([south, north, porch], ["Up to 7 rows on South", "Up to 25 rows on South"]),
+    ([porch, north, south], ["Up to 7 rows on North", "Up to 25 rows on North"]),
+    ([barn, porch], ["Up to 25 rows on Slope 2", "Up to 3 rows on Barn"]),
+    ([south], ["Up to 7 rows", "Up to 25 rows"]),
+  )
+  play(() => {
+    (_, ann) = (cottage_quarry(), joined("ann"))
+    id = ann.send(Server.roofs.add(RoofDetails { ..cottage, slopes }))
+    expect ann.open_tab("/roofs/{id}").texts(css(".lot-use small")) == expected
   })
 }
 

@@ -98,7 +98,8 @@ view LotUse(lot: Lot, plan: Plan, is_picked: Bool) {
 
 // Says how many rows a lot gives or could give, or else why it can't give any.
 view LotRows(lot: Lot, plan: Plan, rows: Int, is_picked: Bool) {
-  live possible = plan.slopes.map(slope => rows_in_lot(slope.measurements, lot)).max() else 0
+  live widest = widest_fitting(lot, plan.slopes)
+  live possible = @widest.map(at => rows_in_lot(plan.slopes[at].measurements, lot)) else 0
 
   if rows > 0 and plan.slopes.size == 1 {
     <small>"{rows} of {@possible.with_noun("row", "rows")}"</small>
@@ -109,7 +110,12 @@ view LotRows(lot: Lot, plan: Plan, rows: Int, is_picked: Bool) {
       {why_no_rows(lot, plan.slopes)}
     </small>
   } else if not is_picked {
-    <small class="muted">"Up to {@possible.with_noun("row", "rows")}"</small>
+    <small class="muted">
+      "Up to {@possible.with_noun("row", "rows")}"
+      if plan.slopes.size > 1 and @widest is some(at) {
+        " on {wording.slope_name(plan.slopes[at].name, at)}"
+      }
+    </small>
   } else if plan.uncovered_slopes().first() is some(at) {
     // It would fit a slope that's covered already, but not one that needs it.
     slope = plan.slopes[at]
@@ -119,6 +125,13 @@ view LotRows(lot: Lot, plan: Plan, rows: Int, is_picked: Bool) {
   } else {
     <small class="muted">"Not needed"</small>
   }
+}
+
+// The place of the widest slope that the lot can give a row, or the first of those that tie.
+fn widest_fitting(lot: Lot, slopes: [Slope]) -> Int? {
+  places = List.filled_by(slopes.size, at => Int(at))
+  fitting = places.filter(at => rows_in_lot(slopes[at].measurements, lot) > 0)
+  fitting.max_by(at => slopes[at].measurements.width)
 }
 
 fn why_no_rows(lot: Lot, slopes: [Slope]) -> Str {
