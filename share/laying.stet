@@ -5,6 +5,7 @@ import ./plan {
 }
 import ./sharing { Share, share_out }
 import ./slates { Lot, Slate }
+import ./spares { SparesPercent, spares_wanted }
 
 // A lot that the roofer has chosen, and the most rows that they want from it on each slope.
 pub data Choice { lot: Lot, row_limit: RowCount? = none }
@@ -46,16 +47,24 @@ pub fn laying_order(lot: Lot) -> (Int, Int, Int) {
   (-lot.slate.length, -lot.slate.width, lot.number)
 }
 
-// Whether the load is of the chosen lot, and takes no more than that has, over all the slopes, or
-// than the roofer wants on any.
+// Whether the load is of the chosen lot, and takes no more than that has, over all the slopes and
+// with its spares, or than the roofer wants on any.
 spec fn comes_from(load: Load, choice: Choice, slopes: Slopes) -> Bool {
-  load == Load(choice.lot, load.rows)
+  load == Load(choice.lot, load.rows, spares: load.spares)
     and load.rows.size == slopes.size
-    and slates_on(load, slopes, slopes.size) <= choice.lot.count
+    and slates_on(load, slopes, slopes.size) + load.spares <= choice.lot.count
     and every at, rows in load.rows {
       rows <= (choice.row_limit else rows)
         and (rows == 0 or load.slate.length > slopes[at].measurements.lap)
     }
+}
+
+// Whether the load's spares are the percentage of its laid slates, rounded up, or else are fewer
+// and empty the lot.
+spec fn has_its_spares(load: Load, lot: Lot, slopes: Slopes, percent: SparesPercent) -> Bool {
+  laid = slates_on(load, slopes, slopes.size)
+  (load.spares - 1) * 100 < laid * percent
+    and (laid * percent <= load.spares * 100 or laid + load.spares == lot.count)
 }
 
 // Whether the lot belongs lower on the roof than the load. This doesn't ask `laying_order`, so that
@@ -152,10 +161,16 @@ fn share_for(choice: Choice, roof: Measurements, bare: Millimetres) -> Share {
 }
 
 // Shares one lot out among the slopes, and takes what it climbs off their bare heights.
-pub fn lay_lot(slopes: Slopes, choice: Choice, edit bare: List<Millimetres>) -> Load {
+pub fn lay_lot(
+  slopes: Slopes,
+  choice: Choice,
+  edit bare: List<Millimetres>,
+  spares_percent: SparesPercent = 0,
+) -> Load {
   require bare.size == slopes.size
   claim never panics
   claim comes_from(result, choice, slopes) and bare.size == slopes.size
+  claim has_its_spares(result, choice.lot, slopes, spares_percent)
   claim every at, slope in slopes {
     gauge = slope.measurements.gauge(result.slate).units
     bare[at].units == (old bare)[at].units - gauge * result.rows[at]
@@ -193,18 +208,32 @@ pub fn lay_lot(slopes: Slopes, choice: Choice, edit bare: List<Millimetres>) -> 
     bare[at] -= slope.measurements.gauge(load.slate) * load.rows[at]
   }
 
-  load
+  // The rows come first, so a lot that they nearly use up gives only the spares that it has left.
+  laid = load.laid(slopes)
+  Load { ..load, spares: min(spares_wanted(laid, spares_percent), choice.lot.count - laid) }
 }
 
 // Each lot gives all the rows that it can, from the longest to the shortest, until the ridges.
-pub fn lay(slopes: Slopes, choices: [Choice]) -> Plan {
+pub fn lay(slopes: Slopes, choices: [Choice], spares_percent: SparesPercent = 0) -> Plan {
   require are_different_lots(choices)
   claim never panics
   claim result.slopes == slopes and plan.are_graded(result.loads)
+  claim result.spares_percent == spares_percent
 
-  // A lot has only one load, so no slate is laid twice.
+  // A lot has only one load, so no slate is laid twice, or is both laid and spare.
   claim every load in result.loads {
     load.has_rows() and any choice in choices { comes_from(load, choice, slopes) }
+  }
+
+  claim every load in result.loads {
+    any choice in choices {
+      choice.lot.number == load.lot and has_its_spares(load, choice.lot, slopes, spares_percent)
+    }
+  }
+
+  // A roofer who asks for no spares pays for none.
+  claim if spares_percent == 0 {
+    every load in result.loads { load.spares == 0 }
   }
 
   // A longer lot gives a slope all that it can before a shorter one is laid there.
@@ -241,7 +270,10 @@ pub fn lay(slopes: Slopes, choices: [Choice]) -> Plan {
     invariant bare.size == slopes.size
     invariant every at in 0..slopes.size { bare[at].units == bare_on(loads, slopes, at) }
     invariant every load in loads {
-      load.has_rows() and any earlier in in_order[..done] { comes_from(load, earlier, slopes) }
+      load.has_rows() and any earlier in in_order[..done] {
+        comes_from(load, earlier, slopes)
+          and has_its_spares(load, earlier.lot, slopes, spares_percent)
+      }
     }
 
     invariant every at in 0..slopes.size {
@@ -265,9 +297,9 @@ pub fn lay(slopes: Slopes, choices: [Choice]) -> Plan {
     // The lots come longest first, so each new load can go on top of the rest.
     invariant plan.are_graded(loads)
 
-    load = lay_lot(slopes, choice, edit bare)
+    load = lay_lot(slopes, choice, edit bare, spares_percent: spares_percent)
     if load.has_rows() { loads.push(load) }
   }
 
-  Plan { slopes, loads }
+  Plan { slopes, loads, spares_percent }
 }

@@ -1,5 +1,5 @@
 import ./plan { Slope, one_slope }
-import ./slates { Slate }
+import ./slates { Pounds, Slate }
 import ./slope_plan { slopes_of }
 
 pub fn lot_of(number: Int, length: Int, width: Int, count: Int) -> Lot {
@@ -89,6 +89,36 @@ test "a limit on a lot's rows applies to each slope separately" {
     lay(unnamed([shed, shed]), [Choice { lot: countess, row_limit: 2 }, Choice { lot: ladies }])
   expect loads_of(plan) == [([2, 2], 52), ([13, 12], 400)] and plan.list_price() == 610.00
   expect plan.uncovered(0) == 0.0 and plan.uncovered(1) == 25.0
+}
+
+// ## Spares
+
+fn lay_cottage(lots: [Lot], percent: SparesPercent) -> Plan {
+  lay(unnamed([shed, shed]), lots.map(lot => Choice { lot }), spares_percent: percent)
+}
+
+fn spares_of(plan: Plan) -> List<Int> { plan.loads.map(load => Int(load.spares)) }
+
+test "a lot's spares are rounded up once, for all the slopes, and are paid for" {
+  (percent, spares, slates, price): (SparesPercent, List<Int>, Int, Pounds) =
+    each((5, [5, 17], 449, 663.60), (1, [1, 4], 432, 638.00), (0, [0, 0], 427, 630.70))
+  plan = lay_cottage([countess, ladies], percent)
+  expect spares_of(plan) == spares and plan.rows() == 28
+  expect plan.slates() == slates and plan.list_price() == price
+}
+
+test "a lot that gives no row gives no spares, and an exact share isn't rounded up" {
+  doubles = Lot { ..lot_of(3, 300, 200, 1_000), price: 0.10 }
+  expect lay_cottage([countess, ladies, doubles], 5) == lay_cottage([countess, ladies], 5)
+  plan = lay_cottage([doubles], 25)
+  expect spares_of(plan) == [176] and plan.slates() == 704 + 176 and plan.list_price() == 88.00
+}
+
+test "a lot that can't give all its spares keeps its rows, and gives what it has left" {
+  // Its 91 laid slates call for 10.
+  (count, spares) = each((102, 10), (101, 10), (100, 9), (91, 0))
+  plan = lay_cottage([Lot { ..countess, count }], 10)
+  expect plan.loads[0].rows == [4, 3] and spares_of(plan) == [spares]
 }
 
 // ## Against a slater who lays one slate at a time
@@ -186,4 +216,27 @@ test "each slope has the rows that a slater would lay" (small: SmallSlopes, lots
   }
 
   expect plan.slates() == slowly.sum(slope => slope.0.sum(row => row.1))
+}
+
+test "a plan has the slater's rows, and the spares that they would count out" (
+  small: SmallSlopes,
+  lots: List<SmallLot>,
+  percent: SparesPercent,
+) {
+  (slopes, choices) = (small.map(it => it.measurements()), choices_of(lots))
+  plan = lay(unnamed(slopes), choices, spares_percent: percent)
+  slowly = lay_round_slowly(slopes, choices)
+  for at, (rows, _) in slowly { expect rows == rows_on(plan, at) }
+
+  var bought = 0
+  for choice in choices {
+    number = choice.lot.number
+    laid = slowly.sum(slope => slope.0.filter(row => row.0 == number).sum(row => row.1))
+    var spares = 0
+    while spares * 100 < laid * percent and laid + spares < choice.lot.count { spares += 1 }
+    expect (plan.loads.first_where(load => load.lot == number)?.spares else 0) == spares
+    bought += laid + spares
+  }
+
+  expect plan.slates() == bought and plan.list_price().units == 200 * bought
 }

@@ -2,6 +2,7 @@
 import ./laying { Choice }
 import ./plan { Plan, RowCount, Slopes }
 import ./slates { Lot }
+import ./spares { SparesPercent }
 
 pub data Pick { lot: Int, row_limit: RowCount? = none }
 
@@ -16,6 +17,6 @@ pub fn chosen(picks: [Pick], lots: [Lot]) -> List<Choice> {
 }
 
 // Lays those of `lots` that are picked.
-pub fn plan_for(slopes: Slopes, picks: [Pick], lots: [Lot]) -> Plan {
-  laying.lay(slopes, chosen(picks, lots))
+pub fn plan_for(slopes: Slopes, picks: [Pick], lots: [Lot], spares_percent: SparesPercent = 0) -> Plan {
+  laying.lay(slopes, chosen(picks, lots), spares_percent: spares_percent)
 }

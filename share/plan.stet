@@ -1,6 +1,7 @@
 // A plan says which rows go on a roof. laying.stet makes one, and an offer is for one.
 import ./sharing { Rows }
-import ./slates { Colour, Lot, Name, Pounds, Price, Slate }
+import ./slates { Colour, Lot, Name, Pounds, Price, Slate, SlateCount }
+import ./spares { SparesPercent }
 
 pub type RoofWidth = Int where 300 <= it <= 50_000, "Enter a width from 300 to 50,000 mm."
 pub type RoofHeight = Int where 300 <= it <= 20_000, "Enter a height from 300 to 20,000 mm."
@@ -46,7 +47,7 @@ pub type RowCount = Int where 1 <= it <= 100_000, "Enter a whole number of rows,
 
 // What one lot gives the whole roof, and that lot as it was described when it was laid. `rows` has
 // an item for each slope. A load counts rows and not slates, so a row can't be incomplete or mix
-// two lots.
+// two lots. `spares` aren't laid. They're saved, since they depend on what the lot had left.
 pub data Load {
   key lot: Int,
   name: Name,
@@ -54,11 +55,13 @@ pub data Load {
   slate: Slate,
   price: Price,
   rows: List<Rows>,
+  spares: SlateCount = 0,
 }
 
-pub fn Load.new(lot: Lot, take rows: List<Rows>) -> Load {
+pub fn Load.new(lot: Lot, take rows: List<Rows>, spares: SlateCount = 0) -> Load {
   claim result.lot == lot.number and result.slate == lot.slate and result.rows == rows
   claim result.name == lot.name and result.colour == lot.colour and result.price == lot.price
+  claim result.spares == spares
 
   Load {
     lot: lot.number,
@@ -67,6 +70,7 @@ pub fn Load.new(lot: Lot, take rows: List<Rows>) -> Load {
     slate: lot.slate,
     price: lot.price,
     rows,
+    spares,
   }
 }
 
@@ -77,10 +81,10 @@ pub spec fn slates_on(load: Load, slopes: [Slope], count: Int) -> Int {
   range_list(0, count).sum(at => load.rows[at] * slopes[at].measurements.slates_per_row(load.slate))
 }
 
-// The lot's total over all the slopes.
-pub fn Load.slates(self, slopes: Slopes) -> Int {
+// The lot's slates in the rows of all the slopes.
+pub fn Load.laid(self, slopes: Slopes) -> Int {
   require @rows.size == slopes.size
-  claim result == slates_on(self, slopes, slopes.size) and result >= 0
+  claim result == slates_on(self, slopes, slopes.size) and 0 <= result <= 800_000_000
   claim if @has_rows() { result > 0 }
   claim never panics
 
@@ -95,12 +99,22 @@ pub fn Load.slates(self, slopes: Slopes) -> Int {
   total
 }
 
+// All that's bought from the lot.
+pub fn Load.slates(self, slopes: Slopes) -> Int {
+  require @rows.size == slopes.size
+  claim result == slates_on(self, slopes, slopes.size) + @spares and result >= 0
+  claim if @has_rows() { result > 0 }
+  claim never panics
+
+  @laid(slopes) + @spares
+}
+
 pub fn Load.has_rows(self) -> Bool { @rows.any(rows => rows > 0) }
 pub fn Load.all_rows(self) -> Int { @rows.sum(rows => Int(rows)) }
 pub fn Load.cost(self, slopes: Slopes) -> Pounds { @price * @slates(slopes) }
 
 // The loads go from the eaves up. The `where` holds for every plan, including one that's saved.
-pub data Plan { slopes: Slopes, loads: List<Load> }
+pub data Plan { slopes: Slopes, loads: List<Load>, spares_percent: SparesPercent = 0 }
   where are_graded(loads) and loads.all(load => load.rows.size == slopes.size and load.has_rows())
 
 // Whether no load has longer slates than one below it, or the same lot.
@@ -124,15 +138,15 @@ pub fn are_graded(loads: [Load]) -> Bool {
 pub fn Plan.rows(self) -> Int { @loads.sum(load => load.all_rows()) }
 
 pub fn Plan.slates(self) -> Int {
-  claim result == @loads.sum(load => slates_on(load, @slopes, @slopes.size))
+  claim result == @loads.sum(load => slates_on(load, @slopes, @slopes.size) + load.spares)
 
   @loads.sum(load => load.slates(@slopes))
 }
 
 pub fn Plan.list_price(self) -> Pounds {
-  // In pence. Each slate that's laid is paid for once, at its lot's price.
+  // In pence. Each slate that's laid or spare is paid for once, at its lot's price.
   claim result.units
-    == @loads.sum(load => load.price.units * slates_on(load, @slopes, @slopes.size))
+    == @loads.sum(load => load.price.units * (slates_on(load, @slopes, @slopes.size) + load.spares))
 
   @loads.sum(load => load.cost(@slopes))
 }
