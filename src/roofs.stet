@@ -6,13 +6,14 @@ import ../share/laying
 import ../share/picks { Pick, chosen, pick_of, plan_for }
 import ../share/plan { Plan, Slopes }
 import ../share/slates { Lot, Name }
+import ../share/spares { SparesPercent }
 import ./access
 import ./offers { ShownOffer }
 import ./quotas
 import ./rules
 import ./state { Roof, State, Status }
 
-pub data RoofDetails { name: Name, slopes: Slopes }
+pub data RoofDetails { name: Name, slopes: Slopes, spares_percent: SparesPercent = 0 }
 pub data OwnRoof { key id: Text, details: RoofDetails }
 
 // `status` is that of the roof's latest offer. While that stands, `plan` is the one that was
@@ -29,7 +30,9 @@ pub data Planner {
   may_offer: Bool,
 }
 
-fn details_of(roof: Roof) -> RoofDetails { RoofDetails { name: roof.name, slopes: roof.slopes } }
+fn details_of(roof: Roof) -> RoofDetails {
+  RoofDetails { name: roof.name, slopes: roof.slopes, spares_percent: roof.spares_percent }
+}
 
 fn picked_lots(db: State, roof: Roof) -> List<Lot> {
   roof.picks.map(pick => access.lot(db, pick.lot))
@@ -38,7 +41,7 @@ fn picked_lots(db: State, roof: Roof) -> List<Lot> {
 pub fn current_plan(db: State, roof: Roof) -> Plan {
   // The rule about new offers is proved from this.
   claim if succeeds and rules.are_under_their_numbers(db.lots) {
-    result == laying.lay(roof.slopes, rules.choices_for(roof, db.lots))
+    result == laying.lay(roof.slopes, rules.choices_for(roof, db.lots), spares_percent: roof.spares_percent)
   }
 
   lots = picked_lots(db, roof)
@@ -52,7 +55,7 @@ pub fn current_plan(db: State, roof: Roof) -> Plan {
     chosen(roof.picks, lots) == rules.choices_for(roof, db.lots)
   }
 
-  plan_for(roof.slopes, roof.picks, lots)
+  plan_for(roof.slopes, roof.picks, lots, spares_percent: roof.spares_percent)
 }
 
 // Gives the newest first.
@@ -84,12 +87,15 @@ export query planner(user: User, db: State, id: Text) -> Planner {
 export mutation add(user: User, edit db: State, edit tx: Tx, details: RoofDetails) -> Text {
   claim succeeds == (quotas.unbought_roofs(old db, user.id) < quotas.most_unbought_roofs)
   claim if succeeds {
-    rules.saved_roof(db, user.id, result)?.slopes == details.slopes
+    rules.saved_roof(db, user.id, result) is some(saved)
+      and saved.slopes == details.slopes
+      and saved.spares_percent == details.spares_percent
   }
 
   quotas.check_room_for_roof(db, user.id)
   id = tx.new_id()
-  roof = Roof { name: details.name, slopes: details.slopes }
+  RoofDetails { name, slopes, spares_percent } = details
+  roof = Roof { name, slopes, spares_percent }
   db.roofs.insert((user.id, id), Private(user.id, roof))
   id
 }
@@ -105,6 +111,7 @@ export mutation update(
       and change.over(details_of(was)) returns typed
       and rules.saved_roof(db, user.id, id) is some(now)
       and now.slopes == typed.slopes
+      and now.spares_percent == typed.spares_percent
       and now.picks == was.picks
   }
 
@@ -112,7 +119,8 @@ export mutation update(
 
   roof = access.roof_to_change(db, user, id)
   details = change.over(details_of(roof))
-  save(edit db, user, id, Roof { ..roof, name: details.name, slopes: details.slopes })
+  RoofDetails { name, slopes, spares_percent } = details
+  save(edit db, user, id, Roof { ..roof, name, slopes, spares_percent })
   details
 }
 
@@ -131,6 +139,7 @@ export mutation set_picks(user: User, edit db: State, id: Text, picks: List<Pick
     rules.saved_roof(old db, user.id, id) is some(was)
       and rules.saved_roof(db, user.id, id) is some(now)
       and now.slopes == was.slopes
+      and now.spares_percent == was.spares_percent
       and (every pick in now.picks { picks.has(pick) })
       and every pick in picks {
         now.picks.has(pick)

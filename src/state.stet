@@ -8,6 +8,7 @@ import server/store
 import ../share/picks { Pick }
 import ../share/plan { Plan, Slopes, one_slope }
 import ../share/slates { Amount, Lot, Name, Note }
+import ../share/spares { SparesPercent }
 import ./old_rows { RoofV1, TermsV1 }
 import ./roles { Role }
 import ./rules
@@ -16,7 +17,12 @@ import ./rules
 pub type UserName = Text
   where not it.is_blank() and it.char_count() <= 100, "Enter a name of up to 100 characters."
 
-pub data Roof { name: Name, slopes: Slopes, picks: List<Pick> = [] }
+pub data Roof {
+  name: Name,
+  slopes: Slopes,
+  picks: List<Pick> = [],
+  spares_percent: SparesPercent = 0,
+}
 
 pub Roof is store.Row {
   version = 2

@@ -119,6 +119,10 @@ test "an offer keeps its terms, and is closed only once" {
   rule = "an offer keeps its terms, and is closed only once"
   cheaper = Private("ann", Offer { terms: Terms { ..terms, amount: 1.00 } })
   expect broken_rule("ann", db => db.offers.put("waiting", cheaper)) == rule
+  var padded = copy terms
+  padded.plan.loads[0].spares = 1
+  with_spares = Private("ann", Offer { terms: padded })
+  expect broken_rule("ann", db => db.offers.put("waiting", with_spares)) == rule
   expect broken_rule("bo", db => db.offers.put("waiting", offer_by("bo", :waiting))) == rule
   expect broken_rule("ann", db => db.offers.remove("waiting")) == rule
   reopened = offer_by("ann", each(:waiting, :withdrawn), roof_id: "shed")
@@ -180,6 +184,20 @@ test "a new offer can't lay the same slates on two slopes, or leave a slope out"
   }
 }
 
+test "a new offer has the spares that its roof asks for" {
+  var more = State {}
+  more.roofs.insert(("ann", "hall"), Private("ann", Roof { ..shed, spares_percent: 5 }))
+  (spares_percent, spares) = (each(0, 4, 5), each(0, 1, 2, 3))
+  plan = Plan { slopes: shed.slopes, loads: [Load(duchess, [3], spares: spares)], spares_percent }
+  offer = Private("ann", Offer { terms: Terms { ..terms, roof_id: "hall", plan } })
+  broken = broken_rule_among(more, "ann", db => db.offers.put("new", offer))
+  expect if spares_percent == 5 and spares == 2 {
+    broken is none
+  } else {
+    broken == "a new offer is for its roofer's roof, laid from the lots on the board"
+  }
+}
+
 test "a lot is saved under its own number" {
   expect broken_rule("sam", db => db.lots.put(each(2, 3), duchess))
     == "a lot is saved under its own number"
@@ -215,18 +233,19 @@ test "accepting an offer takes all its slates together" {
   })
 }
 
-test "accepting an offer takes the slates for every slope" {
-  plan = Plan { slopes: two_slopes, loads: [Load(duchess, [3, 2])] }
+test "accepting an offer takes the slates for every slope, and its spares" {
+  (spares_percent, spares) = each((0, 0), (5, 3))
+  plan = Plan { slopes: two_slopes, loads: [Load(duchess, [3, 2], spares: spares)], spares_percent }
   offer = Offer { terms: Terms { ..terms, roof_id: "hall", plan } }
   var more = State {}
   more.offers.insert("hall", Private("ann", offer))
-  taken = each(20, 30, 50)
+  taken = each(20, 30, 50, 53)
   broken = broken_rule_among(more, "sam", db => {
     db.offers.put("hall", Private("ann", Offer { ..offer, status: :accepted }))
     db.lots.put(1, Lot { ..duchess, count: 100 - taken })
   })
 
-  expect if taken == 50 {
+  expect if taken == 50 + spares {
     broken is none
   } else {
     broken == "accepting an offer takes all its slates together"

@@ -1,0 +1,148 @@
+// Spares for breakage, from asking for them to buying them.
+import calls { Edit, Seen }
+import tasks
+import server/scenarios { TestClient, checkpoint, last_as_reply, wait }
+import ../share/picks { Pick }
+import ../share/plan { Measurements, Plan, one_slope }
+import ../share/spares { SparesPercent }
+import ./account { joined }
+import ./answers
+import ./lots { change_lot, counts }
+import ./main { play }
+import ./offers { offer_for, statuses }
+import ./roofs { RoofDetails, plan_of }
+import ./slopes { add_cottage, cottage_quarry }
+
+fn set_spares(roofer: TestClient, id: Str, spares_percent: SparesPercent) {
+  seen = roofer.send(Server.roofs.planner(id)).roof.details
+  _ = roofer.send(Server.roofs.update(id, Edit.of(seen, RoofDetails { ..seen, spares_percent })))
+}
+
+// Returns the id of a new cottage, which lays 91 of lot 1 and 336 of lot 2.
+fn cottage_at(roofer: TestClient, percent: SparesPercent) -> Text {
+  id = add_cottage(roofer)
+  set_spares(roofer, id, percent)
+  id
+}
+
+fn spares_of(plan: Plan) -> List<Int> { plan.loads.map(load => Int(load.spares)) }
+
+test "an offer's spares are fixed, priced and sold with the rest" with scenarios {
+  play(() => {
+    (quarry, ann) = (cottage_quarry(), joined("ann"))
+    roof = cottage_at(ann, 5)
+    (id, since) = (offer_for(ann, roof, 640.00), checkpoint())
+    expect set_spares(ann, roof, 1) fails e
+      and e.message.starts_with("This roof already has an offer")
+
+    // That's enough for the rows, and all but one of the spares.
+    change_lot(quarry, 1, lot => lot.count = 95)
+    expect quarry.send(Server.answers.accept(id, "")) fails e
+      and e.message == "Nothing was sold. Lot 1 (Countess) has 95 slates left, of the 96 needed."
+    expect counts(ann) == [95, 400] and spares_of(plan_of(ann, roof)) == [5, 17]
+    expect ann.send(Server.offers.list()).map(it => it.is_short) == [true]
+
+    change_lot(quarry, 1, lot => lot.count = 100)
+    change_lot(quarry, 2, lot => lot.price = 1.00)
+    expect quarry.send(Server.offers.one(id)).warnings.list_price_today == 593.00
+    quarry.send(Server.answers.accept(id, ""))
+    expect counts(ann) == [4, 47]
+    wait(1m)
+    expect last_as_reply(since.outgoing_calls("MAIL"))
+      .contains("£640.00 for 449 slates, for Cottage.")
+  })
+}
+
+test "a lot with too few spares is sold to its last slate, and a restock adds none" with scenarios {
+  play(() => {
+    (quarry, ann) = (cottage_quarry(), joined("ann"))
+    roof = cottage_at(ann, 10)
+    id = offer_for(ann, roof, 640.00)
+    expect ann.send(Server.offers.one(id)).warnings.shortages.is_empty()
+    count = each(100, 200)
+    change_lot(quarry, 1, lot => lot.count = count)
+    expect spares_of(plan_of(ann, roof)) == [9, 34]
+    quarry.send(Server.answers.accept(id, ""))
+    expect quarry.send(Server.lots.all()).map(lot => Int(lot.count)) == [count - 100, 30]
+  })
+}
+
+// This is for 64 slates of lot 2, which is all that the cottage's rows leave.
+fn offer_for_porch(roofer: TestClient) -> Text {
+  slopes = one_slope(Measurements { width: 1_600, height: 1_300, lap: 75 })
+  porch = roofer.send(Server.roofs.add(RoofDetails { name: "Porch", slopes }))
+  _ = roofer.send(Server.roofs.set_picks(porch, [Pick { lot: 2 }]))
+  offer_for(roofer, porch, 70.00)
+}
+
+// The slates in each offer's rivals.
+fn rivals(quarry: TestClient, ids: [Text]) -> List<List<Int>> {
+  ids.map(id => quarry.send(Server.offers.one(id)).rivals.map(it => it.slates))
+}
+
+test "spares alone can make two offers rivals" with scenarios {
+  play(() => {
+    (quarry, ann) = (cottage_quarry(), joined("ann"))
+    roof = cottage_at(ann, 5)
+    (anns, bos) = (offer_for(ann, roof, 640.00), offer_for_porch(joined("bo")))
+    expect rivals(quarry, [anns, bos]) == [[64], [449]]
+    ann.send(Server.offers.withdraw(anns))
+    set_spares(ann, roof, 0)
+    expect rivals(quarry, [offer_for(ann, roof, 600.00), bos]) == [[], []]
+    expect spares_of(ann.send(Server.offers.one(anns)).terms.plan) == [5, 17]
+  })
+}
+
+test "one roofer's spares aren't sold to another at the same time" with scenarios {
+  play(() => {
+    (quarry, ann) = (cottage_quarry(), joined("ann"))
+    ids = [offer_for(ann, cottage_at(ann, 5), 640.00), offer_for_porch(joined("bo"))]
+    simulate(only: [], () => {
+      codes = tasks.map_index(2, i => quarry.post_call(Server.answers.accept(ids[i], "")).status())
+      expect (codes == [200, 400] and counts(quarry) == [4, 47])
+        or (codes == [400, 200] and counts(quarry) == [100, 336])
+    })
+  })
+}
+
+test "an offer is refused if its spares aren't those that the roofer saw" with scenarios {
+  play(() => {
+    (quarry, ann) = (cottage_quarry(), joined("ann"))
+    id = cottage_at(ann, 5)
+    offering = Server.offers.make(id, Seen.of(plan_of(ann, id)), 640.00, "")
+
+    // Neither changes a row.
+    if each(true, false) {
+      set_spares(ann, id, 1)
+    } else {
+      change_lot(quarry, 1, lot => lot.count = 95)
+    }
+
+    expect ann.send(offering) fails e and e.code == "changed_elsewhere"
+    expect statuses(ann).is_empty()
+  })
+}
+
+// A roof's details as JSON, since its type can't hold a percentage that's outside the limits.
+fn details_json(percent: Str) -> Text {
+  slope = `{"id":1,"measurements":{"width":3100,"height":2400,"lap":75}}`
+  "\{\"name\":\"Hall\",\"slopes\":[{slope}],\"spares_percent\":{percent}}"
+}
+
+test "the percentage is a whole number from 0 to 25" with scenarios {
+  percent = each("25", "26", "-1", "2.5")
+  (was, now) = (details_json("5"), details_json(percent))
+  play(() => {
+    ann = joined("ann")
+    expect ann.post("/_calls/roofs/add", "\{\"details\":{was}}").status() == 200
+    id = ann.send(Server.roofs.list())[0].id
+    change = "\{\"id\":\"{id}\",\"change\":\{\"was\":{was},\"now\":{now}}}"
+    codes = [
+      ann.post("/_calls/roofs/add", "\{\"details\":{now}}").status(),
+      ann.post("/_calls/roofs/update", change).status(),
+    ]
+    saved = ann.send(Server.roofs.list()).map(roof => Int(roof.plan.spares_percent))
+    expect (codes, saved)
+      == if percent == "25" { ([200, 200], [25, 25]) } else { ([400, 400], [5]) }
+  })
+}
