@@ -13,7 +13,9 @@ import ./quotas
 import ./rules
 import ./state { Roof, State, Status }
 
-pub data RoofDetails { name: Name, slopes: Slopes, spares_percent: SparesPercent = 0 }
+// `spares_percent` is none if its field was left blank, which is saved as 0.
+pub data RoofDetails { name: Name, slopes: Slopes, spares_percent: SparesPercent? = 0 }
+
 pub data OwnRoof { key id: Text, details: RoofDetails }
 
 // `status` is that of the roof's latest offer. While that stands, `plan` is the one that was
@@ -41,7 +43,11 @@ fn picked_lots(db: State, roof: Roof) -> List<Lot> {
 pub fn current_plan(db: State, roof: Roof) -> Plan {
   // The rule about new offers is proved from this.
   claim if succeeds and rules.are_under_their_numbers(db.lots) {
-    result == laying.lay(roof.slopes, rules.choices_for(roof, db.lots), spares_percent: roof.spares_percent)
+    result == laying.lay(
+      roof.slopes,
+      rules.choices_for(roof, db.lots),
+      spares_percent: roof.spares_percent,
+    )
   }
 
   lots = picked_lots(db, roof)
@@ -89,13 +95,13 @@ export mutation add(user: User, edit db: State, edit tx: Tx, details: RoofDetail
   claim if succeeds {
     rules.saved_roof(db, user.id, result) is some(saved)
       and saved.slopes == details.slopes
-      and saved.spares_percent == details.spares_percent
+      and saved.spares_percent == (details.spares_percent else 0)
   }
 
   quotas.check_room_for_roof(db, user.id)
   id = tx.new_id()
   RoofDetails { name, slopes, spares_percent } = details
-  roof = Roof { name, slopes, spares_percent }
+  roof = Roof { name, slopes, spares_percent: spares_percent else 0 }
   db.roofs.insert((user.id, id), Private(user.id, roof))
   id
 }
@@ -111,17 +117,17 @@ export mutation update(
       and change.over(details_of(was)) returns typed
       and rules.saved_roof(db, user.id, id) is some(now)
       and now.slopes == typed.slopes
-      and now.spares_percent == typed.spares_percent
+      and now.spares_percent == (typed.spares_percent else 0)
       and now.picks == was.picks
   }
 
   claim db.roofs.differs_only_at(old db.roofs, (user.id, id))
 
   roof = access.roof_to_change(db, user, id)
-  details = change.over(details_of(roof))
-  RoofDetails { name, slopes, spares_percent } = details
-  save(edit db, user, id, Roof { ..roof, name, slopes, spares_percent })
-  details
+  RoofDetails { name, slopes, spares_percent } = change.over(details_of(roof))
+  changed = Roof { ..roof, name, slopes, spares_percent: spares_percent else 0 }
+  save(edit db, user, id, changed)
+  details_of(changed)
 }
 
 // A lot may sell out while its tick is on the way. That tick is left out, since it would show the

@@ -1,6 +1,7 @@
 // Spares for breakage, from asking for them to buying them.
 import calls { Edit, Seen }
 import tasks
+import test_tabs { BrowserTab, css }
 import server/scenarios { TestClient, checkpoint, last_as_reply, wait }
 import ../share/picks { Pick }
 import ../share/plan { Measurements, Plan, one_slope }
@@ -10,7 +11,7 @@ import ./answers
 import ./lots { change_lot, counts }
 import ./main { play }
 import ./offers { offer_for, statuses }
-import ./roofs { RoofDetails, plan_of }
+import ./roofs { RoofDetails, figures, plan_of }
 import ./slopes { add_cottage, cottage_quarry }
 
 fn set_spares(roofer: TestClient, id: Str, spares_percent: SparesPercent) {
@@ -144,5 +145,66 @@ test "the percentage is a whole number from 0 to 25" with scenarios {
     saved = ann.send(Server.roofs.list()).map(roof => Int(roof.plan.spares_percent))
     expect (codes, saved)
       == if percent == "25" { ([200, 200], [25, 25]) } else { ([400, 400], [5]) }
+  })
+}
+
+// ## Through the page
+
+fn enter_spares(tab: BrowserTab, typed: Str) {
+  tab.click("Change measurements")
+  tab.type("Spares (%)", typed)
+  tab.click("Save")
+}
+
+test "a new roof starts at 0%, and blank means 0" with scenarios, test_tabs {
+  (typed, saved) = each(("25", 25), ("", 0))
+  play(() => {
+    ann = joined("ann")
+    tab = ann.open_tab("/roofs")
+    tab.click("Measure a roof")
+    expect tab.value("Spares (%)") == "0"
+    tab.type("Name", "Hall")
+    tab.type("Width (mm)", "3100")
+    tab.type("Height (mm)", "2400")
+    tab.type("Spares (%)", typed)
+    tab.click("Choose lots")
+    expect ann.send(Server.roofs.list()).map(roof => Int(roof.plan.spares_percent)) == [saved]
+  })
+}
+
+test "the figures follow the percentage, and the ticks stay" with scenarios, test_tabs {
+  play(() => {
+    (_, ann) = (cottage_quarry(), joined("ann"))
+    tab = ann.open_tab("/roofs/{add_cottage(ann)}")
+    enter_spares(tab, "5")
+    expect figures(tab) == ["None", "28", "449", "£663.60"]
+    enter_spares(tab, "1")
+    expect figures(tab) == ["None", "28", "432", "£638.00"]
+    enter_spares(tab, "")
+    expect figures(tab) == ["None", "28", "427", "£630.70"]
+
+    // The blank isn't taken for someone else's change.
+    enter_spares(tab, "5")
+    expect figures(tab) == ["None", "28", "449", "£663.60"]
+  })
+}
+
+test "a wrong percentage is shown at its field, and what was typed stays"
+    with scenarios, test_tabs {
+  typed = each("26", "-1", "2.5")
+  message = if typed == "2.5" {
+    "Enter a whole number."
+  } else {
+    "Enter a whole number from 0 to 25."
+  }
+
+  play(() => {
+    (_, ann) = (cottage_quarry(), joined("ann"))
+    id = cottage_at(ann, 5)
+    tab = ann.open_tab("/roofs/{id}")
+    enter_spares(tab, typed)
+    expect tab.texts(css(".field-error")) == [message]
+    expect tab.is_focused("Spares (%)") and tab.value("Spares (%)") == typed
+    expect plan_of(ann, id).spares_percent == 5
   })
 }

@@ -88,6 +88,8 @@ view RoofFields(edit roof: Draft<RoofDetails>) {
       <small class="muted">"A roof has at most {most_slopes} slopes."</small>
     }
   </div>
+  <Field label="Spares (%)" value={edit @roof.spares_percent} inputmode="numeric" placeholder="0"/>
+  <small class="muted">"Extra slates from each lot in case some break, for the whole roof."</small>
 }
 
 view SlopeFields(edit slope: Draft<Slope>, at: Int, is_alone: Bool, on.remove) {
