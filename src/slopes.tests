@@ -300,8 +300,8 @@ test "the planner and the offer show each slope, and each lot once" with scenari
       == ["Countess · 4 rows", "Ladies · 10 rows", "Countess · 3 rows", "Ladies · 11 rows"]
     expect figures(tab) == ["None", "28", "427", "£630.70"] and tab.count(css(".course")) == 28
     expect table_rows(tab, "Slates for the whole roof") == [
-      "Countess Lot 1 · 500 × 250 mm | Heather | 91 | £2.50 | £227.50",
-      "Ladies Lot 2 · 400 × 200 mm | Sea green | 336 | £1.20 | £403.20",
+      "Countess Lot 1 · 500 × 250 mm | Heather | 91 | 0 | 91 | £2.50 | £227.50",
+      "Ladies Lot 2 · 400 × 200 mm | Sea green | 336 | 0 | 336 | £1.20 | £403.20",
     ]
     expect table_rows(tab, "Schedule for South") == [
       "Countess Lot 1 · 500 × 250 mm | 1 to 4 | 212.5 mm | 850 mm | 13 | 52 | £2.50 | £130.00",

@@ -8,7 +8,7 @@ import ../share/plan { Measurements, Plan, one_slope }
 import ../share/spares { SparesPercent }
 import ./account { joined }
 import ./answers
-import ./lots { change_lot, counts }
+import ./lots { change_lot, counts, list_lot, table_rows }
 import ./main { play }
 import ./offers { offer_for, statuses }
 import ./roofs { RoofDetails, figures, plan_of }
@@ -206,5 +206,89 @@ test "a wrong percentage is shown at its field, and what was typed stays"
     expect tab.texts(css(".field-error")) == [message]
     expect tab.is_focused("Spares (%)") and tab.value("Spares (%)") == typed
     expect plan_of(ann, id).spares_percent == 5
+  })
+}
+
+// What's said under "Slates for the whole roof".
+fn allowance(tab: BrowserTab) -> List<Text> { tab.texts(css("section hgroup p")) }
+
+test "the planner and the offer list each lot's spares, but don't lay them"
+    with scenarios, test_tabs {
+  play(() => {
+    (quarry, ann) = (cottage_quarry(), joined("ann"))
+    roof = cottage_at(ann, 5)
+    tab = if each(true, false) {
+      ann.open_tab("/roofs/{roof}")
+    } else {
+      quarry.open_tab("/offers/{offer_for(ann, roof, 640.00)}")
+    }
+
+    expect figures(tab) == ["None", "28", "449", "£663.60"] and tab.count(css(".course")) == 28
+    expect allowance(tab) == [
+      "Spares are 5% of each lot's laid slates, rounded up. Nothing is added for a doubled row at the eaves.",
+    ]
+    expect table_rows(tab, "Slates for the whole roof") == [
+      "Countess Lot 1 · 500 × 250 mm | Heather | 91 | 5 | 96 | £2.50 | £240.00",
+      "Ladies Lot 2 · 400 × 200 mm | Heather | 336 | 17 | 353 | £1.20 | £423.60",
+    ]
+    expect table_rows(tab, "Schedule for South") == [
+      "Countess Lot 1 · 500 × 250 mm | 1 to 4 | 212.5 mm | 850 mm | 13 | 52 | £2.50 | £130.00",
+      "Ladies Lot 2 · 400 × 200 mm | 5 to 14 | 162.5 mm | 2,475 mm | 16 | 160 | £1.20 | £192.00",
+    ]
+  })
+}
+
+test "the page says that nothing is added for breakage at 0%" with scenarios, test_tabs {
+  play(() => {
+    (_, ann) = (cottage_quarry(), joined("ann"))
+    expect allowance(ann.open_tab("/roofs/{add_cottage(ann)}"))
+      == ["Spares are 0%. Nothing is added for breakage, or for a doubled row at the eaves."]
+  })
+}
+
+test "the chooser counts spares, from just the lots that give a row" with scenarios, test_tabs {
+  play(() => {
+    (quarry, ann) = (cottage_quarry(), joined("ann"))
+    _ = list_lot(quarry, "Doubles", 300, 200, 1_000, 0.10)
+    tab = ann.open_tab("/roofs/{cottage_at(ann, 5)}")
+    tab.click("Use lot 3, Doubles")
+    expect tab.texts(css(".lot-use > :first-child"))
+      == ["96 of 100 slates", "353 of 400 slates", "0 of 1,000 slates"]
+    expect figures(tab) == ["None", "28", "449", "£663.60"]
+
+    for lot in ["Use lot 1, Countess", "Use lot 2, Ladies"] { tab.click(lot) }
+    enter_spares(tab, "25")
+    expect table_rows(tab, "Slates for the whole roof")
+      == ["Doubles Lot 3 · 300 × 200 mm | Heather | 704 | 176 | 880 | £0.10 | £88.00"]
+  })
+}
+
+test "the card, the offer, the list and the question before a sale all count spares"
+    with scenarios, test_tabs {
+  play(() => {
+    (quarry, ann) = (cottage_quarry(), joined("ann"))
+    _ = cottage_at(ann, 5)
+    tab = ann.open_tab("/roofs")
+    expect tab.texts(css(".card .row")) == ["Fully covered £663.60"]
+    tab.click("Cottage")
+    tab.click("Offer for these slates")
+    expect tab.texts(css("dialog li")) == [
+      "96 × Countess Including 5 spares £240.00",
+      "353 × Ladies Including 17 spares £423.60",
+      "List price £663.60",
+    ]
+    expect tab.value("Your offer (£)") == "663.60"
+    tab.type("Your offer (£)", "640")
+    tab.click("Send the offer")
+    expect tab.is_visible("£23.60 below list") and not tab.is_visible("Change measurements")
+
+    change_lot(quarry, 2, lot => lot.price = 1.00)
+    office = quarry.open_tab("/offers", browser: "office")
+    expect table_rows(office, "Offers")
+      == ["Cottage | ann | now | 449 | £663.60 £593.00 today | £640.00 | Waiting"]
+    office.click("Cottage")
+    expect office.is_visible("The list price was £663.60, and is £593.00 at today's prices.")
+    office.click("Accept")
+    expect office.is_visible("Sell 449 slates for £640.00?")
   })
 }

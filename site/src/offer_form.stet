@@ -26,7 +26,10 @@ view OfferDialog(roof_id: Text, plan: Plan, on.close) {
     <ul class="list">
       for load in plan.loads {
         <li>
-          <div>"{load.slates(plan.slopes).with_commas()} × {load.name}"</div>
+          <div>
+            "{load.slates(plan.slopes).with_commas()} × {load.name}"
+            if load.spares > 0 { <small>"Including {load.spares.with_noun("spare", "spares")}"</small> }
+          </div>
           <span class="number">{wording.pounds(load.cost(plan.slopes))}</span>
         </li>
       }

@@ -64,6 +64,8 @@ data LoadLine {
   name: Text,
   colour: Colour,
   slate: Slate,
+  laid: Int,
+  spares: Int,
   slates: Int,
   price: Pounds,
   cost: Pounds,
@@ -71,13 +73,15 @@ data LoadLine {
 
 LoadLine is fields.Fields
 
-// Each lot once, with its slates over all the slopes, which is what the yard loads.
+// Each lot once, with its slates over all the slopes and its spares, which is what the yard loads.
 pub view LoadList(plan: Plan) {
   live lines = plan.loads.map(load => LoadLine {
     lot: load.lot,
     name: load.name,
     colour: load.colour,
     slate: load.slate,
+    laid: load.laid(plan.slopes),
+    spares: load.spares,
     slates: load.slates(plan.slopes),
     price: load.price,
     cost: load.cost(plan.slopes),
@@ -86,7 +90,9 @@ pub view LoadList(plan: Plan) {
   live columns = [
     column("name", "Lot", sortable: false, width: 260),
     column("colour", "Colour", sortable: false),
-    column("slates", "Slates", sortable: false),
+    column("laid", "Laid", sortable: false),
+    column("spares", "Spares", sortable: false),
+    column("slates", "Total", sortable: false),
     column("price", "Price each", sortable: false),
     column("cost", "Cost", sortable: false),
   ]
@@ -95,7 +101,14 @@ pub view LoadList(plan: Plan) {
   <section>
     <hgroup>
       <h2>"Slates for the whole roof"</h2>
-      <p>"Nothing is added for breakage, or for a doubled row at the eaves."</p>
+      <p>
+        if plan.spares_percent == 0 {
+          "Spares are 0%. Nothing is added for breakage, or for a doubled row at the eaves."
+        } else {
+          "Spares are {plan.spares_percent}% of each lot's laid slates, rounded up. "
+          "Nothing is added for a doubled row at the eaves."
+        }
+      </p>
     </hgroup>
     <data_table.Table
       table={@table}
@@ -111,6 +124,8 @@ pub view LoadList(plan: Plan) {
             detail="Lot {line.lot} · {wording.slate_size(line.slate)}"
           />
           "colour" => "{line.colour.label}"
+          "laid" => "{line.laid.with_commas()}"
+          "spares" => "{line.spares.with_commas()}"
           "slates" => "{line.slates.with_commas()}"
           "price" => "{wording.pounds(line.price)}"
           else => "{wording.pounds(line.cost)}"
