@@ -1,7 +1,7 @@
 // A plan says which rows go on a roof. laying.stet makes one, and an offer is for one.
 import ./sharing { Rows }
 import ./slates { Colour, Lot, Name, Pounds, Price, Slate, SlateCount }
-import ./spares { SparesPercent }
+import ./spares { SparesPercent, spares_wanted }
 
 pub type RoofWidth = Int where 300 <= it <= 50_000, "Enter a width from 300 to 50,000 mm."
 pub type RoofHeight = Int where 300 <= it <= 20_000, "Enter a height from 300 to 20,000 mm."
@@ -149,6 +149,16 @@ pub fn Plan.list_price(self) -> Pounds {
     == @loads.sum(load => load.price.units * (slates_on(load, @slopes, @slopes.size) + load.spares))
 
   @loads.sum(load => load.cost(@slopes))
+}
+
+// The spares that the percentage calls for, if the load's lot had too few left to give them all.
+pub fn Plan.unmet_spares(self, load: Load) -> Int? {
+  require load.rows.size == @slopes.size
+  claim (result is none)
+    == (slates_on(load, @slopes, @slopes.size) * @spares_percent <= load.spares * 100)
+
+  wanted = spares_wanted(load.laid(@slopes), @spares_percent)
+  if load.spares < wanted { wanted } else { none }
 }
 
 // How far these loads climb the slope at `at`. This is in tenths of a millimetre, and takes each

@@ -10,6 +10,10 @@ pub fn slate_size(slate: Slate) -> Text { "{slate.length} × {slate.width} mm" }
 
 pub fn slate_count(count: Int) -> Text { count.with_noun("slate", "slates") }
 
+pub fn too_few_spares(given: Int, wanted: Int) -> Text {
+  "{given.with_commas()} of {wanted.with_noun("spare", "spares")}"
+}
+
 pub fn distance(length: Millimetres) -> Text {
   (whole, tenths) = ((length.units / 10).with_commas(), length.units % 10)
   if tenths == 0 { "{whole} mm" } else { "{whole}.{tenths} mm" }

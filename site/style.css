@@ -44,6 +44,7 @@
 .plan-figures { display: grid; grid-template-columns: repeat(auto-fit, minmax(7.5rem, 1fr)); gap: 1rem }
 .plan-figures dd { font-size: 1.3rem; white-space: nowrap }
 
+.too-few-spares { max-width: none; overflow-wrap: anywhere }
 .last-answer { max-width: none; margin-bottom: 1.5rem; overflow-wrap: anywhere }
 
 .lot-tick { display: flex; align-items: center; gap: 0.5rem; cursor: pointer }

@@ -292,3 +292,32 @@ test "the card, the offer, the list and the question before a sale all count spa
     expect office.is_visible("Sell 449 slates for £640.00?")
   })
 }
+
+test "both sides are told of a lot with too few spares, and fewer rows free them"
+    with scenarios, test_tabs {
+  warning = "The rows leave too few slates for 10% spares. Lot 1 (Countess) gives 9 of 10 spares."
+  play(() => {
+    (quarry, ann) = (cottage_quarry(), joined("ann"))
+    tab = ann.open_tab("/roofs/{cottage_at(ann, 10)}")
+    expect tab.texts(css(".lot-use"))
+      == ["100 of 100 slates 7 rows in all 9 of 10 spares", "370 of 400 slates 21 rows in all"]
+    expect tab.is_visible("A lot's rows come first. Lower its “Most rows” to leave more spares.")
+    expect tab.texts(css(".too-few-spares")) == [warning]
+
+    // Lot 1 then lays 78, and lot 2 lays 352.
+    tab.type("Most rows from lot 1", "3")
+    tab.press("tab")
+    expect tab.texts(css(".lot-use"))
+      == ["86 of 100 slates 6 rows in all", "388 of 400 slates 22 rows in all"]
+    expect tab.count(css(".warning")) == 0
+
+    tab.type("Most rows from lot 1", "")
+    tab.press("tab")
+    tab.click("Offer for these slates")
+    expect tab.texts(css("dialog .too-few-spares")) == [warning]
+    tab.click("Send the offer")
+    office = quarry.open_tab("/offers", browser: "office")
+    office.click("Cottage")
+    expect office.texts(css(".too-few-spares")) == [warning] and not office.is_disabled("Accept")
+  })
+}

@@ -58,6 +58,9 @@ pub view LotChooser(lots: List<Lot>, picks: List<Pick>, plan: Plan, on.change: L
       }
     }
   </data_table.Table>
+  if plan.loads.any(load => plan.unmet_spares(load) is not none) {
+    <small class="warning">"A lot's rows come first. Lower its “Most rows” to leave more spares."</small>
+  }
   if plan.slopes.size > 1 {
     <small class="muted">
       "Each lot is shared among the slopes. “Most rows” is for each slope."
@@ -93,6 +96,9 @@ view LotUse(lot: Lot, plan: Plan, is_picked: Bool) {
   <span class="lot-use">
     if @load is none { <span class="muted">{@taken}</span> } else { <strong>{@taken}</strong> }
     <LotRows lot={lot} plan={plan} rows={@load?.all_rows() else 0} is_picked={is_picked}/>
+    if @load is some(given) and plan.unmet_spares(given) is some(wanted) {
+      <small class="warning">{wording.too_few_spares(given.spares, wanted)}</small>
+    }
   </span>
 }
 

@@ -5,6 +5,7 @@ import ../../share/plan { Plan }
 import ../../share/wording
 import ../../src/offers
 import ./layout { Field }
+import ./plan_views { SparesWarning }
 
 pub view OfferButton(roof_id: Text, plan: Plan) {
   var is_open = false
@@ -41,6 +42,7 @@ view OfferDialog(roof_id: Text, plan: Plan, on.close) {
     if not plan.is_covered() {
       <p class="alert warning">"These slates leave {heights_uncovered(plan)}."</p>
     }
+    <SparesWarning plan={plan}/>
     <form on.submit={_ = await Server.offers.make(roof_id, @decision.seen, form)}>
       <Field
         label="Your offer (£)"
