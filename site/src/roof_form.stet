@@ -88,7 +88,9 @@ view RoofFields(edit roof: Draft<RoofDetails>) {
       <small class="muted">"A roof has at most {most_slopes} slopes."</small>
     }
   </div>
-  <Field label="Spares (%)" value={edit @roof.spares_percent} inputmode="numeric" placeholder="0"/>
+  <div class="fields">
+    <Field label="Spares (%)" value={edit @roof.spares_percent} inputmode="numeric" placeholder="0"/>
+  </div>
   <small class="muted">"Extra slates from each lot in case some break, for the whole roof."</small>
 }
 
