@@ -17,6 +17,11 @@ pub fn chosen(picks: [Pick], lots: [Lot]) -> List<Choice> {
 }
 
 // Lays those of `lots` that are picked.
-pub fn plan_for(slopes: Slopes, picks: [Pick], lots: [Lot], spares_percent: SparesPercent = 0) -> Plan {
+pub fn plan_for(
+  slopes: Slopes,
+  picks: [Pick],
+  lots: [Lot],
+  spares_percent: SparesPercent = 0,
+) -> Plan {
   laying.lay(slopes, chosen(picks, lots), spares_percent: spares_percent)
 }

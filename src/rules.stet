@@ -66,7 +66,11 @@ pub fn new_offers_are_laid(before: State, after: State) -> Bool {
     roof = opened(before.roofs.get((stored.owner, terms.roof_id)) else return false)
     terms.roof_name == roof.name
       and not terms.plan.loads.is_empty()
-      and terms.plan == laying.lay(roof.slopes, choices_for(roof, before.lots), spares_percent: roof.spares_percent)
+      and terms.plan == laying.lay(
+        roof.slopes,
+        choices_for(roof, before.lots),
+        spares_percent: roof.spares_percent,
+      )
   })
 }
 
@@ -101,7 +105,8 @@ pub fn sales_take_their_slates(before: State, after: State) -> Bool {
   })
 }
 
-// Whether each of the plan's lots has lost just the slates that the plan has from it, laid or spare.
+// Whether each of the plan's lots has lost just the slates that the plan has from it, laid or
+// spare.
 pub fn are_taken(plan: Plan, before: Table<Int, Lot>, after: Table<Int, Lot>) -> Bool {
   plan.loads.all(load => {
     before.get(load.lot) is some(lot)

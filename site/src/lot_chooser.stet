@@ -59,7 +59,9 @@ pub view LotChooser(lots: List<Lot>, picks: List<Pick>, plan: Plan, on.change: L
     }
   </data_table.Table>
   if plan.loads.any(load => plan.unmet_spares(load) is not none) {
-    <small class="warning">"A lot's rows come first. Lower its “Most rows” to leave more spares."</small>
+    <small class="warning">
+      "A lot's rows come first. Lower its “Most rows” to leave more spares."
+    </small>
   }
   if plan.slopes.size > 1 {
     <small class="muted">

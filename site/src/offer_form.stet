@@ -29,7 +29,9 @@ view OfferDialog(roof_id: Text, plan: Plan, on.close) {
         <li>
           <div>
             "{load.slates(plan.slopes).with_commas()} × {load.name}"
-            if load.spares > 0 { <small>"Including {load.spares.with_noun("spare", "spares")}"</small> }
+            if load.spares > 0 {
+              <small>"Including {load.spares.with_noun("spare", "spares")}"</small>
+            }
           </div>
           <span class="number">{wording.pounds(load.cost(plan.slopes))}</span>
         </li>

@@ -89,7 +89,12 @@ view RoofFields(edit roof: Draft<RoofDetails>) {
     }
   </div>
   <div class="fields">
-    <Field label="Spares (%)" value={edit @roof.spares_percent} inputmode="numeric" placeholder="0"/>
+    <Field
+      label="Spares (%)"
+      value={edit @roof.spares_percent}
+      inputmode="numeric"
+      placeholder="0"
+    />
   </div>
   <small class="muted">"Extra slates from each lot in case some break, for the whole roof."</small>
 }
