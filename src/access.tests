@@ -144,7 +144,12 @@ fn set_up_users(name: Str) -> Customer {
   other_lot = list_lot(admin, "Ladies", 400, 200, 500, 1.10)
   shed = user.send(Server.roofs.planner(add_roof(user, "Shed of {name}", [lot, other_lot]))).roof
   north = Slope { ..shed.details.slopes[0], id: 2, name: "North of {name}" }
-  renamed = RoofDetails { name: "Hut of {name}", slopes: [shed.details.slopes[0], north] }
+  renamed = RoofDetails {
+    name: "Hut of {name}",
+    slopes: [shed.details.slopes[0], north],
+    spares_percent: 5,
+  }
+
   _ = user.send(Server.roofs.update(shed.id, Edit.of(shed.details, renamed)))
   (barn, forge) =
     (add_roof(user, "Barn of {name}", [lot]), add_roof(user, "Forge of {name}", [lot]))

@@ -4,9 +4,9 @@ import tasks
 import test_tabs { BrowserTab, css }
 import server/scenarios { TestClient, checkpoint, last_as_reply, wait }
 import ../share/picks { Pick }
-import ../share/plan { Measurements, Plan, one_slope }
+import ../share/plan { Measurements, Plan, Slope, one_slope }
 import ../share/spares { SparesPercent }
-import ./account { joined }
+import ./account { joined, signed_in }
 import ./answers
 import ./lots { change_lot, counts, list_lot, table_rows }
 import ./main { play }
@@ -319,5 +319,23 @@ test "both sides are told of a lot with too few spares, and fewer rows free them
     office = quarry.open_tab("/offers", browser: "office")
     office.click("Cottage")
     expect office.texts(css(".too-few-spares")) == [warning] and not office.is_disabled("Accept")
+  })
+}
+
+test "the largest lots give spares up to their last slate" with scenarios, test_tabs {
+  play(() => {
+    (quarry, ann) = (signed_in("admin"), joined("ann"))
+    for _ in 0..4 { _ = list_lot(quarry, "Slivers", 301, 300, 100_000, 1_000.00) }
+    measurements = Measurements { width: 300, height: 20_000, lap: 300 }
+    slopes = List.filled_by(8, id => Slope { id, measurements })
+    id = ann.send(Server.roofs.add(RoofDetails { name: "Keep", slopes, spares_percent: 25 }))
+    tab = ann.open_tab("/roofs/{id}")
+    tab.click("Suggest a cheap mix")
+
+    // Three lots are laid whole, and the fourth lays 20,000.
+    expect figures(tab) == ["None", "320,000", "325,000", "£325,000,000.00"]
+    expect tab.texts(css(".lot-use .warning")) == List.filled(3, Text("0 of 25,000 spares"))
+    quarry.send(Server.answers.accept(offer_for(ann, id, 10_000_000.00), ""))
+    expect counts(ann) == [75_000]
   })
 }

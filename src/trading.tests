@@ -5,6 +5,7 @@ import server/scenarios { TestClient, kill, start }
 import ../share/picks { Pick }
 import ../share/plan { Slope }
 import ../share/slates { LotDetails, Pounds }
+import ../share/spares { SparesPercent }
 import ./account { joined, signed_in }
 import ./answers
 import ./lots { counts, stocked_quarry }
@@ -35,6 +36,7 @@ type Step =
   | reprice(Pile, is_doubled: Bool)
   | disable_and_enable(Roofer)
   | set_slopes(Roofer, count: SlopeCount)
+  | set_spares(Roofer, percent: SparesPercent)
   | start_another_roof(Roofer)
   | crash
 
@@ -60,9 +62,10 @@ data Ledger {
   labels: Labels = Labels {},
   deals: List<Deal> = [],
   slope_counts: List<Int> = [1, 1],  // of each roofer's latest roof
+  percents: List<Int> = [0, 0],      // of spares, for the same roofs
 }
 
-fn Ledger.slates_to_lay(self, roofer: Roofer, ticked: [Pile]) -> List<Int> {
+fn Ledger.slates_to_buy(self, roofer: Roofer, ticked: [Pile]) -> List<Int> {
   var slates: List<Int> = [0, 0, 0], heights = List.filled(@slope_counts[Int(roofer)], 0)
   for at, pile in Pile.all {
     // No slope takes more rounds than this.
@@ -73,6 +76,11 @@ fn Ledger.slates_to_lay(self, roofer: Roofer, ticked: [Pile]) -> List<Int> {
           height += pile.climb
         }
       }
+    }
+
+    laid = copy slates[at]
+    while slates[at] * 100 < laid * (100 + @percents[Int(roofer)]) and slates[at] < @stock[at] {
+      slates[at] += 1
     }
   }
 
@@ -122,7 +130,7 @@ fn offer(market: Market, edit ledger: Ledger, roofer: Roofer, ticked: [Pile]) {
     expect client.send(ticking).is_empty()
   }
 
-  slates = ledger.slates_to_lay(roofer, on_board)
+  slates = ledger.slates_to_buy(roofer, on_board)
   if is_fixed or slates.sum() == 0 {
     expect offer_for(client, roof_id, 100.00) fails e and e.kind is :invalid
   } else {
@@ -141,6 +149,18 @@ fn set_slopes(market: Market, edit ledger: Ledger, roofer: Roofer, count: SlopeC
   } else {
     _ = client.send(change)
     ledger.slope_counts[Int(roofer)] = count
+  }
+}
+
+fn set_spares(market: Market, edit ledger: Ledger, roofer: Roofer, spares_percent: SparesPercent) {
+  (client, roof_id) = (market.roofers[Int(roofer)], market.roof_ids[Int(roofer)])
+  seen = client.send(Server.roofs.planner(roof_id)).roof.details
+  change = Server.roofs.update(roof_id, Edit.of(seen, RoofDetails { ..seen, spares_percent }))
+  if ledger.is_fixed(roof_id) {
+    expect client.send(change) fails e and e.kind is :invalid
+  } else {
+    _ = client.send(change)
+    ledger.percents[Int(roofer)] = spares_percent
   }
 }
 
@@ -230,7 +250,8 @@ test "the server agrees with a plain ledger" (steps: Steps) with scenarios {
 
     // Each day opens with two offers for the same slates, so that even a short one has a sale.
     opening: List<Step> = [
-      :set_slopes(:bo, 2), :offer(:ann, :countess, :duchess), :offer(:bo, :countess, :ladies),
+      :set_slopes(:bo, 2), :set_spares(:bo, 10), :offer(:ann, :countess, :duchess),
+      :offer(:bo, :countess, :ladies),
     ]
     for step in opening + steps {
       match step {
@@ -251,7 +272,9 @@ test "the server agrees with a plain ledger" (steps: Steps) with scenarios {
         }
         :disable_and_enable(roofer) => disable_and_enable(edit market, edit ledger, roofer)
         :set_slopes(roofer, count) => set_slopes(market, edit ledger, roofer, count)
+        :set_spares(roofer, percent) => set_spares(market, edit ledger, roofer, percent)
         :start_another_roof(roofer) => {
+          ledger.percents[Int(roofer)] = 0
           ledger.slope_counts[Int(roofer)] = 1
           market.roof_ids[Int(roofer)] = add_roof(market.roofers[Int(roofer)], "Shed", [])
         }

@@ -6,7 +6,7 @@ import { setTimeout as sleep } from "node:timers/promises";
 const password = "a-password";
 const measurements = { width: 300, height: 20_000, lap: 99 };
 const slopes = Array.from({ length: 8 }, (_, id) => ({ id, name: "🪨".repeat(60), measurements }));
-export const spire = { name: "Spire", slopes };
+export const spire = { name: "Spire", slopes, spares_percent: 25 };
 
 const settings = { SMTP: "log", ADMIN_EMAIL: "admin@example.com", ADMIN_PASSWORD: password };
 const server = spawn(process.env.PROGRAM, { env: { ...process.env, ...settings } });
@@ -56,9 +56,10 @@ export async function idOf(name) {
   return (await quarry("people/list")).find(person => person.name === name).id;
 }
 
-// Each lot has the slates for one row on each slope, so every offer is a rival of every other.
+// Each lot has the slates for one row on each slope and their spares, so every offer is a rival of
+// every other.
 export async function listLots(count, name) {
-  const details = { name, colour: "green", count: 3 * slopes.length, price: "1.00", note: "" };
+  const details = { name, colour: "green", count: 3 * slopes.length + 6, price: "1.00", note: "" };
   const lots = [];
   while (lots.length < count) {
     lots.push(await quarry("lots/add", { slate: { length: 100, width: 100 }, details }));
@@ -82,5 +83,6 @@ export async function offerMany(roofer, lots, count) {
   }
 
   assert.deepEqual(seen.loads.map(load => load.rows), lots.map(() => slopes.map(() => 1)));
+  assert.deepEqual(seen.loads.map(load => load.spares), lots.map(() => 6));
   return offers;
 }
