@@ -1,6 +1,6 @@
 # A Roof From Odd Lots
 
-A slate quarry's surplus board. The quarry lists its leftover lots. A roofer measures a roof of up to eight slopes, ticks some lots, and sees them shared among the slopes and laid row by row, with the longest slates at the bottom, along with any height that's left uncovered. They offer for the slates used, and the quarry accepts or declines. SPEC.md is the brief, and NOTES.md has the rules.
+A slate quarry's surplus board. The quarry lists its leftover lots. A roofer measures a roof of up to eight slopes, ticks some lots, and sees them shared among the slopes and laid row by row, with the longest slates at the bottom, along with any height that's left uncovered. They offer for the slates used, with up to 25% more as spares, and the quarry accepts or declines. SPEC.md is the brief, and NOTES.md has the rules.
 
 ## Starting it
     ADMIN_EMAIL=you@example.com ADMIN_PASSWORD=… stet run --watch    # http://127.0.0.1:8081
@@ -9,29 +9,30 @@ Sign in as that admin to list lots and answer offers. It also starts with no set
 
 `stet prove` proves the claims, and `stet test --scripts` runs the tests, which need Node 22.15 or later and Chromium. Run `stet accept` after changing a saved type.
 
-- share/ lays a roof, for both the page and the server. Start with plan.stet and laying.stet. sharing.stet divides one lot among the slopes.
+- share/ lays a roof, for both the page and the server. Start with plan.stet and laying.stet. sharing.stet divides one lot among the slopes, and spares.stet rounds its spares.
 - src/ is the server. state.stet has what's saved, rules.stet how that may change, access.stet who may do what, and quotas.stet how much. old_rows.stet reads what was saved before there were slopes.
 - site/ is the page, which starts in site/src/app.stet.
 
 ## What's proved
-For any roof of 1 to 8 slopes, and any choice of different lots (share/laying.stet, sharing.stet and plan.stet):
-- No slate is laid twice. A plan has each lot once, and all the slopes together never take more than it has.
+For any roof of 1 to 8 slopes, any percentage of spares, and any choice of different lots (share/laying.stet, sharing.stet and plan.stet):
+- No slate is laid twice. A plan has each lot once, and all the slopes and the spares together never take more than it has.
+- A lot that gives a row also gives the percentage of its laid slates as spares, rounded up. It only gives fewer if that's all it has left. No other lot gives any, and none does at 0%.
 - Each row climbs half of the slate's length less its slope's lap, and a slope's uncovered height is what its rows leave.
 - Every row comes from one chosen lot, and has just enough slates to cross its slope. No slope gets more of a lot's rows than the roofer's limit.
 - No row has longer slates than the one below.
 - A longer lot gives a slope all the rows that it can before a shorter one is laid there. Of equal lengths, the wider goes first, and then the older.
 - No row starts at or above the ridge, and height is only left uncovered if no chosen lot can give that slope another row, within the roofer's limits.
 - A slope that could use more of a lot has at least as many of its rows as any slope that's as wide or wider, but for the one row that an earlier slope gets first. The exact order of turns is only tested.
-- A plan's count of slates and its list price add up the slates that are laid on every slope, at their lots' prices.
+- A plan's count of slates and its list price add up the slates that are laid on every slope and the spares, at their lots' prices.
 - A plan only counts as covered if every slope is. Showing that is only tested.
 
 For every change that the server can save, including by a route that's added later (src/state.stet, rules.stet and main.stet):
-- A new offer is for a roof of its roofer's, laid as above from its ticked lots, with the sizes, colours, counts and prices that are on the board at that moment. It has at least one row.
-- Accepting an offer takes exactly its slates, for every slope, from each of its lots, and changes no other lot or offer. No lot goes below zero.
+- A new offer is for a roof of its roofer's, laid as above from its ticked lots and its percentage of spares, with the sizes, colours, counts and prices that are on the board at that moment. It has at least one row.
+- Accepting an offer takes exactly its slates, for every slope and with its spares, from each of its lots, and changes no other lot or offer. No lot goes below zero.
 - An offer is only accepted while each of its lots is the colour that was offered for, and its roofer isn't disabled.
 - Making, withdrawing or declining an offer changes no lot. Only listing a lot, editing one and accepting an offer can reach the two functions in state.stet that change the board.
 - Only a roofer makes an offer, in their own name, and only they withdraw it. Only staff answer one, and never their own.
-- An offer's slates and amount never change, and it's answered or withdrawn only once.
+- An offer's slates, spares and amount never change, and it's answered or withdrawn only once.
 - A roof never has two offers that are waiting or accepted.
 - Only its roofer changes a roof, and not while its offer is waiting or accepted. Its ticked lots exist, and none is ticked twice.
 - Only staff list or change a lot, and its slate size never changes.
@@ -41,9 +42,9 @@ For today's calls:
 - Accepting succeeds exactly when staff answer someone else's waiting offer, none of its lots is short or another colour, and its roofer isn't disabled. A refused sale changes nothing, and queues no mail.
 - Staff can always decline someone else's waiting offer, and a roofer can always withdraw their own. Accepting, declining and withdrawing each save the answer that was asked for, and change no other offer.
 - When someone is disabled, all their waiting offers are declined in the same change, with the reply "This account was disabled." and no mail. No other offer changes, and no lot does. Enabling someone changes neither.
-- The lots that are found to have a new price are just those of the offer's that do, and its list price today adds up its slates at their lots' prices now. Showing those is only tested.
+- The lots that are found to have a new price are just those of the offer's that do, and its list price today adds up its slates and spares at their lots' prices now. Showing those is only tested.
 - A roofer's offer goes through if they're within their quota, and their roof has no offer standing, has a row, and is laid as they saw it. It saves the plan that they saw and the amount that they sent.
-- A lot is saved with the size, count and price that were sent, and a roof with its slopes. Changing those keeps its ticks. An edit of a lot is only saved if its count is still what staff saw, so an old screen can't put sold slates back.
+- A lot is saved with the size, count and price that were sent, and a roof with its slopes and its percentage of spares. Changing those keeps its ticks, and ticking keeps those. An edit of a lot is only saved if its count is still what staff saw, so an old screen can't put sold slates back.
 - A roofer's ticks are refused only if the roof isn't theirs or has an offer standing, or a lot doesn't exist or is ticked twice. All are saved, but for a new tick of a lot that's off the board.
 - Changing a roof, ticking its lots or deleting it touches no other roof.
 - A saved roof can only be opened for its roofer, and a saved offer for its roofer or staff.
@@ -64,7 +65,8 @@ For today's calls:
 
 ## What's only tested
 - That the slopes take their turns at a lot in just the order that NOTES.md gives. share/laying.tests compares that with a slater who lays a row at a time.
-- That roofs and offers from before there were slopes open with one (test/upgrading.mjs).
+- That the percentage of spares changes no row, and that the page warns of a lot that gives too few.
+- That roofs and offers from before there were slopes open with one (test/upgrading.mjs), and those from before there were spares with 0% (test/upgrading_to_spares.mjs).
 - Which lots, roofs and offers are listed, their order, and the warnings about short lots, colours, prices, disabled roofers and rival offers. src/trading.tests compares the board, the lists of offers and the warnings about lots with a plain ledger.
 - That a list of roofs doesn't depend on anyone else's, that a roofer's replies don't depend on another's offers, and that a refused change gives away nobody's roof.
 - That a roofer learns nothing of a lot that's off the board, unless they had it ticked.
@@ -92,7 +94,7 @@ It uses Stet's look, data_table, zoomable, dialog, toasts, tabs, relative_time, 
 ## Putting it online
 Stet's pages are experimental, and `stet doc KNOWN.pages` lists their known bugs.
 
-Take a backup before upgrading from a release whose roofs had only one slope, since that release refuses this one's data.
+Take a backup before upgrading from a release that had no spares. It refuses this one's data once that has any, and a release whose roofs had only one slope always does.
 
 For a hosting service, run `stet release --verify --target x86_64-linux-gnu` and then `stet deploy docker`, which adds a Dockerfile and out/backup. Ship everything in out/, and give it these settings. `stet doc DEPLOY BACKUPS` has the rest.
 - HOST=0.0.0.0 serves other machines, and PORT is 8080 by default. HOSTS lists the names that people call it by, separated by commas, such as notes.example.com or a router's nas.lan or nas.fritz.box. The server refuses any other, apart from an address or a local name such as localhost.
