@@ -16,21 +16,21 @@ Sign in as that admin to list lots and answer offers. It also starts with no set
 ## What's proved
 For any roof of 1 to 8 slopes, any percentage of spares, and any choice of different lots (share/laying.stet, sharing.stet and plan.stet):
 - No slate is laid twice. A plan has each lot once, and all the slopes and the spares together never take more than it has.
-- A lot that gives a row also gives the percentage of its laid slates as spares, rounded up. It only gives fewer if that's all it has left. No other lot gives any, and none does at 0%.
+- A lot that gives a row also gives the percentage of its laid slates as spares, rounded up. If its rows leave too few, it gives what's left, which may be none. A lot with no row gives no spares, and no lot does at 0%.
 - Each row climbs half of the slate's length less its slope's lap, and a slope's uncovered height is what its rows leave.
 - Every row comes from one chosen lot, and has just enough slates to cross its slope. No slope gets more of a lot's rows than the roofer's limit.
 - No row has longer slates than the one below.
 - A longer lot gives a slope all the rows that it can before a shorter one is laid there. Of equal lengths, the wider goes first, and then the older.
 - No row starts at or above the ridge, and height is only left uncovered if no chosen lot can give that slope another row, within the roofer's limits.
-- A slope that could use more of a lot has at least as many of its rows as any slope that's as wide or wider, but for the one row that an earlier slope gets first. The exact order of turns is only tested.
+- Slopes share a lot fairly. One that could use more of it never has fewer of its rows than a slope that's as wide or wider, except that an earlier slope may be one row ahead.
 - A plan's count of slates and its list price add up the slates that are laid on every slope and the spares, at their lots' prices.
-- A plan only counts as covered if every slope is. Showing that is only tested.
+- A plan only counts as covered if every slope is.
 
 For every change that the server can save, including by a route that's added later (src/state.stet, rules.stet and main.stet):
 - A new offer is for a roof of its roofer's, laid as above from its ticked lots and its percentage of spares, with the sizes, colours, counts and prices that are on the board at that moment. It has at least one row.
 - Accepting an offer takes exactly its slates, for every slope and with its spares, from each of its lots, and changes no other lot or offer. No lot goes below zero.
 - An offer is only accepted while each of its lots is the colour that was offered for, and its roofer isn't disabled.
-- Making, withdrawing or declining an offer changes no lot. Only listing a lot, editing one and accepting an offer can reach the two functions in state.stet that change the board.
+- Making, withdrawing or declining an offer changes no lot.
 - Only a roofer makes an offer, in their own name, and only they withdraw it. Only staff answer one, and never their own.
 - An offer's slates, spares and amount never change, and it's answered or withdrawn only once.
 - A roof never has two offers that are waiting or accepted.
@@ -42,19 +42,24 @@ For today's calls:
 - Accepting succeeds exactly when staff answer someone else's waiting offer, none of its lots is short or another colour, and its roofer isn't disabled. A refused sale changes nothing, and queues no mail.
 - Staff can always decline someone else's waiting offer, and a roofer can always withdraw their own. Accepting, declining and withdrawing each save the answer that was asked for, and change no other offer.
 - When someone is disabled, all their waiting offers are declined in the same change, with the reply "This account was disabled." and no mail. No other offer changes, and no lot does. Enabling someone changes neither.
-- The lots that are found to have a new price are just those of the offer's that do, and its list price today adds up its slates and spares at their lots' prices now. Showing those is only tested.
+- The check for new prices finds exactly those of an offer's lots whose price has changed. The offer's list price today adds up its slates and spares at today's prices. Putting those on a waiting offer is only tested.
 - A roofer's offer goes through if they're within their quota, and their roof has no offer standing, has a row, and is laid as they saw it. It saves the plan that they saw and the amount that they sent.
-- A lot is saved with the size, count and price that were sent, and a roof with its slopes and its percentage of spares. Changing those keeps its ticks, and ticking keeps those. An edit of a lot is only saved if its count is still what staff saw, so an old screen can't put sold slates back.
+- The board only changes when staff list a lot, edit one or accept an offer. The proof takes it that state.stet has just its two functions for saving a lot.
+- A lot is saved with the size, count and price that were sent. Saving its colour, name and note is only tested.
+- An edit of a lot is only saved if its count is still what staff saw, so an old screen can't put sold slates back.
+- A roof is saved with the slopes and the percentage of spares that were sent. Changing them keeps its ticks, and ticking a lot changes neither.
 - A roofer's ticks are refused only if the roof isn't theirs or has an offer standing, or a lot doesn't exist or is ticked twice. All are saved, but for a new tick of a lot that's off the board.
 - Changing a roof, ticking its lots or deleting it touches no other roof.
 - A saved roof can only be opened for its roofer, and a saved offer for its roofer or staff.
 - Someone else's roof makes no difference to the board, the planner, an offer, or the list or count of offers. A roofer who opens, withdraws or answers another's offer is refused just as if it didn't exist (src/privacy.stet).
-- The page only accepts an offer after a yes to a dialog.
+- The page only accepts an offer after a yes to a dialog. That the dialog gives the right slates and price is only tested.
 
 ### Where the proofs stop
 - They trust Stet's libraries to say who is calling, to store rows, and to compare what a person saw with what's saved.
 - They're about calls that return. Only laying a roof and taking an offer's slates are also proved never to panic. A call can still fail if the disk does.
+- They're about the figures, and not how the page shows them, which is only tested. What someone "saw" means what their page sent back.
 - They cover this build's changes, and not rows that another release saved, or their upgrade.
+- They don't cover a tab that's still open from an earlier release. One from before there were spares leaves them out of an offer's figures, and accepting there sells them anyway (REVIEWS.md). So have staff reload after an upgrade.
 - The privacy proofs say nothing of timing or mail, and cover only the calls that privacy.stet lists.
 
 ## What's checked as it runs
