@@ -31,3 +31,32 @@ All of this was on the built server, with the page in Chromium.
 - The largest slopes and prices, 500 roofs with 402 ticks each (listed in 0.3 s), a phone's width, and printing an offer of 130 lots.
 
 In a test of 4,000 random roofs, the suggested mix cost more than ticking the whole board for 21 of the 3,565 that could be covered, and by under 7%. Mail through a real relay, and filling the server from many accounts, weren't tried.
+
+## 2027-01-09, a second review, of 927be25
+The code is the same as above, so those two bugs are still open. This review looked elsewhere, on the built server, with the page in Chromium.
+
+### Bugs
+**1. Searching the board for a colour that's on it says "No results", for three of the six colours.**
+- Input: list one lot each in Sea green, Silver grey and Blue-grey. As a roofer, type "Sea green" in the board's Search. Then try "Silver grey", "Blue-grey" and "grey".
+- Right: each finds the lots whose Colour column says that, as "Heather" does, and "grey" finds both greys. The search is the board's only way to filter by colour, and a roofer who is matching a roof is told that the quarry has none.
+- Seen: the first three gave "No results". "grey" found the Blue-grey lot and left out the Silver grey one, which looks like a full answer. "green", "silver" and "blue grey" work. Staff get the same.
+- Other words that the tables show aren't found either: "Lot 1", "500 mm" and "£2.50" on the board, and "£700.00" and "short" in Offers, where two offers were marked "Short of slates". "Lot 1" is how every warning names a lot.
+
+### For the owner to decide
+README.md or NOTES.md allows each of these, but they could hurt someone.
+- **"Suggest a cheap mix" can replace a roofer's mix with one that costs 67% more.** List 1,000 slates of 500 × 250 mm at £3.80, 600 of 450 × 250 at £0.90, and 1,900 of 400 × 250 at £3.10. Measure slopes of 6,000 by 1,500, 8,000 by 2,500 and 3,000 by 5,000 mm, with laps of 75 mm and 0% spares. The second and third lots cover them for £1,780.00. Suggest makes it £2,980.80, lays only 120 of the 600 cheap slates, and says "Picked the lots that climb most cheaply." Undo is offered, but nothing says that the price rose. It's rare: in a separate model of the rule, the suggestion cost over 10% more than the cheapest ticks for 340 of 58,306 random roofs.
+- **A roofer can offer for a new colour without being told that it changed.** Ann opens "Make an offer" for Cottage on a phone, and staff change lot 2 from Sea green to Rustic. Her first press is stopped with "this has changed since you opened it", but the dialog names no colours, and reads just as it did. Only the page behind it changes. Her second press offers for Rustic, and that's sold with no warning.
+- **The Roofs page is slow near the quota.** 500 Cottages took 3 s to show, 500 roofs of four 8 by 5 m slopes took 8 s, and 500 of eight 9 by 8 m slopes took 22 s, or about 50 s with 52 lots each. Bought roofs stay on that page for good.
+- **Accept and Decline come after every rival.** With 10,000 rival offers from 100 accounts, they were about a million pixels down the page.
+
+### Tried, with nothing found
+- Mail through a small SMTP relay on this machine, without TLS: line breaks, lone dots and accents in a name or a reply, a full mailbox and an unknown one among good ones, an outage, and a kill while sending. Each answer that the relay would take arrived once.
+- 100,000 waiting offers from 1,000 accounts. The staff's queries each answered within 1.4 s, and the server held about 175 MB.
+- A journal that's cut short or has a bit changed, two servers on one folder, data reached through a link, and going back to e712a5b with and without spares saved. Each was refused, or kept the data.
+- A tab from before spares changing or deleting a roof that has them. It's told to reload.
+- Invitations that are used twice, disabled or deleted, staff replacing an admin's invitation, two admins removing each other at once, and demoting or disabling someone whose page is open, who then signs in again as themselves or another.
+- Back, and a withdrawal, during the question before a sale. An offer replaced during the question before withdrawing. A sale while a lot's count is being edited.
+- Ticks and "Most rows" on a slow network, or followed at once by Offer, Suggest, Back or a reload. Adding and removing slopes while another device saves.
+- A board of 600 lots, the tables' sorting by number and date, and an offer at a printed page's width.
+
+Mail with TLS or a login, a full disk, and out/backup weren't tried.
