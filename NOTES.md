@@ -1,8 +1,5 @@
 # Notes
 
-## Open questions
-- **Should a lot give up rows to keep its full spares?** The ticket on spares doesn't say what happens when a lot can't give both. A lot of 100 that lays 91 would need 101 at 10%. The rules below have a lot give all the rows that it can, and never more slates than it has, so today its rows stay and its spares are what's left, here 9. The page warns of that, and the roofer can lower "Most rows" to free more. It will happen to most lots that a roof uses up. The other way is to lay fewer rows, which could leave height uncovered while a lot still has the slates for a row.
-
 ## Rules that always hold
 
 ### Who may see and do what
@@ -31,7 +28,7 @@
 ### Spares
 - A roof has one percentage of spares, a whole number from 0 to 25. At 0%, no lot gives any.
 - Each lot that gives a row also gives that percentage of its slates laid over all the slopes, rounded up to a whole slate. If it has fewer than that left after its rows, it gives all that it has left.
-- Spares aren't laid, and never change a roof's rows.
+- Spares aren't laid, and never change a roof's rows. A lot never gives up rows to keep its spares.
 - They cost their lot's price, and count wherever the roof's slates or list price do.
 
 ### Offers
