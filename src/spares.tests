@@ -20,7 +20,7 @@ fn set_spares(roofer: TestClient, id: Str, spares_percent: SparesPercent) {
 }
 
 // Returns the id of a new cottage, which lays 91 of lot 1 and 336 of lot 2.
-fn cottage_at(roofer: TestClient, percent: SparesPercent) -> Text {
+pub fn cottage_at(roofer: TestClient, percent: SparesPercent) -> Text {
   id = add_cottage(roofer)
   set_spares(roofer, id, percent)
   id
