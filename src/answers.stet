@@ -2,6 +2,7 @@
 import calls
 import server/backend { Tx, User }
 import server/private_rows { Private }
+import ../share/sale { Sale }
 import ../share/slates { Note }
 import ./access { FoundOffer }
 import ./answer_mail
@@ -30,9 +31,29 @@ spec fn has_disabled_roofer(db: State, tx: Tx, id: Str) -> Bool {
   db.offers.row(id) is some(stored) and tx.members.get(stored.owner)?.disabled == true
 }
 
+// Whether each lot has lost just the slates that `sale` gives for it, and no other lot has changed.
+spec fn is_all_that_left(sale: Sale, before: State, after: State) -> Bool {
+  (every line in sale {
+    before.slates_left(line.lot) - after.slates_left(line.lot) == line.slates
+  })
+    and every number: Int {
+      sale.any(line => line.lot == number)
+        or identical(after.lots.row(number), before.lots.row(number))
+    }
+}
+
 // The account and the stock are tested in the transaction that takes the slates, so of two offers
 // for the same slates, the one that's accepted second fails.
-export mutation accept(user: User, edit db: State, edit tx: Tx, id: Text, reply: Note) {
+export mutation accept(
+  user: User,
+  edit db: State,
+  edit tx: Tx,
+  id: Text,
+  reply: Note,
+  asked: Sale = [],
+) {
+  // A sale takes exactly the slates that staff were asked about, or nothing.
+  claim if succeeds { is_all_that_left(asked, old db, db) }
   claim succeeds
     == (may_answer(old db, user, id)
       and is_in_stock(old db, id)

@@ -7,6 +7,7 @@ import ./main { play }
 import ./offers { offer_for, statuses }
 import ./slopes { cottage_quarry }
 import ./spares { cottage_at }
+import ./roofs
 
 fn asks_for_reload(reply: Reply) -> Bool {
   reply.status() != 200 and reply.body.lower_ascii().contains("reload")
@@ -49,5 +50,32 @@ test "a tab from before spares is told to reload, and isn't sent spares that it 
 
     reply = ann.post("/_calls/{query}", arguments)
     expect asks_for_reload(reply) or (reply.status() == 200 and not reply.contains("spares"))
+  })
+}
+
+// The fields that each release sends in a plan, oldest first. Add a line when they change.
+const plan_fields: List<Str> = [
+  "slopes id name measurements width height lap loads lot colour slate length price rows",
+  "slopes id name measurements width height lap loads lot colour slate length price rows spares spares_percent",
+]
+
+// The name of every field in some JSON, at any depth.
+fn fields_in(json: Str) -> List<Text> {
+  parts = json.split_text("\":").list()
+  parts[..parts.size - 1].map(part => Text(part.cut_last('"').1 else panic("it has no quote")))
+}
+
+// Stet only tells a tab to reload if one of the fields that it knows has gone.
+test "no earlier release's tab can read a plan that has a field which it doesn't know"
+    with scenarios {
+  play(() => {
+    (_, ann) = (cottage_quarry(), joined("ann"))
+    _ = cottage_at(ann, 5)
+    sent = fields_in(ann.post_call(Server.roofs.list()).json_at("0.plan"))
+    releases = plan_fields.map(fields => fields.words().list())
+    expect sent.all(field => releases[releases.size - 1].has(field))
+    for known in releases {
+      expect sent.all(field => known.has(field)) or known.any(field => not sent.has(field))
+    }
   })
 }

@@ -1,5 +1,6 @@
 // Where the quarry's staff accept or decline an offer.
 import widgets/dialog
+import ../../share/sale { Sale, sale_of }
 import ../../share/slates { Note }
 import ../../share/wording
 import ../../src/answers
@@ -15,10 +16,10 @@ pub view AnswerForm(offer: ShownOffer, is_roofer_disabled: Bool) {
   action send(answer: Answer, reply: Note) {
     skip if running
 
-    if answer is :decline {
-      await Server.answers.decline(offer.id, reply)
-    } else if await confirm_sale(offer) {
-      await Server.answers.accept(offer.id, reply)
+    if answer is :decline { return await Server.answers.decline(offer.id, reply) }
+    (id, sale) = (copy offer.id, sale_of(offer.terms.plan))
+    if await confirm_sale(offer, sale) {
+      await Server.answers.accept(id, reply, asked: sale)
     }
   }
 
@@ -54,11 +55,11 @@ view Rivals(rivals: List<ListedOffer>) {
   </div>
 }
 
-fn confirm_sale(offer: ShownOffer) -> Bool {
+pub fn confirm_sale(offer: ShownOffer, sale: Sale) -> Bool {
   terms = offer.terms
   today = wording.pounds(offer.warnings.list_price_today else terms.plan.list_price())
   await dialog.confirm(
-    "Sell {wording.slate_count(terms.plan.slates())} for {wording.pounds(terms.amount)}?",
+    "Sell {wording.slate_count(sale.sum(line => line.slates))} for {wording.pounds(terms.amount)}?",
     detail: "They list at {today} today. They all leave the board at once, and this can't be undone.",
     accept: "Sell the slates",
   )

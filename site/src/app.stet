@@ -6,6 +6,7 @@ import widgets/dialog
 import ../../src/answers
 import ./layout { Layout }
 import ./account_screen
+import ./answer_form { confirm_sale }
 import ./board_screen
 import ./offer_screen
 import ./offers_screen
@@ -15,8 +16,10 @@ import ./reset_screens
 import ./roofs_screen
 import ./welcome { Welcome }
 
-// A sale can't be undone, so no button makes one without asking.
-claim before Server.answers.accept(_, _) { dialog.confirm returned true }
+// A sale can't be undone, so no button makes one without asking, or sends other slates than those
+// that it asked about.
+claim before Server.answers.accept(_, _, _) { dialog.confirm returned true }
+claim before Server.answers.accept(_, _, asked) { confirm_sale(_, asked) returned true }
 
 const config = site.Config {}
 
