@@ -35,7 +35,8 @@
 - An offer has one amount, for exactly the slopes, slates and spares that the roofer saw, and those never change. It needs a row on at least one slope.
 - Slopes aren't bought, declined or withdrawn singly. Whether a lot is short, and which offers are rivals, goes by the lot's total over all the slopes, with its spares.
 - A new offer is its roof as laid from the board at that moment, at the listed sizes and prices.
-- Accepting an offer takes the slates for all its slopes, and its spares, together. If any of its lots is short or has changed colour, or its roofer is disabled, it fails and changes nothing. Nothing else stops staff accepting someone else's waiting offer.
+- Accepting an offer takes the slates for all its slopes, and its spares, together. If any of its lots is short or has changed colour, or its roofer is disabled, it fails and changes nothing. Nothing else stops staff accepting someone else's waiting offer from an up-to-date page.
+- A sale takes exactly the slates and spares that staff were asked about, or nothing. Accepting from a page that shows others sells nothing, mails nothing, and says to reload.
 - No slates are sold to a disabled account, even if it's disabled just as an offer is made or accepted.
 - Disabling someone declines all their waiting offers in the same step, and changes no other offer and no lot.
 - An offer holds no slates. They only leave the board by a sale, or when staff recount a lot.
@@ -79,4 +80,5 @@
 - The question before a sale gives the list price as it is when Accept is pressed. A changed price never stops a sale.
 - A closed offer shows no warnings.
 - An offer is refused as out of date if any slope or the percentage of spares has changed since the roofer saw it, even if its slates haven't.
+- A tab from an earlier release asks for a reload in place of a roof or an offer that it might show without its spares.
 - If a roof is open on two devices, the last one to tick a lot sets its lots.

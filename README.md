@@ -39,7 +39,8 @@ For every change that the server can save, including by a route that's added lat
 - A roofer who has reached the quota of roofs or of offers can't add another. Counting their roofs and offers is only tested.
 
 For today's calls:
-- Accepting succeeds exactly when staff answer someone else's waiting offer, none of its lots is short or another colour, and its roofer isn't disabled. A refused sale changes nothing, and queues no mail.
+- Accepting succeeds exactly when staff answer someone else's waiting offer, their page sends that offer's slates and spares for each lot, none of its lots is short or another colour, and its roofer isn't disabled. A refused sale changes nothing, and queues no mail.
+- A sale takes from each lot just the slates that the page sent, and changes no other lot.
 - Staff can always decline someone else's waiting offer, and a roofer can always withdraw their own. Accepting, declining and withdrawing each save the answer that was asked for, and change no other offer.
 - When someone is disabled, all their waiting offers are declined in the same change, with the reply "This account was disabled." and no mail. No other offer changes, and no lot does. Enabling someone changes neither.
 - The check for new prices finds exactly those of an offer's lots whose price has changed. The offer's list price today adds up its slates and spares at today's prices. Putting those on a waiting offer is only tested.
@@ -52,14 +53,14 @@ For today's calls:
 - Changing a roof, ticking its lots or deleting it touches no other roof.
 - A saved roof can only be opened for its roofer, and a saved offer for its roofer or staff.
 - Someone else's roof makes no difference to the board, the planner, an offer, or the list or count of offers. A roofer who opens, withdraws or answers another's offer is refused just as if it didn't exist (src/privacy.stet).
-- The page only accepts an offer after a yes to a dialog. That the dialog gives the right slates and price is only tested.
+- The page only accepts an offer after a yes to a dialog, and sends the slates that it gave that dialog. That the dialog's words give the right count and price is only tested.
 
 ### Where the proofs stop
 - They trust Stet's libraries to say who is calling, to store rows, and to compare what a person saw with what's saved.
 - They're about calls that return. Only laying a roof and taking an offer's slates are also proved never to panic. A call can still fail if the disk does.
 - They're about the figures, and not how the page shows them, which is only tested. What someone "saw" means what their page sent back.
 - They cover this build's changes, and not rows that another release saved, or their upgrade.
-- They don't cover a tab that's still open from an earlier release. One from before there were spares leaves them out of an offer's figures, and accepting there sells them anyway (REVIEWS.md). So have staff reload after an upgrade.
+- They don't cover what a tab from an earlier release shows. "Putting it online" says what it does.
 - The privacy proofs say nothing of timing or mail, and cover only the calls that privacy.stet lists.
 
 ## What's checked as it runs
@@ -72,6 +73,7 @@ For today's calls:
 - That the slopes take their turns at a lot in just the order that NOTES.md gives. share/laying.tests compares that with a slater who lays a row at a time.
 - That the percentage of spares changes no row, and that the page warns of a lot that gives too few.
 - That roofs and offers from before there were slopes open with one (test/upgrading.mjs), and those from before there were spares with 0% (test/upgrading_to_spares.mjs).
+- That a tab from an earlier release is told to reload when it accepts, and can't read a plan (src/old_tabs.tests). Those tests replay an old tab's calls. That it then asks for a reload in place of the plan was only tried by hand.
 - Which lots, roofs and offers are listed, their order, and the warnings about short lots, colours, prices, disabled roofers and rival offers. src/trading.tests compares the board, the lists of offers and the warnings about lots with a plain ledger.
 - That a list of roofs doesn't depend on anyone else's, that a roofer's replies don't depend on another's offers, and that a refused change gives away nobody's roof.
 - That a roofer learns nothing of a lot that's off the board, unless they had it ticked.
@@ -100,6 +102,8 @@ It uses Stet's look, data_table, zoomable, dialog, toasts, tabs, relative_time, 
 Stet's pages are experimental, and `stet doc KNOWN.pages` lists their known bugs.
 
 Take a backup before upgrading from a release that had no spares. It refuses this one's data once that has any, and a release whose roofs had only one slope always does.
+
+A tab that's still open from an earlier release can't sell anything, and asks for a reload when it opens a roof or an offer. It can't be made to clear a screen that it has already drawn. If that's an offer without its spares, it stays, under "This page is out of date", or with no such notice while the tab is offline. So reload before loading slates from an offer that was open during an upgrade.
 
 For a hosting service, run `stet release --verify --target x86_64-linux-gnu` and then `stet deploy docker`, which adds a Dockerfile and out/backup. Ship everything in out/, and give it these settings. `stet doc DEPLOY BACKUPS` has the rest.
 - HOST=0.0.0.0 serves other machines, and PORT is 8080 by default. HOSTS lists the names that people call it by, separated by commas, such as notes.example.com or a router's nas.lan or nas.fritz.box. The server refuses any other, apart from an address or a local name such as localhost.

@@ -1,4 +1,5 @@
 // A plan says which rows go on a roof. laying.stet makes one, and an offer is for one.
+import json { Json }
 import ./sharing { Rows }
 import ./slates { Colour, Lot, Name, Pounds, Price, Slate, SlateCount }
 import ./spares { SparesPercent, spares_wanted }
@@ -116,6 +117,11 @@ pub fn Load.cost(self, slopes: Slopes) -> Pounds { @price * @slates(slopes) }
 // The loads go from the eaves up. The `where` holds for every plan, including one that's saved.
 pub data Plan { slopes: Slopes, loads: List<Load>, spares_percent: SparesPercent = 0 }
   where are_graded(loads) and loads.all(load => load.rows.size == slopes.size and load.has_rows())
+
+// A tab from an earlier release ignores a field that it doesn't know, and would show the wrong
+// figures. It's only told to reload if one that it knows has gone. So whenever a plan gets a new
+// field, at any depth, send `loads` under a new name.
+pub Plan is Json { loads as "loads_v2" }
 
 // Whether no load has longer slates than one below it, or the same lot.
 pub fn are_graded(loads: [Load]) -> Bool {

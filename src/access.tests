@@ -6,7 +6,7 @@ import server/two_worlds
 import ../share/picks { Pick }
 import ../share/plan { Slope }
 import ./account { joined, signed_in }
-import ./answers
+import ./answers { accept_offer }
 import ./lots { change_lot, list_lot, stocked_quarry }
 import ./main { play }
 import ./offers { offer_for }
@@ -155,7 +155,7 @@ fn set_up_users(name: Str) -> Customer {
     (add_roof(user, "Barn of {name}", [lot]), add_roof(user, "Forge of {name}", [lot]))
   user.send(Server.offers.withdraw(offer_for(user, barn, 100.00)))
   admin.send(Server.answers.decline(offer_for(user, barn, 200.00), "Too low, {name}."))
-  admin.send(Server.answers.accept(offer_for(user, forge, 400.00), "Bay 3, {name}."))
+  accept_offer(admin, offer_for(user, forge, 400.00), reply: "Bay 3, {name}.")
   _ = offer_for(user, barn, 300.00)
   Customer {
     people: [user],

@@ -1,5 +1,5 @@
 import server/scenarios { checkpoint, last_as_reply, wait }
-import ./answers { shed_offer }
+import ./answers { accept_offer, shed_offer }
 import ./lots { stocked_quarry }
 import ./main { play }
 
@@ -8,8 +8,8 @@ test "a roofer is mailed the quarry's answer, but not a sale that failed" with s
     quarry = stocked_quarry()
     ((_, anns), (_, bos)) = (shed_offer("ann", [1]), shed_offer("bo", [1]))
     since = checkpoint()
-    quarry.send(Server.answers.accept(anns, ""))
-    expect quarry.send(Server.answers.accept(bos, "")) fails _
+    accept_offer(quarry, anns)
+    expect accept_offer(quarry, bos) fails _
     quarry.send(Server.answers.decline(bos, "Just gone."))
     wait(1m)
 

@@ -1,8 +1,8 @@
-// The quarry's answers to offers. An offer's terms never change, so an answer only needs its id.
+// The quarry's answers to offers.
 import calls
 import server/backend { Tx, User }
 import server/private_rows { Private }
-import ../share/sale { Sale }
+import ../share/sale { Sale, sale_of }
 import ../share/slates { Note }
 import ./access { FoundOffer }
 import ./answer_mail
@@ -43,19 +43,22 @@ spec fn is_all_that_left(sale: Sale, before: State, after: State) -> Bool {
 }
 
 // The account and the stock are tested in the transaction that takes the slates, so of two offers
-// for the same slates, the one that's accepted second fails.
+// for the same slates, the one that's accepted second fails. An offer's terms never change, but a
+// page from another release may count them differently, so it sends what it `asked` staff about.
 export mutation accept(
   user: User,
   edit db: State,
   edit tx: Tx,
   id: Text,
+  asked: Sale,
   reply: Note,
-  asked: Sale = [],
 ) {
   // A sale takes exactly the slates that staff were asked about, or nothing.
   claim if succeeds { is_all_that_left(asked, old db, db) }
   claim succeeds
     == (may_answer(old db, user, id)
+      and saved_offer(old db, id) is some(offer)
+      and asked == sale_of(offer.terms.plan)
       and is_in_stock(old db, id)
       and not has_disabled_roofer(old db, old tx, id))
   claim if succeeds {
@@ -65,6 +68,12 @@ export mutation accept(
   claim if fails { identical(db, old db) and answer_mail.queue never called }
 
   found = access.offer_to(db, user, id, :answer)
+  if asked != sale_of(found.offer.terms.plan) {
+    fail calls.invalid(
+      "Nothing was sold. This page shows other slates than the offer's. Reload it."
+    )
+  }
+
   if access.is_disabled(tx.members, found.roofer_id) {
     fail calls.invalid("Nothing was sold. The roofer's account is disabled.")
   }

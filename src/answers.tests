@@ -1,4 +1,4 @@
-import calls { Edit }
+import calls { Edit, ExportCall }
 import tasks
 import test_tabs { css }
 import server/scenarios { TestClient, becomes_true, kill, start }
@@ -17,15 +17,24 @@ pub fn shed_offer(name: Str, lots: [Int]) -> (TestClient, Text) {
   (roofer, id)
 }
 
+// The call that an up-to-date page makes to accept an offer, which `viewer` has to be able to open.
+pub fn accepting(viewer: TestClient, id: Str, reply: Note = "") -> ExportCall<()> {
+  Server.answers.accept(id, sale_of(viewer.send(Server.offers.one(id)).terms.plan), reply)
+}
+
+pub fn accept_offer(staff: TestClient, id: Str, reply: Note = "") {
+  staff.send(accepting(staff, id, reply: reply))
+}
+
 test "accepting takes the slates from every lot, and is final" with scenarios {
   play(() => {
     quarry = stocked_quarry()
     (ann, id) = shed_offer("ann", [1, 2, 3])
-    quarry.send(Server.answers.accept(id, ""))
+    accept_offer(quarry, id)
     expect counts(ann) == [100 - 91, 50 - 44, 1_200] and statuses(ann) == [:accepted]
 
     refusal = "This offer has already been accepted."
-    expect quarry.send(Server.answers.accept(id, "")) fails e and e.message == refusal
+    expect accept_offer(quarry, id) fails e and e.message == refusal
     expect quarry.send(Server.answers.decline(id, "")) fails e and e.message == refusal
     expect ann.send(Server.offers.withdraw(id)) fails e and e.message == refusal
     expect offer_for(ann, ann.send(Server.roofs.list())[0].id, 50.00) fails e
@@ -37,15 +46,15 @@ test "if another sale has left one lot short, nothing is taken from any" with sc
   play(() => {
     quarry = stocked_quarry()
     ((ann, anns), (_, bos)) = (shed_offer("ann", [1, 2]), shed_offer("bo", [1]))
-    quarry.send(Server.answers.accept(bos, ""))
-    expect quarry.send(Server.answers.accept(anns, "")) fails e
+    accept_offer(quarry, bos)
+    expect accept_offer(quarry, anns) fails e
       and e.message == "Nothing was sold. Lot 1 (Countess) has 9 slates left, of the 91 needed."
     expect counts(ann) == [9, 50, 1_200] and statuses(ann) == [:waiting]
 
     change_lot(quarry, 1, lot => lot.count = 90)
-    expect quarry.send(Server.answers.accept(anns, "")) fails _
+    expect accept_offer(quarry, anns) fails _
     change_lot(quarry, 1, lot => lot.count = 91)
-    quarry.send(Server.answers.accept(anns, ""))
+    accept_offer(quarry, anns)
     expect counts(ann) == [6, 1_200]
   })
 }
@@ -56,10 +65,9 @@ test "an offer that's declined or withdrawn takes nothing, and can't be accepted
     ((ann, anns), (bo, bos)) = (shed_offer("ann", [1]), shed_offer("bo", [2]))
     quarry.send(Server.answers.decline(anns, "Too low."))
     bo.send(Server.offers.withdraw(bos))
-    expect quarry.send(Server.answers.accept(anns, "")) fails e
+    expect accept_offer(quarry, anns) fails e
       and e.message == "This offer has already been declined."
-    expect quarry.send(Server.answers.accept(bos, "")) fails e
-      and e.message == "This offer has been withdrawn."
+    expect accept_offer(quarry, bos) fails e and e.message == "This offer has been withdrawn."
     expect counts(ann) == [100, 50, 1_200]
   })
 }
@@ -68,7 +76,7 @@ test "a roofer can't answer their own offer, even after joining the staff" with 
   play(() => {
     (quarry, (ann, ann_id)) = (stocked_quarry(), invited("ann"))
     id = offer_for(ann, add_roof(ann, "Shed", [1]), 1.00)
-    answer = each(Server.answers.accept(id, ""), Server.answers.decline(id, ""))
+    answer = each(accepting(ann, id), Server.answers.decline(id, ""))
     expect joined("bo").send(answer) fails e and e.kind is :not_found
     expect ann.send(answer) fails e and e.message == "Only the quarry can answer an offer."
     quarry.send(Server.people.set_role(ann_id, :staff))
@@ -83,7 +91,7 @@ test "a price that's changed from an old screen doesn't put sold slates back" wi
   play(() => {
     quarry = stocked_quarry()
     seen = quarry.send(Server.lots.board())[0].details()
-    quarry.send(Server.answers.accept(shed_offer("ann", [1]).1, ""))
+    accept_offer(quarry, shed_offer("ann", [1]).1)
     var repriced = copy seen
     repriced.price = 3.00
     expect quarry.send(Server.lots.update(1, Edit.of(seen, repriced))) fails e
@@ -96,11 +104,11 @@ test "a price that's changed from an old screen doesn't put sold slates back" wi
 
 test "staff accept three offers for the same slates at once, and one succeeds" with scenarios {
   play(() => {
-    _ = stocked_quarry()
-    ids = ["ann", "bo", "cy"].map(name => shed_offer(name, [1, 2]).1)
+    quarry = stocked_quarry()
+    sales = ["ann", "bo", "cy"].map(name => accepting(quarry, shed_offer(name, [1, 2]).1))
     staff = ["sam", "sue", "sid"].map(name => invited(name, :staff).0)
     simulate(only: [], () => {
-      replies = tasks.map_index(3, i => staff[i].post_call(Server.answers.accept(ids[i], "")))
+      replies = tasks.map_index(3, i => staff[i].post_call(sales[i]))
       expect replies.count(reply => reply.status() == 200) == 1
     })
 
@@ -113,13 +121,10 @@ test "an offer is withdrawn as it's accepted, and only one of those happens" wit
   play(() => {
     quarry = stocked_quarry()
     (ann, id) = shed_offer("ann", [1])
+    sale = accepting(quarry, id)
     simulate(only: [], () => {
       replies = tasks.map_index(2, i => {
-        if i == 0 {
-          quarry.post_call(Server.answers.accept(id, ""))
-        } else {
-          ann.post_call(Server.offers.withdraw(id))
-        }
+        if i == 0 { quarry.post_call(sale) } else { ann.post_call(Server.offers.withdraw(id)) }
       })
 
       expect replies.count(reply => reply.status() == 200) == 1
@@ -132,14 +137,14 @@ test "an offer is withdrawn as it's accepted, and only one of those happens" wit
 test "a lot is repriced as it's sold from, and doesn't get its slates back" with scenarios {
   play(() => {
     quarry = stocked_quarry()
-    (_, id) = shed_offer("ann", [1])
+    sale = accepting(quarry, shed_offer("ann", [1]).1)
     seen = quarry.send(Server.lots.board())[0].details()
     var repriced = copy seen
     repriced.price = 3.00
     simulate(only: [], () => {
       codes = tasks.map_index(2, i => {
         if i == 0 {
-          quarry.post_call(Server.answers.accept(id, "")).status()
+          quarry.post_call(sale).status()
         } else {
           quarry.post_call(Server.lots.update(1, Edit.of(seen, repriced))).status()
         }
@@ -157,9 +162,10 @@ test "a sale happens whole and once, even if the server crashes or its disk fail
   play(() => {
     quarry = stocked_quarry()
     (ann, id) = shed_offer("ann", [2, 3])
+    sale = accepting(quarry, id)
     same_call = quarry.with_header("idempotency-key", "the-sale")
-    _ = simulate(() => same_call.post_call(Server.answers.accept(id, "")))
-    same_call.send(Server.answers.accept(id, ""))
+    _ = simulate(() => same_call.post_call(sale))
+    same_call.send(sale)
     kill()
     start([])
     expect counts(ann) == [100, 50 - 44, 1_200 - 144] and statuses(ann) == [:accepted]
@@ -202,7 +208,7 @@ test "staff who accept just after another sale are told which lot is short"
     office.click("Accept")
     office.set_network(:late_request(2s))
     office.click("Sell the slates")
-    quarry.send(Server.answers.accept(bos, ""))
+    accept_offer(quarry, bos)
     office.set_network(:ok)
     shortage = "Lot 2 (Duchess) has 6 slates left, of the 44 needed."
     expect becomes_true(15s, () => office.is_visible("Nothing was sold. {shortage}"))
@@ -219,8 +225,8 @@ test "staff who accept just after another sale are told which lot is short"
 test "offers are in three piles, and only sales are added up" with scenarios, test_tabs {
   play(() => {
     (quarry, ann) = (stocked_quarry(), joined("ann"))
-    quarry.send(Server.answers.accept(offer_for(ann, add_roof(ann, "Shed", [1]), 200.00), ""))
-    quarry.send(Server.answers.accept(shed_offer("bo", [2]).1, ""))
+    accept_offer(quarry, offer_for(ann, add_roof(ann, "Shed", [1]), 200.00))
+    accept_offer(quarry, shed_offer("bo", [2]).1)
     quarry.send(Server.answers.decline(shed_offer("cy", [3]).1, ""))
     ann.send(Server.offers.withdraw(offer_for(ann, add_roof(ann, "Barn", [3]), 50.00)))
     office = quarry.open_tab("/offers")
@@ -268,7 +274,7 @@ test "a lot that's being repriced during a sale keeps both changes" with scenari
     office = quarry.open_tab("/")
     office.click("Edit lot 1")
     office.type("Price each (£)", "3")
-    quarry.send(Server.answers.accept(shed_offer("ann", [1]).1, ""))
+    accept_offer(quarry, shed_offer("ann", [1]).1)
     expect becomes_true(15s, () => office.value("Slates left") == "9")
     office.click("Save")
     expect office.has_text(css("dialog"), "changed")
@@ -286,7 +292,7 @@ test "a sale that empties a lot doesn't lose what staff have typed about it"
     (office, (_, id)) = (quarry.open_tab("/"), shed_offer("ann", [1]))
     office.click("Edit lot 1")
     office.type("Note for roofers", "More are due in May")
-    quarry.send(Server.answers.accept(id, ""))
+    accept_offer(quarry, id)
     expect becomes_true(15s, () => office.is_visible("Off the board"))
     expect office.value("Slates left") == "0"
     expect office.value("Note for roofers") == "More are due in May"

@@ -3,7 +3,7 @@ import test_tabs { BrowserTab, css }
 import server/scenarios { TestClient, becomes_true, checkpoint, wait }
 import ../share/picks { Pick }
 import ./account { joined, signed_in }
-import ./answers
+import ./answers { accept_offer }
 import ./lots { change_lot, counts, list_lot, table_rows }
 import ./main { play }
 import ./offers { offer_for, statuses }
@@ -76,8 +76,7 @@ test "an offer that's short and the wrong colour shows both reasons, until it's 
     list = quarry.open_tab("/offers", browser: "yard")
     expect warnings(van) == reasons and warnings(office) == reasons
     expect list.texts(css("tbody .badge")) == ["Short of slates", "Colour changed"]
-    expect quarry.send(Server.answers.accept(id, "")) fails e
-      and e.message == "Nothing was sold. {reasons.join(" ")}"
+    expect accept_offer(quarry, id) fails e and e.message == "Nothing was sold. {reasons.join(" ")}"
 
     van.click("Withdraw the offer")
     van.click("Withdraw")

@@ -8,7 +8,7 @@ import server/saved_state
 import server/scenarios { TestClient, becomes_true, checkpoint, kill, start, wait }
 import ../share/picks { Pick }
 import ./account { joined, signed_in }
-import ./answers
+import ./answers { accept_offer, accepting }
 import ./corrections { heather_quarry, offer_for_both }
 import ./lots { counts, table_rows }
 import ./main { play, scene_settings }
@@ -31,7 +31,7 @@ test "disabling a roofer asks first, and then declines their waiting offers and 
     _ = offer_for_both(ann)
     (barn, forge) = (add_roof(bo, "Barn", [1]), add_roof(bo, "Forge", [2]))
     _ = (offer_for(bo, barn, 100.00), offer_for(bo, forge, 20.00))
-    quarry.send(Server.answers.accept(offer_for(bo, add_roof(bo, "Hut", [1]), 90.00), "Bay 3."))
+    accept_offer(quarry, offer_for(bo, add_roof(bo, "Hut", [1]), 90.00), reply: "Bay 3.")
     bo.send(Server.offers.withdraw(offer_for(bo, add_roof(bo, "Mill", [2]), 10.00)))
     wait(1m)
 
@@ -131,7 +131,7 @@ test "an offer that an earlier release left waiting isn't sold while its roofer 
     start(["DISABLED={bo_id}"])
 
     reason = "This offer can't be accepted while the roofer's account is disabled."
-    expect quarry.send(Server.answers.accept(id, "")) fails e
+    expect accept_offer(quarry, id) fails e
       and e.message == "Nothing was sold. The roofer's account is disabled."
     expect counts(quarry) == [100, 300] and statuses(quarry) == [:waiting, :waiting]
     expect signed_in("ann").send(Server.offers.of_disabled_roofers()).is_empty()
@@ -163,10 +163,7 @@ test "an offer is accepted as its roofer is disabled, and is either sold or decl
     with scenarios {
   play(() => {
     (quarry, (ann, ann_id)) = (heather_quarry(), invited("ann"))
-    calls = [
-      Server.answers.accept(offer_for_both(ann), ""),
-      Server.people.set_disabled(ann_id, true),
-    ]
+    calls = [accepting(quarry, offer_for_both(ann)), Server.people.set_disabled(ann_id, true)]
     simulate(only: [], () => {
       codes = tasks.map_index(2, i => quarry.post_call(calls[i]).status())
       (status, left) = (statuses(quarry)[0], counts(quarry))

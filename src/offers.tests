@@ -6,7 +6,7 @@ import ./account { joined }
 import ./lots { change_lot, counts, stocked_quarry }
 import ./main { play }
 import ./roofs { RoofDetails, add_roof, figures, plan_of }
-import ./answers
+import ./answers { accept_offer }
 
 // Offers for a roof as it's laid now, and returns the offer's id.
 pub fn offer_for(roofer: TestClient, roof_id: Str, amount: Amount) -> Text {
@@ -187,7 +187,7 @@ test "a bought roof keeps its plan, and a declined one shows why" with scenarios
   play(() => {
     (quarry, ann) = (stocked_quarry(), joined("ann"))
     (shed, barn) = (add_roof(ann, "Shed", [1, 2]), add_roof(ann, "Barn", [3]))
-    quarry.send(Server.answers.accept(offer_for(ann, shed, 410.00), "Bay 3."))
+    accept_offer(quarry, offer_for(ann, shed, 410.00), reply: "Bay 3.")
     quarry.send(Server.answers.decline(offer_for(ann, barn, 20.00), "We'd take £240."))
     tab = ann.open_tab("/roofs")
     expect tab.texts(css(".card .row"))

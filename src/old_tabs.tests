@@ -1,17 +1,16 @@
-// A tab stays on its release when the server is upgraded. With each call it sends `stet-names`,
-// which stands for the fields that it knows. These are the ones that e712a5b sent, before spares.
-import server/scenarios { Reply, TestClient, checkpoint, wait }
+// A tab stays on its release when the server is upgraded. The calls with `stet-names` are as the
+// page of e712a5b sent them, which is the last release before spares.
+import test_tabs { css }
+import server/scenarios { checkpoint, wait }
+import ../share/sale { SaleLine }
 import ./account { joined }
-import ./lots { counts }
+import ./answers
+import ./lots { change_lot, counts }
 import ./main { play }
 import ./offers { offer_for, statuses }
 import ./slopes { cottage_quarry }
 import ./spares { cottage_at }
 import ./roofs
-
-fn asks_for_reload(reply: Reply) -> Bool {
-  reply.status() != 200 and reply.body.lower_ascii().contains("reload")
-}
 
 test "a tab from before spares is told to reload, and sells nothing" with scenarios {
   play(() => {
@@ -23,7 +22,8 @@ test "a tab from before spares is told to reload, and sells nothing" with scenar
     )
     wait(1m)
     expect counts(ann) == [100, 400] and statuses(ann) == [:waiting]
-    expect asks_for_reload(reply) and since.outgoing_calls("MAIL").is_empty()
+    expect reply.status() != 200 and reply.contains("This page is out of date. Please reload it.")
+    expect since.outgoing_calls("MAIL").is_empty()
   })
 }
 
@@ -35,7 +35,8 @@ const old_queries: List<Text> = [
   "roofs/planner?stet-names=1100d6.113ee7.501f19.64c449.7b3c11.a2097e.b4d94b.b75134.ce3ba2.d874cc.fc49ea",
 ]
 
-test "a tab from before spares is told to reload, and isn't sent spares that it would leave out"
+// The tab asks for a reload by itself if a plan comes without `loads`.
+test "a tab from before spares can't read any reply whose spares it would leave out"
     with scenarios {
   query = each(old_queries)
   play(() => {
@@ -49,7 +50,8 @@ test "a tab from before spares is told to reload, and isn't sent spares that it 
     }
 
     reply = ann.post("/_calls/{query}", arguments)
-    expect asks_for_reload(reply) or (reply.status() == 200 and not reply.contains("spares"))
+    sent = fields_in(reply.body)
+    expect reply.status() == 200 and not (sent.has("spares") and sent.has("loads"))
   })
 }
 
@@ -57,6 +59,7 @@ test "a tab from before spares is told to reload, and isn't sent spares that it 
 const plan_fields: List<Str> = [
   "slopes id name measurements width height lap loads lot colour slate length price rows",
   "slopes id name measurements width height lap loads lot colour slate length price rows spares spares_percent",
+  "slopes id name measurements width height lap loads_v2 lot colour slate length price rows spares spares_percent",
 ]
 
 // The name of every field in some JSON, at any depth.
@@ -77,5 +80,46 @@ test "no earlier release's tab can read a plan that has a field which it doesn't
     for known in releases {
       expect sent.all(field => known.has(field)) or known.any(field => not sent.has(field))
     }
+  })
+}
+
+// ## Screens that count an offer's slates differently
+
+const countess = SaleLine { lot: 1, slates: 96, spares: 5 }
+const ladies = SaleLine { lot: 2, slates: 353, spares: 17 }
+
+test "a sale of any other slates or spares than the offer's is refused" with scenarios {
+  asked: List<SaleLine> = each(
+    [SaleLine { lot: 1, slates: 91, spares: 0 }, SaleLine { lot: 2, slates: 336, spares: 0 }],
+    [SaleLine { ..countess, slates: 97 }, SaleLine { ..ladies, slates: 352 }],
+    [SaleLine { ..countess, spares: 0 }, ladies],
+    [countess],
+    [],
+  )
+  play(() => {
+    (quarry, ann) = (cottage_quarry(), joined("ann"))
+    (id, since) = (offer_for(ann, cottage_at(ann, 5), 640.00), checkpoint())
+    expect quarry.send(Server.answers.accept(id, asked, "")) fails e
+      and e.message == "Nothing was sold. This page shows other slates than the offer's. Reload it."
+    wait(1m)
+    expect counts(ann) == [100, 400] and statuses(ann) == [:waiting]
+    expect since.outgoing_calls("MAIL").is_empty()
+    quarry.send(Server.answers.accept(id, [countess, ladies], ""))
+    expect counts(ann) == [4, 47]
+  })
+}
+
+test "a new price or name doesn't stop a sale whose question is open" with scenarios, test_tabs {
+  play(() => {
+    (quarry, ann) = (cottage_quarry(), joined("ann"))
+    office = quarry.open_tab("/offers/{offer_for(ann, cottage_at(ann, 5), 640.00)}")
+    office.click("Accept")
+    expect office.is_visible("Sell 449 slates for £640.00?")
+    expect office.has_text(css("dialog"), "They list at £663.60 today.")
+    change_lot(quarry, 2, lot => lot.price = 1.00)
+    change_lot(quarry, 1, lot => lot.name = "Seconds")
+    wait(5s)
+    office.click("Sell the slates")
+    expect counts(ann) == [4, 47] and statuses(ann) == [:accepted]
   })
 }

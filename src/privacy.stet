@@ -3,6 +3,7 @@
 import server/backend { Tx, User }
 import server/members { Members }
 import server/private_rows { Private }
+import ../share/sale { Sale }
 import ../share/slates { Lot, Note }
 import ./access
 import ./answers
@@ -67,13 +68,13 @@ pub fn others_roof_changes_no_reply(
 }
 
 // Every export that takes an offer's id.
-pub type Attempt = open | withdraw | accept(Note) | decline(Note)
+pub type Attempt = open | withdraw | accept(Sale, Note) | decline(Note)
 
 fn attempt(user: User, edit db: State, edit tx: Tx, id: Text, tried: Attempt) {
   match tried {
     :open => _ = offers.one(user, db, id)
     :withdraw => offers.withdraw(user, edit db, edit tx, id)
-    :accept(reply) => answers.accept(user, edit db, edit tx, id, reply)
+    :accept(asked, reply) => answers.accept(user, edit db, edit tx, id, asked, reply)
     :decline(reply) => answers.decline(user, edit db, edit tx, id, reply)
   }
 }

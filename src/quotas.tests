@@ -1,7 +1,7 @@
 import calls { Seen }
 import server/scenarios { wait }
 import ./account { joined }
-import ./answers
+import ./answers { accept_offer }
 import ./lots { stocked_quarry }
 import ./main { play }
 import ./offers { offer_for }
@@ -25,7 +25,7 @@ test "an account keeps up to 500 roofs, and those that it has bought don't count
     expect ann.send(adding) fails e and e.message == refusal
 
     // A roof that's bought can't be deleted, so it mustn't use up a good customer's room.
-    quarry.send(Server.answers.accept(offer, ""))
+    accept_offer(quarry, offer)
     _ = ann.send(adding)
     expect ann.send(adding) fails e and e.message == refusal
     ann.send(Server.roofs.delete(Seen.of(ann.send(Server.roofs.planner(barn)).roof)))

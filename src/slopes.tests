@@ -6,7 +6,7 @@ import server/scenarios { TestClient, checkpoint, last_as_reply, wait }
 import ../share/picks { Pick }
 import ../share/plan { Measurements, Plan, Slope, one_slope }
 import ./account { joined, signed_in }
-import ./answers
+import ./answers { accept_offer, accepting }
 import ./lots { change_lot, counts, list_lot, table_rows }
 import ./main { play }
 import ./offers { offer_for, statuses }
@@ -116,7 +116,7 @@ test "an offer needs a row on some slope, but not on all" with scenarios {
       and e.message == "Choose a lot that gives at least one row."
     _ = ann.send(Server.roofs.set_picks(id, [Pick { lot: 1 }]))
     expect rows_of(plan_of(ann, id)) == [[0, 7]]
-    quarry.send(Server.answers.accept(offer_for(ann, id, 200.00), ""))
+    accept_offer(quarry, offer_for(ann, id, 200.00))
     expect counts(ann) == [9, 400]
   })
 }
@@ -143,8 +143,7 @@ test "an offer goes by each lot's total, and is sold whole or not at all" with s
       expect side_of_deal.send(Server.offers.list()).map(it => it.is_short) == [true]
     }
 
-    expect quarry.send(Server.answers.accept(id, "")) fails e
-      and e.message == "Nothing was sold. {shortage}"
+    expect accept_offer(quarry, id) fails e and e.message == "Nothing was sold. {shortage}"
     expect counts(ann) == [100, 335]
 
     change_lot(quarry, 2, lot => lot.count = 336)
@@ -154,7 +153,7 @@ test "an offer goes by each lot's total, and is sold whole or not at all" with s
     expect warnings.prices.map(it => it.message)
       == ["Lot 2 (Ladies) was £1.20 a slate, and is now £1.00."]
 
-    quarry.send(Server.answers.accept(id, ""))
+    accept_offer(quarry, id)
     expect quarry.send(Server.lots.all()).map(lot => Int(lot.count)) == [9, 0]
     wait(1m)
     mails = since.outgoing_calls("MAIL")
@@ -172,8 +171,9 @@ test "offers are rivals by their totals, and only one is sold when both are acce
     ids = [offer_for(ann, add_cottage(ann), 600.00), offer_for(bo, porch, 90.00)]
     rivals = ids.map(id => quarry.send(Server.offers.one(id)).rivals.map(it => it.slates))
     expect rivals == [[80], [427]]
+    sales = ids.map(id => accepting(quarry, id))
     simulate(only: [], () => {
-      codes = tasks.map_index(2, i => quarry.post_call(Server.answers.accept(ids[i], "")).status())
+      codes = tasks.map_index(2, i => quarry.post_call(sales[i]).status())
       expect (codes == [200, 400] and counts(quarry) == [9, 64])
         or (codes == [400, 200] and counts(quarry) == [100, 320])
     })

@@ -7,7 +7,7 @@ import ../share/picks { Pick }
 import ../share/plan { Measurements, Plan, Slope, one_slope }
 import ../share/spares { SparesPercent }
 import ./account { joined, signed_in }
-import ./answers
+import ./answers { accept_offer, accepting }
 import ./lots { change_lot, counts, list_lot, table_rows }
 import ./main { play }
 import ./offers { offer_for, statuses }
@@ -38,7 +38,7 @@ test "an offer's spares are fixed, priced and sold with the rest" with scenarios
 
     // That's enough for the rows, and all but one of the spares.
     change_lot(quarry, 1, lot => lot.count = 95)
-    expect quarry.send(Server.answers.accept(id, "")) fails e
+    expect accept_offer(quarry, id) fails e
       and e.message == "Nothing was sold. Lot 1 (Countess) has 95 slates left, of the 96 needed."
     expect counts(ann) == [95, 400] and spares_of(plan_of(ann, roof)) == [5, 17]
     expect ann.send(Server.offers.list()).map(it => it.is_short) == [true]
@@ -46,7 +46,7 @@ test "an offer's spares are fixed, priced and sold with the rest" with scenarios
     change_lot(quarry, 1, lot => lot.count = 100)
     change_lot(quarry, 2, lot => lot.price = 1.00)
     expect quarry.send(Server.offers.one(id)).warnings.list_price_today == 593.00
-    quarry.send(Server.answers.accept(id, ""))
+    accept_offer(quarry, id)
     expect counts(ann) == [4, 47]
     wait(1m)
     expect last_as_reply(since.outgoing_calls("MAIL"))
@@ -63,7 +63,7 @@ test "a lot with too few spares is sold to its last slate, and a restock adds no
     count = each(100, 200)
     change_lot(quarry, 1, lot => lot.count = count)
     expect spares_of(plan_of(ann, roof)) == [9, 34]
-    quarry.send(Server.answers.accept(id, ""))
+    accept_offer(quarry, id)
     expect quarry.send(Server.lots.all()).map(lot => Int(lot.count)) == [count - 100, 30]
   })
 }
@@ -98,8 +98,9 @@ test "one roofer's spares aren't sold to another at the same time" with scenario
   play(() => {
     (quarry, ann) = (cottage_quarry(), joined("ann"))
     ids = [offer_for(ann, cottage_at(ann, 5), 640.00), offer_for_porch(joined("bo"))]
+    sales = ids.map(id => accepting(quarry, id))
     simulate(only: [], () => {
-      codes = tasks.map_index(2, i => quarry.post_call(Server.answers.accept(ids[i], "")).status())
+      codes = tasks.map_index(2, i => quarry.post_call(sales[i]).status())
       expect (codes == [200, 400] and counts(quarry) == [4, 47])
         or (codes == [400, 200] and counts(quarry) == [100, 336])
     })
@@ -335,7 +336,7 @@ test "the largest lots give spares up to their last slate" with scenarios, test_
     // Three lots are laid whole, and the fourth lays 20,000.
     expect figures(tab) == ["None", "320,000", "325,000", "£325,000,000.00"]
     expect tab.texts(css(".lot-use .warning")) == List.filled(3, Text("0 of 25,000 spares"))
-    quarry.send(Server.answers.accept(offer_for(ann, id, 10_000_000.00), ""))
+    accept_offer(quarry, offer_for(ann, id, 10_000_000.00))
     expect counts(ann) == [75_000]
   })
 }

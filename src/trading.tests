@@ -7,7 +7,7 @@ import ../share/plan { Slope }
 import ../share/slates { LotDetails, Pounds }
 import ../share/spares { SparesPercent }
 import ./account { joined, signed_in }
-import ./answers
+import ./answers { accepting }
 import ./lots { counts, stocked_quarry }
 import ./main { play }
 import ./offers { Warnings, offer_for }
@@ -167,7 +167,7 @@ fn set_spares(market: Market, edit ledger: Ledger, roofer: Roofer, spares_percen
 fn close(market: Market, edit ledger: Ledger, at: Int, ending: Ending) {
   deal = copy ledger.deals[at]
   (client, call, status) = match ending {
-    :accept => (market.quarry, Server.answers.accept(deal.id, ""), Status.accepted)
+    :accept => (market.quarry, accepting(market.quarry, deal.id), Status.accepted)
     :decline => (market.quarry, Server.answers.decline(deal.id, ""), Status.declined)
     :withdraw =>
       (market.roofers[Int(deal.roofer)], Server.offers.withdraw(deal.id), Status.withdrawn)

@@ -40,7 +40,8 @@ assert.equal(waiting["offers/list"].length, offers.length);
 assert.equal(waiting["offers/one"].rivals.length, offers.length - 1);
 
 // An offer is never removed, so closing them all doesn't undo the flood.
-await quarry("answers/accept", { id: offers[0].id, reply: "" });
+const asked = lots.map(lot => ({ lot, slates: 30, spares: 6 }));
+await quarry("answers/accept", { id: offers[0].id, asked, reply: "" });
 await Promise.all(roofers.map(async roofer => {
   const own = offers.slice(1).filter(offer => offer.roofer === roofer);
   for (const { id } of own) await roofer("offers/withdraw", { id });

@@ -82,7 +82,7 @@ export async function offerMany(roofer, lots, count) {
     offers.push({ id, roofer });
   }
 
-  assert.deepEqual(seen.loads.map(load => load.rows), lots.map(() => slopes.map(() => 1)));
-  assert.deepEqual(seen.loads.map(load => load.spares), lots.map(() => 6));
+  assert.deepEqual(seen.loads_v2.map(load => load.rows), lots.map(() => slopes.map(() => 1)));
+  assert.deepEqual(seen.loads_v2.map(load => load.spares), lots.map(() => 6));
   return offers;
 }

@@ -9,7 +9,7 @@ const { quarry, signedIn } = await import("./server.mjs");
 
 const ann = await signedIn("ann");
 const south = { width: 3_100, height: 2_400, lap: 75 };
-const rows = plan => plan.loads.map(load => [load.lot, load.rows]);
+const rows = plan => plan.loads_v2.map(load => [load.lot, load.rows]);
 const [barn, cottage] = await ann("roofs/list");
 assert.deepEqual([barn.name, cottage.name, cottage.status], ["Barn", "Cottage", "waiting"]);
 for (const { plan } of [barn, cottage]) {
@@ -26,6 +26,7 @@ const [{ id, slates, list_price, amount }] = await quarry("offers/list");
 assert.deepEqual([slates, list_price, amount], [187, 342.7, 300]);
 const { terms } = await quarry("offers/one", { id });
 assert.deepEqual([terms.email, terms.message], ["ann@example.com", "Friday suits."]);
-await quarry("answers/accept", { id, reply: "" });
+const asked = [{ lot: 1, slates: 91, spares: 0 }, { lot: 2, slates: 96, spares: 0 }];
+await quarry("answers/accept", { id, asked, reply: "" });
 assert.deepEqual((await ann("lots/board")).map(lot => lot.count), [9, 304]);
 process.exit(0);

@@ -18,9 +18,7 @@ pub view AnswerForm(offer: ShownOffer, is_roofer_disabled: Bool) {
 
     if answer is :decline { return await Server.answers.decline(offer.id, reply) }
     (id, sale) = (copy offer.id, sale_of(offer.terms.plan))
-    if await confirm_sale(offer, sale) {
-      await Server.answers.accept(id, reply, asked: sale)
-    }
+    if await confirm_sale(offer, sale) { await Server.answers.accept(id, sale, reply) }
   }
 
   if not offer.rivals.is_empty() { <Rivals rivals={offer.rivals}/> }

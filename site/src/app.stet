@@ -19,7 +19,7 @@ import ./welcome { Welcome }
 // A sale can't be undone, so no button makes one without asking, or sends other slates than those
 // that it asked about.
 claim before Server.answers.accept(_, _, _) { dialog.confirm returned true }
-claim before Server.answers.accept(_, _, asked) { confirm_sale(_, asked) returned true }
+claim before Server.answers.accept(_, asked, _) { confirm_sale(_, asked) returned true }
 
 const config = site.Config {}
 
