@@ -5,6 +5,7 @@ import test_tabs { BrowserTab, css }
 import server/scenarios { TestClient, checkpoint, last_as_reply, wait }
 import ../share/picks { Pick }
 import ../share/plan { Measurements, Plan, Slope, one_slope }
+import ../share/slates { Amount }
 import ../share/spares { SparesPercent }
 import ./account { joined, signed_in }
 import ./answers { accept_offer, accepting }
@@ -69,11 +70,11 @@ test "a lot with too few spares is sold to its last slate, and a restock adds no
 }
 
 // This is for 64 slates of lot 2, which is all that the cottage's rows leave.
-fn offer_for_porch(roofer: TestClient) -> Text {
+pub fn offer_for_porch(roofer: TestClient, amount: Amount) -> Text {
   slopes = one_slope(Measurements { width: 1_600, height: 1_300, lap: 75 })
   porch = roofer.send(Server.roofs.add(RoofDetails { name: "Porch", slopes }))
   _ = roofer.send(Server.roofs.set_picks(porch, [Pick { lot: 2 }]))
-  offer_for(roofer, porch, 70.00)
+  offer_for(roofer, porch, amount)
 }
 
 // The slates in each offer's rivals.
@@ -85,7 +86,7 @@ test "spares alone can make two offers rivals" with scenarios {
   play(() => {
     (quarry, ann) = (cottage_quarry(), joined("ann"))
     roof = cottage_at(ann, 5)
-    (anns, bos) = (offer_for(ann, roof, 640.00), offer_for_porch(joined("bo")))
+    (anns, bos) = (offer_for(ann, roof, 640.00), offer_for_porch(joined("bo"), 70.00))
     expect rivals(quarry, [anns, bos]) == [[64], [449]]
     ann.send(Server.offers.withdraw(anns))
     set_spares(ann, roof, 0)
@@ -97,7 +98,7 @@ test "spares alone can make two offers rivals" with scenarios {
 test "one roofer's spares aren't sold to another at the same time" with scenarios {
   play(() => {
     (quarry, ann) = (cottage_quarry(), joined("ann"))
-    ids = [offer_for(ann, cottage_at(ann, 5), 640.00), offer_for_porch(joined("bo"))]
+    ids = [offer_for(ann, cottage_at(ann, 5), 640.00), offer_for_porch(joined("bo"), 70.00)]
     sales = ids.map(id => accepting(quarry, id))
     simulate(only: [], () => {
       codes = tasks.map_index(2, i => quarry.post_call(sales[i]).status())
