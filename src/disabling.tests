@@ -103,7 +103,7 @@ test "someone who has joined the staff keeps their offers, unless an admin disab
 
 // As `play`, but `start(["DISABLED={id}"])` disables that account as earlier releases did, which
 // left its offers waiting.
-fn play_with_old_data(scene: fn()) {
+pub fn play_with_old_data(scene: fn()) {
   scenarios.run(disable_and_serve, settings: scene_settings(), scene)
 }
 

@@ -1,10 +1,16 @@
 // Searching the tables of lots and of offers.
 import test_tabs { BrowserTab, css }
-import server/scenarios { TestClient }
-import ./account { joined }
-import ./lots { change_lot, list_lot }
+import server/scenarios { TestClient, start }
+import ../share/slates { Amount, Colour, LotDetails, Price, Slate, SlateCount }
+import ./account { joined, signed_in }
+import ./answers { accept_offer }
+import ./disabling { play_with_old_data }
+import ./lots { change_lot, list_lot, table_rows }
 import ./main { play }
 import ./offers { offer_for }
+import ./people { invited }
+import ./roofs { add_roof }
+import ./state { Status }
 import ./slopes { add_cottage, cottage_quarry }
 import ./spares { offer_for_porch }
 
@@ -57,5 +63,74 @@ test "offers are searched by their amounts and their warnings" with scenarios, t
     tab = quarry.open_tab("/offers")
     expect search(tab, "short") == ["Cottage"]
     for words in ["£700.00", "700"] { expect search(tab, words) == ["Porch"] }
+  })
+}
+
+// ## Whatever a row shows
+
+// Searches for all that each row shows, in capitals and not, but for the column at `left_out`.
+fn expect_each_row_found(tab: BrowserTab, label: Str, left_out: Int? = none) {
+  rows = List.filled_by(table_rows(tab, label).size, at => {
+    tab.texts(css("tbody > :nth-child({at + 1} of tr:has(td + td)) > *"))
+  })
+
+  for cells in rows {
+    var searched = copy cells
+    if left_out is some(at) { searched.remove(at) }
+    words = searched.join(" ")
+    for typed in [words.upper_ascii(), words.lower_ascii()] {
+      tab.type(css("input[type=search]"), typed)
+      expect table_rows(tab, label).has(cells.join(" | "))
+    }
+  }
+}
+
+type SomeLots = List<(Slate, LotDetails)> where 1 <= it.size <= 4
+
+test "a lot is found by all that its row shows" (listed: SomeLots) with scenarios, test_tabs {
+  set_time_limit(2m)
+  play(() => {
+    quarry = signed_in("admin")
+    for (slate, details) in listed {
+      _ = quarry.send(Server.lots.add(slate, LotDetails {
+        ..details,
+        count: max(1, details.count),
+      }))
+    }
+
+    tab = quarry.open_tab("/")
+    expect table_rows(tab, "Lots").size == listed.size
+    expect_each_row_found(tab, "Lots")
+  })
+}
+
+type SomeOffers = List<(Amount, Status)> where 1 <= it.size <= 4
+
+test "an offer is found by all that its row shows, but for its age" (
+  made: SomeOffers,
+  since: LotDetails,
+  is_disabled: Bool,
+) with scenarios, test_tabs {
+  set_time_limit(2m)
+  play_with_old_data(() => {
+    (quarry, (ann, ann_id)) = (signed_in("admin"), invited("ann"))
+
+    // A shed takes 2,418 of these.
+    lot = list_lot(quarry, "Singles", 200, 50, 100_000, 1.00)
+    for (amount, status) in made {
+      id = offer_for(ann, add_roof(ann, "Shed", [lot]), amount)
+      match status {
+        :waiting => {}
+        :accepted => accept_offer(quarry, id)
+        :declined => quarry.send(Server.answers.decline(id, ""))
+        :withdrawn => ann.send(Server.offers.withdraw(id))
+      }
+    }
+
+    change_lot(quarry, lot, details => details = since)
+    if is_disabled { start(["DISABLED={ann_id}"]) }
+    for pile in ["waiting", "accepted", "closed"] {
+      expect_each_row_found(quarry.open_tab("/offers?pile={pile}"), "Offers", left_out: 2)
+    }
   })
 }
