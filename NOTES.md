@@ -1,5 +1,8 @@
 # Notes
 
+## Open questions
+- **Should a search match a column's heading?** On a phone, each row repeats the headings, as in "Width 250 mm". Today they don't count as the row's words, so "250 mm" finds that lot and "width 250" doesn't. If they did, a search for a roofer called Price would list every offer.
+
 ## Rules that always hold
 
 ### Who may see and do what
@@ -45,6 +48,9 @@
 - A roof has at most one offer that's waiting or accepted, so nobody buys the same roof twice.
 - A roofer is only ever sold the size and colour that they offered for. A lot's slate size never changes.
 
+### Searching
+- A search of the lots or the offers lists each row that shows all the words typed, in capitals or not. That leaves out how long ago an offer was made.
+
 ### Sharing the server
 - No account adds a roof or an offer beyond its quota, which is 500 roofs that it hasn't bought slates for, and 100 offers in any 24 hours, however many slopes they have. One that's over it can still change and delete its roofs, and withdraw its offers.
 - No query holds everyone's offers in memory at once, so a flood of them can't lock staff out.
@@ -64,6 +70,7 @@
 - Of two lots of the same length, the wider goes lower, and then the one that was listed first.
 - The top row may pass the ridge. It's bought whole, and trimmed.
 - A roofer can limit the rows that a lot gives, to leave room for shorter slates above. The limit applies to each slope separately.
+- A search also finds a number without its commas, and a word inside a longer one. It's of one table, so "Off the board" and each tab of Offers has its own.
 - A lot with no slates left is off the board. Staff can still find it, and restock it.
 - A ticked lot that leaves the board stays ticked. A new tick of one is left out, even by Undo, and the roofer is told.
 - A slope is 300 to 50,000 mm wide and 300 to 20,000 mm high, with a lap of up to 300 mm. A slate is 100 to 1,200 mm long and 50 to 1,000 mm wide. A lot has up to 100,000, at up to £1,000 each.

@@ -75,6 +75,7 @@ For today's calls:
 - That roofs and offers from before there were slopes open with one (test/upgrading.mjs), and those from before there were spares with 0% (test/upgrading_to_spares.mjs).
 - That a tab from an earlier release is told to reload when it accepts, and can't read a plan (src/old_tabs.tests). Those tests replay an old tab's calls. That it then asks for a reload in place of the plan was only tried by hand.
 - Which lots, roofs and offers are listed, their order, and the warnings about short lots, colours, prices, disabled roofers and rival offers. src/trading.tests compares the board, the lists of offers and the warnings about lots with a plain ledger.
+- That a search lists each lot or offer that shows the words typed. src/searching.tests reads generated rows off the screen, and searches for each.
 - That a list of roofs doesn't depend on anyone else's, that a roofer's replies don't depend on another's offers, and that a refused change gives away nobody's roof.
 - That a roofer learns nothing of a lot that's off the board, unless they had it ticked.
 - That a fair change to a roof's slopes, a fair delete, or a fair edit of a lot, isn't refused.

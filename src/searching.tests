@@ -14,10 +14,14 @@ import ./state { Status }
 import ./slopes { add_cottage, cottage_quarry }
 import ./spares { offer_for_porch }
 
-// Returns the names of the lots or roofs that a search of the screen's first table lists.
+// The names of the lots or roofs in the screen's table.
+fn names_listed(tab: BrowserTab) -> List<Text> {
+  tab.texts(css("tbody :is(.lot-title strong, .row-link)"))
+}
+
 fn search(tab: BrowserTab, words: Str) -> List<Text> {
   tab.type(css("input[type=search]"), words)
-  tab.texts(css("tbody :is(.lot-title strong, .row-link)")).sorted()
+  names_listed(tab).sorted()
 }
 
 fn four_colours() -> TestClient {
@@ -63,6 +67,27 @@ test "offers are searched by their amounts and their warnings" with scenarios, t
     tab = quarry.open_tab("/offers")
     expect search(tab, "short") == ["Cottage"]
     for words in ["£700.00", "700"] { expect search(tab, words) == ["Porch"] }
+  })
+}
+
+test "the tables sort by their figures, and not by how those are written"
+    with scenarios, test_tabs {
+  play(() => {
+    (quarry, ann) = (four_colours(), joined("ann"))
+    change_lot(quarry, 1, lot => lot.price = 10.00)
+    tab = quarry.open_tab("/")
+    expect names_listed(tab) == ["Duchess", "Countess", "Viscountess", "Ladies"]
+    (column, names): (Str, List<Text>) = each(
+      ("Slates left", ["Duchess", "Countess", "Ladies", "Viscountess"]),
+      ("Price each", ["Ladies", "Viscountess", "Duchess", "Countess"]),
+    )
+    tab.click(css("th button", text: column))
+    expect names_listed(tab) == names
+
+    _ = (offer_for_porch(joined("bo"), 700.00), offer_for(ann, add_cottage(ann), 1_000.00))
+    tab.visit("/offers")
+    tab.click(css("th button", text: "Offer"))
+    expect names_listed(tab) == ["Porch", "Cottage"]
   })
 }
 

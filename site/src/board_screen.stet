@@ -1,4 +1,5 @@
 // The surplus board: every lot that has slates left. Staff list and change lots here.
+import fields
 import icons { Icon }
 import extra/data_table { DataTable, actions_column, column }
 import ../../share/slates { Lot }
@@ -66,33 +67,61 @@ view QuarryLots(board: List<Lot>) {
   }
 }
 
+// The table sorts by the lot's own fields. It only searches a row's fields, so whatever else a cell
+// shows has to be one of these, and in its column's `also_shows`.
+data LotRow {
+  lot: Lot,
+  detail: Text,
+  colour: Text,
+  length: Text,
+  width: Text,
+  count: Text,
+  price: Text,
+}
+
+LotRow is fields.Fields
+
+fn row_of(lot: Lot) -> LotRow {
+  LotRow {
+    lot,
+    detail: if lot.note.is_blank() { "Lot {lot.number}" } else { "Lot {lot.number} · {lot.note}" },
+    colour: lot.colour.label,
+    length: "{lot.slate.length} mm",
+    width: "{lot.slate.width} mm",
+    count: lot.count.with_commas(),
+    price: wording.pounds(lot.price),
+  }
+}
+
 view LotTable(label: Str, shown: List<Lot>, may_edit: Bool, on.edit: Int) {
+  live rows = shown.map(row_of)
   live columns: List<data_table.Column> = [
-    column("name", "Lot", also_shows: ["note", "number"]),
-    column("colour", "Colour"),
-    column("slate.length", "Length"),
-    column("slate.width", "Width"),
-    column("count", "Slates left"),
-    column("price", "Price each"),
+    column("lot.name", "Lot", also_shows: ["detail"]),
+    column("lot.colour", "Colour", also_shows: ["colour"]),
+    column("lot.slate.length", "Length", also_shows: ["length"]),
+    column("lot.slate.width", "Width", also_shows: ["width"]),
+    column("lot.count", "Slates left", also_shows: ["count"]),
+    column("lot.price", "Price each", also_shows: ["price"]),
     actions_column("Edit"),
   ].filter(it => may_edit or not it.is_actions)
   live table =
-    data_table.table(shown, lot => "{lot.number}", @columns, default_sort: "-slate.length")
+    data_table.table(@rows, row => "{row.lot.number}", @columns, default_sort: "-lot.slate.length")
 
   <DataTable table={@table} label={label} empty="The quarry has no leftover slates just now.">
-    view cell(lot, field) {
+    view cell(row, field) {
+      lot = row.lot
       match field {
-        "name" => <LotTitle
+        "lot.name" => <LotTitle
           name={lot.name}
           slate={lot.slate}
           colour={lot.colour}
-          detail={detail(lot)}
+          detail={row.detail}
         />
-        "colour" => "{lot.colour.label}"
-        "slate.length" => "{lot.slate.length} mm"
-        "slate.width" => "{lot.slate.width} mm"
-        "count" => "{lot.count.with_commas()}"
-        "price" => "{wording.pounds(lot.price)}"
+        "lot.colour" => "{row.colour}"
+        "lot.slate.length" => "{row.length}"
+        "lot.slate.width" => "{row.width}"
+        "lot.count" => "{row.count}"
+        "lot.price" => "{row.price}"
         else => <button
           class="ghost icon"
           aria-label="Edit lot {lot.number}"
@@ -103,8 +132,4 @@ view LotTable(label: Str, shown: List<Lot>, may_edit: Bool, on.edit: Int) {
       }
     }
   </DataTable>
-}
-
-fn detail(lot: Lot) -> Text {
-  if lot.note.is_blank() { "Lot {lot.number}" } else { "Lot {lot.number} · {lot.note}" }
 }

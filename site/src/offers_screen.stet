@@ -1,4 +1,5 @@
 // A roofer's own offers, or for the quarry's staff, everyone's.
+import fields
 import extra/data_table { DataTable, column }
 import widgets/relative_time { RelativeTime }
 import widgets/tabs { Panel, Tabs }
@@ -54,51 +55,77 @@ view OffersScreen(edit pile: Pile = :waiting) at "/offers" in Shell {
   </Panel>
 }
 
+// The table sorts by the offer's own fields. It only searches a row's fields, so whatever else a
+// cell shows has to be one of these, and in its column's `also_shows`.
+data OfferRow {
+  offer: ListedOffer,
+  slates: Text,
+  list_price: Text,
+  price_today: Text?,
+  amount: Text,
+  stops: List<Text>,  // Each reason that it can't be accepted. These take the status's place.
+}
+
+OfferRow is fields.Fields
+
+fn row_of(offer: ListedOffer, is_roofer_disabled: Bool) -> OfferRow {
+  var stops = List<Text>()
+  if offer.status is :waiting {
+    if is_roofer_disabled { stops.push("Roofer disabled") }
+    if offer.is_short { stops.push("Short of slates") }
+    if offer.has_changed_colour { stops.push("Colour changed") }
+  }
+
+  OfferRow {
+    offer,
+    slates: offer.slates.with_commas(),
+    list_price: wording.pounds(offer.list_price),
+    price_today: offer.list_price_today.map(today => "{wording.pounds(today)} today"),
+    amount: wording.pounds(offer.amount),
+    stops,
+  }
+}
+
 view OfferTable(shown: List<ListedOffer>, of_disabled: List<Text>, has_roofers: Bool, empty: Str) {
+  live disabled = Set.of(of_disabled)
+  live rows = shown.map(offer => row_of(offer, @disabled.has(offer.id)))
   live columns = [
-    column("roof_name", "Roof"),
-    column("roofer", "Roofer"),
-    column("made_at", "Made"),
-    column("slates", "Slates"),
-    column("list_price", "List price"),
-    column("amount", "Offer"),
-    column("status", "Status"),
-  ].filter(it => has_roofers or it.field != "roofer")
-  live table = data_table.table(shown, offer => offer.id, @columns)
+    column("offer.roof_name", "Roof"),
+    column("offer.roofer", "Roofer"),
+    column("offer.made_at", "Made"),
+    column("offer.slates", "Slates", also_shows: ["slates"]),
+    column("offer.list_price", "List price", also_shows: [
+      "list_price", "price_today", "offer.list_price_today",
+    ]),
+    column("offer.amount", "Offer", also_shows: ["amount"]),
+    column("offer.status", "Status", also_shows: ["stops"]),
+  ].filter(it => has_roofers or it.field != "offer.roofer")
+  live table = data_table.table(@rows, row => row.offer.id, @columns)
 
   <DataTable table={@table} label="Offers" empty={empty}>
-    view cell(offer, field) {
+    view cell(row, field) {
+      offer = row.offer
       match field {
-        "roof_name" => <a class="row-link" href="/offers/{offer.id}">{offer.roof_name}</a>
-        "roofer" => "{offer.roofer}"
-        "made_at" => <RelativeTime at={offer.made_at} is_past/>
-        "slates" => "{offer.slates.with_commas()}"
-        "list_price" => <ListPrice offer={offer}/>
-        "amount" => <strong>{wording.pounds(offer.amount)}</strong>
-        else => <Standing offer={offer} is_roofer_disabled={of_disabled.has(offer.id)}/>
+        "offer.roof_name" => <a class="row-link" href="/offers/{offer.id}">{offer.roof_name}</a>
+        "offer.roofer" => "{offer.roofer}"
+        "offer.made_at" => <RelativeTime at={offer.made_at} is_past/>
+        "offer.slates" => "{row.slates}"
+        "offer.list_price" => <ListPrice row={row}/>
+        "offer.amount" => <strong>{row.amount}</strong>
+        else => <Standing row={row}/>
       }
     }
   </DataTable>
 }
 
-view ListPrice(offer: ListedOffer) {
-  "{wording.pounds(offer.list_price)}"
-  if offer.list_price_today is some(today) {
-    <small class="price-today warning">"{wording.pounds(today)} today"</small>
-  }
+view ListPrice(row: OfferRow) {
+  "{row.list_price}"
+  if row.price_today is some(today) { <small class="price-today warning">{today}</small> }
 }
 
-// Each reason that the offer can't be accepted, or else its status.
-view Standing(offer: ListedOffer, is_roofer_disabled: Bool) {
-  live is_stopped = offer.is_short or offer.has_changed_colour or is_roofer_disabled
-
+view Standing(row: OfferRow) {
   <span class="standing">
-    if offer.status is :waiting and @is_stopped {
-      if is_roofer_disabled { <span class="badge warning">"Roofer disabled"</span> }
-      if offer.is_short { <span class="badge warning">"Short of slates"</span> }
-      if offer.has_changed_colour { <span class="badge warning">"Colour changed"</span> }
-    } else {
-      <StatusBadge status={offer.status}/>
-    }
+    for stop in row.stops { <span class="badge warning">{stop}</span> }
+    if row.stops.is_empty() { <StatusBadge status={row.offer.status}/> }
   </span>
 }
