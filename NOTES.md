@@ -86,6 +86,7 @@
 - An offer keeps the prices that were listed when it was made. While it waits, both sides also see each of its lots whose price has changed, with both prices, and its list price today, which is what its amount is then compared with.
 - The question before a sale gives the list price as it is when Accept is pressed. A changed price never stops a sale.
 - A closed offer shows no warnings.
+- "Make an offer" gives each lot's number, size and colour, and names any of them that isn't the colour it was when the dialog opened. The next press after such a change is stopped, and what was typed stays.
 - An offer is refused as out of date if any slope or the percentage of spares has changed since the roofer saw it, even if its slates haven't.
 - A tab from an earlier release asks for a reload in place of a roof or an offer that it might show without its spares.
 - If a roof is open on two devices, the last one to tick a lot sets its lots.

@@ -79,6 +79,7 @@ For today's calls:
 - That a list of roofs doesn't depend on anyone else's, that a roofer's replies don't depend on another's offers, and that a refused change gives away nobody's roof.
 - That a roofer learns nothing of a lot that's off the board, unless they had it ticked.
 - That a fair change to a roof's slopes, a fair delete, or a fair edit of a lot, isn't refused.
+- That "Make an offer" describes each lot, and names those whose colour changes while it's open.
 - That an offer has its roofer's email address and message.
 - That every query still answers with 8,000 offers of 400 lots and 8 slopes each (test/flood.mjs).
 - That a fair request to disable someone isn't refused, even with 80 MB of offers waiting (test/disabling.mjs), that the page asks first, and that they can't make an offer as it happens.

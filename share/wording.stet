@@ -1,6 +1,6 @@
 // How sizes and money are written, on the page and in the server's messages.
 import ./plan { Measurements, Millimetres, Plan, Slopes }
-import ./slates { Name, Pounds, Slate }
+import ./slates { Colour, Name, Pounds, Slate }
 
 pub fn pounds(amount: Pounds) -> Text {
   "£{(amount.units / 100).with_commas()}.{(amount.units % 100).zero_pad(2)}"
@@ -9,6 +9,10 @@ pub fn pounds(amount: Pounds) -> Text {
 pub fn slate_size(slate: Slate) -> Text { "{slate.length} × {slate.width} mm" }
 
 pub fn slate_count(count: Int) -> Text { count.with_noun("slate", "slates") }
+
+pub fn colour_change(lot: Int, name: Str, was: Colour, now: Colour) -> Text {
+  "Lot {lot} ({name}) was {was.label}, and is now {now.label}."
+}
 
 pub fn too_few_spares(given: Int, wanted: Int) -> Text {
   "{given.with_commas()} of {wanted.with_noun("spare", "spares")}"

@@ -138,7 +138,8 @@ test "a roofer offers for a roof, withdraws, and offers again" with scenarios, t
     expect tab.is_disabled("Offer for these slates")
     tab.click("Use lot 1, Countess")
     tab.click("Offer for these slates")
-    expect tab.texts(css("dialog li")) == ["91 × Countess £227.50", "List price £227.50"]
+    expect tab.texts(css("dialog li"))
+      == ["91 × Countess Lot 1 · 500 × 250 mm · Heather £227.50", "List price £227.50"]
     expect tab.is_visible("These slates leave 912.5 mm uncovered.")
     expect tab.value("Your offer (£)") == "227.50"
     tab.type("Your offer (£)", "0")
@@ -160,8 +161,11 @@ test "a roofer offers for a roof, withdraws, and offers again" with scenarios, t
 
     tab.click("Use lot 2, Duchess")
     tab.click("Offer for these slates")
-    expect tab.texts(css("dialog li"))
-      == ["44 × Duchess £176.00", "91 × Countess £227.50", "List price £403.50"]
+    expect tab.texts(css("dialog li")) == [
+      "44 × Duchess Lot 2 · 600 × 300 mm · Heather £176.00",
+      "91 × Countess Lot 1 · 500 × 250 mm · Heather £227.50",
+      "List price £403.50",
+    ]
     tab.click("Send the offer")
     expect tab.texts(css(".amount > *")) == ["£403.50", "The list price"]
   })
@@ -175,7 +179,8 @@ test "if the slates change while an offer is being written, the roofer is stoppe
     tab.click("Offer for these slates")
     tab.type("Your offer (£)", "200")
     change_lot(quarry, 1, lot => lot.count = 30)
-    expect becomes_true(15s, () => tab.is_visible("26 × Countess"))
+    fewer = "26 × Countess Lot 1 · 500 × 250 mm · Heather £65.00"
+    expect becomes_true(15s, () => tab.texts(css("dialog li"))[0] == fewer)
     tab.click("Send the offer")
     expect tab.has_text(css("dialog"), "changed") and statuses(ann).is_empty()
     tab.click("Send the offer")

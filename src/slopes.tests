@@ -339,8 +339,11 @@ test "a roof with one slope left bare isn't called covered, and both sides see w
     tab.press("tab")
     expect figures(tab) == ["On 1 slope", "29", "452", "£610.00"]
     tab.click("Offer for these slates")
-    expect tab.texts(css("dialog li"))
-      == ["52 × Countess £130.00", "400 × Ladies £480.00", "List price £610.00"]
+    expect tab.texts(css("dialog li")) == [
+      "52 × Countess Lot 1 · 500 × 250 mm · Heather £130.00",
+      "400 × Ladies Lot 2 · 400 × 200 mm · Heather £480.00",
+      "List price £610.00",
+    ]
     expect tab.is_visible("These slates leave 25 mm uncovered on North.")
     tab.click("Send the offer")
     expect not tab.is_visible("Change measurements")

@@ -275,8 +275,8 @@ test "the card, the offer, the list and the question before a sale all count spa
     tab.click("Cottage")
     tab.click("Offer for these slates")
     expect tab.texts(css("dialog li")) == [
-      "96 × Countess Including 5 spares £240.00",
-      "353 × Ladies Including 17 spares £423.60",
+      "96 × Countess Lot 1 · 500 × 250 mm · Heather Including 5 spares £240.00",
+      "353 × Ladies Lot 2 · 400 × 200 mm · Heather Including 17 spares £423.60",
       "List price £663.60",
     ]
     expect tab.value("Your offer (£)") == "663.60"

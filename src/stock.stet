@@ -31,7 +31,7 @@ pub fn colour_changes(db: State, plan: Plan) -> List<Warning> {
     if colour == load.colour { return none }
     Warning {
       lot: load.lot,
-      message: "Lot {load.lot} ({load.name}) was {load.colour.label}, and is now {colour.label}.",
+      message: wording.colour_change(load.lot, load.name, load.colour, colour),
     }
   })
 }

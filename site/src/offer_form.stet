@@ -2,25 +2,36 @@
 import calls
 import widgets/dialog { AlertDialog }
 import ../../share/plan { Plan }
+import ../../share/slates { Lot }
 import ../../share/wording
 import ../../src/offers
+import ../../src/stock { Warning }
 import ./layout { Field }
+import ./offer_screen { LotWarnings }
 import ./plan_views { SparesWarning }
 
-pub view OfferButton(roof_id: Text, plan: Plan) {
+pub view OfferButton(roof_id: Text, plan: Plan, lots: List<Lot>) {
   var is_open = false
 
   <button class="primary" disabled={plan.loads.is_empty()} on.click={@is_open = true}>
     "Offer for these slates"
   </button>
   if @is_open {
-    <OfferDialog roof_id={roof_id} plan={plan} on.close={@is_open = false}/>
+    <OfferDialog roof_id={roof_id} plan={plan} lots={lots} on.close={@is_open = false}/>
   }
 }
 
-// If a sale changes the plan while this is open, the next press is stopped, and says so.
-view OfferDialog(roof_id: Text, plan: Plan, on.close) {
+// If the plan changes while this is open, the next press is stopped, and says so.
+view OfferDialog(roof_id: Text, plan: Plan, lots: List<Lot>, on.close) {
   live decision = calls.deciding_on(plan)
+
+  // This has every lot, since one that gives no row yet may join the plan.
+  var colours_at_opening = Map.of(lots, lot => (lot.number, lot.colour))
+  live new_colours = plan.loads.filter_map(load => {
+    was = try @colours_at_opening.get(load.lot)
+    if was == load.colour { return none }
+    Warning { lot: load.lot, message: wording.colour_change(load.lot, load.name, was, load.colour) }
+  })
 
   <AlertDialog aria-label="Make an offer" on.close={on.close()}>
     <h2>"Make an offer"</h2>
@@ -29,6 +40,7 @@ view OfferDialog(roof_id: Text, plan: Plan, on.close) {
         <li>
           <div>
             "{load.slates(plan.slopes).with_commas()} × {load.name}"
+            <small>"Lot {load.lot} · {wording.slate_size(load.slate)} · {load.colour.label}"</small>
             if load.spares > 0 {
               <small>"Including {load.spares.with_noun("spare", "spares")}"</small>
             }
@@ -45,6 +57,7 @@ view OfferDialog(roof_id: Text, plan: Plan, on.close) {
       <p class="alert warning">"These slates leave {heights_uncovered(plan)}."</p>
     }
     <SparesWarning plan={plan}/>
+    <LotWarnings heading="A lot has changed colour since you opened this." warnings={@new_colours}/>
     <form on.submit={_ = await Server.offers.make(roof_id, @decision.seen, form)}>
       <Field
         label="Your offer (£)"

@@ -91,7 +91,7 @@ view Remark(who: Str, at: Moment, text: Str) {
   </div>
 }
 
-view LotWarnings(heading: Str, warnings: List<Warning>) {
+pub view LotWarnings(heading: Str, warnings: List<Warning>) {
   if not warnings.is_empty() {
     <div class="alert warning" role="status">
       <div class="warnings">

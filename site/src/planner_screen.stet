@@ -76,7 +76,9 @@ view Planning(planner: Planner, board: List<Lot>) {
   <div class="beside-plan">
     <div class="stack plan-side">
       <PlanPicture plan={@plan}/>
-      if planner.may_offer { <OfferButton roof_id={@roof.id} plan={@plan}/> }
+      if planner.may_offer {
+        <OfferButton roof_id={@roof.id} plan={@plan} lots={@known_lots}/>
+      }
     </div>
     <div class="stack">
       <div class="row">
