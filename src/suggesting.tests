@@ -1,0 +1,56 @@
+// "Suggest a cheap mix" on a roof for which it isn't the cheapest.
+import test_tabs { BrowserTab }
+import server/scenarios { TestClient }
+import ../share/picks { Pick }
+import ../share/laying { unnamed }
+import ../share/plan { Measurements }
+import ./account { joined, signed_in }
+import ./lots { list_lot }
+import ./main { play }
+import ./roofs { RoofDetails, figures }
+
+// Returns the id of a new roof, for which these lots are ticked.
+fn add_hall(roofer: TestClient, lots: [Int]) -> Text {
+  quarry = signed_in("admin")
+  _ = list_lot(quarry, "Countess", 500, 250, 1_000, 3.80)
+  _ = list_lot(quarry, "Viscountess", 450, 250, 600, 0.90)
+  _ = list_lot(quarry, "Ladies", 400, 250, 1_900, 3.10)
+  sizes = [(6_000, 1_500), (8_000, 2_500), (3_000, 5_000)]
+  slopes = unnamed(sizes.map(((width, height)) => Measurements { width, height, lap: 75 }))
+  id = roofer.send(Server.roofs.add(RoofDetails { name: "Hall", slopes }))
+  _ = roofer.send(Server.roofs.set_picks(id, lots.map(lot => Pick { lot })))
+  id
+}
+
+// What's uncovered, and the list price.
+fn outcome(tab: BrowserTab) -> (Text, Text) { (figures(tab)[0], figures(tab)[3]) }
+
+const kept = "Your mix costs less than the suggestion, so it's been kept."
+
+test "a mix that covers the roof for less than the suggestion is kept" with scenarios, test_tabs {
+  play(() => {
+    ann = joined("ann")
+    id = add_hall(ann, [2, 3])
+    tab = ann.open_tab("/roofs/{id}")
+    tab.click("Suggest a cheap mix")
+    expect outcome(tab) == ("None", "£1,780.00")
+    expect tab.is_visible(kept) and not tab.is_visible("Undo")
+    expect ann.send(Server.roofs.planner(id)).picks == [Pick { lot: 2 }, Pick { lot: 3 }]
+  })
+}
+
+test "a mix that's barer or dearer is replaced, and Undo brings it back" with scenarios, test_tabs {
+  (lot, own): (Int, (Text, Text)) =
+    each((2, ("On 2 slopes", "£540.00")), (1, ("None", "£3,283.20")))
+  play(() => {
+    ann = joined("ann")
+    id = add_hall(ann, [lot])
+    tab = ann.open_tab("/roofs/{id}")
+    tab.click("Suggest a cheap mix")
+    expect outcome(tab) == ("None", "£2,980.80") and not tab.is_visible(kept)
+    expect ann.send(Server.roofs.planner(id)).picks
+      == [Pick { lot: 2 }, Pick { lot: 1, row_limit: 15 }]
+    tab.click("Undo")
+    expect outcome(tab) == own and ann.send(Server.roofs.planner(id)).picks == [Pick { lot }]
+  })
+}
