@@ -3,6 +3,7 @@ import ./laying { Choice, heights, lay_lot, rows_in_lot }
 import ./picks { Pick, plan_for }
 import ./plan { Measurements, Millimetres, RowCount, Slopes }
 import ./slates { Lot }
+import ./spares { SparesPercent }
 
 // What it costs to climb a slope with this lot, as a number that's only good for comparing.
 fn cost_of_climbing(roof: Measurements, lot: Lot) -> Int {
@@ -63,4 +64,22 @@ pub fn cheap_picks(slopes: Slopes, lots: [Lot]) -> List<Pick> {
   }
 
   whole_board.loads.map(load => Pick { lot: load.lot })
+}
+
+// The picks that take the place of the roofer's `own`, or none if those should stay.
+pub fn replacement(
+  slopes: Slopes,
+  own: [Pick],
+  lots: [Lot],
+  spares_percent: SparesPercent,
+) -> List<Pick>? {
+  // A roofer's mix is only replaced by a dearer one if that covers more of some slope.
+  spec before = plan_for(slopes, own, lots, spares_percent: spares_percent)
+  claim if result is some(picks)
+      and plan_for(slopes, picks, lots, spares_percent: spares_percent) returns after {
+    after.list_price() <= before.list_price()
+      or any at in 0..slopes.size { after.uncovered(at) < before.uncovered(at) }
+  }
+
+  cheap_picks(slopes, lots)
 }

@@ -6,7 +6,7 @@ import widgets/dialog
 import widgets/toasts
 import ../../share/picks { Pick, plan_for }
 import ../../share/slates { Lot }
-import ../../share/suggesting { cheap_picks }
+import ../../share/suggesting { replacement }
 import ../../share/wording
 import ../../src/lots
 import ../../src/roofs { OwnRoof, Planner }
@@ -38,15 +38,12 @@ view Planning(planner: Planner, board: List<Lot>) {
 
   // A tick is drawn at once, and goes back if it can't be saved.
   live picked = Server.roofs.set_picks.pending_for(@roof.id)?.picks else planner.picks
-  live plan = plan_for(
-    @roof.details.slopes,
-    @picked,
-    @known_lots,
-    spares_percent: @roof.details.spares_percent else 0,
-  )
+  live spares_percent = @roof.details.spares_percent else 0
+  live plan = plan_for(@roof.details.slopes, @picked, @known_lots, spares_percent: @spares_percent)
 
   fn suggest() {
-    suggested = cheap_picks(@roof.details.slopes, board)
+    suggested = replacement(@roof.details.slopes, @picked, @known_lots, @spares_percent)
+      else return toasts.show("Your mix costs less than the suggestion, so it's been kept.")
     if suggested.is_empty() {
       fail calls.invalid("No lot on the board can give this roof a row.")
     }
