@@ -48,6 +48,9 @@
 - A roof has at most one offer that's waiting or accepted, so nobody buys the same roof twice.
 - A roofer is only ever sold the size and colour that they offered for. A lot's slate size never changes.
 
+### Suggesting a mix
+- The suggestion never replaces a mix that lists at less, with its spares, and leaves no slope barer than the suggestion would. The roofer is told that theirs has been kept.
+
 ### Searching
 - A search of the lots or the offers lists each row that shows all the words typed, in capitals or not. That leaves out how long ago an offer was made.
 
@@ -77,7 +80,7 @@
 - An offer is for at most £10,000,000, even if its list price is more.
 - A roof can't be changed or deleted while its offer is waiting, or once that's accepted.
 - After an offer is declined or withdrawn, the roofer can change the roof and offer again.
-- "Suggest a cheap mix" takes the lots that climb most cheaply, whatever their colour. It's for the whole roof, and leaves no slope barer than ticking the whole board would. If it finds no cheap mix that does that, it ticks the lots that the whole board would lay. Another mix may cost less.
+- "Suggest a cheap mix" takes the lots that climb most cheaply, whatever their colour. It's for the whole roof, and leaves no slope barer than ticking the whole board would. If it finds no cheap mix that does that, it ticks the lots that the whole board would lay. Another mix may cost less. It replaces a mix of the same price, and a cheaper one that leaves any slope barer, and offers Undo.
 - A roofer is emailed the quarry's answer. An offer shows the quarry its roofer's email address.
 - Staff can edit a lot while an offer waits for it. An offer whose lot is short or has changed colour stays waiting, and can be accepted once the lot is restocked or its colour is put back. Both sides see each reason on the offer, which names a lot once, and their lists mark it. A new name or note needs no warning.
 - An offer that's declined by disabling has the reply "This account was disabled.", and isn't mailed. Enabling its roofer doesn't bring it back, but they can offer afresh.

@@ -1,6 +1,6 @@
 # A Roof From Odd Lots
 
-A slate quarry's surplus board. The quarry lists its leftover lots. A roofer measures a roof of up to eight slopes, ticks some lots, and sees them shared among the slopes and laid row by row, with the longest slates at the bottom, along with any height that's left uncovered. They offer for the slates used, with up to 25% more as spares, and the quarry accepts or declines. SPEC.md is the brief, and NOTES.md has the rules.
+A slate quarry's surplus board. The quarry lists its leftover lots. A roofer measures a roof of up to eight slopes, ticks some lots, and sees them shared among the slopes and laid row by row, with the longest slates at the bottom, along with any height that's left uncovered. They offer for the slates used, with up to 25% more as spares, and the quarry accepts or declines. "Suggest a cheap mix" ticks lots for them, though it may not find the cheapest mix. SPEC.md is the brief, and NOTES.md has the rules.
 
 ## Starting it
     ADMIN_EMAIL=you@example.com ADMIN_PASSWORD=… stet run --watch    # http://127.0.0.1:8081
@@ -14,7 +14,7 @@ Sign in as that admin to list lots and answer offers. It also starts with no set
 - site/ is the page, which starts in site/src/app.stet.
 
 ## What's proved
-For any roof of 1 to 8 slopes, any percentage of spares, and any choice of different lots (share/laying.stet, sharing.stet and plan.stet):
+For any roof of 1 to 8 slopes, any percentage of spares, and any choice of different lots (share/laying.stet, sharing.stet, plan.stet and suggesting.stet):
 - No slate is laid twice. A plan has each lot once, and all the slopes and the spares together never take more than it has.
 - A lot that gives a row also gives the percentage of its laid slates as spares, rounded up. If its rows leave too few, it gives what's left, which may be none. A lot with no row gives no spares, and no lot does at 0%.
 - Each row climbs half of the slate's length less its slope's lap, and a slope's uncovered height is what its rows leave.
@@ -25,6 +25,7 @@ For any roof of 1 to 8 slopes, any percentage of spares, and any choice of diffe
 - Slopes share a lot fairly. One that could use more of it never has fewer of its rows than a slope that's as wide or wider, except that an earlier slope may be one row ahead.
 - A plan's count of slates and its list price add up the slates that are laid on every slope and the spares, at their lots' prices.
 - A plan only counts as covered if every slope is.
+- A roofer's mix is kept in place of the suggestion exactly when it lists at less, with its spares, and leaves no slope barer. That the button acts on this is only tested.
 
 For every change that the server can save, including by a route that's added later (src/state.stet, rules.stet and main.stet):
 - A new offer is for a roof of its roofer's, laid as above from its ticked lots and its percentage of spares, with the sizes, colours, counts and prices that are on the board at that moment. It has at least one row.

@@ -81,5 +81,22 @@ pub fn replacement(
       or any at in 0..slopes.size { after.uncovered(at) < before.uncovered(at) }
   }
 
-  cheap_picks(slopes, lots)
+  // It's only kept if it's cheaper than the suggestion, and leaves no slope barer.
+  claim if cheap_picks(slopes, lots) returns picks
+      and plan_for(slopes, picks, lots, spares_percent: spares_percent) returns after {
+    result == picks
+      or (result is none
+        and before.list_price() < after.list_price()
+        and every at in 0..slopes.size { before.uncovered(at) <= after.uncovered(at) })
+  }
+
+  suggested = cheap_picks(slopes, lots)
+  own_plan = plan_for(slopes, own, lots, spares_percent: spares_percent)
+  suggested_plan = plan_for(slopes, suggested, lots, spares_percent: spares_percent)
+  if own_plan.list_price() >= suggested_plan.list_price() { return suggested }
+  for at in 0..slopes.size {
+    if own_plan.uncovered(at) > suggested_plan.uncovered(at) { return suggested }
+  }
+
+  none
 }

@@ -140,3 +140,29 @@ test "a suggestion leaves no slope barer than the whole board would" (
   suggested = plan_for(slopes, cheap_picks(slopes, lots), lots)
   for at in 0..slopes.size { expect suggested.uncovered(at) <= everything.uncovered(at) }
 }
+
+// ## The roofer's own mix
+
+// This takes 40 slates of 500 × 250 mm.
+const lean_to = Measurements { width: 1_000, height: 2_000, lap: 100 }
+
+test "a mix of the same price as the suggestion is replaced" {
+  lots = [lot_of(1, 500, 250, 40), lot_of(2, 500, 250, 40)]
+  expect replacement(one_slope(lean_to), [Pick { lot: 2 }], lots, 0) == some([Pick { lot: 1 }])
+}
+
+test "a cheaper mix is kept if the suggestion would leave the roof as bare" {
+  // Neither slate is longer than the second slope's lap.
+  slopes = unnamed([
+    Measurements { width: 1_000, height: 300, lap: 0 },
+    Measurements { ..lean_to, lap: 300 },
+  ])
+  lots = [
+    Lot { ..lot_of(1, 290, 250, 99), price: 1.00 },
+    Lot { ..lot_of(2, 300, 250, 99), price: 1.10 },
+  ]
+
+  // Lot 1 climbs more cheaply, but takes three rows to lot 2's two.
+  expect cheap_picks(slopes, lots) == [Pick { lot: 1 }]
+  expect replacement(slopes, [Pick { lot: 2 }], lots, 0) is none
+}

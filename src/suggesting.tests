@@ -54,3 +54,20 @@ test "a mix that's barer or dearer is replaced, and Undo brings it back" with sc
     expect outcome(tab) == own and ann.send(Server.roofs.planner(id)).picks == [Pick { lot }]
   })
 }
+
+test "the two mixes are compared with their spares" with scenarios, test_tabs {
+  // The roof takes 40 slates, which leaves lot 2 no spares to give.
+  (spares_percent, price): (Int, Text) = each((0, "£40.00"), (25, "£44.00"))
+  play(() => {
+    (quarry, ann) = (signed_in("admin"), joined("ann"))
+    _ = list_lot(quarry, "Countess", 500, 250, 1_000, 1.00)
+    _ = list_lot(quarry, "Bests", 500, 250, 40, 1.10)
+    slopes = unnamed([Measurements { width: 1_000, height: 2_000, lap: 100 }])
+    tab = ann.open_tab(
+      "/roofs/{ann.send(Server.roofs.add(RoofDetails { name: "Shed", slopes, spares_percent }))}"
+    )
+    tab.click("Use lot 2, Bests")
+    tab.click("Suggest a cheap mix")
+    expect outcome(tab) == ("None", price) and tab.is_visible(kept) == (spares_percent == 25)
+  })
+}
