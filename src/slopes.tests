@@ -276,6 +276,36 @@ test "a slope that's removed on another device doesn't move an edit to the wrong
   })
 }
 
+test "a slope can be added once two devices have each removed one" with scenarios, test_tabs {
+  play(() => {
+    (_, ann) = (cottage_quarry(), joined("ann"))
+    id = add_cottage(ann)
+    (first, second) = (ann.open_tab("/roofs/{id}"), ann.open_tab("/roofs/{id}", browser: "phone"))
+    for tab in [first, second] { tab.click("Change measurements") }
+    first.type("Name", "Barn")
+    first.click("Remove slope 2")
+    second.click("Remove slope 1")
+    second.click("Save")
+    wait(5s)
+    expect first.count(css(".slope-fields")) == 0
+
+    first.click("Add a slope")
+    expect ["Width", "Height", "Lap"].map(size => first.value("{size} (mm)")) == ["", "", "75"]
+    expect first.value("Name") == "Barn"
+    first.type("Width (mm)", "2000")
+    first.type("Height (mm)", "1500")
+
+    // As after any change on another device, the first press is stopped.
+    first.click("Save")
+    expect first.has_text(css("dialog"), "changed")
+    first.click("Save")
+    details = ann.send(Server.roofs.planner(id)).roof.details
+    expect details.name == "Barn"
+      and details.slopes.map(it => it.measurements)
+        == [Measurements { width: 2_000, height: 1_500, lap: 75 }]
+  })
+}
+
 // ## What's shown
 
 // Each slope's name, coverage and size, as they are above its drawing.
