@@ -306,6 +306,60 @@ test "a slope can be added once two devices have each removed one" with scenario
   })
 }
 
+// A slope is removed or added, either in the open form or on another device, which saves that.
+type Reshaping = remove(is_last: Bool) | remove_elsewhere(is_last: Bool) | add | add_elsewhere
+type Reshapings = List<Reshaping> where it.size <= 5
+
+// Each slope's width, height and lap in the open form, one after another.
+fn all_sizes_typed(tab: BrowserTab) -> List<Text> {
+  count = tab.count(css(".slope-fields"))
+  if count == 1 {
+    return ["Width", "Height", "Lap"].map(size => tab.value("{size} (mm)"))
+  }
+
+  List.filled_by(count, at => sizes_typed(tab, at + 1)).flat_map(sizes => sizes)
+}
+
+fn expect_slope_added(tab: BrowserTab) {
+  before = all_sizes_typed(tab)
+  tab.click("Add a slope")
+  added: List<Text> = if before.is_empty() { ["", "", "75"] } else { before[before.size - 3..] }
+  expect all_sizes_typed(tab) == before + added and tab.value("Name") == "Barn"
+}
+
+test "a slope can be added whatever two devices have done to the others" (steps: Reshapings)
+    with scenarios, test_tabs {
+  set_time_limit(2m)
+  play(() => {
+    (_, ann) = (cottage_quarry(), joined("ann"))
+    id = add_cottage(ann)
+    tab = ann.open_tab("/roofs/{id}")
+    tab.click("Change measurements")
+    tab.type("Name", "Barn")
+    for number, step in steps {
+      (shown, saved) =
+        (tab.count(css(".slope-fields")), ann.send(Server.roofs.planner(id)).roof.details)
+      var slopes: List<Slope> = copy saved.slopes
+      match step {
+        :remove(is_last) => if shown > 1 {
+          tab.click("Remove slope {if is_last { shown } else { 1 }}")
+        }
+        :remove_elsewhere(is_last) => if slopes.size > 1 {
+          slopes.remove(if is_last { slopes.size - 1 } else { 0 })
+        }
+        :add => expect_slope_added(tab)
+        :add_elsewhere =>
+          slopes.push(Slope { id: 10 + number, measurements: Measurements { ..side, lap: number } })
+      }
+
+      _ = ann.send(Server.roofs.update(id, Edit.of(saved, RoofDetails { ..saved, slopes })))
+      wait(5s)
+    }
+
+    expect_slope_added(tab)
+  })
+}
+
 // ## What's shown
 
 // Each slope's name, coverage and size, as they are above its drawing.
