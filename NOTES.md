@@ -63,6 +63,7 @@
 - Sizes are in millimetres, and money is in pounds sterling. A lot's price is for one slate.
 - Slopes stay in the order that they were added. One may have a name of up to 60 characters, and is otherwise called by its place, as "Slope 2". Two may have the same name.
 - A new slope starts with the measurements of the one before. Adding, changing or removing a slope keeps the ticks, and the last slope can't be removed.
+- A form can still be left with no slopes, if another device removes those that it kept. "Add a slope" then adds one as a new roof has it, with no width or height and a lap of 75 mm, and the form's other edits stay.
 - A roof or an offer that was saved before there were slopes has one, with no name.
 - Every other row is drawn half a slate along, which takes one slate cut in two. Nothing is added for a doubled row at the eaves, and the page says so. It says the same of breakage only at 0%.
 - "Spares (%)" is entered with a roof's measurements, and changing it keeps the ticks. Blank means 0, which is also what a new roof has, and a roof or an offer that was saved before there were spares.

@@ -86,6 +86,7 @@ For today's calls:
 - That a fair request to disable someone isn't refused, even with 80 MB of offers waiting (test/disabling.mjs), that the page asks first, and that they can't make an offer as it happens.
 - That the suggested mix leaves no slope barer than the whole board would, and is unchanged for a roof of one slope.
 - The mail, and everything else about accounts.
+- That a slope can be added to a form, whatever another device has done to the others.
 - Races, lost replies and crashes.
 - The rest of the page, including each slope's drawing and schedule, the list of lots, how figures are written, and that typing survives a change to the board.
 

@@ -59,12 +59,17 @@ pub view EditRoofDialog(roof: OwnRoof, on.close) {
 }
 
 view RoofFields(edit roof: Draft<RoofDetails>) {
-  // The new slope starts with whatever is typed for the one before.
+  // The new slope starts with whatever is typed for the one before. There may be none, if another
+  // device has removed the slopes that this form kept.
   fn add_slope() {
-    before = copy @roof.slopes[@roof.slopes.size - 1].measurements
+    before = copy @roof.slopes.last()?.measurements
     edit added = @roof.slopes.add()
     added.id.set(Random.below(1 << 50))
-    added.measurements = before
+    if before is some(typed) {
+      added.measurements = typed
+    } else {
+      added.measurements.lap.set(usual_lap)
+    }
   }
 
   <Field label="Name" value={edit @roof.name} placeholder="Chapel" required autofocus/>
