@@ -1,13 +1,10 @@
-import ./plan { Slope, one_slope }
-import ./slates { Pounds, Slate }
-import ./slope_plan { slopes_of }
-
-pub fn lot_of(number: Int, length: Int, width: Int, count: Int) -> Lot {
-  slate = Slate { length, width }
-  Lot { number, slate, name: "Lot {number}", colour: :heather, count, price: 2.00 }
+import ./plan { one_slope }
+import ./samples {
+  SmallLot, SmallRoof, SmallSlopes, choices_of, countess, ladies, lot_of, spares_of, unnamed,
+  usual_measurements,
 }
-
-const shed = Measurements { width: 3_100, height: 2_400, lap: 75 }
+import ./slates { Pounds }
+import ./slope_plan { slopes_of }
 
 // Each lot and its rows on a roof of one slope, from the eaves up.
 fn laid(roof: Measurements, lots: [Lot]) -> List<(Int, Int)> {
@@ -16,17 +13,18 @@ fn laid(roof: Measurements, lots: [Lot]) -> List<(Int, Int)> {
 
 test "a roof that was worked out by hand" {
   lots = [lot_of(1, 500, 250, 100), lot_of(2, 600, 300, 50), lot_of(3, 400, 200, 1_200)]
-  plan = lay(one_slope(shed), lots.map(lot => Choice { lot }))
+  plan = lay(one_slope(usual_measurements), lots.map(lot => Choice { lot }))
 
   // 4 rows of 11 climb 1,050 mm, and 7 rows of 13 climb 1,487.5 mm more, which passes the ridge.
-  expect laid(shed, lots) == [(2, 4), (1, 7)]
+  expect laid(usual_measurements, lots) == [(2, 4), (1, 7)]
   expect plan.slates() == 135 and plan.list_price() == 270.00
   expect plan.climb(0) == 2_537.5 and plan.uncovered(0) == 0.0
 }
 
 test "the uncovered height is exact to half a millimetre" {
-  expect lay(one_slope(shed), [Choice { lot: lot_of(1, 600, 300, 43) }]).uncovered(0) == 1_612.5
-  expect lay(one_slope(shed), []).uncovered(0) == 2_400.0
+  expect lay(one_slope(usual_measurements), [Choice { lot: lot_of(1, 600, 300, 43) }]).uncovered(0)
+    == 1_612.5
+  expect lay(one_slope(usual_measurements), []).uncovered(0) == 2_400.0
 }
 
 test "a row that ends exactly at the ridge is the last" {
@@ -36,21 +34,21 @@ test "a row that ends exactly at the ridge is the last" {
 }
 
 test "two lots of one size don't share a row" {
-  expect laid(shed, [lot_of(1, 500, 250, 12), lot_of(2, 500, 250, 25)]) == [(2, 1)]
+  expect laid(usual_measurements, [lot_of(1, 500, 250, 12), lot_of(2, 500, 250, 25)]) == [(2, 1)]
 }
 
 test "a slate that's no longer than the lap gives no rows" {
-  roof = Measurements { ..shed, lap: 200 }
+  roof = Measurements { ..usual_measurements, lap: 200 }
   expect laid(roof, [lot_of(1, each(150, 200), 100, 5_000)]).is_empty()
 }
 
 test "of equal lengths the wider goes lower, and then the older" {
   lots = [lot_of(3, 500, 250, 13), lot_of(1, 500, 250, 13), lot_of(2, 500, 300, 11)]
-  expect laid(shed, lots) == [(2, 1), (1, 1), (3, 1)]
+  expect laid(usual_measurements, lots) == [(2, 1), (1, 1), (3, 1)]
 }
 
 test "a limit on a lot's rows leaves room for shorter slates" {
-  plan = lay(one_slope(shed), [
+  plan = lay(one_slope(usual_measurements), [
     Choice { lot: lot_of(1, 600, 300, 1_000), row_limit: 2 },
     Choice { lot: lot_of(2, 400, 200, 1_000), row_limit: 500 },
   ])
@@ -59,20 +57,16 @@ test "a limit on a lot's rows leaves room for shorter slates" {
 
 // ## Several slopes
 
-pub fn unnamed(slopes: [Measurements]) -> Slopes {
-  List.filled_by(slopes.size, at => Slope { id: at + 1, measurements: slopes[at] })
-}
-
-pub const countess = Lot { ..lot_of(1, 500, 250, 100), price: 2.50 }
-pub const ladies = Lot { ..lot_of(2, 400, 200, 400), price: 1.20 }
-
 // Each lot's rows on each slope, and its slates over them all.
 fn loads_of(plan: Plan) -> List<(List<Int>, Int)> {
   plan.loads.map(load => (load.rows.map(rows => Int(rows)), load.slates(plan.slopes)))
 }
 
 test "two slopes share each lot in turn" {
-  plan = lay(unnamed([shed, shed]), [Choice { lot: ladies }, Choice { lot: countess }])
+  plan = lay(unnamed([usual_measurements, usual_measurements]), [
+    Choice { lot: ladies },
+    Choice { lot: countess },
+  ])
   expect loads_of(plan) == [([4, 3], 91), ([10, 11], 336)]
   expect plan.rows() == 28 and plan.slates() == 427 and plan.list_price() == 630.70
   expect plan.uncovered(0) == 0.0 and plan.uncovered(1) == 0.0
@@ -80,13 +74,18 @@ test "two slopes share each lot in turn" {
 
 test "a narrow slope takes the slates that are too few for the others" {
   porch = Measurements { width: 1_000, height: 900, lap: 100 }
-  plan = lay(unnamed([shed, shed, porch]), [Choice { lot: countess }, Choice { lot: ladies }])
+  plan = lay(unnamed([usual_measurements, usual_measurements, porch]), [
+    Choice { lot: countess },
+    Choice { lot: ladies },
+  ])
   expect loads_of(plan) == [([3, 3, 5], 98), ([11, 11, 0], 352)] and plan.list_price() == 667.40
 }
 
 test "a limit on a lot's rows applies to each slope separately" {
-  plan =
-    lay(unnamed([shed, shed]), [Choice { lot: countess, row_limit: 2 }, Choice { lot: ladies }])
+  plan = lay(unnamed([usual_measurements, usual_measurements]), [
+    Choice { lot: countess, row_limit: 2 },
+    Choice { lot: ladies },
+  ])
   expect loads_of(plan) == [([2, 2], 52), ([13, 12], 400)] and plan.list_price() == 610.00
   expect plan.uncovered(0) == 0.0 and plan.uncovered(1) == 25.0
 }
@@ -94,10 +93,12 @@ test "a limit on a lot's rows applies to each slope separately" {
 // ## Spares
 
 fn lay_cottage(lots: [Lot], percent: SparesPercent) -> Plan {
-  lay(unnamed([shed, shed]), lots.map(lot => Choice { lot }), spares_percent: percent)
+  lay(
+    unnamed([usual_measurements, usual_measurements]),
+    lots.map(lot => Choice { lot }),
+    spares_percent: percent,
+  )
 }
-
-fn spares_of(plan: Plan) -> List<Int> { plan.loads.map(load => Int(load.spares)) }
 
 test "a lot's spares are rounded up once, for all the slopes, and are paid for" {
   (percent, spares, slates, price): (SparesPercent, List<Int>, Int, Pounds) =
@@ -122,22 +123,6 @@ test "a lot that can't give all its spares keeps its rows, and gives what it has
 }
 
 // ## Against a slater who lays one slate at a time
-
-// These are small numbers, so that generated lots tie, run out and reach the ridge.
-pub data SmallLot { length: u8, width: u8, count: u8, row_limit: u8 }
-pub data SmallRoof { width: u8, height: u8, lap: u8 }
-
-pub fn SmallRoof.measurements(self) -> Measurements {
-  Measurements { width: 300 + Int(@width) * 7, height: 300 + Int(@height) * 25, lap: @lap }
-}
-
-pub fn choices_of(lots: [SmallLot]) -> List<Choice> {
-  List.filled_by(lots.size, i => {
-    SmallLot { length, width, count, row_limit } = lots[i]
-    lot = lot_of(i + 1, 100 + Int(length % 12) * 45, 50 + Int(width % 5) * 75, count)
-    Choice { lot, row_limit: RowCount.of(Int(row_limit % 4)) }
-  })
-}
 
 // Returns each row's lot and slates, and twice the height that's left.
 fn lay_slowly(roof: Measurements, choices: [Choice]) -> (List<(Int, Int)>, Int) {
@@ -176,8 +161,6 @@ test "a plan has the rows that a slater would lay" (small: SmallRoof, lots: List
   expect rows == rows_on(plan, 0)
   expect plan.uncovered(0) * 2 == millimetres(twice_uncovered)
 }
-
-pub type SmallSlopes = List<SmallRoof> where 1 <= it.size <= 8
 
 // As `lay_slowly`, for each slope. The slater carries each pile from one slope to the next.
 fn lay_round_slowly(slopes: [Measurements], choices: [Choice]) -> List<(List<(Int, Int)>, Int)> {

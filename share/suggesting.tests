@@ -1,8 +1,10 @@
-import ./laying {
-  SmallLot, SmallRoof, SmallSlopes, choices_of, countess, ladies, lot_of, rows_to_climb, unnamed,
+import ./laying { rows_to_climb }
+import ./plan { millimetres, one_slope }
+import ./samples {
+  SmallLot, SmallRoof, SmallSlopes, choices_of, countess, ladies, lot_of, unnamed,
+  usual_measurements,
 }
 import ./slates { Pounds }
-import ./plan { millimetres, one_slope }
 
 test "the cheapest way up is picked first, and a dearer lot only fills what's left" {
   roof = Measurements { width: 1_000, height: 2_000, lap: 100 }
@@ -71,25 +73,27 @@ test "a roof of one slope gets the suggestion that it always did" (
 
 // ## Several slopes
 
-const side = Measurements { width: 3_100, height: 2_400, lap: 75 }
-
 test "a cheap lot that could cover either slope, but not both, is topped up" {
-  expect cheap_picks(unnamed([side, side]), [countess, ladies])
+  expect cheap_picks(unnamed([usual_measurements, usual_measurements]), [countess, ladies])
     == [Pick { lot: 2 }, Pick { lot: 1, row_limit: 3 }]
 }
 
 test "a dearer lot that's no use to the slope that's left isn't picked" {
   (small, dearer) = (lot_of(3, 300, 200, 1_000), Lot { ..lot_of(4, 300, 200, 1_000), price: 0.20 })
   lots = [Lot { ..countess, count: 1_000 }, dearer, Lot { ..small, price: 0.10 }]
-  expect cheap_picks(unnamed([side, Measurements { ..side, height: 500, lap: 300 }]), lots)
-    == [Pick { lot: 3 }, Pick { lot: 1, row_limit: 5 }]
+  expect cheap_picks(
+    unnamed([usual_measurements, Measurements { ..usual_measurements, height: 500, lap: 300 }]),
+    lots,
+  ) == [Pick { lot: 3 }, Pick { lot: 1, row_limit: 5 }]
 }
 
 test "a lot isn't taken for cheap because it only fits one of the slopes" {
   // It costs twice as much for its area, and is too few for a row of the wide slope.
   lots = [Lot { ..ladies, number: 1, count: 15, price: 2.40 }, ladies]
-  expect cheap_picks(unnamed([side, Measurements { ..side, width: 400 }]), lots)
-    == [Pick { lot: 2 }]
+  expect cheap_picks(
+    unnamed([usual_measurements, Measurements { ..usual_measurements, width: 400 }]),
+    lots,
+  ) == [Pick { lot: 2 }]
 }
 
 test "if one slope takes the long slates that another needs, the next cheapest lot is added" {

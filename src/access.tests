@@ -5,13 +5,16 @@ import server/scenarios { anonymous }
 import server/two_worlds
 import ../share/picks { Pick }
 import ../share/plan { Slope }
-import ./account { joined, signed_in }
-import ./answers { accept_offer }
-import ./lots { change_lot, list_lot, stocked_quarry }
+import ./answers
+import ./helpers {
+  accept_offer, add_roof, change_lot, invited, joined, list_lot, offer_for, plan_of, quarry_with,
+  signed_in, three_lots,
+}
+import ./lots
 import ./main { play }
-import ./offers { offer_for }
-import ./people { invited }
-import ./roofs { RoofDetails, add_roof, plan_of }
+import ./offers
+import ./people
+import ./roofs { RoofDetails }
 
 // This fails if a user can see or change what's another's, or use what's only for staff. It finds
 // each export by itself, so only what's meant to be shared is listed here.
@@ -48,7 +51,7 @@ test "only staff can tell what a member's email address is" with scenarios {
 test "nobody else can tell what a roofer's roof is called or built from" with scenarios {
   set_time_limit(5m)
   two_worlds.run(play, worlds => {
-    (quarry, ann, bo) = (stocked_quarry(), joined("ann"), joined("bo"))
+    (quarry, ann, bo) = (quarry_with(three_lots), joined("ann"), joined("bo"))
     _ = worlds.secretly_either(
       owner: ann,
       outsiders: [quarry, bo, anonymous()],
@@ -63,7 +66,7 @@ test "nobody else can tell what a roofer's roof is called or built from" with sc
 test "nobody else can test a guess at a roof" with scenarios {
   set_time_limit(5m)
   two_worlds.run(play, worlds => {
-    (quarry, ann, bo) = (stocked_quarry(), joined("ann"), joined("bo"))
+    (quarry, ann, bo) = (quarry_with(three_lots), joined("ann"), joined("bo"))
     roof = ann.send(Server.roofs.planner(add_roof(ann, "Shed", [1]))).roof
     plan = plan_of(ann, roof.id)
     var wider = copy roof.details
@@ -84,7 +87,7 @@ test "a roofer who hadn't ticked a lot learns nothing of it once it's off the bo
     with scenarios {
   set_time_limit(5m)
   two_worlds.run(play, worlds => {
-    (quarry, ann) = (stocked_quarry(), joined("ann"))
+    (quarry, ann) = (quarry_with(three_lots), joined("ann"))
     shed = add_roof(ann, "Shed", [2])
     change_lot(quarry, 1, lot => lot.count = 0)
     seen = quarry.send(Server.lots.all())[0].details()
@@ -104,7 +107,7 @@ test "a roofer who hadn't ticked a lot learns nothing of it once it's off the bo
 test "a roofer can't tell that another has offered for the same slates" with scenarios {
   set_time_limit(5m)
   two_worlds.run(play, worlds => {
-    (_, ann, bo) = (stocked_quarry(), joined("ann"), joined("bo"))
+    (_, ann, bo) = (quarry_with(three_lots), joined("ann"), joined("bo"))
     (anns_shed, bos_shed) = (add_roof(ann, "Shed", [1, 2]), add_roof(bo, "Forge", [1, 2]))
     seen = ann.send(Server.roofs.planner(anns_shed)).roof
     _ = offer_for(bo, add_roof(bo, "Barn", [2]), 150.00)

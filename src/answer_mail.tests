@@ -1,11 +1,11 @@
 import server/scenarios { checkpoint, last_as_reply, wait }
-import ./answers { accept_offer, shed_offer }
-import ./lots { stocked_quarry }
+import ./answers
+import ./helpers { accept_offer, quarry_with, shed_offer, three_lots }
 import ./main { play }
 
 test "a roofer is mailed the quarry's answer, but not a sale that failed" with scenarios {
   play(() => {
-    quarry = stocked_quarry()
+    quarry = quarry_with(three_lots)
     ((_, anns), (_, bos)) = (shed_offer("ann", [1]), shed_offer("bo", [1]))
     since = checkpoint()
     accept_offer(quarry, anns)

@@ -1,34 +1,20 @@
-import calls { Edit, ExportCall }
+import calls { Edit }
 import tasks
 import test_tabs { css }
-import server/scenarios { TestClient, becomes_true, kill, start }
-import ./account { joined, signed_in }
-import ./lots { change_lot, counts, stocked_quarry, table_rows }
+import server/scenarios { becomes_true, kill, start }
+import ./helpers {
+  accept_offer, accepting, add_roof, change_lot, counts, invited, joined, offer_for, quarry_with,
+  shed_offer, signed_in, statuses, table_rows, three_lots,
+}
+import ./lots
 import ./main { play }
-import ./offers { offer_for, statuses }
-import ./people { invited }
-import ./roofs { add_roof }
-import ./state { Status }
-
-// Has a new roofer offer £100 for a shed of these lots, and returns them and the offer's id.
-pub fn shed_offer(name: Str, lots: [Int]) -> (TestClient, Text) {
-  roofer = joined(name)
-  id = offer_for(roofer, add_roof(roofer, "Shed", lots), 100.00)
-  (roofer, id)
-}
-
-// The call that an up-to-date page makes to accept an offer, which `viewer` has to be able to open.
-pub fn accepting(viewer: TestClient, id: Str, reply: Note = "") -> ExportCall<()> {
-  Server.answers.accept(id, sale_of(viewer.send(Server.offers.one(id)).terms.plan), reply)
-}
-
-pub fn accept_offer(staff: TestClient, id: Str, reply: Note = "") {
-  staff.send(accepting(staff, id, reply: reply))
-}
+import ./offers
+import ./people
+import ./roofs
 
 test "accepting takes the slates from every lot, and is final" with scenarios {
   play(() => {
-    quarry = stocked_quarry()
+    quarry = quarry_with(three_lots)
     (ann, id) = shed_offer("ann", [1, 2, 3])
     accept_offer(quarry, id)
     expect counts(ann) == [100 - 91, 50 - 44, 1_200] and statuses(ann) == [:accepted]
@@ -44,7 +30,7 @@ test "accepting takes the slates from every lot, and is final" with scenarios {
 
 test "if another sale has left one lot short, nothing is taken from any" with scenarios {
   play(() => {
-    quarry = stocked_quarry()
+    quarry = quarry_with(three_lots)
     ((ann, anns), (_, bos)) = (shed_offer("ann", [1, 2]), shed_offer("bo", [1]))
     accept_offer(quarry, bos)
     expect accept_offer(quarry, anns) fails e
@@ -61,7 +47,7 @@ test "if another sale has left one lot short, nothing is taken from any" with sc
 
 test "an offer that's declined or withdrawn takes nothing, and can't be accepted" with scenarios {
   play(() => {
-    quarry = stocked_quarry()
+    quarry = quarry_with(three_lots)
     ((ann, anns), (bo, bos)) = (shed_offer("ann", [1]), shed_offer("bo", [2]))
     quarry.send(Server.answers.decline(anns, "Too low."))
     bo.send(Server.offers.withdraw(bos))
@@ -74,7 +60,7 @@ test "an offer that's declined or withdrawn takes nothing, and can't be accepted
 
 test "a roofer can't answer their own offer, even after joining the staff" with scenarios {
   play(() => {
-    (quarry, (ann, ann_id)) = (stocked_quarry(), invited("ann"))
+    (quarry, (ann, ann_id)) = (quarry_with(three_lots), invited("ann"))
     id = offer_for(ann, add_roof(ann, "Shed", [1]), 1.00)
     answer = each(accepting(ann, id), Server.answers.decline(id, ""))
     expect joined("bo").send(answer) fails e and e.kind is :not_found
@@ -89,7 +75,7 @@ test "a roofer can't answer their own offer, even after joining the staff" with 
 
 test "a price that's changed from an old screen doesn't put sold slates back" with scenarios {
   play(() => {
-    quarry = stocked_quarry()
+    quarry = quarry_with(three_lots)
     seen = quarry.send(Server.lots.board())[0].details()
     accept_offer(quarry, shed_offer("ann", [1]).1)
     var repriced = copy seen
@@ -104,7 +90,7 @@ test "a price that's changed from an old screen doesn't put sold slates back" wi
 
 test "staff accept three offers for the same slates at once, and one succeeds" with scenarios {
   play(() => {
-    quarry = stocked_quarry()
+    quarry = quarry_with(three_lots)
     sales = ["ann", "bo", "cy"].map(name => accepting(quarry, shed_offer(name, [1, 2]).1))
     staff = ["sam", "sue", "sid"].map(name => invited(name, :staff).0)
     simulate(only: [], () => {
@@ -119,7 +105,7 @@ test "staff accept three offers for the same slates at once, and one succeeds" w
 
 test "an offer is withdrawn as it's accepted, and only one of those happens" with scenarios {
   play(() => {
-    quarry = stocked_quarry()
+    quarry = quarry_with(three_lots)
     (ann, id) = shed_offer("ann", [1])
     sale = accepting(quarry, id)
     simulate(only: [], () => {
@@ -136,7 +122,7 @@ test "an offer is withdrawn as it's accepted, and only one of those happens" wit
 
 test "a lot is repriced as it's sold from, and doesn't get its slates back" with scenarios {
   play(() => {
-    quarry = stocked_quarry()
+    quarry = quarry_with(three_lots)
     sale = accepting(quarry, shed_offer("ann", [1]).1)
     seen = quarry.send(Server.lots.board())[0].details()
     var repriced = copy seen
@@ -160,7 +146,7 @@ test "a lot is repriced as it's sold from, and doesn't get its slates back" with
 
 test "a sale happens whole and once, even if the server crashes or its disk fails" with scenarios {
   play(() => {
-    quarry = stocked_quarry()
+    quarry = quarry_with(three_lots)
     (ann, id) = shed_offer("ann", [2, 3])
     sale = accepting(quarry, id)
     same_call = quarry.with_header("idempotency-key", "the-sale")
@@ -176,7 +162,7 @@ test "a sale happens whole and once, even if the server crashes or its disk fail
 
 test "staff accept an offer, and the roofer sees it without reloading" with scenarios, test_tabs {
   play(() => {
-    quarry = stocked_quarry()
+    quarry = quarry_with(three_lots)
     (ann, id) = shed_offer("ann", [1, 2])
     (van, office) = (ann.open_tab("/offers/{id}", browser: "van"), quarry.open_tab("/offers"))
     expect not van.is_visible("Accept") and van.count(css("nav .badge")) == 0
@@ -202,7 +188,7 @@ test "staff accept an offer, and the roofer sees it without reloading" with scen
 test "staff who accept just after another sale are told which lot is short"
     with scenarios, test_tabs {
   play(() => {
-    quarry = stocked_quarry()
+    quarry = quarry_with(three_lots)
     ((ann, anns), (_, bos)) = (shed_offer("ann", [1, 2]), shed_offer("bo", [2]))
     office = quarry.open_tab("/offers/{anns}")
     office.click("Accept")
@@ -224,7 +210,7 @@ test "staff who accept just after another sale are told which lot is short"
 
 test "offers are in three piles, and only sales are added up" with scenarios, test_tabs {
   play(() => {
-    (quarry, ann) = (stocked_quarry(), joined("ann"))
+    (quarry, ann) = (quarry_with(three_lots), joined("ann"))
     accept_offer(quarry, offer_for(ann, add_roof(ann, "Shed", [1]), 200.00))
     accept_offer(quarry, shed_offer("bo", [2]).1)
     quarry.send(Server.answers.decline(shed_offer("cy", [3]).1, ""))
@@ -245,7 +231,7 @@ test "offers are in three piles, and only sales are added up" with scenarios, te
 
 test "only staff are shown the offers that a sale would leave short" with scenarios, test_tabs {
   play(() => {
-    quarry = stocked_quarry()
+    quarry = quarry_with(three_lots)
     (ann, anns) = shed_offer("ann", [1, 2])
 
     // Bo wants Ann's Duchesses. There are just enough Countesses for Cy too, and Di has withdrawn.
@@ -270,7 +256,7 @@ test "only staff are shown the offers that a sale would leave short" with scenar
 
 test "a lot that's being repriced during a sale keeps both changes" with scenarios, test_tabs {
   play(() => {
-    quarry = stocked_quarry()
+    quarry = quarry_with(three_lots)
     office = quarry.open_tab("/")
     office.click("Edit lot 1")
     office.type("Price each (£)", "3")
@@ -287,7 +273,7 @@ test "a lot that's being repriced during a sale keeps both changes" with scenari
 test "a sale that empties a lot doesn't lose what staff have typed about it"
     with scenarios, test_tabs {
   play(() => {
-    quarry = stocked_quarry()
+    quarry = quarry_with(three_lots)
     change_lot(quarry, 1, lot => lot.count = 91)
     (office, (_, id)) = (quarry.open_tab("/"), shed_offer("ann", [1]))
     office.click("Edit lot 1")

@@ -1,27 +1,14 @@
 // Staff correct a lot while an offer waits for its slates.
 import test_tabs { BrowserTab, css }
-import server/scenarios { TestClient, becomes_true, checkpoint, wait }
+import server/scenarios { becomes_true, checkpoint, wait }
 import ../share/picks { Pick }
-import ./account { joined, signed_in }
-import ./answers { accept_offer }
-import ./lots { change_lot, counts, list_lot, table_rows }
+import ./helpers {
+  accept_offer, add_roof, change_lot, counts, figures, joined, list_lot, mispriced_lots, offer_for,
+  offer_for_both, quarry_with, statuses, table_rows,
+}
 import ./main { play }
-import ./offers { offer_for, statuses }
-import ./roofs { add_roof, figures }
-
-// Returns the quarry's admin, who has listed two lots of Heather slates.
-pub fn heather_quarry() -> TestClient {
-  quarry = signed_in("admin")
-  _ = list_lot(quarry, "Countess", 500, 250, 100, 2.50)
-  _ = list_lot(quarry, "Ladies", 400, 200, 300, 0.12)
-  quarry
-}
-
-// Offers £200 for 91 slates of lot 1 and 96 of lot 2, which list at £239.02. Returns the offer's
-// id.
-pub fn offer_for_both(roofer: TestClient) -> Text {
-  offer_for(roofer, add_roof(roofer, "Shed", [1, 2]), 200.00)
-}
+import ./offers
+import ./roofs
 
 // The lines of the warnings on an offer's screen, without their headings.
 fn warnings(tab: BrowserTab) -> List<Text> { tab.texts(css(".offer-card .alert p")) }
@@ -31,7 +18,7 @@ const now_green = "Lot 1 (Countess) was Heather, and is now Sea green."
 test "an offer can't be accepted while a lot is another colour, and can once that's put back"
     with scenarios, test_tabs {
   play(() => {
-    (quarry, ann) = (heather_quarry(), joined("ann"))
+    (quarry, ann) = (quarry_with(mispriced_lots), joined("ann"))
     id = offer_for_both(ann)
     (van, office) = (ann.open_tab("/offers/{id}", browser: "van"), quarry.open_tab("/offers/{id}"))
     since = checkpoint()
@@ -63,7 +50,7 @@ test "an offer can't be accepted while a lot is another colour, and can once tha
 test "an offer that's short and the wrong colour shows both reasons, until it's closed"
     with scenarios, test_tabs {
   play(() => {
-    (quarry, ann) = (heather_quarry(), joined("ann"))
+    (quarry, ann) = (quarry_with(mispriced_lots), joined("ann"))
     id = offer_for_both(ann)
     change_lot(quarry, 2, lot => lot.colour = :charcoal)
     change_lot(quarry, 1, lot => lot.count = 90)
@@ -90,7 +77,7 @@ test "an offer that's short and the wrong colour shows both reasons, until it's 
 test "a new name or note, or a change to a ticked lot that gives no slates, needs no warning"
     with scenarios, test_tabs {
   play(() => {
-    (quarry, ann) = (heather_quarry(), joined("ann"))
+    (quarry, ann) = (quarry_with(mispriced_lots), joined("ann"))
     shed = add_roof(ann, "Shed", [1, 2])
     ann.send(Server.offers.withdraw(offer_for(ann, shed, 200.00)))
     change_lot(quarry, list_lot(quarry, "Doubles", 300, 200, 500, 0.50), it => it.colour = :rustic)
@@ -114,7 +101,7 @@ test "a new name or note, or a change to a ticked lot that gives no slates, need
 test "a waiting offer shows today's prices beside its own, and is still sold for its amount"
     with scenarios, test_tabs {
   play(() => {
-    (quarry, ann) = (heather_quarry(), joined("ann"))
+    (quarry, ann) = (quarry_with(mispriced_lots), joined("ann"))
     shed = add_roof(ann, "Shed", [1, 2])
     id = offer_for(ann, shed, 200.00)
     (van, office) = (ann.open_tab("/roofs/{shed}", browser: "van"), quarry.open_tab("/offers/{id}"))
@@ -151,7 +138,7 @@ test "a waiting offer shows today's prices beside its own, and is still sold for
 test "each changed price is shown, even if they cancel out, until it's put back"
     with scenarios, test_tabs {
   play(() => {
-    (quarry, ann) = (heather_quarry(), joined("ann"))
+    (quarry, ann) = (quarry_with(mispriced_lots), joined("ann"))
     office = quarry.open_tab("/offers/{offer_for_both(ann)}")
 
     // 91 slates fall by £0.96, and 96 rise by £0.91.

@@ -2,20 +2,17 @@
 import calls { Seen }
 import tasks
 import test_tabs { css }
-import server/members
-import server/rules { no_caller }
-import server/saved_state
-import server/scenarios { TestClient, becomes_true, checkpoint, kill, start, wait }
+import server/scenarios { TestClient, checkpoint, kill, start, wait }
 import ../share/picks { Pick }
-import ./account { joined, signed_in }
-import ./answers { accept_offer, accepting }
-import ./corrections { heather_quarry, offer_for_both }
-import ./lots { counts, table_rows }
-import ./main { play, scene_settings }
-import ./offers { offer_for, statuses }
-import ./people { invited }
-import ./roofs { add_roof, plan_of }
-import ./state { Status, database }
+import ./helpers {
+  accept_offer, accepting, add_roof, counts, invited, joined, mispriced_lots, offer_for,
+  offer_for_both, plan_of, quarry_with, signed_in, statuses,
+}
+import ./main { play, play_with_old_data }
+import ./offers
+import ./people
+import ./roofs
+import ./state { Status }
 
 // Each offer's roof, status and reply, oldest first.
 fn answers_given(quarry: TestClient) -> List<Text> {
@@ -27,7 +24,7 @@ fn answers_given(quarry: TestClient) -> List<Text> {
 test "disabling a roofer asks first, and then declines their waiting offers and no others"
     with scenarios, test_tabs {
   play(() => {
-    (quarry, ann, (bo, _)) = (heather_quarry(), joined("ann"), invited("bo"))
+    (quarry, ann, (bo, _)) = (quarry_with(mispriced_lots), joined("ann"), invited("bo"))
     _ = offer_for_both(ann)
     (barn, forge) = (add_roof(bo, "Barn", [1]), add_roof(bo, "Forge", [2]))
     _ = (offer_for(bo, barn, 100.00), offer_for(bo, forge, 20.00))
@@ -69,7 +66,7 @@ test "disabling a roofer asks first, and then declines their waiting offers and 
 
 test "an old screen still says how many offers disabling will decline" with scenarios, test_tabs {
   play(() => {
-    (quarry, (bo, _)) = (heather_quarry(), invited("bo"))
+    (quarry, (bo, _)) = (quarry_with(mispriced_lots), invited("bo"))
     office = quarry.open_tab("/people")
     office.set_network(:offline)
     _ = offer_for_both(bo)
@@ -87,7 +84,8 @@ test "an old screen still says how many offers disabling will decline" with scen
 test "someone who has joined the staff keeps their offers, unless an admin disables them"
     with scenarios {
   play(() => {
-    (quarry, (bo, bo_id), (sam, _)) = (heather_quarry(), invited("bo"), invited("sam", :staff))
+    (quarry, (bo, bo_id), (sam, _)) =
+      (quarry_with(mispriced_lots), invited("bo"), invited("sam", :staff))
     _ = offer_for_both(bo)
     quarry.send(Server.people.set_role(bo_id, :staff))
     disabling = Server.people.set_disabled(bo_id, true)
@@ -101,32 +99,10 @@ test "someone who has joined the staff keeps their offers, unless an admin disab
   })
 }
 
-// As `play`, but `start(["DISABLED={id}"])` disables that account as earlier releases did, which
-// left its offers waiting.
-pub fn play_with_old_data(scene: fn()) {
-  scenarios.run(disable_and_serve, settings: scene_settings(), scene)
-}
-
-fn disable_and_serve() -> u8 {
-  if Env.get("DISABLED") is some(id) {
-    _ = disable_only(id) catch e { panic("couldn't disable them: {e}") }
-  }
-
-  main.main()
-}
-
-fn disable_only(id: Str) {
-  with saved_state.Store = database.open(state.store_options) {
-    database.change(no_caller(), (_, tx) => {
-      members.disable(edit tx, id, members.allowed_by_app(), database)
-    })
-  }
-}
-
 test "an offer that an earlier release left waiting isn't sold while its roofer is disabled"
     with scenarios, test_tabs {
   play_with_old_data(() => {
-    (quarry, (bo, bo_id)) = (heather_quarry(), invited("bo"))
+    (quarry, (bo, bo_id)) = (quarry_with(mispriced_lots), invited("bo"))
     (id, anns) = (offer_for_both(bo), offer_for_both(joined("ann")))
     start(["DISABLED={bo_id}"])
 
@@ -162,7 +138,7 @@ test "an offer that an earlier release left waiting isn't sold while its roofer 
 test "an offer is accepted as its roofer is disabled, and is either sold or declined"
     with scenarios {
   play(() => {
-    (quarry, (ann, ann_id)) = (heather_quarry(), invited("ann"))
+    (quarry, (ann, ann_id)) = (quarry_with(mispriced_lots), invited("ann"))
     calls = [accepting(quarry, offer_for_both(ann)), Server.people.set_disabled(ann_id, true)]
     simulate(only: [], () => {
       codes = tasks.map_index(2, i => quarry.post_call(calls[i]).status())
@@ -176,7 +152,7 @@ test "an offer is accepted as its roofer is disabled, and is either sold or decl
 test "an offer is made as its roofer is disabled, and is either refused or declined"
     with scenarios {
   play(() => {
-    (quarry, (ann, ann_id)) = (heather_quarry(), invited("ann"))
+    (quarry, (ann, ann_id)) = (quarry_with(mispriced_lots), invited("ann"))
     shed = add_roof(ann, "Shed", [1, 2])
     offering = Server.offers.make(shed, Seen.of(plan_of(ann, shed)), 200.00, "")
     simulate(only: [], () => {
@@ -198,7 +174,7 @@ test "an offer is made as its roofer is disabled, and is either refused or decli
 test "a roofer is disabled and their offers declined together, even if the server crashes"
     with scenarios {
   play(() => {
-    (quarry, (ann, ann_id)) = (heather_quarry(), invited("ann"))
+    (quarry, (ann, ann_id)) = (quarry_with(mispriced_lots), invited("ann"))
     _ = (offer_for_both(ann), offer_for_both(ann))
     _ = simulate(() => quarry.post_call(Server.people.set_disabled(ann_id, true)))
     kill()

@@ -1,60 +1,16 @@
-import test_tabs { BrowserTab, css, open_tab }
-import server/scenarios { TestClient, anonymous, wait }
-import ../share/slates { Price }
-import ./account { joined, signed_in }
+import test_tabs { css, open_tab }
+import server/scenarios { anonymous, wait }
+import ./helpers {
+  add_roof, change_lot, counts, joined, list_lot, quarry_with, signed_in, table_rows, three_lots,
+}
 import ./main { play }
-import ./roofs { add_roof }
-
-// Returns the quarry's admin, who has listed three lots. They aren't in order of length, so that a
-// screen which forgets to sort them shows it.
-pub fn stocked_quarry() -> TestClient {
-  quarry = signed_in("admin")
-  _ = list_lot(quarry, "Countess", 500, 250, 100, 2.50)
-  _ = list_lot(quarry, "Duchess", 600, 300, 50, 4.00)
-  _ = list_lot(quarry, "Ladies", 400, 200, 1200, 1.10)
-  quarry
-}
-
-pub fn list_lot(
-  staff: TestClient,
-  name: Str,
-  length: Int,
-  width: Int,
-  count: Int,
-  price: Price,
-) -> Int {
-  details = LotDetails { name, colour: :heather, count, price }
-  staff.send(Server.lots.add(Slate { length, width }, details))
-}
-
-// Has staff change a lot that's on the board.
-pub fn change_lot(staff: TestClient, number: Int, change: fn(edit LotDetails)) {
-  board = staff.send(Server.lots.board())
-  seen = (board.first_where(lot => lot.number == number) else panic("not on the board")).details()
-  var details = copy seen
-  change(edit details)
-  _ = staff.send(Server.lots.update(number, Edit.of(seen, details)))
-}
-
-// The slates left in each lot that's on the board, in the order that they were listed.
-pub fn counts(user: TestClient) -> List<Int> {
-  user.send(Server.lots.board()).map(lot => Int(lot.count))
-}
-
-// The rows of the table that has this label, with a bar between each two cells.
-pub fn table_rows(tab: BrowserTab, label: Str) -> List<Text> {
-  // A long table has an empty row at each end, which stands for those that are out of view.
-  (body, filled) = ("table[aria-label='{label}'] tbody", "tr:has(td + td)")
-  List.filled_by(tab.count(css("{body} {filled}")), i => {
-    tab.texts(css("{body} > :nth-child({i + 1} of {filled}) > *")).join(" | ")
-  })
-}
+import ./roofs
 
 test "the board shows each lot, longest first" with scenarios, test_tabs {
   play(() => {
     tab = joined("ann").open_tab("/")
     expect tab.is_visible("The quarry has no leftover slates just now.")
-    _ = stocked_quarry()
+    _ = quarry_with(three_lots)
     tab.reload()
     expect tab.is_visible("1,350 slates left over, in 3 lots")
     expect table_rows(tab, "Lots") == [
@@ -75,7 +31,7 @@ test "a roofer can't list a lot, and a visitor can't see the board" with scenari
 test "a roofer isn't offered the quarry's buttons, and can't change a lot"
     with scenarios, test_tabs {
   play(() => {
-    (_, ann) = (stocked_quarry(), joined("ann"))
+    (_, ann) = (quarry_with(three_lots), joined("ann"))
     tab = ann.open_tab("/")
     expect not tab.is_visible("List a lot") and not tab.is_visible("Edit lot 1")
     expect change_lot(ann, 1, lot => lot.price = 0.01) fails e and e.kind is :forbidden
@@ -110,7 +66,7 @@ test "staff list a lot, after a mistake, and a roofer sees it arrive" with scena
 
 test "staff take a lot off the board, and restock it" with scenarios, test_tabs {
   play(() => {
-    quarry = stocked_quarry()
+    quarry = quarry_with(three_lots)
     tab = quarry.open_tab("/")
     tab.click("Edit lot 2")
     tab.type("Slates left", "0")
@@ -128,7 +84,7 @@ test "staff take a lot off the board, and restock it" with scenarios, test_tabs 
 
 test "staff are told who can still see a lot that's off the board" with scenarios, test_tabs {
   play(() => {
-    (quarry, ann) = (stocked_quarry(), joined("ann"))
+    (quarry, ann) = (quarry_with(three_lots), joined("ann"))
     shed = add_roof(ann, "Shed", [1])
     change_lot(quarry, 1, lot => {
       lot.count = 0

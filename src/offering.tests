@@ -2,20 +2,20 @@
 import test_tabs { BrowserTab, css }
 import server/scenarios { wait }
 import ../share/picks { Pick }
-import ../share/slates { Colour }
-import ./account { joined }
-import ./lots { change_lot, list_lot }
+import ../share/slates { Colour, Lot }
+import ./helpers {
+  add_cottage, change_lot, cottage_lots, joined, list_lot, plan_of, quarry_with, statuses,
+}
 import ./main { play }
-import ./offers { statuses }
-import ./roofs { plan_of }
-import ./slopes { add_cottage, cottage_quarry }
+import ./offers
+import ./roofs
 
 fn colour_warnings(tab: BrowserTab) -> List<Text> { tab.texts(css("dialog .warnings p")) }
 
 test "a roofer is told of a lot's new colour, and is stopped once" with scenarios, test_tabs {
   has_arrived = each(true, false)
   play(() => {
-    (quarry, ann) = (cottage_quarry(), joined("ann"))
+    (quarry, ann) = (quarry_with(cottage_lots), joined("ann"))
     change_lot(quarry, 2, lot => lot.colour = :green)
     tab = ann.open_tab("/roofs/{add_cottage(ann)}")
     tab.resize(390, 800)
@@ -60,7 +60,7 @@ type Changes = List<Change> where it.size <= 6
 
 fn expect_told_of(changes: [Change]) {
   play(() => {
-    (quarry, ann) = (cottage_quarry(), joined("ann"))
+    (quarry, ann) = (quarry_with(cottage_lots), joined("ann"))
     _ = list_lot(quarry, "Doubles", 300, 200, 1_000, 0.10)
     roof = add_cottage(ann)
     _ = ann.send(Server.roofs.set_picks(roof, [1, 2, 3].map(lot => Pick { lot })))

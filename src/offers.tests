@@ -1,26 +1,18 @@
 import calls { Edit }
 import tasks
 import test_tabs { css }
-import server/scenarios { TestClient, becomes_true, kill, start, wait }
-import ./account { joined }
-import ./lots { change_lot, counts, stocked_quarry }
+import server/scenarios { becomes_true, kill, start, wait }
+import ./answers
+import ./helpers {
+  accept_offer, add_roof, change_lot, counts, figures, joined, offer_for, plan_of, quarry_with,
+  statuses, three_lots,
+}
 import ./main { play }
-import ./roofs { RoofDetails, add_roof, figures, plan_of }
-import ./answers { accept_offer }
-
-// Offers for a roof as it's laid now, and returns the offer's id.
-pub fn offer_for(roofer: TestClient, roof_id: Str, amount: Amount) -> Text {
-  roofer.send(Server.offers.make(roof_id, Seen.of(plan_of(roofer, roof_id)), amount, ""))
-}
-
-// Newest first.
-pub fn statuses(user: TestClient) -> List<Status> {
-  user.send(Server.offers.list()).map(it => it.status)
-}
+import ./roofs { RoofDetails }
 
 test "an offer is for the slates used, holds none, and keeps its prices" with scenarios {
   play(() => {
-    (quarry, ann) = (stocked_quarry(), joined("ann"))
+    (quarry, ann) = (quarry_with(three_lots), joined("ann"))
     _ = offer_for(ann, add_roof(ann, "Shed", [1, 2, 3]), 380.00)
     expect counts(ann) == [100, 50, 1_200]
     change_lot(quarry, 1, lot => lot.price = 9.00)
@@ -33,7 +25,7 @@ test "an offer is for the slates used, holds none, and keeps its prices" with sc
 
 test "an offer is refused if its slates aren't the ones that the roofer saw" with scenarios {
   play(() => {
-    (quarry, ann) = (stocked_quarry(), joined("ann"))
+    (quarry, ann) = (quarry_with(three_lots), joined("ann"))
     shed = add_roof(ann, "Shed", [1, 2])
     offering = Server.offers.make(shed, Seen.of(plan_of(ann, shed)), 380.00, "")
     change_lot(quarry, 2, lot => lot.count = 43)
@@ -48,7 +40,7 @@ test "an offer is refused if its slates aren't the ones that the roofer saw" wit
 
 test "nobody offers for no slates, for another's roof, or as the quarry's staff" with scenarios {
   play(() => {
-    (quarry, ann) = (stocked_quarry(), joined("ann"))
+    (quarry, ann) = (quarry_with(three_lots), joined("ann"))
     expect offer_for(ann, add_roof(ann, "Bare", []), 1.00) fails e
       and e.message == "Choose a lot that gives at least one row."
     shed = add_roof(ann, "Shed", [1])
@@ -62,7 +54,7 @@ test "nobody offers for no slates, for another's roof, or as the quarry's staff"
 
 test "a roof is fixed while its offer waits, and free once that's withdrawn" with scenarios {
   play(() => {
-    (quarry, ann) = (stocked_quarry(), joined("ann"))
+    (quarry, ann) = (quarry_with(three_lots), joined("ann"))
     roof = ann.send(Server.roofs.planner(add_roof(ann, "Shed", [1]))).roof
     id = offer_for(ann, roof.id, 200.00)
     refusal = "This roof already has an offer with the quarry. Withdraw that first."
@@ -82,7 +74,7 @@ test "a roof is fixed while its offer waits, and free once that's withdrawn" wit
 
 test "an offer is made once, even if it's sent again after a restart" with scenarios {
   play(() => {
-    (_, ann) = (stocked_quarry(), joined("ann"))
+    (_, ann) = (quarry_with(three_lots), joined("ann"))
     shed = add_roof(ann, "Shed", [1])
     offering = Server.offers.make(shed, Seen.of(plan_of(ann, shed)), 200.00, "")
     same_call = ann.with_header("idempotency-key", "first-offer")
@@ -97,7 +89,7 @@ test "an offer is made once, even if it's sent again after a restart" with scena
 
 test "a roof is offered for from three devices at once, and one offer stands" with scenarios {
   play(() => {
-    (_, ann) = (stocked_quarry(), joined("ann"))
+    (_, ann) = (quarry_with(three_lots), joined("ann"))
     shed = add_roof(ann, "Shed", [1])
     offering = Server.offers.make(shed, Seen.of(plan_of(ann, shed)), 200.00, "")
     simulate(only: [], () => {
@@ -111,7 +103,7 @@ test "a roof is offered for from three devices at once, and one offer stands" wi
 
 test "a roof is deleted as it's offered for, and only one of those happens" with scenarios {
   play(() => {
-    (_, ann) = (stocked_quarry(), joined("ann"))
+    (_, ann) = (quarry_with(three_lots), joined("ann"))
     roof = ann.send(Server.roofs.planner(add_roof(ann, "Shed", [1]))).roof
     offering = Server.offers.make(roof.id, Seen.of(plan_of(ann, roof.id)), 200.00, "")
     simulate(only: [], () => {
@@ -133,7 +125,7 @@ test "a roof is deleted as it's offered for, and only one of those happens" with
 
 test "a roofer offers for a roof, withdraws, and offers again" with scenarios, test_tabs {
   play(() => {
-    (_, ann) = (stocked_quarry(), joined("ann"))
+    (_, ann) = (quarry_with(three_lots), joined("ann"))
     tab = ann.open_tab("/roofs/{add_roof(ann, "Shed", [])}")
     expect tab.is_disabled("Offer for these slates")
     tab.click("Use lot 1, Countess")
@@ -174,7 +166,7 @@ test "a roofer offers for a roof, withdraws, and offers again" with scenarios, t
 test "if the slates change while an offer is being written, the roofer is stopped once"
     with scenarios, test_tabs {
   play(() => {
-    (quarry, ann) = (stocked_quarry(), joined("ann"))
+    (quarry, ann) = (quarry_with(three_lots), joined("ann"))
     tab = ann.open_tab("/roofs/{add_roof(ann, "Shed", [1])}")
     tab.click("Offer for these slates")
     tab.type("Your offer (£)", "200")
@@ -190,7 +182,7 @@ test "if the slates change while an offer is being written, the roofer is stoppe
 
 test "a bought roof keeps its plan, and a declined one shows why" with scenarios, test_tabs {
   play(() => {
-    (quarry, ann) = (stocked_quarry(), joined("ann"))
+    (quarry, ann) = (quarry_with(three_lots), joined("ann"))
     (shed, barn) = (add_roof(ann, "Shed", [1, 2]), add_roof(ann, "Barn", [3]))
     accept_offer(quarry, offer_for(ann, shed, 410.00), reply: "Bay 3.")
     quarry.send(Server.answers.decline(offer_for(ann, barn, 20.00), "We'd take £240."))
@@ -208,7 +200,7 @@ test "a bought roof keeps its plan, and a declined one shows why" with scenarios
 
 test "staff can plan a roof, but have no button to offer for it" with scenarios, test_tabs {
   play(() => {
-    quarry = stocked_quarry()
+    quarry = quarry_with(three_lots)
     tab = quarry.open_tab("/roofs/{add_roof(quarry, "Office", [1])}")
     expect tab.count(css(".course")) == 7 and not tab.is_visible("Offer for these slates")
   })
@@ -217,7 +209,7 @@ test "staff can plan a roof, but have no button to offer for it" with scenarios,
 test "a closed offer leads its roofer back to the roof, while that's there"
     with scenarios, test_tabs {
   play(() => {
-    (quarry, ann) = (stocked_quarry(), joined("ann"))
+    (quarry, ann) = (quarry_with(three_lots), joined("ann"))
     id = offer_for(ann, add_roof(ann, "Shed", [1]), 20.00)
     (tab, link) = (ann.open_tab("/offers/{id}"), "Change the roof, and offer again")
     expect not tab.is_visible(link)

@@ -3,19 +3,18 @@
 import test_tabs { css }
 import server/scenarios { checkpoint, wait }
 import ../share/sale { SaleLine }
-import ./account { joined }
 import ./answers
-import ./lots { change_lot, counts }
+import ./helpers {
+  add_cottage_with_spares, change_lot, cottage_lots, counts, joined, offer_for, quarry_with,
+  statuses,
+}
 import ./main { play }
-import ./offers { offer_for, statuses }
-import ./slopes { cottage_quarry }
-import ./spares { cottage_at }
 import ./roofs
 
 test "a tab from before spares is told to reload, and sells nothing" with scenarios {
   play(() => {
-    (quarry, ann) = (cottage_quarry(), joined("ann"))
-    (id, since) = (offer_for(ann, cottage_at(ann, 5), 640.00), checkpoint())
+    (quarry, ann) = (quarry_with(cottage_lots), joined("ann"))
+    (id, since) = (offer_for(ann, add_cottage_with_spares(ann, 5), 640.00), checkpoint())
     reply = quarry.post(
       "/_calls/answers/accept?stet-names=329a14.f325dc",
       "\{\"id\":\"{id}\",\"reply\":\"\"}",
@@ -40,8 +39,8 @@ test "a tab from before spares can't read any reply whose spares it would leave 
     with scenarios {
   query = each(old_queries)
   play(() => {
-    (_, ann) = (cottage_quarry(), joined("ann"))
-    roof = cottage_at(ann, 5)
+    (_, ann) = (quarry_with(cottage_lots), joined("ann"))
+    roof = add_cottage_with_spares(ann, 5)
     offer = offer_for(ann, roof, 640.00)
     arguments = match query.cut('?').0 {
       "offers/one" => "\{\"id\":\"{offer}\"}"
@@ -72,8 +71,8 @@ fn fields_in(json: Str) -> List<Text> {
 test "no earlier release's tab can read a plan that has a field which it doesn't know"
     with scenarios {
   play(() => {
-    (_, ann) = (cottage_quarry(), joined("ann"))
-    _ = cottage_at(ann, 5)
+    (_, ann) = (quarry_with(cottage_lots), joined("ann"))
+    _ = add_cottage_with_spares(ann, 5)
     sent = fields_in(ann.post_call(Server.roofs.list()).json_at("0.plan"))
     releases = plan_fields.map(fields => fields.words().list())
     expect sent.all(field => releases[releases.size - 1].has(field))
@@ -97,8 +96,8 @@ test "a sale of any other slates or spares than the offer's is refused" with sce
     [],
   )
   play(() => {
-    (quarry, ann) = (cottage_quarry(), joined("ann"))
-    (id, since) = (offer_for(ann, cottage_at(ann, 5), 640.00), checkpoint())
+    (quarry, ann) = (quarry_with(cottage_lots), joined("ann"))
+    (id, since) = (offer_for(ann, add_cottage_with_spares(ann, 5), 640.00), checkpoint())
     expect quarry.send(Server.answers.accept(id, asked, "")) fails e
       and e.message == "Nothing was sold. This page shows other slates than the offer's. Reload it."
     wait(1m)
@@ -111,8 +110,8 @@ test "a sale of any other slates or spares than the offer's is refused" with sce
 
 test "a new price or name doesn't stop a sale whose question is open" with scenarios, test_tabs {
   play(() => {
-    (quarry, ann) = (cottage_quarry(), joined("ann"))
-    office = quarry.open_tab("/offers/{offer_for(ann, cottage_at(ann, 5), 640.00)}")
+    (quarry, ann) = (quarry_with(cottage_lots), joined("ann"))
+    office = quarry.open_tab("/offers/{offer_for(ann, add_cottage_with_spares(ann, 5), 640.00)}")
     office.click("Accept")
     expect office.is_visible("Sell 449 slates for £640.00?")
     expect office.has_text(css("dialog"), "They list at £663.60 today.")

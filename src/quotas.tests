@@ -1,16 +1,14 @@
 import calls { Seen }
 import server/scenarios { wait }
-import ./account { joined }
-import ./answers { accept_offer }
-import ./lots { stocked_quarry }
+import ./helpers { accept_offer, add_roof, joined, offer_for, quarry_with, three_lots }
 import ./main { play }
-import ./offers { offer_for }
-import ./roofs { add_roof }
+import ./offers
+import ./roofs
 
 test "an account keeps up to 500 roofs, and those that it has bought don't count" with scenarios {
   set_time_limit(2m)
   play(() => {
-    (quarry, ann) = (stocked_quarry(), joined("ann"))
+    (quarry, ann) = (quarry_with(three_lots), joined("ann"))
     (shed, barn) = (add_roof(ann, "Shed", [1]), add_roof(ann, "Barn", [3]))
     details = ann.send(Server.roofs.planner(shed)).roof.details
     adding = Server.roofs.add(details)
@@ -36,7 +34,7 @@ test "an account keeps up to 500 roofs, and those that it has bought don't count
 test "an account makes up to 100 offers in any 24 hours, even if it withdraws them" with scenarios {
   set_time_limit(2m)
   play(() => {
-    (_, ann, bo) = (stocked_quarry(), joined("ann"), joined("bo"))
+    (_, ann, bo) = (quarry_with(three_lots), joined("ann"), joined("bo"))
     shed = add_roof(ann, "Shed", [1])
     ann.send(Server.offers.withdraw(offer_for(ann, shed, 200.00)))
     wait(1h)

@@ -1,29 +1,15 @@
-import test_tabs { BrowserTab, css }
-import server/scenarios { TestClient, becomes_true, wait }
+import test_tabs { css }
+import server/scenarios { becomes_true, wait }
 import ../share/plan { Measurements, one_slope }
-import ./account { joined, signed_in }
-import ./lots { change_lot, list_lot, stocked_quarry, table_rows }
+import ./helpers {
+  add_roof, change_lot, figures, joined, list_lot, plan_of, quarry_with, signed_in, table_rows,
+  three_lots,
+}
 import ./main { play }
-
-// From the stocked quarry, this takes 11 Duchess, 13 Countess or 16 Ladies to a row.
-const shed = Measurements { width: 3_100, height: 2_400, lap: 75 }
-
-// Returns the id of a new roof, for which these lots are picked.
-pub fn add_roof(roofer: TestClient, name: Str, lots: [Int]) -> Text {
-  id = roofer.send(Server.roofs.add(RoofDetails { name, slopes: one_slope(shed) }))
-  left_out = roofer.send(Server.roofs.set_picks(id, lots.map(lot => Pick { lot })))
-  expect left_out.is_empty()
-  id
-}
-
-pub fn plan_of(roofer: TestClient, id: Str) -> Plan {
-  listed = roofer.send(Server.roofs.list())
-  copy (listed.first_where(roof => roof.id == id) else panic("not listed")).plan
-}
 
 test "a roof's plan follows the board" with scenarios {
   play(() => {
-    (quarry, ann) = (stocked_quarry(), joined("ann"))
+    (quarry, ann) = (quarry_with(three_lots), joined("ann"))
     id = add_roof(ann, "Shed", [1, 2])
     expect plan_of(ann, id).slates() == 44 + 91 and plan_of(ann, id).uncovered(0) == 0.0
     change_lot(quarry, 2, lot => lot.count = 0)
@@ -33,7 +19,7 @@ test "a roof's plan follows the board" with scenarios {
 
 test "a lot can't be picked twice, or once it has left the board" with scenarios {
   play(() => {
-    (quarry, ann) = (stocked_quarry(), joined("ann"))
+    (quarry, ann) = (quarry_with(three_lots), joined("ann"))
     expect add_roof(ann, "Shed", [1, 1]) fails e and e.message == "Lot 1 can only be chosen once."
     expect add_roof(ann, "Shed", [9]) fails e and e.kind is :not_found
 
@@ -51,7 +37,7 @@ test "a lot can't be picked twice, or once it has left the board" with scenarios
 
 test "neither staff nor another roofer can open, change or delete a roof" with scenarios {
   play(() => {
-    (quarry, ann) = (stocked_quarry(), joined("ann"))
+    (quarry, ann) = (quarry_with(three_lots), joined("ann"))
     roof = ann.send(Server.roofs.planner(add_roof(ann, "Shed", [1]))).roof
     change = Edit.of(roof.details, RoofDetails { ..roof.details, name: "Mine" })
     for other in [quarry, joined("bo")] {
@@ -87,7 +73,7 @@ test "a roofer measures a roof, after a mistake, and finds it listed" with scena
 
 test "each roof's card has its coverage and its price, newest first" with scenarios, test_tabs {
   play(() => {
-    (_, ann) = (stocked_quarry(), joined("ann"))
+    (_, ann) = (quarry_with(three_lots), joined("ann"))
     _ = (add_roof(ann, "Shed", [1, 2]), add_roof(ann, "Barn", [1]))
     tab = ann.open_tab("/roofs")
     expect tab.texts(css(".card h2")) == ["Barn", "Shed"]
@@ -98,7 +84,7 @@ test "each roof's card has its coverage and its price, newest first" with scenar
 
 test "the drawing has each row at its height, with its slates' width" with scenarios, test_tabs {
   play(() => {
-    (_, ann) = (stocked_quarry(), joined("ann"))
+    (_, ann) = (quarry_with(three_lots), joined("ann"))
     _ = add_roof(ann, "Shed", [1, 2])
     tab = ann.open_tab("/roofs")
     expect tab.count(css(".course")) == 11
@@ -124,12 +110,9 @@ test "the drawing has each row at its height, with its slates' width" with scena
   })
 }
 
-// The uncovered height, the rows, the slates and the list price.
-pub fn figures(tab: BrowserTab) -> List<Text> { tab.texts(css(".plan-figures dd")) }
-
 test "ticking lots lays them longest first, and the figures follow" with scenarios, test_tabs {
   play(() => {
-    (_, ann) = (stocked_quarry(), joined("ann"))
+    (_, ann) = (quarry_with(three_lots), joined("ann"))
     tab = ann.open_tab("/roofs/{add_roof(ann, "Shed", [])}")
     tab.click("Use lot 1, Countess")
     expect figures(tab) == ["912.5 mm", "7", "91", "£227.50"]
@@ -157,7 +140,7 @@ test "ticking lots lays them longest first, and the figures follow" with scenari
 
 test "each lot says what it gives this roof, or why it gives nothing" with scenarios, test_tabs {
   play(() => {
-    (quarry, ann) = (stocked_quarry(), joined("ann"))
+    (quarry, ann) = (quarry_with(three_lots), joined("ann"))
     _ = (
       list_lot(quarry, "Scraps", 300, 150, 20, 0.50),
       list_lot(quarry, "Singles", 250, 125, 100, 0.30),
@@ -183,7 +166,7 @@ test "each lot says what it gives this roof, or why it gives nothing" with scena
 
 test "a tick is drawn at once, and goes back if it can't be saved" with scenarios, test_tabs {
   play(() => {
-    (_, ann) = (stocked_quarry(), joined("ann"))
+    (_, ann) = (quarry_with(three_lots), joined("ann"))
     tab = ann.open_tab("/roofs/{add_roof(ann, "Shed", [])}")
     tab.set_network(:offline)
     tab.click("Use lot 1, Countess")
@@ -211,7 +194,7 @@ test "a roofer asks for a cheap mix, and can undo it" with scenarios, test_tabs 
     tab.click("Suggest a cheap mix")
     expect tab.has_text(css("body"), "No lot on the board can give this roof a row.")
 
-    _ = stocked_quarry()
+    _ = quarry_with(three_lots)
     tab.visit("/roofs/{add_roof(ann, "Shed", [2])}")
     tab.click("Suggest a cheap mix")
     expect figures(tab) == ["None", "15", "240", "£264.00"]
@@ -225,7 +208,7 @@ test "Undo brings back the roofer's own mix, however often they press Suggest"
   set_time_limit(2m)
   (presses, is_slow) = (each(1..=3), each(false, true))
   play(() => {
-    (_, ann) = (stocked_quarry(), joined("ann"))
+    (_, ann) = (quarry_with(three_lots), joined("ann"))
     (id, own) = (add_roof(ann, "Shed", []), [Pick { lot: 2, row_limit: 3 }, Pick { lot: 1 }])
     _ = ann.send(Server.roofs.set_picks(id, own))
     tab = ann.open_tab("/roofs/{id}")
@@ -242,7 +225,7 @@ test "Undo brings back the roofer's own mix, however often they press Suggest"
 test "a suggestion is undone even if one of the earlier lots has sold out"
     with scenarios, test_tabs {
   play(() => {
-    (quarry, ann) = (stocked_quarry(), joined("ann"))
+    (quarry, ann) = (quarry_with(three_lots), joined("ann"))
     tab = ann.open_tab("/roofs/{add_roof(ann, "Shed", [1, 2])}")
     change_lot(quarry, 2, lot => lot.count = 0)
     expect becomes_true(15s, () => tab.is_visible("None left"))
@@ -256,7 +239,7 @@ test "a suggestion is undone even if one of the earlier lots has sold out"
 test "a lot that sells out as it's ticked doesn't take later ticks with it"
     with scenarios, test_tabs {
   play(() => {
-    (quarry, ann) = (stocked_quarry(), joined("ann"))
+    (quarry, ann) = (quarry_with(three_lots), joined("ann"))
     tab = ann.open_tab("/roofs/{add_roof(ann, "Shed", [])}")
     tab.set_network(:offline)
     for label in ["Use lot 2, Duchess", "Use lot 1, Countess", "Use lot 3, Ladies"] {
@@ -273,7 +256,7 @@ test "a lot that sells out as it's ticked doesn't take later ticks with it"
 
 test "a limit of no rows isn't saved, and the roofer is told why" with scenarios, test_tabs {
   play(() => {
-    (_, ann) = (stocked_quarry(), joined("ann"))
+    (_, ann) = (quarry_with(three_lots), joined("ann"))
     tab = ann.open_tab("/roofs/{add_roof(ann, "Shed", [1])}")
     for typed in ["3", each("0", "2.5")] {
       tab.type("Most rows from lot 1", typed)

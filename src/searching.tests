@@ -1,18 +1,16 @@
 // Searching the tables of lots and of offers.
 import test_tabs { BrowserTab, css }
 import server/scenarios { TestClient, start }
-import ../share/slates { Amount, Colour, LotDetails, Price, Slate, SlateCount }
-import ./account { joined, signed_in }
-import ./answers { accept_offer }
-import ./disabling { play_with_old_data }
-import ./lots { change_lot, list_lot, table_rows }
-import ./main { play }
-import ./offers { offer_for }
-import ./people { invited }
-import ./roofs { add_roof }
+import ../share/slates { Amount, LotDetails, Slate }
+import ./answers
+import ./helpers {
+  accept_offer, add_cottage, add_roof, change_lot, cottage_lots, invited, joined, list_lot,
+  offer_for, offer_for_porch, quarry_with, signed_in, table_rows,
+}
+import ./lots
+import ./main { play, play_with_old_data }
+import ./offers
 import ./state { Status }
-import ./slopes { add_cottage, cottage_quarry }
-import ./spares { offer_for_porch }
 
 // The names of the lots or roofs in the screen's table.
 fn names_listed(tab: BrowserTab) -> List<Text> {
@@ -25,7 +23,7 @@ fn search(tab: BrowserTab, words: Str) -> List<Text> {
 }
 
 fn four_colours() -> TestClient {
-  quarry = cottage_quarry()
+  quarry = quarry_with(cottage_lots)
   change_lot(quarry, 2, lot => lot.colour = :green)
   change_lot(
     quarry,
@@ -61,7 +59,7 @@ test "staff find a lot that's off the board by its colour" with scenarios, test_
 
 test "offers are searched by their amounts and their warnings" with scenarios, test_tabs {
   play(() => {
-    (quarry, ann) = (cottage_quarry(), joined("ann"))
+    (quarry, ann) = (quarry_with(cottage_lots), joined("ann"))
     _ = (offer_for(ann, add_cottage(ann), 600.00), offer_for_porch(joined("bo"), 700.00))
     change_lot(quarry, 1, lot => lot.count = 50)
     tab = quarry.open_tab("/offers")

@@ -4,54 +4,21 @@ import tasks
 import test_tabs { BrowserTab, css }
 import server/scenarios { TestClient, checkpoint, last_as_reply, wait }
 import ../share/picks { Pick }
-import ../share/plan { Measurements, Plan, Slope, one_slope }
-import ./account { joined, signed_in }
-import ./answers { accept_offer, accepting }
-import ./lots { change_lot, counts, list_lot, table_rows }
+import ../share/plan { Measurements, Slope, one_slope }
+import ../share/samples { usual_measurements }
+import ./helpers {
+  accept_offer, accepting, add_cottage, add_roof, add_roof_with, change_lot, change_slopes, cottage,
+  cottage_lots, counts, figures, joined, list_lot, offer_for, plan_of, quarry_with, rows_of,
+  signed_in, statuses, table_rows,
+}
+import ./lots
 import ./main { play }
-import ./offers { offer_for, statuses }
-import ./roofs { RoofDetails, add_roof, figures, plan_of }
-
-// Returns the quarry's admin, who has listed two lots of Heather slates.
-pub fn cottage_quarry() -> TestClient {
-  quarry = signed_in("admin")
-  _ = list_lot(quarry, "Countess", 500, 250, 100, 2.50)
-  _ = list_lot(quarry, "Ladies", 400, 200, 400, 1.20)
-  quarry
-}
-
-// A row of either slope takes 13 of lot 1, or 16 of lot 2.
-const side = Measurements { width: 3_100, height: 2_400, lap: 75 }
-
-const cottage = RoofDetails {
-  name: "Cottage",
-  slopes: [
-    Slope { id: 1, name: "South", measurements: side },
-    Slope { id: 2, name: "North", measurements: side },
-  ],
-}
-
-// Returns the id of a new roof of two slopes, for which both lots are ticked.
-pub fn add_cottage(roofer: TestClient) -> Text {
-  id = roofer.send(Server.roofs.add(cottage))
-  expect roofer.send(Server.roofs.set_picks(id, [Pick { lot: 1 }, Pick { lot: 2 }])).is_empty()
-  id
-}
-
-fn change_slopes(roofer: TestClient, id: Str, change: fn(edit List<Slope>)) {
-  var slopes: List<Slope> = copy cottage.slopes
-  change(edit slopes)
-  _ = roofer.send(Server.roofs.update(id, Edit.of(cottage, RoofDetails { ..cottage, slopes })))
-}
-
-// Each lot's rows on each slope.
-fn rows_of(plan: Plan) -> List<List<Int>> {
-  plan.loads.map(load => load.rows.map(rows => Int(rows)))
-}
+import ./offers
+import ./roofs { RoofDetails }
 
 test "a roof's slopes share its lots, and the ticks stay when one is removed" with scenarios {
   play(() => {
-    (_, ann) = (cottage_quarry(), joined("ann"))
+    (_, ann) = (quarry_with(cottage_lots), joined("ann"))
     id = add_cottage(ann)
     expect rows_of(plan_of(ann, id)) == [[4, 3], [10, 11]]
     change_slopes(ann, id, slopes => slopes.truncate(1))
@@ -94,7 +61,7 @@ test "a roof needs 1 to 8 slopes, each within the limits" with scenarios {
 
 test "an offer is refused if a slope isn't as the roofer saw it" with scenarios {
   play(() => {
-    (_, ann) = (cottage_quarry(), joined("ann"))
+    (_, ann) = (quarry_with(cottage_lots), joined("ann"))
     id = add_cottage(ann)
     offering = Server.offers.make(id, Seen.of(plan_of(ann, id)), 600.00, "")
 
@@ -108,7 +75,7 @@ test "an offer is refused if a slope isn't as the roofer saw it" with scenarios 
 
 test "an offer needs a row on some slope, but not on all" with scenarios {
   play(() => {
-    (quarry, ann) = (cottage_quarry(), joined("ann"))
+    (quarry, ann) = (quarry_with(cottage_lots), joined("ann"))
     id = add_cottage(ann)
     change_slopes(ann, id, slopes => slopes[0].measurements.width = 50_000)
     _ = ann.send(Server.roofs.set_picks(id, []))
@@ -123,12 +90,12 @@ test "an offer needs a row on some slope, but not on all" with scenarios {
 
 test "an offer goes by each lot's total, and is sold whole or not at all" with scenarios {
   play(() => {
-    (quarry, ann) = (cottage_quarry(), joined("ann"))
+    (quarry, ann) = (quarry_with(cottage_lots), joined("ann"))
     roof = add_cottage(ann)
     (id, since) = (offer_for(ann, roof, 600.00), checkpoint())
     for change in 0..3 {
       expect change_slopes(ann, roof, slopes => match change {
-        0 => slopes.push(Slope { id: 3, measurements: side })
+        0 => slopes.push(Slope { id: 3, measurements: usual_measurements })
         1 => slopes[1].measurements.lap = 80
         else => slopes.truncate(1)
       }) fails e and e.message.starts_with("This roof already has an offer")
@@ -164,10 +131,9 @@ test "an offer goes by each lot's total, and is sold whole or not at all" with s
 test "offers are rivals by their totals, and only one is sold when both are accepted at once"
     with scenarios {
   play(() => {
-    (quarry, ann, bo) = (cottage_quarry(), joined("ann"), joined("bo"))
+    (quarry, ann, bo) = (quarry_with(cottage_lots), joined("ann"), joined("bo"))
     slopes = one_slope(Measurements { width: 2_000, height: 1_300, lap: 75 })
-    porch = bo.send(Server.roofs.add(RoofDetails { name: "Porch", slopes }))
-    _ = bo.send(Server.roofs.set_picks(porch, [Pick { lot: 2 }]))
+    porch = add_roof_with(bo, RoofDetails { name: "Porch", slopes }, [2])
     ids = [offer_for(ann, add_cottage(ann), 600.00), offer_for(bo, porch, 90.00)]
     rivals = ids.map(id => quarry.send(Server.offers.one(id)).rivals.map(it => it.slates))
     expect rivals == [[80], [427]]
@@ -217,7 +183,7 @@ test "a roofer measures up to eight slopes, and each starts as the one before"
 
 test "a roofer adds a slope and removes others, but not the last" with scenarios, test_tabs {
   play(() => {
-    (_, ann) = (cottage_quarry(), joined("ann"))
+    (_, ann) = (quarry_with(cottage_lots), joined("ann"))
     id = add_cottage(ann)
     tab = ann.open_tab("/roofs/{id}")
     tab.click("Change measurements")
@@ -244,7 +210,7 @@ test "a roofer adds a slope and removes others, but not the last" with scenarios
 
 test "a mistake is shown at its slope, and what was typed stays" with scenarios, test_tabs {
   play(() => {
-    (_, ann) = (cottage_quarry(), joined("ann"))
+    (_, ann) = (quarry_with(cottage_lots), joined("ann"))
     tab = ann.open_tab("/roofs/{add_cottage(ann)}")
     tab.click("Change measurements")
     tab.type("Height (mm) of slope 1", "2500")
@@ -262,7 +228,7 @@ test "a mistake is shown at its slope, and what was typed stays" with scenarios,
 test "a slope that's removed on another device doesn't move an edit to the wrong slope"
     with scenarios, test_tabs {
   play(() => {
-    (_, ann) = (cottage_quarry(), joined("ann"))
+    (_, ann) = (quarry_with(cottage_lots), joined("ann"))
     id = add_cottage(ann)
     tab = ann.open_tab("/roofs/{id}")
     tab.click("Change measurements")
@@ -278,7 +244,7 @@ test "a slope that's removed on another device doesn't move an edit to the wrong
 
 test "a slope can be added once two devices have each removed one" with scenarios, test_tabs {
   play(() => {
-    (_, ann) = (cottage_quarry(), joined("ann"))
+    (_, ann) = (quarry_with(cottage_lots), joined("ann"))
     id = add_cottage(ann)
     (first, second) = (ann.open_tab("/roofs/{id}"), ann.open_tab("/roofs/{id}", browser: "phone"))
     for tab in [first, second] { tab.click("Change measurements") }
@@ -331,7 +297,7 @@ test "a slope can be added whatever two devices have done to the others" (steps:
     with scenarios, test_tabs {
   set_time_limit(2m)
   play(() => {
-    (_, ann) = (cottage_quarry(), joined("ann"))
+    (_, ann) = (quarry_with(cottage_lots), joined("ann"))
     id = add_cottage(ann)
     tab = ann.open_tab("/roofs/{id}")
     tab.click("Change measurements")
@@ -348,8 +314,10 @@ test "a slope can be added whatever two devices have done to the others" (steps:
           slopes.remove(if is_last { slopes.size - 1 } else { 0 })
         }
         :add => expect_slope_added(tab)
-        :add_elsewhere =>
-          slopes.push(Slope { id: 10 + number, measurements: Measurements { ..side, lap: number } })
+        :add_elsewhere => slopes.push(Slope {
+          id: 10 + number,
+          measurements: Measurements { ..usual_measurements, lap: number },
+        })
       }
 
       _ = ann.send(Server.roofs.update(id, Edit.of(saved, RoofDetails { ..saved, slopes })))
@@ -365,11 +333,11 @@ test "a slope can be added whatever two devices have done to the others" (steps:
 // Each slope's name, coverage and size, as they are above its drawing.
 fn headings(tab: BrowserTab) -> List<Text> { tab.texts(css(".slope-pictures .slope-heading > *")) }
 
-const side_size = "3,100 mm wide, 2,400 mm high, 75 mm lap"
+const usual_size = "3,100 mm wide, 2,400 mm high, 75 mm lap"
 
 test "the planner and the offer show each slope, and each lot once" with scenarios, test_tabs {
   play(() => {
-    (quarry, ann) = (cottage_quarry(), joined("ann"))
+    (quarry, ann) = (quarry_with(cottage_lots), joined("ann"))
     change_lot(quarry, 2, lot => lot.colour = :green)
     roof = add_cottage(ann)
     tab = if each(true, false) {
@@ -379,7 +347,7 @@ test "the planner and the offer show each slope, and each lot once" with scenari
     }
 
     expect headings(tab)
-      == ["South", "Fully covered", side_size, "North", "Fully covered", side_size]
+      == ["South", "Fully covered", usual_size, "North", "Fully covered", usual_size]
     expect tab.texts(css(".labels text"))
       == ["Countess · 4 rows", "Ladies · 10 rows", "Countess · 3 rows", "Ladies · 11 rows"]
     expect figures(tab) == ["None", "28", "427", "£630.70"] and tab.count(css(".course")) == 28
@@ -401,7 +369,7 @@ test "the planner and the offer show each slope, and each lot once" with scenari
 test "a slope is scheduled by its own measurements, with just the lots that it has"
     with scenarios, test_tabs {
   play(() => {
-    (_, ann) = (cottage_quarry(), joined("ann"))
+    (_, ann) = (quarry_with(cottage_lots), joined("ann"))
     (id, porch) = (add_cottage(ann), Measurements { width: 1_000, height: 900, lap: 100 })
     change_slopes(ann, id, slopes => slopes.push(Slope { id: 3, measurements: porch }))
     tab = ann.open_tab("/roofs/{id}")
@@ -416,7 +384,7 @@ test "a slope is scheduled by its own measurements, with just the lots that it h
 test "a roof with one slope left bare isn't called covered, and both sides see which"
     with scenarios, test_tabs {
   play(() => {
-    (quarry, ann) = (cottage_quarry(), joined("ann"))
+    (quarry, ann) = (quarry_with(cottage_lots), joined("ann"))
     (id, _, _) = (add_cottage(ann), add_cottage(ann), add_roof(ann, "Shed", [1, 2]))
     tab = ann.open_tab("/roofs/{id}")
     tab.type("Most rows from lot 1", "2")
@@ -433,7 +401,7 @@ test "a roof with one slope left bare isn't called covered, and both sides see w
     expect not tab.is_visible("Change measurements")
 
     tab.click("Roofs")
-    expect tab.texts(css(".card > .muted")) == ["1 slope, {side_size}", "2 slopes", "2 slopes"]
+    expect tab.texts(css(".card > .muted")) == ["1 slope, {usual_size}", "2 slopes", "2 slopes"]
     expect tab.count(css(".thumbnail > svg")) == 5
     expect tab.texts(css(".card .row")) == [
       "Fully covered £342.70",
@@ -447,7 +415,7 @@ test "a roof with one slope left bare isn't called covered, and both sides see w
     office.click("Cottage")
     office.resize(390, 800)
     expect headings(office)
-      == ["South", "Fully covered", side_size, "North", "25 mm uncovered", side_size]
+      == ["South", "Fully covered", usual_size, "North", "25 mm uncovered", usual_size]
     expect office.texts(css(".schedule .badge")) == ["Fully covered", "25 mm uncovered"]
     office.click("Accept")
     expect office.is_visible("Sell 452 slates for £610.00?")
@@ -457,7 +425,7 @@ test "a roof with one slope left bare isn't called covered, and both sides see w
 test "the chooser gives each lot's colour, and what the whole roof takes of it"
     with scenarios, test_tabs {
   play(() => {
-    (quarry, ann) = (cottage_quarry(), joined("ann"))
+    (quarry, ann) = (quarry_with(cottage_lots), joined("ann"))
     change_lot(
       quarry,
       list_lot(quarry, "Doubles", 300, 200, 1_000, 0.10),
@@ -487,7 +455,12 @@ test "an unticked lot counts rows of the widest slope that it can give one"
   porch = Slope { id: 3, measurements: Measurements { width: 1_000, height: 900, lap: 100 } }
 
   // Lot 1 is too few for a row of the barn, which takes 101.
-  barn = Slope { id: 4, name: "Barn", measurements: Measurements { ..side, width: 25_001 } }
+  barn = Slope {
+    id: 4,
+    name: "Barn",
+    measurements: Measurements { ..usual_measurements, width: 25_001 },
+  }
+
   (slopes, expected): (List<Slope>, List<Text>) = each(
     ([south, north, porch], ["Up to 7 rows on South", "Up to 25 rows on South"]),
     ([porch, north, south], ["Up to 7 rows on North", "Up to 25 rows on North"]),
@@ -495,7 +468,7 @@ test "an unticked lot counts rows of the widest slope that it can give one"
     ([south], ["Up to 7 rows", "Up to 25 rows"]),
   )
   play(() => {
-    (_, ann) = (cottage_quarry(), joined("ann"))
+    (_, ann) = (quarry_with(cottage_lots), joined("ann"))
     id = ann.send(Server.roofs.add(RoofDetails { ..cottage, slopes }))
     expect ann.open_tab("/roofs/{id}").texts(css(".lot-use small")) == expected
   })
@@ -503,7 +476,7 @@ test "an unticked lot counts rows of the widest slope that it can give one"
 
 test "a cheap mix covers every slope" with scenarios, test_tabs {
   play(() => {
-    (quarry, ann) = (cottage_quarry(), joined("ann"))
+    (quarry, ann) = (quarry_with(cottage_lots), joined("ann"))
     tab = ann.open_tab("/roofs/{add_cottage(ann)}")
     ticks = ["Use lot 1, Countess", "Use lot 2, Ladies"]
     for lot in ticks { tab.click(lot) }

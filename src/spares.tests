@@ -1,38 +1,24 @@
 // Spares for breakage, from asking for them to buying them.
-import calls { Edit, Seen }
+import calls { Seen }
 import tasks
 import test_tabs { BrowserTab, css }
 import server/scenarios { TestClient, checkpoint, last_as_reply, wait }
-import ../share/picks { Pick }
-import ../share/plan { Measurements, Plan, Slope, one_slope }
-import ../share/slates { Amount }
-import ../share/spares { SparesPercent }
-import ./account { joined, signed_in }
-import ./answers { accept_offer, accepting }
-import ./lots { change_lot, counts, list_lot, table_rows }
+import ../share/plan { Measurements, Slope }
+import ../share/samples { spares_of }
+import ./helpers {
+  accept_offer, accepting, add_cottage, add_cottage_with_spares, change_lot, cottage_lots, counts,
+  figures, joined, list_lot, offer_for, offer_for_porch, plan_of, quarry_with, set_spares,
+  signed_in, statuses, table_rows,
+}
+import ./lots
 import ./main { play }
-import ./offers { offer_for, statuses }
-import ./roofs { RoofDetails, figures, plan_of }
-import ./slopes { add_cottage, cottage_quarry }
-
-fn set_spares(roofer: TestClient, id: Str, spares_percent: SparesPercent) {
-  seen = roofer.send(Server.roofs.planner(id)).roof.details
-  _ = roofer.send(Server.roofs.update(id, Edit.of(seen, RoofDetails { ..seen, spares_percent })))
-}
-
-// Returns the id of a new cottage, which lays 91 of lot 1 and 336 of lot 2.
-pub fn cottage_at(roofer: TestClient, percent: SparesPercent) -> Text {
-  id = add_cottage(roofer)
-  set_spares(roofer, id, percent)
-  id
-}
-
-fn spares_of(plan: Plan) -> List<Int> { plan.loads.map(load => Int(load.spares)) }
+import ./offers
+import ./roofs { RoofDetails }
 
 test "an offer's spares are fixed, priced and sold with the rest" with scenarios {
   play(() => {
-    (quarry, ann) = (cottage_quarry(), joined("ann"))
-    roof = cottage_at(ann, 5)
+    (quarry, ann) = (quarry_with(cottage_lots), joined("ann"))
+    roof = add_cottage_with_spares(ann, 5)
     (id, since) = (offer_for(ann, roof, 640.00), checkpoint())
     expect set_spares(ann, roof, 1) fails e
       and e.message.starts_with("This roof already has an offer")
@@ -57,8 +43,8 @@ test "an offer's spares are fixed, priced and sold with the rest" with scenarios
 
 test "a lot with too few spares is sold to its last slate, and a restock adds none" with scenarios {
   play(() => {
-    (quarry, ann) = (cottage_quarry(), joined("ann"))
-    roof = cottage_at(ann, 10)
+    (quarry, ann) = (quarry_with(cottage_lots), joined("ann"))
+    roof = add_cottage_with_spares(ann, 10)
     id = offer_for(ann, roof, 640.00)
     expect ann.send(Server.offers.one(id)).warnings.shortages.is_empty()
     count = each(100, 200)
@@ -69,14 +55,6 @@ test "a lot with too few spares is sold to its last slate, and a restock adds no
   })
 }
 
-// This is for 64 slates of lot 2, which is all that the cottage's rows leave.
-pub fn offer_for_porch(roofer: TestClient, amount: Amount) -> Text {
-  slopes = one_slope(Measurements { width: 1_600, height: 1_300, lap: 75 })
-  porch = roofer.send(Server.roofs.add(RoofDetails { name: "Porch", slopes }))
-  _ = roofer.send(Server.roofs.set_picks(porch, [Pick { lot: 2 }]))
-  offer_for(roofer, porch, amount)
-}
-
 // The slates in each offer's rivals.
 fn rivals(quarry: TestClient, ids: [Text]) -> List<List<Int>> {
   ids.map(id => quarry.send(Server.offers.one(id)).rivals.map(it => it.slates))
@@ -84,8 +62,8 @@ fn rivals(quarry: TestClient, ids: [Text]) -> List<List<Int>> {
 
 test "spares alone can make two offers rivals" with scenarios {
   play(() => {
-    (quarry, ann) = (cottage_quarry(), joined("ann"))
-    roof = cottage_at(ann, 5)
+    (quarry, ann) = (quarry_with(cottage_lots), joined("ann"))
+    roof = add_cottage_with_spares(ann, 5)
     (anns, bos) = (offer_for(ann, roof, 640.00), offer_for_porch(joined("bo"), 70.00))
     expect rivals(quarry, [anns, bos]) == [[64], [449]]
     ann.send(Server.offers.withdraw(anns))
@@ -97,8 +75,11 @@ test "spares alone can make two offers rivals" with scenarios {
 
 test "one roofer's spares aren't sold to another at the same time" with scenarios {
   play(() => {
-    (quarry, ann) = (cottage_quarry(), joined("ann"))
-    ids = [offer_for(ann, cottage_at(ann, 5), 640.00), offer_for_porch(joined("bo"), 70.00)]
+    (quarry, ann) = (quarry_with(cottage_lots), joined("ann"))
+    ids = [
+      offer_for(ann, add_cottage_with_spares(ann, 5), 640.00),
+      offer_for_porch(joined("bo"), 70.00),
+    ]
     sales = ids.map(id => accepting(quarry, id))
     simulate(only: [], () => {
       codes = tasks.map_index(2, i => quarry.post_call(sales[i]).status())
@@ -110,8 +91,8 @@ test "one roofer's spares aren't sold to another at the same time" with scenario
 
 test "an offer is refused if its spares aren't those that the roofer saw" with scenarios {
   play(() => {
-    (quarry, ann) = (cottage_quarry(), joined("ann"))
-    id = cottage_at(ann, 5)
+    (quarry, ann) = (quarry_with(cottage_lots), joined("ann"))
+    id = add_cottage_with_spares(ann, 5)
     offering = Server.offers.make(id, Seen.of(plan_of(ann, id)), 640.00, "")
 
     // Neither changes a row.
@@ -176,7 +157,7 @@ test "a new roof starts at 0%, and blank means 0" with scenarios, test_tabs {
 
 test "the figures follow the percentage, and the ticks stay" with scenarios, test_tabs {
   play(() => {
-    (_, ann) = (cottage_quarry(), joined("ann"))
+    (_, ann) = (quarry_with(cottage_lots), joined("ann"))
     tab = ann.open_tab("/roofs/{add_cottage(ann)}")
     enter_spares(tab, "5")
     expect figures(tab) == ["None", "28", "449", "£663.60"]
@@ -201,8 +182,8 @@ test "a wrong percentage is shown at its field, and what was typed stays"
   }
 
   play(() => {
-    (_, ann) = (cottage_quarry(), joined("ann"))
-    id = cottage_at(ann, 5)
+    (_, ann) = (quarry_with(cottage_lots), joined("ann"))
+    id = add_cottage_with_spares(ann, 5)
     tab = ann.open_tab("/roofs/{id}")
     enter_spares(tab, typed)
     expect tab.texts(css(".field-error")) == [message]
@@ -217,8 +198,8 @@ fn allowance(tab: BrowserTab) -> List<Text> { tab.texts(css("section hgroup p"))
 test "the planner and the offer list each lot's spares, but don't lay them"
     with scenarios, test_tabs {
   play(() => {
-    (quarry, ann) = (cottage_quarry(), joined("ann"))
-    roof = cottage_at(ann, 5)
+    (quarry, ann) = (quarry_with(cottage_lots), joined("ann"))
+    roof = add_cottage_with_spares(ann, 5)
     tab = if each(true, false) {
       ann.open_tab("/roofs/{roof}")
     } else {
@@ -242,7 +223,7 @@ test "the planner and the offer list each lot's spares, but don't lay them"
 
 test "the page says that nothing is added for breakage at 0%" with scenarios, test_tabs {
   play(() => {
-    (_, ann) = (cottage_quarry(), joined("ann"))
+    (_, ann) = (quarry_with(cottage_lots), joined("ann"))
     expect allowance(ann.open_tab("/roofs/{add_cottage(ann)}"))
       == ["Spares are 0%. Nothing is added for breakage, or for a doubled row at the eaves."]
   })
@@ -250,9 +231,9 @@ test "the page says that nothing is added for breakage at 0%" with scenarios, te
 
 test "the chooser counts spares, from just the lots that give a row" with scenarios, test_tabs {
   play(() => {
-    (quarry, ann) = (cottage_quarry(), joined("ann"))
+    (quarry, ann) = (quarry_with(cottage_lots), joined("ann"))
     _ = list_lot(quarry, "Doubles", 300, 200, 1_000, 0.10)
-    tab = ann.open_tab("/roofs/{cottage_at(ann, 5)}")
+    tab = ann.open_tab("/roofs/{add_cottage_with_spares(ann, 5)}")
     tab.click("Use lot 3, Doubles")
     expect tab.texts(css(".lot-use > :first-child"))
       == ["96 of 100 slates", "353 of 400 slates", "0 of 1,000 slates"]
@@ -268,8 +249,8 @@ test "the chooser counts spares, from just the lots that give a row" with scenar
 test "the card, the offer, the list and the question before a sale all count spares"
     with scenarios, test_tabs {
   play(() => {
-    (quarry, ann) = (cottage_quarry(), joined("ann"))
-    _ = cottage_at(ann, 5)
+    (quarry, ann) = (quarry_with(cottage_lots), joined("ann"))
+    _ = add_cottage_with_spares(ann, 5)
     tab = ann.open_tab("/roofs")
     expect tab.texts(css(".card .row")) == ["Fully covered £663.60"]
     tab.click("Cottage")
@@ -299,8 +280,8 @@ test "both sides are told of a lot with too few spares, and fewer rows free them
     with scenarios, test_tabs {
   warning = "The rows leave too few slates for 10% spares. Lot 1 (Countess) gives 9 of 10 spares."
   play(() => {
-    (quarry, ann) = (cottage_quarry(), joined("ann"))
-    tab = ann.open_tab("/roofs/{cottage_at(ann, 10)}")
+    (quarry, ann) = (quarry_with(cottage_lots), joined("ann"))
+    tab = ann.open_tab("/roofs/{add_cottage_with_spares(ann, 10)}")
     expect tab.texts(css(".lot-use"))
       == ["100 of 100 slates 7 rows in all 9 of 10 spares", "370 of 400 slates 21 rows in all"]
     expect tab.is_visible("A lot's rows come first. Lower its “Most rows” to leave more spares.")

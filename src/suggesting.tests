@@ -1,25 +1,28 @@
 // "Suggest a cheap mix" on a roof for which it isn't the cheapest.
 import test_tabs { BrowserTab }
-import server/scenarios { TestClient }
+import server/scenarios
 import ../share/picks { Pick }
-import ../share/laying { unnamed }
 import ../share/plan { Measurements }
-import ./account { joined, signed_in }
-import ./lots { list_lot }
+import ../share/samples { lot_of, unnamed }
+import ../share/slates { Lot }
+import ./helpers { add_roof_with, figures, joined, list_lot, quarry_with, signed_in }
 import ./main { play }
-import ./roofs { RoofDetails, figures }
+import ./roofs { RoofDetails }
 
-// Returns the id of a new roof, for which these lots are ticked.
-fn add_hall(roofer: TestClient, lots: [Int]) -> Text {
-  quarry = signed_in("admin")
-  _ = list_lot(quarry, "Countess", 500, 250, 1_000, 3.80)
-  _ = list_lot(quarry, "Viscountess", 450, 250, 600, 0.90)
-  _ = list_lot(quarry, "Ladies", 400, 250, 1_900, 3.10)
-  sizes = [(6_000, 1_500), (8_000, 2_500), (3_000, 5_000)]
-  slopes = unnamed(sizes.map(((width, height)) => Measurements { width, height, lap: 75 }))
-  id = roofer.send(Server.roofs.add(RoofDetails { name: "Hall", slopes }))
-  _ = roofer.send(Server.roofs.set_picks(id, lots.map(lot => Pick { lot })))
-  id
+const hall_lots: List<Lot> = [
+  Lot { ..lot_of(1, 500, 250, 1_000), name: "Countess", price: 3.80 },
+  Lot { ..lot_of(2, 450, 250, 600), name: "Viscountess", price: 0.90 },
+  Lot { ..lot_of(3, 400, 250, 1_900), name: "Ladies", price: 3.10 },
+]
+
+// For this roof, the suggestion isn't the cheapest mix of those lots.
+const hall = RoofDetails {
+  name: "Hall",
+  slopes: unnamed([
+    Measurements { width: 6_000, height: 1_500, lap: 75 },
+    Measurements { width: 8_000, height: 2_500, lap: 75 },
+    Measurements { width: 3_000, height: 5_000, lap: 75 },
+  ]),
 }
 
 // What's uncovered, and the list price.
@@ -29,8 +32,8 @@ const kept = "Your mix costs less than the suggestion, so it's been kept."
 
 test "a mix that covers the roof for less than the suggestion is kept" with scenarios, test_tabs {
   play(() => {
-    ann = joined("ann")
-    id = add_hall(ann, [2, 3])
+    (_, ann) = (quarry_with(hall_lots), joined("ann"))
+    id = add_roof_with(ann, hall, [2, 3])
     tab = ann.open_tab("/roofs/{id}")
     tab.click("Suggest a cheap mix")
     expect outcome(tab) == ("None", "£1,780.00")
@@ -43,8 +46,8 @@ test "a mix that's barer or dearer is replaced, and Undo brings it back" with sc
   (lot, own): (Int, (Text, Text)) =
     each((2, ("On 2 slopes", "£540.00")), (1, ("None", "£3,283.20")))
   play(() => {
-    ann = joined("ann")
-    id = add_hall(ann, [lot])
+    (_, ann) = (quarry_with(hall_lots), joined("ann"))
+    id = add_roof_with(ann, hall, [lot])
     tab = ann.open_tab("/roofs/{id}")
     tab.click("Suggest a cheap mix")
     expect outcome(tab) == ("None", "£2,980.80") and not tab.is_visible(kept)

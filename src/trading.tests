@@ -1,18 +1,20 @@
 // Plays generated days at the quarry against both the server and a plain ledger, which uses none of
-// the server's code. Every slope is the shed in roofs.tests, and the lots are the stocked quarry's.
+// the server's code. Every slope has the usual measurements, and the lots are `three_lots`.
 import calls { Edit }
 import server/scenarios { TestClient, kill, start }
 import ../share/picks { Pick }
 import ../share/plan { Slope }
 import ../share/slates { LotDetails, Pounds }
 import ../share/spares { SparesPercent }
-import ./account { joined, signed_in }
-import ./answers { accepting }
-import ./lots { counts, stocked_quarry }
+import ./answers
+import ./helpers {
+  accepting, add_roof, counts, id_of, joined, offer_for, quarry_with, signed_in, three_lots,
+}
+import ./lots
 import ./main { play }
-import ./offers { Warnings, offer_for }
-import ./people { id_of }
-import ./roofs { RoofDetails, add_roof }
+import ./offers { Warnings }
+import ./people
+import ./roofs { RoofDetails }
 import ./state { Status }
 
 type Roofer = ann | bo
@@ -244,7 +246,7 @@ fn expect_agreement(market: Market, ledger: Ledger) {
 test "the server agrees with a plain ledger" (steps: Steps) with scenarios {
   set_time_limit(5m)
   play(() => {
-    (quarry, roofers) = (stocked_quarry(), Roofer.all.map(roofer => joined(roofer.name)))
+    (quarry, roofers) = (quarry_with(three_lots), Roofer.all.map(roofer => joined(roofer.name)))
     roof_ids = roofers.map(roofer => add_roof(roofer, "Shed", []))
     var market = Market { quarry, roofers, roof_ids }, ledger = Ledger {}
 

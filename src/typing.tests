@@ -2,11 +2,9 @@
 import calls { Edit }
 import test_tabs { BrowserTab }
 import server/scenarios { TestClient, wait }
-import ./account { joined }
-import ./answers { shed_offer }
-import ./lots { stocked_quarry }
+import ./helpers { add_roof, joined, quarry_with, shed_offer, three_lots }
+import ./lots
 import ./main { play }
-import ./roofs { add_roof }
 
 table Form     | field: Str {
   new_lot      | "Note for roofers"
@@ -40,7 +38,7 @@ test "what's being typed stays as a lot runs low, leaves the board and comes bac
   set_time_limit(2m)
   form = each(Form.all)
   play(() => {
-    (quarry, ann) = (stocked_quarry(), joined("ann"))
+    (quarry, ann) = (quarry_with(three_lots), joined("ann"))
     tab = open(form, quarry, ann, add_roof(ann, "Shed", [1, 3]), shed_offer("bo", [1]).1)
     tab.type(form.field, "2")
     var seen = quarry.send(Server.lots.board())[0].details()
