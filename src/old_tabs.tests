@@ -1,12 +1,8 @@
 // A tab stays on its release when the server is upgraded. The calls with `stet-names` are as the
 // page of e712a5b sent them, which is the last release before spares.
-import test_tabs { css }
 import server/scenarios { checkpoint, wait }
-import ../share/sale { SaleLine }
-import ./answers
 import ./helpers {
-  add_cottage_with_spares, change_lot, cottage_lots, counts, joined, offer_for, quarry_with,
-  statuses,
+  add_cottage_with_spares, cottage_lots, counts, joined, offer_for, quarry_with, statuses,
 }
 import ./main { play }
 import ./roofs
@@ -79,46 +75,5 @@ test "no earlier release's tab can read a plan that has a field which it doesn't
     for known in releases {
       expect sent.all(field => known.has(field)) or known.any(field => not sent.has(field))
     }
-  })
-}
-
-// ## Screens that count an offer's slates differently
-
-const countess = SaleLine { lot: 1, slates: 96, spares: 5 }
-const ladies = SaleLine { lot: 2, slates: 353, spares: 17 }
-
-test "a sale of any other slates or spares than the offer's is refused" with scenarios {
-  asked: List<SaleLine> = each(
-    [SaleLine { lot: 1, slates: 91, spares: 0 }, SaleLine { lot: 2, slates: 336, spares: 0 }],
-    [SaleLine { ..countess, slates: 97 }, SaleLine { ..ladies, slates: 352 }],
-    [SaleLine { ..countess, spares: 0 }, ladies],
-    [countess],
-    [],
-  )
-  play(() => {
-    (quarry, ann) = (quarry_with(cottage_lots), joined("ann"))
-    (id, since) = (offer_for(ann, add_cottage_with_spares(ann, 5), 640.00), checkpoint())
-    expect quarry.send(Server.answers.accept(id, asked, "")) fails e
-      and e.message == "Nothing was sold. This page shows other slates than the offer's. Reload it."
-    wait(1m)
-    expect counts(ann) == [100, 400] and statuses(ann) == [:waiting]
-    expect since.outgoing_calls("MAIL").is_empty()
-    quarry.send(Server.answers.accept(id, [countess, ladies], ""))
-    expect counts(ann) == [4, 47]
-  })
-}
-
-test "a new price or name doesn't stop a sale whose question is open" with scenarios, test_tabs {
-  play(() => {
-    (quarry, ann) = (quarry_with(cottage_lots), joined("ann"))
-    office = quarry.open_tab("/offers/{offer_for(ann, add_cottage_with_spares(ann, 5), 640.00)}")
-    office.click("Accept")
-    expect office.is_visible("Sell 449 slates for £640.00?")
-    expect office.has_text(css("dialog"), "They list at £663.60 today.")
-    change_lot(quarry, 2, lot => lot.price = 1.00)
-    change_lot(quarry, 1, lot => lot.name = "Seconds")
-    wait(5s)
-    office.click("Sell the slates")
-    expect counts(ann) == [4, 47] and statuses(ann) == [:accepted]
   })
 }

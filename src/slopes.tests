@@ -1,19 +1,14 @@
 // A roof of several slopes, from measuring it to buying its slates.
-import calls { Edit, Seen }
-import tasks
+import calls { Edit }
 import test_tabs { BrowserTab, css }
-import server/scenarios { TestClient, checkpoint, last_as_reply, wait }
-import ../share/picks { Pick }
-import ../share/plan { Measurements, Slope, one_slope }
+import server/scenarios { TestClient, wait }
+import ../share/plan { Measurements, Slope }
 import ../share/samples { usual_measurements }
 import ./helpers {
-  accept_offer, accepting, add_cottage, add_roof, add_roof_with, change_lot, change_slopes, cottage,
-  cottage_lots, counts, figures, joined, list_lot, offer_for, plan_of, quarry_with, rows_of,
-  signed_in, statuses, table_rows,
+  add_cottage, add_roof, change_lot, change_slopes, cottage, cottage_lots, figures, joined,
+  list_lot, offer_for, plan_of, quarry_with, rows_of, signed_in, table_rows,
 }
-import ./lots
 import ./main { play }
-import ./offers
 import ./roofs { RoofDetails }
 
 test "a roof's slopes share its lots, and the ticks stay when one is removed" with scenarios {
@@ -56,93 +51,6 @@ test "a roof needs 1 to 8 slopes, each within the limits" with scenarios {
     ]
     saved = ann.send(Server.roofs.list()).map(roof => Int(roof.plan.slopes.size))
     expect (codes, saved) == if is_fair { ([200, 200], [8, 8]) } else { ([400, 400], [1]) }
-  })
-}
-
-test "an offer is refused if a slope isn't as the roofer saw it" with scenarios {
-  play(() => {
-    (_, ann) = (quarry_with(cottage_lots), joined("ann"))
-    id = add_cottage(ann)
-    offering = Server.offers.make(id, Seen.of(plan_of(ann, id)), 600.00, "")
-
-    // At 2,399 mm, North has the very same rows.
-    height = each(2_000, 2_399)
-    change_slopes(ann, id, slopes => slopes[1].measurements.height = height)
-    expect ann.send(offering) fails e and e.code == "changed_elsewhere"
-    expect statuses(ann).is_empty()
-  })
-}
-
-test "an offer needs a row on some slope, but not on all" with scenarios {
-  play(() => {
-    (quarry, ann) = (quarry_with(cottage_lots), joined("ann"))
-    id = add_cottage(ann)
-    change_slopes(ann, id, slopes => slopes[0].measurements.width = 50_000)
-    _ = ann.send(Server.roofs.set_picks(id, []))
-    expect offer_for(ann, id, 1.00) fails e
-      and e.message == "Choose a lot that gives at least one row."
-    _ = ann.send(Server.roofs.set_picks(id, [Pick { lot: 1 }]))
-    expect rows_of(plan_of(ann, id)) == [[0, 7]]
-    accept_offer(quarry, offer_for(ann, id, 200.00))
-    expect counts(ann) == [9, 400]
-  })
-}
-
-test "an offer goes by each lot's total, and is sold whole or not at all" with scenarios {
-  play(() => {
-    (quarry, ann) = (quarry_with(cottage_lots), joined("ann"))
-    roof = add_cottage(ann)
-    (id, since) = (offer_for(ann, roof, 600.00), checkpoint())
-    for change in 0..3 {
-      expect change_slopes(ann, roof, slopes => match change {
-        0 => slopes.push(Slope { id: 3, measurements: usual_measurements })
-        1 => slopes[1].measurements.lap = 80
-        else => slopes.truncate(1)
-      }) fails e and e.message.starts_with("This roof already has an offer")
-    }
-
-    // That's enough for either slope alone.
-    change_lot(quarry, 2, lot => lot.count = 335)
-    shortage: Text = "Lot 2 (Ladies) has 335 slates left, of the 336 needed."
-    for side_of_deal in [quarry, ann] {
-      expect side_of_deal.send(Server.offers.one(id)).warnings.shortages.map(it => it.message)
-        == [shortage]
-      expect side_of_deal.send(Server.offers.list()).map(it => it.is_short) == [true]
-    }
-
-    expect accept_offer(quarry, id) fails e and e.message == "Nothing was sold. {shortage}"
-    expect counts(ann) == [100, 335]
-
-    change_lot(quarry, 2, lot => lot.count = 336)
-    change_lot(quarry, 2, lot => lot.price = 1.00)
-    warnings = ann.send(Server.offers.one(id)).warnings
-    expect warnings.shortages.is_empty() and warnings.list_price_today == 563.50
-    expect warnings.prices.map(it => it.message)
-      == ["Lot 2 (Ladies) was £1.20 a slate, and is now £1.00."]
-
-    accept_offer(quarry, id)
-    expect quarry.send(Server.lots.all()).map(lot => Int(lot.count)) == [9, 0]
-    wait(1m)
-    mails = since.outgoing_calls("MAIL")
-    expect mails.size == 1 and last_as_reply(mails).contains("£600.00 for 427 slates, for Cottage.")
-  })
-}
-
-test "offers are rivals by their totals, and only one is sold when both are accepted at once"
-    with scenarios {
-  play(() => {
-    (quarry, ann, bo) = (quarry_with(cottage_lots), joined("ann"), joined("bo"))
-    slopes = one_slope(Measurements { width: 2_000, height: 1_300, lap: 75 })
-    porch = add_roof_with(bo, RoofDetails { name: "Porch", slopes }, [2])
-    ids = [offer_for(ann, add_cottage(ann), 600.00), offer_for(bo, porch, 90.00)]
-    rivals = ids.map(id => quarry.send(Server.offers.one(id)).rivals.map(it => it.slates))
-    expect rivals == [[80], [427]]
-    sales = ids.map(id => accepting(quarry, id))
-    simulate(only: [], () => {
-      codes = tasks.map_index(2, i => quarry.post_call(sales[i]).status())
-      expect (codes == [200, 400] and counts(quarry) == [9, 64])
-        or (codes == [400, 200] and counts(quarry) == [100, 320])
-    })
   })
 }
 

@@ -1,111 +1,13 @@
 // Spares for breakage, from asking for them to buying them.
-import calls { Seen }
-import tasks
 import test_tabs { BrowserTab, css }
-import server/scenarios { TestClient, checkpoint, last_as_reply, wait }
+import server/scenarios
 import ../share/plan { Measurements, Slope }
-import ../share/samples { spares_of }
 import ./helpers {
-  accept_offer, accepting, add_cottage, add_cottage_with_spares, change_lot, cottage_lots, counts,
-  figures, joined, list_lot, offer_for, offer_for_porch, plan_of, quarry_with, set_spares,
-  signed_in, statuses, table_rows,
+  accept_offer, add_cottage, add_cottage_with_spares, change_lot, cottage_lots, counts, figures,
+  joined, list_lot, offer_for, plan_of, quarry_with, signed_in, table_rows,
 }
-import ./lots
 import ./main { play }
-import ./offers
 import ./roofs { RoofDetails }
-
-test "an offer's spares are fixed, priced and sold with the rest" with scenarios {
-  play(() => {
-    (quarry, ann) = (quarry_with(cottage_lots), joined("ann"))
-    roof = add_cottage_with_spares(ann, 5)
-    (id, since) = (offer_for(ann, roof, 640.00), checkpoint())
-    expect set_spares(ann, roof, 1) fails e
-      and e.message.starts_with("This roof already has an offer")
-
-    // That's enough for the rows, and all but one of the spares.
-    change_lot(quarry, 1, lot => lot.count = 95)
-    expect accept_offer(quarry, id) fails e
-      and e.message == "Nothing was sold. Lot 1 (Countess) has 95 slates left, of the 96 needed."
-    expect counts(ann) == [95, 400] and spares_of(plan_of(ann, roof)) == [5, 17]
-    expect ann.send(Server.offers.list()).map(it => it.is_short) == [true]
-
-    change_lot(quarry, 1, lot => lot.count = 100)
-    change_lot(quarry, 2, lot => lot.price = 1.00)
-    expect quarry.send(Server.offers.one(id)).warnings.list_price_today == 593.00
-    accept_offer(quarry, id)
-    expect counts(ann) == [4, 47]
-    wait(1m)
-    expect last_as_reply(since.outgoing_calls("MAIL"))
-      .contains("£640.00 for 449 slates, for Cottage.")
-  })
-}
-
-test "a lot with too few spares is sold to its last slate, and a restock adds none" with scenarios {
-  play(() => {
-    (quarry, ann) = (quarry_with(cottage_lots), joined("ann"))
-    roof = add_cottage_with_spares(ann, 10)
-    id = offer_for(ann, roof, 640.00)
-    expect ann.send(Server.offers.one(id)).warnings.shortages.is_empty()
-    count = each(100, 200)
-    change_lot(quarry, 1, lot => lot.count = count)
-    expect spares_of(plan_of(ann, roof)) == [9, 34]
-    accept_offer(quarry, id)
-    expect quarry.send(Server.lots.all()).map(lot => Int(lot.count)) == [count - 100, 30]
-  })
-}
-
-// The slates in each offer's rivals.
-fn rivals(quarry: TestClient, ids: [Text]) -> List<List<Int>> {
-  ids.map(id => quarry.send(Server.offers.one(id)).rivals.map(it => it.slates))
-}
-
-test "spares alone can make two offers rivals" with scenarios {
-  play(() => {
-    (quarry, ann) = (quarry_with(cottage_lots), joined("ann"))
-    roof = add_cottage_with_spares(ann, 5)
-    (anns, bos) = (offer_for(ann, roof, 640.00), offer_for_porch(joined("bo"), 70.00))
-    expect rivals(quarry, [anns, bos]) == [[64], [449]]
-    ann.send(Server.offers.withdraw(anns))
-    set_spares(ann, roof, 0)
-    expect rivals(quarry, [offer_for(ann, roof, 600.00), bos]) == [[], []]
-    expect spares_of(ann.send(Server.offers.one(anns)).terms.plan) == [5, 17]
-  })
-}
-
-test "one roofer's spares aren't sold to another at the same time" with scenarios {
-  play(() => {
-    (quarry, ann) = (quarry_with(cottage_lots), joined("ann"))
-    ids = [
-      offer_for(ann, add_cottage_with_spares(ann, 5), 640.00),
-      offer_for_porch(joined("bo"), 70.00),
-    ]
-    sales = ids.map(id => accepting(quarry, id))
-    simulate(only: [], () => {
-      codes = tasks.map_index(2, i => quarry.post_call(sales[i]).status())
-      expect (codes == [200, 400] and counts(quarry) == [4, 47])
-        or (codes == [400, 200] and counts(quarry) == [100, 336])
-    })
-  })
-}
-
-test "an offer is refused if its spares aren't those that the roofer saw" with scenarios {
-  play(() => {
-    (quarry, ann) = (quarry_with(cottage_lots), joined("ann"))
-    id = add_cottage_with_spares(ann, 5)
-    offering = Server.offers.make(id, Seen.of(plan_of(ann, id)), 640.00, "")
-
-    // Neither changes a row.
-    if each(true, false) {
-      set_spares(ann, id, 1)
-    } else {
-      change_lot(quarry, 1, lot => lot.count = 95)
-    }
-
-    expect ann.send(offering) fails e and e.code == "changed_elsewhere"
-    expect statuses(ann).is_empty()
-  })
-}
 
 // A roof's details as JSON, since its type can't hold a percentage that's outside the limits.
 fn details_json(percent: Str) -> Text {

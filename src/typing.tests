@@ -1,8 +1,8 @@
 // Every screen follows the board, and none may lose what someone is typing when that changes.
 import calls { Edit }
 import test_tabs { BrowserTab }
-import server/scenarios { TestClient, wait }
-import ./helpers { add_roof, joined, quarry_with, shed_offer, three_lots }
+import server/scenarios { TestClient, becomes_true, wait }
+import ./helpers { accept_offer, add_roof, change_lot, joined, quarry_with, shed_offer, three_lots }
 import ./lots
 import ./main { play }
 
@@ -49,5 +49,20 @@ test "what's being typed stays as a lot runs low, leaves the board and comes bac
       wait(5s)
       expect tab.value(form.field) == "2" and tab.is_focused(form.field)
     }
+  })
+}
+
+test "a sale that empties a lot doesn't lose what staff have typed about it"
+    with scenarios, test_tabs {
+  play(() => {
+    quarry = quarry_with(three_lots)
+    change_lot(quarry, 1, lot => lot.count = 91)
+    (office, (_, id)) = (quarry.open_tab("/"), shed_offer("ann", [1]))
+    office.click("Edit lot 1")
+    office.type("Note for roofers", "More are due in May")
+    accept_offer(quarry, id)
+    expect becomes_true(15s, () => office.is_visible("Off the board"))
+    expect office.value("Slates left") == "0"
+    expect office.value("Note for roofers") == "More are due in May"
   })
 }

@@ -1,8 +1,13 @@
+// The board, and staff listing and editing its lots.
+import calls { Edit }
+import tasks
 import test_tabs { css, open_tab }
-import server/scenarios { anonymous, wait }
+import server/scenarios { anonymous, becomes_true, wait }
 import ./helpers {
-  add_roof, change_lot, counts, joined, list_lot, quarry_with, signed_in, table_rows, three_lots,
+  accept_offer, accepting, add_roof, change_lot, counts, joined, list_lot, quarry_with, shed_offer,
+  signed_in, table_rows, three_lots,
 }
+import ./lots
 import ./main { play }
 import ./roofs
 
@@ -102,5 +107,60 @@ test "a visitor is shown what the board is for, and none of its lots" with scena
     tab = open_tab("/")
     expect tab.is_visible("A roof from odd lots") and tab.is_visible("Sign in")
     expect not tab.received_text().contains("Empress")
+  })
+}
+
+// ## Editing a lot as it sells
+
+test "a price that's changed from an old screen doesn't put sold slates back" with scenarios {
+  play(() => {
+    quarry = quarry_with(three_lots)
+    seen = quarry.send(Server.lots.board())[0].details()
+    accept_offer(quarry, shed_offer("ann", [1]).1)
+    var repriced = copy seen
+    repriced.price = 3.00
+    expect quarry.send(Server.lots.update(1, Edit.of(seen, repriced))) fails e
+      and e.code == "changed_elsewhere"
+    expect counts(quarry)[0] == 9
+  })
+}
+
+test "a lot is repriced as it's sold from, and doesn't get its slates back" with scenarios {
+  play(() => {
+    quarry = quarry_with(three_lots)
+    sale = accepting(quarry, shed_offer("ann", [1]).1)
+    seen = quarry.send(Server.lots.board())[0].details()
+    var repriced = copy seen
+    repriced.price = 3.00
+    simulate(only: [], () => {
+      codes = tasks.map_index(2, i => {
+        if i == 0 {
+          quarry.post_call(sale).status()
+        } else {
+          quarry.post_call(Server.lots.update(1, Edit.of(seen, repriced))).status()
+        }
+      })
+
+      lot = quarry.send(Server.lots.board())[0]
+      expect lot.count == 9
+      expect (codes == [200, 200] and lot.price == 3.00)
+        or (codes == [200, 400] and lot.price == 2.50)
+    })
+  })
+}
+
+test "a lot that's being repriced during a sale keeps both changes" with scenarios, test_tabs {
+  play(() => {
+    quarry = quarry_with(three_lots)
+    office = quarry.open_tab("/")
+    office.click("Edit lot 1")
+    office.type("Price each (£)", "3")
+    accept_offer(quarry, shed_offer("ann", [1]).1)
+    expect becomes_true(15s, () => office.value("Slates left") == "9")
+    office.click("Save")
+    expect office.has_text(css("dialog"), "changed")
+    office.click("Save")
+    expect table_rows(office, "Lots")[1]
+      == "Countess Lot 1 | Heather | 500 mm | 250 mm | 9 | £3.00 | "
   })
 }

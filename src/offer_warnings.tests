@@ -1,10 +1,12 @@
-// Staff correct a lot while an offer waits for its slates.
+// What both sides are told of a waiting offer, once its lots change or another offer wants them.
 import test_tabs { BrowserTab, css }
-import server/scenarios { becomes_true, checkpoint, wait }
+import server/scenarios { TestClient, becomes_true, checkpoint, wait }
 import ../share/picks { Pick }
+import ../share/samples { spares_of }
 import ./helpers {
-  accept_offer, add_roof, change_lot, counts, figures, joined, list_lot, mispriced_lots, offer_for,
-  offer_for_both, quarry_with, statuses, table_rows,
+  accept_offer, add_cottage_with_spares, add_roof, change_lot, cottage_lots, counts, figures,
+  joined, list_lot, mispriced_lots, offer_for, offer_for_both, offer_for_porch, quarry_with,
+  set_spares, shed_offer, statuses, table_rows, three_lots,
 }
 import ./main { play }
 import ./offers
@@ -14,6 +16,8 @@ import ./roofs
 fn warnings(tab: BrowserTab) -> List<Text> { tab.texts(css(".offer-card .alert p")) }
 
 const now_green = "Lot 1 (Countess) was Heather, and is now Sea green."
+
+// ## A lot is short, or another colour
 
 test "an offer can't be accepted while a lot is another colour, and can once that's put back"
     with scenarios, test_tabs {
@@ -98,6 +102,8 @@ test "a new name or note, or a change to a ticked lot that gives no slates, need
   })
 }
 
+// ## A price has changed
+
 test "a waiting offer shows today's prices beside its own, and is still sold for its amount"
     with scenarios, test_tabs {
   play(() => {
@@ -160,5 +166,50 @@ test "each changed price is shown, even if they cancel out, until it's put back"
     wait(5s)
     expect office.texts(css(".amount > *")) == ["£200.00", "£39.02 below list"]
     expect office.count(css(".offer-card .alert")) == 0
+  })
+}
+
+// ## Rival offers
+
+test "only staff are shown the offers that a sale would leave short" with scenarios, test_tabs {
+  play(() => {
+    quarry = quarry_with(three_lots)
+    (ann, anns) = shed_offer("ann", [1, 2])
+
+    // Bo wants Ann's Duchesses. There are just enough Countesses for Cy too, and Di has withdrawn.
+    _ = (shed_offer("bo", [2]), shed_offer("cy", [1]))
+    change_lot(quarry, 1, lot => lot.count = 182)
+    (di, dis) = shed_offer("di", [2])
+    di.send(Server.offers.withdraw(dis))
+
+    office = quarry.open_tab("/offers/{anns}")
+    expect office.is_visible("Accepting this would leave 1 other offer short")
+    expect office.texts(css(".rivals li")) == ["Shed bo, for 44 slates £100.00"]
+    expect ann.send(Server.offers.one(anns)).rivals.is_empty()
+
+    // An offer that's short already loses nothing by this sale.
+    change_lot(quarry, 3, lot => lot.count = 144)
+    _ = shed_offer("ed", [2, 3])
+    expect quarry.send(Server.offers.one(anns)).rivals.size == 2
+    change_lot(quarry, 3, lot => lot.count = 143)
+    expect quarry.send(Server.offers.one(anns)).rivals.size == 1
+  })
+}
+
+// The slates in each offer's rivals.
+fn rivals(quarry: TestClient, ids: [Text]) -> List<List<Int>> {
+  ids.map(id => quarry.send(Server.offers.one(id)).rivals.map(it => it.slates))
+}
+
+test "spares alone can make two offers rivals" with scenarios {
+  play(() => {
+    (quarry, ann) = (quarry_with(cottage_lots), joined("ann"))
+    roof = add_cottage_with_spares(ann, 5)
+    (anns, bos) = (offer_for(ann, roof, 640.00), offer_for_porch(joined("bo"), 70.00))
+    expect rivals(quarry, [anns, bos]) == [[64], [449]]
+    ann.send(Server.offers.withdraw(anns))
+    set_spares(ann, roof, 0)
+    expect rivals(quarry, [offer_for(ann, roof, 600.00), bos]) == [[], []]
+    expect spares_of(ann.send(Server.offers.one(anns)).terms.plan) == [5, 17]
   })
 }
