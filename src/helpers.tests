@@ -174,6 +174,13 @@ pub fn set_spares(roofer: TestClient, id: Str, spares_percent: SparesPercent) {
   _ = roofer.send(Server.roofs.update(id, Edit.of(seen, RoofDetails { ..seen, spares_percent })))
 }
 
+// The same, through the planner.
+pub fn enter_spares(tab: BrowserTab, typed: Str) {
+  tab.click("Change measurements")
+  tab.type("Spares (%)", typed)
+  tab.click("Save")
+}
+
 // This is for a cottage that hasn't been changed since it was added.
 pub fn change_slopes(roofer: TestClient, id: Str, change: fn(edit List<Slope>)) {
   var slopes: List<Slope> = copy cottage.slopes
