@@ -73,7 +73,7 @@ For today's calls:
 ## What's only tested
 - That the slopes take their turns at a lot in just the order that NOTES.md gives. share/laying.tests compares that with a slater who lays a row at a time.
 - That the percentage of spares changes no row, and that the page warns of a lot that gives too few.
-- That roofs and offers from before there were slopes open with one (test/upgrading.mjs), and those from before there were spares with 0% (test/upgrading_to_spares.mjs).
+- That roofs and offers from before there were slopes open with one (test/upgrading_to_slopes.mjs), and those from before there were spares with 0% (test/upgrading_to_spares.mjs).
 - That a tab from an earlier release is told to reload when it accepts, and can't read a plan (src/old_tabs.tests). Those tests replay an old tab's calls. That it then asks for a reload in place of the plan was only tried by hand.
 - Which lots, roofs and offers are listed, their order, and the warnings about short lots, colours, prices, disabled roofers and rival offers. src/trading.tests compares the board, the lists of offers and the warnings about lots with a plain ledger.
 - That a search lists each lot or offer that shows the words typed. src/searching.tests reads generated rows off the screen, and searches for each.
