@@ -314,6 +314,32 @@ test "a new price or name doesn't stop a sale whose question is open" with scena
   })
 }
 
+test "spares that empty both lots are sold, and take them off the board" with scenarios, test_tabs {
+  warning = "The rows leave too few slates for 25% spares. "
+    + "Lot 1 (Countess) gives 9 of 23 spares. Lot 2 (Ladies) gives 64 of 84 spares."
+  play(() => {
+    (quarry, ann) = (quarry_with(cottage_lots), joined("ann"))
+    roof = add_cottage_with_spares(ann, 25)
+    van = ann.open_tab("/roofs/{roof}", browser: "van")
+    van.click("Offer for these slates")
+    expect van.texts(css("section .too-few-spares")) == [warning]
+    expect van.texts(css("dialog .too-few-spares")) == [warning]
+    van.type("Your offer (£)", "730.00")
+    van.click("Send the offer")
+
+    office = quarry.open_tab("/offers")
+    office.click("Cottage")
+    office.click("Accept")
+    expect office.is_visible("Sell 500 slates for £730.00?")
+    office.click("Sell the slates")
+    van.click("Roofs")
+    expect counts(ann).is_empty()
+      and van.texts(css(".card .row")) == ["Fully covered Accepted £730.00"]
+    expect ann.send(Server.roofs.set_picks(roof, [])) fails e
+      and e.message == "You've already bought the slates for this roof."
+  })
+}
+
 // ## Once an offer is answered
 
 test "a bought roof keeps its plan, and a declined one shows why" with scenarios, test_tabs {

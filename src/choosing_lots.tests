@@ -167,6 +167,26 @@ test "the chooser gives each lot's colour, and what the whole roof takes of it"
   })
 }
 
+test "a lot that wasn't needed takes over from one that has none left" with scenarios, test_tabs {
+  play(() => {
+    (quarry, ann) = (quarry_with(cottage_lots), joined("ann"))
+    _ = list_lot(quarry, "Viscountess", 457, 229, 12, 2.50)
+    _ = list_lot(quarry, "Doubles", 300, 200, 1_000, 0.10)
+    tab = ann.open_tab("/roofs/{add_cottage(ann)}")
+    uses = css(".lot-use small")
+    expect tab.texts(uses)
+      == ["7 rows in all", "Too few for a row", "21 rows in all", "Up to 62 rows on South"]
+    tab.click("Use lot 4, Doubles")
+    expect tab.texts(uses)[3] == "Not needed"
+
+    change_lot(quarry, 1, lot => lot.count = 0)
+    wait(5s)
+    expect tab.is_checked("Use lot 1, Countess") and tab.texts(uses)[0] == "None left"
+    expect tab.texts(css(".lot-use"))[3] == "112 of 1,000 slates 7 rows in all"
+    expect figures(tab) == ["None", "32", "512", "£491.20"]
+  })
+}
+
 test "an unticked lot counts rows of the widest slope that it can give one"
     with scenarios, test_tabs {
   (south, north) = (cottage.slopes[0], cottage.slopes[1])

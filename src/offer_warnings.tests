@@ -4,9 +4,9 @@ import server/scenarios { TestClient, becomes_true, checkpoint, wait }
 import ../share/picks { Pick }
 import ../share/samples { spares_of }
 import ./helpers {
-  accept_offer, add_cottage_with_spares, add_roof, change_lot, cottage_lots, counts, figures,
-  joined, list_lot, mispriced_lots, offer_for, offer_for_both, offer_for_porch, quarry_with,
-  set_spares, shed_offer, statuses, table_rows, three_lots,
+  accept_offer, add_cottage, add_cottage_with_spares, add_roof, change_lot, cottage_lots, counts,
+  figures, joined, list_lot, mispriced_lots, offer_for, offer_for_both, offer_for_porch,
+  quarry_with, set_spares, shed_offer, statuses, table_rows, three_lots,
 }
 import ./main { play }
 import ./offers
@@ -166,6 +166,42 @@ test "each changed price is shown, even if they cancel out, until it's put back"
     wait(5s)
     expect office.texts(css(".amount > *")) == ["£200.00", "£39.02 below list"]
     expect office.count(css(".offer-card .alert")) == 0
+  })
+}
+
+test "a lot's count, colour and price each get a warning, until the offer is declined"
+    with scenarios, test_tabs {
+  play(() => {
+    (quarry, ann) = (quarry_with(cottage_lots), joined("ann"))
+    roof = add_cottage(ann)
+    id = offer_for(ann, roof, 600.00)
+    change_lot(quarry, 1, lot => {
+      lot.count = 90
+      lot.colour = :rustic
+      lot.price = 2.00
+    })
+
+    office = quarry.open_tab("/offers", browser: "office")
+    expect table_rows(office, "Offers") == [
+      "Cottage | ann | now | 427 | £630.70 £585.20 today | £600.00 | Short of slates Colour changed",
+    ]
+    office.click("Cottage")
+    short = "Lot 1 (Countess) has 90 slates left, of the 91 needed."
+    rustic = "Lot 1 (Countess) was Heather, and is now Rustic."
+    expect warnings(office)
+      == [short, rustic, "Lot 1 (Countess) was £2.50 a slate, and is now £2.00."]
+    expect office.is_visible("£14.80 above today's list") and office.is_disabled("Accept")
+    expect accept_offer(quarry, id) fails e and e.message == "Nothing was sold. {short} {rustic}"
+
+    office.type("Reply to ann", "Those are gone")
+    office.click("Decline")
+    expect warnings(office).is_empty() and office.is_visible("£30.70 below list")
+    expect figures(office) == ["None", "28", "427", "£630.70"]
+    van = ann.open_tab("/roofs/{roof}", browser: "van")
+    expect van.is_visible("The quarry declined your offer of £600.00. They said: “Those are gone”")
+    expect van.texts(css(".lot-use strong")) == ["78 of 90 slates", "352 of 400 slates"]
+    van.click("Roofs")
+    expect van.texts(css(".card .row")) == ["Fully covered Declined £578.40"]
   })
 }
 

@@ -44,6 +44,9 @@ test "the board is searched by its colours, numbers, sizes and prices" with scen
     expect search(tab, "grey") == ["Duchess", "Viscountess"] and search(tab, "Rustic").is_empty()
     for words in ["500 mm", "£2.50"] { expect search(tab, words) == ["Countess"] }
     expect search(tab, "Lot 1").has("Countess")
+
+    // A column's heading isn't one of a row's words.
+    expect search(tab, "250 mm") == ["Countess"] and search(tab, "width 250").is_empty()
   })
 }
 

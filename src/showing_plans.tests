@@ -155,6 +155,24 @@ test "a roof with one slope left bare isn't called covered, and both sides see w
   })
 }
 
+test "two bare slopes are counted, and each is named before an offer" with scenarios, test_tabs {
+  play(() => {
+    (_, ann) = (quarry_with(cottage_lots), joined("ann"))
+    tab = ann.open_tab("/roofs/{add_cottage(ann)}")
+    tab.type("Most rows from lot 1", "1")
+    tab.press("tab")
+    rows = css(".schedule tbody tr > :nth-child(2)")
+    expect tab.texts(rows) == ["1", "2 to 14", "1", "2 to 13"]
+    expect figures(tab) == ["On 2 slopes", "27", "426", "£545.00"]
+    tab.click("Offer for these slates")
+    expect tab.is_visible(
+      "These slates leave 75 mm uncovered on South, and 237.5 mm uncovered on North."
+    )
+    tab.visit("/roofs")
+    expect tab.texts(css(".card .row")) == ["Uncovered height on 2 slopes £545.00"]
+  })
+}
+
 // ## Spares
 
 // What's said under "Slates for the whole roof".

@@ -6,8 +6,8 @@ import ../share/plan { Measurements, Slope }
 import ../share/samples { lot_of, unnamed }
 import ../share/slates { Lot }
 import ./helpers {
-  add_cottage, add_roof, add_roof_with, change_lot, cottage_lots, figures, joined, list_lot,
-  quarry_with, signed_in, three_lots,
+  add_cottage, add_roof, add_roof_with, change_lot, cottage, cottage_lots, figures, joined,
+  list_lot, quarry_with, signed_in, three_lots,
 }
 import ./main { play }
 import ./roofs { RoofDetails }
@@ -81,6 +81,26 @@ test "a cheap mix covers every slope" with scenarios, test_tabs {
     expect not ticks.any(lot => tab.is_checked(lot))
       and figures(tab) == ["None", "44", "704", "£70.40"]
     expect tab.texts(css(".labels text")) == ["Doubles · 22 rows", "Doubles · 22 rows"]
+  })
+}
+
+test "the ticks stay if they're the suggestion already, or no lot can give a row"
+    with scenarios, test_tabs {
+  play(() => {
+    (quarry, ann) = (quarry_with(cottage_lots), joined("ann"))
+    id = add_roof_with(ann, cottage, [])
+    tab = ann.open_tab("/roofs/{id}")
+    for _ in 0..2 { tab.click("Suggest a cheap mix") }
+    expect tab.is_visible("That mix is already picked.")
+    expect figures(tab) == ["None", "28", "430", "£617.40"]
+
+    change_lot(quarry, 1, lot => lot.count = 12)
+    change_lot(quarry, 2, lot => lot.count = 15)
+    wait(5s)
+    tab.click("Suggest a cheap mix")
+    expect tab.has_text(css("body"), "No lot on the board can give this roof a row.")
+    expect ann.send(Server.roofs.planner(id)).picks
+      == [Pick { lot: 2 }, Pick { lot: 1, row_limit: 3 }]
   })
 }
 
