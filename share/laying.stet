@@ -11,26 +11,26 @@ import ./spares { SparesPercent, spares_wanted }
 pub data Choice { lot: Lot, row_limit: RowCount? = none }
 
 // How many complete rows a lot has the slates for, if they all went on this slope.
-pub fn rows_in_lot(roof: Measurements, lot: Lot) -> Int {
+pub fn rows_in_lot(measurements: Measurements, lot: Lot) -> Int {
   claim 0 <= result <= lot.count
-  claim if lot.slate.length <= roof.lap {
+  claim if lot.slate.length <= measurements.lap {
     result == 0
   } else {
-    result * roof.slates_per_row(lot.slate)
+    result * measurements.slates_per_row(lot.slate)
       <= lot.count
-      < (result + 1) * roof.slates_per_row(lot.slate)
+      < (result + 1) * measurements.slates_per_row(lot.slate)
   }
 
-  if lot.slate.length <= roof.lap { return 0 }
-  lot.count / roof.slates_per_row(lot.slate)
+  if lot.slate.length <= measurements.lap { return 0 }
+  lot.count / measurements.slates_per_row(lot.slate)
 }
 
-pub fn Choice.rows_available(self, roof: Measurements) -> Int {
+pub fn Choice.rows_available(self, measurements: Measurements) -> Int {
   // Only the lot's slates or the roofer's limit can hold back a row.
-  claim result == rows_in_lot(roof, @lot) or (@row_limit is some(most) and result == most)
-  claim result <= rows_in_lot(roof, @lot) and result <= (@row_limit else result)
+  claim result == rows_in_lot(measurements, @lot) or (@row_limit is some(most) and result == most)
+  claim result <= rows_in_lot(measurements, @lot) and result <= (@row_limit else result)
 
-  rows = rows_in_lot(roof, @lot)
+  rows = rows_in_lot(measurements, @lot)
   if @row_limit is some(limit) { min(rows, limit) } else { rows }
 }
 
@@ -77,10 +77,11 @@ spec fn goes_below(number: Int, slate: Slate, load: Load) -> Bool {
 
 // Whether a lot that has given this load has no more rows for the slope at `at`.
 spec fn has_no_more(choice: Choice, load: Load, slopes: Slopes, at: Int) -> Bool {
-  roof = slopes[at].measurements
-  load.slate.length <= roof.lap
+  measurements = slopes[at].measurements
+  load.slate.length <= measurements.lap
     or choice.row_limit == load.rows[at]
-    or choice.lot.count - slates_on(load, slopes, slopes.size) < roof.slates_per_row(load.slate)
+    or choice.lot.count - slates_on(load, slopes, slopes.size)
+      < measurements.slates_per_row(load.slate)
 }
 
 // Whether the lot has no more rows for the slope at `at`, either after its load or to begin with.
@@ -143,21 +144,22 @@ pub fn heights(slopes: Slopes) -> List<Millimetres> {
 }
 
 // What a slope would take from a lot that it had to itself.
-fn share_for(choice: Choice, roof: Measurements, bare: Millimetres) -> Share {
-  claim result.rows == 0 and result.per_row == roof.slates_per_row(choice.lot.slate)
-  claim result.wanted <= choice.rows_available(roof)
-  claim result.wanted == 0 or roof.gauge(choice.lot.slate).units * (result.wanted - 1) < bare.units
-  claim result.wanted == choice.rows_available(roof)
-    or roof.gauge(choice.lot.slate).units * result.wanted >= bare.units
+fn share_for(choice: Choice, measurements: Measurements, bare: Millimetres) -> Share {
+  claim result.rows == 0 and result.per_row == measurements.slates_per_row(choice.lot.slate)
+  claim result.wanted <= choice.rows_available(measurements)
+  claim result.wanted == 0
+    or measurements.gauge(choice.lot.slate).units * (result.wanted - 1) < bare.units
+  claim result.wanted == choice.rows_available(measurements)
+    or measurements.gauge(choice.lot.slate).units * result.wanted >= bare.units
 
-  available = choice.rows_available(roof)
+  available = choice.rows_available(measurements)
   wanted = if bare <= 0.0 or available == 0 {
     0
   } else {
-    min(available, rows_to_climb(bare, roof.gauge(choice.lot.slate)))
+    min(available, rows_to_climb(bare, measurements.gauge(choice.lot.slate)))
   }
 
-  Share { per_row: roof.slates_per_row(choice.lot.slate), wanted }
+  Share { per_row: measurements.slates_per_row(choice.lot.slate), wanted }
 }
 
 // Shares one lot out among the slopes, and takes what it climbs off their bare heights.

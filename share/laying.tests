@@ -1,14 +1,15 @@
 import ./plan { one_slope }
 import ./samples {
-  SmallLot, SmallRoof, SmallSlopes, choices_of, countess, ladies, lot_of, spares_of, unnamed,
+  SmallLot, SmallSlope, SmallSlopes, choices_of, countess, ladies, lot_of, spares_of, unnamed,
   usual_measurements,
 }
 import ./slates { Pounds }
-import ./slope_plan { slopes_of }
+import ./laid_slope { slopes_of }
 
 // Each lot and its rows on a roof of one slope, from the eaves up.
-fn laid(roof: Measurements, lots: [Lot]) -> List<(Int, Int)> {
-  lay(one_slope(roof), lots.map(lot => Choice { lot })).loads.map(it => (it.lot, Int(it.rows[0])))
+fn laid(measurements: Measurements, lots: [Lot]) -> List<(Int, Int)> {
+  lay(one_slope(measurements), lots.map(lot => Choice { lot })).loads
+    .map(it => (it.lot, Int(it.rows[0])))
 }
 
 test "a roof that was worked out by hand" {
@@ -38,8 +39,8 @@ test "two lots of one size don't share a row" {
 }
 
 test "a slate that's no longer than the lap gives no rows" {
-  roof = Measurements { ..usual_measurements, lap: 200 }
-  expect laid(roof, [lot_of(1, each(150, 200), 100, 5_000)]).is_empty()
+  measurements = Measurements { ..usual_measurements, lap: 200 }
+  expect laid(measurements, [lot_of(1, each(150, 200), 100, 5_000)]).is_empty()
 }
 
 test "of equal lengths the wider goes lower, and then the older" {
@@ -125,64 +126,64 @@ test "a lot that can't give all its spares keeps its rows, and gives what it has
 // ## Against a slater who lays one slate at a time
 
 // Returns each row's lot and slates, and twice the height that's left.
-fn lay_slowly(roof: Measurements, choices: [Choice]) -> (List<(Int, Int)>, Int) {
+fn lay_slowly(measurements: Measurements, choices: [Choice]) -> (List<(Int, Int)>, Int) {
   var rows = List<(Int, Int)>(), twice_height = 0
-  for length in reverse roof.lap + 1..=1_200 {
+  for length in reverse measurements.lap + 1..=1_200 {
     same_length = choices.filter(it => it.lot.slate.length == length)
     for choice in same_length.sorted_by(it => -it.lot.slate.width) {
-      var pile = Int(choice.lot.count), rows_wanted = Int(choice.row_limit else 100_000)
-      while twice_height < 2 * roof.height and rows_wanted > 0 {
+      var left = Int(choice.lot.count), rows_wanted = Int(choice.row_limit else 100_000)
+      while twice_height < 2 * measurements.height and rows_wanted > 0 {
         var slates = 0
-        while slates * choice.lot.slate.width < roof.width { slates += 1 }
-        if slates > pile { break }
+        while slates * choice.lot.slate.width < measurements.width { slates += 1 }
+        if slates > left { break }
         rows.push((choice.lot.number, slates))
-        pile -= slates
+        left -= slates
         rows_wanted -= 1
-        twice_height += length - roof.lap
+        twice_height += length - measurements.lap
       }
     }
   }
 
-  (rows, max(0, 2 * roof.height - twice_height))
+  (rows, max(0, 2 * measurements.height - twice_height))
 }
 
 // Each row's lot and slates, as the page has them.
 fn rows_on(plan: Plan, at: Int) -> List<(Int, Int)> {
   slope = slopes_of(plan)[at]
   slope.bands.flat_map(
-    band => List.filled(band.rows, (band.lot, band.slates(slope.roof) / band.rows))
+    band => List.filled(band.rows, (band.lot, band.slates(slope.measurements) / band.rows))
   )
 }
 
-test "a plan has the rows that a slater would lay" (small: SmallRoof, lots: List<SmallLot>) {
-  (roof, choices) = (small.measurements(), choices_of(lots))
-  plan = lay(one_slope(roof), choices.reversed())
-  (rows, twice_uncovered) = lay_slowly(roof, choices)
+test "a plan has the rows that a slater would lay" (small: SmallSlope, lots: List<SmallLot>) {
+  (measurements, choices) = (small.measurements(), choices_of(lots))
+  plan = lay(one_slope(measurements), choices.reversed())
+  (rows, twice_uncovered) = lay_slowly(measurements, choices)
   expect rows == rows_on(plan, 0)
   expect plan.uncovered(0) * 2 == millimetres(twice_uncovered)
 }
 
-// As `lay_slowly`, for each slope. The slater carries each pile from one slope to the next.
+// As `lay_slowly`, for each slope. The slater carries each lot from one slope to the next.
 fn lay_round_slowly(slopes: [Measurements], choices: [Choice]) -> List<(List<(Int, Int)>, Int)> {
   var rows = List.filled(slopes.size, List<(Int, Int)>())
   var twice_bare = slopes.map(slope => 2 * slope.height)
   for length in reverse 100..=1_200 {
     same_length = choices.filter(it => it.lot.slate.length == length)
     for choice in same_length.sorted_by(it => -it.lot.slate.width) {
-      var pile = Int(choice.lot.count)
+      var left = Int(choice.lot.count)
       loop {
-        pile_before = copy pile
+        left_before = copy left
         for at, slope in slopes {
           var slates = 0
           while slates * choice.lot.slate.width < slope.width { slates += 1 }
           is_at_limit = choice.row_limit == rows[at].count(row => row.0 == choice.lot.number)
-          if twice_bare[at] <= 0 or length <= slope.lap or slates > pile or is_at_limit { continue }
+          if twice_bare[at] <= 0 or length <= slope.lap or slates > left or is_at_limit { continue }
           rows[at].push((choice.lot.number, slates))
-          pile -= slates
+          left -= slates
           twice_bare[at] -= length - slope.lap
         }
 
-        if pile == pile_before { break }
+        if left == left_before { break }
       }
     }
   }

@@ -1,15 +1,15 @@
 // A plan says which rows go on a roof. laying.stet makes one, and an offer is for one.
 import json { Json }
-import ./sharing { Rows }
+import ./sharing { RowCountOrZero }
 import ./slates { Colour, Lot, Name, Pounds, Price, Slate, SlateCount }
 import ./spares { SparesPercent, spares_wanted }
 
-pub type RoofWidth = Int where 300 <= it <= 50_000, "Enter a width from 300 to 50,000 mm."
-pub type RoofHeight = Int where 300 <= it <= 20_000, "Enter a height from 300 to 20,000 mm."
+pub type SlopeWidth = Int where 300 <= it <= 50_000, "Enter a width from 300 to 50,000 mm."
+pub type SlopeHeight = Int where 300 <= it <= 20_000, "Enter a height from 300 to 20,000 mm."
 pub type Lap = Int where 0 <= it <= 300, "Enter a lap from 0 to 300 mm."
 
 // These are in millimetres, and `height` is along the slope.
-pub data Measurements { width: RoofWidth, height: RoofHeight, lap: Lap }
+pub data Measurements { width: SlopeWidth, height: SlopeHeight, lap: Lap }
 
 // `id` only tells one slope from another in the form that edits them.
 pub data Slope { key id: Int, name: Name? = none, measurements: Measurements }
@@ -43,7 +43,7 @@ pub fn Measurements.slates_per_row(self, slate: Slate) -> Int {
   (@width + slate.width - 1) / slate.width
 }
 
-// No lot has the slates for more rows than this.
+// At least one row, as in a roofer's limit on a lot, or a band on a slope.
 pub type RowCount = Int where 1 <= it <= 100_000, "Enter a whole number of rows, from 1 to 100,000."
 
 // What one lot gives the whole roof, and that lot as it was described when it was laid. `rows` has
@@ -55,11 +55,11 @@ pub data Load {
   colour: Colour,
   slate: Slate,
   price: Price,
-  rows: List<Rows>,
+  rows: List<RowCountOrZero>,
   spares: SlateCount = 0,
 }
 
-pub fn Load.new(lot: Lot, take rows: List<Rows>, spares: SlateCount = 0) -> Load {
+pub fn Load.new(lot: Lot, take rows: List<RowCountOrZero>, spares: SlateCount = 0) -> Load {
   claim result.lot == lot.number and result.slate == lot.slate and result.rows == rows
   claim result.name == lot.name and result.colour == lot.colour and result.price == lot.price
   claim result.spares == spares

@@ -24,11 +24,11 @@ pub fn spares_of(plan: Plan) -> List<Int> { plan.loads.map(load => Int(load.spar
 
 // These are small numbers, so that generated lots tie, run out and reach the ridge.
 pub data SmallLot { length: u8, width: u8, count: u8, row_limit: u8 }
-pub data SmallRoof { width: u8, height: u8, lap: u8 }
+pub data SmallSlope { width: u8, height: u8, lap: u8 }
 
-pub type SmallSlopes = List<SmallRoof> where 1 <= it.size <= 8
+pub type SmallSlopes = List<SmallSlope> where 1 <= it.size <= 8
 
-pub fn SmallRoof.measurements(self) -> Measurements {
+pub fn SmallSlope.measurements(self) -> Measurements {
   Measurements { width: 300 + Int(@width) * 7, height: 300 + Int(@height) * 25, lap: @lap }
 }
 

@@ -3,12 +3,13 @@ import ./slates { SlateCount }
 
 pub type SlatesPerRow = Int where 1 <= it <= 1_000
 
-// No lot has the slates for more rows than this.
-pub type Rows = Int where 0 <= it <= 100_000
+// The rows that a slope wants or gets from one lot, which may be none. No lot has the slates for
+// more than this.
+pub type RowCountOrZero = Int where 0 <= it <= 100_000
 
 // What a slope would take from a lot that had no end of slates, and the rows that it has been
 // given.
-pub data Share { per_row: SlatesPerRow, wanted: Rows, rows: Rows = 0 }
+pub data Share { per_row: SlatesPerRow, wanted: RowCountOrZero, rows: RowCountOrZero = 0 }
 
 pub spec fn Share.slates(self) -> Int { @rows * @per_row }
 

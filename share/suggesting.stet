@@ -6,9 +6,9 @@ import ./slates { Lot }
 import ./spares { SparesPercent }
 
 // What it costs to climb a slope with this lot, as a number that's only good for comparing.
-fn cost_of_climbing(roof: Measurements, lot: Lot) -> Int {
-  row_price = lot.price * roof.slates_per_row(lot.slate)
-  row_price.units * 1_000_000 / roof.gauge(lot.slate).units
+fn cost_of_climbing(measurements: Measurements, lot: Lot) -> Int {
+  row_price = lot.price * measurements.slates_per_row(lot.slate)
+  row_price.units * 1_000_000 / measurements.gauge(lot.slate).units
 }
 
 // The same for the whole roof, or none if the lot gives no slope a row. One that only fits some of
@@ -16,11 +16,11 @@ fn cost_of_climbing(roof: Measurements, lot: Lot) -> Int {
 fn cost_for_roof(slopes: Slopes, lot: Lot) -> i128? {
   var cost: i128 = 0, area = 0, area_fitted = 0
   for slope in slopes {
-    roof = slope.measurements
-    area += roof.width * roof.height
-    if rows_in_lot(roof, lot) == 0 { continue }
-    area_fitted += roof.width * roof.height
-    cost += cost_of_climbing(roof, lot) * roof.height
+    measurements = slope.measurements
+    area += measurements.width * measurements.height
+    if rows_in_lot(measurements, lot) == 0 { continue }
+    area_fitted += measurements.width * measurements.height
+    cost += cost_of_climbing(measurements, lot) * measurements.height
   }
 
   if area_fitted == 0 { none } else { cost * area / area_fitted }

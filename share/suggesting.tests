@@ -1,13 +1,13 @@
 import ./laying { rows_to_climb }
 import ./plan { millimetres, one_slope }
 import ./samples {
-  SmallLot, SmallRoof, SmallSlopes, choices_of, countess, ladies, lot_of, unnamed,
+  SmallLot, SmallSlope, SmallSlopes, choices_of, countess, ladies, lot_of, unnamed,
   usual_measurements,
 }
 import ./slates { Pounds }
 
 test "the cheapest way up is picked first, and a dearer lot only fills what's left" {
-  roof = Measurements { width: 1_000, height: 2_000, lap: 100 }
+  measurements = Measurements { width: 1_000, height: 2_000, lap: 100 }
 
   // A metre of climb costs £40 from lot 1, £25 from lot 2 and £50 from lot 3, though that has the
   // cheapest slates.
@@ -17,17 +17,19 @@ test "the cheapest way up is picked first, and a dearer lot only fills what's le
     Lot { ..lot_of(3, 300, 100, 1_000), price: 0.50 },
     Lot { ..lot_of(4, 100, 100, 1_000), price: 0.01 },
   ]
-  expect cheap_picks(one_slope(roof), lots) == [Pick { lot: 2 }, Pick { lot: 1, row_limit: 3 }]
+  expect cheap_picks(one_slope(measurements), lots)
+    == [Pick { lot: 2 }, Pick { lot: 1, row_limit: 3 }]
 }
 
 test "a suggestion covers as much as the whole board could" (
-  small: SmallRoof,
+  small: SmallSlope,
   board: List<SmallLot>,
 ) {
-  (roof, lots) = (small.measurements(), choices_of(board).map(choice => choice.lot))
+  (measurements, lots) = (small.measurements(), choices_of(board).map(choice => choice.lot))
   everything = lots.map(lot => Pick { lot: lot.number })
-  expect plan_for(one_slope(roof), cheap_picks(one_slope(roof), lots), lots).uncovered(0)
-    == plan_for(one_slope(roof), everything, lots).uncovered(0)
+  expect plan_for(one_slope(measurements), cheap_picks(one_slope(measurements), lots), lots)
+      .uncovered(0)
+    == plan_for(one_slope(measurements), everything, lots).uncovered(0)
 }
 
 // The lots of a generated board, at prices that have nothing to do with their sizes.
@@ -40,16 +42,17 @@ fn priced(board: [(SmallLot, u8)]) -> List<Lot> {
 }
 
 // The suggestion as it was when a roof had only one slope.
-fn picks_for_one_slope(roof: Measurements, lots: [Lot]) -> List<Pick> {
-  usable = lots.filter(lot => rows_in_lot(roof, lot) > 0)
+fn picks_for_one_slope(measurements: Measurements, lots: [Lot]) -> List<Pick> {
+  usable = lots.filter(lot => rows_in_lot(measurements, lot) > 0)
   by_cost = usable.sorted_by(lot => {
-    lot.price.units * roof.slates_per_row(lot.slate) * 1_000_000 / roof.gauge(lot.slate).units
+    lot.price.units * measurements.slates_per_row(lot.slate) * 1_000_000
+      / measurements.gauge(lot.slate).units
   })
 
-  var picks = List<Pick>(), bare = millimetres(roof.height)
+  var picks = List<Pick>(), bare = millimetres(measurements.height)
   for lot in by_cost {
     if bare <= 0.0 { break }
-    (gauge, possible) = (roof.gauge(lot.slate), rows_in_lot(roof, lot))
+    (gauge, possible) = (measurements.gauge(lot.slate), rows_in_lot(measurements, lot))
     needed = rows_to_climb(bare, gauge)
     is_limited = needed < possible and not picks.is_empty()
     picks.push(Pick {
@@ -64,11 +67,11 @@ fn picks_for_one_slope(roof: Measurements, lots: [Lot]) -> List<Pick> {
 }
 
 test "a roof of one slope gets the suggestion that it always did" (
-  small: SmallRoof,
+  small: SmallSlope,
   board: List<(SmallLot, u8)>,
 ) {
-  (roof, lots) = (small.measurements(), priced(board))
-  expect cheap_picks(one_slope(roof), lots) == picks_for_one_slope(roof, lots)
+  (measurements, lots) = (small.measurements(), priced(board))
+  expect cheap_picks(one_slope(measurements), lots) == picks_for_one_slope(measurements, lots)
 }
 
 // ## Several slopes

@@ -23,8 +23,8 @@ pub fn distance(length: Millimetres) -> Text {
   if tenths == 0 { "{whole} mm" } else { "{whole}.{tenths} mm" }
 }
 
-pub fn slope_size(roof: Measurements) -> Text {
-  "{roof.width.with_commas()} mm wide, {roof.height.with_commas()} mm high, {roof.lap} mm lap"
+pub fn slope_size(measurements: Measurements) -> Text {
+  "{measurements.width.with_commas()} mm wide, {measurements.height.with_commas()} mm high, {measurements.lap} mm lap"
 }
 
 pub fn roof_size(slopes: Slopes) -> Text {

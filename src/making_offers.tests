@@ -218,13 +218,13 @@ test "a roofer is told of a lot's new colour, and is stopped once" with scenario
 }
 
 // Lot 3 is ticked, but gives no row until another runs low.
-table Pile | number: Int | title: Str | size: Str {
-  countess | 1           | "Countess" | "500 × 250 mm"
-  ladies   | 2           | "Ladies"   | "400 × 200 mm"
-  doubles  | 3           | "Doubles"  | "300 × 200 mm"
+table StockedLot | number: Int | title: Str | size: Str {
+  countess       | 1           | "Countess" | "500 × 250 mm"
+  ladies         | 2           | "Ladies"   | "400 × 200 mm"
+  doubles        | 3           | "Doubles"  | "300 × 200 mm"
 }
 
-type Change = recolour(Pile, Colour) | run_low(Pile)
+type Change = recolour(StockedLot, Colour) | run_low(StockedLot)
 type Changes = List<Change> where it.size <= 6
 
 fn expect_told_of(changes: [Change]) {
@@ -243,17 +243,17 @@ fn expect_told_of(changes: [Change]) {
 
     for change in changes {
       match change {
-        :recolour(pile, colour) => change_lot(quarry, pile.number, lot => lot.colour = colour)
-        :run_low(pile) => change_lot(quarry, pile.number, lot => lot.count = 1)
+        :recolour(lot, colour) => change_lot(quarry, lot.number, it => it.colour = colour)
+        :run_low(lot) => change_lot(quarry, lot.number, it => it.count = 1)
       }
 
       wait(5s)
       var lines = List<Text>(), warnings = List<Text>()
       for load in plan_of(ann, roof).loads {
-        (pile, was, now) = (Pile.all[load.lot - 1], at_opening[load.lot - 1], load.colour)
-        lines.push("Lot {pile.number} · {pile.size} · {now.label}")
+        (lot, was, now) = (StockedLot.all[load.lot - 1], at_opening[load.lot - 1], load.colour)
+        lines.push("Lot {lot.number} · {lot.size} · {now.label}")
         if now != was {
-          warnings.push("Lot {pile.number} ({pile.title}) was {was.label}, and is now {now.label}.")
+          warnings.push("Lot {lot.number} ({lot.title}) was {was.label}, and is now {now.label}.")
         }
       }
 

@@ -2,7 +2,7 @@
 // would notice if a rule were weakened or removed. Each names the rule that it expects to break, so
 // that another can't stand in for it.
 import ../share/plan { Load, Measurements, Slope }
-import ../share/sharing { Rows }
+import ../share/sharing { RowCountOrZero }
 import ../share/slates { Colour, Slate }
 
 const duchess = Lot {
@@ -172,7 +172,7 @@ test "a new offer can't lay the same slates on two slopes, or leave a slope out"
   }))
 
   // Either slope alone would take eight rows, of the ten that the lot has.
-  (rows, is_fair): (List<Rows>, Bool) =
+  (rows, is_fair): (List<RowCountOrZero>, Bool) =
     each(([5, 5], true), ([8, 8], false), ([8, 2], false), ([8], false))
   plan = Plan { slopes: two_slopes[..rows.size], loads: [Load(duchess, rows)] }
   offer = Private("ann", Offer { terms: Terms { ..terms, roof_id: "hall", plan } })

@@ -116,7 +116,7 @@ test "the largest roof is suggested for and drawn" with scenarios, test_tabs {
     slopes = List.filled_by(8, id => Slope { id, measurements })
     tab = ann.open_tab("/roofs/{ann.send(Server.roofs.add(RoofDetails { name: "Keep", slopes }))}")
     tab.click("Suggest a cheap mix")
-    expect figures(tab) == expected and tab.count(css(".roof-drawing")) == 8
+    expect figures(tab) == expected and tab.count(css(".slope-drawing")) == 8
   })
 }
 

@@ -20,10 +20,10 @@ import ./state { Status }
 type Roofer = ann | bo
 
 // The lots are longest first. `climb` is a row's, in half millimetres.
-table Pile | number: Int | per_row: Int | climb: Int | pence: Int {
-  duchess  | 2           | 11           | 525        | 400
-  countess | 1           | 13           | 425        | 250
-  ladies   | 3           | 16           | 325        | 110
+table StockedLot | number: Int | per_row: Int | climb: Int | pence: Int {
+  duchess        | 2           | 11           | 525        | 400
+  countess       | 1           | 13           | 425        | 250
+  ladies         | 3           | 16           | 325        | 110
 }
 
 type Ending = accept | decline | withdraw
@@ -31,11 +31,11 @@ type Ending = accept | decline | withdraw
 type SlopeCount = Int where 1 <= it <= 8
 
 type Step =
-  | offer(Roofer, Pile, Pile)
+  | offer(Roofer, StockedLot, StockedLot)
   | close(offer: u8, Ending)
-  | recount(Pile, count: u8)
-  | recolour(Pile, is_green: Bool)
-  | reprice(Pile, is_doubled: Bool)
+  | recount(StockedLot, count: u8)
+  | recolour(StockedLot, is_green: Bool)
+  | reprice(StockedLot, is_doubled: Bool)
   | disable_and_enable(Roofer)
   | set_slopes(Roofer, count: SlopeCount)
   | set_spares(Roofer, percent: SparesPercent)
@@ -44,10 +44,10 @@ type Step =
 
 type Steps = List<Step> where it.size <= 20
 
-// These have an item for each Pile, as do a deal's `slates` and the ledger's `stock`.
+// These have an item for each StockedLot, as do a deal's `slates` and the ledger's `stock`.
 data Labels {
   is_green: List<Bool> = [false, false, false],
-  pence: List<Int> = Pile.all.map(pile => pile.pence),
+  pence: List<Int> = StockedLot.all.map(lot => lot.pence),
 }
 
 data Deal {
@@ -67,15 +67,15 @@ data Ledger {
   percents: List<Int> = [0, 0],      // of spares, for the same roofs
 }
 
-fn Ledger.slates_to_buy(self, roofer: Roofer, ticked: [Pile]) -> List<Int> {
+fn Ledger.slates_to_buy(self, roofer: Roofer, ticked: [StockedLot]) -> List<Int> {
   var slates: List<Int> = [0, 0, 0], heights = List.filled(@slope_counts[Int(roofer)], 0)
-  for at, pile in Pile.all {
+  for at, lot in StockedLot.all {
     // No slope takes more rounds than this.
     for _ in 0..15 {
       for edit height in heights {
-        if ticked.has(pile) and height < 4_800 and slates[at] + pile.per_row <= @stock[at] {
-          slates[at] += pile.per_row
-          height += pile.climb
+        if ticked.has(lot) and height < 4_800 and slates[at] + lot.per_row <= @stock[at] {
+          slates[at] += lot.per_row
+          height += lot.climb
         }
       }
     }
@@ -95,8 +95,9 @@ fn Ledger.is_fixed(self, roof_id: Str) -> Bool {
 
 // The numbers of the lots that a waiting deal takes slates from, of those that pass the test.
 fn Deal.lots_where(self, test: fn(Int) -> Bool) -> List<Int> {
-  piles = Pile.all.filter(it => @status is :waiting and @slates[Int(it)] > 0 and test(Int(it)))
-  piles.map(pile => pile.number)
+  taken =
+    StockedLot.all.filter(it => @status is :waiting and @slates[Int(it)] > 0 and test(Int(it)))
+  taken.map(lot => lot.number)
 }
 
 fn Ledger.short(self, deal: Deal) -> List<Int> {
@@ -112,7 +113,7 @@ fn Ledger.repriced(self, deal: Deal) -> List<Int> {
 }
 
 fn Deal.pence_at(self, labels: Labels) -> Int {
-  Pile.all.sum(pile => labels.pence[Int(pile)] * @slates[Int(pile)])
+  StockedLot.all.sum(lot => labels.pence[Int(lot)] * @slates[Int(lot)])
 }
 
 fn Ledger.pence_today(self, deal: Deal) -> Int? {
@@ -121,10 +122,10 @@ fn Ledger.pence_today(self, deal: Deal) -> Int? {
 
 data Market { quarry: TestClient, roofers: List<TestClient>, roof_ids: List<Text> }
 
-fn offer(market: Market, edit ledger: Ledger, roofer: Roofer, ticked: [Pile]) {
+fn offer(market: Market, edit ledger: Ledger, roofer: Roofer, ticked: [StockedLot]) {
   (client, roof_id) = (market.roofers[Int(roofer)], market.roof_ids[Int(roofer)])
-  on_board = Pile.all.filter(pile => ticked.has(pile) and ledger.stock[Int(pile)] > 0)
-  ticking = Server.roofs.set_picks(roof_id, on_board.map(pile => Pick { lot: pile.number }))
+  on_board = StockedLot.all.filter(lot => ticked.has(lot) and ledger.stock[Int(lot)] > 0)
+  ticking = Server.roofs.set_picks(roof_id, on_board.map(lot => Pick { lot: lot.number }))
   is_fixed = ledger.is_fixed(roof_id)
   if is_fixed {
     expect client.send(ticking) fails _
@@ -183,17 +184,17 @@ fn close(market: Market, edit ledger: Ledger, at: Int, ending: Ending) {
     client.send(call)
     ledger.deals[at].status = status
     if ending is :accept {
-      for pile, slates in deal.slates { ledger.stock[pile] -= slates }
+      for place, slates in deal.slates { ledger.stock[place] -= slates }
     }
   }
 }
 
-fn correct(quarry: TestClient, pile: Pile, change: fn(edit LotDetails)) {
+fn correct(quarry: TestClient, lot: StockedLot, change: fn(edit LotDetails)) {
   all = quarry.send(Server.lots.all())
-  seen = (all.first_where(lot => lot.number == pile.number) else panic("it's gone")).details()
+  seen = (all.first_where(it => it.number == lot.number) else panic("it's gone")).details()
   var details = copy seen
   change(edit details)
-  _ = quarry.send(Server.lots.update(pile.number, Edit.of(seen, details)))
+  _ = quarry.send(Server.lots.update(lot.number, Edit.of(seen, details)))
 }
 
 fn disable_and_enable(edit market: Market, edit ledger: Ledger, roofer: Roofer) {
@@ -229,7 +230,7 @@ fn expect_offers(user: TestClient, ledger: Ledger, deals: [Deal]) {
 }
 
 fn expect_agreement(market: Market, ledger: Ledger) {
-  as_listed = Pile.all.sorted_by(pile => pile.number).map(pile => ledger.stock[Int(pile)])
+  as_listed = StockedLot.all.sorted_by(lot => lot.number).map(lot => ledger.stock[Int(lot)])
   expect counts(market.roofers[0]) == as_listed.filter(count => count > 0)
   expect market.quarry.send(Server.offers.count_to_answer())
     == ledger.deals.count(deal => deal.status is :waiting)
@@ -259,18 +260,18 @@ test "the server agrees with a plain ledger" (steps: Steps) with scenarios {
       match step {
         :offer(roofer, one, other) => offer(market, edit ledger, roofer, [one, other])
         :close(at, ending) => close(market, edit ledger, Int(at) % ledger.deals.size, ending)
-        :recount(pile, count) => {
-          correct(market.quarry, pile, lot => lot.count = count)
-          ledger.stock[Int(pile)] = count
+        :recount(lot, count) => {
+          correct(market.quarry, lot, it => it.count = count)
+          ledger.stock[Int(lot)] = count
         }
-        :recolour(pile, is_green) => {
-          correct(market.quarry, pile, lot => lot.colour = if is_green { :green } else { :heather })
-          ledger.labels.is_green[Int(pile)] = is_green
+        :recolour(lot, is_green) => {
+          correct(market.quarry, lot, it => it.colour = if is_green { :green } else { :heather })
+          ledger.labels.is_green[Int(lot)] = is_green
         }
-        :reprice(pile, is_doubled) => {
-          pence = if is_doubled { pile.pence * 2 } else { pile.pence }
-          correct(market.quarry, pile, lot => lot.price = Pounds.units(pence))
-          ledger.labels.pence[Int(pile)] = pence
+        :reprice(lot, is_doubled) => {
+          pence = if is_doubled { lot.pence * 2 } else { lot.pence }
+          correct(market.quarry, lot, it => it.price = Pounds.units(pence))
+          ledger.labels.pence[Int(lot)] = pence
         }
         :disable_and_enable(roofer) => disable_and_enable(edit market, edit ledger, roofer)
         :set_slopes(roofer, count) => set_slopes(market, edit ledger, roofer, count)

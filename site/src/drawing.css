@@ -1,4 +1,4 @@
-.roof-drawing { display: block; width: 100%; max-height: var(--drawing-height, 28rem) }
+.slope-drawing { display: block; width: 100%; max-height: var(--drawing-height, 28rem) }
 
 .felt { fill: #f1e7d6 }
 .rafters { stroke: #dcc29b }

@@ -1,6 +1,6 @@
 // Draws a slope as it would look from straight above. One unit is a millimetre.
 import ../../share/plan { Measurements, Millimetres, millimetres }
-import ../../share/slope_plan { Band, SlopePlan }
+import ../../share/laid_slope { Band, LaidSlope }
 import ../../share/wording
 
 // Beyond this, a row is thinner than a pixel, so each band is drawn as one block.
@@ -12,11 +12,11 @@ const batten_spacing = 200
 // A band, with the distance up the slope and the number of rows that are below it.
 pub data Placed { band: Band, bottom: Millimetres, rows_below: Int }
 
-pub fn placed_bands(plan: SlopePlan) -> List<Placed> {
+pub fn placed_bands(slope: LaidSlope) -> List<Placed> {
   var placed = List<Placed>(), bottom: Millimetres = 0.0, rows_below = 0
-  for band in plan.bands {
+  for band in slope.bands {
     placed.push(Placed { band, bottom, rows_below })
-    bottom += band.climb(plan.roof)
+    bottom += band.climb(slope.measurements)
     rows_below += band.rows
   }
 
@@ -24,53 +24,55 @@ pub fn placed_bands(plan: SlopePlan) -> List<Placed> {
 }
 
 // SVG measures down from the ridge, and a plan measures up from the eaves.
-fn from_ridge(roof: Measurements, height: Millimetres) -> Millimetres {
-  millimetres(roof.height) - height
+fn from_ridge(measurements: Measurements, height: Millimetres) -> Millimetres {
+  millimetres(measurements.height) - height
 }
 
 pub view SlopeDrawing(
-  plan: SlopePlan,
+  slope: LaidSlope,
   has_labels: Bool = false,
   is_half_size: Bool = false,
   may_have_rows: Bool = true,
 ) {
-  live roof = plan.roof
-  live placed = placed_bands(plan)
+  live measurements = slope.measurements
+  live placed = placed_bands(slope)
 
-  // Lines and letters are sized by this, so that they look the same on any size of roof.
-  live unit = max(4, max(@roof.width, @roof.height * 3 / 2) / 100)
-  live has_rows = may_have_rows and plan.rows() <= most_rows_drawn
+  // Lines and letters are sized by this, so that they look the same on any size of slope.
+  live unit = max(4, max(@measurements.width, @measurements.height * 3 / 2) / 100)
+  live has_rows = may_have_rows and slope.rows() <= most_rows_drawn
 
   <svg
-    class="roof-drawing"
-    viewBox="{-@unit} {-2 * @unit} {@roof.width + 2 * @unit} {@roof.height + 4 * @unit}"
+    class="slope-drawing"
+    viewBox="{-@unit} {-2 * @unit} {@measurements.width + 2 * @unit} {@measurements.height + 4 * @unit}"
     role="img"
-    aria-label={description(plan)}
+    aria-label={description(slope)}
   >
     // An inner <svg> trims whatever passes the verges or the ridge.
-    <svg width={@roof.width} height={@roof.height}>
-      <Timbers roof={@roof}/>
-      for it in @placed key it.band.lot { <Rows roof={@roof} placed={it} has_rows={@has_rows}/> }
+    <svg width={@measurements.width} height={@measurements.height}>
+      <Timbers measurements={@measurements}/>
+      for it in @placed key it.band.lot {
+        <BandDrawing measurements={@measurements} placed={it} has_rows={@has_rows}/>
+      }
     </svg>
     <rect
       class="ridge"
       x={-@unit / 2}
       y={-2 * @unit}
-      width={@roof.width + @unit}
+      width={@measurements.width + @unit}
       height={2 * @unit}
       rx={@unit / 2}
     />
     <rect
       class="gutter"
       x={-@unit}
-      y={@roof.height}
-      width={@roof.width + 2 * @unit}
+      y={@measurements.height}
+      width={@measurements.width + 2 * @unit}
       height={@unit * 3 / 2}
       rx={@unit / 2}
     />
     if has_labels {
       <Labels
-        plan={plan}
+        slope={slope}
         placed={@placed}
         size={if is_half_size { @unit * 4 } else { @unit * 9 / 4 }}
       />
@@ -78,59 +80,65 @@ pub view SlopeDrawing(
   </svg>
 }
 
-fn description(plan: SlopePlan) -> Text {
-  "{plan.rows().with_noun("row", "rows")} from {plan.bands.size.with_noun("lot", "lots")}. "
-    + wording.coverage(plan.uncovered)
+fn description(slope: LaidSlope) -> Text {
+  "{slope.rows().with_noun("row", "rows")} from {slope.bands.size.with_noun("lot", "lots")}. "
+    + wording.coverage(slope.uncovered)
 }
 
 // The rafters and battens show wherever no slate covers them. Each set is one thick dashed line.
-view Timbers(roof: Measurements) {
-  <rect class="felt" width={roof.width} height={roof.height}/>
+view Timbers(measurements: Measurements) {
+  <rect class="felt" width={measurements.width} height={measurements.height}/>
   <path
     class="rafters"
-    d="M 0 {roof.height / 2} H {roof.width}"
-    stroke-width={roof.height}
+    d="M 0 {measurements.height / 2} H {measurements.width}"
+    stroke-width={measurements.height}
     stroke-dasharray="50 {rafter_spacing - 50}"
   />
   <path
     class="battens"
-    d="M {roof.width / 2} {roof.height} V 0"
-    stroke-width={roof.width}
+    d="M {measurements.width / 2} {measurements.height} V 0"
+    stroke-width={measurements.width}
     stroke-dasharray="30 {batten_spacing - 30}"
   />
 }
 
-view Rows(roof: Measurements, placed: Placed, has_rows: Bool) {
+view BandDrawing(measurements: Measurements, placed: Placed, has_rows: Bool) {
   live band = placed.band
-  live gauge = roof.gauge(@band.slate)
+  live gauge = measurements.gauge(@band.slate)
 
   <g class="band colour-{@band.colour.name}">
     <rect
-      y="{from_ridge(roof, placed.bottom + @band.climb(roof))}"
-      width={roof.width}
-      height="{@band.climb(roof)}"
+      y="{from_ridge(measurements, placed.bottom + @band.climb(measurements))}"
+      width={measurements.width}
+      height="{@band.climb(measurements)}"
     />
     if has_rows {
       for row in 0..@band.rows key row {
-        <Row
+        <RowDrawing
           number={placed.rows_below + row}
-          top={from_ridge(roof, placed.bottom + @gauge * (row + 1))}
+          top={from_ridge(measurements, placed.bottom + @gauge * (row + 1))}
           gauge={@gauge}
           slate_width={@band.slate.width}
-          roof_width={roof.width}
+          slope_width={measurements.width}
         />
       }
     }
     if placed.rows_below > 0 {
-      <path class="seam" d="M 0 {from_ridge(roof, placed.bottom)} H {roof.width}"/>
+      <path class="seam" d="M 0 {from_ridge(measurements, placed.bottom)} H {measurements.width}"/>
     }
   </g>
 }
 
-// A roof can have thousands of slates, so a row draws all of its own as three dashed lines that are
-// as thick as itself. Two vary the slates' shade, and the third has the joints.
-view Row(number: Int, top: Millimetres, gauge: Millimetres, slate_width: Int, roof_width: Int) {
-  live across = "M 0 {top + gauge.div(2, :down)} H {roof_width}"
+// A slope can have thousands of slates, so a row draws all of its own as three dashed lines that
+// are as thick as itself. Two vary the slates' shade, and the third has the joints.
+view RowDrawing(
+  number: Int,
+  top: Millimetres,
+  gauge: Millimetres,
+  slate_width: Int,
+  slope_width: Int,
+) {
+  live across = "M 0 {top + gauge.div(2, :down)} H {slope_width}"
   live joint = max(4, slate_width / 30)
 
   // Every other row starts half a slate along, so that the joints don't line up.
@@ -156,7 +164,7 @@ view Row(number: Int, top: Millimetres, gauge: Millimetres, slate_width: Int, ro
       stroke-dasharray="{@joint} {slate_width - @joint}"
       stroke-dashoffset={@stagger}
     />
-    <path class="edge" d="M 0 {top + gauge} H {roof_width}" stroke-width="{gauge.div(9, :down)}"/>
+    <path class="edge" d="M 0 {top + gauge} H {slope_width}" stroke-width="{gauge.div(9, :down)}"/>
   </g>
 }
 
@@ -164,29 +172,37 @@ fn dashes(slate_width: Int, runs: [Int]) -> Text {
   runs.map(slates => "{slates * slate_width}").join(" ")
 }
 
-view Labels(plan: SlopePlan, placed: List<Placed>, size: Int) {
-  live ridge = millimetres(plan.roof.height)
+view Labels(slope: LaidSlope, placed: List<Placed>, size: Int) {
+  live ridge = millimetres(slope.measurements.height)
 
   <g class="labels" font-size={size} stroke-width={max(1, size / 4)}>
     for it in placed key it.band.lot {
       <Label
-        roof={plan.roof}
+        measurements={slope.measurements}
         from={it.bottom}
-        to={min(@ridge, it.bottom + it.band.climb(plan.roof))}
+        to={min(@ridge, it.bottom + it.band.climb(slope.measurements))}
         size={size}
       >
         "{it.band.name} · {it.band.rows.with_noun("row", "rows")}"
       </Label>
     }
-    <Label roof={plan.roof} from={plan.climb} to={@ridge} size={size}>
-      "{wording.coverage(plan.uncovered)}"
+    <Label measurements={slope.measurements} from={slope.climb} to={@ridge} size={size}>
+      "{wording.coverage(slope.uncovered)}"
     </Label>
   </g>
 }
 
 // Names the part of the slope between two heights, if there's room for the words.
-view Label(roof: Measurements, from: Millimetres, to: Millimetres, size: Int, children: view()) {
+view Label(
+  measurements: Measurements,
+  from: Millimetres,
+  to: Millimetres,
+  size: Int,
+  children: view(),
+) {
   if to - from >= millimetres(size) {
-    <text x={roof.width / 2} y="{from_ridge(roof, (from + to).div(2, :down))}">children()</text>
+    <text x={measurements.width / 2} y="{from_ridge(measurements, (from + to).div(2, :down))}">
+      children()
+    </text>
   }
 }

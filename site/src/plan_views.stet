@@ -4,7 +4,7 @@ import extra/data_table { column }
 import extra/zoomable { Zoomable }
 import ../../share/plan { Millimetres, Plan }
 import ../../share/slates { Colour, Pounds, Slate }
-import ../../share/slope_plan { SlopePlan, slopes_of }
+import ../../share/laid_slope { LaidSlope, slopes_of }
 import ../../share/wording
 import ./drawing { SlopeDrawing, placed_bands }
 import ./lot_title { LotTitle }
@@ -21,7 +21,7 @@ pub view PlanPicture(plan: Plan) {
           <h2>{slope.name}</h2>
         </SlopeHeading>
         <Zoomable label={slope.name} class="plan-picture">
-          <SlopeDrawing plan={slope} has_labels is_half_size={@slopes.size > 1}/>
+          <SlopeDrawing slope={slope} has_labels is_half_size={@slopes.size > 1}/>
         </Zoomable>
       </div>
     }
@@ -46,14 +46,14 @@ pub view PlanPicture(plan: Plan) {
 }
 
 // The roof's own heading and figures already describe a slope that's alone.
-view SlopeHeading(slope: SlopePlan, is_alone: Bool, children: view()) {
+view SlopeHeading(slope: LaidSlope, is_alone: Bool, children: view()) {
   <div class="slope-heading">
     children()
     if not is_alone {
       <span class="badge" class.warning={slope.uncovered > 0.0}>
         {wording.coverage(slope.uncovered)}
       </span>
-      <small class="muted">{wording.slope_size(slope.roof)}</small>
+      <small class="muted">{wording.slope_size(slope.measurements)}</small>
     }
   </div>
 }
@@ -167,8 +167,8 @@ data Line {
 
 Line is fields.Fields
 
-fn lines_of(plan: SlopePlan) -> List<Line> {
-  placed_bands(plan).map(placed => {
+fn lines_of(slope: LaidSlope) -> List<Line> {
+  placed_bands(slope).map(placed => {
     band = placed.band
     (first, last) = (placed.rows_below + 1, placed.rows_below + band.rows)
     Line {
@@ -177,12 +177,12 @@ fn lines_of(plan: SlopePlan) -> List<Line> {
       colour: band.colour,
       slate: band.slate,
       rows: if first == last { "{first}" } else { "{first} to {last}" },
-      gauge: plan.roof.gauge(band.slate),
-      reaches: placed.bottom + band.climb(plan.roof),
-      per_row: plan.roof.slates_per_row(band.slate),
-      slates: band.slates(plan.roof),
+      gauge: slope.measurements.gauge(band.slate),
+      reaches: placed.bottom + band.climb(slope.measurements),
+      per_row: slope.measurements.slates_per_row(band.slate),
+      slates: band.slates(slope.measurements),
       price: band.price,
-      cost: band.cost(plan.roof),
+      cost: band.cost(slope.measurements),
     }
   })
 }
@@ -196,14 +196,14 @@ pub view Schedules(plan: Plan) {
         <SlopeHeading slope={slope} is_alone={plan.slopes.size == 1}>
           <h3>{slope.name}</h3>
         </SlopeHeading>
-        <Schedule plan={slope}/>
+        <Schedule slope={slope}/>
       </div>
     }
   </section>
 }
 
-view Schedule(plan: SlopePlan) {
-  live lines = lines_of(plan)
+view Schedule(slope: LaidSlope) {
+  live lines = lines_of(slope)
   live columns = [
     column("name", "Lot", sortable: false, width: 260),
     column("rows", "Rows", sortable: false),
@@ -216,7 +216,7 @@ view Schedule(plan: SlopePlan) {
   ]
   live table = data_table.table(@lines, line => "{line.lot}", @columns, is_paged: false)
 
-  <data_table.Table table={@table} label="Schedule for {plan.name}" empty="No rows are laid yet.">
+  <data_table.Table table={@table} label="Schedule for {slope.name}" empty="No rows are laid yet.">
     view cell(line, field) {
       match field {
         "name" => <LotTitle

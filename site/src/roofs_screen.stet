@@ -1,6 +1,6 @@
 // The user's own roofs.
 import icons { Icon }
-import ../../share/slope_plan { slopes_of }
+import ../../share/laid_slope { slopes_of }
 import ../../share/wording
 import ../../src/roofs { ListedRoof }
 import ./drawing { SlopeDrawing, most_rows_drawn }
@@ -46,7 +46,7 @@ view RoofCard(roof: ListedRoof) {
       class.four-across={@plan.slopes.size > 4}
     >
       for at, slope in slopes_of(@plan) key at {
-        <SlopeDrawing plan={slope} may_have_rows={@plan.rows() <= most_rows_drawn}/>
+        <SlopeDrawing slope={slope} may_have_rows={@plan.rows() <= most_rows_drawn}/>
       }
     </div>
     <h2><a href="/roofs/{roof.id}">{roof.name}</a></h2>

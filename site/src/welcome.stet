@@ -1,7 +1,7 @@
 // What a visitor sees: what the board is for, beside the form for signing in.
 import ../../share/plan { Load, Measurements, Plan, one_slope }
 import ../../share/slates { Colour, Slate }
-import ../../share/slope_plan { slopes_of }
+import ../../share/laid_slope { slopes_of }
 import ./drawing { SlopeDrawing }
 import ./sign_in { SignInForm }
 
@@ -28,7 +28,7 @@ pub view Welcome() {
         "One leftover lot seldom covers a roof, but several can, with the largest slates at the "
         "bottom. Measure yours, see it laid row by row, and make the quarry an offer."
       </p>
-      <SlopeDrawing plan={slopes_of(example)[0]} has_labels/>
+      <SlopeDrawing slope={slopes_of(example)[0]} has_labels/>
     </div>
     <SignInForm/>
   </main>

@@ -13,30 +13,33 @@ pub data Band {
   rows: RowCount,
 }
 
-pub fn Band.slates(self, roof: Measurements) -> Int {
-  claim result % @rows == 0 and result / @rows == roof.slates_per_row(@slate)
+pub fn Band.slates(self, measurements: Measurements) -> Int {
+  claim result % @rows == 0 and result / @rows == measurements.slates_per_row(@slate)
 
-  @rows * roof.slates_per_row(@slate)
+  @rows * measurements.slates_per_row(@slate)
 }
 
-pub fn Band.climb(self, roof: Measurements) -> Millimetres { roof.gauge(@slate) * @rows }
-pub fn Band.cost(self, roof: Measurements) -> Pounds { @price * @slates(roof) }
+pub fn Band.climb(self, measurements: Measurements) -> Millimetres {
+  measurements.gauge(@slate) * @rows
+}
+
+pub fn Band.cost(self, measurements: Measurements) -> Pounds { @price * @slates(measurements) }
 
 // The bands go from the eaves up.
-pub data SlopePlan {
+pub data LaidSlope {
   name: Text,
-  roof: Measurements,
+  measurements: Measurements,
   bands: List<Band>,
   climb: Millimetres,
   uncovered: Millimetres,
 }
 
-pub fn SlopePlan.rows(self) -> Int { @bands.sum(band => Int(band.rows)) }
+pub fn LaidSlope.rows(self) -> Int { @bands.sum(band => Int(band.rows)) }
 
-pub fn slopes_of(plan: Plan) -> List<SlopePlan> {
-  List.filled_by(plan.slopes.size, at => SlopePlan {
+pub fn slopes_of(plan: Plan) -> List<LaidSlope> {
+  List.filled_by(plan.slopes.size, at => LaidSlope {
     name: wording.slope_name(plan.slopes[at].name, at),
-    roof: plan.slopes[at].measurements,
+    measurements: plan.slopes[at].measurements,
     bands: plan.loads.filter_map(load => Band {
       lot: load.lot,
       name: load.name,
