@@ -5,9 +5,10 @@ import server/backend { Staff, User }
 import server/members { Members }
 import server/private_rows { Private }
 import ../share/slates { Lot }
+import ../share/status { Status }
 import ./roles { Role }
 import ./rules
-import ./state { Offer, Roof, State, Status }
+import ./state { Offer, Roof, State }
 
 fn is_staff(user: User) -> Bool { user.role >= Role.staff.rank() }
 

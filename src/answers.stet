@@ -4,11 +4,12 @@ import server/backend { Tx, User }
 import server/private_rows { Private }
 import ../share/sale { Sale, sale_of }
 import ../share/slates { Note }
+import ../share/status { Status }
 import ./access { FoundOffer }
 import ./answer_mail
 import ./roles { Role }
 import ./rules { saved_offer }
-import ./state { Offer, State, Status }
+import ./state { Offer, State }
 import ./stock
 
 // Whether the user is on the staff, and the offer is someone else's and is waiting.

@@ -4,6 +4,7 @@ import tasks
 import test_tabs { css }
 import server/scenarios { TestClient, checkpoint, kill, start, wait }
 import ../share/picks { Pick }
+import ../share/status { Status }
 import ./helpers {
   accept_offer, accepting, add_roof, counts, invited, joined, mispriced_lots, offer_for,
   offer_for_both, plan_of, quarry_with, signed_in, statuses,
@@ -12,7 +13,6 @@ import ./main { play, play_with_old_data }
 import ./offers
 import ./people
 import ./roofs
-import ./state { Status }
 
 // Each offer's roof, status and reply, oldest first.
 fn answers_given(quarry: TestClient) -> List<Text> {

@@ -11,6 +11,7 @@ import ../share/sale { sale_of }
 import ../share/samples { countess, ladies, lot_of, usual_measurements }
 import ../share/slates { Amount, Lot, LotDetails, Note, Price, Slate }
 import ../share/spares { SparesPercent }
+import ../share/status { Status }
 import ./account
 import ./answers
 import ./lots
@@ -19,7 +20,6 @@ import ./people
 import ./reset
 import ./roles { Role }
 import ./roofs { RoofDetails }
-import ./state { Status }
 
 // ## People
 

@@ -5,13 +5,14 @@ import server/backend { Request, Tx, User }
 import server/private_rows { Private }
 import ../share/plan { Plan }
 import ../share/slates { Amount, Note, Pounds }
+import ../share/status { Status }
 import ./access { FoundOffer }
 import ./account
 import ./quotas
 import ./roles { Role }
 import ./roofs
 import ./rules { saved_offer, saved_roof }
-import ./state { Offer, State, Status, Terms, database }
+import ./state { Offer, State, Terms, database }
 import ./stock { Summary, Warning }
 
 // An offer, as a line in a list.

@@ -7,11 +7,12 @@ import ../share/picks { Pick, chosen, pick_of, plan_for }
 import ../share/plan { Plan, Slopes }
 import ../share/slates { Lot, Name }
 import ../share/spares { SparesPercent }
+import ../share/status { Status }
 import ./access
 import ./offers { ShownOffer }
 import ./quotas
 import ./rules
-import ./state { Roof, State, Status }
+import ./state { Roof, State }
 
 // `spares_percent` is none if its field was left blank, which is saved as 0.
 pub data RoofDetails { name: Name, slopes: Slopes, spares_percent: SparesPercent? = 0 }
@@ -68,7 +69,7 @@ pub fn current_plan(db: State, roof: Roof) -> Plan {
 export query list(user: User, db: State) -> List<ListedRoof> {
   access.own_roofs(db, user).map(((id, roof)) => {
     latest = access.latest_offer(db, user, id)?.offer
-    plan = if latest is some(offer) and offer.status is :waiting | :accepted {
+    plan = if latest is some(offer) and offer.status.stands() {
       offer.terms.plan
     } else {
       current_plan(db, roof)

@@ -186,7 +186,8 @@ pub spec fn saved_roof(db: State, roofer_id: Str, id: Str) -> Roof? {
   if stored.owner == roofer_id { opened(stored) } else { none }
 }
 
-// The roof that this offer is for, if the offer is waiting or accepted.
+// The roof that this offer is for, if the offer is waiting or accepted. This doesn't ask
+// `Status.stands`, so that a mistake there is noticed.
 pub spec fn standing_roof(db: State, offer_id: Text) -> Text? {
   offer = try saved_offer(db, offer_id)
   if offer.status is :waiting | :accepted { offer.terms.roof_id } else { none }

@@ -2,6 +2,7 @@
 import test_tabs { BrowserTab, css }
 import server/scenarios { TestClient, start }
 import ../share/slates { Amount, LotDetails, Slate }
+import ../share/status { Status }
 import ./answers
 import ./helpers {
   accept_offer, add_cottage, add_roof, change_lot, cottage_lots, invited, joined, list_lot,
@@ -10,7 +11,6 @@ import ./helpers {
 import ./lots
 import ./main { play, play_with_old_data }
 import ./offers
-import ./state { Status }
 
 // The names of the lots or roofs in the screen's table.
 fn names_listed(tab: BrowserTab) -> List<Text> {

@@ -9,6 +9,7 @@ import ../share/picks { Pick }
 import ../share/plan { Plan, Slopes, one_slope }
 import ../share/slates { Amount, Lot, Name, Note }
 import ../share/spares { SparesPercent }
+import ../share/status { Status }
 import ./old_rows { RoofV1, TermsV1 }
 import ./roles { Role }
 import ./rules
@@ -52,8 +53,6 @@ pub Terms is store.Row {
   }
 }
 
-pub type Status = waiting | accepted | declined | withdrawn
-
 // `reply` is what the quarry wrote with its answer.
 pub data Offer {
   terms: Terms,
@@ -62,7 +61,7 @@ pub data Offer {
   closed_at: Moment? = none,
 }
 
-// An offer stands while it's waiting, and once it's accepted. No roof can have two that do.
+// `standing` is unique, so no roof can have two offers that stand.
 pub data OfferIndexes {
   roofer: store.Index<Text>,
   made: store.Index<(Text, Moment)>,  // by roofer and time
@@ -82,7 +81,7 @@ pub OfferIndexes is store.Indexes<Text, Private<Offer>> {
     if offer.status is :accepted { @buyer.add(stored.owner) }
     if offer.status is :waiting { @waiting.add(offer.terms.made_at) }
     if offer.status is :waiting { @waiting_roofer.add(stored.owner) }
-    if offer.status is :waiting | :accepted { @standing.add_unique(offer.terms.roof_id) }
+    if offer.status.stands() { @standing.add_unique(offer.terms.roof_id) }
   }
 }
 

@@ -6,6 +6,7 @@ import ../share/picks { Pick }
 import ../share/plan { Slope }
 import ../share/slates { LotDetails, Pounds }
 import ../share/spares { SparesPercent }
+import ../share/status { Status }
 import ./answers
 import ./helpers {
   accepting, add_roof, counts, id_of, joined, offer_for, quarry_with, signed_in, three_lots,
@@ -15,7 +16,6 @@ import ./main { play }
 import ./offers { Warnings }
 import ./people
 import ./roofs { RoofDetails }
-import ./state { Status }
 
 type Roofer = ann | bo
 

@@ -5,14 +5,11 @@ import ../../share/slates { Note }
 import ../../share/wording
 import ../../src/answers
 import ../../src/offers { ListedOffer, ShownOffer }
+import ./offer_status { list_price_that_counts }
 
 type Answer = accept | decline
 
-pub view AnswerForm(offer: ShownOffer, is_roofer_disabled: Bool) {
-  live is_stopped = is_roofer_disabled
-    or not offer.warnings.shortages.is_empty()
-    or not offer.warnings.colours.is_empty()
-
+pub view AnswerForm(offer: ShownOffer, is_stopped: Bool) {
   action send(answer: Answer, reply: Note) {
     skip if running
 
@@ -29,7 +26,7 @@ pub view AnswerForm(offer: ShownOffer, is_roofer_disabled: Bool) {
     </label>
     <footer>
       <button name="answer" value="decline">"Decline"</button>
-      <button name="answer" value="accept" class="primary" disabled={@is_stopped}>"Accept"</button>
+      <button name="answer" value="accept" class="primary" disabled={is_stopped}>"Accept"</button>
     </footer>
   </form>
 }
@@ -54,10 +51,10 @@ view Rivals(rivals: List<ListedOffer>) {
 }
 
 pub fn confirm_sale(offer: ShownOffer, sale: Sale) -> Bool {
-  terms = offer.terms
-  today = wording.pounds(offer.warnings.list_price_today else terms.plan.list_price())
+  amount = wording.pounds(offer.terms.amount)
+  today = wording.pounds(list_price_that_counts(offer))
   await dialog.confirm(
-    "Sell {wording.slate_count(sale.sum(line => line.slates))} for {wording.pounds(terms.amount)}?",
+    "Sell {wording.slate_count(sale.sum(line => line.slates))} for {amount}?",
     detail: "They list at {today} today. They all leave the board at once, and this can't be undone.",
     accept: "Sell the slates",
   )

@@ -7,8 +7,7 @@ import ../../share/wording
 import ../../src/offers
 import ../../src/stock { Warning }
 import ./layout { Field }
-import ./offer_screen { LotWarnings }
-import ./plan_views { SparesWarning }
+import ./warnings { LotWarnings, SparesWarning }
 
 pub view OfferButton(roof_id: Text, plan: Plan, lots: List<Lot>) {
   var is_open = false

@@ -4,7 +4,5 @@
 .remark { padding-inline-start: 0.75rem; border-inline-start: 3px solid var(--border); overflow-wrap: anywhere }
 .remark p { white-space: pre-line }
 
-.warnings > p { margin-top: 0.25rem }
-
 /* On a phone, the offer matters more than its picture. */
 @media (max-width: 63.99rem) { .offer-card { order: -1 } }

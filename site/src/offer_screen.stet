@@ -3,11 +3,11 @@ import widgets/dialog
 import widgets/relative_time { RelativeTime }
 import ../../share/wording
 import ../../src/offers { ShownOffer }
-import ../../src/stock { Warning }
 import ./answer_form { AnswerForm }
 import ./layout { Shell }
-import ./offer_status { StatusBadge, against_list }
+import ./offer_status { StatusBadge, Stop, against_list, stops_of_shown }
 import ./plan_views { LoadList, PlanPicture, Schedules }
+import ./warnings { LotWarnings }
 
 view OfferScreen(id: Text) at "/offers/{id}" in Shell {
   live offer = await Server.offers.one(id)
@@ -19,6 +19,7 @@ view OfferScreen(id: Text) at "/offers/{id}" in Shell {
 
 pub view OfferDetail(offer: ShownOffer, is_roofer_disabled: Bool = false) {
   live terms = offer.terms
+  live stops = stops_of_shown(offer, is_roofer_disabled)
 
   <header>
     <hgroup><h1>{@terms.roof_name}</h1><p>{wording.roof_size(@terms.plan.slopes)}</p></hgroup>
@@ -41,19 +42,7 @@ pub view OfferDetail(offer: ShownOffer, is_roofer_disabled: Bool = false) {
       if offer.closed_at is some(at) {
         <Remark who={closing(offer)} at={at} text={offer.reply}/>
       }
-      if is_roofer_disabled and offer.may_answer {
-        <div class="alert warning" role="status">
-          <strong>"This offer can't be accepted while the roofer's account is disabled."</strong>
-        </div>
-      }
-      <LotWarnings
-        heading="This offer can't be accepted unless the quarry finds more slates."
-        warnings={offer.warnings.shortages}
-      />
-      <LotWarnings
-        heading="This offer can't be accepted while a lot is a different colour."
-        warnings={offer.warnings.colours}
-      />
+      for stop in @stops { <StopWarning offer={offer} stop={stop}/> }
       if offer.warnings.list_price_today is some(today) {
         (was, now) = (wording.pounds(@terms.plan.list_price()), wording.pounds(today))
         <LotWarnings
@@ -62,7 +51,7 @@ pub view OfferDetail(offer: ShownOffer, is_roofer_disabled: Bool = false) {
         />
       }
       if offer.may_answer {
-        <AnswerForm offer={offer} is_roofer_disabled={is_roofer_disabled}/>
+        <AnswerForm offer={offer} is_stopped={not @stops.is_empty()}/>
       }
       if offer.may_withdraw { <WithdrawButton id={offer.id}/> }
       if offer.may_revise_roof {
@@ -91,14 +80,21 @@ view Remark(who: Str, at: Moment, text: Str) {
   </div>
 }
 
-pub view LotWarnings(heading: Str, warnings: List<Warning>) {
-  if not warnings.is_empty() {
-    <div class="alert warning" role="status">
-      <div class="warnings">
-        <strong>{heading}</strong>
-        for warning in warnings { <p>{warning.message}</p> }
+view StopWarning(offer: ShownOffer, stop: Stop) {
+  match stop {
+    :roofer_disabled => if offer.may_answer {
+      <div class="alert warning" role="status">
+        <strong>"This offer can't be accepted while the roofer's account is disabled."</strong>
       </div>
-    </div>
+    }
+    :short => <LotWarnings
+      heading="This offer can't be accepted unless the quarry finds more slates."
+      warnings={offer.warnings.shortages}
+    />
+    :colour_changed => <LotWarnings
+      heading="This offer can't be accepted while a lot is a different colour."
+      warnings={offer.warnings.colours}
+    />
   }
 }
 

@@ -1,2 +1,2 @@
-.standing { display: inline-flex; flex-wrap: wrap; gap: 0.25rem }
+.status-or-stops { display: inline-flex; flex-wrap: wrap; gap: 0.25rem }
 .price-today { display: block }

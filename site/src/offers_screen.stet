@@ -7,7 +7,7 @@ import ../../share/wording
 import ../../src/account
 import ../../src/offers { ListedOffer }
 import ./layout { Shell }
-import ./offer_status { StatusBadge }
+import ./offer_status { StatusBadge, stops_of_listed }
 
 table Pile | label: Str | empty: Str {
   waiting  | "Waiting"  | "No offers are waiting for an answer."
@@ -69,20 +69,13 @@ data OfferRow {
 OfferRow is fields.Fields
 
 fn row_of(offer: ListedOffer, is_roofer_disabled: Bool) -> OfferRow {
-  var stops = List<Text>()
-  if offer.status is :waiting {
-    if is_roofer_disabled { stops.push("Roofer disabled") }
-    if offer.is_short { stops.push("Short of slates") }
-    if offer.has_changed_colour { stops.push("Colour changed") }
-  }
-
   OfferRow {
     offer,
     slates: offer.slates.with_commas(),
     list_price: wording.pounds(offer.list_price),
     price_today: offer.list_price_today.map(today => "{wording.pounds(today)} today"),
     amount: wording.pounds(offer.amount),
-    stops,
+    stops: stops_of_listed(offer, is_roofer_disabled).map(stop => Text(stop.label)),
   }
 }
 
@@ -112,7 +105,7 @@ view OfferTable(shown: List<ListedOffer>, of_disabled: List<Text>, has_roofers: 
         "offer.slates" => "{row.slates}"
         "offer.list_price" => <ListPrice row={row}/>
         "offer.amount" => <strong>{row.amount}</strong>
-        else => <Standing row={row}/>
+        else => <StatusOrStops row={row}/>
       }
     }
   </DataTable>
@@ -123,8 +116,8 @@ view ListPrice(row: OfferRow) {
   if row.price_today is some(today) { <small class="price-today warning">{today}</small> }
 }
 
-view Standing(row: OfferRow) {
-  <span class="standing">
+view StatusOrStops(row: OfferRow) {
+  <span class="status-or-stops">
     for stop in row.stops { <span class="badge warning">{stop}</span> }
     if row.stops.is_empty() { <StatusBadge status={row.offer.status}/> }
   </span>

@@ -8,6 +8,7 @@ import ../../share/laid_slope { LaidSlope, slopes_of }
 import ../../share/wording
 import ./drawing { SlopeDrawing, placed_bands }
 import ./lot_title { LotTitle }
+import ./warnings { SparesWarning }
 
 // Each slope under its name, and then the whole roof's figures.
 pub view PlanPicture(plan: Plan) {
@@ -134,20 +135,6 @@ pub view LoadList(plan: Plan) {
     </data_table.Table>
     <SparesWarning plan={plan}/>
   </section>
-}
-
-// Names each lot that gives fewer spares than the percentage.
-pub view SparesWarning(plan: Plan) {
-  live short = plan.loads.filter_map(load => {
-    spares = wording.too_few_spares(load.spares, try plan.unmet_spares(load))
-    "Lot {load.lot} ({load.name}) gives {spares}."
-  })
-
-  if not @short.is_empty() {
-    <p class="alert warning too-few-spares">
-      "The rows leave too few slates for {plan.spares_percent}% spares. {@short.join(" ")}"
-    </p>
-  }
 }
 
 // One band's line in the schedule.

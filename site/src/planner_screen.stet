@@ -22,7 +22,7 @@ view PlannerScreen(id: Text) at "/roofs/{id}" in Shell {
   live board = await Server.lots.board()
 
   <title>{@planner.roof.details.name}</title>
-  if @planner.latest_offer is some(offer) and offer.status is :waiting | :accepted {
+  if @planner.latest_offer is some(offer) and offer.status.stands() {
     <OfferDetail offer={offer}/>
   } else {
     <Planning planner={@planner} board={@board}/>

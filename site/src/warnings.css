@@ -1,0 +1,1 @@
+.warnings > p { margin-top: 0.25rem }
