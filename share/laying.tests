@@ -151,7 +151,7 @@ fn lay_slowly(measurements: Measurements, choices: [Choice]) -> (List<(Int, Int)
 fn rows_on(plan: Plan, at: Int) -> List<(Int, Int)> {
   slope = slopes_of(plan)[at]
   slope.bands.flat_map(
-    band => List.filled(band.rows, (band.lot, band.slates(slope.measurements) / band.rows))
+    band => List.filled(band.rows, (band.load.lot, band.slates(slope.measurements) / band.rows))
   )
 }
 

@@ -1,4 +1,5 @@
 // A plan says which rows go on a roof. laying.stet makes one, and an offer is for one.
+import fields
 import json { Json }
 import ./sharing { RowCountOrZero }
 import ./slates { Colour, Lot, Name, Pounds, Price, Slate, SlateCount }
@@ -58,6 +59,8 @@ pub data Load {
   rows: List<RowCountOrZero>,
   spares: SlateCount = 0,
 }
+
+pub Load is fields.Fields
 
 pub fn Load.new(lot: Lot, take rows: List<RowCountOrZero>, spares: SlateCount = 0) -> Load {
   claim result.lot == lot.number and result.slate == lot.slate and result.rows == rows

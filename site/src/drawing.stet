@@ -9,20 +9,6 @@ pub const most_rows_drawn = 600
 const rafter_spacing = 450
 const batten_spacing = 200
 
-// A band, with the distance up the slope and the number of rows that are below it.
-pub data Placed { band: Band, bottom: Millimetres, rows_below: Int }
-
-pub fn placed_bands(slope: LaidSlope) -> List<Placed> {
-  var placed = List<Placed>(), bottom: Millimetres = 0.0, rows_below = 0
-  for band in slope.bands {
-    placed.push(Placed { band, bottom, rows_below })
-    bottom += band.climb(slope.measurements)
-    rows_below += band.rows
-  }
-
-  placed
-}
-
 // SVG measures down from the ridge, and a plan measures up from the eaves.
 fn from_ridge(measurements: Measurements, height: Millimetres) -> Millimetres {
   millimetres(measurements.height) - height
@@ -35,7 +21,6 @@ pub view SlopeDrawing(
   may_have_rows: Bool = true,
 ) {
   live measurements = slope.measurements
-  live placed = placed_bands(slope)
 
   // Lines and letters are sized by this, so that they look the same on any size of slope.
   live unit = max(4, max(@measurements.width, @measurements.height * 3 / 2) / 100)
@@ -50,8 +35,8 @@ pub view SlopeDrawing(
     // An inner <svg> trims whatever passes the verges or the ridge.
     <svg width={@measurements.width} height={@measurements.height}>
       <Timbers measurements={@measurements}/>
-      for it in @placed key it.band.lot {
-        <BandDrawing measurements={@measurements} placed={it} has_rows={@has_rows}/>
+      for band in slope.bands key band.load.lot {
+        <BandDrawing measurements={@measurements} band={band} has_rows={@has_rows}/>
       }
     </svg>
     <rect
@@ -71,11 +56,7 @@ pub view SlopeDrawing(
       rx={@unit / 2}
     />
     if has_labels {
-      <Labels
-        slope={slope}
-        placed={@placed}
-        size={if is_half_size { @unit * 4 } else { @unit * 9 / 4 }}
-      />
+      <Labels slope={slope} size={if is_half_size { @unit * 4 } else { @unit * 9 / 4 }}/>
     }
   </svg>
 }
@@ -102,29 +83,28 @@ view Timbers(measurements: Measurements) {
   />
 }
 
-view BandDrawing(measurements: Measurements, placed: Placed, has_rows: Bool) {
-  live band = placed.band
-  live gauge = measurements.gauge(@band.slate)
+view BandDrawing(measurements: Measurements, band: Band, has_rows: Bool) {
+  live gauge = measurements.gauge(band.load.slate)
 
-  <g class="band colour-{@band.colour.name}">
+  <g class="band colour-{band.load.colour.name}">
     <rect
-      y="{from_ridge(measurements, placed.bottom + @band.climb(measurements))}"
+      y="{from_ridge(measurements, band.top(measurements))}"
       width={measurements.width}
-      height="{@band.climb(measurements)}"
+      height="{band.climb(measurements)}"
     />
     if has_rows {
-      for row in 0..@band.rows key row {
+      for row in 0..band.rows key row {
         <RowDrawing
-          number={placed.rows_below + row}
-          top={from_ridge(measurements, placed.bottom + @gauge * (row + 1))}
+          number={band.rows_below + row}
+          top={from_ridge(measurements, band.bottom + @gauge * (row + 1))}
           gauge={@gauge}
-          slate_width={@band.slate.width}
+          slate_width={band.load.slate.width}
           slope_width={measurements.width}
         />
       }
     }
-    if placed.rows_below > 0 {
-      <path class="seam" d="M 0 {from_ridge(measurements, placed.bottom)} H {measurements.width}"/>
+    if band.rows_below > 0 {
+      <path class="seam" d="M 0 {from_ridge(measurements, band.bottom)} H {measurements.width}"/>
     }
   </g>
 }
@@ -172,18 +152,18 @@ fn dashes(slate_width: Int, runs: [Int]) -> Text {
   runs.map(slates => "{slates * slate_width}").join(" ")
 }
 
-view Labels(slope: LaidSlope, placed: List<Placed>, size: Int) {
+view Labels(slope: LaidSlope, size: Int) {
   live ridge = millimetres(slope.measurements.height)
 
   <g class="labels" font-size={size} stroke-width={max(1, size / 4)}>
-    for it in placed key it.band.lot {
+    for band in slope.bands key band.load.lot {
       <Label
         measurements={slope.measurements}
-        from={it.bottom}
-        to={min(@ridge, it.bottom + it.band.climb(slope.measurements))}
+        from={band.bottom}
+        to={min(@ridge, band.top(slope.measurements))}
         size={size}
       >
-        "{it.band.name} · {it.band.rows.with_noun("row", "rows")}"
+        "{band.load.name} · {band.rows.with_noun("row", "rows")}"
       </Label>
     }
     <Label measurements={slope.measurements} from={slope.climb} to={@ridge} size={size}>

@@ -5,8 +5,10 @@ import ../../share/wording
 import ../../src/offers { ShownOffer }
 import ./answer_form { AnswerForm }
 import ./layout { Shell }
+import ./load_list { LoadList }
 import ./offer_status { StatusBadge, Stop, against_list, stops_of_shown }
-import ./plan_views { LoadList, PlanPicture, Schedules }
+import ./plan_picture { PlanPicture }
+import ./schedules { Schedules }
 import ./warnings { LotWarnings }
 
 view OfferScreen(id: Text) at "/offers/{id}" in Shell {

@@ -11,11 +11,13 @@ import ../../share/wording
 import ../../src/lots
 import ../../src/roofs { OwnRoof, Planner }
 import ./layout { Shell }
+import ./load_list { LoadList }
 import ./lot_chooser { LotChooser }
 import ./offer_form { OfferButton }
 import ./offer_screen { OfferDetail }
-import ./plan_views { LoadList, PlanPicture, Schedules }
+import ./plan_picture { PlanPicture }
 import ./roof_form { EditRoofDialog }
+import ./schedules { Schedules }
 
 view PlannerScreen(id: Text) at "/roofs/{id}" in Shell {
   live planner = await Server.roofs.planner(id)
