@@ -1,5 +1,5 @@
 // How sizes and money are written, on the page and in the server's messages.
-import ./plan { Measurements, Millimetres, Plan, Slopes }
+import ./plan { Load, Measurements, Millimetres, Slopes }
 import ./slates { Colour, Name, Pounds, Slate }
 
 pub fn pounds(amount: Pounds) -> Text {
@@ -10,8 +10,11 @@ pub fn slate_size(slate: Slate) -> Text { "{slate.length} × {slate.width} mm" }
 
 pub fn slate_count(count: Int) -> Text { count.with_noun("slate", "slates") }
 
-pub fn colour_change(lot: Int, name: Str, was: Colour, now: Colour) -> Text {
-  "Lot {lot} ({name}) was {was.label}, and is now {now.label}."
+pub fn lot_with_name(load: Load) -> Text { "Lot {load.lot} ({load.name})" }
+pub fn lot_with_size(load: Load) -> Text { "Lot {load.lot} · {slate_size(load.slate)}" }
+
+pub fn colour_change(load: Load, was: Colour, now: Colour) -> Text {
+  "{lot_with_name(load)} was {was.label}, and is now {now.label}."
 }
 
 pub fn too_few_spares(given: Int, wanted: Int) -> Text {
@@ -35,14 +38,8 @@ pub fn roof_size(slopes: Slopes) -> Text {
 // `at` is the slope's place, from 0.
 pub fn slope_name(name: Name?, at: Int) -> Text { name else "Slope {at + 1}" }
 
-pub fn coverage(uncovered: Millimetres) -> Text {
+pub fn slope_coverage(uncovered: Millimetres) -> Text {
   if uncovered == 0.0 { "Fully covered" } else { "{distance(uncovered)} uncovered" }
-}
-
-// The heights of different slopes don't add up to anything useful, so this counts those slopes.
-pub fn roof_coverage(plan: Plan) -> Text {
-  if plan.slopes.size == 1 or plan.is_covered() { return coverage(plan.uncovered(0)) }
-  "Uncovered height on {plan.uncovered_slopes().size.with_noun("slope", "slopes")}"
 }
 
 expect distance(1612.5) == "1,612.5 mm" and distance(900.0) == "900 mm"

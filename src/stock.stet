@@ -16,7 +16,7 @@ pub fn shortages(db: State, plan: Plan) -> List<Warning> {
     needed = load.slates(plan.slopes).with_commas()
     Warning {
       lot: load.lot,
-      message: "Lot {load.lot} ({load.name}) has {left} left, of the {needed} needed.",
+      message: "{wording.lot_with_name(load)} has {left} left, of the {needed} needed.",
     }
   })
 }
@@ -29,10 +29,7 @@ pub fn colour_changes(db: State, plan: Plan) -> List<Warning> {
   plan.loads.filter_map(load => {
     colour = try db.lots.read(load.lot, lot => lot.colour)
     if colour == load.colour { return none }
-    Warning {
-      lot: load.lot,
-      message: wording.colour_change(load.lot, load.name, load.colour, colour),
-    }
+    Warning { lot: load.lot, message: wording.colour_change(load, load.colour, colour) }
   })
 }
 
@@ -49,7 +46,7 @@ pub fn price_changes(db: State, plan: Plan) -> List<Warning> {
     (was, now) = (wording.pounds(load.price), wording.pounds(price))
     Warning {
       lot: load.lot,
-      message: "Lot {load.lot} ({load.name}) was {was} a slate, and is now {now}.",
+      message: "{wording.lot_with_name(load)} was {was} a slate, and is now {now}.",
     }
   })
 }

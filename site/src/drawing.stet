@@ -63,7 +63,7 @@ pub view SlopeDrawing(
 
 fn description(slope: LaidSlope) -> Text {
   "{slope.rows().with_noun("row", "rows")} from {slope.bands.size.with_noun("lot", "lots")}. "
-    + wording.coverage(slope.uncovered)
+    + wording.slope_coverage(slope.uncovered)
 }
 
 // The rafters and battens show wherever no slate covers them. Each set is one thick dashed line.
@@ -167,7 +167,7 @@ view Labels(slope: LaidSlope, size: Int) {
       </Label>
     }
     <Label measurements={slope.measurements} from={slope.climb} to={@ridge} size={size}>
-      "{wording.coverage(slope.uncovered)}"
+      "{wording.slope_coverage(slope.uncovered)}"
     </Label>
   </g>
 }

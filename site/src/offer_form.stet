@@ -1,6 +1,7 @@
 // The button and the dialog with which a roofer offers for a plan's slates.
 import calls
 import widgets/dialog { AlertDialog }
+import ../../share/coverage { coverage_of }
 import ../../share/plan { Plan }
 import ../../share/slates { Lot }
 import ../../share/wording
@@ -29,7 +30,7 @@ view OfferDialog(roof_id: Text, plan: Plan, lots: List<Lot>, on.close) {
   live new_colours = plan.loads.filter_map(load => {
     was = try @colours_at_opening.get(load.lot)
     if was == load.colour { return none }
-    Warning { lot: load.lot, message: wording.colour_change(load.lot, load.name, was, load.colour) }
+    Warning { lot: load.lot, message: wording.colour_change(load, was, load.colour) }
   })
 
   <AlertDialog aria-label="Make an offer" on.close={on.close()}>
@@ -39,7 +40,7 @@ view OfferDialog(roof_id: Text, plan: Plan, lots: List<Lot>, on.close) {
         <li>
           <div>
             "{load.slates(plan.slopes).with_commas()} × {load.name}"
-            <small>"Lot {load.lot} · {wording.slate_size(load.slate)} · {load.colour.label}"</small>
+            <small>"{wording.lot_with_size(load)} · {load.colour.label}"</small>
             if load.spares > 0 {
               <small>"Including {load.spares.with_noun("spare", "spares")}"</small>
             }
@@ -52,8 +53,8 @@ view OfferDialog(roof_id: Text, plan: Plan, lots: List<Lot>, on.close) {
         <strong class="number">{wording.pounds(plan.list_price())}</strong>
       </li>
     </ul>
-    if not plan.is_covered() {
-      <p class="alert warning">"These slates leave {heights_uncovered(plan)}."</p>
+    if coverage_of(plan).warning() is some(warning) {
+      <p class="alert warning">{warning}</p>
     }
     <SparesWarning plan={plan}/>
     <LotWarnings heading="A lot has changed colour since you opened this." warnings={@new_colours}/>
@@ -80,13 +81,4 @@ view OfferDialog(roof_id: Text, plan: Plan, lots: List<Lot>, on.close) {
       </footer>
     </form>
   </AlertDialog>
-}
-
-fn heights_uncovered(plan: Plan) -> Text {
-  if plan.slopes.size == 1 { return wording.coverage(plan.uncovered(0)) }
-  heights = plan.uncovered_slopes().map(at => {
-    "{wording.coverage(plan.uncovered(at))} on {wording.slope_name(plan.slopes[at].name, at)}"
-  })
-
-  heights.join(", and ")
 }

@@ -1,5 +1,6 @@
 // A plan's drawings, and the figures that go with them.
 import extra/zoomable { Zoomable }
+import ../../share/coverage { coverage_of }
 import ../../share/laid_slope { slopes_of }
 import ../../share/plan { Plan }
 import ../../share/wording
@@ -9,7 +10,6 @@ import ./slope_heading { SlopeHeading }
 // Each slope under its name, and then the whole roof's figures.
 pub view PlanPicture(plan: Plan) {
   live slopes = slopes_of(plan)
-  live uncovered = @slopes.filter(slope => slope.uncovered > 0.0)
 
   <div class="slope-pictures" class.several={@slopes.size > 1} class.many={@slopes.size > 2}>
     for at, slope in @slopes key at {
@@ -23,18 +23,15 @@ pub view PlanPicture(plan: Plan) {
       </div>
     }
   </div>
+  <PlanFigures plan={plan}/>
+}
+
+view PlanFigures(plan: Plan) {
+  live coverage = coverage_of(plan)
+
   <dl class="stats plan-figures">
     <div>
-      <dt>"Uncovered"</dt>
-      <dd class.warning={not @uncovered.is_empty()}>
-        if @uncovered.is_empty() {
-          "None"
-        } else if @slopes.size == 1 {
-          "{wording.distance(@slopes[0].uncovered)}"
-        } else {
-          "On {@uncovered.size.with_noun("slope", "slopes")}"
-        }
-      </dd>
+      <dt>"Uncovered"</dt><dd class.warning={@coverage is not :full}>{@coverage.figure()}</dd>
     </div>
     <div><dt>"Rows"</dt><dd>{plan.rows().with_commas()}</dd></div>
     <div><dt>"Slates"</dt><dd>{plan.slates().with_commas()}</dd></div>

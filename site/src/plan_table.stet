@@ -35,7 +35,7 @@ pub view PlanTable<T: fields.Fields + Owned + Copy>(
           name={load.name}
           slate={load.slate}
           colour={load.colour}
-          detail="Lot {load.lot} · {wording.slate_size(load.slate)}"
+          detail={wording.lot_with_size(load)}
         />
         "price" => "{wording.pounds(load.price)}"
         "cost" => "{wording.pounds(cost_of(line))}"

@@ -1,5 +1,6 @@
 // The user's own roofs.
 import icons { Icon }
+import ../../share/coverage { coverage_of }
 import ../../share/laid_slope { slopes_of }
 import ../../share/wording
 import ../../src/roofs { ListedRoof }
@@ -38,6 +39,7 @@ pub view NewRoofButton() {
 
 view RoofCard(roof: ListedRoof) {
   live plan = roof.plan
+  live coverage = coverage_of(@plan)
 
   <li class="card">
     <div
@@ -52,9 +54,7 @@ view RoofCard(roof: ListedRoof) {
     <h2><a href="/roofs/{roof.id}">{roof.name}</a></h2>
     <p class="muted">{wording.roof_size(@plan.slopes)}</p>
     <p class="row">
-      <span class="badge" class.warning={not @plan.is_covered()}>
-        {wording.roof_coverage(@plan)}
-      </span>
+      <span class="badge" class.warning={@coverage is not :full}>{@coverage.badge()}</span>
       if roof.status is some(status) { <StatusBadge status={status}/> }
       <strong class="end number">{wording.pounds(@plan.list_price())}</strong>
     </p>

@@ -8,7 +8,7 @@ pub view SlopeHeading(slope: LaidSlope, is_alone: Bool, children: view()) {
     children()
     if not is_alone {
       <span class="badge" class.warning={slope.uncovered > 0.0}>
-        {wording.coverage(slope.uncovered)}
+        {wording.slope_coverage(slope.uncovered)}
       </span>
       <small class="muted">{wording.slope_size(slope.measurements)}</small>
     }

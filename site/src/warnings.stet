@@ -18,7 +18,7 @@ pub view LotWarnings(heading: Str, warnings: List<Warning>) {
 pub view SparesWarning(plan: Plan) {
   live short = plan.loads.filter_map(load => {
     spares = wording.too_few_spares(load.spares, try plan.unmet_spares(load))
-    "Lot {load.lot} ({load.name}) gives {spares}."
+    "{wording.lot_with_name(load)} gives {spares}."
   })
 
   if not @short.is_empty() {
