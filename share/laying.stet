@@ -50,7 +50,7 @@ pub fn laying_order(lot: Lot) -> (Int, Int, Int) {
 // Whether the load is of the chosen lot, and takes no more than that has, over all the slopes and
 // with its spares, or than the roofer wants on any.
 spec fn comes_from(load: Load, choice: Choice, slopes: Slopes) -> Bool {
-  load == Load(choice.lot, load.rows, spares: load.spares)
+  load == Load(choice.lot, load.rows, load.spares)
     and load.rows.size == slopes.size
     and slates_on(load, slopes, slopes.size) + load.spares <= choice.lot.count
     and every at, rows in load.rows {
@@ -167,7 +167,7 @@ pub fn lay_lot(
   slopes: Slopes,
   choice: Choice,
   edit bare: List<Millimetres>,
-  spares_percent: SparesPercent = 0,
+  spares_percent: SparesPercent,
 ) -> Load {
   require bare.size == slopes.size
   claim never panics
@@ -193,7 +193,9 @@ pub fn lay_lot(
   var shares =
     List.filled_by(slopes.size, at => share_for(choice, slopes[at].measurements, bare[at]))
   share_out(choice.lot.count, edit shares)
-  load = Load(choice.lot, shares.map(share => share.rows))
+
+  // Its spares are added below, since they depend on what its rows leave.
+  load = Load(choice.lot, shares.map(share => share.rows), 0)
   for at, slope in slopes {
     invariant shares[..at].sum(share => share.slates()) == slates_on(load, slopes, at)
     invariant bare.size == slopes.size
@@ -216,7 +218,7 @@ pub fn lay_lot(
 }
 
 // Each lot gives all the rows that it can, from the longest to the shortest, until the ridges.
-pub fn lay(slopes: Slopes, choices: [Choice], spares_percent: SparesPercent = 0) -> Plan {
+pub fn lay(slopes: Slopes, choices: [Choice], spares_percent: SparesPercent) -> Plan {
   require are_different_lots(choices)
   claim never panics
   claim result.slopes == slopes and plan.are_graded(result.loads)
@@ -299,7 +301,7 @@ pub fn lay(slopes: Slopes, choices: [Choice], spares_percent: SparesPercent = 0)
     // The lots come longest first, so each new load can go on top of the rest.
     invariant plan.are_graded(loads)
 
-    load = lay_lot(slopes, choice, edit bare, spares_percent: spares_percent)
+    load = lay_lot(slopes, choice, edit bare, spares_percent)
     if load.has_rows() { loads.push(load) }
   }
 

@@ -1,20 +1,21 @@
+import ./laid_slope { slopes_of }
 import ./plan { one_slope }
 import ./samples {
   SmallLot, SmallSlope, SmallSlopes, choices_of, countess, ladies, lot_of, spares_of, unnamed,
   usual_measurements,
 }
 import ./slates { Pounds }
-import ./laid_slope { slopes_of }
+import ./spares { no_spares }
 
 // Each lot and its rows on a roof of one slope, from the eaves up.
 fn laid(measurements: Measurements, lots: [Lot]) -> List<(Int, Int)> {
-  lay(one_slope(measurements), lots.map(lot => Choice { lot })).loads
+  lay(one_slope(measurements), lots.map(lot => Choice { lot }), no_spares).loads
     .map(it => (it.lot, Int(it.rows[0])))
 }
 
 test "a roof that was worked out by hand" {
   lots = [lot_of(1, 500, 250, 100), lot_of(2, 600, 300, 50), lot_of(3, 400, 200, 1_200)]
-  plan = lay(one_slope(usual_measurements), lots.map(lot => Choice { lot }))
+  plan = lay(one_slope(usual_measurements), lots.map(lot => Choice { lot }), no_spares)
 
   // 4 rows of 11 climb 1,050 mm, and 7 rows of 13 climb 1,487.5 mm more, which passes the ridge.
   expect laid(usual_measurements, lots) == [(2, 4), (1, 7)]
@@ -23,9 +24,10 @@ test "a roof that was worked out by hand" {
 }
 
 test "the uncovered height is exact to half a millimetre" {
-  expect lay(one_slope(usual_measurements), [Choice { lot: lot_of(1, 600, 300, 43) }]).uncovered(0)
+  expect lay(one_slope(usual_measurements), [Choice { lot: lot_of(1, 600, 300, 43) }], no_spares)
+      .uncovered(0)
     == 1_612.5
-  expect lay(one_slope(usual_measurements), []).uncovered(0) == 2_400.0
+  expect lay(one_slope(usual_measurements), [], no_spares).uncovered(0) == 2_400.0
 }
 
 test "a row that ends exactly at the ridge is the last" {
@@ -49,10 +51,14 @@ test "of equal lengths the wider goes lower, and then the older" {
 }
 
 test "a limit on a lot's rows leaves room for shorter slates" {
-  plan = lay(one_slope(usual_measurements), [
-    Choice { lot: lot_of(1, 600, 300, 1_000), row_limit: 2 },
-    Choice { lot: lot_of(2, 400, 200, 1_000), row_limit: 500 },
-  ])
+  plan = lay(
+    one_slope(usual_measurements),
+    [
+      Choice { lot: lot_of(1, 600, 300, 1_000), row_limit: 2 },
+      Choice { lot: lot_of(2, 400, 200, 1_000), row_limit: 500 },
+    ],
+    no_spares,
+  )
   expect plan.loads.map(load => Int(load.rows[0])) == [2, 12]
 }
 
@@ -64,10 +70,11 @@ fn loads_of(plan: Plan) -> List<(List<Int>, Int)> {
 }
 
 test "two slopes share each lot in turn" {
-  plan = lay(unnamed([usual_measurements, usual_measurements]), [
-    Choice { lot: ladies },
-    Choice { lot: countess },
-  ])
+  plan = lay(
+    unnamed([usual_measurements, usual_measurements]),
+    [Choice { lot: ladies }, Choice { lot: countess }],
+    no_spares,
+  )
   expect loads_of(plan) == [([4, 3], 91), ([10, 11], 336)]
   expect plan.rows() == 28 and plan.slates() == 427 and plan.list_price() == 630.70
   expect plan.uncovered(0) == 0.0 and plan.uncovered(1) == 0.0
@@ -75,18 +82,20 @@ test "two slopes share each lot in turn" {
 
 test "a narrow slope takes the slates that are too few for the others" {
   porch = Measurements { width: 1_000, height: 900, lap: 100 }
-  plan = lay(unnamed([usual_measurements, usual_measurements, porch]), [
-    Choice { lot: countess },
-    Choice { lot: ladies },
-  ])
+  plan = lay(
+    unnamed([usual_measurements, usual_measurements, porch]),
+    [Choice { lot: countess }, Choice { lot: ladies }],
+    no_spares,
+  )
   expect loads_of(plan) == [([3, 3, 5], 98), ([11, 11, 0], 352)] and plan.list_price() == 667.40
 }
 
 test "a limit on a lot's rows applies to each slope separately" {
-  plan = lay(unnamed([usual_measurements, usual_measurements]), [
-    Choice { lot: countess, row_limit: 2 },
-    Choice { lot: ladies },
-  ])
+  plan = lay(
+    unnamed([usual_measurements, usual_measurements]),
+    [Choice { lot: countess, row_limit: 2 }, Choice { lot: ladies }],
+    no_spares,
+  )
   expect loads_of(plan) == [([2, 2], 52), ([13, 12], 400)] and plan.list_price() == 610.00
   expect plan.uncovered(0) == 0.0 and plan.uncovered(1) == 25.0
 }
@@ -157,7 +166,7 @@ fn rows_on(plan: Plan, at: Int) -> List<(Int, Int)> {
 
 test "a plan has the rows that a slater would lay" (small: SmallSlope, lots: List<SmallLot>) {
   (measurements, choices) = (small.measurements(), choices_of(lots))
-  plan = lay(one_slope(measurements), choices.reversed())
+  plan = lay(one_slope(measurements), choices.reversed(), no_spares)
   (rows, twice_uncovered) = lay_slowly(measurements, choices)
   expect rows == rows_on(plan, 0)
   expect plan.uncovered(0) * 2 == millimetres(twice_uncovered)
@@ -193,7 +202,7 @@ fn lay_round_slowly(slopes: [Measurements], choices: [Choice]) -> List<(List<(In
 
 test "each slope has the rows that a slater would lay" (small: SmallSlopes, lots: List<SmallLot>) {
   (slopes, choices) = (small.map(it => it.measurements()), choices_of(lots))
-  plan = lay(unnamed(slopes), choices.reversed())
+  plan = lay(unnamed(slopes), choices.reversed(), no_spares)
   slowly = lay_round_slowly(slopes, choices)
   for at, (rows, twice_uncovered) in slowly {
     expect rows == rows_on(plan, at) and plan.uncovered(at) * 2 == millimetres(twice_uncovered)
@@ -208,7 +217,7 @@ test "a plan has the slater's rows, and the spares that they would count out" (
   percent: SparesPercent,
 ) {
   (slopes, choices) = (small.map(it => it.measurements()), choices_of(lots))
-  plan = lay(unnamed(slopes), choices, spares_percent: percent)
+  plan = lay(unnamed(slopes), choices, percent)
   slowly = lay_round_slowly(slopes, choices)
   for at, (rows, _) in slowly { expect rows == rows_on(plan, at) }
 

@@ -17,11 +17,6 @@ pub fn chosen(picks: [Pick], lots: [Lot]) -> List<Choice> {
 }
 
 // Lays those of `lots` that are picked.
-pub fn plan_for(
-  slopes: Slopes,
-  picks: [Pick],
-  lots: [Lot],
-  spares_percent: SparesPercent = 0,
-) -> Plan {
-  laying.lay(slopes, chosen(picks, lots), spares_percent: spares_percent)
+pub fn plan_for(slopes: Slopes, picks: [Pick], lots: [Lot], spares_percent: SparesPercent) -> Plan {
+  laying.lay(slopes, chosen(picks, lots), spares_percent)
 }

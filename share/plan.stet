@@ -62,7 +62,7 @@ pub data Load {
 
 pub Load is fields.Fields
 
-pub fn Load.new(lot: Lot, take rows: List<RowCountOrZero>, spares: SlateCount = 0) -> Load {
+pub fn Load.new(lot: Lot, take rows: List<RowCountOrZero>, spares: SlateCount) -> Load {
   claim result.lot == lot.number and result.slate == lot.slate and result.rows == rows
   claim result.name == lot.name and result.colour == lot.colour and result.price == lot.price
   claim result.spares == spares
@@ -118,6 +118,7 @@ pub fn Load.all_rows(self) -> Int { @rows.sum(rows => Int(rows)) }
 pub fn Load.cost(self, slopes: Slopes) -> Pounds { @price * @slates(slopes) }
 
 // The loads go from the eaves up. The `where` holds for every plan, including one that's saved.
+// `spares_percent` and a load's `spares` default to 0 for the offers that were saved before spares.
 pub data Plan { slopes: Slopes, loads: List<Load>, spares_percent: SparesPercent = 0 }
   where are_graded(loads) and loads.all(load => load.rows.size == slopes.size and load.has_rows())
 

@@ -2,6 +2,8 @@
 
 pub type SparesPercent = Int where 0 <= it <= 25, "Enter a whole number from 0 to 25."
 
+pub const no_spares: SparesPercent = 0
+
 // The percentage of `laid`, rounded up to a whole slate.
 pub fn spares_wanted(laid: Int, percent: SparesPercent) -> Int {
   require 0 <= laid <= 1_000_000_000

@@ -3,7 +3,7 @@ import ./laying { Choice, heights, lay_lot, rows_in_lot }
 import ./picks { Pick, plan_for }
 import ./plan { Measurements, Millimetres, RowCount, Slopes }
 import ./slates { Lot }
-import ./spares { SparesPercent }
+import ./spares { SparesPercent, no_spares }
 
 // What it costs to climb a slope with this lot, as a number that's only good for comparing.
 fn cost_of_climbing(measurements: Measurements, lot: Lot) -> Int {
@@ -26,16 +26,17 @@ fn cost_for_roof(slopes: Slopes, lot: Lot) -> i128? {
   if area_fitted == 0 { none } else { cost * area / area_fitted }
 }
 
-// Takes lots in the order given, until they have climbed `bare` on every slope.
+// Takes lots in the order given, until they have climbed `bare` on every slope. Only their rows
+// matter here, so they're laid without spares.
 fn picks_to_climb(slopes: Slopes, lots: [Lot], take bare: List<Millimetres>) -> List<Pick> {
   var picks = List<Pick>()
   for lot in lots {
-    load = lay_lot(slopes, Choice { lot }, edit bare)
+    load = lay_lot(slopes, Choice { lot }, edit bare, no_spares)
     most_rows = RowCount.of(load.rows.max() else 0) else continue
 
     // This lot is dearer than those before it. If it's laid first, and has rows to spare, only a
     // limit stops it from taking their place.
-    rest = Lot { ..lot, count: lot.count - load.slates(slopes) }
+    rest = Lot { ..lot, count: lot.count - load.laid(slopes) }
     is_limited =
       not picks.is_empty() and slopes.any(slope => rows_in_lot(slope.measurements, rest) > 0)
     picks.push(Pick { lot: lot.number, row_limit: if is_limited { most_rows } else { none } })
@@ -45,18 +46,19 @@ fn picks_to_climb(slopes: Slopes, lots: [Lot], take bare: List<Millimetres>) -> 
 }
 
 // Takes the lots that climb most cheaply, and leaves no slope barer than the whole board would.
-// Rows are bought whole, and a limit is for every slope, so another mix can be cheaper.
+// Rows are bought whole, and a limit is for every slope, so another mix can be cheaper. Spares
+// never change a row, so this lays its plans without them, and reads no price from those.
 pub fn cheap_picks(slopes: Slopes, lots: [Lot]) -> List<Pick> {
   costed = lots.filter_map(lot => (try cost_for_roof(slopes, lot), copy lot))
   cheapest_first = costed.sorted_by(it => it.0).map(it => it.1)
-  whole_board = plan_for(slopes, lots.map(lot => Pick { lot: lot.number }), lots)
+  whole_board = plan_for(slopes, lots.map(lot => Pick { lot: lot.number }), lots, no_spares)
 
   // The lots are picked by price but laid by length, so the slopes may share them differently. If
   // that leaves one short, pick as if it were taller, by more each time.
   var to_climb = heights(slopes)
   for factor in [1, 2, 4, 8, 16, 32] {
     picks = picks_to_climb(slopes, cheapest_first, to_climb)
-    laid = plan_for(slopes, picks, lots)
+    laid = plan_for(slopes, picks, lots, no_spares)
     short_by =
       List.filled_by(slopes.size, at => max(0.0, laid.uncovered(at) - whole_board.uncovered(at)))
     if short_by.all(height => height == 0.0) { return picks }
@@ -74,16 +76,15 @@ pub fn replacement(
   spares_percent: SparesPercent,
 ) -> List<Pick>? {
   // A roofer's mix is only replaced by a dearer one if that covers more of some slope.
-  spec before = plan_for(slopes, own, lots, spares_percent: spares_percent)
-  claim if result is some(picks)
-      and plan_for(slopes, picks, lots, spares_percent: spares_percent) returns after {
+  spec before = plan_for(slopes, own, lots, spares_percent)
+  claim if result is some(picks) and plan_for(slopes, picks, lots, spares_percent) returns after {
     after.list_price() <= before.list_price()
       or any at in 0..slopes.size { after.uncovered(at) < before.uncovered(at) }
   }
 
   // It's only kept if it's cheaper than the suggestion, and leaves no slope barer.
   claim if cheap_picks(slopes, lots) returns picks
-      and plan_for(slopes, picks, lots, spares_percent: spares_percent) returns after {
+      and plan_for(slopes, picks, lots, spares_percent) returns after {
     result == picks
       or (result is none
         and before.list_price() < after.list_price()
@@ -91,8 +92,8 @@ pub fn replacement(
   }
 
   suggested = cheap_picks(slopes, lots)
-  own_plan = plan_for(slopes, own, lots, spares_percent: spares_percent)
-  suggested_plan = plan_for(slopes, suggested, lots, spares_percent: spares_percent)
+  own_plan = plan_for(slopes, own, lots, spares_percent)
+  suggested_plan = plan_for(slopes, suggested, lots, spares_percent)
   if own_plan.list_price() >= suggested_plan.list_price() { return suggested }
   for at in 0..slopes.size {
     if own_plan.uncovered(at) > suggested_plan.uncovered(at) { return suggested }

@@ -27,9 +27,12 @@ test "a suggestion covers as much as the whole board could" (
 ) {
   (measurements, lots) = (small.measurements(), choices_of(board).map(choice => choice.lot))
   everything = lots.map(lot => Pick { lot: lot.number })
-  expect plan_for(one_slope(measurements), cheap_picks(one_slope(measurements), lots), lots)
-      .uncovered(0)
-    == plan_for(one_slope(measurements), everything, lots).uncovered(0)
+  expect plan_for(
+    one_slope(measurements),
+    cheap_picks(one_slope(measurements), lots),
+    lots,
+    no_spares,
+  ).uncovered(0) == plan_for(one_slope(measurements), everything, lots, no_spares).uncovered(0)
 }
 
 // The lots of a generated board, at prices that have nothing to do with their sizes.
@@ -112,9 +115,9 @@ test "if one slope takes the long slates that another needs, the next cheapest l
     Lot { ..lot_of(3, 600, 200, 140), price: 3.00 },
     Lot { ..lot_of(4, 500, 200, 220), price: 4.00 },
   ]
-  expect not plan_for(slopes, [Pick { lot: 1 }, Pick { lot: 2 }], lots).is_covered()
+  expect not plan_for(slopes, [Pick { lot: 1 }, Pick { lot: 2 }], lots, no_spares).is_covered()
   expect cheap_picks(slopes, lots).map(pick => pick.lot) == [1, 2, 3]
-  expect plan_for(slopes, cheap_picks(slopes, lots), lots).is_covered()
+  expect plan_for(slopes, cheap_picks(slopes, lots), lots, no_spares).is_covered()
 }
 
 test "if no cheaper mix covers the roof, it's the lots that the whole board would lay" {
@@ -129,7 +132,7 @@ test "if no cheaper mix covers the roof, it's the lots that the whole board woul
     lot_of(4, 100, 100, 1_000),
   ]
   expect cheap_picks(slopes, lots) == [3, 1, 2].map(lot => Pick { lot })
-  expect plan_for(slopes, cheap_picks(slopes, lots), lots).is_covered()
+  expect plan_for(slopes, cheap_picks(slopes, lots), lots, no_spares).is_covered()
 }
 
 test "the dearest lots can be compared on the largest roof" {
@@ -143,8 +146,8 @@ test "a suggestion leaves no slope barer than the whole board would" (
   board: List<(SmallLot, u8)>,
 ) {
   (slopes, lots) = (unnamed(small.map(it => it.measurements())), priced(board))
-  everything = plan_for(slopes, lots.map(lot => Pick { lot: lot.number }), lots)
-  suggested = plan_for(slopes, cheap_picks(slopes, lots), lots)
+  everything = plan_for(slopes, lots.map(lot => Pick { lot: lot.number }), lots, no_spares)
+  suggested = plan_for(slopes, cheap_picks(slopes, lots), lots, no_spares)
   for at in 0..slopes.size { expect suggested.uncovered(at) <= everything.uncovered(at) }
 }
 

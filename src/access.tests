@@ -5,6 +5,7 @@ import server/scenarios { anonymous }
 import server/two_worlds
 import ../share/picks { Pick }
 import ../share/plan { Slope }
+import ../share/roof_details { RoofDetails }
 import ./answers
 import ./helpers {
   accept_offer, add_roof, change_lot, invited, joined, list_lot, offer_for, plan_of, quarry_with,
@@ -14,7 +15,7 @@ import ./lots
 import ./main { play }
 import ./offers
 import ./people
-import ./roofs { RoofDetails }
+import ./roofs
 
 // This fails if a user can see or change what's another's, or use what's only for staff. It finds
 // each export by itself, so only what's meant to be shared is listed here.

@@ -3,6 +3,7 @@ import tasks
 import test_tabs { css }
 import server/scenarios { becomes_true, checkpoint, kill, last_as_reply, start, wait }
 import ../share/plan { Measurements, Slope, one_slope }
+import ../share/roof_details { RoofDetails }
 import ../share/sale { SaleLine }
 import ../share/samples { spares_of, usual_measurements }
 import ./answers
@@ -16,7 +17,7 @@ import ./lots
 import ./main { play }
 import ./offers
 import ./people
-import ./roofs { RoofDetails }
+import ./roofs
 
 test "accepting takes the slates from every lot, and is final" with scenarios {
   play(() => {

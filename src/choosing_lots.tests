@@ -3,13 +3,14 @@ import test_tabs { css }
 import server/scenarios { becomes_true, wait }
 import ../share/picks { Pick }
 import ../share/plan { Measurements, Slope }
+import ../share/roof_details { RoofDetails }
 import ../share/samples { usual_measurements }
 import ./helpers {
   add_cottage, add_cottage_with_spares, add_roof, change_lot, change_slopes, cottage, cottage_lots,
   enter_spares, figures, joined, list_lot, plan_of, quarry_with, table_rows, three_lots,
 }
 import ./main { play }
-import ./roofs { RoofDetails }
+import ./roofs
 
 test "a roof's plan follows the board" with scenarios {
   play(() => {

@@ -7,6 +7,7 @@ import server/scenarios {
 import ../share/joining { anyone_may_join }
 import ../share/picks { Pick }
 import ../share/plan { Measurements, Plan, Slope, one_slope }
+import ../share/roof_details { RoofDetails }
 import ../share/sale { sale_of }
 import ../share/samples { countess, ladies, lot_of, usual_measurements }
 import ../share/slates { Amount, Lot, LotDetails, Note, Price, Slate }
@@ -19,7 +20,7 @@ import ./offers
 import ./people
 import ./reset
 import ./roles { Role }
-import ./roofs { RoofDetails }
+import ./roofs
 
 // ## People
 

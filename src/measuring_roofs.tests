@@ -3,13 +3,14 @@ import calls { Edit, Seen }
 import test_tabs { BrowserTab, css }
 import server/scenarios { TestClient, wait }
 import ../share/plan { Measurements, Slope }
+import ../share/roof_details { RoofDetails }
 import ../share/samples { usual_measurements }
 import ./helpers {
   add_cottage, add_cottage_with_spares, add_roof, change_slopes, cottage_lots, enter_spares,
   figures, joined, plan_of, quarry_with, rows_of, three_lots,
 }
 import ./main { play }
-import ./roofs { RoofDetails }
+import ./roofs
 
 test "a roofer measures a roof, after a mistake, and finds it listed" with scenarios, test_tabs {
   play(() => {

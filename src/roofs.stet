@@ -4,18 +4,15 @@ import server/backend { Tx, User }
 import server/private_rows { Private }
 import ../share/laying
 import ../share/picks { Pick, chosen, pick_of, plan_for }
-import ../share/plan { Plan, Slopes }
-import ../share/slates { Lot, Name }
-import ../share/spares { SparesPercent }
+import ../share/plan { Plan }
+import ../share/roof_details { RoofDetails }
+import ../share/slates { Lot }
 import ../share/status { Status }
 import ./access
 import ./offers { ShownOffer }
 import ./quotas
 import ./rules
 import ./state { Roof, State }
-
-// `spares_percent` is none if its field was left blank, which is saved as 0.
-pub data RoofDetails { name: Name, slopes: Slopes, spares_percent: SparesPercent? = 0 }
 
 pub data OwnRoof { key id: Text, details: RoofDetails }
 
@@ -44,11 +41,7 @@ fn picked_lots(db: State, roof: Roof) -> List<Lot> {
 pub fn current_plan(db: State, roof: Roof) -> Plan {
   // The rule about new offers is proved from this.
   claim if succeeds and rules.are_under_their_numbers(db.lots) {
-    result == laying.lay(
-      roof.slopes,
-      rules.choices_for(roof, db.lots),
-      spares_percent: roof.spares_percent,
-    )
+    result == laying.lay(roof.slopes, rules.choices_for(roof, db.lots), roof.spares_percent)
   }
 
   lots = picked_lots(db, roof)
@@ -62,7 +55,7 @@ pub fn current_plan(db: State, roof: Roof) -> Plan {
     chosen(roof.picks, lots) == rules.choices_for(roof, db.lots)
   }
 
-  plan_for(roof.slopes, roof.picks, lots, spares_percent: roof.spares_percent)
+  plan_for(roof.slopes, roof.picks, lots, roof.spares_percent)
 }
 
 // Gives the newest first.
@@ -101,8 +94,7 @@ export mutation add(user: User, edit db: State, edit tx: Tx, details: RoofDetail
 
   quotas.check_room_for_roof(db, user.id)
   id = tx.new_id()
-  RoofDetails { name, slopes, spares_percent } = details
-  roof = Roof { name, slopes, spares_percent: spares_percent else 0 }
+  roof = Roof { name: details.name, slopes: details.slopes, spares_percent: details.spares_asked() }
   db.roofs.insert((user.id, id), Private(user.id, roof))
   id
 }
@@ -125,8 +117,14 @@ export mutation update(
   claim db.roofs.differs_only_at(old db.roofs, (user.id, id))
 
   roof = access.roof_to_change(db, user, id)
-  RoofDetails { name, slopes, spares_percent } = change.over(details_of(roof))
-  changed = Roof { ..roof, name, slopes, spares_percent: spares_percent else 0 }
+  details = change.over(details_of(roof))
+  changed = Roof {
+    ..roof,
+    name: details.name,
+    slopes: details.slopes,
+    spares_percent: details.spares_asked(),
+  }
+
   save(edit db, user, id, changed)
   details_of(changed)
 }

@@ -66,11 +66,7 @@ pub fn new_offers_are_laid(before: State, after: State) -> Bool {
     roof = opened(before.roofs.get((stored.owner, terms.roof_id)) else return false)
     terms.roof_name == roof.name
       and not terms.plan.loads.is_empty()
-      and terms.plan == laying.lay(
-        roof.slopes,
-        choices_for(roof, before.lots),
-        spares_percent: roof.spares_percent,
-      )
+      and terms.plan == laying.lay(roof.slopes, choices_for(roof, before.lots), roof.spares_percent)
   })
 }
 

@@ -2,13 +2,14 @@
 import test_tabs { BrowserTab, css }
 import server/scenarios
 import ../share/plan { Measurements, Slope, one_slope }
+import ../share/roof_details { RoofDetails }
 import ./helpers {
   accept_offer, add_cottage, add_cottage_with_spares, add_roof, change_lot, change_slopes,
   cottage_lots, counts, figures, joined, list_lot, offer_for, quarry_with, signed_in, table_rows,
   three_lots,
 }
 import ./main { play }
-import ./roofs { RoofDetails }
+import ./roofs
 
 test "each roof's card has its coverage and its price, newest first" with scenarios, test_tabs {
   play(() => {

@@ -24,7 +24,7 @@ const shed = Roof {
 const terms = Terms {
   roof_id: "porch",
   roof_name: "Shed",
-  plan: Plan { slopes: shed.slopes, loads: [Load(duchess, [3])] },
+  plan: Plan { slopes: shed.slopes, loads: [Load(duchess, [3], 0)] },
   amount: 100.00,
   message: "",
   email: "ann@example.com",
@@ -147,11 +147,11 @@ test "a new offer is for its roofer's roof, laid from the lots on the board" {
 
   loads: List<Load> = each(
     [],
-    [Load(duchess, [2])],
-    [Load(duchess, [4])],
-    [Load(Lot { ..duchess, price: 0.01 }, [3])],
-    [Load(Lot { ..duchess, slate: Slate { length: 900, width: 300 } }, [3])],
-    [Load(Lot { ..duchess, number: 2 }, [3])],
+    [Load(duchess, [2], 0)],
+    [Load(duchess, [4], 0)],
+    [Load(Lot { ..duchess, price: 0.01 }, [3], 0)],
+    [Load(Lot { ..duchess, slate: Slate { length: 900, width: 300 } }, [3], 0)],
+    [Load(Lot { ..duchess, number: 2 }, [3], 0)],
   )
   expect broken_by_offering(it => it.plan = Plan { slopes: shed.slopes, loads }) == rule
 
@@ -174,7 +174,7 @@ test "a new offer can't lay the same slates on two slopes, or leave a slope out"
   // Either slope alone would take eight rows, of the ten that the lot has.
   (rows, is_fair): (List<RowCountOrZero>, Bool) =
     each(([5, 5], true), ([8, 8], false), ([8, 2], false), ([8], false))
-  plan = Plan { slopes: two_slopes[..rows.size], loads: [Load(duchess, rows)] }
+  plan = Plan { slopes: two_slopes[..rows.size], loads: [Load(duchess, rows, 0)] }
   offer = Private("ann", Offer { terms: Terms { ..terms, roof_id: "hall", plan } })
   broken = broken_rule_among(more, "ann", db => db.offers.put("new", offer))
   expect if is_fair {
@@ -188,7 +188,7 @@ test "a new offer has the spares that its roof asks for" {
   var more = State {}
   more.roofs.insert(("ann", "hall"), Private("ann", Roof { ..shed, spares_percent: 5 }))
   (spares_percent, spares) = (each(0, 4, 5), each(0, 1, 2, 3))
-  plan = Plan { slopes: shed.slopes, loads: [Load(duchess, [3], spares: spares)], spares_percent }
+  plan = Plan { slopes: shed.slopes, loads: [Load(duchess, [3], spares)], spares_percent }
   offer = Private("ann", Offer { terms: Terms { ..terms, roof_id: "hall", plan } })
   broken = broken_rule_among(more, "ann", db => db.offers.put("new", offer))
   expect if spares_percent == 5 and spares == 2 {
@@ -235,7 +235,7 @@ test "accepting an offer takes all its slates together" {
 
 test "accepting an offer takes the slates for every slope, and its spares" {
   (spares_percent, spares) = each((0, 0), (5, 3))
-  plan = Plan { slopes: two_slopes, loads: [Load(duchess, [3, 2], spares: spares)], spares_percent }
+  plan = Plan { slopes: two_slopes, loads: [Load(duchess, [3, 2], spares)], spares_percent }
   offer = Offer { terms: Terms { ..terms, roof_id: "hall", plan } }
   var more = State {}
   more.offers.insert("hall", Private("ann", offer))

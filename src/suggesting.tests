@@ -3,6 +3,7 @@ import test_tabs { BrowserTab, css }
 import server/scenarios { becomes_true, wait }
 import ../share/picks { Pick }
 import ../share/plan { Measurements, Slope }
+import ../share/roof_details { RoofDetails }
 import ../share/samples { lot_of, unnamed }
 import ../share/slates { Lot }
 import ./helpers {
@@ -10,7 +11,7 @@ import ./helpers {
   list_lot, quarry_with, signed_in, three_lots,
 }
 import ./main { play }
-import ./roofs { RoofDetails }
+import ./roofs
 
 test "a roofer asks for a cheap mix, and can undo it" with scenarios, test_tabs {
   play(() => {

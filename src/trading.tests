@@ -4,6 +4,7 @@ import calls { Edit }
 import server/scenarios { TestClient, kill, start }
 import ../share/picks { Pick }
 import ../share/plan { Slope }
+import ../share/roof_details { RoofDetails }
 import ../share/slates { LotDetails, Pounds }
 import ../share/spares { SparesPercent }
 import ../share/status { Status }
@@ -15,7 +16,7 @@ import ./lots
 import ./main { play }
 import ./offers { Warnings }
 import ./people
-import ./roofs { RoofDetails }
+import ./roofs
 
 type Roofer = ann | bo
 

@@ -3,13 +3,14 @@ import calls { Edit, Seen }
 import tasks
 import test_tabs { css }
 import server/scenarios { wait }
+import ../share/roof_details { RoofDetails }
 import ../share/status { Status }
 import ./helpers {
   accepting, add_roof, counts, joined, offer_for, quarry_with, shed_offer, statuses, three_lots,
 }
 import ./main { play }
 import ./offers
-import ./roofs { RoofDetails }
+import ./roofs
 
 test "a roof is fixed while its offer waits, and free once that's withdrawn" with scenarios {
   play(() => {

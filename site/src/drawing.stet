@@ -1,6 +1,6 @@
 // Draws a slope as it would look from straight above. One unit is a millimetre.
-import ../../share/plan { Measurements, Millimetres, millimetres }
 import ../../share/laid_slope { Band, LaidSlope }
+import ../../share/plan { Measurements, Millimetres, millimetres }
 import ../../share/wording
 
 // Beyond this, a row is thinner than a pixel, so each band is drawn as one block.

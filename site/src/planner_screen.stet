@@ -40,8 +40,8 @@ view Planning(planner: Planner, board: List<Lot>) {
 
   // A tick is drawn at once, and goes back if it can't be saved.
   live picked = Server.roofs.set_picks.pending_for(@roof.id)?.picks else planner.picks
-  live spares_percent = @roof.details.spares_percent else 0
-  live plan = plan_for(@roof.details.slopes, @picked, @known_lots, spares_percent: @spares_percent)
+  live spares_percent = @roof.details.spares_asked()
+  live plan = plan_for(@roof.details.slopes, @picked, @known_lots, @spares_percent)
 
   fn suggest() {
     suggested = replacement(@roof.details.slopes, @picked, @known_lots, @spares_percent)

@@ -4,8 +4,9 @@ import icons { Icon }
 import router
 import widgets/dialog { AlertDialog }
 import ../../share/plan { Slope, most_slopes }
+import ../../share/roof_details { RoofDetails }
 import ../../share/wording
-import ../../src/roofs { OwnRoof, RoofDetails }
+import ../../src/roofs { OwnRoof }
 import ./layout { Field }
 
 const usual_lap = 75

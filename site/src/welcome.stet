@@ -1,7 +1,7 @@
 // What a visitor sees: what the board is for, beside the form for signing in.
+import ../../share/laid_slope { slopes_of }
 import ../../share/plan { Load, Measurements, Plan, one_slope }
 import ../../share/slates { Colour, Slate }
-import ../../share/laid_slope { slopes_of }
 import ./drawing { SlopeDrawing }
 import ./sign_in { SignInForm }
 
