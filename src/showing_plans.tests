@@ -50,6 +50,23 @@ test "the drawing has each row at its height, with its slates' width" with scena
   })
 }
 
+test "both tables follow a new width, even if the rows stay as they were"
+    with scenarios, test_tabs {
+  play(() => {
+    (_, ann) = (quarry_with(cottage_lots), joined("ann"))
+    tab = ann.open_tab("/roofs/{add_roof(ann, "Shed", [2])}")
+    expect figures(tab) == ["None", "15", "240", "£288.00"]
+    tab.click("Change measurements")
+    tab.type("Width (mm)", "2000")
+    tab.click("Save")
+    expect table_rows(tab, "Slates for the whole roof")
+      == ["Ladies Lot 2 · 400 × 200 mm | Heather | 150 | 0 | 150 | £1.20 | £180.00"]
+    expect table_rows(tab, "Schedule for Slope 1") == [
+      "Ladies Lot 2 · 400 × 200 mm | 1 to 15 | 162.5 mm | 2,437.5 mm | 10 | 150 | £1.20 | £180.00",
+    ]
+  })
+}
+
 test "a roof of the most rows that the limits allow is still drawn" with scenarios, test_tabs {
   play(() => {
     ann = joined("ann")
