@@ -53,7 +53,6 @@
 - Slopes stay in the order that they were added. One may have a name of up to 60 characters, and is otherwise called by its place, as "Slope 2". Two may have the same name.
 - A new slope starts with the measurements of the one before, and the last slope can't be removed. If another device leaves a form with no slopes, "Add a slope" adds one with no width or height and a lap of 75 mm, as a new roof has, and the form's other edits stay.
 - "Spares (%)" is entered with the measurements. A new roof has 0, and blank means 0.
-- Changing a roof's slopes or its spares keeps its ticks.
 
 ### Choosing lots
 - A ticked lot that leaves the board stays ticked. A new tick of one is left out, even by Undo, and the roofer is told.
